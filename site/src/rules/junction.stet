@@ -1,0 +1,44 @@
+// A junction: the wires that lead into it, and what it makes of them. It sees nothing else.
+import ./announcement { Announcement, JunctionId, Tick }
+import ./mind { Mind }
+import ./wire { Length, Wire }
+
+pub type Junction { pub readonly wires: List<Wire> = [], pub readonly mind: Mind = Mind() }
+  // A junction chooses only from what it has heard, and takes the shortest way on offer.
+  claim @mind.rests_on(@wires) and @mind.is_shortest(@wires)
+
+pub fn Junction.new() -> Junction { Junction {} }
+
+pub fn Junction.wire_from(self, neighbor: JunctionId) -> read Wire? {
+  @wires.first_where(wire => wire.from == neighbor)
+}
+
+pub fn Junction.connect(edit self, neighbor: JunctionId, length: Length) {
+  @wires.push(Wire(neighbor, length))
+  @mind.decide(@wires, @mind.is_destination)
+}
+
+// A junction notices at once that one of its own links is dead. The others have to be told.
+pub fn Junction.set_cut(edit self, neighbor: JunctionId, is_cut: Bool) {
+  for edit wire in @wires {
+    if wire.from != neighbor { continue }
+    if is_cut { wire.cut() } else { wire.mend() }
+  }
+
+  @mind.decide(@wires, @mind.is_destination)
+}
+
+// Takes in the announcements that arrive at this tick, and chooses again.
+pub fn Junction.listen(edit self, now: Tick, is_destination: Bool) {
+  for edit wire in @wires { wire.deliver(now) }
+  @mind.decide(@wires, is_destination)
+}
+
+// Starts what each neighbor says on its way here. `said` has a place for each wire.
+pub fn Junction.carry(edit self, said: [Announcement?]) {
+  require said.size == @wires.size
+
+  for at in 0..@wires.size {
+    if said[at] is some(announcement) { @wires[at].send(announcement) }
+  }
+}

@@ -1,0 +1,57 @@
+import ./announcement { no_way }
+import ./sample_webs { beliefs, chain, run_for, settled, web }
+
+test "nobody knows the way until word of it has had time to arrive" {
+  var network = web(chain)
+
+  // The destination first speaks at tick 120, and a link takes 30 ticks to cross.
+  for _ in 0..149 { network.step() }
+  expect beliefs(network) == [0, no_way, no_way, no_way]
+  network.step()
+  expect beliefs(network) == [0, 1, no_way, no_way]
+}
+
+test "each junction comes to believe the neighbor with the shortest way" {
+  network = settled([(0, 1), (1, 2), (2, 3), (3, 4), (4, 0)])
+  expect beliefs(network) == [0, 1, 2, 2, 1]
+  expect network.junctions.map(junction => junction.mind.via) == [none, 0, 1, 4, 0]
+}
+
+test "a tie doesn't move a route" {
+  var network = web([(0, 1), (0, 2), (3, 1), (3, 2)])
+  network.set_cut(3, 1, true)
+  run_for(edit network, 10)
+  network.set_cut(3, 1, false)
+  run_for(edit network, 10)
+  expect network.junctions[3].mind.via == 2
+}
+
+test "after a cut, stale claims prop each other up and count to infinity" {
+  var network = settled(chain)
+  network.set_cut(0, 1, true)
+  var counted: List<Int> = [network.junctions[1].mind.distance]
+  for _ in 0..30 * ticks_per_second {
+    network.step()
+    distance = network.junctions[1].mind.distance
+    if counted.last() != distance { counted.push(distance) }
+  }
+
+  expect counted == [3, 5, 7, 9, 11, 13, 15, no_way]
+  expect beliefs(network) == [0, no_way, no_way, no_way]
+}
+
+test "a mended link is used again" {
+  var network = settled(chain)
+  network.set_cut(0, 1, true)
+  run_for(edit network, 30)
+  network.set_cut(1, 0, false)
+  run_for(edit network, 10)
+  expect beliefs(network) == [0, 1, 2, 3]
+}
+
+test "the routes turn round when the destination moves" {
+  var network = settled(chain)
+  network.move_destination(3)
+  run_for(edit network, 20)
+  expect beliefs(network) == [3, 2, 1, 0]
+}
