@@ -1,5 +1,6 @@
 // A junction: the wires that lead into it, and what it makes of them. It sees nothing else.
-import ./announcement { Announcement, JunctionId, Tick }
+import ./announcement { JunctionId, Tick }
+import ./hearsay
 import ./mind { Mind }
 import ./wire { Length, Wire }
 
@@ -30,15 +31,18 @@ pub fn Junction.set_cut(edit self, neighbor: JunctionId, is_cut: Bool) {
 
 // Takes in the announcements that arrive at this tick, and chooses again.
 pub fn Junction.listen(edit self, now: Tick, is_destination: Bool) {
+  claim hearsay.has_listened(old self, self, now)
+
   for edit wire in @wires { wire.deliver(now) }
   @mind.decide(@wires, is_destination)
 }
 
-// Starts what each neighbor says on its way here. `said` has a place for each wire.
-pub fn Junction.carry(edit self, said: [Announcement?]) {
-  require said.size == @wires.size
+// Starts whatever the neighbors say at this tick on its way here.
+pub fn Junction.carry(edit self, minds: [Mind], now: Tick) {
+  proved require every wire in @wires { wire.from < minds.size }
+  claim hearsay.has_carried(old self, self, minds, now)
 
-  for at in 0..@wires.size {
-    if said[at] is some(announcement) { @wires[at].send(announcement) }
+  for edit wire in @wires {
+    if minds[wire.from].speak(wire.from, now) is some(announcement) { wire.send(announcement) }
   }
 }

@@ -1,6 +1,9 @@
 // What a junction believes, and how it chooses that from the claims that it has heard.
-import ./announcement { Distance, JunctionId, no_way }
+import ./announcement { Announcement, Distance, JunctionId, Tick, no_way, ticks_per_second }
 import ./wire { Wire }
+
+// Every junction repeats its claim this often.
+pub const period = 2 * ticks_per_second
 
 // `via` is the neighbor that parcels are handed to. The destination has none, and nor does a
 // junction that knows of no way.
@@ -53,3 +56,12 @@ fn Mind.best_offer(self, wires: [Wire]) -> Mind {
 
   best
 }
+
+// What the junction `id` says at this tick, if anything.
+pub fn Mind.speak(self, id: JunctionId, now: Tick) -> Announcement? {
+  if not has_turn(id, now) { return none }
+  Announcement { distance: @distance, sent_at: now }
+}
+
+// Each junction's turn comes at a different point in the period, so they don't speak in chorus.
+fn has_turn(id: JunctionId, now: Tick) -> Bool { (now + id * 47) % period == 0 }

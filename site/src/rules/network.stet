@@ -1,10 +1,8 @@
 // The whole web of junctions, which all look for the way to one destination.
-import ./announcement { Announcement, JunctionId, Tick, ticks_per_second }
+import ./announcement { JunctionId, Tick }
+import ./hearsay
 import ./junction { Junction }
 import ./wire { Length }
-
-// Every junction repeats its claim this often.
-pub const period = 2 * ticks_per_second
 
 pub type Network {
   pub readonly junctions: List<Junction>,
@@ -12,9 +10,21 @@ pub type Network {
   pub readonly now: Tick = 0,
 }
   claim @destination < @junctions.size
+  claim has_known_neighbors(@junctions)
+  // A junction only ever hears what a neighbor said, once that has crossed the link between them.
+  claim every method {
+    hearsay.invents_nothing((old self).junctions, @junctions, @now)
+  }
+
+spec fn has_known_neighbors(junctions: [Junction]) -> Bool {
+  every junction in junctions {
+    every wire in junction.wires { wire.from < junctions.size }
+  }
+}
 
 pub fn Network.new(junction_count: Size, destination: JunctionId) -> Network {
   require destination < junction_count
+  claim every junction in result.junctions { junction.wires.is_empty() }
 
   Network { junctions: List.filled(junction_count, Junction()), destination }
 }
@@ -48,19 +58,25 @@ pub fn Network.move_destination(edit self, to: JunctionId) {
 
 pub fn Network.step(edit self) {
   @now += 1
-  for id in 0..@junctions.size { @junctions[id].listen(@now, id == @destination) }
+  listen_all(edit @junctions, @destination, @now)
+  speak_all(edit @junctions, @now)
+}
 
-  for id in 0..@junctions.size {
-    said = @junctions[id].wires.map(wire => speak(@junctions[wire.from], wire.from, @now))
-    @junctions[id].carry(said)
+fn listen_all(edit junctions: [Junction], destination: JunctionId, now: Tick) {
+  claim every id in 0..junctions.size {
+    hearsay.has_listened((old junctions)[id], junctions[id], now)
   }
+
+  for id in 0..junctions.size { junctions[id].listen(now, id == destination) }
 }
 
-fn speak(speaker: Junction, id: JunctionId, now: Tick) -> Announcement? {
-  if not has_turn(id, now) { return none }
-  Announcement { distance: speaker.mind.distance, sent_at: now }
-}
+fn speak_all(edit junctions: [Junction], now: Tick) {
+  proved require has_known_neighbors(junctions)
+  spec minds_before = old junctions.map(junction => junction.mind)
+  claim every id in 0..junctions.size {
+    hearsay.has_carried((old junctions)[id], junctions[id], minds_before, now)
+  }
 
-// Each junction's turn comes at a different point in the period, so that they don't speak in
-// chorus.
-fn has_turn(id: JunctionId, now: Tick) -> Bool { (now + id * 47) % period == 0 }
+  minds = junctions.map(junction => junction.mind)
+  for id in 0..junctions.size { junctions[id].carry(minds, now) }
+}

@@ -1,4 +1,4 @@
-import ./announcement { no_way }
+import ./announcement { no_way, ticks_per_second }
 import ./sample_webs { beliefs, chain, run_for, settled, web }
 
 test "nobody knows the way until word of it has had time to arrive" {

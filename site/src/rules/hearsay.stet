@@ -1,0 +1,61 @@
+// The rule that nothing is heard unless it was said, and has then crossed a link. These functions
+// compare a network before and after a change, and are only used in claims.
+import ./announcement { Announcement, Tick }
+import ./junction { Junction }
+import ./mind { Mind }
+import ./wire { Wire }
+
+pub spec fn invents_nothing(before: [Junction], after: [Junction], now: Tick) -> Bool {
+  after.size == before.size and every id in 0..after.size {
+    every at, wire in after[id].wires {
+      is_faithful(before[id].wires.get(at), wire, after[wire.from].mind, now)
+    }
+  }
+}
+
+// A new wire starts out empty, and an old one keeps its neighbor and its length.
+spec fn is_faithful(before: Wire?, after: Wire, speaker: Mind, now: Tick) -> Bool {
+  was = before else return after.pulses.is_empty() and after.heard is none
+  is_same_wire(was, after)
+    and hears_only_arrivals(was, after, now)
+    and carries_only_speech(was, after, speaker, now)
+}
+
+spec fn is_same_wire(before: Wire, after: Wire) -> Bool {
+  after.from == before.from and after.length == before.length
+}
+
+// Whatever is heard was heard before, or was on its way and has had time to cross.
+spec fn hears_only_arrivals(before: Wire, after: Wire, now: Tick) -> Bool {
+  heard = after.heard else return true
+  before.heard == heard or (before.pulses.has(heard) and heard.sent_at + before.length <= now)
+}
+
+// Whatever is on its way was so before, or is being said at this very tick.
+spec fn carries_only_speech(before: Wire, after: Wire, speaker: Mind, now: Tick) -> Bool {
+  every pulse in after.pulses { before.pulses.has(pulse) or is_said(pulse, speaker, now) }
+}
+
+spec fn is_said(pulse: Announcement, speaker: Mind, now: Tick) -> Bool {
+  pulse.sent_at == now and pulse.distance == speaker.distance
+}
+
+// ## The two halves of a tick, which the proof takes one at a time
+
+pub spec fn has_listened(before: Junction, after: Junction, now: Tick) -> Bool {
+  after.wires.size == before.wires.size and every at, wire in after.wires {
+    is_same_wire(before.wires[at], wire)
+      and hears_only_arrivals(before.wires[at], wire, now)
+      and every pulse in wire.pulses { before.wires[at].pulses.has(pulse) }
+  }
+}
+
+pub spec fn has_carried(before: Junction, after: Junction, minds: [Mind], now: Tick) -> Bool {
+  after.mind == before.mind
+    and after.wires.size == before.wires.size
+    and every at, wire in after.wires {
+      is_same_wire(before.wires[at], wire)
+        and wire.heard == before.wires[at].heard
+        and carries_only_speech(before.wires[at], wire, minds[wire.from], now)
+    }
+}
