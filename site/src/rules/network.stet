@@ -2,6 +2,7 @@
 import ./announcement { JunctionId, Tick }
 import ./hearsay
 import ./junction { Junction }
+import ./loops { Loop }
 import ./wire { Length }
 
 pub type Network {
@@ -27,6 +28,21 @@ pub fn Network.new(junction_count: Size, destination: JunctionId) -> Network {
   claim every junction in result.junctions { junction.wires.is_empty() }
 
   Network { junctions: List.filled(junction_count, Junction()), destination }
+}
+
+// The neighbor that each junction hands its parcels to.
+pub fn Network.directions(self) -> List<JunctionId?> {
+  claim result.size == @junctions.size
+  claim every id, junction in @junctions { result[id] == junction.mind.via }
+
+  @junctions.map(junction => junction.mind.via)
+}
+
+// These are worked out whenever they're asked for, so they're never out of date.
+pub fn Network.loops(self) -> List<Loop> {
+  claim loops.are_the_cycles(@directions(), result)
+
+  loops.find(@directions())
 }
 
 pub fn Network.has_link(self, a: JunctionId, b: JunctionId) -> Bool {

@@ -40,6 +40,15 @@ test "after a cut, stale claims prop each other up and count to infinity" {
   expect beliefs(network) == [0, no_way, no_way, no_way]
 }
 
+test "a cut leaves two neighbors pointing at each other, until they have counted to infinity" {
+  var network = settled(chain)
+  expect network.loops().is_empty()
+  network.set_cut(0, 1, true)
+  expect network.loops() == [[1, 2]]
+  run_for(edit network, 30)
+  expect network.loops().is_empty()
+}
+
 test "a mended link is used again" {
   var network = settled(chain)
   network.set_cut(0, 1, true)
