@@ -1,6 +1,6 @@
 // The rule that nothing is heard unless it was said, and has then crossed a link. These functions
 // compare a network before and after a change, and are only used in claims.
-import ./announcement { Announcement, Tick }
+import ./announcement { Announcement, Tick, no_way }
 import ./junction { Junction }
 import ./mind { Mind }
 import ./wire { Wire }
@@ -37,7 +37,8 @@ spec fn carries_only_speech(before: Wire, after: Wire, speaker: Mind, now: Tick)
 }
 
 spec fn is_said(pulse: Announcement, speaker: Mind, now: Tick) -> Bool {
-  pulse.sent_at == now and pulse.distance == speaker.distance
+  is_poison = speaker.remedies.horizon == :poisoned and pulse.distance == no_way
+  pulse.sent_at == now and (pulse.distance == speaker.route.distance or is_poison)
 }
 
 // ## The two halves of a tick, which the proof takes one at a time

@@ -2,11 +2,12 @@
 import ./announcement { JunctionId, Tick }
 import ./hearsay
 import ./mind { Mind }
+import ./remedies { Remedies }
 import ./wire { Length, Wire }
 
 pub type Junction { pub readonly wires: List<Wire> = [], pub readonly mind: Mind = Mind() }
   // A junction chooses only from what it has heard, and takes the shortest way on offer.
-  claim @mind.rests_on(@wires) and @mind.is_shortest(@wires)
+  claim @mind.agrees_with(@wires)
 
 pub fn Junction.new() -> Junction { Junction {} }
 
@@ -16,17 +17,21 @@ pub fn Junction.wire_from(self, neighbor: JunctionId) -> read Wire? {
 
 pub fn Junction.connect(edit self, neighbor: JunctionId, length: Length) {
   @wires.push(Wire(neighbor, length))
-  @mind.decide(@wires, @mind.is_destination)
 }
 
 // A junction notices at once that one of its own links is dead. The others have to be told.
-pub fn Junction.set_cut(edit self, neighbor: JunctionId, is_cut: Bool) {
+pub fn Junction.set_cut(edit self, neighbor: JunctionId, is_cut: Bool, now: Tick) {
   for edit wire in @wires {
     if wire.from != neighbor { continue }
     if is_cut { wire.cut() } else { wire.mend() }
   }
 
-  @mind.decide(@wires, @mind.is_destination)
+  @mind.decide(@wires, @mind.is_destination(), now)
+}
+
+pub fn Junction.set_remedies(edit self, remedies: Remedies, now: Tick) {
+  @mind.set_remedies(remedies)
+  @mind.decide(@wires, @mind.is_destination(), now)
 }
 
 // Takes in the announcements that arrive at this tick, and chooses again.
@@ -34,15 +39,15 @@ pub fn Junction.listen(edit self, now: Tick, is_destination: Bool) {
   claim hearsay.has_listened(old self, self, now)
 
   for edit wire in @wires { wire.deliver(now) }
-  @mind.decide(@wires, is_destination)
+  @mind.decide(@wires, is_destination, now)
 }
 
 // Starts whatever the neighbors say at this tick on its way here.
-pub fn Junction.carry(edit self, minds: [Mind], now: Tick) {
+pub fn Junction.carry(edit self, id: JunctionId, minds: [Mind], now: Tick) {
   proved require every wire in @wires { wire.from < minds.size }
   claim hearsay.has_carried(old self, self, minds, now)
 
   for edit wire in @wires {
-    if minds[wire.from].speak(wire.from, now) is some(announcement) { wire.send(announcement) }
+    if minds[wire.from].speak(wire.from, id, now) is some(announcement) { wire.send(announcement) }
   }
 }

@@ -1,67 +1,53 @@
-// What a junction believes, and how it chooses that from the claims that it has heard.
-import ./announcement { Announcement, Distance, JunctionId, Tick, no_way, ticks_per_second }
+// What a junction believes and what it says, and how its remedies change those.
+import ./announcement { Announcement, JunctionId, Tick, no_way }
+import ./remedies { Remedies }
+import ./route { Route }
 import ./wire { Wire }
 
-// Every junction repeats its claim this often.
-pub const period = 2 * ticks_per_second
+// The ticks from a change to the triggered update that tells of it.
+const reaction_time = 6
 
-// `via` is the neighbor that parcels are handed to. The destination has none, and nor does a
-// junction that knows of no way.
 pub type Mind {
-  pub readonly is_destination: Bool = false,
-  pub readonly via: JunctionId? = none,
-  pub readonly distance: Distance = no_way,
+  pub readonly route: Route = Route {},
+  pub readonly remedies: Remedies = Remedies {},
+  update_at: Tick = 0,
 }
-  claim @is_destination == (@distance == 0)
-  claim (@via is not none) == (0 < @distance < no_way)
 
 pub fn Mind.new() -> Mind { Mind {} }
 
-// The route is one hop longer than a claim that was heard from the neighbor that it goes through.
-pub spec fn Mind.rests_on(self, wires: [Wire]) -> Bool {
-  via = @via else return true
-  any wire in wires {
-    wire.from == via and wire.heard is some(heard) and @distance == heard.distance + 1
+pub fn Mind.is_destination(self) -> Bool { @route.distance == 0 }
+
+pub spec fn Mind.agrees_with(self, wires: [Wire]) -> Bool {
+  @route.rests_on(wires) and @route.is_shortest(wires)
+}
+
+pub fn Mind.set_remedies(edit self, remedies: Remedies) { @remedies = remedies }
+
+pub fn Mind.decide(edit self, wires: [Wire], is_destination: Bool, now: Tick) {
+  claim @agrees_with(wires) and @is_destination() == is_destination
+
+  chosen = if is_destination { Route { distance: 0 } } else { route.best_offer(wires, @route.via) }
+  if chosen != @route and @update_at <= now { @update_at = now + reaction_time }
+  @route = chosen
+}
+
+// What the junction `id` says to a neighbor at this tick, if anything.
+pub fn Mind.speak(self, id: JunctionId, listener: JunctionId, now: Tick) -> Announcement? {
+  // With either of the horizon's remedies, no route is repeated to the neighbor that it came from.
+  claim if @remedies.horizon != :open and @route.via == listener {
+    result is none or result?.distance == no_way
+  }
+
+  if not has_turn(id, now) and not (@remedies.hurries and @update_at == now) { return none }
+  said = Announcement { distance: @route.distance, sent_at: now }
+  if @route.via != listener { return said }
+  match @remedies.horizon {
+    :open => said
+    :split => none
+    :poisoned => Announcement { ..said, distance: no_way }
   }
 }
 
-// No claim that was heard would give a shorter route.
-pub spec fn Mind.is_shortest(self, wires: [Wire]) -> Bool {
-  every wire in wires {
-    if wire.heard is some(heard) { @distance <= heard.distance + 1 }
-  }
-}
-
-pub fn Mind.decide(edit self, wires: [Wire], is_destination: Bool) {
-  claim @rests_on(wires) and @is_shortest(wires)
-  claim @is_destination == is_destination
-
-  self = if is_destination { Mind { is_destination, distance: 0 } } else { @best_offer(wires) }
-}
-
-// A tie goes to the neighbor that's already believed, so that routes don't flicker.
-fn Mind.best_offer(self, wires: [Wire]) -> Mind {
-  var best = Mind {}
-  for at, wire in wires {
-    invariant not best.is_destination
-    invariant best.rests_on(wires) and best.is_shortest(wires[..at])
-
-    heard = wire.heard else continue
-    distance = heard.distance + 1
-    if distance >= no_way { continue }
-    if distance < best.distance or (distance == best.distance and @via == wire.from) {
-      best = Mind { via: wire.from, distance }
-    }
-  }
-
-  best
-}
-
-// What the junction `id` says at this tick, if anything.
-pub fn Mind.speak(self, id: JunctionId, now: Tick) -> Announcement? {
-  if not has_turn(id, now) { return none }
-  Announcement { distance: @distance, sent_at: now }
-}
-
-// Each junction's turn comes at a different point in the period, so they don't speak in chorus.
-fn has_turn(id: JunctionId, now: Tick) -> Bool { (now + id * 47) % period == 0 }
+// Every junction repeats its claim about every two seconds. Their clocks all run a little
+// differently, so they never speak in chorus for long.
+fn has_turn(id: JunctionId, now: Tick) -> Bool { (now + id * 47) % (110 + id * 8 % 21) == 0 }

@@ -3,6 +3,7 @@ import ./announcement { JunctionId, Tick }
 import ./hearsay
 import ./junction { Junction }
 import ./loops { Loop }
+import ./remedies { Remedies }
 import ./wire { Length }
 
 pub type Network {
@@ -33,9 +34,9 @@ pub fn Network.new(junction_count: Size, destination: JunctionId) -> Network {
 // The neighbor that each junction hands its parcels to.
 pub fn Network.directions(self) -> List<JunctionId?> {
   claim result.size == @junctions.size
-  claim every id, junction in @junctions { result[id] == junction.mind.via }
+  claim every id, junction in @junctions { result[id] == junction.mind.route.via }
 
-  @junctions.map(junction => junction.mind.via)
+  @junctions.map(junction => junction.mind.route.via)
 }
 
 // These are worked out whenever they're asked for, so they're never out of date.
@@ -61,8 +62,12 @@ pub fn Network.link(edit self, a: JunctionId, b: JunctionId, length: Length) {
 }
 
 pub fn Network.set_cut(edit self, a: JunctionId, b: JunctionId, is_cut: Bool) {
-  @junctions[a].set_cut(b, is_cut)
-  @junctions[b].set_cut(a, is_cut)
+  @junctions[a].set_cut(b, is_cut, @now)
+  @junctions[b].set_cut(a, is_cut, @now)
+}
+
+pub fn Network.set_remedies(edit self, id: JunctionId, remedies: Remedies) {
+  @junctions[id].set_remedies(remedies, @now)
 }
 
 // The two junctions concerned find out at the next tick.
@@ -94,5 +99,5 @@ fn speak_all(edit junctions: [Junction], now: Tick) {
   }
 
   minds = junctions.map(junction => junction.mind)
-  for id in 0..junctions.size { junctions[id].carry(minds, now) }
+  for id in 0..junctions.size { junctions[id].carry(id, minds, now) }
 }

@@ -4,8 +4,8 @@ import ./sample_webs { beliefs, chain, run_for, settled, web }
 test "nobody knows the way until word of it has had time to arrive" {
   var network = web(chain)
 
-  // The destination first speaks at tick 120, and a link takes 30 ticks to cross.
-  for _ in 0..149 { network.step() }
+  // The destination first speaks at tick 110, and a link takes 30 ticks to cross.
+  for _ in 0..139 { network.step() }
   expect beliefs(network) == [0, no_way, no_way, no_way]
   network.step()
   expect beliefs(network) == [0, 1, no_way, no_way]
@@ -14,7 +14,7 @@ test "nobody knows the way until word of it has had time to arrive" {
 test "each junction comes to believe the neighbor with the shortest way" {
   network = settled([(0, 1), (1, 2), (2, 3), (3, 4), (4, 0)])
   expect beliefs(network) == [0, 1, 2, 2, 1]
-  expect network.junctions.map(junction => junction.mind.via) == [none, 0, 1, 4, 0]
+  expect network.junctions.map(junction => junction.mind.route.via) == [none, 0, 1, 4, 0]
 }
 
 test "a tie doesn't move a route" {
@@ -23,16 +23,16 @@ test "a tie doesn't move a route" {
   run_for(edit network, 10)
   network.set_cut(3, 1, false)
   run_for(edit network, 10)
-  expect network.junctions[3].mind.via == 2
+  expect network.junctions[3].mind.route.via == 2
 }
 
 test "after a cut, stale claims prop each other up and count to infinity" {
   var network = settled(chain)
   network.set_cut(0, 1, true)
-  var counted: List<Int> = [network.junctions[1].mind.distance]
+  var counted: List<Int> = [network.junctions[1].mind.route.distance]
   for _ in 0..30 * ticks_per_second {
     network.step()
-    distance = network.junctions[1].mind.distance
+    distance = network.junctions[1].mind.route.distance
     if counted.last() != distance { counted.push(distance) }
   }
 

@@ -1,0 +1,27 @@
+// The remedies that can be painted on a junction.
+
+pub type Remedy = split_horizon | poison_reverse | triggered_updates
+
+// What a junction tells the neighbor that its route came from: the route, nothing, or "no way".
+pub type Horizon = open | split | poisoned
+
+pub data Remedies { horizon: Horizon = :open, hurries: Bool = false }
+
+pub fn Remedies.has(self, remedy: Remedy) -> Bool {
+  match remedy {
+    :split_horizon => @horizon == :split
+    :poison_reverse => @horizon == :poisoned
+    :triggered_updates => @hurries
+  }
+}
+
+// Split horizon and poison reverse answer the same question, so each replaces the other.
+pub fn Remedies.plus(self, remedy: Remedy) -> Remedies {
+  claim result.has(remedy)
+
+  match remedy {
+    :split_horizon => Remedies { ..self, horizon: :split }
+    :poison_reverse => Remedies { ..self, horizon: :poisoned }
+    :triggered_updates => Remedies { ..self, hurries: true }
+  }
+}

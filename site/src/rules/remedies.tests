@@ -1,0 +1,53 @@
+import ./announcement { no_way, ticks_per_second }
+import ./network { Network }
+import ./sample_webs { beliefs, chain, painted, run_for, triangle }
+
+// What happens in the 90 seconds after the destination's only link is cut.
+data Aftermath { longest_loop: Int = 0, highest_count: Int = 0, ticks_to_give_up: Int = 0 }
+
+fn after_cut(take network: Network) -> Aftermath {
+  var aftermath = Aftermath {}
+  network.set_cut(0, 1, true)
+  for tick in 1..=90 * ticks_per_second {
+    for found in network.loops() {
+      aftermath.longest_loop = max(aftermath.longest_loop, found.size)
+    }
+
+    if beliefs(network)[1..].filter(distance => distance < no_way).max() is some(highest) {
+      aftermath.highest_count = max(aftermath.highest_count, highest)
+      aftermath.ticks_to_give_up = tick
+    }
+
+    network.step()
+  }
+
+  aftermath
+}
+
+test "split horizon and poison reverse each keep a chain from looping or counting" {
+  aftermath = after_cut(painted(chain, [each(Remedy.split_horizon, Remedy.poison_reverse)]))
+  expect aftermath.longest_loop == 0 and aftermath.highest_count == 3
+}
+
+test "split horizon says nothing to the neighbor that it believes, and poison reverse lies to it" {
+  expect painted(chain, [:split_horizon]).junctions[1].wire_from(2)?.heard is none
+  expect painted(chain, [:poison_reverse]).junctions[1].wire_from(2)?.heard?.distance == no_way
+  expect painted(chain, []).junctions[1].wire_from(2)?.heard?.distance == 2
+}
+
+test "split horizon doesn't stop a loop of three" {
+  aftermath = after_cut(painted(triangle, [:split_horizon]))
+  expect aftermath.longest_loop == 3 and aftermath.highest_count == 15
+}
+
+test "triggered updates count to infinity sooner, but still count" {
+  (plain, hurried) =
+    (after_cut(painted(chain, [])), after_cut(painted(chain, [:triggered_updates])))
+  expect hurried.highest_count == 15
+  expect hurried.ticks_to_give_up < plain.ticks_to_give_up * 2 / 3
+}
+
+test "poison reverse replaces split horizon, and leaves the other remedies" {
+  remedies = Remedies {}.plus(:triggered_updates).plus(:split_horizon).plus(:poison_reverse)
+  expect remedies == Remedies { horizon: :poisoned, hurries: true }
+}
