@@ -11,5 +11,19 @@ pub const ticks_per_second = 60
 pub const no_way = 16
 pub type Distance = Int where 0 <= it <= no_way
 
+// The destination numbers its announcements, and the number is passed on with the distance.
+pub type Edition = Int
+
+// How good a claim is. A later edition is better however far it is, and then a shorter distance.
+pub data Standing { edition: Edition, distance: Distance }
+
+pub fn Standing.beats(self, other: Standing) -> Bool {
+  @edition > other.edition or (@edition == other.edition and @distance < other.distance)
+}
+
 // "I can reach the destination in this many hops."
-pub data Announcement { distance: Distance, sent_at: Tick }
+pub data Announcement { distance: Distance, edition: Edition, sent_at: Tick }
+
+pub fn Announcement.standing(self) -> Standing {
+  Standing { edition: @edition, distance: @distance }
+}

@@ -38,7 +38,9 @@ spec fn carries_only_speech(before: Wire, after: Wire, speaker: Mind, now: Tick)
 
 spec fn is_said(pulse: Announcement, speaker: Mind, now: Tick) -> Bool {
   is_poison = speaker.remedies.horizon == :poisoned and pulse.distance == no_way
-  pulse.sent_at == now and (pulse.distance == speaker.route.distance or is_poison)
+  pulse.sent_at == now
+    and pulse.edition == speaker.route.edition
+    and (pulse.distance == speaker.route.distance or is_poison)
 }
 
 // ## The two halves of a tick, which the proof takes one at a time

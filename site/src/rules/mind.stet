@@ -1,33 +1,74 @@
 // What a junction believes and what it says, and how its remedies change those.
-import ./announcement { Announcement, JunctionId, Tick, no_way }
+import ./announcement { Announcement, JunctionId, Standing, Tick, no_way, ticks_per_second }
 import ./remedies { Remedies }
-import ./route { Route }
+import ./route { Route, Trust }
 import ./wire { Wire }
 
 // The ticks from a change to the triggered update that tells of it.
 const reaction_time = 6
 
+// A hold-down has to outlast a stale claim, so it's longer than a wire's memory.
+pub const hold_time = 9 * ticks_per_second
+
+// The destination begins a new edition this often.
+const edition_time = 5 * ticks_per_second
+
+// `record` is the best standing that the junction has ever had. `held_until` is when its hold-down
+// ends, if it's in one.
 pub type Mind {
   pub readonly route: Route = Route {},
   pub readonly remedies: Remedies = Remedies {},
+  pub readonly record: Standing = Standing { edition: 0, distance: no_way },
+  pub readonly held_until: Tick? = none,
   update_at: Tick = 0,
 }
+  claim @route.distance == no_way or not @route.standing().beats(@record)
+  claim @held_until is none or @remedies.holds_down
 
 pub fn Mind.new() -> Mind { Mind {} }
 
 pub fn Mind.is_destination(self) -> Bool { @route.distance == 0 }
 
-pub spec fn Mind.agrees_with(self, wires: [Wire]) -> Bool {
-  @route.rests_on(wires) and @route.is_shortest(wires)
+// A claim that beats a junction's own record can't be an echo of anything that it once said.
+pub fn Mind.trust(self) -> Trust {
+  claim if not @remedies.holds_down and not @remedies.checks_editions { result == :anyone }
+
+  if @held_until is not none { return :nobody }
+  if @remedies.checks_editions { :better_than(@record) } else { :anyone }
 }
 
-pub fn Mind.set_remedies(edit self, remedies: Remedies) { @remedies = remedies }
+pub spec fn Mind.agrees_with(self, wires: [Wire]) -> Bool {
+  @route.rests_on(wires, @trust()) and @route.is_shortest(wires, @trust())
+}
+
+pub fn Mind.set_remedies(edit self, remedies: Remedies) {
+  @remedies = remedies
+  if not remedies.holds_down { @held_until = none }
+}
 
 pub fn Mind.decide(edit self, wires: [Wire], is_destination: Bool, now: Tick) {
   claim @agrees_with(wires) and @is_destination() == is_destination
+  claim @remedies == old @remedies and not (old @record).beats(@record)
 
-  chosen = if is_destination { Route { distance: 0 } } else { route.best_offer(wires, @route.via) }
-  if chosen != @route and @update_at <= now { @update_at = now + reaction_time }
+  if @held_until is some(end) and end <= now { @held_until = none }
+  if is_destination {
+    @adopt(Route { distance: 0, edition: now / edition_time }, now)
+    return
+  }
+
+  offer = route.best_offer(wires, @trust(), @route.via)
+  if @remedies.holds_down and offer.distance > @route.distance {
+    @held_until = now + hold_time
+    @adopt(Route {}, now)
+  } else {
+    @adopt(offer, now)
+  }
+}
+
+fn Mind.adopt(edit self, chosen: Route, now: Tick) {
+  is_news = chosen.distance != @route.distance or chosen.via != @route.via
+  if is_news and @update_at <= now { @update_at = now + reaction_time }
+  if chosen.distance < no_way and chosen.standing().beats(@record) { @record = chosen.standing() }
   @route = chosen
 }
 
@@ -39,7 +80,7 @@ pub fn Mind.speak(self, id: JunctionId, listener: JunctionId, now: Tick) -> Anno
   }
 
   if not has_turn(id, now) and not (@remedies.hurries and @update_at == now) { return none }
-  said = Announcement { distance: @route.distance, sent_at: now }
+  said = Announcement { distance: @route.distance, edition: @route.edition, sent_at: now }
   if @route.via != listener { return said }
   match @remedies.horizon {
     :open => said

@@ -1,17 +1,24 @@
 // The remedies that can be painted on a junction.
 
-pub type Remedy = split_horizon | poison_reverse | triggered_updates
+pub type Remedy = split_horizon | poison_reverse | triggered_updates | hold_down | sequence_numbers
 
 // What a junction tells the neighbor that its route came from: the route, nothing, or "no way".
 pub type Horizon = open | split | poisoned
 
-pub data Remedies { horizon: Horizon = :open, hurries: Bool = false }
+pub data Remedies {
+  horizon: Horizon = :open,
+  hurries: Bool = false,
+  holds_down: Bool = false,
+  checks_editions: Bool = false,
+}
 
 pub fn Remedies.has(self, remedy: Remedy) -> Bool {
   match remedy {
     :split_horizon => @horizon == :split
     :poison_reverse => @horizon == :poisoned
     :triggered_updates => @hurries
+    :hold_down => @holds_down
+    :sequence_numbers => @checks_editions
   }
 }
 
@@ -23,5 +30,7 @@ pub fn Remedies.plus(self, remedy: Remedy) -> Remedies {
     :split_horizon => Remedies { ..self, horizon: :split }
     :poison_reverse => Remedies { ..self, horizon: :poisoned }
     :triggered_updates => Remedies { ..self, hurries: true }
+    :hold_down => Remedies { ..self, holds_down: true }
+    :sequence_numbers => Remedies { ..self, checks_editions: true }
   }
 }

@@ -47,6 +47,36 @@ test "triggered updates count to infinity sooner, but still count" {
   expect hurried.ticks_to_give_up < plain.ticks_to_give_up * 2 / 3
 }
 
+test "a junction in hold-down believes nobody for nine seconds, even with a good way on offer" {
+  var network = painted([(0, 1), (1, 2), (2, 0)], [:hold_down])
+  network.set_cut(0, 1, true)
+  for _ in 0..9 * ticks_per_second - 1 { network.step() }
+  expect beliefs(network) == [0, no_way, 1]
+  network.step()
+  expect beliefs(network) == [0, 2, 1]
+}
+
+test "washing a hold-down off ends it at once" {
+  var network = painted([(0, 1), (1, 2), (2, 0)], [:hold_down])
+  network.set_cut(0, 1, true)
+  network.set_remedies(1, Remedies {})
+  expect beliefs(network) == [0, 2, 1]
+}
+
+test "hold-down and sequence numbers each keep a triangle from looping or counting" {
+  aftermath = after_cut(painted(triangle, [each(Remedy.hold_down, Remedy.sequence_numbers)]))
+  expect aftermath.longest_loop == 0 and aftermath.highest_count == 2
+}
+
+test "with sequence numbers, a longer way is taken once a new edition has come along it" {
+  var network = painted([(0, 1), (1, 2), (2, 3), (3, 4), (4, 0)], [:sequence_numbers])
+  run_for(edit network, 4)
+  network.set_cut(0, 1, true)
+  expect beliefs(network)[1] == no_way
+  run_for(edit network, 15)
+  expect beliefs(network) == [0, 4, 3, 2, 1]
+}
+
 test "poison reverse replaces split horizon, and leaves the other remedies" {
   remedies = Remedies {}.plus(:triggered_updates).plus(:split_horizon).plus(:poison_reverse)
   expect remedies == Remedies { horizon: :poisoned, hurries: true }

@@ -1,40 +1,59 @@
 // A junction's belief about the way, and how the best one is picked from what it has heard.
-import ./announcement { Distance, JunctionId, no_way }
+import ./announcement { Announcement, Distance, Edition, JunctionId, Standing, no_way }
 import ./wire { Wire }
 
 // `via` is the neighbor that parcels are handed to. The destination has none, and nor does a
 // junction that knows of no way.
-pub data Route { via: JunctionId? = none, distance: Distance = no_way }
+pub data Route { via: JunctionId? = none, distance: Distance = no_way, edition: Edition = 0 }
   where (via is not none) == (0 < distance < no_way)
 
-// The route is one hop longer than a claim that was heard from the neighbor that it goes through.
-pub spec fn Route.rests_on(self, wires: [Wire]) -> Bool {
-  via = @via else return true
-  any wire in wires {
-    wire.from == via and wire.heard is some(heard) and @distance == heard.distance + 1
+pub fn Route.standing(self) -> Standing { Standing { edition: @edition, distance: @distance } }
+
+// Which claims a junction is willing to believe. Without a remedy, it believes anyone.
+pub type Trust = anyone | nobody | better_than(Standing)
+
+pub fn Trust.admits(self, heard: Announcement) -> Bool {
+  match self {
+    :anyone => true
+    :nobody => false
+    :better_than(bar) => heard.standing().beats(bar)
   }
 }
 
-// No claim that was heard would give a shorter route.
-pub spec fn Route.is_shortest(self, wires: [Wire]) -> Bool {
+// The route is one hop longer than a claim that was heard from the neighbor that it goes through.
+pub spec fn Route.rests_on(self, wires: [Wire], trust: Trust) -> Bool {
+  via = @via else return true
+  any wire in wires {
+    wire.from == via
+      and wire.heard is some(heard)
+      and trust.admits(heard)
+      and @distance == heard.distance + 1
+      and @edition == heard.edition
+  }
+}
+
+// No claim that was heard, and can be trusted, would give a shorter route.
+pub spec fn Route.is_shortest(self, wires: [Wire], trust: Trust) -> Bool {
   every wire in wires {
-    if wire.heard is some(heard) { @distance <= heard.distance + 1 }
+    if wire.heard is some(heard) and trust.admits(heard) { @distance <= heard.distance + 1 }
   }
 }
 
 // A tie goes to the neighbor that's already believed, so that routes don't flicker.
-pub fn best_offer(wires: [Wire], believed: JunctionId?) -> Route {
-  claim result.distance > 0 and result.rests_on(wires) and result.is_shortest(wires)
+pub fn best_offer(wires: [Wire], trust: Trust, believed: JunctionId?) -> Route {
+  claim result.distance > 0 and result.rests_on(wires, trust) and result.is_shortest(wires, trust)
 
   var best = Route {}
   for at, wire in wires {
-    invariant best.distance > 0 and best.rests_on(wires) and best.is_shortest(wires[..at])
+    invariant best.distance > 0
+      and best.rests_on(wires, trust)
+      and best.is_shortest(wires[..at], trust)
 
     heard = wire.heard else continue
     distance = heard.distance + 1
-    if distance >= no_way { continue }
+    if distance >= no_way or not trust.admits(heard) { continue }
     if distance < best.distance or (distance == best.distance and believed == wire.from) {
-      best = Route { via: wire.from, distance }
+      best = Route { via: wire.from, distance, edition: heard.edition }
     }
   }
 
