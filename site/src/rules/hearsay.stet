@@ -46,11 +46,13 @@ spec fn is_said(pulse: Announcement, speaker: Mind, now: Tick) -> Bool {
 // ## The two halves of a tick, which the proof takes one at a time
 
 pub spec fn has_listened(before: Junction, after: Junction, now: Tick) -> Bool {
-  after.wires.size == before.wires.size and every at, wire in after.wires {
-    is_same_wire(before.wires[at], wire)
-      and hears_only_arrivals(before.wires[at], wire, now)
-      and every pulse in wire.pulses { before.wires[at].pulses.has(pulse) }
-  }
+  not before.mind.record.beats(after.mind.record)
+    and after.wires.size == before.wires.size
+    and every at, wire in after.wires {
+      is_same_wire(before.wires[at], wire)
+        and hears_only_arrivals(before.wires[at], wire, now)
+        and every pulse in wire.pulses { before.wires[at].pulses.has(pulse) }
+    }
 }
 
 pub spec fn has_carried(before: Junction, after: Junction, minds: [Mind], now: Tick) -> Bool {

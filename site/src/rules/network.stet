@@ -1,5 +1,6 @@
 // The whole web of junctions, which all look for the way to one destination.
 import ./announcement { JunctionId, Tick }
+import ./cure
 import ./hearsay
 import ./junction { Junction }
 import ./loops { Loop }
@@ -13,6 +14,7 @@ pub type Network {
 }
   claim @destination < @junctions.size
   claim has_known_neighbors(@junctions)
+  claim cure.claims_are_within_records(@junctions)
   // A junction only ever hears what a neighbor said, once that has crossed the link between them.
   claim every method {
     hearsay.invents_nothing((old self).junctions, @junctions, @now)
@@ -43,7 +45,19 @@ pub fn Network.directions(self) -> List<JunctionId?> {
 pub fn Network.loops(self) -> List<Loop> {
   claim loops.are_the_cycles(@directions(), result)
 
-  loops.find(@directions())
+  // No loop is ever made only of junctions that have sequence numbers, whenever they were painted.
+  claim every found in result {
+    any id in found { not cure.is_protected(@junctions, id) }
+  }
+
+  marked = loops.find(@directions())
+  prove every found in marked {
+    any id in found { not cure.is_protected(@junctions, id) }
+  } by {
+    cure.some_member_is_unprotected(@junctions, @directions(), found)
+  }
+
+  marked
 }
 
 pub fn Network.has_link(self, a: JunctionId, b: JunctionId) -> Bool {
