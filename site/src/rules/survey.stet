@@ -1,0 +1,41 @@
+// The truth about a network, which the viewer may know and the junctions may not.
+import ./announcement { Distance, JunctionId, no_way }
+import ./network { Network }
+
+// The fewest whole links from each junction to the destination.
+pub fn true_distances(network: Network) -> List<Distance> {
+  var distances = List.filled(network.junctions.size, Distance(no_way))
+  var frontier: List<JunctionId> = [network.destination]
+  distances[network.destination] = 0
+  for distance in 1..no_way {
+    for id in replace(edit frontier, []) {
+      for wire in network.junctions[id].wires {
+        if wire.is_cut or distances[wire.from] < no_way { continue }
+        distances[wire.from] = distance
+        frontier.push(wire.from)
+      }
+    }
+  }
+
+  distances
+}
+
+// Whether every junction's belief is true.
+pub fn is_settled(network: Network) -> Bool {
+  true_distances(network) == network.junctions.map(junction => junction.mind.route.distance)
+}
+
+// A route is sound if following the directions leads to the destination. It leans on nothing if
+// they go round a loop, or end at a junction that has no way.
+pub type Footing = sound | leaning | no_route
+
+pub fn footing(network: Network, id: JunctionId) -> Footing {
+  if network.junctions[id].mind.route.distance == no_way { return :no_route }
+  var at = id
+  for _ in network.junctions {
+    if at == network.destination { return :sound }
+    at = network.junctions[at].mind.route.via else break
+  }
+
+  :leaning
+}

@@ -1,0 +1,74 @@
+import ./remedies { Remedies, Remedy }
+import ./sample_webs { beliefs, chain, run_for, settled, web }
+
+test "true distances go round a cut, and are infinite beyond one" {
+  var network = web([(0, 1), (1, 2), (2, 3), (3, 0), (3, 4)])
+  expect true_distances(network) == [0, 1, 2, 1, 2]
+  network.set_cut(0, 1, true)
+  network.set_cut(3, 4, true)
+  expect true_distances(network) == [0, 3, 2, 1, no_way]
+}
+
+test "a junction sixteen hops away has no way, and one that's fifteen away has" {
+  var network = web(List.filled_by(17, id => (id, id + 1)))
+  run_for(edit network, 60)
+  expect beliefs(network)[14..] == [14, 15, no_way, no_way]
+  expect is_settled(network)
+}
+
+test "routes lean on nothing from a cut until the count ends" {
+  var network = settled(chain)
+  expect footing(network, 3) == :sound and is_settled(network)
+  network.set_cut(0, 1, true)
+  expect footing(network, 3) == :leaning and not is_settled(network)
+  run_for(edit network, 30)
+  expect footing(network, 3) == :no_route and is_settled(network)
+  expect footing(network, 0) == :sound
+}
+
+test "a route that leads to a junction with no way leans on nothing" {
+  var network = settled(chain)
+  network.set_remedies(1, Remedies { holds_down: true })
+  network.set_cut(0, 1, true)
+  expect (footing(network, 1), footing(network, 2)) == (:no_route, :leaning)
+}
+
+type SmallId = Int where 0 <= it < 6
+
+type Meddling =
+  | link(SmallId, SmallId)
+  | cut(SmallId, SmallId)
+  | mend(SmallId, SmallId)
+  | paint(SmallId, Remedy)
+  | wash(SmallId)
+  | move_destination(SmallId)
+  | wait(u8)
+
+fn meddle(edit network: Network, meddling: Meddling) {
+  match meddling {
+    :link(a, b) => network.link(a, b, 20 + a * 9)
+    :cut(a, b) => network.set_cut(a, b, true)
+    :mend(a, b) => network.set_cut(a, b, false)
+    :paint(id, remedy) => network.set_remedies(id, network.junctions[id].mind.remedies.plus(remedy))
+    :wash(id) => network.set_remedies(id, Remedies {})
+    :move_destination(id) => network.move_destination(id)
+    :wait(ticks) => for _ in 0..ticks { network.step() }
+  }
+}
+
+test "whatever is done to a network, it learns the truth once it's left alone" (
+  meddlings: [Meddling],
+) {
+  set_time_limit(2m)
+  var network = settled([(0, 1), (1, 2), (2, 3), (3, 1), (3, 4), (4, 5), (5, 2)])
+  for meddling in meddlings { meddle(edit network, meddling) }
+
+  var quiet_seconds = 0
+  for _ in 0..240 {
+    run_for(edit network, 1)
+    quiet_seconds = if is_settled(network) { quiet_seconds + 1 } else { 0 }
+    if quiet_seconds == 10 { break }
+  }
+
+  expect quiet_seconds == 10
+}
