@@ -1,0 +1,110 @@
+// The islands, their junctions and the links between them. Each island has a shape that teaches
+// something different when its bridge is cut. Places are in the chart's own units, with y down.
+import shading { Vec2, vec2 }
+import ./rules/announcement { JunctionId }
+import ./rules/network { Network }
+import ./rules/wire { Length }
+
+pub const size = vec2(184, 96)
+
+// Where the parcels that run out of hops are heaped.
+pub const pile_at = vec2(164, 82)
+
+pub table Island | title: Str {
+  home           | "Home Island"
+  spit           | "the Spit"
+  tripod         | "the Tripod"
+  tangle         | "the Tangle"
+  long_way       | "the Long Way"
+  atoll          | "the Atoll"
+}
+
+pub table Place | title: Str | island: Island | x: F32 | y: F32 {
+  harbor        | "Harbor"   | :home          | 88     | 43
+  mill          | "Mill"     | :home          | 75     | 35
+  chapel        | "Chapel"   | :home          | 88     | 27
+  market        | "Market"   | :home          | 102    | 35
+  forge         | "Forge"    | :home          | 101    | 51
+  orchard       | "Orchard"  | :home          | 87     | 58
+  well          | "Well"     | :home          | 74     | 50
+
+  dune          | "Dune"     | :spit          | 54     | 24
+  marram        | "Marram"   | :spit          | 40     | 19
+  shingle       | "Shingle"  | :spit          | 26     | 21
+  point         | "Point"    | :spit          | 14     | 29
+
+  anvil         | "Anvil"    | :tripod        | 50     | 50
+  kettle        | "Kettle"   | :tripod        | 36     | 43
+  ladle         | "Ladle"    | :tripod        | 37     | 58
+  spout         | "Spout"    | :tripod        | 23     | 48
+
+  bramble       | "Bramble"  | :tangle        | 125    | 27
+  thistle       | "Thistle"  | :tangle        | 131    | 13
+  gorse         | "Gorse"    | :tangle        | 140    | 25
+  nettle        | "Nettle"   | :tangle        | 137    | 39
+  briar         | "Briar"    | :tangle        | 146    | 10
+  teasel        | "Teasel"   | :tangle        | 155    | 21
+  burdock       | "Burdock"  | :tangle        | 153    | 37
+  ivy           | "Ivy"      | :tangle        | 168    | 30
+  holly         | "Holly"    | :tangle        | 168    | 13
+
+  ferry         | "Ferry"    | :long_way      | 122    | 61
+  cairn         | "Cairn"    | :long_way      | 137    | 59
+  tarn          | "Tarn"     | :long_way      | 151    | 57
+  scree         | "Scree"    | :long_way      | 131    | 73
+  heath         | "Heath"    | :long_way      | 118    | 80
+  stile         | "Stile"    | :long_way      | 104    | 84
+
+  coral         | "Coral"    | :atoll         | 69     | 72
+  conch         | "Conch"    | :atoll         | 81     | 82
+  pearl         | "Pearl"    | :atoll         | 70     | 90
+  cowrie        | "Cowrie"   | :atoll         | 56     | 87
+  urchin        | "Urchin"   | :atoll         | 55     | 74
+}
+
+pub fn Place.id(self) -> JunctionId { Int(self) }
+pub fn Place.at(self) -> Vec2 { vec2(@x, @y) }
+
+pub fn place_of(id: JunctionId) -> Place { Place.all[id] }
+
+pub data Link { a: Place, b: Place }
+
+pub fn Link.is_bridge(self) -> Bool { @a.island != @b.island }
+pub fn Link.middle(self) -> Vec2 { @a.at().mix(@b.at(), 0.5) }
+
+// Each road is a list of the places that it passes through.
+const roads: List<List<Place>> = [
+  [:harbor, :mill, :chapel, :market, :forge, :orchard, :well, :mill],
+  [:market, :harbor, :orchard],
+  [:mill, :dune, :marram, :shingle, :point],
+  [:well, :anvil, :kettle, :ladle, :anvil],
+  [:kettle, :spout],
+  [
+    :market, :bramble, :thistle, :briar, :teasel, :ivy, :burdock, :nettle, :bramble, :gorse,
+    :thistle,
+  ],
+  [:nettle, :gorse, :teasel, :holly],
+  [:teasel, :burdock],
+  [:forge, :ferry, :cairn, :tarn],
+  [:cairn, :scree, :heath, :stile, :conch],
+  [:ferry, :scree],
+  [:orchard, :coral, :urchin, :cowrie, :pearl, :conch, :coral],
+]
+
+pub const links: List<Link> = roads.flat_map(road => links_along(road))
+
+fn links_along(road: [Place]) -> List<Link> {
+  List.filled_by(road.size - 1, at => Link { a: road[at], b: road[at + 1] })
+}
+
+// Announcements all travel at one speed, so a longer link takes longer.
+pub fn Link.crossing_time(self) -> Length {
+  ((@a.at() - @b.at()).length() * 3.4).to_int_clamped(1, 1000)
+}
+
+// The chart's network, before anyone has said anything.
+pub fn network() -> Network {
+  var web = Network(Place.all.size, Place.harbor.id())
+  for link in links { web.link(link.a.id(), link.b.id(), link.crossing_time()) }
+  web
+}
