@@ -20,20 +20,20 @@ pub table Island | title: Str {
 }
 
 pub table Place | title: Str | island: Island | x: F32 | y: F32 {
-  harbor        | "Harbor"   | :home          | 88     | 43
-  mill          | "Mill"     | :home          | 75     | 35
-  chapel        | "Chapel"   | :home          | 88     | 27
-  market        | "Market"   | :home          | 102    | 35
-  forge         | "Forge"    | :home          | 101    | 51
-  orchard       | "Orchard"  | :home          | 87     | 58
-  well          | "Well"     | :home          | 74     | 50
+  harbor        | "Harbor"   | :home          | 89     | 44
+  mill          | "Mill"     | :home          | 74     | 35
+  chapel        | "Chapel"   | :home          | 85     | 24
+  market        | "Market"   | :home          | 101    | 33
+  forge         | "Forge"    | :home          | 104    | 50
+  orchard       | "Orchard"  | :home          | 88     | 59
+  well          | "Well"     | :home          | 72     | 51
 
   dune          | "Dune"     | :spit          | 54     | 24
   marram        | "Marram"   | :spit          | 40     | 19
   shingle       | "Shingle"  | :spit          | 26     | 21
   point         | "Point"    | :spit          | 14     | 29
 
-  anvil         | "Anvil"    | :tripod        | 50     | 50
+  anvil         | "Anvil"    | :tripod        | 49     | 50
   kettle        | "Kettle"   | :tripod        | 36     | 43
   ladle         | "Ladle"    | :tripod        | 37     | 58
   spout         | "Spout"    | :tripod        | 23     | 48
@@ -48,18 +48,18 @@ pub table Place | title: Str | island: Island | x: F32 | y: F32 {
   ivy           | "Ivy"      | :tangle        | 168    | 30
   holly         | "Holly"    | :tangle        | 168    | 13
 
-  ferry         | "Ferry"    | :long_way      | 122    | 61
-  cairn         | "Cairn"    | :long_way      | 137    | 59
-  tarn          | "Tarn"     | :long_way      | 151    | 57
-  scree         | "Scree"    | :long_way      | 131    | 73
-  heath         | "Heath"    | :long_way      | 118    | 80
+  ferry         | "Ferry"    | :long_way      | 124    | 62
+  cairn         | "Cairn"    | :long_way      | 139    | 60
+  tarn          | "Tarn"     | :long_way      | 154    | 57
+  scree         | "Scree"    | :long_way      | 133    | 74
+  heath         | "Heath"    | :long_way      | 119    | 81
   stile         | "Stile"    | :long_way      | 104    | 84
 
-  coral         | "Coral"    | :atoll         | 69     | 72
-  conch         | "Conch"    | :atoll         | 81     | 82
-  pearl         | "Pearl"    | :atoll         | 70     | 90
-  cowrie        | "Cowrie"   | :atoll         | 56     | 87
-  urchin        | "Urchin"   | :atoll         | 55     | 74
+  coral         | "Coral"    | :atoll         | 67     | 70
+  conch         | "Conch"    | :atoll         | 81     | 80
+  pearl         | "Pearl"    | :atoll         | 72     | 91
+  cowrie        | "Cowrie"   | :atoll         | 55     | 89
+  urchin        | "Urchin"   | :atoll         | 51     | 75
 }
 
 pub fn Place.id(self) -> JunctionId { Int(self) }

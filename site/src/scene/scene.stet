@@ -1,0 +1,30 @@
+// Draws the world, from the sea upward.
+import browser
+import graphics as g
+import shading { black }
+import ../stage { Stage }
+import ../world { World }
+import ./ground
+import ./landscape { Landscape }
+
+// What's kept on the GPU from one frame to the next.
+pub type Scene { stage: Stage, ground: g.Texture }
+
+pub fn Scene.new(canvas: HTMLCanvasElement, stage: Stage) -> Scene {
+  Scene { stage, ground: ground.bake(stage, canvas.width, canvas.height) }
+}
+
+pub fn Scene.fits(self, canvas: HTMLCanvasElement, stage: Stage) -> Bool {
+  stage == @stage and @ground.width == canvas.width and @ground.height == canvas.height
+}
+
+pub fn Scene.draw(self, canvas: HTMLCanvasElement, world: World) {
+  var frame = g.Frame.new(canvas)
+  pixel_size = @stage.camera.size.y / F32(frame.height)
+  beliefs = landscape.spread_beliefs(edit frame, @stage, world.moods)
+  land = Landscape { ground: @ground, beliefs, stage: @stage, time: world.seconds() }
+  frame.render_to_screen(black, (edit pass) => {
+    pass.camera = @stage.camera
+    pass.fill(pixel => land.color_at(pixel.position_2d(), pixel_size))
+  })
+}

@@ -1,0 +1,25 @@
+// The page's state. The world lives here and not with the GPU's things, so it outlasts a lost GPU.
+import shading { Vec2, vec2 }
+import ./rules/announcement { ticks_per_second }
+import ./stage { Stage }
+import ./world { World }
+
+pub var world = World()
+pub var stage = Stage(vec2(960, 600))
+
+// The part of a tick that has passed and hasn't been played yet.
+var unspent_ticks = 0.25
+
+pub fn resize(window: Vec2) {
+  fitted = Stage(window)
+  if fitted != @stage { @stage = fitted }
+}
+
+// A hidden tab gets no frames, so a long gap only counts for a little.
+pub fn pass_time(seconds: F64) {
+  @unspent_ticks += min(seconds, 0.1) * F64(ticks_per_second)
+  while @unspent_ticks >= 1.0 {
+    @world.step()
+    @unspent_ticks -= 1.0
+  }
+}

@@ -1,0 +1,45 @@
+// Fits the chart into the window, clear of the words above it and the tools below.
+import shading { Camera2d, Vec2, vec2 }
+import ./chart
+import ./rules/announcement { JunctionId }
+
+// The stage has the chart's units, with (0, 0) in the middle of the chart. In a tall window, the
+// chart is given a quarter turn. `scale` is how many CSS pixels there are to a unit.
+pub data Stage { camera: Camera2d, scale: F32, is_turned: Bool }
+
+// `window` is in CSS pixels.
+pub fn Stage.new(window: Vec2) -> Stage {
+  is_turned = window.y > window.x
+  (above, below) = margins(window)
+  room = vec2(max(window.x, 1), max(window.y - above - below, 1))
+  needed = if is_turned { vec2(chart.size.y + 8, chart.size.x) } else { chart.size }
+  scale = min(room.x / needed.x, room.y / needed.y)
+  middle = vec2(window.x / 2, above + room.y / 2)
+  Stage { camera: Camera2d { top_left: middle / -scale, size: window / scale }, scale, is_turned }
+}
+
+// These match the room that style.css takes, at the top and at the bottom.
+fn margins(window: Vec2) -> (F32, F32) {
+  if window.y > window.x { (150, 150) } else if window.y < 520 { (10, 60) } else { (70, 110) }
+}
+
+// Where a point of the chart is on the stage.
+pub fn Stage.place(self, on_chart: Vec2) -> Vec2 {
+  centered = on_chart - chart.size / 2
+  if @is_turned { centered.perpendicular() } else { centered }
+}
+
+pub fn Stage.spot(self, id: JunctionId) -> Vec2 { @place(chart.place_of(id).at()) }
+
+// Where a point of the stage is in the window, from (0, 0) to (1, 1).
+pub fn Stage.uv(self, at: Vec2) -> Vec2 { (at - @camera.top_left) / @camera.size }
+
+// Where a point of the chart is in the window, in CSS pixels.
+pub fn Stage.to_window(self, on_chart: Vec2) -> Vec2 {
+  (@place(on_chart) - @camera.top_left) * @scale
+}
+
+pub fn Stage.to_chart(self, in_window: Vec2) -> Vec2 {
+  at = @camera.top_left + in_window / @scale
+  (if @is_turned { at.perpendicular() * -1 } else { at }) + chart.size / 2
+}

@@ -1,0 +1,33 @@
+// What the page's tests share: a tab with a GPU, and ways to look at places on the chart.
+import shading { Vec2, vec2 }
+import test_tabs { BrowserTab, css, open_blank_tab, wait }
+import ./stage { Stage }
+
+pub const window = vec2(1100, 700)
+
+// The test's GPU is slow, so it only draws when `look` asks it to.
+pub fn open_world(size: Vec2 = window) -> BrowserTab {
+  tab = open_blank_tab()
+  tab.add_gpu()
+  tab.resize(size.x.to_int_clamped(), size.y.to_int_clamped())
+  tab.visit("/")
+  look(tab)
+  tab
+}
+
+pub fn look(tab: BrowserTab) {
+  tab.set_gpu_drawing(true)
+  wait(50ms)
+  tab.set_gpu_drawing(false)
+}
+
+// Each channel runs from 0 to 255.
+pub data Color { r: Int, g: Int, b: Int }
+
+pub fn Color.brightness(self) -> Int { (@r + @g + @b) / 3 }
+
+pub fn color_on(tab: BrowserTab, on_chart: Vec2, size: Vec2 = window) -> Color {
+  at = Stage(size).to_window(on_chart)
+  pixel = tab.color_at(css("canvas"), F64(at.x), F64(at.y))
+  Color { r: pixel.r, g: pixel.g, b: pixel.b }
+}
