@@ -1,6 +1,6 @@
 import test_tabs { open_tab, wait }
 import ./chart { Place }
-import ./viewing { color_on, look, open_world }
+import ./viewing { color_on, count_across, look, open_world }
 
 with test_tabs
 
@@ -18,6 +18,22 @@ test "the ground is gold at the lighthouse, green two hops away and blue at five
 
   sea = color_on(tab, vec2(15, 80))
   expect sea.brightness() < 45 and sea.b > sea.r
+}
+
+test "junctions show their numbers, and links join them" {
+  set_time_limit(3m)
+  tab = open_world()
+
+  // A 1 has ink in its very middle, and a 0 has none. The lighthouse's face is bright.
+  expect color_on(tab, Place.mill.at()).brightness() > 180
+  expect color_on(tab, Place.mill.at() + vec2(1.3, 0)).brightness() < 40
+  expect color_on(tab, Place.harbor.at()).r > 200
+  expect count_across(tab, Place.harbor.at(), 1.2, color => color.brightness() < 80) >= 4
+
+  // No route uses this link, so only its cable is there.
+  idle = Place.kettle.at().mix(Place.ladle.at(), 0.5)
+  expect count_across(tab, idle, 0.6, color => color.r > 80) >= 1
+  expect count_across(tab, idle + vec2(-2, 0), 0.6, color => color.r > 80) == 0
 }
 
 test "a tall window turns the chart, and the picture comes back after the GPU is lost" {

@@ -5,7 +5,7 @@ import ./rules/announcement { JunctionId }
 import ./rules/network { Network }
 import ./rules/wire { Length }
 
-pub const size = vec2(184, 96)
+pub const size = vec2(184, 100)
 
 // Where the parcels that run out of hops are heaped.
 pub const pile_at = vec2(164, 82)
@@ -26,14 +26,14 @@ pub table Place | title: Str | island: Island | x: F32 | y: F32 {
   market        | "Market"   | :home          | 101    | 33
   forge         | "Forge"    | :home          | 104    | 50
   orchard       | "Orchard"  | :home          | 88     | 59
-  well          | "Well"     | :home          | 72     | 51
+  well          | "Well"     | :home          | 73     | 49
 
   dune          | "Dune"     | :spit          | 54     | 24
   marram        | "Marram"   | :spit          | 40     | 19
   shingle       | "Shingle"  | :spit          | 26     | 21
   point         | "Point"    | :spit          | 14     | 29
 
-  anvil         | "Anvil"    | :tripod        | 49     | 50
+  anvil         | "Anvil"    | :tripod        | 49     | 49
   kettle        | "Kettle"   | :tripod        | 36     | 43
   ladle         | "Ladle"    | :tripod        | 37     | 58
   spout         | "Spout"    | :tripod        | 23     | 48
@@ -53,13 +53,13 @@ pub table Place | title: Str | island: Island | x: F32 | y: F32 {
   tarn          | "Tarn"     | :long_way      | 154    | 57
   scree         | "Scree"    | :long_way      | 133    | 74
   heath         | "Heath"    | :long_way      | 119    | 81
-  stile         | "Stile"    | :long_way      | 104    | 84
+  stile         | "Stile"    | :long_way      | 105    | 85
 
-  coral         | "Coral"    | :atoll         | 67     | 70
-  conch         | "Conch"    | :atoll         | 81     | 80
-  pearl         | "Pearl"    | :atoll         | 72     | 91
-  cowrie        | "Cowrie"   | :atoll         | 55     | 89
-  urchin        | "Urchin"   | :atoll         | 51     | 75
+  coral         | "Coral"    | :atoll         | 68     | 74
+  conch         | "Conch"    | :atoll         | 82     | 81
+  pearl         | "Pearl"    | :atoll         | 73     | 92
+  cowrie        | "Cowrie"   | :atoll         | 56     | 91
+  urchin        | "Urchin"   | :atoll         | 52     | 77
 }
 
 pub fn Place.id(self) -> JunctionId { Int(self) }

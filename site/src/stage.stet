@@ -1,5 +1,5 @@
 // Fits the chart into the window, clear of the words above it and the tools below.
-import shading { Camera2d, Vec2, vec2 }
+import shading { Camera2d, Vec2, clamp, vec2 }
 import ./chart
 import ./rules/announcement { JunctionId }
 
@@ -29,7 +29,14 @@ pub fn Stage.place(self, on_chart: Vec2) -> Vec2 {
   if @is_turned { centered.perpendicular() } else { centered }
 }
 
+pub fn Stage.unplace(self, at: Vec2) -> Vec2 {
+  (if @is_turned { at.perpendicular() * -1 } else { at }) + chart.size / 2
+}
+
 pub fn Stage.spot(self, id: JunctionId) -> Vec2 { @place(chart.place_of(id).at()) }
+
+// A junction is drawn larger in a small window, so that its number can still be read.
+pub fn Stage.junction_radius(self) -> F32 { clamp(8 / @scale, 1.95, 3.2) }
 
 // Where a point of the stage is in the window, from (0, 0) to (1, 1).
 pub fn Stage.uv(self, at: Vec2) -> Vec2 { (at - @camera.top_left) / @camera.size }
@@ -40,6 +47,5 @@ pub fn Stage.to_window(self, on_chart: Vec2) -> Vec2 {
 }
 
 pub fn Stage.to_chart(self, in_window: Vec2) -> Vec2 {
-  at = @camera.top_left + in_window / @scale
-  (if @is_turned { at.perpendicular() * -1 } else { at }) + chart.size / 2
+  @unplace(@camera.top_left + in_window / @scale)
 }

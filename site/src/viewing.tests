@@ -31,3 +31,13 @@ pub fn color_on(tab: BrowserTab, on_chart: Vec2, size: Vec2 = window) -> Color {
   pixel = tab.color_at(css("canvas"), F64(at.x), F64(at.y))
   Color { r: pixel.r, g: pixel.g, b: pixel.b }
 }
+
+// How many of the points on a short, level line pass a test.
+pub fn count_across(tab: BrowserTab, middle: Vec2, reach: F32, passes: fn(Color) -> Bool) -> Int {
+  var count = 0
+  for step in -8..=8 {
+    if passes(color_on(tab, middle + vec2(F32(step) / 8 * reach, 0))) { count += 1 }
+  }
+
+  count
+}

@@ -1,5 +1,5 @@
 // The chart's network as it runs, with all that the picture needs to remember about it.
-import ./chart
+import ./chart { Link }
 import ./moods { Mood }
 import ./rules/announcement { ticks_per_second }
 import ./rules/network { Network }
@@ -16,6 +16,22 @@ pub fn World.new() -> World {
 }
 
 pub fn World.seconds(self) -> F32 { F32(F64(@network.now) / F64(ticks_per_second)) }
+
+// Each link once, though the network has a wire for each direction.
+pub fn World.links(self) -> List<Link> {
+  var links = List<Link>()
+  for id, junction in @network.junctions {
+    for wire in junction.wires {
+      if id < wire.from {
+        links.push(Link { a: chart.place_of(id), b: chart.place_of(wire.from) })
+      }
+    }
+  }
+
+  links
+}
+
+pub fn World.is_cut(self, link: Link) -> Bool { @network.is_cut(link.a.id(), link.b.id()) }
 
 // Moves the world on by one tick.
 pub fn World.step(edit self) {

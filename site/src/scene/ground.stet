@@ -19,19 +19,21 @@ pub fn Ground.read_from(texture: g.Texture, uv: Vec2) -> Ground {
 data Ridge { from: Vec2, to: Vec2 }
 
 pub fn bake(stage: Stage, width: g.Extent, height: g.Extent) -> g.Texture {
-  ridges = gpu.Buffer.of(chart.links
-    .filter(link => not link.is_bridge())
-    .map(link => Ridge { from: stage.place(link.a.at()), to: stage.place(link.b.at()) }))
-
+  on_land = chart.links.filter(link => not link.is_bridge())
+  ridges = gpu.Buffer.of(on_land.map(link => Ridge { from: link.a.at(), to: link.b.at() }))
   pile = stage.place(chart.pile_at)
   sampler = g.Sampler { repeats: false, mipmaps: false }
   g.create_texture_by_drawing(width, height, transparent, sampler: sampler, (edit pass) => {
     pass.camera = stage.camera
-    pass.fill_with_alpha(:replace, pixel => ground_at(pixel.position_2d(), ridges.items(), pile))
+    pass.fill_with_alpha(:replace, pixel => {
+      at = pixel.position_2d()
+      ground_at(stage.unplace(at), ridges.items(), at - pile)
+    })
   })
 }
 
-fn ground_at(at: Vec2, ridges: [Ridge], pile: Vec2) -> Rgba {
+// The sandbar is measured on the stage, so that it lies level under the pile in any window.
+fn ground_at(at: Vec2, ridges: [Ridge], from_pile: Vec2) -> Rgba {
   // Adding up exponentials gives a smooth minimum, which rounds off the bays between ridges.
   var nearness: F32 = 1e-30
   for ridge in ridges {
@@ -41,9 +43,9 @@ fn ground_at(at: Vec2, ridges: [Ridge], pile: Vec2) -> Rgba {
   inland = ln(nearness) * 1.5
 
   // However deep a bay is, it stops short of the links.
-  ragged = (rough(at * 0.115 + vec2(3, 11)) - 0.5) * 11
+  ragged = (rough(at * 0.115 + vec2(-7.3, 5.6)) - 0.5) * 11
   coast = inland + 5.4 + max(ragged, ragged * 0.3 - 0.9)
-  sandbar = 3.4 - ((at - pile) * vec2(0.28, 1)).length() + ragged * 0.22
+  sandbar = 3.4 - (from_pile * vec2(0.28, 1)).length() + ragged * 0.22
   rgba(coast, sandbar, crags(at * 0.085 + vec2(40, 7)), rough(at * 0.17 + vec2(9, 31)))
 }
 
@@ -54,7 +56,7 @@ fn rough(at: Vec2) -> F32 {
   var sum: F32 = 0, weight: F32 = 0.52, point = at
   for _ in 0..5 {
     sum += noise(point) * weight
-    (point, weight) = (point.rotate(next_octave), weight * 0.48)
+    (point, weight) = (point.rotate(next_octave), weight * 0.42)
   }
 
   sum
@@ -65,7 +67,7 @@ fn crags(at: Vec2) -> F32 {
   var sum: F32 = 0, weight: F32 = 0.56, point = at
   for _ in 0..4 {
     sum += (1 - (noise(point) * 2 - 1).abs()) * weight
-    (point, weight) = (point.rotate(next_octave), weight * 0.38)
+    (point, weight) = (point.rotate(next_octave), weight * 0.33)
   }
 
   sum

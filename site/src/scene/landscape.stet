@@ -82,7 +82,7 @@ fn Landscape.land(self, at: Vec2, here: Ground, pixel_size: F32) -> Rgb {
   tint = terraces(belief.r + (here.wander - 0.5) * 0.7).mix(palette.fog * 0.3, belief.b)
   contour = smoothstep(pixel_size * 1.1, 0, abs(fract(altitude) - 0.5) / max(slope.length(), 0.01))
   beach = smoothstep(0.55, 0.1, here.coast)
-  tint * (0.07 + moonlight * moonlight * 0.6 + contour * 0.13) + (tint + 0.15) * (beach * 0.3)
+  tint * (0.045 + moonlight * moonlight * 0.46 + contour * 0.13) + (tint + 0.15) * (beach * 0.3)
 }
 
 // Each hop is a terrace of one color, with a lit lip and a shadow at its foot.
@@ -101,15 +101,15 @@ fn sand(here: Ground) -> Rgb {
 fn Landscape.sea(self, at: Vec2, here: Ground) -> Rgb {
   offshore = max(-max(here.coast, here.sandbar), 0)
   belief = @belief(at)
-  shallows = rgb(0.004, 0.036, 0.06).mix(rgb(0.09, 0.008, 0.04), belief.g)
-  water = rgb(0.002, 0.006, 0.018) + shallows * exp(offshore * -0.22) * (0.6 + here.wander * 0.8)
+  shallows = rgb(0.002, 0.028, 0.048).mix(rgb(0.09, 0.008, 0.04), belief.g)
+  water = rgb(0.0012, 0.0035, 0.012) + shallows * exp(offshore * -0.22) * (0.6 + here.wander * 0.8)
 
   // Waves roll in along the coast's own outline.
   crest = saturate(sin(offshore * 3 + @time * 1.1 + here.wander * 5)).powi(12)
   surf = rgb(0.05, 0.11, 0.15) * (crest * exp(offshore * -0.55) * 0.6)
   swell = noise(at * vec2(0.22, 1.3) + vec2(@time * 0.12, here.wander * 3))
     * noise(at * vec2(0.3, 0.9) - vec2(@time * 0.1, @time * 0.2))
-  glints = rgb(0.006, 0.015, 0.028) * smoothstep(0.35, 0.8, swell)
+  glints = rgb(0.003, 0.009, 0.018) * smoothstep(0.35, 0.8, swell)
 
   // A higher island casts a longer shadow.
   shadow = smoothstep(-1.2, 1.2, @ground_at(at + moonward * (0.6 + belief.r * 0.3)).coast)

@@ -10,6 +10,13 @@ pub const levels: [Rgb; 16] = [
 ]
 
 pub const fog = srgb(0x8d9ab3)
+pub const lighthouse = srgb(0xffdf80)
+pub const cable = srgb(0x7f93b0)
+pub const cut = srgb(0xff4433)
+
+// A route that reaches the destination, and one that leans on nothing.
+pub const sound = srgb(0xe4f2e6)
+pub const leaning = srgb(0xff7d92)
 
 // Between whole numbers, this blends the two nearest colors.
 pub fn of_level(level: F32) -> Rgb {

@@ -1,17 +1,25 @@
 // Draws the world, from the sea upward.
 import browser
 import graphics as g
-import shading { black }
+import shading { black, transparent }
 import ../stage { Stage }
 import ../world { World }
+import ./glow
 import ./ground
+import ./junctions
 import ./landscape { Landscape }
+import ./links
+import ./numerals
 
 // What's kept on the GPU from one frame to the next.
-pub type Scene { stage: Stage, ground: g.Texture }
+pub type Scene { stage: Stage, ground: g.Texture, numerals: g.Texture }
 
 pub fn Scene.new(canvas: HTMLCanvasElement, stage: Stage) -> Scene {
-  Scene { stage, ground: ground.bake(stage, canvas.width, canvas.height) }
+  Scene {
+    stage,
+    ground: ground.bake(stage, canvas.width, canvas.height),
+    numerals: numerals.bake(),
+  }
 }
 
 pub fn Scene.fits(self, canvas: HTMLCanvasElement, stage: Stage) -> Bool {
@@ -23,8 +31,22 @@ pub fn Scene.draw(self, canvas: HTMLCanvasElement, world: World) {
   pixel_size = @stage.camera.size.y / F32(frame.height)
   beliefs = landscape.spread_beliefs(edit frame, @stage, world.moods)
   land = Landscape { ground: @ground, beliefs, stage: @stage, time: world.seconds() }
-  frame.render_to_screen(black, (edit pass) => {
+  picture = frame.render_to_texture(frame.width, frame.height, transparent, (edit pass) => {
     pass.camera = @stage.camera
     pass.fill(pixel => land.color_at(pixel.position_2d(), pixel_size))
+    links.draw(edit pass, world, @stage)
+  })
+
+  // Whatever has a number on it is drawn after the glow, and stays sharp.
+  bloom = glow.of(edit frame, picture, @stage)
+  frame.render_to_screen(black, (edit pass) => {
+    pass.camera = @stage.camera
+    pass.fill(
+      pixel => glow.develop(
+        (picture.sample(pixel.uv) + bloom.sample(pixel.uv) * 0.6).rgb(),
+        pixel.uv,
+      )
+    )
+    junctions.draw(edit pass, world, @stage, @numerals)
   })
 }
