@@ -50,6 +50,11 @@ view Page() {
       role="img"
       aria-label="Six islands of junctions at night, shaded by how far each believes it is from the lighthouse."
       on.mount={@screen = element}
+      on.pointerdown={session.press(event)}
+      on.pointermove={session.move(event)}
+      on.pointerup={session.lift()}
+      on.pointercancel={session.leave()}
+      on.pointerleave={session.leave()}
     ></canvas>
     if @has_gpu == false { <p>"This page needs WebGPU."</p> }
   </main>

@@ -1,6 +1,6 @@
 import test_tabs { open_tab, wait }
-import ./chart { Place }
-import ./viewing { color_on, count_across, look, open_world }
+import ./chart { Link, Place }
+import ./viewing { color_on, count_across, look, open_world, tap }
 
 with test_tabs
 
@@ -34,6 +34,26 @@ test "junctions show their numbers, and links join them" {
   idle = Place.kettle.at().mix(Place.ladle.at(), 0.5)
   expect count_across(tab, idle, 0.6, color => color.r > 80) >= 1
   expect count_across(tab, idle + vec2(-2, 0), 0.6, color => color.r > 80) == 0
+}
+
+const spit_bridge = Link { a: :mill, b: :dune }
+
+test "beyond a cut, the ground reddens as the count goes up, and then turns gray" {
+  set_time_limit(3m)
+  tab = open_world()
+  tap(tab, spit_bridge.middle())
+  ground = Place.marram.at() + vec2(0, -3.4)
+
+  wait(19s)
+  look(tab)
+  (cross, counting) = (color_on(tab, spit_bridge.middle()), color_on(tab, ground))
+  expect cross.r > 200 and cross.r > cross.b + 60
+  expect counting.r > counting.g + 30
+
+  wait(12s)
+  look(tab)
+  given_up = color_on(tab, ground)
+  expect given_up.r < given_up.b < given_up.r + 40 and given_up.r < given_up.g
 }
 
 test "a tall window turns the chart, and the picture comes back after the GPU is lost" {

@@ -6,12 +6,11 @@ pub fn distance_to_segment(at: Vec2, from: Vec2, to: Vec2) -> F32 {
   (at - from.mix(to, along)).length()
 }
 
-// Segments that only touch don't count.
+// A stroke may pause exactly on a link, so an end of the first segment that touches the second
+// counts.
 pub fn segments_cross(a: Vec2, b: Vec2, c: Vec2, d: Vec2) -> Bool {
-  straddles(a, b, c, d) and straddles(c, d, a, b)
+  sides(a, b, c, d) < 0 and sides(c, d, a, b) <= 0
 }
 
-// Whether c and d are on opposite sides of the line through a and b.
-fn straddles(a: Vec2, b: Vec2, c: Vec2, d: Vec2) -> Bool {
-  (b - a).cross(c - a) * (b - a).cross(d - a) < 0
-}
+// This is negative if c and d are on opposite sides of the line through a and b.
+fn sides(a: Vec2, b: Vec2, c: Vec2, d: Vec2) -> F32 { (b - a).cross(c - a) * (b - a).cross(d - a) }

@@ -1,10 +1,12 @@
 // The page's state. The world lives here and not with the GPU's things, so it outlasts a lost GPU.
 import shading { Vec2, vec2 }
+import ./hand { Hand }
 import ./rules/announcement { ticks_per_second }
 import ./stage { Stage }
 import ./world { World }
 
 pub var world = World()
+pub var hand = Hand()
 pub var stage = Stage(vec2(960, 600))
 
 // The part of a tick that has passed and hasn't been played yet.
@@ -23,3 +25,12 @@ pub fn pass_time(seconds: F64) {
     @unspent_ticks -= 1.0
   }
 }
+
+// ## The pointer
+
+fn on_chart(event: PointerEvent) -> Vec2 { @stage.to_chart(vec2(F32(event.x), F32(event.y))) }
+
+pub fn press(event: PointerEvent) { @hand.put_down(on_chart(event)) }
+pub fn move(event: PointerEvent) { @hand.move(edit @world, on_chart(event)) }
+pub fn lift() { @hand.lift(edit @world) }
+pub fn leave() { @hand.leave() }

@@ -10,14 +10,16 @@ pub fn open_world(size: Vec2 = window) -> BrowserTab {
   tab = open_blank_tab()
   tab.add_gpu()
   tab.resize(size.x.to_int_clamped(), size.y.to_int_clamped())
+  tab.set_frame_rate(10)
   tab.visit("/")
+  wait(100ms)
   look(tab)
   tab
 }
 
 pub fn look(tab: BrowserTab) {
   tab.set_gpu_drawing(true)
-  wait(50ms)
+  wait(100ms)
   tab.set_gpu_drawing(false)
 }
 
@@ -40,4 +42,15 @@ pub fn count_across(tab: BrowserTab, middle: Vec2, reach: F32, passes: fn(Color)
   }
 
   count
+}
+
+pub fn point_to(tab: BrowserTab, on_chart: Vec2) {
+  at = Stage(window).to_window(on_chart)
+  tab.point_at(css("canvas"), F64(at.x), F64(at.y))
+}
+
+pub fn tap(tab: BrowserTab, on_chart: Vec2) {
+  point_to(tab, on_chart)
+  tab.pointer_down()
+  tab.pointer_up()
 }

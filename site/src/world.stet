@@ -33,6 +33,10 @@ pub fn World.links(self) -> List<Link> {
 
 pub fn World.is_cut(self, link: Link) -> Bool { @network.is_cut(link.a.id(), link.b.id()) }
 
+pub fn World.set_cut(edit self, link: Link, is_cut: Bool) {
+  @network.set_cut(link.a.id(), link.b.id(), is_cut)
+}
+
 // Moves the world on by one tick.
 pub fn World.step(edit self) {
   @network.step()

@@ -1,0 +1,33 @@
+import shading { vec2 }
+import ./chart { Place }
+
+const bridge = Link { a: :mill, b: :dune }
+
+fn drag(edit hand: Hand, edit world: World, from: Vec2, to: Vec2) {
+  hand.put_down(from)
+  for step in 1..=10 { hand.move(edit world, from.mix(to, F32(step) / 10)) }
+  hand.lift(edit world)
+}
+
+fn cut_links(world: World) -> List<Link> { world.links().filter(link => world.is_cut(link)) }
+
+test "a tap cuts the link under it even if it wobbles, and another tap mends it" {
+  var world = World(), hand = Hand()
+  drag(edit hand, edit world, bridge.middle() - vec2(0, 0.4), bridge.middle() + vec2(0, 0.4))
+  expect cut_links(world) == [bridge]
+  drag(edit hand, edit world, bridge.middle(), bridge.middle())
+  expect cut_links(world).is_empty()
+}
+
+test "a drag cuts every link that it crosses, and no other" {
+  var world = World(), hand = Hand()
+  drag(edit hand, edit world, vec2(63, 10), vec2(63, 58))
+  expect cut_links(world) == [bridge, Link { a: :well, b: :anvil }]
+}
+
+test "a tap on the sea does nothing, and nor does moving without pressing" {
+  var world = World(), hand = Hand()
+  drag(edit hand, edit world, vec2(10, 90), vec2(10, 90))
+  hand.move(edit world, Place.holly.at())
+  expect cut_links(world).is_empty()
+}
