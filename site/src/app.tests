@@ -56,6 +56,30 @@ test "beyond a cut, the ground reddens as the count goes up, and then turns gray
   expect given_up.r < given_up.b < given_up.r + 40 and given_up.r < given_up.g
 }
 
+test "a loop is a bright circle, which is there only while two junctions point at each other" {
+  set_time_limit(3m)
+  tab = open_world()
+  (dune, marram) = (Place.dune.at(), Place.marram.at())
+  (middle, outward) = (dune.mix(marram, 0.5), (marram - dune).perpendicular() * 0.36)
+  sides = [middle + outward, middle - outward]
+  expect sides.all(side => color_on(tab, side).r < 150)
+
+  // The direction that leads into the loop turns from white to pink.
+  feeder = marram.mix(Place.shingle.at(), 0.5)
+  expect count_across(tab, feeder, 2, color => color.g > 150 and (color.r - color.g).abs() < 15) > 4
+
+  tap(tab, spit_bridge.middle())
+  wait(700ms)
+  look(tab)
+  expect sides.all(side => color_on(tab, side).r > 240)
+  expect count_across(tab, feeder, 2, color => color.r > 180 and color.r > color.g + 40) > 4
+
+  tap(tab, spit_bridge.middle())
+  wait(12s)
+  look(tab)
+  expect sides.all(side => color_on(tab, side).r < 150)
+}
+
 test "a tall window turns the chart, and the picture comes back after the GPU is lost" {
   set_time_limit(3m)
   phone = vec2(390, 800)

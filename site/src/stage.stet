@@ -1,5 +1,6 @@
 // Fits the chart into the window, clear of the words above it and the tools below.
 import shading { Camera2d, Vec2, clamp, vec2 }
+import ./arc { Arc }
 import ./chart
 import ./rules/announcement { JunctionId }
 
@@ -31,6 +32,10 @@ pub fn Stage.place(self, on_chart: Vec2) -> Vec2 {
 
 pub fn Stage.unplace(self, at: Vec2) -> Vec2 {
   (if @is_turned { at.perpendicular() * -1 } else { at }) + chart.size / 2
+}
+
+pub fn Stage.place_arc(self, arc: Arc) -> Arc {
+  Arc { from: @place(arc.from), to: @place(arc.to), bow: arc.bow }
 }
 
 pub fn Stage.spot(self, id: JunctionId) -> Vec2 { @place(chart.place_of(id).at()) }

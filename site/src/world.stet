@@ -1,5 +1,6 @@
 // The chart's network as it runs, with all that the picture needs to remember about it.
 import ./chart { Link }
+import ./lanes { Lanes }
 import ./moods { Mood }
 import ./rules/announcement { ticks_per_second }
 import ./rules/network { Network }
@@ -7,7 +8,11 @@ import ./rules/network { Network }
 // The world runs this long before it's shown, so that every junction knows the way.
 const head_start = 24 * ticks_per_second
 
-pub type World { pub readonly network: Network, pub readonly moods: List<Mood> }
+pub type World {
+  pub readonly network: Network,
+  pub readonly moods: List<Mood>,
+  pub readonly lanes: Lanes = Lanes(),
+}
 
 pub fn World.new() -> World {
   var web = chart.network()
@@ -41,4 +46,5 @@ pub fn World.set_cut(edit self, link: Link, is_cut: Bool) {
 pub fn World.step(edit self) {
   @network.step()
   moods.follow(edit @moods, @network)
+  @lanes.follow(@network.loops())
 }

@@ -101,7 +101,7 @@ fn sand(here: Ground) -> Rgb {
 fn Landscape.sea(self, at: Vec2, here: Ground) -> Rgb {
   offshore = max(-max(here.coast, here.sandbar), 0)
   belief = @belief(at)
-  shallows = rgb(0.002, 0.028, 0.048).mix(rgb(0.09, 0.008, 0.04), belief.g)
+  shallows = rgb(0.002, 0.028, 0.048).mix(rgb(0.03, 0.004, 0.028), belief.g)
   water = rgb(0.0012, 0.0035, 0.012) + shallows * exp(offshore * -0.22) * (0.6 + here.wander * 0.8)
 
   // Waves roll in along the coast's own outline.

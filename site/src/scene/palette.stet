@@ -17,6 +17,7 @@ pub const cut = srgb(0xff4433)
 // A route that reaches the destination, and one that leans on nothing.
 pub const sound = srgb(0xe4f2e6)
 pub const leaning = srgb(0xff7d92)
+pub const burning = srgb(0xff3d8b)
 
 // Between whole numbers, this blends the two nearest colors.
 pub fn of_level(level: F32) -> Rgb {

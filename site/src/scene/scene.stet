@@ -10,6 +10,7 @@ import ./junctions
 import ./landscape { Landscape }
 import ./links
 import ./numerals
+import ./routes
 
 // What's kept on the GPU from one frame to the next.
 pub type Scene { stage: Stage, ground: g.Texture, numerals: g.Texture }
@@ -35,6 +36,8 @@ pub fn Scene.draw(self, canvas: HTMLCanvasElement, world: World) {
     pass.camera = @stage.camera
     pass.fill(pixel => land.color_at(pixel.position_2d(), pixel_size))
     links.draw(edit pass, world, @stage)
+    routes.draw_directions(edit pass, world, @stage)
+    routes.draw_loops(edit pass, world, @stage)
   })
 
   // Whatever has a number on it is drawn after the glow, and stays sharp.
