@@ -1,6 +1,8 @@
 import test_tabs { open_tab, wait }
 import ./chart { Link, Place }
-import ./viewing { color_on, count_across, look, open_world, tap }
+import ./viewing { color_on, count_across, look, open_world, run_frames, tap, twin_world, window }
+import ./scene/pulses
+import ./stage { Stage }
 
 with test_tabs
 
@@ -78,6 +80,36 @@ test "a loop is a bright circle, which is there only while two junctions point a
   wait(12s)
   look(tab)
   expect sides.all(side => color_on(tab, side).r < 150)
+}
+
+fn is_clear_of_junctions(at: shading.Vec2) -> Bool {
+  Place.all.all(place => (place.at() - at).length() > 3.5)
+}
+
+test "each announcement is a blue spark on its link, and news is a bead with a number" {
+  set_time_limit(3m)
+  (tab, stage) = (open_world(), Stage(window))
+  var twin = twin_world()
+  places = pulses.in_flight(twin.network, stage).map(pulse => stage.unplace(pulse.at))
+  visible = places.filter(at => is_clear_of_junctions(at))
+  expect visible.size > 8
+  for at in visible { expect color_on(tab, at).b > 230 }
+
+  tap(tab, spit_bridge.middle())
+  twin.set_cut(spit_bridge, true)
+  loop {
+    run_frames(edit twin, 1)
+    news = pulses.in_flight(twin.network, stage).first_where(pulse => pulse.is_news)
+    if news is some(bead) and is_clear_of_junctions(stage.unplace(bead.at)) {
+      look(tab)
+      at = stage.unplace(bead.at)
+      expect count_across(tab, at, 1.1, color => color.b > 240 and color.r < 130) >= 3
+      expect count_across(tab, at + vec2(0, 0.3), 0.6, color => color.b < 170) >= 3
+      break
+    }
+
+    wait(100ms)
+  }
 }
 
 test "a tall window turns the chart, and the picture comes back after the GPU is lost" {

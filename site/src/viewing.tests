@@ -2,10 +2,11 @@
 import shading { Vec2, vec2 }
 import test_tabs { BrowserTab, css, open_blank_tab, wait }
 import ./stage { Stage }
+import ./world { World }
 
 pub const window = vec2(1100, 700)
 
-// The test's GPU is slow, so it only draws when `look` asks it to.
+// A frame lasts a tenth of a second, and the test's GPU only draws when `look` asks it to.
 pub fn open_world(size: Vec2 = window) -> BrowserTab {
   tab = open_blank_tab()
   tab.add_gpu()
@@ -21,6 +22,17 @@ pub fn look(tab: BrowserTab) {
   tab.set_gpu_drawing(true)
   wait(100ms)
   tab.set_gpu_drawing(false)
+}
+
+// A copy of the world as `open_world` leaves it, which says where moving things ought to be drawn.
+pub fn twin_world() -> World {
+  var twin = World()
+  run_frames(edit twin, 2)
+  twin
+}
+
+pub fn run_frames(edit twin: World, frames: Int) {
+  for _ in 0..frames * 6 { twin.step() }
 }
 
 // Each channel runs from 0 to 255.

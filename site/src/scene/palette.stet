@@ -14,6 +14,10 @@ pub const lighthouse = srgb(0xffdf80)
 pub const cable = srgb(0x7f93b0)
 pub const cut = srgb(0xff4433)
 
+// An announcement of a distance, and one that there's no way.
+pub const news = srgb(0x6fe9ff)
+pub const bad_news = srgb(0xc4adff)
+
 // A route that reaches the destination, and one that leans on nothing.
 pub const sound = srgb(0xe4f2e6)
 pub const leaning = srgb(0xff7d92)

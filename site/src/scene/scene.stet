@@ -10,6 +10,7 @@ import ./junctions
 import ./landscape { Landscape }
 import ./links
 import ./numerals
+import ./pulses
 import ./routes
 
 // What's kept on the GPU from one frame to the next.
@@ -32,12 +33,14 @@ pub fn Scene.draw(self, canvas: HTMLCanvasElement, world: World) {
   pixel_size = @stage.camera.size.y / F32(frame.height)
   beliefs = landscape.spread_beliefs(edit frame, @stage, world.moods)
   land = Landscape { ground: @ground, beliefs, stage: @stage, time: world.seconds() }
+  announcements = pulses.in_flight(world.network, @stage)
   picture = frame.render_to_texture(frame.width, frame.height, transparent, (edit pass) => {
     pass.camera = @stage.camera
     pass.fill(pixel => land.color_at(pixel.position_2d(), pixel_size))
     links.draw(edit pass, world, @stage)
     routes.draw_directions(edit pass, world, @stage)
     routes.draw_loops(edit pass, world, @stage)
+    pulses.draw_sparks(edit pass, announcements)
   })
 
   // Whatever has a number on it is drawn after the glow, and stays sharp.
@@ -50,6 +53,7 @@ pub fn Scene.draw(self, canvas: HTMLCanvasElement, world: World) {
         pixel.uv,
       )
     )
+    pulses.draw_beads(edit pass, announcements, @stage, @numerals)
     junctions.draw(edit pass, world, @stage, @numerals)
   })
 }
