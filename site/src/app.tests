@@ -1,8 +1,10 @@
 import test_tabs { open_tab, wait }
 import ./chart { Link, Place }
 import ./viewing { color_on, count_across, look, open_world, run_frames, tap, twin_world, window }
+import ./scene/pile { Pile }
 import ./scene/pulses
 import ./stage { Stage }
+import ./traffic
 
 with test_tabs
 
@@ -109,6 +111,52 @@ test "each announcement is a blue spark on its link, and news is a bead with a n
     }
 
     wait(100ms)
+  }
+}
+
+test "each parcel is a bright amber crate, wherever the rules have it" {
+  set_time_limit(3m)
+  tab = open_world()
+  var twin = twin_world()
+  tap(tab, spit_bridge.middle())
+  twin.set_cut(spit_bridge, true)
+  wait(5s)
+  look(tab)
+  run_frames(edit twin, 51)
+
+  places =
+    twin.traffic.post.parcels.map(moving => traffic.position(moving, twin.lanes, twin.seconds()))
+
+  // Where two crates overlap, one's dark edge may lie across the other's middle.
+  apart = places.filter(at => places.count(other => (other - at).length() < 1.3) == 1)
+  visible = apart.filter(at => is_clear_of_junctions(at))
+  expect visible.size >= 8
+  for at in visible {
+    crate = color_on(tab, at)
+    expect crate.r > 240 and crate.g > 150 and crate.b < crate.g
+  }
+}
+
+test "the pile has a crate for each parcel that has landed, and no more" {
+  set_time_limit(3m)
+  (tab, stage) = (open_world(), Stage(window))
+  var twin = twin_world()
+  tap(tab, spit_bridge.middle())
+  twin.set_cut(spit_bridge, true)
+  wait(18s)
+  look(tab)
+  run_frames(edit twin, 181)
+
+  (landed, flying) = (twin.traffic.landed(), twin.traffic.falls.size)
+  expect landed > 3 and flying > 0
+  heap = Pile(stage, landed)
+  for number in 0..landed + 4 {
+    spot = color_on(tab, stage.unplace(heap.center_of(number)) + vec2(0.4, -0.4))
+    expect (spot.r > spot.b + 60) == (number < landed)
+  }
+
+  for crate in pile.in_the_air(twin, stage) {
+    expect color_on(tab, stage.unplace(crate.at)).r > 200
   }
 }
 

@@ -8,7 +8,7 @@ import ./rules/wire { Length }
 pub const size = vec2(184, 100)
 
 // Where the parcels that run out of hops are heaped.
-pub const pile_at = vec2(164, 82)
+pub const pile_at = vec2(163, 86)
 
 pub table Island | title: Str {
   home           | "Home Island"

@@ -4,20 +4,24 @@ import ./lanes { Lanes }
 import ./moods { Mood }
 import ./rules/announcement { ticks_per_second }
 import ./rules/network { Network }
+import ./traffic { Traffic }
 
-// The world runs this long before it's shown, so that every junction knows the way.
+// The world runs this long before it's shown, so that every junction knows the way. Parcels are
+// given a start too.
 const head_start = 24 * ticks_per_second
 
 pub type World {
   pub readonly network: Network,
   pub readonly moods: List<Mood>,
   pub readonly lanes: Lanes = Lanes(),
+  pub readonly traffic: Traffic,
 }
 
 pub fn World.new() -> World {
-  var web = chart.network()
+  var web = chart.network(), parcels = Traffic()
   for _ in 0..head_start { web.step() }
-  World { moods: moods.of(web), network: web }
+  for _ in 0..2 * ticks_per_second { parcels.step(web) }
+  World { moods: moods.of(web), network: web, traffic: parcels }
 }
 
 pub fn World.seconds(self) -> F32 { F32(F64(@network.now) / F64(ticks_per_second)) }
@@ -45,6 +49,7 @@ pub fn World.set_cut(edit self, link: Link, is_cut: Bool) {
 // Moves the world on by one tick.
 pub fn World.step(edit self) {
   @network.step()
+  @traffic.step(@network)
   moods.follow(edit @moods, @network)
   @lanes.follow(@network.loops())
 }

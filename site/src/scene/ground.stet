@@ -45,7 +45,7 @@ fn ground_at(at: Vec2, ridges: [Ridge], from_pile: Vec2) -> Rgba {
   // However deep a bay is, it stops short of the links.
   ragged = (rough(at * 0.115 + vec2(-7.3, 5.6)) - 0.5) * 11
   coast = inland + 5.4 + max(ragged, ragged * 0.3 - 0.9)
-  sandbar = 3.4 - (from_pile * vec2(0.28, 1)).length() + ragged * 0.22
+  sandbar = 4.6 - (from_pile * vec2(0.31, 1)).length() + ragged * 0.25
   rgba(coast, sandbar, crags(at * 0.085 + vec2(40, 7)), rough(at * 0.17 + vec2(9, 31)))
 }
 

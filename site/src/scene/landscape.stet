@@ -95,7 +95,7 @@ fn terraces(level: F32) -> Rgb {
 }
 
 fn sand(here: Ground) -> Rgb {
-  rgb(0.1, 0.085, 0.075) * (0.5 + here.relief * 0.5 + smoothstep(0.5, 0, here.sandbar) * 0.6)
+  rgb(0.05, 0.052, 0.062) * (0.2 + here.relief + smoothstep(0.45, 0, here.sandbar) * 1.2)
 }
 
 fn Landscape.sea(self, at: Vec2, here: Ground) -> Rgb {

@@ -14,6 +14,10 @@ pub const lighthouse = srgb(0xffdf80)
 pub const cable = srgb(0x7f93b0)
 pub const cut = srgb(0xff4433)
 
+// A parcel with all of its hops, and one with none.
+pub const parcel = srgb(0xffb83d)
+pub const spent = srgb(0xff6a3c)
+
 // An announcement of a distance, and one that there's no way.
 pub const news = srgb(0x6fe9ff)
 pub const bad_news = srgb(0xc4adff)

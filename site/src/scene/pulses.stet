@@ -45,11 +45,11 @@ pub fn draw_sparks(edit pass: g.RenderPass, pulses: [Pulse]) {
 fn Pulse.spark(self, at: Vec2) -> Rgba {
   offset = at - @at
   (reach, ahead) = (offset.length(), offset.normalize_or_zero().dot(@heading))
-  size: F32 = if @is_news { 1.9 } else { 0.95 }
+  size: F32 = if @is_news { 1.9 } else { 1.15 }
   wave = exp(((reach - size) * 7).powi(2) * -1) * smoothstep(0.2, 1, ahead)
   core = exp((reach / size).powi(2) * -9)
   color = if @distance == F32(no_way) { palette.bad_news } else { palette.news }
-  (color * (core * 2.6 + wave * 0.9)).opaque()
+  (color * (core * 2.8 + wave * 1.1)).opaque()
 }
 
 pub fn draw_beads(edit pass: g.RenderPass, pulses: [Pulse], stage: Stage, strip: g.Texture) {

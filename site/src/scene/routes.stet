@@ -32,10 +32,10 @@ fn Direction.color_at(self, at: Vec2, time: F32) -> Rgba? {
   on_arc = @arc.locate(at)
   (along, across) = (on_arc.x, abs(on_arc.y))
   if not 0 < along < @arc.length() { return none }
-  from_point = abs(fract((along + across * 1.1) / 2.6 - time * 0.9) - 0.5) * 2.6
+  from_point = abs(fract((along + across * 1.1) / 4.2 - time * 0.6) - 0.5) * 4.2
   chevron = smoothstep(0.3, 0.14, from_point) * smoothstep(0.72, 0.58, across)
   line = smoothstep(0.2, 0.06, across)
-  (palette.sound * 0.55).mix(palette.leaning * 1.1, @leaning).with_alpha(max(chevron, line))
+  (palette.sound * 0.48).mix(palette.leaning * 1.1, @leaning).with_alpha(max(chevron, line))
 }
 
 // The marks come straight from this tick's loops, with no fading, so none outlasts its loop.

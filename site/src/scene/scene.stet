@@ -10,6 +10,8 @@ import ./junctions
 import ./landscape { Landscape }
 import ./links
 import ./numerals
+import ./parcels
+import ./pile
 import ./pulses
 import ./routes
 
@@ -41,6 +43,8 @@ pub fn Scene.draw(self, canvas: HTMLCanvasElement, world: World) {
     routes.draw_directions(edit pass, world, @stage)
     routes.draw_loops(edit pass, world, @stage)
     pulses.draw_sparks(edit pass, announcements)
+    parcels.draw(edit pass, world, @stage)
+    pile.draw(edit pass, world, @stage)
   })
 
   // Whatever has a number on it is drawn after the glow, and stays sharp.

@@ -1,0 +1,66 @@
+// The parcels as the viewer sees them: where they start, where they are, and how they end.
+import math { tau }
+import random
+import shading { Vec2, direction, smoothstep }
+import ./chart
+import ./lanes { Lanes }
+import ./rules/announcement { JunctionId, Tick }
+import ./rules/network { Network }
+import ./rules/parcel { Parcel }
+import ./rules/post { Post }
+
+// Some junction tries to send a parcel about once in this many ticks.
+const ticks_between_parcels = 6
+
+// A dropped parcel takes this long to reach the pile.
+pub const fall_time = 100
+
+pub data Fall { from: Vec2, began: Tick }
+
+// `falls` are the latest parcels to be dropped, oldest first. `last_delivery` makes the lighthouse
+// blink.
+pub type Traffic {
+  pub readonly post: Post = Post(),
+  pub readonly falls: List<Fall> = [],
+  pub readonly last_delivery: Tick = 0,
+  dice: random.Rng = random.new(1),
+}
+
+pub fn Traffic.new() -> Traffic { Traffic {} }
+
+// The dropped parcels that have come to rest.
+pub fn Traffic.landed(self) -> Int { @post.dropped - @falls.size }
+
+pub fn Traffic.send(edit self, from: JunctionId) { @post.send(from) }
+
+pub fn Traffic.step(edit self, network: Network) {
+  // A junction only sends parcels of its own while it believes that they can get there.
+  if @dice.below(ticks_between_parcels) == 0 {
+    sender = @dice.below(network.junctions.size)
+    if network.junctions[sender].mind.route.via is not none { @send(sender) }
+  }
+
+  for ending in @post.step(network) {
+    match ending.fate {
+      :delivered => @last_delivery = network.now
+      :dropped =>
+        @falls.push(Fall { from: chart.place_of(ending.parcel.to).at(), began: network.now })
+    }
+  }
+
+  @falls.retain(fall => network.now - fall.began < fall_time)
+}
+
+pub fn share_of_leg(moving: Parcel) -> F32 { F32(moving.progress) / F32(moving.duration) }
+
+// Where a parcel is on the chart. One that's waiting drifts out to circle its junction.
+pub fn position(moving: Parcel, lanes: Lanes, seconds: F32) -> Vec2 {
+  if moving.from != moving.to {
+    return lanes.arc(moving.from, moving.to).point(share_of_leg(moving))
+  }
+
+  has_just_come = moving.came_from != moving.from
+  reach = if has_just_come { smoothstep(0, 1, share_of_leg(moving)) } else { 1 }
+  angle = F32(moving.serial % 89) * 0.382 * F32(tau) + seconds * 0.9
+  chart.place_of(moving.to).at() + direction(angle) * (reach * (3.4 + F32(moving.serial % 3) * 0.5))
+}
