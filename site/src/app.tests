@@ -20,6 +20,8 @@ test "the ground is gold at the lighthouse, green two hops away and blue at five
   expect middling.g > middling.r + 20 and middling.g > middling.b + 20
   expect far.b > far.g + 20 and far.g > far.r + 20
 
+  expect color_on(tab, Place.harbor.at() + vec2(0, -2.9)).r > 190
+
   sea = color_on(tab, vec2(15, 80))
   expect sea.brightness() < 45 and sea.b > sea.r
 }

@@ -95,7 +95,8 @@ fn terraces(level: F32) -> Rgb {
 }
 
 fn sand(here: Ground) -> Rgb {
-  rgb(0.05, 0.052, 0.062) * (0.2 + here.relief + smoothstep(0.45, 0, here.sandbar) * 1.2)
+  dry = rgb(0.012, 0.03, 0.042).mix(rgb(0.06, 0.062, 0.06), smoothstep(0, 3.5, here.sandbar))
+  dry * (0.35 + here.relief) + rgb(0.05, 0.08, 0.1) * smoothstep(0.35, 0, here.sandbar)
 }
 
 fn Landscape.sea(self, at: Vec2, here: Ground) -> Rgb {

@@ -3,7 +3,7 @@ import shading { Rgb, clamp, srgb }
 
 // The ground's color at each believed distance, from the destination up to fifteen hops.
 pub const levels: [Rgb; 16] = [
-  srgb(0xf7e7a1), srgb(0xbfd77c), srgb(0x76c483), srgb(0x3cab92),
+  srgb(0xffd466), srgb(0xa9dc62), srgb(0x56c878), srgb(0x27ad98),
   srgb(0x2a92a5), srgb(0x3178b4), srgb(0x4461bb), srgb(0x5b52bd),
   srgb(0x7548ba), srgb(0x9041b2), srgb(0xab3ba3), srgb(0xc5368d),
   srgb(0xdb3873), srgb(0xec4458), srgb(0xf85c3f), srgb(0xff7e2b),

@@ -8,6 +8,7 @@ import ./glow
 import ./ground
 import ./junctions
 import ./landscape { Landscape }
+import ./lighthouse
 import ./links
 import ./numerals
 import ./parcels
@@ -39,6 +40,7 @@ pub fn Scene.draw(self, canvas: HTMLCanvasElement, world: World) {
   picture = frame.render_to_texture(frame.width, frame.height, transparent, (edit pass) => {
     pass.camera = @stage.camera
     pass.fill(pixel => land.color_at(pixel.position_2d(), pixel_size))
+    lighthouse.draw(edit pass, world, @stage)
     links.draw(edit pass, world, @stage)
     routes.draw_directions(edit pass, world, @stage)
     routes.draw_loops(edit pass, world, @stage)
