@@ -3,8 +3,10 @@ import browser
 import gpu
 import graphics
 import shading { vec2 }
+import widgets/tooltips
 import ./scene/scene { Scene }
 import ./session
+import ./views/toolbar { Toolbar }
 
 var screen: HTMLCanvasElement? = none
 var has_gpu: Bool? = none
@@ -35,7 +37,7 @@ task play {
 
     fit_to_window(canvas)
     if not picture.fits(canvas, session.stage) { picture = Scene(canvas, session.stage) }
-    picture.draw(canvas, session.world)
+    picture.draw(canvas, session.world, session.hand)
   }
 }
 
@@ -45,7 +47,7 @@ fn fit_to_window(canvas: HTMLCanvasElement) {
 }
 
 view Page() {
-  <main>
+  <main class="dark">
     <canvas
       role="img"
       aria-label="Six islands of junctions at night, shaded by how far each believes it is from the lighthouse."
@@ -56,6 +58,11 @@ view Page() {
       on.pointercancel={session.leave()}
       on.pointerleave={session.leave()}
     ></canvas>
-    if @has_gpu == false { <p>"This page needs WebGPU."</p> }
+    if @has_gpu == false {
+      <p class="no-gpu">"This page needs WebGPU."</p>
+    } else {
+      <Toolbar/>
+      <tooltips.Tooltips/>
+    }
   </main>
 }

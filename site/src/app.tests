@@ -1,6 +1,8 @@
-import test_tabs { open_tab, wait }
+import test_tabs { css, open_tab, wait }
 import ./chart { Link, Place }
-import ./viewing { color_on, count_across, look, open_world, run_frames, tap, twin_world, window }
+import ./viewing {
+  color_on, count_across, look, open_world, point_to, run_frames, tap, twin_world, window,
+}
 import ./scene/pile { Pile }
 import ./scene/pulses
 import ./stage { Stage }
@@ -160,6 +162,29 @@ test "the pile has a crate for each parcel that has landed, and no more" {
   for crate in pile.in_the_air(twin, stage) {
     expect color_on(tab, stage.unplace(crate.at)).r > 200
   }
+}
+
+test "a painted junction wears the remedy's ring and gate, and no loop forms there" {
+  set_time_limit(3m)
+  tab = open_world()
+  tab.click("Split horizon")
+  expect tab.has_text(css(".hint"), "never repeat a route")
+  for place in [Place.dune, Place.marram, Place.shingle, Place.point] { tap(tab, place.at()) }
+  wait(8s)
+  point_to(tab, vec2(20, 80))
+  look(tab)
+
+  (dune, marram) = (Place.dune.at(), Place.marram.at())
+  (ring, gate) = (marram + vec2(0, -2.5), marram + (dune - marram).normalize_or_zero() * 3.85)
+  for at in [ring, gate, vec2(29, 80)] { expect color_on(tab, at).g > color_on(tab, at).r + 50 }
+  expect color_on(tab, ring).g > 220 and color_on(tab, gate).g > 220
+  expect color_on(tab, Place.kettle.at() + vec2(0, -2.5)).g < 150
+
+  tab.click("Cut")
+  tap(tab, spit_bridge.middle())
+  wait(700ms)
+  look(tab)
+  expect color_on(tab, dune.mix(marram, 0.5) + (marram - dune).perpendicular() * 0.36).r < 150
 }
 
 test "a tall window turns the chart, and the picture comes back after the GPU is lost" {

@@ -1,46 +1,62 @@
 // The viewer's pointer, and what it does to the world. Places here are in the chart's units.
 import shading { Vec2 }
-import ./chart { Link }
+import ./chart { Link, Place }
 import ./geometry
+import ./tools { Tool }
 import ./world { World }
 
 // How near a link has to be for a tap to find it, and how far a tap may wobble.
 const link_reach: F32 = 3.5
 const tap_wobble: F32 = 1.2
 
+pub const brush_radius: F32 = 9
+
 // `is_tap` stays true until the pointer has moved away from where it went down.
 data Press { from: Vec2, is_tap: Bool = true }
 
-pub type Hand { pub readonly at: Vec2? = none, press: Press? = none }
+pub type Hand { pub tool: Tool = :cut, pub readonly at: Vec2? = none, press: Press? = none }
 
 pub fn Hand.new() -> Hand { Hand {} }
 
-pub fn Hand.put_down(edit self, at: Vec2) { (@at, @press) = (at, Press { from: at }) }
+pub fn Hand.put_down(edit self, edit world: World, at: Vec2) {
+  (@at, @press) = (at, Press { from: at })
+  if @tool.is_brush() { brush(edit world, @tool, at, at) }
+}
 
 pub fn Hand.move(edit self, edit world: World, to: Vec2) {
   previous = replace(edit @at, to) else to
   press = @press else return
   if press.is_tap and (to - press.from).length() < tap_wobble { return }
   @press = Press { from: press.from, is_tap: false }
-  for link in links_across(world, if press.is_tap { press.from } else { previous }, to) {
-    world.set_cut(link, true)
+
+  from = if press.is_tap { press.from } else { previous }
+  if @tool.is_brush() { brush(edit world, @tool, from, to) }
+  if @tool == :cut {
+    for link in links_across(world, from, to) { world.set_cut(link, true) }
   }
 }
 
 pub fn Hand.lift(edit self, edit world: World) {
   press = @press.take() else return
-  if press.is_tap and link_near(world, press.from) is some(link) {
+  if @tool == :cut and press.is_tap and link_near(world, press.from) is some(link) {
     world.set_cut(link, not world.is_cut(link))
   }
 }
 
 pub fn Hand.leave(edit self) { (@at, @press) = (none, none) }
 
+fn brush(edit world: World, tool: Tool, from: Vec2, to: Vec2) {
+  for place in Place.all {
+    if geometry.distance_to_segment(place.at(), from, to) > brush_radius { continue }
+    if tool.remedy is some(remedy) { world.paint(place, remedy) } else { world.wash(place) }
+  }
+}
+
 fn links_across(world: World, from: Vec2, to: Vec2) -> List<Link> {
   world.links().filter(link => geometry.segments_cross(from, to, link.a.at(), link.b.at()))
 }
 
-fn link_near(world: World, at: Vec2) -> Link? {
+pub fn link_near(world: World, at: Vec2) -> Link? {
   var nearest: Link? = none, least = link_reach
   for link in world.links() {
     distance = geometry.distance_to_segment(at, link.a.at(), link.b.at())

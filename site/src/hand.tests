@@ -1,10 +1,10 @@
 import shading { vec2 }
-import ./chart { Place }
+import ./rules/remedies { Remedy }
 
 const bridge = Link { a: :mill, b: :dune }
 
 fn drag(edit hand: Hand, edit world: World, from: Vec2, to: Vec2) {
-  hand.put_down(from)
+  hand.put_down(edit world, from)
   for step in 1..=10 { hand.move(edit world, from.mix(to, F32(step) / 10)) }
   hand.lift(edit world)
 }
@@ -30,4 +30,19 @@ test "a tap on the sea does nothing, and nor does moving without pressing" {
   drag(edit hand, edit world, vec2(10, 90), vec2(10, 90))
   hand.move(edit world, Place.holly.at())
   expect cut_links(world).is_empty()
+}
+
+fn places_with(world: World, remedy: Remedy) -> List<Place> {
+  Place.all.filter(place => world.network.junctions[place.id()].mind.remedies.has(remedy))
+}
+
+test "a brush paints the junctions along its stroke and cuts nothing, and washing undoes it" {
+  var world = World(), hand = Hand { tool: :hold_down }
+  drag(edit hand, edit world, Place.shingle.at(), Place.dune.at() + vec2(0, 3))
+  expect places_with(world, :hold_down) == [:dune, :marram, :shingle]
+  expect places_with(world, :split_horizon).is_empty() and cut_links(world).is_empty()
+
+  hand.tool = :wash
+  drag(edit hand, edit world, Place.marram.at(), Place.marram.at())
+  expect places_with(world, :hold_down) == [:dune, :shingle]
 }

@@ -3,6 +3,7 @@ import shading { Vec2, vec2 }
 import ./hand { Hand }
 import ./rules/announcement { ticks_per_second }
 import ./stage { Stage }
+import ./tools { Tool }
 import ./world { World }
 
 pub var world = World()
@@ -30,7 +31,9 @@ pub fn pass_time(seconds: F64) {
 
 fn on_chart(event: PointerEvent) -> Vec2 { @stage.to_chart(vec2(F32(event.x), F32(event.y))) }
 
-pub fn press(event: PointerEvent) { @hand.put_down(on_chart(event)) }
+pub fn choose(tool: Tool) { @hand.tool = tool }
+
+pub fn press(event: PointerEvent) { @hand.put_down(edit @world, on_chart(event)) }
 pub fn move(event: PointerEvent) { @hand.move(edit @world, on_chart(event)) }
 pub fn lift() { @hand.lift(edit @world) }
 pub fn leave() { @hand.leave() }

@@ -6,6 +6,9 @@ import ./world { World }
 
 pub const window = vec2(1100, 700)
 
+// The pointer rests here, where it covers nothing.
+const open_sea = vec2(100, 8)
+
 // A frame lasts a tenth of a second, and the test's GPU only draws when `look` asks it to.
 pub fn open_world(size: Vec2 = window) -> BrowserTab {
   tab = open_blank_tab()
@@ -65,4 +68,5 @@ pub fn tap(tab: BrowserTab, on_chart: Vec2) {
   point_to(tab, on_chart)
   tab.pointer_down()
   tab.pointer_up()
+  point_to(tab, open_sea)
 }

@@ -1,9 +1,11 @@
 // The chart's network as it runs, with all that the picture needs to remember about it.
-import ./chart { Link }
+import ./chart { Link, Place }
 import ./lanes { Lanes }
 import ./moods { Mood }
 import ./rules/announcement { ticks_per_second }
+import ./rules/mind { Mind }
 import ./rules/network { Network }
+import ./rules/remedies { Remedies, Remedy }
 import ./traffic { Traffic }
 
 // The world runs this long before it's shown, so that every junction knows the way. Parcels are
@@ -45,6 +47,14 @@ pub fn World.is_cut(self, link: Link) -> Bool { @network.is_cut(link.a.id(), lin
 pub fn World.set_cut(edit self, link: Link, is_cut: Bool) {
   @network.set_cut(link.a.id(), link.b.id(), is_cut)
 }
+
+pub fn World.mind_at(self, place: Place) -> read Mind { @network.junctions[place.id()].mind }
+
+pub fn World.paint(edit self, place: Place, remedy: Remedy) {
+  @network.set_remedies(place.id(), @mind_at(place).remedies.plus(remedy))
+}
+
+pub fn World.wash(edit self, place: Place) { @network.set_remedies(place.id(), Remedies {}) }
 
 // Moves the world on by one tick.
 pub fn World.step(edit self) {

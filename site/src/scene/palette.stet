@@ -1,5 +1,7 @@
 // The colors that mean something. Each kind of thing keeps its own, in the picture and in the key.
 import shading { Rgb, clamp, srgb }
+import ../rules/remedies { Remedy }
+import ../tools { Tool }
 
 // The ground's color at each believed distance, from the destination up to fifteen hops.
 pub const levels: [Rgb; 16] = [
@@ -31,4 +33,17 @@ pub const burning = srgb(0xff3d8b)
 pub fn of_level(level: F32) -> Rgb {
   below = level.to_int_clamped(0, 14)
   levels[below].mix(levels[below + 1], clamp(level - F32(below), 0, 1))
+}
+
+pub table of_remedy(remedy: Remedy) -> Rgb {
+  :split_horizon     => srgb(0x5cf2b0)
+  :poison_reverse    => srgb(0xc58cff)
+  :triggered_updates => srgb(0xf6f060)
+  :hold_down         => srgb(0xff9d5c)
+  :sequence_numbers  => srgb(0x6cb8ff)
+}
+
+pub fn of_tool(tool: Tool) -> Rgb {
+  if tool.remedy is some(remedy) { return of_remedy(remedy) }
+  if tool == :cut { srgb(0xff8f80) } else { sound }
 }

@@ -2,8 +2,11 @@
 import browser
 import graphics as g
 import shading { black, transparent }
+import ../hand { Hand }
 import ../stage { Stage }
 import ../world { World }
+import ./badges
+import ./cursor
 import ./glow
 import ./ground
 import ./junctions
@@ -31,7 +34,7 @@ pub fn Scene.fits(self, canvas: HTMLCanvasElement, stage: Stage) -> Bool {
   stage == @stage and @ground.width == canvas.width and @ground.height == canvas.height
 }
 
-pub fn Scene.draw(self, canvas: HTMLCanvasElement, world: World) {
+pub fn Scene.draw(self, canvas: HTMLCanvasElement, world: World, pointer: Hand) {
   var frame = g.Frame.new(canvas)
   pixel_size = @stage.camera.size.y / F32(frame.height)
   beliefs = landscape.spread_beliefs(edit frame, @stage, world.moods)
@@ -42,6 +45,7 @@ pub fn Scene.draw(self, canvas: HTMLCanvasElement, world: World) {
     pass.fill(pixel => land.color_at(pixel.position_2d(), pixel_size))
     lighthouse.draw(edit pass, world, @stage)
     links.draw(edit pass, world, @stage)
+    cursor.draw(edit pass, world, pointer, @stage)
     routes.draw_directions(edit pass, world, @stage)
     routes.draw_loops(edit pass, world, @stage)
     pulses.draw_sparks(edit pass, announcements)
@@ -61,5 +65,6 @@ pub fn Scene.draw(self, canvas: HTMLCanvasElement, world: World) {
     )
     pulses.draw_beads(edit pass, announcements, @stage, @numerals)
     junctions.draw(edit pass, world, @stage, @numerals)
+    badges.draw(edit pass, world, @stage)
   })
 }

@@ -1,0 +1,40 @@
+// The row of tools along the bottom, and a line that says what the chosen one does.
+import icons { Drawing, Icon }
+import ../scene/palette
+import ../session
+import ../tools { Tool }
+
+table icon_for(tool: Tool) -> Drawing {
+  :cut               => icons.scissors
+  :split_horizon     => icons.volume_x
+  :poison_reverse    => icons.skull
+  :triggered_updates => icons.zap
+  :hold_down         => icons.hourglass
+  :sequence_numbers  => icons.list_ordered
+  :wash              => icons.eraser
+}
+
+pub view Toolbar() {
+  live chosen = session.hand.tool
+
+  <footer>
+    <p class="hint"><b>"{@chosen.label}. "</b>{@chosen.hint}</p>
+    <div class="tools panel" role="group" aria-label="Tools">
+      for tool in Tool.all {
+        tint = palette.of_tool(tool).to_srgb() * 255
+        <button
+          class="plain"
+          aria-label={tool.label}
+          aria-pressed={tool == @chosen}
+          data-tip={tool.hint}
+          data-tip-keys={tool.keys}
+          data-tip-side="top"
+          style.color="rgb({tint.r} {tint.g} {tint.b})"
+          on.click={session.choose(tool)}
+        >
+          <Icon name={icon_for(tool)}/><span>{tool.label}</span>
+        </button>
+      }
+    </div>
+  </footer>
+}
