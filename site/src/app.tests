@@ -187,6 +187,31 @@ test "a painted junction wears the remedy's ring and gate, and no loop forms the
   expect color_on(tab, dune.mix(marram, 0.5) + (marram - dune).perpendicular() * 0.36).r < 150
 }
 
+test "a new link appears with a ripple, and the lighthouse's glow goes where it's moved" {
+  set_time_limit(3m)
+  tab = open_world()
+  (from, to) = (Place.nettle.at(), Place.cairn.at())
+  middle = from.mix(to, 0.5)
+  expect color_on(tab, middle).brightness() < 60
+
+  tab.click("Build")
+  point_to(tab, from)
+  tab.pointer_down()
+  point_to(tab, to)
+  tab.pointer_up()
+  tab.click("Lighthouse")
+  tap(tab, Place.point.at())
+  look(tab)
+  expect count_across(tab, middle, 0.5, color => color.r > 110) > 0
+  expect color_on(tab, middle + vec2(4.9, 0)).brightness() > 140
+  expect color_on(tab, middle + vec2(9, 0)).brightness() < 100
+
+  wait(1s)
+  look(tab)
+  expect color_on(tab, Place.point.at() + vec2(0, -2.9)).r > 170
+  expect color_on(tab, Place.harbor.at() + vec2(1.5, 0)).r < 100
+}
+
 test "a tall window turns the chart, and the picture comes back after the GPU is lost" {
   set_time_limit(3m)
   phone = vec2(390, 800)

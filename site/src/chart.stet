@@ -1,6 +1,7 @@
 // The islands, their junctions and the links between them. Each island has a shape that teaches
 // something different when its bridge is cut. Places are in the chart's own units, with y down.
 import shading { Vec2, vec2 }
+import ./geometry
 import ./rules/announcement { JunctionId }
 import ./rules/network { Network }
 import ./rules/wire { Length }
@@ -71,6 +72,13 @@ pub data Link { a: Place, b: Place }
 
 pub fn Link.is_bridge(self) -> Bool { @a.island != @b.island }
 pub fn Link.middle(self) -> Vec2 { @a.at().mix(@b.at(), 0.5) }
+
+// A new link may not be so long, or pass so near a third junction, that it's hard to follow.
+pub fn Link.is_buildable(self) -> Bool {
+  (from, to) = (@a.at(), @b.at())
+  in_the_way = Place.all.count(place => geometry.distance_to_segment(place.at(), from, to) < 3.5)
+  @a != @b and (to - from).length() <= 60 and in_the_way == 2
+}
 
 // Each road is a list of the places that it passes through.
 const roads: List<List<Place>> = [

@@ -1,4 +1,3 @@
-import ./geometry
 import ./rules/announcement { no_way }
 import ./rules/survey
 

@@ -9,7 +9,11 @@ import ./world { World }
 const link_reach: F32 = 3.5
 const tap_wobble: F32 = 1.2
 
+const junction_reach: F32 = 6
 pub const brush_radius: F32 = 9
+
+// A held junction is given a parcel once in this many ticks.
+const pouring_time = 5
 
 // `is_tap` stays true until the pointer has moved away from where it went down.
 data Press { from: Vec2, is_tap: Bool = true }
@@ -21,6 +25,10 @@ pub fn Hand.new() -> Hand { Hand {} }
 pub fn Hand.put_down(edit self, edit world: World, at: Vec2) {
   (@at, @press) = (at, Press { from: at })
   if @tool.is_brush() { brush(edit world, @tool, at, at) }
+  if place_near(at) is some(place) {
+    if @tool == :lighthouse { world.move_lighthouse(place) }
+    if @tool == :parcels { world.send_parcel(place) }
+  }
 }
 
 pub fn Hand.move(edit self, edit world: World, to: Vec2) {
@@ -37,18 +45,33 @@ pub fn Hand.move(edit self, edit world: World, to: Vec2) {
 }
 
 pub fn Hand.lift(edit self, edit world: World) {
+  if @new_link() is some(link) { world.build(link) }
   press = @press.take() else return
   if @tool == :cut and press.is_tap and link_near(world, press.from) is some(link) {
     world.set_cut(link, not world.is_cut(link))
   }
 }
 
+// Call this at each tick.
+pub fn Hand.hold(self, edit world: World) {
+  if @tool != :parcels or @press is none or world.network.now % pouring_time != 0 { return }
+  if @at is some(at) and place_near(at) is some(place) { world.send_parcel(place) }
+}
+
+// The junction that a new link is being drawn from.
+pub fn Hand.anchor(self) -> Place? {
+  if @tool == :build { place_near(try @press?.from) } else { none }
+}
+
+pub fn Hand.new_link(self) -> Link? { Link { a: try @anchor(), b: try place_near(try @at) } }
+
 pub fn Hand.leave(edit self) { (@at, @press) = (none, none) }
 
 fn brush(edit world: World, tool: Tool, from: Vec2, to: Vec2) {
   for place in Place.all {
-    if geometry.distance_to_segment(place.at(), from, to) > brush_radius { continue }
-    if tool.remedy is some(remedy) { world.paint(place, remedy) } else { world.wash(place) }
+    if geometry.distance_to_segment(place.at(), from, to) <= brush_radius {
+      world.paint(place, tool)
+    }
   }
 }
 
@@ -64,4 +87,8 @@ pub fn link_near(world: World, at: Vec2) -> Link? {
   }
 
   nearest
+}
+
+pub fn place_near(at: Vec2) -> Place? {
+  Place.all.first_where(place => (place.at() - at).length() < junction_reach)
 }

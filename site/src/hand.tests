@@ -46,3 +46,46 @@ test "a brush paints the junctions along its stroke and cuts nothing, and washin
   drag(edit hand, edit world, Place.marram.at(), Place.marram.at())
   expect places_with(world, :hold_down) == [:dune, :shingle]
 }
+
+test "a new link joins two junctions, and becomes a shortcut" {
+  var world = World(), hand = Hand { tool: :build }
+  drag(edit hand, edit world, Place.shingle.at(), Place.mill.at() + vec2(1, 1))
+  for _ in 0..600 { world.step() }
+  expect world.links().size == chart.links.size + 1
+  expect world.mind_at(:point).route.distance == 3
+}
+
+test "no link is built to the sea, to where it began, through a junction or right across the chart" {
+  var world = World(), hand = Hand { tool: :build }
+  to = each(vec2(40, 5), Place.dune.at(), Place.harbor.at(), Place.thistle.at())
+  drag(edit hand, edit world, Place.dune.at(), to)
+  expect world.links().size == chart.links.size
+}
+
+test "building along a cut link mends it" {
+  var world = World(), hand = Hand { tool: :build }
+  world.set_cut(bridge, true)
+  drag(edit hand, edit world, Place.dune.at(), Place.mill.at())
+  expect cut_links(world).is_empty() and world.links().size == chart.links.size
+}
+
+test "the lighthouse moves to the junction that's tapped" {
+  var world = World(), hand = Hand { tool: :lighthouse }
+  drag(edit hand, edit world, Place.tarn.at(), Place.tarn.at())
+  world.step()
+  expect world.mind_at(:tarn).is_destination() and not world.mind_at(:harbor).is_destination()
+}
+
+test "parcels pour for as long as a junction is held" {
+  var world = World(), hand = Hand { tool: :parcels }
+  hand.put_down(edit world, Place.tarn.at())
+  var untouched = World()
+  for tick in 0..100 {
+    if tick == 50 { hand.lift(edit world) }
+    hand.hold(edit world)
+    world.step()
+    untouched.step()
+  }
+
+  expect world.traffic.post.sent == untouched.traffic.post.sent + 11
+}

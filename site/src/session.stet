@@ -22,6 +22,7 @@ pub fn resize(window: Vec2) {
 pub fn pass_time(seconds: F64) {
   @unspent_ticks += min(seconds, 0.1) * F64(ticks_per_second)
   while @unspent_ticks >= 1.0 {
+    @hand.hold(edit @world)
     @world.step()
     @unspent_ticks -= 1.0
   }

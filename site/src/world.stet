@@ -1,22 +1,29 @@
 // The chart's network as it runs, with all that the picture needs to remember about it.
+import shading { Vec2 }
 import ./chart { Link, Place }
 import ./lanes { Lanes }
 import ./moods { Mood }
 import ./rules/announcement { ticks_per_second }
 import ./rules/mind { Mind }
 import ./rules/network { Network }
-import ./rules/remedies { Remedies, Remedy }
+import ./rules/remedies { Remedies }
+import ./tools { Tool }
 import ./traffic { Traffic }
 
 // The world runs this long before it's shown, so that every junction knows the way. Parcels are
 // given a start too.
 const head_start = 24 * ticks_per_second
 
+// A ring that spreads from a change, for this many ticks.
+pub const ripple_time = 55
+pub data Ripple { at: Vec2, cause: Tool, age: Int = 0 }
+
 pub type World {
   pub readonly network: Network,
   pub readonly moods: List<Mood>,
   pub readonly lanes: Lanes = Lanes(),
   pub readonly traffic: Traffic,
+  pub readonly ripples: List<Ripple> = [],
 }
 
 pub fn World.new() -> World {
@@ -44,22 +51,58 @@ pub fn World.links(self) -> List<Link> {
 
 pub fn World.is_cut(self, link: Link) -> Bool { @network.is_cut(link.a.id(), link.b.id()) }
 
-pub fn World.set_cut(edit self, link: Link, is_cut: Bool) {
-  @network.set_cut(link.a.id(), link.b.id(), is_cut)
-}
-
 pub fn World.mind_at(self, place: Place) -> read Mind { @network.junctions[place.id()].mind }
 
-pub fn World.paint(edit self, place: Place, remedy: Remedy) {
-  @network.set_remedies(place.id(), @mind_at(place).remedies.plus(remedy))
+// ## What the viewer can do
+
+pub fn World.set_cut(edit self, link: Link, is_cut: Bool) {
+  if @is_cut(link) == is_cut { return }
+  @network.set_cut(link.a.id(), link.b.id(), is_cut)
+  @note(if is_cut { :cut } else { :build }, link.middle())
 }
 
-pub fn World.wash(edit self, place: Place) { @network.set_remedies(place.id(), Remedies {}) }
+// Building where there's already a link mends it.
+pub fn World.build(edit self, link: Link) {
+  if @network.has_link(link.a.id(), link.b.id()) {
+    @set_cut(link, false)
+  } else if link.is_buildable() {
+    @network.link(link.a.id(), link.b.id(), link.crossing_time())
+    @note(:build, link.middle())
+  }
+}
+
+pub fn World.move_lighthouse(edit self, to: Place) {
+  if to.id() == @network.destination { return }
+  @network.move_destination(to.id())
+  @note(:lighthouse, to.at())
+}
+
+pub fn World.send_parcel(edit self, from: Place) { @traffic.send(from.id()) }
+
+// A brush that has no remedy washes them all off.
+pub fn World.paint(edit self, place: Place, brush: Tool) {
+  before = @mind_at(place).remedies
+  after = brush.remedy.map(remedy => before.plus(remedy)) else Remedies {}
+  if after == before { return }
+  @network.set_remedies(place.id(), after)
+  @note(brush, place.at())
+}
+
+fn World.note(edit self, cause: Tool, at: Vec2) { @ripples.push(Ripple { at, cause }) }
+
+// ## Time
 
 // Moves the world on by one tick.
 pub fn World.step(edit self) {
   @network.step()
   @traffic.step(@network)
+  @ease()
+}
+
+// Lets the picture catch up with the network, which it does even while that's paused.
+pub fn World.ease(edit self) {
   moods.follow(edit @moods, @network)
   @lanes.follow(@network.loops())
+  for edit ripple in @ripples { ripple.age += 1 }
+  @ripples.retain(ripple => ripple.age < ripple_time)
 }

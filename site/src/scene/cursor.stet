@@ -34,8 +34,19 @@ pub fn draw(edit pass: g.RenderPass, world: World, pointer: Hand, stage: Stage) 
 fn target(world: World, pointer: Hand) -> (Vec2, Vec2, F32)? {
   at = try pointer.at
   if pointer.tool.is_brush() { return (at, at, brush_radius) }
-  link = try hand.link_near(world, at)
-  (link.a.at(), link.b.at(), 1.2)
+  if pointer.tool == :cut {
+    link = try hand.link_near(world, at)
+    return (link.a.at(), link.b.at(), 1.2)
+  }
+
+  // A link that's being drawn is thin until it reaches a junction that it can join.
+  if pointer.new_link() is some(link) and link.is_buildable() {
+    return (link.a.at(), link.b.at(), 1.2)
+  }
+
+  if pointer.anchor() is some(anchor) { return (anchor.at(), at, 0.1) }
+  place = try hand.place_near(at)
+  (place.at(), place.at(), 3.8)
 }
 
 fn Outline.color_at(self, at: Vec2) -> Rgba {

@@ -45,5 +45,10 @@ pub table of_remedy(remedy: Remedy) -> Rgb {
 
 pub fn of_tool(tool: Tool) -> Rgb {
   if tool.remedy is some(remedy) { return of_remedy(remedy) }
-  if tool == :cut { srgb(0xff8f80) } else { sound }
+  match tool {
+    :cut => srgb(0xff8f80)
+    :lighthouse => lighthouse
+    :parcels => parcel
+    else => sound
+  }
 }

@@ -17,6 +17,7 @@ import ./numerals
 import ./parcels
 import ./pile
 import ./pulses
+import ./ripples
 import ./routes
 
 // What's kept on the GPU from one frame to the next.
@@ -44,6 +45,7 @@ pub fn Scene.draw(self, canvas: HTMLCanvasElement, world: World, pointer: Hand) 
     pass.camera = @stage.camera
     pass.fill(pixel => land.color_at(pixel.position_2d(), pixel_size))
     lighthouse.draw(edit pass, world, @stage)
+    ripples.draw(edit pass, world, @stage)
     links.draw(edit pass, world, @stage)
     cursor.draw(edit pass, world, pointer, @stage)
     routes.draw_directions(edit pass, world, @stage)

@@ -6,6 +6,9 @@ import ../tools { Tool }
 
 table icon_for(tool: Tool) -> Drawing {
   :cut               => icons.scissors
+  :build             => icons.spline
+  :lighthouse        => icons.tower_control
+  :parcels           => icons.package
   :split_horizon     => icons.volume_x
   :poison_reverse    => icons.skull
   :triggered_updates => icons.zap
