@@ -54,3 +54,36 @@ main > footer {
 .tools button:hover { background: rgb(255 255 255 / 0.06); }
 .tools [aria-pressed="true"] { background: color-mix(in srgb, currentColor 18%, transparent); box-shadow: inset 0 0 0 1px; }
 .tools [aria-pressed="true"] span { color: var(--ink); }
+
+main > header {
+  position: fixed;
+  inset: 14px 20px auto;
+  display: flex;
+  justify-content: space-between;
+  align-items: start;
+  gap: 24px;
+  pointer-events: none;
+}
+
+main > header button { pointer-events: auto; }
+h1 { margin: 0; font-size: 1.45rem; font-weight: 500; font-style: italic; color: #ffe2a0; }
+.instruments { display: flex; align-items: start; gap: 20px; }
+
+.controls { display: flex; padding: 4px; gap: 1px; }
+.controls button { display: grid; place-items: center; width: 32px; height: 32px; border-radius: 9px; color: var(--faint); font-size: 0.85rem; }
+.controls button:hover { background: rgb(255 255 255 / 0.06); color: var(--ink); }
+.controls [aria-pressed="true"] { background: rgb(255 255 255 / 0.12); color: var(--ink); }
+
+.account { display: flex; gap: 22px; margin: 0; font-variant-numeric: tabular-nums; }
+.account div { position: relative; display: flex; flex-direction: column-reverse; text-align: center; }
+.account div + div::before { content: "+"; position: absolute; left: -16px; top: 2px; color: var(--faint); }
+.account div.delivered::before { content: "="; }
+.account dt { color: var(--faint); font-size: 0.72rem; font-weight: 400; }
+.account dd { margin: 0; min-width: 3ch; font-size: 1.15rem; line-height: 1.3; font-weight: 600; }
+.traveling dd { color: #ffc661; }
+.dropped dd, .pile b { color: #ff8d66; }
+
+.labels span { position: fixed; translate: -50% -50%; white-space: nowrap; pointer-events: none; color: var(--faint); }
+.island { font: italic 0.95rem var(--font-heading); letter-spacing: 0.06em; opacity: 0.75; }
+.pile { font-size: 0.85rem; }
+.pile b { font-size: 1.15rem; font-variant-numeric: tabular-nums; }

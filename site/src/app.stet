@@ -6,6 +6,9 @@ import shading { vec2 }
 import widgets/tooltips
 import ./scene/scene { Scene }
 import ./session
+import ./views/account { Account }
+import ./views/controls { Controls }
+import ./views/labels { Labels }
 import ./views/toolbar { Toolbar }
 
 var screen: HTMLCanvasElement? = none
@@ -61,6 +64,11 @@ view Page() {
     if @has_gpu == false {
       <p class="no-gpu">"This page needs WebGPU."</p>
     } else {
+      <Labels/>
+      <header>
+        <h1>"Routes Leaning on Nothing"</h1>
+        <div class="instruments"><Account/><Controls/></div>
+      </header>
       <Toolbar/>
       <tooltips.Tooltips/>
     }

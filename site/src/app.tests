@@ -7,6 +7,7 @@ import ./scene/pile { Pile }
 import ./scene/pulses
 import ./stage { Stage }
 import ./traffic
+import ./world { World }
 
 with test_tabs
 
@@ -159,6 +160,12 @@ test "the pile has a crate for each parcel that has landed, and no more" {
     expect (spot.r > spot.b + 60) == (number < landed)
   }
 
+  post = twin.traffic.post
+  expect tab.texts(css(".pile")) == ["{landed} out of hops"]
+  expect tab.texts(css(".account dt")) == ["sent", "delivered", "traveling", "dropped"]
+  expect tab.texts(css(".account dd"))
+    == ["{post.sent}", "{post.delivered}", "{post.parcels.size}", "{landed + flying}"]
+
   for crate in pile.in_the_air(twin, stage) {
     expect color_on(tab, stage.unplace(crate.at)).r > 200
   }
@@ -210,6 +217,27 @@ test "a new link appears with a ripple, and the lighthouse's glow goes where it'
   look(tab)
   expect color_on(tab, Place.point.at() + vec2(0, -2.9)).r > 170
   expect color_on(tab, Place.harbor.at() + vec2(1.5, 0)).r < 100
+}
+
+fn sent_shown(tab: test_tabs.BrowserTab) -> Int? { tab.texts(css(".sent dd"))[0].to_int() }
+
+test "the clock can be paused, sped up, slowed down and started over" {
+  set_time_limit(3m)
+  tab = open_world()
+  var twin = twin_world()
+  tab.click("Pause")
+  wait(2s)
+  expect sent_shown(tab) == twin.traffic.post.sent
+
+  for (button, frames) in [("3×", 60), ("½×", 10)] {
+    tab.click(button)
+    wait(2s)
+    run_frames(edit twin, frames)
+    expect sent_shown(tab) == twin.traffic.post.sent
+  }
+
+  tab.click("Start over")
+  expect sent_shown(tab) == World().traffic.post.sent
 }
 
 test "a tall window turns the chart, and the picture comes back after the GPU is lost" {

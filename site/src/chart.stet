@@ -11,13 +11,14 @@ pub const size = vec2(184, 100)
 // Where the parcels that run out of hops are heaped.
 pub const pile_at = vec2(163, 86)
 
-pub table Island | title: Str {
-  home           | "Home Island"
-  spit           | "the Spit"
-  tripod         | "the Tripod"
-  tangle         | "the Tangle"
-  long_way       | "the Long Way"
-  atoll          | "the Atoll"
+// An island's x and y are where its name is written.
+pub table Island | title: Str     | x: F32 | y: F32 {
+  home           | "Home Island"  | 87     | 13
+  spit           | "The Spit"     | 49     | 33
+  tripod         | "The Tripod"   | 20     | 63
+  tangle         | "The Tangle"   | 163    | 47
+  long_way       | "The Long Way" | 125    | 92
+  atoll          | "The Atoll"    | 93     | 96
 }
 
 pub table Place | title: Str | island: Island | x: F32 | y: F32 {

@@ -6,9 +6,17 @@ import ./stage { Stage }
 import ./tools { Tool }
 import ./world { World }
 
+pub table Speed | label: Str | rate: F64 {
+  slow          | "½×"       | 0.5
+  normal        | "1×"       | 1.0
+  fast          | "3×"       | 3.0
+}
+
 pub var world = World()
 pub var hand = Hand()
 pub var stage = Stage(vec2(960, 600))
+pub var speed = Speed.normal
+pub var is_paused = false
 
 // The part of a tick that has passed and hasn't been played yet.
 var unspent_ticks = 0.25
@@ -18,14 +26,25 @@ pub fn resize(window: Vec2) {
   if fitted != @stage { @stage = fitted }
 }
 
+pub fn start_over() { @world = World() }
+
+// ## Time
+
+pub fn toggle_pause() { @is_paused = not @is_paused }
+pub fn set_speed(chosen: Speed) { (@speed, @is_paused) = (chosen, false) }
+
 // A hidden tab gets no frames, so a long gap only counts for a little.
 pub fn pass_time(seconds: F64) {
-  @unspent_ticks += min(seconds, 0.1) * F64(ticks_per_second)
+  @unspent_ticks += min(seconds, 0.1) * F64(ticks_per_second) * @speed.rate
   while @unspent_ticks >= 1.0 {
-    @hand.hold(edit @world)
-    @world.step()
+    if @is_paused { @world.ease() } else { tick() }
     @unspent_ticks -= 1.0
   }
+}
+
+fn tick() {
+  @hand.hold(edit @world)
+  @world.step()
 }
 
 // ## The pointer

@@ -1,0 +1,34 @@
+// The buttons that run the clock.
+import icons { Icon }
+import ../session { Speed }
+
+pub view Controls() {
+  <div class="controls panel">
+    <button
+      class="plain"
+      aria-label={if session.is_paused { "Play" } else { "Pause" }}
+      data-tip={if session.is_paused { "Play" } else { "Pause" }}
+      data-tip-keys="P"
+      on.click={session.toggle_pause()}
+    >
+      <Icon name={if session.is_paused { icons.play } else { icons.pause }}/>
+    </button>
+    for speed in Speed.all {
+      <button
+        class="plain"
+        aria-pressed={speed == session.speed}
+        on.click={session.set_speed(speed)}
+      >
+        {speed.label}
+      </button>
+    }
+    <button
+      class="plain"
+      aria-label="Start over"
+      data-tip="Start over"
+      on.click={session.start_over()}
+    >
+      <Icon name={icons.rotate_ccw}/>
+    </button>
+  </div>
+}

@@ -1,0 +1,28 @@
+// Words that lie on the chart: the islands' names, and the count beside the pile.
+import shading { Vec2, vec2 }
+import ../chart { Island }
+import ../session
+
+pub view Labels() {
+  live landed = session.world.traffic.landed()
+
+  <div class="labels">
+    if not session.stage.is_turned {
+      for island in Island.all {
+        <Label at={session.stage.to_window(vec2(island.x, island.y))} class="island">
+          {island.title}
+        </Label>
+      }
+    }
+    <Label
+      at={session.stage.to_window(chart.pile_at) + vec2(0, 4.6 * session.stage.scale + 12)}
+      class="pile"
+    >
+      <b>{@landed.with_commas()}</b>" out of hops"
+    </Label>
+  </div>
+}
+
+view Label(at: Vec2, children: view(), ...span) {
+  <span style.left="{at.x}px" style.top="{at.y}px" ...>children()</span>
+}
