@@ -65,7 +65,7 @@ main > header {
   pointer-events: none;
 }
 
-main > header button { pointer-events: auto; }
+main > header :is(button, dialog) { pointer-events: auto; }
 h1 { margin: 0; font-size: 1.45rem; font-weight: 500; font-style: italic; color: #ffe2a0; }
 .instruments { display: flex; align-items: start; gap: 20px; }
 
@@ -87,3 +87,12 @@ h1 { margin: 0; font-size: 1.45rem; font-weight: 500; font-style: italic; color:
 .island { font: italic 0.95rem var(--font-heading); letter-spacing: 0.06em; opacity: 0.75; }
 .pile { font-size: 0.85rem; }
 .pile b { font-size: 1.15rem; font-variant-numeric: tabular-nums; }
+
+.story { max-width: 44rem; text-shadow: 0 1px 8px #000; }
+.story p { margin: 3px 0 0; line-height: 1.4; }
+.summary { color: #8fd9b6; font-size: 0.92rem; font-variant-numeric: tabular-nums; }
+.summary.troubled { color: #ff9db4; }
+
+dialog { background: #0b1428; color: var(--ink); border: 1px solid rgb(160 190 240 / 0.2); }
+dialog h2 { font-weight: 500; font-style: italic; font-size: 1.4rem; color: #ffe2a0; }
+dialog.logbook { width: min(56rem, 94vw); max-width: none; }

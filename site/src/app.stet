@@ -9,6 +9,7 @@ import ./session
 import ./views/account { Account }
 import ./views/controls { Controls }
 import ./views/labels { Labels }
+import ./views/story { Story }
 import ./views/toolbar { Toolbar }
 
 var screen: HTMLCanvasElement? = none
@@ -66,7 +67,7 @@ view Page() {
     } else {
       <Labels/>
       <header>
-        <h1>"Routes Leaning on Nothing"</h1>
+        <Story/>
         <div class="instruments"><Account/><Controls/></div>
       </header>
       <Toolbar/>

@@ -240,6 +240,28 @@ test "the clock can be paused, sped up, slowed down and started over" {
   expect sent_shown(tab) == World().traffic.post.sent
 }
 
+test "the page says what a cut is doing, and the logbook says what it cost" {
+  set_time_limit(3m)
+  tab = open_world()
+  var twin = twin_world()
+  expect tab.is_visible("Every junction believes the truth.")
+  tab.click("Logbook")
+  expect tab.is_visible("Cut a link, and what it costs is written here.")
+  tab.click("Close")
+
+  tap(tab, spit_bridge.middle())
+  twin.set_cut(spit_bridge, true)
+  wait(100ms)
+  expect tab.is_visible("1 loop. 4 routes lean on nothing, and the count has reached 5.")
+
+  tab.click("3×")
+  wait(12s)
+  run_frames(edit twin, 361)
+  tab.click("Logbook")
+  (seconds, dropped) = (twin.logbook.entries[0].seconds(), twin.traffic.post.dropped)
+  expect tab.texts(css("td")) == ["Cut Mill–Dune", "None", "{seconds}", "2", "{dropped}"]
+}
+
 test "a tall window turns the chart, and the picture comes back after the GPU is lost" {
   set_time_limit(3m)
   phone = vec2(390, 800)

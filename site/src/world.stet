@@ -2,7 +2,9 @@
 import shading { Vec2 }
 import ./chart { Link, Place }
 import ./lanes { Lanes }
+import ./logbook { Logbook }
 import ./moods { Mood }
+import ./reading { Reading }
 import ./rules/announcement { ticks_per_second }
 import ./rules/mind { Mind }
 import ./rules/network { Network }
@@ -23,6 +25,8 @@ pub type World {
   pub readonly moods: List<Mood>,
   pub readonly lanes: Lanes = Lanes(),
   pub readonly traffic: Traffic,
+  pub readonly reading: Reading,
+  pub readonly logbook: Logbook = Logbook(),
   pub readonly ripples: List<Ripple> = [],
 }
 
@@ -30,7 +34,7 @@ pub fn World.new() -> World {
   var web = chart.network(), parcels = Traffic()
   for _ in 0..head_start { web.step() }
   for _ in 0..2 * ticks_per_second { parcels.step(web) }
-  World { moods: moods.of(web), network: web, traffic: parcels }
+  World { moods: moods.of(web), reading: reading.of(web), network: web, traffic: parcels }
 }
 
 pub fn World.seconds(self) -> F32 { F32(F64(@network.now) / F64(ticks_per_second)) }
@@ -59,6 +63,11 @@ pub fn World.set_cut(edit self, link: Link, is_cut: Bool) {
   if @is_cut(link) == is_cut { return }
   @network.set_cut(link.a.id(), link.b.id(), is_cut)
   @note(if is_cut { :cut } else { :build }, link.middle())
+  if is_cut {
+    @logbook.note_cut("{link.a.title}–{link.b.title}", @network.now)
+  } else {
+    @logbook.stop_timing()
+  }
 }
 
 // Building where there's already a link mends it.
@@ -68,6 +77,7 @@ pub fn World.build(edit self, link: Link) {
   } else if link.is_buildable() {
     @network.link(link.a.id(), link.b.id(), link.crossing_time())
     @note(:build, link.middle())
+    @logbook.stop_timing()
   }
 }
 
@@ -75,6 +85,7 @@ pub fn World.move_lighthouse(edit self, to: Place) {
   if to.id() == @network.destination { return }
   @network.move_destination(to.id())
   @note(:lighthouse, to.at())
+  @logbook.begin("Moved the lighthouse to {to.title}", @network.now)
 }
 
 pub fn World.send_parcel(edit self, from: Place) { @traffic.send(from.id()) }
@@ -94,13 +105,16 @@ fn World.note(edit self, cause: Tool, at: Vec2) { @ripples.push(Ripple { at, cau
 
 // Moves the world on by one tick.
 pub fn World.step(edit self) {
+  dropped_before = @traffic.post.dropped
   @network.step()
   @traffic.step(@network)
   @ease()
+  @logbook.watch(@network, @reading, @traffic.post.dropped - dropped_before)
 }
 
 // Lets the picture catch up with the network, which it does even while that's paused.
 pub fn World.ease(edit self) {
+  @reading = reading.of(@network)
   moods.follow(edit @moods, @network)
   @lanes.follow(@network.loops())
   for edit ripple in @ripples { ripple.age += 1 }

@@ -1,8 +1,11 @@
-// The buttons that run the clock.
+// The buttons that run the clock and open the logbook.
 import icons { Icon }
 import ../session { Speed }
+import ./log { Log }
 
 pub view Controls() {
+  var shows_log = false
+
   <div class="controls panel">
     <button
       class="plain"
@@ -30,5 +33,9 @@ pub view Controls() {
     >
       <Icon name={icons.rotate_ccw}/>
     </button>
+    <button class="plain" aria-label="Logbook" data-tip="Logbook" on.click={@shows_log = true}>
+      <Icon name={icons.scroll_text}/>
+    </button>
   </div>
+  if @shows_log { <Log on.close={@shows_log = false}/> }
 }

@@ -1,0 +1,76 @@
+// A record of what each cut has cost, so that one remedy can be compared with another.
+import ./reading { Reading }
+import ./rules/announcement { Tick, ticks_per_second }
+import ./rules/network { Network }
+import ./rules/remedies { Remedy }
+
+const most_entries = 50
+
+// Cuts that come this close together, as from one slash, share an entry.
+const same_stroke = ticks_per_second
+
+// An entry is interrupted if the network is changed again before it has settled.
+pub type Progress = troubled | settled | interrupted
+
+// `remedies` are those of the junctions that were ever mistaken.
+pub data Entry {
+  number: Int,
+  cause: Text,
+  began: Tick,
+  progress: Progress = :troubled,
+  troubled_ticks: Int = 0,
+  longest_loop: Int = 0,
+  dropped: Int = 0,
+  remedies: List<Remedy> = [],
+}
+
+// The last entry is timed until the next change, since a stale claim can bring trouble back.
+pub type Logbook { pub readonly entries: List<Entry> = [], is_timing: Bool = false, cuts: Int = 0 }
+
+pub fn Logbook.new() -> Logbook { Logbook {} }
+
+pub fn Logbook.note_cut(edit self, link_name: Str, now: Tick) {
+  if @is_timing
+      and @cuts > 0
+      and edit @entries.last() is some(entry)
+      and now - entry.began < same_stroke {
+    @cuts += 1
+    entry.cause = "Cut {@cuts} links"
+  } else {
+    @begin("Cut {link_name}", now)
+    @cuts = 1
+  }
+}
+
+pub fn Logbook.begin(edit self, cause: Str, now: Tick) {
+  @stop_timing()
+  @entries.push(Entry { number: (@entries.last()?.number else 0) + 1, cause, began: now })
+  if @entries.size > most_entries { _ = @entries.remove(0) }
+  (@is_timing, @cuts) = (true, 0)
+}
+
+pub fn Logbook.stop_timing(edit self) {
+  if edit @entries.last() is some(entry) and entry.progress == :troubled {
+    entry.progress = :interrupted
+  }
+
+  @is_timing = false
+}
+
+// Call this at each tick. Parcels go on dropping after the routes have settled, and they count too.
+pub fn Logbook.watch(edit self, network: Network, seen: Reading, newly_dropped: Int) {
+  if @entries.is_empty() { return }
+  edit entry = @entries[@entries.size - 1]
+  entry.dropped += newly_dropped
+  if not @is_timing { return }
+
+  entry.progress = if seen.is_calm() { :settled } else { :troubled }
+  if not seen.is_calm() { entry.troubled_ticks = network.now - entry.began }
+  entry.longest_loop = max(entry.longest_loop, seen.longest_loop)
+  entry.remedies = Remedy.all.filter(remedy => {
+    entry.remedies.has(remedy)
+      or seen.mistaken.any(id => network.junctions[id].mind.remedies.has(remedy))
+  })
+}
+
+pub fn Entry.seconds(self) -> Int { (@troubled_ticks + ticks_per_second / 2) / ticks_per_second }

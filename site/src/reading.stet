@@ -1,0 +1,42 @@
+// How the network is doing at one tick, in the figures that the page reports.
+import ./rules/announcement { JunctionId, no_way }
+import ./rules/network { Network }
+import ./rules/survey
+
+// `mistaken` are the junctions whose distance is wrong. `count` is the highest distance short of
+// infinity that any of them believes, or 0.
+pub data Reading {
+  mistaken: List<JunctionId>,
+  leaning: Int,
+  loops: Int,
+  longest_loop: Int,
+  count: Int,
+}
+
+pub fn of(network: Network) -> Reading {
+  truth = survey.true_distances(network)
+  ids = List.filled_by(truth.size, id => JunctionId(id))
+  believed = network.junctions.map(junction => Int(junction.mind.route.distance))
+  mistaken = ids.filter(id => believed[id] != truth[id])
+  loops = network.loops()
+  Reading {
+    leaning: ids.count(id => survey.footing(network, id) == :leaning),
+    loops: loops.size,
+    longest_loop: loops.map(members => members.size).max() else 0,
+    count: mistaken.map(id => believed[id]).filter(distance => distance < no_way).max() else 0,
+    mistaken,
+  }
+}
+
+pub fn Reading.is_calm(self) -> Bool { @mistaken.is_empty() and @leaning == 0 }
+
+pub fn Reading.summary(self) -> Text {
+  leaning = "{@leaning.with_noun("route leans", "routes lean")} on nothing"
+  if @loops > 0 {
+    return "{@loops.with_noun("loop", "loops")}. {leaning}, and the count has reached {@count}."
+  }
+
+  if @leaning > 0 { return "No loop just now, but {leaning}." }
+  if @is_calm() { return "Every junction believes the truth." }
+  "{@mistaken.size.with_noun("junction has", "junctions have")} yet to hear the true distance."
+}
