@@ -96,3 +96,10 @@ h1 { margin: 0; font-size: 1.45rem; font-weight: 500; font-style: italic; color:
 dialog { background: #0b1428; color: var(--ink); border: 1px solid rgb(160 190 240 / 0.2); }
 dialog h2 { font-weight: 500; font-style: italic; font-size: 1.4rem; color: #ffe2a0; }
 dialog.logbook { width: min(56rem, 94vw); max-width: none; }
+
+.title { display: flex; flex-wrap: wrap; align-items: center; gap: 2px 8px; }
+.title h1 { margin-right: 8px; }
+.title span, .title button { font-size: 0.8rem; color: var(--faint); }
+.title button { width: auto; padding: 2px 10px; border: 1px solid rgb(160 190 240 / 0.3); border-radius: 99px; color: var(--ink); }
+.title button:hover { background: rgb(255 255 255 / 0.1); }
+.caption { font-size: 1.05rem; }

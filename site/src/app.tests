@@ -225,6 +225,7 @@ test "the clock can be paused, sped up, slowed down and started over" {
   set_time_limit(3m)
   tab = open_world()
   var twin = twin_world()
+  tab.click("Explore")
   tab.click("Pause")
   wait(2s)
   expect sent_shown(tab) == twin.traffic.post.sent
@@ -260,6 +261,22 @@ test "the page says what a cut is doing, and the logbook says what it cost" {
   tab.click("Logbook")
   (seconds, dropped) = (twin.logbook.entries[0].seconds(), twin.traffic.post.dropped)
   expect tab.texts(css("td")) == ["Cut Mill–Dune", "None", "{seconds}", "2", "{dropped}"]
+}
+
+test "the tour plays by itself until the viewer touches the chart" {
+  set_time_limit(3m)
+  tab = open_world()
+  expect tab.is_visible("Tour, 1 of 8") and tab.has_text(css(".caption"), "Watch the bridge")
+  wait(5500ms)
+  expect tab.has_text(css(".caption"), "The bridge is gone")
+    and tab.has_text(css(".summary"), "1 loop.")
+
+  tab.click("Next")
+  expect tab.is_visible("Tour, 2 of 8") and tab.has_text(css(".caption"), "split horizon")
+  tap(tab, vec2(10, 10))
+  expect not tab.has_text(css(".story"), "Tour, ")
+  tab.click("Take the tour")
+  expect tab.is_visible("Tour, 1 of 8")
 }
 
 test "a tall window turns the chart, and the picture comes back after the GPU is lost" {

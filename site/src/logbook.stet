@@ -74,3 +74,7 @@ pub fn Logbook.watch(edit self, network: Network, seen: Reading, newly_dropped: 
 }
 
 pub fn Entry.seconds(self) -> Int { (@troubled_ticks + ticks_per_second / 2) / ticks_per_second }
+
+pub fn Entry.cost(self) -> Text {
+  "That took {@seconds().with_noun("second", "seconds")}, and dropped {@dropped.with_noun("parcel", "parcels")}."
+}

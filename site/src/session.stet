@@ -4,6 +4,7 @@ import ./hand { Hand }
 import ./rules/announcement { ticks_per_second }
 import ./stage { Stage }
 import ./tools { Tool }
+import ./tour { Tour }
 import ./world { World }
 
 pub table Speed | label: Str | rate: F64 {
@@ -13,6 +14,7 @@ pub table Speed | label: Str | rate: F64 {
 }
 
 pub var world = World()
+pub var tour: Tour? = Tour()
 pub var hand = Hand()
 pub var stage = Stage(vec2(960, 600))
 pub var speed = Speed.normal
@@ -26,7 +28,17 @@ pub fn resize(window: Vec2) {
   if fitted != @stage { @stage = fitted }
 }
 
-pub fn start_over() { @world = World() }
+pub fn start_over() { (@world, @tour) = (World(), none) }
+
+// ## The tour
+
+// The lessons count on the chart as it was, so the tour begins with a new world.
+pub fn start_tour() { (@world, @tour, @is_paused) = (World(), Tour(), false) }
+pub fn end_tour() { @tour = none }
+
+pub fn skip_lesson() {
+  if edit @tour is some(playing) { playing.skip(edit @world) }
+}
 
 // ## Time
 
@@ -43,6 +55,7 @@ pub fn pass_time(seconds: F64) {
 }
 
 fn tick() {
+  if edit @tour is some(playing) { playing.step(edit @world) }
   @hand.hold(edit @world)
   @world.step()
 }
@@ -53,7 +66,13 @@ fn on_chart(event: PointerEvent) -> Vec2 { @stage.to_chart(vec2(F32(event.x), F3
 
 pub fn choose(tool: Tool) { @hand.tool = tool }
 
-pub fn press(event: PointerEvent) { @hand.put_down(edit @world, on_chart(event)) }
+// The viewer takes over from the tour by touching the chart.
+pub fn press(event: PointerEvent) {
+  if event.button != 0 { return }
+  end_tour()
+  @hand.put_down(edit @world, on_chart(event))
+}
+
 pub fn move(event: PointerEvent) { @hand.move(edit @world, on_chart(event)) }
 pub fn lift() { @hand.lift(edit @world) }
 pub fn leave() { @hand.leave() }

@@ -1,12 +1,27 @@
-// The title, and a line or two about what's happening.
+// The title, the tour's caption, and a line about what's happening now.
+import ../lessons
 import ../session
 
 pub view Story() {
+  live caption = session.tour.map(playing => playing.caption(session.world))
+  live number = session.tour?.number
   live summary = session.world.reading.summary()
   live is_calm = session.world.reading.is_calm()
 
   <div class="story">
-    <h1>"Routes Leaning on Nothing"</h1>
+    <div class="title">
+      <h1>"Routes Leaning on Nothing"</h1>
+      if @number is some(number) {
+        <span>"Tour, {number + 1} of {lessons.all.size}"</span>
+        <button class="plain" on.click={session.skip_lesson()}>"Next"</button>
+        <button class="plain" on.click={session.end_tour()}>"Explore"</button>
+      } else {
+        <button class="plain" data-tip="Starts over" on.click={session.start_tour()}>
+          "Take the tour"
+        </button>
+      }
+    </div>
+    <p class="caption" role="status">{@caption else ""}</p>
     <p class="summary" class.troubled={not @is_calm}>{@summary}</p>
   </div>
 }

@@ -1,0 +1,59 @@
+// Plays the lessons one after another, with the same tools that the viewer has.
+import ./chart { Place }
+import ./lessons { Lesson }
+import ./rules/announcement { ticks_per_second }
+import ./world { World }
+
+pub type Phase = before | during | after
+
+// Each caption stays at least this long, so that it can be read.
+const reading_time = 7 * ticks_per_second
+
+// The network has to be calm for this long before the tour moves on.
+const calm_time = 3 * ticks_per_second
+
+pub type Tour {
+  pub readonly number: Size = 0,
+  pub readonly phase: Phase = :before,
+  ticks: Int = 0,
+  calm_ticks: Int = 0,
+}
+
+// The first caption is cut short, so that something happens soon after the page opens.
+pub fn Tour.new() -> Tour { Tour { ticks: 2 * ticks_per_second } }
+
+pub fn Tour.lesson(self) -> read Lesson { lessons.all[@number] }
+
+pub fn Tour.caption(self, world: World) -> Text {
+  match @phase {
+    :before => @lesson().before
+    :during => @lesson().during
+    :after => "{@lesson().after} {world.logbook.entries.last()?.cost() else ""}"
+  }
+}
+
+// Call this at each tick.
+pub fn Tour.step(edit self, edit world: World) {
+  @ticks += 1
+  @calm_ticks = if world.reading.is_calm() { @calm_ticks + 1 } else { 0 }
+  if @ticks < reading_time or @calm_ticks < calm_time { return }
+
+  match @phase {
+    :before => {
+      world.set_cut(@lesson().bridge, true)
+      self = Tour { number: @number, phase: :during }
+    }
+    :during => self = Tour { number: @number, phase: :after }
+    :after => @skip(edit world)
+  }
+}
+
+// Sets up the next lesson, and waits a little longer than usual for the old claims to be forgotten.
+pub fn Tour.skip(edit self, edit world: World) {
+  world.set_cut(@lesson().bridge, false)
+  self = Tour { number: (@number + 1) % lessons.all.size, ticks: -3 * ticks_per_second }
+  for place in Place.all {
+    world.paint(place, :wash)
+    if place.island == @lesson().bridge.b.island { world.paint(place, @lesson().brush) }
+  }
+}
