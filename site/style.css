@@ -103,3 +103,20 @@ dialog.logbook { width: min(56rem, 94vw); max-width: none; }
 .title button { width: auto; padding: 2px 10px; border: 1px solid rgb(160 190 240 / 0.3); border-radius: 99px; color: var(--ink); }
 .title button:hover { background: rgb(255 255 255 / 0.1); }
 .caption { font-size: 1.05rem; }
+
+.inspector {
+  width: max-content;
+  padding: 9px 13px;
+  border: 1px solid rgb(160 190 240 / 0.25);
+  background: rgb(7 13 28 / 0.92);
+  color: var(--ink);
+  font-size: 0.86rem;
+  pointer-events: none;
+}
+
+.inspector h2 { margin: 0; font-size: 1.1rem; font-style: italic; font-weight: 500; color: #ffe2a0; }
+.inspector p { margin: 0; }
+.inspector .truth { color: #ff9db4; }
+.inspector ul { margin: 5px 0 0; padding: 0; list-style: none; color: var(--faint); }
+.inspector li { margin: 0; padding-left: 8px; border-left: 2px solid rgb(160 190 240 / 0.2); }
+.inspector .believed { border-color: #6fe9ff; color: #6fe9ff; }

@@ -8,6 +8,7 @@ import ./scene/scene { Scene }
 import ./session
 import ./views/account { Account }
 import ./views/controls { Controls }
+import ./views/inspector { Inspector }
 import ./views/labels { Labels }
 import ./views/story { Story }
 import ./views/toolbar { Toolbar }
@@ -71,6 +72,7 @@ view Page() {
         <div class="instruments"><Account/><Controls/></div>
       </header>
       <Toolbar/>
+      <Inspector/>
       <tooltips.Tooltips/>
     }
   </main>

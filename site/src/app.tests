@@ -279,6 +279,21 @@ test "the tour plays by itself until the viewer touches the chart" {
   expect tab.is_visible("Tour, 1 of 8")
 }
 
+test "resting on a junction shows what it has heard, and the truth if it's wrong" {
+  set_time_limit(3m)
+  tab = open_world()
+  point_to(tab, Place.dune.at())
+  expect tab.texts(css(".inspector :is(h2, p)"))
+    == ["Dune", "It believes it's 2 hops away, by Mill."]
+  expect tab.texts(css(".inspector li")) == ["Mill says 1", "Marram says 3"]
+
+  tap(tab, spit_bridge.middle())
+  expect tab.count(css(".inspector")) == 0
+  point_to(tab, Place.dune.at())
+  expect tab.texts(css(".believed")) == ["Marram says 3"]
+  expect tab.texts(css(".truth")) == ["In truth, there's no way."]
+}
+
 test "a tall window turns the chart, and the picture comes back after the GPU is lost" {
   set_time_limit(3m)
   phone = vec2(390, 800)

@@ -10,6 +10,7 @@ const link_reach: F32 = 3.5
 const tap_wobble: F32 = 1.2
 
 const junction_reach: F32 = 6
+const inspecting_reach: F32 = 3
 pub const brush_radius: F32 = 9
 
 // A held junction is given a parcel once in this many ticks.
@@ -58,6 +59,12 @@ pub fn Hand.hold(self, edit world: World) {
   if @at is some(at) and place_near(at) is some(place) { world.send_parcel(place) }
 }
 
+// The junction that the pointer is resting on, unless it's busy there.
+pub fn Hand.inspected(self) -> Place? {
+  if @press is some(press) and not (@tool == :cut and press.is_tap) { return none }
+  place_near(try @at, reach: inspecting_reach)
+}
+
 // The junction that a new link is being drawn from.
 pub fn Hand.anchor(self) -> Place? {
   if @tool == :build { place_near(try @press?.from) } else { none }
@@ -79,7 +86,9 @@ fn links_across(world: World, from: Vec2, to: Vec2) -> List<Link> {
   world.links().filter(link => geometry.segments_cross(from, to, link.a.at(), link.b.at()))
 }
 
+// On a junction, it would be anyone's guess which of its links was meant.
 pub fn link_near(world: World, at: Vec2) -> Link? {
+  if place_near(at, reach: inspecting_reach) is not none { return none }
   var nearest: Link? = none, least = link_reach
   for link in world.links() {
     distance = geometry.distance_to_segment(at, link.a.at(), link.b.at())
@@ -89,6 +98,6 @@ pub fn link_near(world: World, at: Vec2) -> Link? {
   nearest
 }
 
-pub fn place_near(at: Vec2) -> Place? {
-  Place.all.first_where(place => (place.at() - at).length() < junction_reach)
+pub fn place_near(at: Vec2, reach: F32 = junction_reach) -> Place? {
+  Place.all.first_where(place => (place.at() - at).length() < reach)
 }

@@ -25,9 +25,10 @@ test "a drag cuts every link that it crosses, and no other" {
   expect cut_links(world) == [bridge, Link { a: :well, b: :anvil }]
 }
 
-test "a tap on the sea does nothing, and nor does moving without pressing" {
+test "a tap on the sea or on a junction cuts nothing, and nor does moving without pressing" {
   var world = World(), hand = Hand()
   drag(edit hand, edit world, vec2(10, 90), vec2(10, 90))
+  drag(edit hand, edit world, Place.mill.at(), Place.mill.at())
   hand.move(edit world, Place.holly.at())
   expect cut_links(world).is_empty()
 }

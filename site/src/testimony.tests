@@ -1,0 +1,23 @@
+import ./chart { Link }
+import ./tools { Tool }
+import ./world { World }
+
+// What Dune says just after its bridge is cut, with one brush over it and Marram.
+fn dune_after_cut(brush: Tool) -> List<Text> {
+  var world = World()
+  for place in [Place.dune, Place.marram] { world.paint(place, brush) }
+  for _ in 0..600 { world.step() }
+  world.set_cut(Link { a: :mill, b: :dune }, true)
+  said = of(world.network, :dune)
+  [said.belief] + said.claims.map(heard => heard.text)
+}
+
+test "a junction explains each remedy's effect" {
+  expect dune_after_cut(:wash)
+    == ["It believes it's 4 hops away, by Marram.", "Mill is cut off", "Marram says 3"]
+  expect dune_after_cut(:split_horizon)
+    == ["It knows of no way.", "Mill is cut off", "Marram is silent"]
+  expect dune_after_cut(:poison_reverse)[2] == "Marram says there's no way"
+  expect dune_after_cut(:hold_down)[0] == "It's holding down, and believes nobody."
+  expect dune_after_cut(:sequence_numbers)[2] == "Marram says 3 (not trusted)"
+}
