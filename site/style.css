@@ -120,3 +120,27 @@ dialog.logbook { width: min(56rem, 94vw); max-width: none; }
 .inspector ul { margin: 5px 0 0; padding: 0; list-style: none; color: var(--faint); }
 .inspector li { margin: 0; padding-left: 8px; border-left: 2px solid rgb(160 190 240 / 0.2); }
 .inspector .believed { border-color: #6fe9ff; color: #6fe9ff; }
+
+.graph {
+  position: fixed;
+  left: 20px;
+  bottom: 100px;
+  display: grid;
+  grid-template: auto clamp(60px, 13vh, 130px) / auto minmax(0, 1fr);
+  gap: 4px 6px;
+  width: clamp(200px, 20vw, 340px);
+  margin: 0;
+  padding: 8px 12px 10px;
+  color: var(--faint);
+  font-size: 0.72rem;
+  pointer-events: none;
+}
+
+.graph figcaption { grid-column: 1 / -1; margin: 0; font-size: inherit; color: inherit; }
+.graph .axis { display: grid; align-content: space-between; line-height: 0.6; text-align: center; }
+.graph svg { width: 100%; height: 100%; }
+.graph .key { fill: url(#levels); }
+.staircase { fill: none; stroke: url(#levels); stroke-width: 1.4; vector-effect: non-scaling-stroke; opacity: 0.8; }
+.loop-times { stroke: rgb(255 61 139 / 0.16); stroke-width: 17; }
+
+@media (min-width: 1400px) { .graph { bottom: 12px; } }

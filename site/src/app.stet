@@ -8,6 +8,7 @@ import ./scene/scene { Scene }
 import ./session
 import ./views/account { Account }
 import ./views/controls { Controls }
+import ./views/graph { Graph }
 import ./views/inspector { Inspector }
 import ./views/labels { Labels }
 import ./views/story { Story }
@@ -71,6 +72,7 @@ view Page() {
         <Story/>
         <div class="instruments"><Account/><Controls/></div>
       </header>
+      <Graph/>
       <Toolbar/>
       <Inspector/>
       <tooltips.Tooltips/>

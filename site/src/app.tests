@@ -258,6 +258,9 @@ test "the page says what a cut is doing, and the logbook says what it cost" {
   tab.click("3×")
   wait(12s)
   run_frames(edit twin, 361)
+  dune_line = tab.attribute(css(".staircase:nth-of-type({Place.dune.id() + 2})"), "d") else ""
+  expect dune_line.starts_with("M0 2H") and dune_line.ends_with("V16H120")
+
   tab.click("Logbook")
   (seconds, dropped) = (twin.logbook.entries[0].seconds(), twin.traffic.post.dropped)
   expect tab.texts(css("td")) == ["Cut Mill–Dune", "None", "{seconds}", "2", "{dropped}"]

@@ -1,6 +1,7 @@
 // The chart's network as it runs, with all that the picture needs to remember about it.
 import shading { Vec2 }
 import ./chart { Link, Place }
+import ./history { History }
 import ./lanes { Lanes }
 import ./logbook { Logbook }
 import ./moods { Mood }
@@ -26,6 +27,7 @@ pub type World {
   pub readonly lanes: Lanes = Lanes(),
   pub readonly traffic: Traffic,
   pub readonly reading: Reading,
+  pub readonly history: History,
   pub readonly logbook: Logbook = Logbook(),
   pub readonly ripples: List<Ripple> = [],
 }
@@ -34,7 +36,13 @@ pub fn World.new() -> World {
   var web = chart.network(), parcels = Traffic()
   for _ in 0..head_start { web.step() }
   for _ in 0..2 * ticks_per_second { parcels.step(web) }
-  World { moods: moods.of(web), reading: reading.of(web), network: web, traffic: parcels }
+  World {
+    moods: moods.of(web),
+    reading: reading.of(web),
+    history: History(web),
+    network: web,
+    traffic: parcels,
+  }
 }
 
 pub fn World.seconds(self) -> F32 { F32(F64(@network.now) / F64(ticks_per_second)) }
@@ -109,6 +117,7 @@ pub fn World.step(edit self) {
   @network.step()
   @traffic.step(@network)
   @ease()
+  @history.record(@network)
   @logbook.watch(@network, @reading, @traffic.post.dropped - dropped_before)
 }
 
