@@ -93,9 +93,11 @@ h1 { margin: 0; font-size: 1.45rem; font-weight: 500; font-style: italic; color:
 .summary { color: #8fd9b6; font-size: 0.92rem; font-variant-numeric: tabular-nums; }
 .summary.troubled { color: #ff9db4; }
 
-dialog { background: #0b1428; color: var(--ink); border: 1px solid rgb(160 190 240 / 0.2); }
+dialog { --background: #0b1428; --card: #0b1428; --popover: #0b1428; background: #0b1428; color: var(--ink); border: 1px solid rgb(160 190 240 / 0.2); }
 dialog h2 { font-weight: 500; font-style: italic; font-size: 1.4rem; color: #ffe2a0; }
-dialog.logbook { width: min(56rem, 94vw); max-width: none; }
+dialog.logbook { width: min(64rem, 94vw); max-width: none; }
+dialog.help { width: min(42rem, 94vw); max-width: none; }
+.help dl.shortcuts { display: grid; grid-template-columns: 1fr 1fr 1fr; gap: 0 24px; font-size: 0.85rem; }
 
 .title { display: flex; flex-wrap: wrap; align-items: center; gap: 2px 8px; }
 .title h1 { margin-right: 8px; }

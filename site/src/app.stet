@@ -4,6 +4,7 @@ import gpu
 import graphics
 import shading { vec2 }
 import widgets/tooltips
+import ./keys
 import ./scene/scene { Scene }
 import ./session
 import ./views/account { Account }
@@ -53,7 +54,7 @@ fn fit_to_window(canvas: HTMLCanvasElement) {
 }
 
 view Page() {
-  <main class="dark">
+  <main class="dark" on.keydown={keys.press(event)}>
     <canvas
       role="img"
       aria-label="Six islands of junctions at night, shaded by how far each believes it is from the lighthouse."

@@ -297,6 +297,20 @@ test "resting on a junction shows what it has heard, and the truth if it's wrong
   expect tab.texts(css(".truth")) == ["In truth, there's no way."]
 }
 
+test "the keys choose a tool and pause, and the help explains the picture" {
+  set_time_limit(3m)
+  tab = open_world()
+  tab.press("8")
+  expect tab.has_text(css(".hint"), "Hold-down.")
+    and tab.attribute("Hold-down", "aria-pressed") == "true"
+  tab.press("p")
+  expect tab.is_visible("Play")
+  tab.press("n")
+  expect tab.is_visible("Tour, 2 of 8")
+  tab.click("Help")
+  expect tab.has_text(css("dialog"), "are loops in those arrows")
+}
+
 test "a tall window turns the chart, and the picture comes back after the GPU is lost" {
   set_time_limit(3m)
   phone = vec2(390, 800)

@@ -1,10 +1,12 @@
-// The buttons that run the clock and open the logbook.
+// The buttons that run the clock and open the logbook and the help.
 import icons { Icon }
 import ../session { Speed }
+import ./help { Help }
 import ./log { Log }
 
 pub view Controls() {
   var shows_log = false
+  var shows_help = false
 
   <div class="controls panel">
     <button
@@ -36,6 +38,10 @@ pub view Controls() {
     <button class="plain" aria-label="Logbook" data-tip="Logbook" on.click={@shows_log = true}>
       <Icon name={icons.scroll_text}/>
     </button>
+    <button class="plain" aria-label="Help" data-tip="Help" on.click={@shows_help = true}>
+      <Icon name={icons.circle_question_mark}/>
+    </button>
   </div>
+  if @shows_help { <Help on.close={@shows_help = false}/> }
   if @shows_log { <Log on.close={@shows_log = false}/> }
 }

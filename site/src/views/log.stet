@@ -38,8 +38,8 @@ fn line_of(entry: Entry) -> Line {
 pub view Log(on.close) {
   live lines = session.world.logbook.entries.reversed().map(line_of)
   live columns = [
-    column("cause", "What happened"),
-    column("remedies", "Remedies"),
+    column("cause", "What happened", width: 300),
+    column("remedies", "Remedies", width: 200),
     column("seconds", "Seconds to settle", numeric: true),
     column("longest_loop", "Longest loop", numeric: true),
     column("dropped", "Parcels dropped", numeric: true),

@@ -1,0 +1,26 @@
+// The keyboard's shortcuts.
+import widgets/shortcuts { Command }
+import ./session
+import ./tools { Tool }
+
+pub type Action = choose(Tool) | pause | next_lesson
+
+pub live commands: List<Command<Action>> = tool_commands() + [
+  Command { id: Action.pause, label: "Pause or play", keys: "p" },
+  Command { id: Action.next_lesson, label: "Next lesson of the tour", keys: "n" },
+]
+
+var listener = shortcuts.Listener()
+
+fn tool_commands() -> List<Command<Action>> {
+  Tool.all.map(tool => Command { id: Action.choose(tool), label: tool.label, keys: tool.keys })
+}
+
+pub fn press(event: KeyEvent) {
+  wanted = @listener.press(event, @commands) else return
+  match wanted {
+    :choose(tool) => session.choose(tool)
+    :pause => session.toggle_pause()
+    :next_lesson => session.skip_lesson()
+  }
+}
