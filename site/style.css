@@ -97,7 +97,7 @@ dialog { --background: #0b1428; --card: #0b1428; --popover: #0b1428; background:
 dialog h2 { font-weight: 500; font-style: italic; font-size: 1.4rem; color: #ffe2a0; }
 dialog.logbook { width: min(64rem, 94vw); max-width: none; }
 dialog.help { width: min(42rem, 94vw); max-width: none; }
-.help dl.shortcuts { display: grid; grid-template-columns: 1fr 1fr 1fr; gap: 0 24px; font-size: 0.85rem; }
+.help dl.shortcuts { grid-template-columns: 1fr 1fr 1fr; gap: 0 24px; margin-top: 14px; font-size: 0.85rem; }
 
 .title { display: flex; flex-wrap: wrap; align-items: center; gap: 2px 8px; }
 .title h1 { margin-right: 8px; }
@@ -109,6 +109,7 @@ dialog.help { width: min(42rem, 94vw); max-width: none; }
 .inspector {
   width: max-content;
   padding: 9px 13px;
+  border-radius: 10px;
   border: 1px solid rgb(160 190 240 / 0.25);
   background: rgb(7 13 28 / 0.92);
   color: var(--ink);
@@ -146,3 +147,52 @@ dialog.help { width: min(42rem, 94vw); max-width: none; }
 .loop-times { stroke: rgb(255 61 139 / 0.16); stroke-width: 17; }
 
 @media (min-width: 1400px) { .graph { bottom: 12px; } }
+
+/* A narrow window has icons for its tools, and no room for the graph. */
+@media (max-width: 1000px), (max-height: 519px), (orientation: portrait) {
+  .graph { display: none; }
+  main > header { inset: 8px 12px auto; gap: 12px; }
+  h1 { font-size: 1.15rem; }
+  .caption { font-size: 0.88rem; }
+  .summary, .hint { font-size: 0.8rem; }
+  .instruments { flex-direction: column-reverse; align-items: end; gap: 6px; }
+  .account dd { font-size: 0.95rem; }
+}
+
+@media (max-width: 820px), (max-height: 519px) {
+  main > footer { inset: auto 4px 6px; gap: 3px; }
+  .tools { gap: 0; padding: 3px; }
+  .tools button { min-width: 0; width: min(9.4vw, 44px); padding: 9px 0; }
+  .tools span { display: none; }
+}
+
+/* A tall window has its instruments at the bottom, above the tools. */
+@media (orientation: portrait) {
+  .instruments { position: fixed; inset: auto 6px 96px; flex-direction: row; justify-content: center; align-items: center; gap: 10px; }
+  .account { gap: 13px; }
+  .account dt { font-size: 0.62rem; }
+  .account div + div::before { left: -10px; top: 0; }
+  .controls button { width: 25px; }
+}
+
+@media (orientation: portrait) and (min-width: 821px) {
+  .instruments { bottom: 112px; }
+}
+
+/* A low window keeps the words in a column beside the chart. */
+@media (orientation: landscape) and (max-height: 519px) {
+  main > header { inset: 8px auto 56px 10px; flex-direction: column; width: 240px; }
+  .instruments { align-items: start; }
+  .hint { display: none; }
+  .island { display: none; }
+}
+
+@media (max-width: 480px) {
+  h1 { font-size: 1.02rem; }
+  .title { gap: 2px 5px; }
+  .title h1 { margin-right: 0; }
+  .title span, .title button { font-size: 0.72rem; }
+  .title button { padding: 2px 7px; }
+  .account dd { font-size: 0.85rem; }
+  .controls .slow { display: none; }
+}

@@ -322,6 +322,22 @@ test "a tall window turns the chart, and the picture comes back after the GPU is
   expect far.b > 80 and far.b > far.g + 20
 }
 
+test "a window that's resized is drawn afresh, and its controls stay inside it" {
+  set_time_limit(3m)
+  tab = open_world()
+  for size in [vec2(360, 740), vec2(800, 390), vec2(1024, 1300)] {
+    tab.resize(size.x.to_int_clamped(), size.y.to_int_clamped())
+    wait(100ms)
+    look(tab)
+    expect color_on(tab, vec2(15, 80), size).brightness() < 45
+    expect color_on(tab, Place.mill.at(), size).brightness() > 140
+    for part in [".tools", ".controls", ".account", ".story"] {
+      box = tab.bounding_box(css(part))
+      expect box.x >= 0.0 and box.x + box.width <= F64(size.x) and box.y + box.height <= F64(size.y)
+    }
+  }
+}
+
 test "a browser with no GPU is told so" {
   tab = open_tab("/")
   expect tab.is_visible("This page needs WebGPU.")

@@ -10,18 +10,20 @@ pub data Stage { camera: Camera2d, scale: F32, is_turned: Bool }
 
 // `window` is in CSS pixels.
 pub fn Stage.new(window: Vec2) -> Stage {
-  is_turned = window.y > window.x
-  (above, below) = margins(window)
-  room = vec2(max(window.x, 1), max(window.y - above - below, 1))
-  needed = if is_turned { vec2(chart.size.y + 8, chart.size.x) } else { chart.size }
+  is_turned = window.y >= window.x
+  (top_left, bottom) = margins(window)
+  room = (window - top_left - vec2(0, bottom)).max(vec2(1, 1))
+  needed = if is_turned { vec2(chart.size.y + 6, chart.size.x - 8) } else { chart.size }
   scale = min(room.x / needed.x, room.y / needed.y)
-  middle = vec2(window.x / 2, above + room.y / 2)
+  middle = top_left + room / 2
   Stage { camera: Camera2d { top_left: middle / -scale, size: window / scale }, scale, is_turned }
 }
 
-// These match the room that style.css takes, at the top and at the bottom.
-fn margins(window: Vec2) -> (F32, F32) {
-  if window.y > window.x { (150, 150) } else if window.y < 520 { (10, 60) } else { (70, 110) }
+// The room that style.css takes at the top left and at the bottom: in a tall window, a low one, and
+// any other.
+fn margins(window: Vec2) -> (Vec2, F32) {
+  if window.y >= window.x { return (vec2(0, 116), 146) }
+  if window.y < 520 { (vec2(230, 0), 54) } else { (vec2(0, 80), 104) }
 }
 
 // Where a point of the chart is on the stage.

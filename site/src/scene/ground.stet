@@ -1,4 +1,4 @@
-// The shape of the islands, which never changes, and so is drawn once for each size of window.
+// The shape of the islands, which never changes, and so is worked out once for each size of window.
 import gpu
 import graphics as g
 import shading { Rgba, Vec2, exp, ln, noise, rgba, transparent, vec2 }
@@ -22,14 +22,14 @@ pub fn bake(stage: Stage, width: g.Extent, height: g.Extent) -> g.Texture {
   on_land = chart.links.filter(link => not link.is_bridge())
   ridges = gpu.Buffer.of(on_land.map(link => Ridge { from: link.a.at(), to: link.b.at() }))
   pile = stage.place(chart.pile_at)
-  sampler = g.Sampler { repeats: false, mipmaps: false }
-  g.create_texture_by_drawing(width, height, transparent, sampler: sampler, (edit pass) => {
-    pass.camera = stage.camera
-    pass.fill_with_alpha(:replace, pixel => {
-      at = pixel.position_2d()
-      ground_at(stage.unplace(at), ridges.items(), at - pile)
-    })
+  pixel_size = stage.camera.size / vec2(F32(width), F32(height))
+  texture = g.create_writable_texture(width, height)
+  texture.fill((column, row) => {
+    at = stage.camera.top_left + (vec2(F32(column), F32(row)) + 0.5) * pixel_size
+    ground_at(stage.unplace(at), ridges.items(), at - pile)
   })
+
+  texture
 }
 
 // The sandbar is measured on the stage, so that it lies level under the pile in any window.

@@ -33,7 +33,7 @@ pub fn draw(edit pass: g.RenderPass, world: World, stage: Stage, strip: g.Textur
 fn Disc.color_at(self, pixel: g.Fragment, strip: g.Texture) -> Rgba {
   offset = (pixel.position_2d() - @at) / @radius
   blur = pixel.width_of(here => here.position_2d().x) / @radius * 0.7
-  ink = numerals.ink(pixel, strip, @distance, offset)
+  ink = numerals.ink(strip, @distance, offset)
 
   edge = palette.sound.mix(palette.leaning, @leaning).mix(palette.fog * 0.7, @lost)
   night = rgb(0.004, 0.007, 0.018)

@@ -61,7 +61,7 @@ pub fn draw_beads(edit pass: g.RenderPass, pulses: [Pulse], stage: Stage, strip:
     (pixel, pulse) => {
       offset = (pixel.position_2d() - pulse.at) / radius
       face = if pulse.distance == F32(no_way) { palette.bad_news } else { palette.news }
-      ink = numerals.ink(pixel, strip, pulse.distance, offset * 0.82)
+      ink = numerals.ink(strip, pulse.distance, offset * 0.82)
       face.mix(rgb(0, 0.004, 0.02), ink).with_alpha(smoothstep(1.06, 0.94, offset.length()))
     },
   )

@@ -24,10 +24,11 @@ import ./routes
 pub type Scene { stage: Stage, ground: g.Texture, numerals: g.Texture }
 
 pub fn Scene.new(canvas: HTMLCanvasElement, stage: Stage) -> Scene {
+  disc_pixels = stage.junction_radius() * 2 * F32(canvas.height) / stage.camera.size.y
   Scene {
     stage,
     ground: ground.bake(stage, canvas.width, canvas.height),
-    numerals: numerals.bake(),
+    numerals: numerals.bake((disc_pixels * 1.4).to_int_clamped(16, 256)),
   }
 }
 

@@ -20,7 +20,7 @@ pub view Controls() {
     </button>
     for speed in Speed.all {
       <button
-        class="plain"
+        class="plain {speed.name}"
         aria-pressed={speed == session.speed}
         on.click={session.set_speed(speed)}
       >
