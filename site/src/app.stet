@@ -61,9 +61,9 @@ view Page() {
       on.mount={@screen = element}
       on.pointerdown={session.press(event)}
       on.pointermove={session.move(event)}
-      on.pointerup={session.lift()}
-      on.pointercancel={session.leave()}
-      on.pointerleave={session.leave()}
+      on.pointerup={session.lift(event)}
+      on.pointercancel={session.leave(event)}
+      on.pointerleave={session.leave(event)}
     ></canvas>
     if @has_gpu == false {
       <p class="no-gpu">"This page needs WebGPU."</p>

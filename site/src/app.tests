@@ -311,6 +311,25 @@ test "the keys choose a tool and pause, and the help explains the picture" {
   expect tab.has_text(css("dialog"), "are loops in those arrows")
 }
 
+test "a second finger cuts nothing, though the first can" {
+  set_time_limit(3m)
+  (tab, canvas) = (open_world(), css("canvas"))
+  (above, below) = (spit_bridge.middle() - vec2(0, 6), spit_bridge.middle() + vec2(0, 6))
+  (first, second) =
+    (Stage(window).to_window(above).to_f64(), Stage(window).to_window(below).to_f64())
+  tab.finger_down(canvas, first.x, first.y)
+  tab.finger_down(canvas, second.x, second.y, finger: 2)
+  tab.finger_move(canvas, second.x + 20.0, second.y, finger: 2)
+  tab.finger_move(canvas, first.x + 20.0, first.y)
+  tab.finger_up(finger: 2)
+  wait(100ms)
+  expect tab.is_visible("Every junction believes the truth.")
+
+  tab.finger_move(canvas, second.x, second.y)
+  wait(100ms)
+  expect tab.has_text(css(".summary"), "1 loop.")
+}
+
 test "a tall window turns the chart, and the picture comes back after the GPU is lost" {
   set_time_limit(3m)
   phone = vec2(390, 800)

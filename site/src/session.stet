@@ -20,6 +20,8 @@ pub var stage = Stage(vec2(960, 600))
 pub var speed = Speed.normal
 pub var is_paused = false
 
+var held_pointer: Int? = none
+
 // The part of a tick that has passed and hasn't been played yet.
 var unspent_ticks = 0.25
 
@@ -68,11 +70,27 @@ pub fn choose(tool: Tool) { @hand.tool = tool }
 
 // The viewer takes over from the tour by touching the chart.
 pub fn press(event: PointerEvent) {
-  if event.button != 0 { return }
+  if event.button != 0 or is_stray(event) { return }
   end_tour()
+  @held_pointer = event.id
   @hand.put_down(edit @world, on_chart(event))
 }
 
-pub fn move(event: PointerEvent) { @hand.move(edit @world, on_chart(event)) }
-pub fn lift() { @hand.lift(edit @world) }
-pub fn leave() { @hand.leave() }
+pub fn move(event: PointerEvent) {
+  if not is_stray(event) { @hand.move(edit @world, on_chart(event)) }
+}
+
+pub fn lift(event: PointerEvent) {
+  if is_stray(event) { return }
+  @held_pointer = none
+  @hand.lift(edit @world)
+}
+
+pub fn leave(event: PointerEvent) {
+  if is_stray(event) { return }
+  @held_pointer = none
+  @hand.leave()
+}
+
+// A second finger is ignored, or the jump from one to the other would count as a slash.
+fn is_stray(event: PointerEvent) -> Bool { @held_pointer is some(id) and id != event.id }
