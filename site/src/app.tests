@@ -161,7 +161,7 @@ test "the pile has a crate for each parcel that has landed, and no more" {
   }
 
   post = twin.traffic.post
-  expect tab.texts(css(".pile")) == ["{landed} out of hops"]
+  expect tab.texts(css(".pile")) == ["{landed} in the pile"]
   expect tab.texts(css(".account dt")) == ["sent", "delivered", "traveling", "dropped"]
   expect tab.texts(css(".account dd"))
     == ["{post.sent}", "{post.delivered}", "{post.parcels.size}", "{landed + flying}"]

@@ -24,7 +24,7 @@ pub const all: List<Lesson> = [
     bridge: Link { a: :well, b: :anvil },
     brush: :split_horizon,
     before: "The Tripod gets split horizon too, but it has a triangle in it.",
-    during: "Nobody repeats a route straight back. The stale claim goes round by the third corner instead, and the silence keeps it alive.",
+    during: "Nobody repeats a route straight back, but stale claims go round by the third corner. And silence doesn't take back what was already said.",
     after: "Split horizon can't see an echo that comes the long way round.",
   },
   Lesson {

@@ -45,7 +45,10 @@ pub fn World.new() -> World {
   }
 }
 
-pub fn World.seconds(self) -> F32 { F32(F64(@network.now) / F64(ticks_per_second)) }
+// The clock for waves and beams. It starts again each hour, before an F32 would make them stutter.
+pub fn World.seconds(self) -> F32 {
+  F32(@network.now % (3600 * ticks_per_second)) / F32(ticks_per_second)
+}
 
 // Each link once, though the network has a wire for each direction.
 pub fn World.links(self) -> List<Link> {

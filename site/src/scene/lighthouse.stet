@@ -31,5 +31,8 @@ fn Lamp.color_at(self, at: Vec2) -> Rgba {
   beam = smoothstep(spread, spread * 0.25, off_aim) * exp(distance / -17)
     * smoothstep(reach, 30, distance)
   halo = exp(distance / -2) * (1.7 + @flare * 1.2)
-  (rgb(0.8, 0.9, 0.8) * (beam * 0.3) + palette.lighthouse * halo).opaque()
+
+  // Dim yellow over the dark sea would look muddy, so the beam cools as it fades.
+  tint = rgb(1, 0.9, 0.55).mix(rgb(0.2, 0.55, 0.9), smoothstep(6, 30, distance))
+  (tint * (beam * 0.34) + palette.lighthouse * halo).opaque()
 }

@@ -55,8 +55,8 @@ fn burn(arc: Arc, at: Vec2, time: F32) -> Rgba {
   on_arc = arc.locate(at)
   (along, across) = (on_arc.x, abs(on_arc.y))
   surge = fract(along / arc.length() * 2 - time * 1.6).powi(3)
-  core = smoothstep(0.42, 0.2, across) * (1.5 + surge * 2.2)
+  core = smoothstep(0.5, 0.22, across) * (1.5 + surge * 2.2)
   aura = exp(across * -1.3) * smoothstep(3, 1.5, across) * 0.5
   ends = smoothstep(-0.5, 1.5, min(along, arc.length() - along))
-  (palette.burning * (core + aura) + white * (core * 0.04)).with_alpha(ends)
+  (palette.burning * (core + aura) + white * (core * 0.1)).with_alpha(ends)
 }

@@ -17,7 +17,7 @@ view Card(place: Place) {
   <floating.Panel
     id="inspector"
     anchor={:point(F64(@at.x), F64(@at.y))}
-    placement={floating.Placement { side: :bottom, align: :center, gap: 30 }}
+    placement={floating.Placement { side: :bottom, align: :center, gap: 44 }}
     popup_class="inspector"
   >
     <h2>{place.title}</h2>

@@ -18,7 +18,7 @@ pub view Labels() {
       at={session.stage.to_window(chart.pile_at) + vec2(0, 4.6 * session.stage.scale + 12)}
       class="pile"
     >
-      <b>{@landed.with_commas()}</b>" out of hops"
+      <b>{@landed.with_commas()}</b>" in the pile"
     </Label>
   </div>
 }
