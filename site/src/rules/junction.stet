@@ -36,7 +36,7 @@ pub fn Junction.set_remedies(edit self, remedies: Remedies, now: Tick) {
 
 // Takes in the announcements that arrive at this tick, and chooses again.
 pub fn Junction.listen(edit self, now: Tick, is_destination: Bool) {
-  claim hearsay.has_listened(old self, self, now)
+  claim hearsay.has_listened(old self, self, now) and @mind.is_destination() == is_destination
 
   for edit wire in @wires { wire.deliver(now) }
   @mind.decide(@wires, is_destination, now)

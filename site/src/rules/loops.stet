@@ -22,8 +22,12 @@ spec fn is_path(directions: [JunctionId?], members: [JunctionId]) -> Bool {
 // Every loop is a true cycle, and wherever a cycle starts, that junction is in one of the loops.
 pub spec fn are_the_cycles(directions: [JunctionId?], loops: [Loop]) -> Bool {
   (every found in loops { is_cycle(directions, found) }) and every cycle: Loop {
-    if is_cycle(directions, cycle) { is_marked(loops, cycle[0]) }
+    if is_cycle(directions, cycle) { is_listed(loops, cycle[0]) }
   }
+}
+
+spec fn is_listed(loops: [Loop], id: JunctionId) -> Bool {
+  any found in loops { found.has(id) }
 }
 
 pub fn is_marked(loops: [Loop], id: JunctionId) -> Bool { loops.any(found => found.has(id)) }
@@ -35,7 +39,7 @@ pub fn find(directions: [JunctionId?]) -> List<Loop> {
   for start in 0..directions.size {
     invariant every found in loops { is_cycle(directions, found) }
     invariant every cycle: Loop {
-      if is_cycle(directions, cycle) and cycle[0] < start { is_marked(loops, cycle[0]) }
+      if is_cycle(directions, cycle) and cycle[0] < start { is_listed(loops, cycle[0]) }
     }
 
     if is_marked(loops, start) { continue }

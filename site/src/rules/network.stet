@@ -92,6 +92,13 @@ pub fn Network.move_destination(edit self, to: JunctionId) {
 }
 
 pub fn Network.step(edit self) {
+  claim @now == old @now + 1
+
+  // After a tick, only the destination believes that it's no distance away.
+  claim every id, junction in @junctions {
+    (junction.mind.route.distance == 0) == (id == @destination)
+  }
+
   @now += 1
   listen_all(edit @junctions, @destination, @now)
   speak_all(edit @junctions, @now)
@@ -101,6 +108,8 @@ fn listen_all(edit junctions: [Junction], destination: JunctionId, now: Tick) {
   claim every id in 0..junctions.size {
     hearsay.has_listened((old junctions)[id], junctions[id], now)
   }
+
+  claim every id in 0..junctions.size { junctions[id].mind.is_destination() == (id == destination) }
 
   for id in 0..junctions.size { junctions[id].listen(now, id == destination) }
 }

@@ -13,6 +13,8 @@ pub fn Route.standing(self) -> Standing { Standing { edition: @edition, distance
 pub type Trust = anyone | nobody | better_than(Standing)
 
 pub fn Trust.admits(self, heard: Announcement) -> Bool {
+  claim if self == :anyone { result }
+
   match self {
     :anyone => true
     :nobody => false
