@@ -90,3 +90,28 @@ test "parcels pour for as long as a junction is held" {
 
   expect world.traffic.post.sent == untouched.traffic.post.sent + 11
 }
+
+data Gesture { tool: Tool, from: Place, to: Place, pause: u8 }
+
+test "after any gestures, the whole chart settles and every parcel's journey ends" (
+  gestures: [Gesture],
+) {
+  set_time_limit(3m)
+  var world = World(), hand = Hand()
+  for gesture in gestures {
+    hand.tool = gesture.tool
+    drag(edit hand, edit world, gesture.from.at() + vec2(1, 2), gesture.to.at() + vec2(2, -1))
+    for _ in 0..gesture.pause { world.step() }
+  }
+
+  var calm_ticks = 0
+  for _ in 0..20_000 {
+    world.step()
+    calm_ticks = if world.reading.is_calm() { calm_ticks + 1 } else { 0 }
+    if calm_ticks == 1200 { break }
+  }
+
+  expect calm_ticks == 1200
+  post = world.traffic.post
+  expect post.parcels.all(moving => moving.serial > post.sent - 300)
+}

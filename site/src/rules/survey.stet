@@ -20,11 +20,6 @@ pub fn true_distances(network: Network) -> List<Distance> {
   distances
 }
 
-// Whether every junction's belief is true.
-pub fn is_settled(network: Network) -> Bool {
-  true_distances(network) == network.junctions.map(junction => junction.mind.route.distance)
-}
-
 // A route is sound if following the directions leads to the destination. It leans on nothing if
 // they go round a loop, or end at a junction that has no way.
 pub type Footing = sound | leaning | no_route

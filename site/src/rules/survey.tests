@@ -1,6 +1,10 @@
 import ./remedies { Remedies, Remedy }
 import ./sample_webs { beliefs, chain, run_for, settled, web }
 
+fn is_settled(network: Network) -> Bool {
+  true_distances(network).map(distance => Int(distance)) == beliefs(network)
+}
+
 test "true distances go round a cut, and are infinite beyond one" {
   var network = web([(0, 1), (1, 2), (2, 3), (3, 0), (3, 4)])
   expect true_distances(network) == [0, 1, 2, 1, 2]
