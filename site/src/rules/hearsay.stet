@@ -43,9 +43,9 @@ spec fn is_said(pulse: Announcement, speaker: Mind, now: Tick) -> Bool {
     and (pulse.distance == speaker.route.distance or is_poison)
 }
 
-// ## The two halves of a tick, which the proof takes one at a time
+// ## What one junction can gain from a change, which the proof takes a piece at a time
 
-pub spec fn has_listened(before: Junction, after: Junction, now: Tick) -> Bool {
+pub spec fn gains_only_arrivals(before: Junction, after: Junction, now: Tick) -> Bool {
   not before.mind.record.beats(after.mind.record)
     and after.wires.size == before.wires.size
     and every at, wire in after.wires {
@@ -55,7 +55,7 @@ pub spec fn has_listened(before: Junction, after: Junction, now: Tick) -> Bool {
     }
 }
 
-pub spec fn has_carried(before: Junction, after: Junction, minds: [Mind], now: Tick) -> Bool {
+pub spec fn gains_only_speech(before: Junction, after: Junction, minds: [Mind], now: Tick) -> Bool {
   after.mind == before.mind
     and after.wires.size == before.wires.size
     and every at, wire in after.wires {

@@ -21,6 +21,8 @@ pub fn Junction.connect(edit self, neighbor: JunctionId, length: Length) {
 
 // A junction notices at once that one of its own links is dead. The others have to be told.
 pub fn Junction.set_cut(edit self, neighbor: JunctionId, is_cut: Bool, now: Tick) {
+  claim hearsay.gains_only_arrivals(old self, self, now)
+
   for edit wire in @wires {
     if wire.from != neighbor { continue }
     if is_cut { wire.cut() } else { wire.mend() }
@@ -36,7 +38,8 @@ pub fn Junction.set_remedies(edit self, remedies: Remedies, now: Tick) {
 
 // Takes in the announcements that arrive at this tick, and chooses again.
 pub fn Junction.listen(edit self, now: Tick, is_destination: Bool) {
-  claim hearsay.has_listened(old self, self, now) and @mind.is_destination() == is_destination
+  claim hearsay.gains_only_arrivals(old self, self, now)
+    and @mind.is_destination() == is_destination
 
   for edit wire in @wires { wire.deliver(now) }
   @mind.decide(@wires, is_destination, now)
@@ -45,7 +48,7 @@ pub fn Junction.listen(edit self, now: Tick, is_destination: Bool) {
 // Starts whatever the neighbors say at this tick on its way here.
 pub fn Junction.carry(edit self, id: JunctionId, minds: [Mind], now: Tick) {
   proved require every wire in @wires { wire.from < minds.size }
-  claim hearsay.has_carried(old self, self, minds, now)
+  claim hearsay.gains_only_speech(old self, self, minds, now)
 
   for edit wire in @wires {
     if minds[wire.from].speak(wire.from, id, now) is some(announcement) { wire.send(announcement) }

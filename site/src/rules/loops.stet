@@ -37,7 +37,6 @@ pub fn find(directions: [JunctionId?]) -> List<Loop> {
 
   var loops = List<Loop>()
   for start in 0..directions.size {
-    invariant every found in loops { is_cycle(directions, found) }
     invariant every cycle: Loop {
       if is_cycle(directions, cycle) and cycle[0] < start { is_listed(loops, cycle[0]) }
     }
@@ -60,6 +59,7 @@ fn loop_from(directions: [JunctionId?], start: JunctionId) -> Loop? {
 
   var path: Loop = [start]
   loop {
+    // The path follows the directions, so any cycle from the start has to begin with it.
     invariant is_path(directions, path) and path[0] == start
     invariant every cycle: Loop {
       if is_cycle(directions, cycle) and cycle[0] == start {

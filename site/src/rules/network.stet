@@ -106,7 +106,7 @@ pub fn Network.step(edit self) {
 
 fn listen_all(edit junctions: [Junction], destination: JunctionId, now: Tick) {
   claim every id in 0..junctions.size {
-    hearsay.has_listened((old junctions)[id], junctions[id], now)
+    hearsay.gains_only_arrivals((old junctions)[id], junctions[id], now)
   }
 
   claim every id in 0..junctions.size { junctions[id].mind.is_destination() == (id == destination) }
@@ -118,7 +118,7 @@ fn speak_all(edit junctions: [Junction], now: Tick) {
   proved require has_known_neighbors(junctions)
   spec minds_before = old junctions.map(junction => junction.mind)
   claim every id in 0..junctions.size {
-    hearsay.has_carried((old junctions)[id], junctions[id], minds_before, now)
+    hearsay.gains_only_speech((old junctions)[id], junctions[id], minds_before, now)
   }
 
   minds = junctions.map(junction => junction.mind)

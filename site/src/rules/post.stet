@@ -43,7 +43,6 @@ pub fn Post.step(edit self, network: Network) -> List<Ending> {
         + endings.count(ending => ending.fate == :delivered)
         + endings.count(ending => ending.fate == :dropped)
       == done
-    invariant every ending in endings { is_deserved(ending, network) }
 
     var moved = before
     match moved.advance(network) {

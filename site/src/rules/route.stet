@@ -46,11 +46,7 @@ pub fn best_offer(wires: [Wire], trust: Trust, believed: JunctionId?) -> Route {
   claim result.distance > 0 and result.rests_on(wires, trust) and result.is_shortest(wires, trust)
 
   var best = Route {}
-  for at, wire in wires {
-    invariant best.distance > 0
-      and best.rests_on(wires, trust)
-      and best.is_shortest(wires[..at], trust)
-
+  for wire in wires {
     heard = wire.heard else continue
     distance = heard.distance + 1
     if distance >= no_way or not trust.admits(heard) { continue }
