@@ -11,6 +11,10 @@ import ./world { World }
 
 with test_tabs
 
+const spit_bridge = Link { a: :mill, b: :dune }
+
+// ## The picture
+
 test "the ground is gold at the lighthouse, green two hops away and blue at five" {
   set_time_limit(3m)
   tab = open_world()
@@ -44,8 +48,6 @@ test "junctions show their numbers, and links join them" {
   expect count_across(tab, idle, 0.6, color => color.r > 80) >= 1
   expect count_across(tab, idle + vec2(-2, 0), 0.6, color => color.r > 80) == 0
 }
-
-const spit_bridge = Link { a: :mill, b: :dune }
 
 test "beyond a cut, the ground reddens as the count goes up, and then turns gray" {
   set_time_limit(3m)
@@ -219,6 +221,8 @@ test "a new link appears with a ripple, and the lighthouse's glow goes where it'
   expect color_on(tab, Place.harbor.at() + vec2(1.5, 0)).r < 100
 }
 
+// ## The words and the controls
+
 fn sent_shown(tab: test_tabs.BrowserTab) -> Int? { tab.texts(css(".sent dd"))[0].to_int() }
 
 test "the clock can be paused, sped up, slowed down and started over" {
@@ -310,6 +314,8 @@ test "the keys choose a tool and pause, and the help explains the picture" {
   tab.click("Help")
   expect tab.has_text(css("dialog"), "are loops in those arrows")
 }
+
+// ## Other devices
 
 test "a second finger cuts nothing, though the first can" {
   set_time_limit(3m)
