@@ -1,7 +1,7 @@
 import test_tabs { css, open_tab, wait }
 import ./chart { Link, Place }
 import ./viewing {
-  color_on, count_across, look, open_world, point_to, run_frames, tap, twin_world, window,
+  Color, color_on, count_across, look, open_world, point_to, run_frames, tap, twin_world, window,
 }
 import ./scene/pile { Pile }
 import ./scene/pulses
@@ -49,22 +49,53 @@ test "junctions show their numbers, and links join them" {
   expect count_across(tab, idle + vec2(-2, 0), 0.6, color => color.r > 80) == 0
 }
 
+fn is_ink(color: Color) -> Bool { color.brightness() > 140 }
+fn is_mist(color: Color) -> Bool { color.r > 45 and color.g > color.r }
+
 test "beyond a cut, the ground reddens as the count goes up, and then turns gray" {
   set_time_limit(3m)
   tab = open_world()
   tap(tab, spit_bridge.middle())
-  ground = Place.marram.at() + vec2(0, -3.4)
+  (marram, offshore) = (Place.marram.at(), vec2(33, 9.5))
+  ground = marram + vec2(0, -3.4)
+
+  // A number with one digit is narrower than one with two, and the sign for infinity is lower.
+  expect count_across(tab, marram + vec2(-1, 0), 0.12, is_ink) == 0
+  expect count_across(tab, marram + vec2(0, -0.7), 0.9, is_ink) > 0
+  expect count_across(tab, offshore, 14, is_mist) == 0
 
   wait(19s)
   look(tab)
   (cross, counting) = (color_on(tab, spit_bridge.middle()), color_on(tab, ground))
   expect cross.r > 200 and cross.r > cross.b + 60
   expect counting.r > counting.g + 30
+  expect count_across(tab, marram + vec2(-0.8, 0), 0.25, is_ink) > 0
 
   wait(12s)
   look(tab)
   given_up = color_on(tab, ground)
   expect given_up.r < given_up.b < given_up.r + 40 and given_up.r < given_up.g
+  expect count_across(tab, marram + vec2(0, -0.7), 0.9, is_ink) == 0
+  expect count_across(tab, marram, 0.9, is_ink) > 0
+  expect count_across(tab, offshore, 14, is_mist) > 0
+}
+
+test "arrowheads point from each junction toward the neighbor that it believes" {
+  set_time_limit(3m)
+  (tab, twin) = (open_world(), twin_world())
+  tip = 4.2 * (shading.fract(twin.seconds() * 0.6 + 0.5) + 1)
+  var forward = 0
+  for id, next in twin.network.directions() {
+    lane = twin.lanes.arc(id, next else continue)
+    heading = (lane.to - lane.from).normalize_or_zero()
+    beside_tip = lane.from + heading * tip + heading.perpendicular() * 0.48
+    (behind, ahead) =
+      (color_on(tab, beside_tip - heading * 0.53), color_on(tab, beside_tip + heading * 0.53))
+    if behind.r > ahead.r + 25 { forward += 1 }
+  }
+
+  // Of the 35 arrowheads, some are under a passing parcel or pulse.
+  expect forward >= 25
 }
 
 test "a loop is a bright circle, which is there only while two junctions point at each other" {
@@ -142,6 +173,15 @@ test "each parcel is a bright amber crate, wherever the rules have it" {
     crate = color_on(tab, at)
     expect crate.r > 240 and crate.g > 150 and crate.b < crate.g
   }
+
+  var lit_tails = 0
+  for moving in twin.traffic.post.parcels {
+    lane = twin.lanes.arc(moving.from, moving.to)
+    behind = color_on(tab, lane.point(traffic.share_of_leg(moving) - 1.5 / lane.length()))
+    if lane.bow == 0 and behind.r > 215 and behind.r > behind.b + 30 { lit_tails += 1 }
+  }
+
+  expect lit_tails >= 5
 }
 
 test "the pile has a crate for each parcel that has landed, and no more" {
@@ -194,6 +234,22 @@ test "a painted junction wears the remedy's ring and gate, and no loop forms the
   wait(700ms)
   look(tab)
   expect color_on(tab, dune.mix(marram, 0.5) + (marram - dune).perpendicular() * 0.36).r < 150
+}
+
+test "a hold-down is a ring that drains away from the bottom" {
+  set_time_limit(3m)
+  tab = open_world()
+  tab.click("Hold-down")
+  tap(tab, Place.point.at())
+  tab.click("Cut")
+  tap(tab, Place.point.at().mix(Place.shingle.at(), 0.5))
+  wait(6s)
+  look(tab)
+  (top, bottom) = (
+    color_on(tab, Place.point.at() + vec2(0, -3.45)),
+    color_on(tab, Place.point.at() + vec2(0, 3.45)),
+  )
+  expect top.r > 230 and top.b < 120 and bottom.r < 150
 }
 
 test "a new link appears with a ripple, and the lighthouse's glow goes where it's moved" {
