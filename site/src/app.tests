@@ -245,11 +245,11 @@ test "a hold-down is a ring that drains away from the bottom" {
   tap(tab, Place.point.at().mix(Place.shingle.at(), 0.5))
   wait(6s)
   look(tab)
-  (top, bottom) = (
-    color_on(tab, Place.point.at() + vec2(0, -3.45)),
+  (shoulder, bottom) = (
+    color_on(tab, Place.point.at() + vec2(-2.44, -2.44)),
     color_on(tab, Place.point.at() + vec2(0, 3.45)),
   )
-  expect top.r > 230 and top.b < 120 and bottom.r < 150
+  expect shoulder.r > 230 and shoulder.b < 120 and bottom.r < 150
 }
 
 test "a new link appears with a ripple, and the lighthouse's glow goes where it's moved" {
