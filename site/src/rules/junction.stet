@@ -49,6 +49,7 @@ pub fn Junction.listen(edit self, now: Tick, is_destination: Bool) {
 pub fn Junction.carry(edit self, id: JunctionId, minds: [Mind], now: Tick) {
   proved require every wire in @wires { wire.from < minds.size }
   claim hearsay.gains_only_speech(old self, self, minds, now)
+  claim hearsay.hears_no_echo(old self, self, id, minds)
 
   for edit wire in @wires {
     if minds[wire.from].speak(wire.from, id, now) is some(announcement) { wire.send(announcement) }
