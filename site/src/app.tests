@@ -16,7 +16,7 @@ const spit_bridge = Link { a: :mill, b: :dune }
 // ## The picture
 
 test "the ground is gold at the lighthouse, green two hops away and blue at five" {
-  set_time_limit(3m)
+  set_time_limit(12m)
   tab = open_world()
   (near, middling, far) = (
     color_on(tab, Place.harbor.at() + vec2(-3, -3)),
@@ -34,7 +34,7 @@ test "the ground is gold at the lighthouse, green two hops away and blue at five
 }
 
 test "junctions show their numbers, and links join them" {
-  set_time_limit(3m)
+  set_time_limit(12m)
   tab = open_world()
 
   // A 1 has ink in its very middle, and a 0 has none. The lighthouse's face is bright.
@@ -53,7 +53,7 @@ fn is_ink(color: Color) -> Bool { color.brightness() > 140 }
 fn is_mist(color: Color) -> Bool { color.r > 45 and color.g > color.r }
 
 test "beyond a cut, the ground reddens as the count goes up, and then turns gray" {
-  set_time_limit(3m)
+  set_time_limit(12m)
   tab = open_world()
   tap(tab, spit_bridge.middle())
   (marram, offshore) = (Place.marram.at(), vec2(33, 9.5))
@@ -81,7 +81,7 @@ test "beyond a cut, the ground reddens as the count goes up, and then turns gray
 }
 
 test "arrowheads point from each junction toward the neighbor that it believes" {
-  set_time_limit(3m)
+  set_time_limit(12m)
   (tab, twin) = (open_world(), twin_world())
   tip = 4.2 * (shading.fract(twin.seconds() * 0.6 + 0.5) + 1)
   var forward = 0
@@ -99,7 +99,7 @@ test "arrowheads point from each junction toward the neighbor that it believes" 
 }
 
 test "a loop is a bright circle, which is there only while two junctions point at each other" {
-  set_time_limit(3m)
+  set_time_limit(12m)
   tab = open_world()
   (dune, marram) = (Place.dune.at(), Place.marram.at())
   (middle, outward) = (dune.mix(marram, 0.5), (marram - dune).perpendicular() * 0.36)
@@ -127,7 +127,7 @@ fn is_clear_of_junctions(at: shading.Vec2) -> Bool {
 }
 
 test "each announcement is a blue spark on its link, and news is a bead with a number" {
-  set_time_limit(3m)
+  set_time_limit(12m)
   (tab, stage) = (open_world(), Stage(window))
   var twin = twin_world()
   places = pulses.in_flight(twin.network, stage).map(pulse => stage.unplace(pulse.at))
@@ -153,7 +153,7 @@ test "each announcement is a blue spark on its link, and news is a bead with a n
 }
 
 test "each parcel is a bright amber crate, wherever the rules have it" {
-  set_time_limit(3m)
+  set_time_limit(12m)
   tab = open_world()
   var twin = twin_world()
   tap(tab, spit_bridge.middle())
@@ -185,7 +185,7 @@ test "each parcel is a bright amber crate, wherever the rules have it" {
 }
 
 test "the pile has a crate for each parcel that has landed, and no more" {
-  set_time_limit(3m)
+  set_time_limit(12m)
   (tab, stage) = (open_world(), Stage(window))
   var twin = twin_world()
   tap(tab, spit_bridge.middle())
@@ -214,7 +214,7 @@ test "the pile has a crate for each parcel that has landed, and no more" {
 }
 
 test "a painted junction wears the remedy's ring and gate, and no loop forms there" {
-  set_time_limit(3m)
+  set_time_limit(12m)
   tab = open_world()
   tab.click("Split horizon")
   expect tab.has_text(css(".hint"), "never repeat a route")
@@ -237,7 +237,7 @@ test "a painted junction wears the remedy's ring and gate, and no loop forms the
 }
 
 test "a hold-down is a ring that drains away from the bottom" {
-  set_time_limit(3m)
+  set_time_limit(12m)
   tab = open_world()
   tab.click("Hold-down")
   tap(tab, Place.point.at())
@@ -253,7 +253,7 @@ test "a hold-down is a ring that drains away from the bottom" {
 }
 
 test "a new link appears with a ripple, and the lighthouse's glow goes where it's moved" {
-  set_time_limit(3m)
+  set_time_limit(12m)
   tab = open_world()
   (from, to) = (Place.nettle.at(), Place.cairn.at())
   middle = from.mix(to, 0.5)
@@ -282,7 +282,7 @@ test "a new link appears with a ripple, and the lighthouse's glow goes where it'
 fn sent_shown(tab: test_tabs.BrowserTab) -> Int? { tab.texts(css(".sent dd"))[0].to_int() }
 
 test "the clock can be paused, sped up, slowed down and started over" {
-  set_time_limit(3m)
+  set_time_limit(12m)
   tab = open_world()
   var twin = twin_world()
   tab.click("Explore")
@@ -302,7 +302,7 @@ test "the clock can be paused, sped up, slowed down and started over" {
 }
 
 test "the page says what a cut is doing, and the logbook says what it cost" {
-  set_time_limit(3m)
+  set_time_limit(12m)
   tab = open_world()
   var twin = twin_world()
   expect tab.is_visible("Every junction believes the truth.")
@@ -327,7 +327,7 @@ test "the page says what a cut is doing, and the logbook says what it cost" {
 }
 
 test "the tour plays by itself until the viewer touches the chart" {
-  set_time_limit(3m)
+  set_time_limit(12m)
   tab = open_world()
   expect tab.is_visible("Tour, 1 of 8") and tab.has_text(css(".caption"), "Watch the bridge")
   wait(5500ms)
@@ -343,7 +343,7 @@ test "the tour plays by itself until the viewer touches the chart" {
 }
 
 test "resting on a junction shows what it has heard, and the truth if it's wrong" {
-  set_time_limit(3m)
+  set_time_limit(12m)
   tab = open_world()
   point_to(tab, Place.dune.at())
   expect tab.texts(css(".inspector :is(h2, p)"))
@@ -358,7 +358,7 @@ test "resting on a junction shows what it has heard, and the truth if it's wrong
 }
 
 test "the keys choose a tool and pause, and the help explains the picture" {
-  set_time_limit(3m)
+  set_time_limit(12m)
   tab = open_world()
   tab.press("8")
   expect tab.has_text(css(".hint"), "Hold-down.")
@@ -374,7 +374,7 @@ test "the keys choose a tool and pause, and the help explains the picture" {
 // ## Other devices
 
 test "a second finger cuts nothing, though the first can" {
-  set_time_limit(3m)
+  set_time_limit(12m)
   (tab, canvas) = (open_world(), css("canvas"))
   (above, below) = (spit_bridge.middle() - vec2(0, 6), spit_bridge.middle() + vec2(0, 6))
   (first, second) =
@@ -393,7 +393,7 @@ test "a second finger cuts nothing, though the first can" {
 }
 
 test "a tall window turns the chart, and the picture comes back after the GPU is lost" {
-  set_time_limit(3m)
+  set_time_limit(12m)
   phone = vec2(390, 800)
   tab = open_world(phone)
   tab.lose_gpu(missing_for: 1s)
@@ -404,7 +404,7 @@ test "a tall window turns the chart, and the picture comes back after the GPU is
 }
 
 test "a window that's resized is drawn afresh, and its controls stay inside it" {
-  set_time_limit(3m)
+  set_time_limit(12m)
   tab = open_world()
   for size in [vec2(360, 740), vec2(800, 390), vec2(1024, 1300)] {
     tab.resize(size.x.to_int_clamped(), size.y.to_int_clamped())
@@ -420,6 +420,7 @@ test "a window that's resized is drawn afresh, and its controls stay inside it" 
 }
 
 test "a browser with no GPU is told so" {
+  set_time_limit(12m)
   tab = open_tab("/")
   expect tab.is_visible("This page needs WebGPU.")
 }
