@@ -49,3 +49,25 @@ test "skipping in the middle of a count mends the bridge and paints the next isl
   expect Place.all.filter(place => world.mind_at(place).remedies.has(:split_horizon))
     == [:dune, :marram, :shingle, :point]
 }
+
+fn play_for(edit playing: Tour, edit world: World, ticks: Int) {
+  for _ in 0..ticks {
+    playing.step(edit world)
+    world.step()
+  }
+}
+
+test "split horizon shows no loop and no count, after Next in the middle of the first count" {
+  var world = World(), playing = Tour()
+  play_for(edit playing, edit world, each(17, 21, 23, 24, 25) * ticks_per_second)
+  playing.skip(edit world)
+  while playing.phase == :before { play_for(edit playing, edit world, 1) }
+  while playing.number == 1 {
+    expect world.network.loops().is_empty()
+    expect Place.all.all(place => world.mind_at(place).route.distance is 0..=5 | 16)
+    play_for(edit playing, edit world, 1)
+  }
+
+  expect world.logbook.entries.map(entry => (entry.remedies, entry.longest_loop))[1]
+    == ([:split_horizon], 0)
+}
