@@ -1,60 +1,97 @@
+import random
 import ./logbook { Entry }
-
-// What the logbook says of each lesson, and the highest that it counted.
-fn play_round(edit playing: Tour, edit world: World) -> List<(Entry, Int)> {
-  var outcomes = List<(Entry, Int)>(), count = 0
-  while outcomes.size < lessons.all.size {
-    phase = playing.phase
-    playing.step(edit world)
-    world.step()
-    if playing.phase == :during { count = max(count, world.reading.count) }
-    if phase == :during and playing.phase == :after {
-      outcomes.push(
-        (world.logbook.entries.last() else panic("a cut is logged"), replace(edit count, 0))
-      )
-    }
-  }
-
-  outcomes
-}
-
-// The junctions' clocks drift, so each round meets them in a different order.
-test "each lesson turns out as its captions say, round after round" {
-  set_time_limit(5m)
-  var world = World(), playing = Tour()
-  for _ in 0..12 {
-    [plain, split, triangle, poisoned, hurried, detour, held, numbered] =
-      play_round(edit playing, edit world)[..] else panic("there are eight")
-    expect plain.0.longest_loop == 2 and plain.1 == 15
-    expect split.0.longest_loop == 0 and split.1 == 5
-    expect triangle.0.longest_loop == 3 and triangle.1 == 15
-    expect poisoned.0.longest_loop > 2 and poisoned.1 == 15
-    expect hurried.1 == 15 and hurried.0.seconds() < poisoned.0.seconds()
-    expect detour.0.longest_loop >= 2 and detour.1 < 15
-    expect held.0.longest_loop == 0 and held.0.seconds() > 9
-    expect numbered.0.longest_loop == 0 and numbered.1 == 5
-  }
-}
-
-test "skipping in the middle of a count mends the bridge and paints the next island" {
-  var world = World(), playing = Tour()
-  for _ in 0..600 {
-    playing.step(edit world)
-    world.step()
-  }
-
-  expect world.is_cut(playing.lesson().bridge)
-  playing.skip(edit world)
-  expect not world.links().any(link => world.is_cut(link))
-  expect Place.all.filter(place => world.mind_at(place).remedies.has(:split_horizon))
-    == [:dune, :marram, :shingle, :point]
-}
 
 fn play_for(edit playing: Tour, edit world: World, ticks: Int) {
   for _ in 0..ticks {
     playing.step(edit world)
     world.step()
   }
+}
+
+// Plays a lesson from its first caption until the next lesson's, and holds it to what they say.
+fn watch_lesson(edit playing: Tour, edit world: World) {
+  (number, began) = (playing.number, world.network.now)
+  while playing.phase == :before {
+    expect world.network.now - began < 30 * ticks_per_second
+    play_for(edit playing, edit world, 1)
+  }
+
+  expect world.links().filter(link => world.is_cut(link)) == [playing.lesson().bridge]
+  var count = 0
+  while playing.number == number {
+    count = max(count, world.reading.count)
+    if playing.phase == :after { expect world.reading.is_calm() }
+    play_for(edit playing, edit world, 1)
+  }
+
+  entry = world.logbook.entries.last() else panic("a cut is logged")
+  expect entry.remedies == [lessons.all[number].brush].filter_map(brush => brush.remedy)
+  expect is_as_promised(number + 1, entry, count)
+}
+
+// `count` is the highest that the lesson counted. Lessons 4 and 5 make the same cut, and the second
+// has to be the quicker.
+fn is_as_promised(lesson: Int, entry: Entry, count: Int) -> Bool {
+  match lesson {
+    1 => entry.longest_loop == 2 and count == 15
+    2 => entry.longest_loop == 0 and count == 5
+    3 => entry.longest_loop == 3 and count == 15
+    4 => entry.longest_loop > 2 and count == 15 and entry.seconds() > 20
+    5 => entry.longest_loop >= 2 and count == 15 and entry.seconds() < 20
+    6 => entry.longest_loop >= 2 and count < 15
+    7 => entry.longest_loop == 0 and entry.seconds() > 9
+    8 => entry.longest_loop == 0 and count == 5
+    else => panic("there are eight")
+  }
+}
+
+// The junctions' clocks drift, so each round meets them in a different order.
+test "each lesson turns out as its captions say, round after round" {
+  set_time_limit(5m)
+  var world = World(), playing = Tour()
+  for _ in 0..12 * lessons.all.size { watch_lesson(edit playing, edit world) }
+}
+
+test "each lesson turns out as its captions say, wherever in the one before Next was pressed" {
+  set_time_limit(5m)
+  var world = World(), playing = Tour()
+  number = each(0..lessons.all.size)
+  for _ in 0..number { playing.skip(edit world) }
+  while playing.number == number {
+    var (skipped, same_world) = (copy playing, copy world)
+    skipped.skip(edit same_world)
+    watch_lesson(edit skipped, edit same_world)
+    play_for(edit playing, edit world, 3 * ticks_per_second)
+  }
+}
+
+// A press comes at once, within a second, within ten or within a minute of the one before.
+const patiences: List<Int> = [1, 60, 600, 3600]
+
+test "each lesson turns out as its captions say, whenever and however often Next was pressed" (
+  seed: u32,
+) {
+  set_time_limit(5m)
+  var world = World(), playing = Tour(), dice = random.new(seed)
+  for _ in 0..10 {
+    for _ in 0..=dice.below(4) {
+      patience = patiences[dice.below(patiences.size)]
+      play_for(edit playing, edit world, dice.below(patience))
+      playing.skip(edit world)
+    }
+
+    watch_lesson(edit playing, edit world)
+  }
+}
+
+test "skipping in the middle of a count mends the bridge and paints the next island" {
+  var world = World(), playing = Tour()
+  play_for(edit playing, edit world, 600)
+  expect world.is_cut(playing.lesson().bridge)
+  playing.skip(edit world)
+  expect not world.links().any(link => world.is_cut(link))
+  expect Place.all.filter(place => world.mind_at(place).remedies.has(:split_horizon))
+    == [:dune, :marram, :shingle, :point]
 }
 
 test "split horizon shows no loop and no count, after Next in the middle of the first count" {
