@@ -7,7 +7,7 @@ Six islands of junctions at night, all looking for the way to a lighthouse. Each
 
 ## What you can do
 
-A tour of eight lessons plays by itself, until you touch the chart.
+A tour of eight lessons plays by itself, until you touch the chart. Next shows the next lesson at once. Its cut waits at least ten seconds, and until every junction believes the truth and no claim is left over from before.
 
 - **Cut** links and mend them, **build** new ones, move the **lighthouse**, or pour in **parcels**.
 - **Paint remedies** on any junctions, and wash them off:
@@ -33,7 +33,8 @@ These are **proved**, for any network and whatever is done to it:
 These are only **tested**:
 
 - Announcements keep coming, and a network that's left alone comes to believe the true distances. That's tried after generated meddling, on a small network and on the whole chart.
-- How long things take, and what else each remedy does and fails to do. Each lesson's loops and counts are checked against its captions for twelve rounds of the tour.
+- How long things take, and what else each remedy does and fails to do.
+- Each lesson turns out as its captions say, and makes its cut within 30 seconds, however it was reached. That's tried for twelve rounds of the tour, for Next at every third second of each lesson, and for drawn runs of presses.
 - The picture and the words show what the rules say. Tests open the page on a software GPU, read its text, and look at its pixels for the ground, fog, junctions, links, cuts, directions, loops, pulses, parcels, pile and remedies. It hasn't been run on a real GPU, so its frame rate there is unknown.
 
 ## Where the brief was silent

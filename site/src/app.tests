@@ -1,4 +1,4 @@
-import test_tabs { css, open_tab, wait }
+import test_tabs { becomes_true, css, open_tab, wait }
 import ./chart { Link, Place }
 import ./viewing {
   Color, color_on, count_across, look, open_world, point_to, run_frames, tap, twin_world, window,
@@ -340,6 +340,24 @@ test "the tour plays by itself until the viewer touches the chart" {
   expect not tab.has_text(css(".story"), "Tour, ")
   tab.click("Take the tour")
   expect tab.is_visible("Tour, 1 of 8")
+}
+
+test "after Next at 24 seconds, split horizon shows no loop, and the logbook agrees" {
+  set_time_limit(12m)
+  tab = open_world()
+  wait(23800ms)
+  tab.press("n")
+  expect tab.has_text(css(".caption"), "Here's a remedy")
+  expect becomes_true(30s, () => tab.has_text(css(".caption"), "no echo to believe"))
+  while tab.is_visible("Tour, 2 of 8") {
+    expect not tab.has_text(css(".summary"), "the count has reached")
+    wait(200ms)
+  }
+
+  tab.click("Logbook")
+  expect tab.texts(css("td:nth-child(1)")) == ["Cut Mill–Dune", "Cut Mill–Dune (interrupted)"]
+  expect tab.texts(css("td:nth-child(2)")) == ["Split horizon", "None"]
+  expect tab.texts(css("td:nth-child(4)")) == ["0", "2"]
 }
 
 test "resting on a junction shows what it has heard, and the truth if it's wrong" {

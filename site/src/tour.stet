@@ -2,6 +2,7 @@
 import ./chart { Place }
 import ./lessons { Lesson }
 import ./rules/announcement { ticks_per_second }
+import ./rules/survey
 import ./world { World }
 
 pub type Phase = before | during | after
@@ -40,6 +41,8 @@ pub fn Tour.step(edit self, edit world: World) {
 
   match @phase {
     :before => {
+      // A claim that's left over from an earlier lesson would change how this one turns out.
+      if not survey.is_up_to_date(world.network) { return }
       world.set_cut(@lesson().bridge, true)
       self = Tour { number: @number, phase: :during }
     }
@@ -48,7 +51,7 @@ pub fn Tour.step(edit self, edit world: World) {
   }
 }
 
-// Sets up the next lesson, and waits a little longer than usual for the old claims to be forgotten.
+// Sets up the next lesson, whose first caption stays a little longer than the others.
 pub fn Tour.skip(edit self, edit world: World) {
   world.set_cut(@lesson().bridge, false)
   self = Tour { number: (@number + 1) % lessons.all.size, ticks: -3 * ticks_per_second }

@@ -40,7 +40,8 @@ fn is_as_promised(lesson: Int, entry: Entry, count: Int) -> Bool {
     5 => entry.longest_loop >= 2 and count == 15 and entry.seconds() < 20
     6 => entry.longest_loop >= 2 and count < 15
     7 => entry.longest_loop == 0 and entry.seconds() > 9
-    8 => entry.longest_loop == 0 and count == 5
+    // Very rarely, a newer announcement talks Ivy into a way of six, as the first caption allows.
+    8 => entry.longest_loop == 0 and count is 5 | 6
     else => panic("there are eight")
   }
 }
@@ -107,4 +108,19 @@ test "split horizon shows no loop and no count, after Next in the middle of the 
 
   expect world.logbook.entries.map(entry => (entry.remedies, entry.longest_loop))[1]
     == ([:split_horizon], 0)
+}
+
+test "a second Next shows its caption at once, and keeps the logbook and the parcels" {
+  var world = World(), playing = Tour()
+  for seconds in [24, 1] {
+    play_for(edit playing, edit world, seconds * ticks_per_second)
+    post = copy world.traffic.post
+    playing.skip(edit world)
+    expect world.traffic.post == post
+  }
+
+  expect playing.caption(world).starts_with("The Tripod gets split horizon")
+  watch_lesson(edit playing, edit world)
+  expect world.logbook.entries.map(entry => (entry.cause, entry.progress, entry.longest_loop))
+    == [("Cut Mill–Dune", :interrupted, 2), ("Cut Well–Anvil", :settled, 3)]
 }

@@ -1,5 +1,7 @@
 // What a junction believes and what it says, and how its remedies change those.
-import ./announcement { Announcement, JunctionId, Standing, Tick, no_way, ticks_per_second }
+import ./announcement {
+  Announcement, Distance, JunctionId, Standing, Tick, no_way, ticks_per_second,
+}
 import ./remedies { Remedies }
 import ./route { Route, Trust }
 import ./wire { Wire }
@@ -80,12 +82,16 @@ pub fn Mind.speak(self, id: JunctionId, listener: JunctionId, now: Tick) -> Anno
   }
 
   if not has_turn(id, now) and not (@remedies.hurries and @update_at == now) { return none }
-  said = Announcement { distance: @route.distance, edition: @route.edition, sent_at: now }
-  if @route.via != listener { return said }
+  Announcement { distance: try @offer_to(listener), edition: @route.edition, sent_at: now }
+}
+
+// The distance that it gives a neighbor whenever it speaks, unless it keeps silent to that one.
+pub fn Mind.offer_to(self, listener: JunctionId) -> Distance? {
+  if @route.via != listener { return @route.distance }
   match @remedies.horizon {
-    :open => said
+    :open => @route.distance
     :split => none
-    :poisoned => Announcement { ..said, distance: no_way }
+    :poisoned => no_way
   }
 }
 

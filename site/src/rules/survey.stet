@@ -20,6 +20,22 @@ pub fn true_distances(network: Network) -> List<Distance> {
   distances
 }
 
+// Whether every claim that's remembered or on its way is what its speaker would say now, and none
+// is missing. Right distances don't show this, since split horizon's silence leaves an old claim
+// standing until it's forgotten. Silence and "no way" count as the same.
+pub fn is_up_to_date(network: Network) -> Bool {
+  for id, junction in network.junctions {
+    for wire in junction.wires {
+      if wire.is_cut { continue }
+      offer = network.junctions[wire.from].mind.offer_to(id) else no_way
+      if (wire.heard?.distance else no_way) != offer { return false }
+      if wire.pulses.any(pulse => pulse.distance != offer) { return false }
+    }
+  }
+
+  true
+}
+
 // A route is sound if following the directions leads to the destination. It leans on nothing if
 // they go round a loop, or end at a junction that has no way.
 pub type Footing = sound | leaning | no_route

@@ -37,6 +37,31 @@ test "a route that leads to a junction with no way leans on nothing" {
   expect (footing(network, 1), footing(network, 2)) == (:no_route, :leaning)
 }
 
+test "a claim that split horizon hasn't taken back is out of date until it's forgotten" {
+  var network = settled(chain)
+  expect is_up_to_date(network)
+  network.set_remedies(2, Remedies { horizon: :split })
+  run_for(edit network, 4)
+  expect is_settled(network) and not is_up_to_date(network)
+  run_for(edit network, 4)
+  expect is_up_to_date(network)
+
+  // With the remedy washed off, it's the silence that's out of date.
+  network.set_remedies(2, Remedies {})
+  expect not is_up_to_date(network)
+}
+
+test "a claim that's still on its way can be out of date" {
+  var network = settled(chain)
+  network.set_remedies(2, Remedies { horizon: :poisoned })
+  while not network.junctions[1].wires[1].pulses.any(pulse => pulse.distance == no_way) {
+    network.step()
+  }
+
+  network.set_remedies(2, Remedies {})
+  expect network.junctions[1].wire_from(2)?.heard?.distance == 2 and not is_up_to_date(network)
+}
+
 type SmallId = Int where 0 <= it < 6
 
 type Meddling =
@@ -74,5 +99,5 @@ test "whatever is done to a network, it learns the truth once it's left alone" (
     if quiet_seconds == 10 { break }
   }
 
-  expect quiet_seconds == 10
+  expect quiet_seconds == 10 and is_up_to_date(network)
 }
