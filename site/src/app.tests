@@ -375,6 +375,66 @@ test "resting on a junction shows what it has heard, and the truth if it's wrong
   expect tab.texts(css(".truth")) == ["In truth, there's no way."]
 }
 
+// Only a junction that shows 0 has a gold face.
+fn gold_places(tab: test_tabs.BrowserTab) -> List<Place> {
+  Place.all.filter(place => color_on(tab, place.at() + vec2(1.4, 0)).r > 200)
+}
+
+fn card_of(tab: test_tabs.BrowserTab, place: Place) -> List<Text> {
+  point_to(tab, place.at())
+  tab.texts(css(".inspector p"))
+}
+
+test "a lighthouse that's moved while paused is noticed by its two places, and nobody else" {
+  set_time_limit(12m)
+  tab = open_world()
+  tab.click("Pause")
+  tab.click("Lighthouse")
+  tap(tab, Place.tarn.at())
+  wait(2s)
+  look(tab)
+  expect gold_places(tab) == [:tarn]
+  expect card_of(tab, :tarn) == ["It has the lighthouse."]
+  expect card_of(tab, :harbor)
+    == ["It believes it's 2 hops away, by Mill.", "In truth, it's 5 hops away."]
+  expect card_of(tab, :cairn)[0] == "It believes it's 4 hops away, by Ferry."
+  expect tab.texts(css(".summary"))[0].starts_with("1 loop.")
+}
+
+test "a lighthouse that leaves a hold-down while paused starts it, and can come straight back" {
+  set_time_limit(12m)
+  tab = open_world()
+  tab.click("Pause")
+  tab.click("Hold-down")
+  tap(tab, Place.harbor.at())
+  tab.click("Lighthouse")
+  tap(tab, Place.tarn.at())
+  wait(100ms)
+  expect card_of(tab, :harbor)[0] == "It's holding down, and believes nobody."
+  expect tab.has_text(css(".summary"), "No loop just now")
+
+  tap(tab, Place.harbor.at())
+  look(tab)
+  expect gold_places(tab) == [:harbor]
+  expect card_of(tab, :harbor) == ["It has the lighthouse."]
+  expect card_of(tab, :tarn) == ["It believes it's 5 hops away, by Cairn."]
+}
+
+test "the 0 moves with the lighthouse in the very next frame, though no tick has passed" {
+  set_time_limit(12m)
+  tab = open_world()
+  tab.click("½×")
+  tab.click("Lighthouse")
+  tab.set_frame_rate(250)
+  wait(100ms)
+  tab.set_gpu_drawing(true)
+  for place in [Place.tarn, Place.point] {
+    tap(tab, place.at())
+    wait(4ms)
+    expect gold_places(tab) == [place]
+  }
+}
+
 test "the keys choose a tool and pause, and the help explains the picture" {
   set_time_limit(12m)
   tab = open_world()
