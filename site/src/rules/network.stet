@@ -13,6 +13,10 @@ pub type Network {
   pub readonly now: Tick = 0,
 }
   claim @destination < @junctions.size
+  // At every moment, the destination believes that it's no distance away, and nobody else does.
+  claim every id, junction in @junctions {
+    (junction.mind.route.distance == 0) == (id == @destination)
+  }
   claim has_known_neighbors(@junctions)
   claim cure.claims_are_within_records(@junctions)
   // A junction only ever hears what a neighbor said, once that has crossed the link between them.
@@ -93,11 +97,6 @@ pub fn Network.move_destination(edit self, to: JunctionId) {
 
 pub fn Network.step(edit self) {
   claim @now == old @now + 1
-
-  // After a tick, only the destination believes that it's no distance away.
-  claim every id, junction in @junctions {
-    (junction.mind.route.distance == 0) == (id == @destination)
-  }
 
   @now += 1
   listen_all(edit @junctions, @destination, @now)
