@@ -25,6 +25,7 @@ These are **proved**, for any network and whatever is done to it:
 
 - **A junction chooses only from announcements that have really reached it.** Its route is one hop longer than a claim that it has heard from that neighbor. All that it has heard was that neighbor's belief when it was sent, or poison reverse's "no way", and has had time to cross the link.
 - It takes the shortest way that it has heard of. Only hold-down and sequence numbers can make it pass one over.
+- **At every moment, exactly one junction believes 0, and it's the one with the lighthouse.** Moving the lighthouse changes no announcement, and no junction but the old place and the new.
 - **Every loop that's found is a true cycle in the current directions,** and no cycle is missed.
 - **Every parcel is accounted for:** sent = delivered + traveling + dropped. One is delivered only at the destination, and dropped only when it has no hops left. Each leg that a junction sends it on costs one hop, and follows that junction's direction if it has one.
 - With split horizon or poison reverse, a junction never offers a route to the neighbor that it goes through.
@@ -42,6 +43,7 @@ These are only **tested**:
 - There's one destination, and every link counts as one hop, though a longer one takes longer to cross.
 - A junction speaks about every two seconds. It keeps each neighbor's last claim, and forgets one that isn't repeated for seven seconds.
 - The two ends of a cut notice it at once. Announcements on that link are lost, and a parcel turns back unless it's past the middle.
+- The lighthouse's old and new places notice a move at once, even while paused. The old one chooses from what it has already heard, under its own remedies.
 - A parcel has twenty hops. At a junction with no way it waits, which uses them up too.
 - "Dropped" counts a parcel at once, and the pile counts it when it lands.
 

@@ -70,11 +70,12 @@ test "building along a cut link mends it" {
   expect cut_links(world).is_empty() and world.links().size == chart.links.size
 }
 
-test "the lighthouse moves to the junction that's tapped" {
+test "the lighthouse moves at once to the junction that's tapped, and no parcel moves with it" {
   var world = World(), hand = Hand { tool: :lighthouse }
   drag(edit hand, edit world, Place.tarn.at(), Place.tarn.at())
-  world.step()
   expect world.mind_at(:tarn).is_destination() and not world.mind_at(:harbor).is_destination()
+  expect world.network.loops() == [[Place.harbor.id(), Place.mill.id()]]
+  expect world.traffic.post == World().traffic.post
 }
 
 test "parcels pour for as long as a junction is held" {

@@ -5,8 +5,15 @@ import ./rules/network { Network }
 import ./rules/survey
 
 // `level` follows the believed distance. `leaning` and `lost` go from 0 to 1 as the junction's
-// route leans on nothing or is gone. `flash` fades from 1 after the distance changes.
-pub data Mood { distance: Distance, level: F32, leaning: F32, lost: F32, flash: F32 = 0 }
+// route leans on nothing or is gone. `flash` fades from 1 after the distance changes. `distance` is
+// private because it can be a tick behind, so a number that's shown has to come from the network.
+pub type Mood {
+  distance: Distance,
+  pub readonly level: F32,
+  pub readonly leaning: F32,
+  pub readonly lost: F32,
+  pub readonly flash: F32 = 0,
+}
 
 pub fn of(network: Network) -> List<Mood> {
   List.filled_by(network.junctions.size, id => goal(network, id))

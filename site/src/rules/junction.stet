@@ -36,6 +36,11 @@ pub fn Junction.set_remedies(edit self, remedies: Remedies, now: Tick) {
   @mind.decide(@wires, @mind.is_destination(), now)
 }
 
+// One that stops being the destination chooses from what it has already heard.
+pub fn Junction.set_destination(edit self, is_destination: Bool, now: Tick) {
+  @mind.decide(@wires, is_destination, now)
+}
+
 // Takes in the announcements that arrive at this tick, and chooses again.
 pub fn Junction.listen(edit self, now: Tick, is_destination: Bool) {
   claim hearsay.gains_only_arrivals(old self, self, now)

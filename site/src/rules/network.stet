@@ -34,7 +34,9 @@ pub fn Network.new(junction_count: Size, destination: JunctionId) -> Network {
   require destination < junction_count
   claim every junction in result.junctions { junction.wires.is_empty() }
 
-  Network { junctions: List.filled(junction_count, Junction()), destination }
+  var junctions = List.filled(junction_count, Junction())
+  junctions[destination].set_destination(true, 0)
+  Network { junctions, destination }
 }
 
 // The neighbor that each junction hands its parcels to.
@@ -88,10 +90,21 @@ pub fn Network.set_remedies(edit self, id: JunctionId, remedies: Remedies) {
   @junctions[id].set_remedies(remedies, @now)
 }
 
-// The two junctions concerned find out at the next tick.
+// The two junctions concerned notice at once. The others have to be told.
 pub fn Network.move_destination(edit self, to: JunctionId) {
   require to < @junctions.size
+  claim @destination == to and @now == old @now
 
+  // Nothing is said, heard or forgotten, no remedy changes, and nobody else chooses again.
+  claim every id, before in old @junctions {
+    @junctions[id].wires == before.wires
+      and @junctions[id].mind.remedies == before.mind.remedies
+      and if id != to and id != old @destination { @junctions[id] == before }
+  }
+
+  if to == @destination { return }
+  @junctions[@destination].set_destination(false, @now)
+  @junctions[to].set_destination(true, @now)
   @destination = to
 }
 

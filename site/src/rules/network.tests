@@ -1,5 +1,6 @@
 import ./announcement { no_way, ticks_per_second }
-import ./sample_webs { beliefs, chain, run_for, settled, web }
+import ./remedies { Remedy }
+import ./sample_webs { beliefs, chain, painted, run_for, settled, web }
 
 test "nobody knows the way until word of it has had time to arrive" {
   var network = web(chain)
@@ -56,6 +57,19 @@ test "a mended link is used again" {
   network.set_cut(1, 0, false)
   run_for(edit network, 10)
   expect beliefs(network) == [0, 1, 2, 3]
+}
+
+test "the old destination chooses at once from what it has heard, under its own remedies" {
+  (chosen, expected) = each(
+    (List<Remedy>(), 2),
+    ([:split_horizon], no_way),
+    ([:hold_down], no_way),
+    ([:sequence_numbers], no_way),
+  )
+  var network = painted(chain, chosen)
+  network.move_destination(3)
+  expect beliefs(network) == [expected, 1, 2, 0]
+  expect network.loops() == if expected == 2 { [[0, 1]] } else { [] }
 }
 
 test "the routes turn round when the destination moves" {

@@ -15,7 +15,7 @@ pub fn draw(edit pass: g.RenderPass, world: World, stage: Stage, strip: g.Textur
     Disc {
       at: stage.spot(id),
       radius: stage.junction_radius() * (1 + mood.flash * 0.22),
-      distance: F32(mood.distance),
+      distance: F32(world.network.junctions[id].mind.route.distance),
       leaning: mood.leaning,
       lost: mood.lost,
       flash: mood.flash,
