@@ -1,4 +1,4 @@
-import test_tabs { becomes_true, css, open_tab, wait }
+import test_tabs { BoundingBox, becomes_true, css, open_tab, wait }
 import ./chart { Link, Place }
 import ./viewing {
   Color, color_on, count_across, look, open_world, point_to, run_frames, tap, twin_world, window,
@@ -373,6 +373,27 @@ test "resting on a junction shows what it has heard, and the truth if it's wrong
   point_to(tab, Place.dune.at())
   expect tab.texts(css(".believed")) == ["Marram says 3"]
   expect tab.texts(css(".truth")) == ["In truth, there's no way."]
+}
+
+// The square that a junction's disc fills.
+fn disc_of(place: Place, stage: Stage) -> BoundingBox {
+  (at, radius) = (stage.to_window(place.at()).to_f64(), F64(stage.junction_radius() * stage.scale))
+  BoundingBox { x: at.x - radius, y: at.y - radius, width: radius * 2.0, height: radius * 2.0 }
+}
+
+test "Teasel's card hides none of its neighbors, which are named for as long as it's open" {
+  set_time_limit(12m)
+  tab = open_world()
+  point_to(tab, Place.teasel.at())
+  card = tab.bounding_box(css(".inspector"))
+  for place in [Place.teasel, :briar, :ivy, :gorse, :holly, :burdock] {
+    expect not card.overlaps(disc_of(place, Stage(window)))
+  }
+
+  expect tab.texts(css(".neighbor")) == ["Briar", "Ivy", "Gorse", "Holly", "Burdock"]
+  expect tab.texts(css(".neighbor.believed")) == ["Gorse"]
+  point_to(tab, vec2(15, 80))
+  expect tab.count(css(".neighbor")) == 0
 }
 
 // Only a junction that shows 0 has a gold face.
