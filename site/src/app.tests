@@ -396,6 +396,55 @@ test "Teasel's card hides none of its neighbors, which are named for as long as 
   expect tab.count(css(".neighbor")) == 0
 }
 
+// How far apart two boxes are, in pixels.
+fn gap_between(a: BoundingBox, b: BoundingBox) -> F64 {
+  across = max(max(a.x - b.x - b.width, b.x - a.x - a.width), 0.0)
+  down = max(max(a.y - b.y - b.height, b.y - a.y - a.height), 0.0)
+  (across * across + down * down).sqrt()
+}
+
+fn is_inside(box: BoundingBox, size: shading.Vec2) -> Bool {
+  0.0 <= box.x <= F64(size.x) - box.width and 0.0 <= box.y <= F64(size.y) - box.height
+}
+
+fn check_card(tab: test_tabs.BrowserTab, place: Place, size: shading.Vec2) {
+  stage = Stage(size)
+  point_to(tab, place.at(), size)
+  card = tab.bounding_box(css(".inspector"))
+  expect is_inside(card, size) and not card.overlaps(disc_of(place, stage))
+
+  neighbors = Place.all.filter(other => {
+    chart.links.has(Link { a: place, b: other }) or chart.links.has(Link { a: other, b: place })
+  })
+
+  for neighbor in neighbors { expect not card.overlaps(disc_of(neighbor, stage)) }
+
+  (titles, names) = (tab.texts(css(".neighbor")), tab.bounding_boxes(css(".neighbor")))
+  expect titles.sorted() == neighbors.map(neighbor => Text(neighbor.title)).sorted()
+  for order, name in names {
+    expect is_inside(name, size) and not card.overlaps(name)
+    expect names.count(other => other.overlaps(name)) == 1
+    nearest = Place.all.min_by(other => gap_between(name, disc_of(other, stage))) else continue
+    expect nearest.title == titles[order]
+      and 0.0 < gap_between(name, disc_of(nearest, stage)) < 20.0
+  }
+}
+
+test "every card leaves its junction and neighbors in sight, each beside its own name" {
+  set_time_limit(12m)
+  tab = open_world()
+  tab.click("Pause")
+
+  // Nearly every junction is now wrong, which adds a line to its card.
+  tab.click("Lighthouse")
+  tap(tab, Place.point.at())
+  for size in [window, vec2(1920, 700), vec2(1920, 1080), vec2(1100, 1100)] {
+    tab.resize(size.x.to_int_clamped(), size.y.to_int_clamped())
+    wait(100ms)
+    for place in Place.all { check_card(tab, place, size) }
+  }
+}
+
 // Only a junction that shows 0 has a gold face.
 fn gold_places(tab: test_tabs.BrowserTab) -> List<Place> {
   Place.all.filter(place => color_on(tab, place.at() + vec2(1.4, 0)).r > 200)

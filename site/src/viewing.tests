@@ -59,8 +59,8 @@ pub fn count_across(tab: BrowserTab, middle: Vec2, reach: F32, passes: fn(Color)
   count
 }
 
-pub fn point_to(tab: BrowserTab, on_chart: Vec2) {
-  at = Stage(window).to_window(on_chart)
+pub fn point_to(tab: BrowserTab, on_chart: Vec2, size: Vec2 = window) {
+  at = Stage(size).to_window(on_chart)
   tab.point_at(css("canvas"), F64(at.x), F64(at.y))
 }
 
