@@ -106,6 +106,8 @@ dialog.help { width: min(42rem, 94vw); max-width: none; }
 .title button:hover { background: rgb(255 255 255 / 0.1); }
 .caption { font-size: 1.05rem; }
 
+/* The card and the names have to fit the sizes that neighborhood.stet counts on. */
+
 .inspector {
   width: max-content;
   padding: 9px 13px;
@@ -123,6 +125,10 @@ dialog.help { width: min(42rem, 94vw); max-width: none; }
 .inspector ul { margin: 5px 0 0; padding: 0; list-style: none; color: var(--faint); }
 .inspector li { margin: 0; padding-left: 8px; border-left: 2px solid rgb(160 190 240 / 0.2); }
 .inspector .believed { border-color: #6fe9ff; color: #6fe9ff; }
+
+.labels .neighbor { padding: 0 5px; border-radius: 6px; background: rgb(7 13 28 / 0.92); color: var(--ink); font-size: 13px; line-height: 18px; }
+.labels .believed { color: #6fe9ff; }
+#neighborhood { position: fixed; pointer-events: none; }
 
 .graph {
   position: fixed;

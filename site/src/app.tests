@@ -407,11 +407,16 @@ fn is_inside(box: BoundingBox, size: shading.Vec2) -> Bool {
   0.0 <= box.x <= F64(size.x) - box.width and 0.0 <= box.y <= F64(size.y) - box.height
 }
 
+fn is_card_whole(tab: test_tabs.BrowserTab, size: shading.Vec2) -> Bool {
+  (card, list) = (tab.bounding_box(css(".inspector")), tab.bounding_box(css(".inspector ul")))
+  is_inside(card, size) and list.y + list.height < card.y + card.height
+}
+
 fn check_card(tab: test_tabs.BrowserTab, place: Place, size: shading.Vec2) {
   stage = Stage(size)
   point_to(tab, place.at(), size)
   card = tab.bounding_box(css(".inspector"))
-  expect is_inside(card, size) and not card.overlaps(disc_of(place, stage))
+  expect is_card_whole(tab, size) and not card.overlaps(disc_of(place, stage))
 
   neighbors = Place.all.filter(other => {
     chart.links.has(Link { a: place, b: other }) or chart.links.has(Link { a: other, b: place })
@@ -423,10 +428,14 @@ fn check_card(tab: test_tabs.BrowserTab, place: Place, size: shading.Vec2) {
   expect titles.sorted() == neighbors.map(neighbor => Text(neighbor.title)).sorted()
   for order, name in names {
     expect is_inside(name, size) and not card.overlaps(name)
+    own = neighbors.first_where(neighbor => neighbor.title == titles[order])
+      else panic("it's listed")
+    expect 0.0 < gap_between(name, disc_of(own, stage)) < 20.0
+
+    // On a phone, the junctions are about as far apart as a name is long.
+    if size.x < window.x { continue }
     expect names.count(other => other.overlaps(name)) == 1
-    nearest = Place.all.min_by(other => gap_between(name, disc_of(other, stage))) else continue
-    expect nearest.title == titles[order]
-      and 0.0 < gap_between(name, disc_of(nearest, stage)) < 20.0
+    expect Place.all.min_by(other => gap_between(name, disc_of(other, stage))) == own
   }
 }
 
@@ -438,10 +447,54 @@ test "every card leaves its junction and neighbors in sight, each beside its own
   // Nearly every junction is now wrong, which adds a line to its card.
   tab.click("Lighthouse")
   tap(tab, Place.point.at())
-  for size in [window, vec2(1920, 700), vec2(1920, 1080), vec2(1100, 1100)] {
+  for size in [
+    window,
+    vec2(1920, 700),
+    vec2(1920, 1080),
+    vec2(1100, 1100),
+    vec2(800, 390),
+    vec2(390, 800),
+  ] {
     tab.resize(size.x.to_int_clamped(), size.y.to_int_clamped())
     wait(100ms)
     for place in Place.all { check_card(tab, place, size) }
+  }
+}
+
+test "a card that grows while it's open still covers no neighbor" {
+  set_time_limit(12m)
+  tab = open_world()
+  tab.click("Lighthouse")
+  tap(tab, Place.teasel.at())
+  point_to(tab, Place.teasel.at())
+  before = tab.bounding_box(css(".inspector"))
+  tab.focus("Start over")
+  tab.press("enter")
+  wait(100ms)
+  expect tab.bounding_box(css(".inspector")).width > before.width + 50.0
+  check_card(tab, :teasel, window)
+}
+
+test "links that were built are named too, and leave the card whole in a small window" {
+  set_time_limit(12m)
+  tab = open_world()
+  tab.click("Build")
+  for place in [Place.kettle, :nettle, :chapel, :pearl, :heath] {
+    point_to(tab, Place.harbor.at())
+    tab.pointer_down()
+    point_to(tab, place.at())
+    tab.pointer_up()
+  }
+
+  tab.click("Lighthouse")
+  tap(tab, Place.tarn.at())
+  for size in [window, vec2(700, 600), vec2(390, 800)] {
+    tab.resize(size.x.to_int_clamped(), size.y.to_int_clamped())
+    wait(100ms)
+    point_to(tab, Place.harbor.at(), size)
+    expect tab.texts(css(".neighbor"))
+      == ["Mill", "Market", "Orchard", "Kettle", "Nettle", "Chapel", "Pearl", "Heath"]
+    expect is_card_whole(tab, size)
   }
 }
 

@@ -6,7 +6,7 @@ import ./rules/network { Network }
 import ./rules/survey
 import ./rules/wire { Wire }
 
-pub data Claim { text: Text, is_believed: Bool }
+pub data Claim { neighbor: Place, text: Text, is_believed: Bool }
 pub data Testimony { belief: Text, truth: Text, is_true: Bool, claims: List<Claim> }
 
 pub fn of(network: Network, place: Place) -> Testimony {
@@ -21,6 +21,7 @@ pub fn of(network: Network, place: Place) -> Testimony {
     },
     is_true: distance == junction.mind.route.distance,
     claims: junction.wires.map(link => Claim {
+      neighbor: chart.place_of(link.from),
       text: claim_on(link, junction.mind),
       is_believed: junction.mind.route.via == link.from,
     }),

@@ -1,8 +1,11 @@
-// A card beside the junction under the pointer, which shows what it has heard.
+// A card beside the junction under the pointer, which shows what it has heard, and the names of
+// the neighbors that it has heard it from.
 import widgets/floating
 import ../chart { Place }
+import ../neighborhood
 import ../session
 import ../testimony
+import ./labels { Label }
 
 pub view Inspector() {
   live inspected = session.hand.inspected()
@@ -12,12 +15,36 @@ pub view Inspector() {
 
 view Card(place: Place) {
   live said = testimony.of(session.world.network, place)
-  live at = session.stage.to_window(place.at())
+  live neighbors = @said.claims.map(heard => heard.neighbor)
+  live area = neighborhood.kept_clear(session.stage, place, @neighbors)
 
+  // There's most room to spare along the chart's length.
+  live side: floating.Side = if session.stage.is_turned { :bottom } else { :right }
+
+  <div class="labels">
+    for heard in @said.claims key heard.neighbor.name {
+      <Label
+        at={neighborhood.name_at(session.stage, place, heard.neighbor)}
+        class="neighbor"
+        class.believed={heard.is_believed}
+      >
+        {heard.neighbor.title}
+      </Label>
+    }
+  </div>
+
+  // This is unseen, and is only there for the card to stay out of.
+  <div
+    id="neighborhood"
+    style.left="{@area.top_left.x}px"
+    style.top="{@area.top_left.y}px"
+    style.width="{@area.size.x}px"
+    style.height="{@area.size.y}px"
+  ></div>
   <floating.Panel
     id="inspector"
-    anchor={:point(F64(@at.x), F64(@at.y))}
-    placement={floating.Placement { side: :bottom, align: :center, gap: 44 }}
+    anchor={:element("#neighborhood")}
+    placement={floating.Placement { side: @side, align: :center, gap: 10 }}
     popup_class="inspector"
   >
     <h2>{place.title}</h2>

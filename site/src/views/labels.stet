@@ -23,6 +23,6 @@ pub view Labels() {
   </div>
 }
 
-view Label(at: Vec2, children: view(), ...span) {
+pub view Label(at: Vec2, children: view(), ...span) {
   <span style.left="{at.x}px" style.top="{at.y}px" ...>children()</span>
 }
