@@ -326,6 +326,29 @@ test "the page says what a cut is doing, and the logbook says what it cost" {
   expect tab.texts(css("td")) == ["Cut Mill–Dune", "None", "{seconds}", "2", "{dropped}"]
 }
 
+fn cut_with_four_remedies(tab: test_tabs.BrowserTab) {
+  for brush in ["Poison reverse", "Triggered", "Hold-down", "Sequence"] {
+    tab.click(brush)
+    tap(tab, Place.gorse.at())
+  }
+
+  tab.click("Cut")
+  tap(tab, Link { a: :market, b: :bramble }.middle())
+}
+
+test "the logbook shows four remedies in full" {
+  set_time_limit(12m)
+  tab = open_world()
+  cut_with_four_remedies(tab)
+  wait(30s)
+  tab.click("Logbook")
+  for (width, height) in [(1100, 700), (390, 800)] {
+    tab.resize(width, height)
+    expect tab.texts(css("td"))[1] == "Poison reverse, Triggered, Hold-down, Sequence"
+    expect not tab.overflows_horizontally(css("td"))
+  }
+}
+
 test "the tour plays by itself until the viewer touches the chart" {
   set_time_limit(12m)
   tab = open_world()
