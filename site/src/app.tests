@@ -349,6 +349,37 @@ test "the logbook shows four remedies in full" {
   }
 }
 
+test "no cause or remedy in a full logbook is cut off, in a window of any width" {
+  set_time_limit(12m)
+  tab = open_world()
+
+  // These moves have the longest causes, and the cut has all five remedies.
+  tab.click("Lighthouse")
+  for _ in 0..24 {
+    for place in [Place.burdock, :bramble] { tap(tab, place.at()) }
+  }
+
+  tap(tab, Place.harbor.at())
+  tab.click("Split horizon")
+  tap(tab, Place.ivy.at())
+  cut_with_four_remedies(tab)
+  wait(100ms)
+  tab.click("Pause")
+  tab.click("Logbook")
+  for width in [320, 390, 560, 640, 700, 768, 820, 900, 1000, 1100, 1920] {
+    tab.resize(width, 700)
+    wait(200ms)
+    expect tab.texts(css("td"))[1]
+      == "Split horizon, Poison reverse, Triggered, Hold-down, Sequence"
+    expect not tab.overflows_horizontally(css("td"))
+
+    frame = tab.bounding_box(css("dialog"))
+    cells = tab.bounding_boxes(css("td:nth-child(-n + 2)"))
+    expect cells.size == 100
+    expect cells.all(cell => frame.x <= cell.x <= frame.x + frame.width - cell.width)
+  }
+}
+
 test "the tour plays by itself until the viewer touches the chart" {
   set_time_limit(12m)
   tab = open_world()
