@@ -17,7 +17,7 @@ A tour of eight lessons plays by itself, until you touch the chart. Next shows t
   - *Hold-down* believes nobody for nine seconds after the way gets worse.
   - *Sequence numbers* take a longer way only from a newer announcement.
 - Rest on a junction to see what it has heard, and how wrong it is. Its neighbors are named on the chart for as long as its card is open. The card stays clear of the junction, the neighbors and their names, unless links that you've built leave it no room.
-- Pause or speed up the clock, and compare what each cut cost in the logbook.
+- Pause or speed up the clock, and compare what each cut cost in the logbook, which shows every cause and remedy in full.
 
 ## Its rules
 
@@ -37,7 +37,7 @@ These are only **tested**:
 - How long things take, and what else each remedy does and fails to do.
 - Each lesson turns out as its captions say, and makes its cut within 30 seconds, however it was reached. That's tried for twelve rounds of the tour, for Next at every third second of each lesson, and for drawn runs of presses.
 - The picture and the words show what the rules say. Tests open the page on a software GPU, read its text, and look at its pixels for the ground, fog, junctions, links, cuts, directions, loops, pulses, parcels, pile and remedies. It hasn't been run on a real GPU, so its frame rate there is unknown.
-- Where a card and its names go. That's measured for every junction, in six windows.
+- Where a card and its names go. That's measured for every junction, in six windows. A full logbook is measured at eleven widths.
 
 ## Where the brief was silent
 
