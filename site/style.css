@@ -128,7 +128,7 @@ dialog.help { width: min(42rem, 94vw); max-width: none; }
 .inspector .believed { border-color: #6fe9ff; color: #6fe9ff; }
 
 .labels .neighbor { padding: 0 5px; border-radius: 6px; background: rgb(7 13 28 / 0.92); color: var(--ink); font-size: 13px; line-height: 18px; }
-.labels .believed { color: #6fe9ff; }
+.labels .relied-on { color: #6fe9ff; }
 #neighborhood { position: fixed; pointer-events: none; }
 
 .graph {

@@ -445,7 +445,7 @@ test "Teasel's card hides none of its neighbors, which are named for as long as 
   }
 
   expect tab.texts(css(".neighbor")) == ["Briar", "Ivy", "Gorse", "Holly", "Burdock"]
-  expect tab.texts(css(".neighbor.believed")) == ["Gorse"]
+  expect tab.texts(css(".neighbor.relied-on")) == ["Gorse"]
   point_to(tab, vec2(15, 80))
   expect tab.count(css(".neighbor")) == 0
 }

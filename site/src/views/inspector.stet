@@ -26,7 +26,7 @@ view Card(place: Place) {
       <Label
         at={neighborhood.name_at(session.stage, place, heard.neighbor)}
         class="neighbor"
-        class.believed={heard.is_believed}
+        class.relied-on={heard.is_believed}
       >
         {heard.neighbor.title}
       </Label>
