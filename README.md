@@ -16,7 +16,7 @@ A tour of eight lessons plays by itself, until you touch the chart. Next shows t
   - *Triggered updates* announce each change at once.
   - *Hold-down* believes nobody for nine seconds after the way gets worse.
   - *Sequence numbers* take a longer way only from a newer announcement.
-- Rest on a junction to see what it has heard, and how wrong it is. Its neighbors are named on the chart for as long as its card is open. The card stays clear of the junction, the neighbors and their names, unless links that you've built leave it no room.
+- Rest on a junction to see what it has heard, and how wrong it is. Its neighbors are named on the chart for as long as its card is open. The card stays clear of the junction, the neighbors and their names, unless a very small window or links that you've built leave it no room.
 - Pause or speed up the clock, and compare what each cut cost in the logbook, which shows every cause and remedy in full.
 
 ## Its rules
