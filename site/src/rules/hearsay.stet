@@ -1,24 +1,25 @@
 // The rule that nothing is heard unless it was said, and has then crossed a link. These functions
 // compare a network before and after a change, and are only used in claims.
-import ./announcement { Announcement, Tick, no_way }
+import ./announcement { Announcement, JunctionId, Tick, no_way }
 import ./junction { Junction }
 import ./mind { Mind }
+import ./remedies { Horizon }
 import ./wire { Wire }
 
 pub spec fn invents_nothing(before: [Junction], after: [Junction], now: Tick) -> Bool {
   after.size == before.size and every id in 0..after.size {
     every at, wire in after[id].wires {
-      is_faithful(before[id].wires.get(at), wire, after[wire.from].mind, now)
+      is_faithful(before[id].wires.get(at), wire, after[wire.from].mind, id, now)
     }
   }
 }
 
 // A new wire starts out empty, and an old one keeps its neighbor and its length.
-spec fn is_faithful(before: Wire?, after: Wire, speaker: Mind, now: Tick) -> Bool {
+spec fn is_faithful(before: Wire?, after: Wire, speaker: Mind, listener: JunctionId, now: Tick) -> Bool {
   was = before else return after.pulses.is_empty() and after.heard is none
   is_same_wire(was, after)
     and hears_only_arrivals(was, after, now)
-    and carries_only_speech(was, after, speaker, now)
+    and carries_only_speech(was, after, speaker, listener, now)
 }
 
 spec fn is_same_wire(before: Wire, after: Wire) -> Bool {
@@ -32,15 +33,19 @@ spec fn hears_only_arrivals(before: Wire, after: Wire, now: Tick) -> Bool {
 }
 
 // Whatever is on its way was so before, or is being said at this very tick.
-spec fn carries_only_speech(before: Wire, after: Wire, speaker: Mind, now: Tick) -> Bool {
-  every pulse in after.pulses { before.pulses.has(pulse) or is_said(pulse, speaker, now) }
+spec fn carries_only_speech(before: Wire, after: Wire, speaker: Mind, listener: JunctionId, now: Tick) -> Bool {
+  every pulse in after.pulses { before.pulses.has(pulse) or is_said(pulse, speaker, listener, now) }
 }
 
-spec fn is_said(pulse: Announcement, speaker: Mind, now: Tick) -> Bool {
-  is_poison = speaker.remedies.horizon == :poisoned and pulse.distance == no_way
-  pulse.sent_at == now
-    and pulse.edition == speaker.route.edition
-    and (pulse.distance == speaker.route.distance or is_poison)
+// A horizon only applies to the neighbor that the speaker goes through. Every other neighbor is
+// told just what the speaker believes.
+spec fn is_said(pulse: Announcement, speaker: Mind, listener: JunctionId, now: Tick) -> Bool {
+  horizon: Horizon = if speaker.route.via == listener { speaker.remedies.horizon } else { :open }
+  pulse.sent_at == now and pulse.edition == speaker.route.edition and match horizon {
+    :open => pulse.distance == speaker.route.distance
+    :split => false
+    :poisoned => pulse.distance == no_way
+  }
 }
 
 // ## What one junction can gain from a change, which the proof takes a piece at a time
@@ -55,13 +60,13 @@ pub spec fn gains_only_arrivals(before: Junction, after: Junction, now: Tick) ->
     }
 }
 
-pub spec fn gains_only_speech(before: Junction, after: Junction, minds: [Mind], now: Tick) -> Bool {
+pub spec fn gains_only_speech(before: Junction, after: Junction, listener: JunctionId, minds: [Mind], now: Tick) -> Bool {
   after.mind == before.mind
     and after.wires.size == before.wires.size
     and every at, wire in after.wires {
       is_same_wire(before.wires[at], wire)
         and wire.heard == before.wires[at].heard
-        and carries_only_speech(before.wires[at], wire, minds[wire.from], now)
+        and carries_only_speech(before.wires[at], wire, minds[wire.from], listener, now)
     }
 }
 

@@ -53,7 +53,7 @@ pub fn Junction.listen(edit self, now: Tick, is_destination: Bool) {
 // Starts whatever the neighbors say at this tick on its way here.
 pub fn Junction.carry(edit self, id: JunctionId, minds: [Mind], now: Tick) {
   proved require every wire in @wires { wire.from < minds.size }
-  claim hearsay.gains_only_speech(old self, self, minds, now)
+  claim hearsay.gains_only_speech(old self, self, id, minds, now)
   claim hearsay.hears_no_echo(old self, self, id, minds)
 
   for edit wire in @wires {

@@ -130,7 +130,7 @@ fn speak_all(edit junctions: [Junction], now: Tick) {
   proved require has_known_neighbors(junctions)
   spec minds_before = old junctions.map(junction => junction.mind)
   claim every id in 0..junctions.size {
-    hearsay.gains_only_speech((old junctions)[id], junctions[id], minds_before, now)
+    hearsay.gains_only_speech((old junctions)[id], junctions[id], id, minds_before, now)
   }
 
   // With split horizon or poison reverse, no route is sent back to the neighbor that it goes

@@ -35,6 +35,12 @@ test "split horizon says nothing to the neighbor that it believes, and poison re
   expect painted(chain, []).junctions[1].wire_from(2)?.heard?.distance == 2
 }
 
+test "a horizon changes nothing of what's said to the other neighbors" {
+  network = painted(triangle, [each(Remedy.split_horizon, Remedy.poison_reverse)])
+  expect network.junctions[2].wires.map(wire => (wire.from, wire.heard?.distance))
+    == [(1, 1), (3, 2)]
+}
+
 test "split horizon doesn't stop a loop of three" {
   aftermath = after_cut(painted(triangle, [:split_horizon]))
   expect aftermath.longest_loop == 3 and aftermath.highest_count == 15
