@@ -71,6 +71,12 @@ pub fn World.mind_at(self, place: Place) -> read Mind { @network.junctions[place
 // ## What the viewer can do
 
 pub fn World.set_cut(edit self, link: Link, is_cut: Bool) {
+  spec a = link.a.id()
+  spec b = link.b.id()
+  claim if old @network.has_link(a, b) {
+    @network.is_cut(a, b) == is_cut and @network.is_cut(b, a) == is_cut
+  }
+
   if @is_cut(link) == is_cut { return }
   @network.set_cut(link.a.id(), link.b.id(), is_cut)
   @note(if is_cut { :cut } else { :build }, link.middle())

@@ -15,7 +15,13 @@ pub spec fn invents_nothing(before: [Junction], after: [Junction], now: Tick) ->
 }
 
 // A new wire starts out empty, and an old one keeps its neighbor and its length.
-spec fn is_faithful(before: Wire?, after: Wire, speaker: Mind, listener: JunctionId, now: Tick) -> Bool {
+spec fn is_faithful(
+  before: Wire?,
+  after: Wire,
+  speaker: Mind,
+  listener: JunctionId,
+  now: Tick,
+) -> Bool {
   was = before else return after.pulses.is_empty() and after.heard is none
   is_same_wire(was, after)
     and hears_only_arrivals(was, after, now)
@@ -33,8 +39,16 @@ spec fn hears_only_arrivals(before: Wire, after: Wire, now: Tick) -> Bool {
 }
 
 // Whatever is on its way was so before, or is being said at this very tick.
-spec fn carries_only_speech(before: Wire, after: Wire, speaker: Mind, listener: JunctionId, now: Tick) -> Bool {
-  every pulse in after.pulses { before.pulses.has(pulse) or is_said(pulse, speaker, listener, now) }
+spec fn carries_only_speech(
+  before: Wire,
+  after: Wire,
+  speaker: Mind,
+  listener: JunctionId,
+  now: Tick,
+) -> Bool {
+  every pulse in after.pulses {
+    before.pulses.has(pulse) or is_said(pulse, speaker, listener, now)
+  }
 }
 
 // A horizon only applies to the neighbor that the speaker goes through. Every other neighbor is
@@ -60,7 +74,13 @@ pub spec fn gains_only_arrivals(before: Junction, after: Junction, now: Tick) ->
     }
 }
 
-pub spec fn gains_only_speech(before: Junction, after: Junction, listener: JunctionId, minds: [Mind], now: Tick) -> Bool {
+pub spec fn gains_only_speech(
+  before: Junction,
+  after: Junction,
+  listener: JunctionId,
+  minds: [Mind],
+  now: Tick,
+) -> Bool {
   after.mind == before.mind
     and after.wires.size == before.wires.size
     and every at, wire in after.wires {

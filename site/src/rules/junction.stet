@@ -4,10 +4,15 @@ import ./hearsay
 import ./mind { Mind }
 import ./remedies { Remedies }
 import ./wire { Length, Wire }
+import ./wiring
 
 pub type Junction { pub readonly wires: List<Wire> = [], pub readonly mind: Mind = Mind() }
   // A junction chooses only from what it has heard, and takes the shortest way on offer.
   claim @mind.agrees_with(@wires)
+  // It has one wire from each neighbor.
+  claim every later in 0..@wires.size {
+    every earlier in 0..later { @wires[earlier].from != @wires[later].from }
+  }
 
 pub fn Junction.new() -> Junction { Junction {} }
 
@@ -16,12 +21,15 @@ pub fn Junction.wire_from(self, neighbor: JunctionId) -> read Wire? {
 }
 
 pub fn Junction.connect(edit self, neighbor: JunctionId, length: Length) {
+  proved require every wire in @wires { wire.from != neighbor }
+
   @wires.push(Wire(neighbor, length))
 }
 
 // A junction notices at once that one of its own links is dead. The others have to be told.
 pub fn Junction.set_cut(edit self, neighbor: JunctionId, is_cut: Bool, now: Tick) {
   claim hearsay.gains_only_arrivals(old self, self, now)
+  claim wiring.sets_one_cut(old self, self, neighbor, is_cut)
 
   for edit wire in @wires {
     if wire.from != neighbor { continue }
@@ -45,6 +53,7 @@ pub fn Junction.set_destination(edit self, is_destination: Bool, now: Tick) {
 pub fn Junction.listen(edit self, now: Tick, is_destination: Bool) {
   claim hearsay.gains_only_arrivals(old self, self, now)
     and @mind.is_destination() == is_destination
+  claim wiring.keeps_cuts(old self, self)
 
   for edit wire in @wires { wire.deliver(now) }
   @mind.decide(@wires, is_destination, now)
@@ -55,6 +64,7 @@ pub fn Junction.carry(edit self, id: JunctionId, minds: [Mind], now: Tick) {
   proved require every wire in @wires { wire.from < minds.size }
   claim hearsay.gains_only_speech(old self, self, id, minds, now)
   claim hearsay.hears_no_echo(old self, self, id, minds)
+  claim wiring.keeps_cuts(old self, self)
 
   for edit wire in @wires {
     if minds[wire.from].speak(wire.from, id, now) is some(announcement) { wire.send(announcement) }

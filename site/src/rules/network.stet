@@ -6,6 +6,7 @@ import ./junction { Junction }
 import ./loops { Loop }
 import ./remedies { Remedies }
 import ./wire { Length }
+import ./wiring
 
 pub type Network {
   pub readonly junctions: List<Junction>,
@@ -18,10 +19,18 @@ pub type Network {
     (junction.mind.route.distance == 0) == (id == @destination)
   }
   claim has_known_neighbors(@junctions)
+  claim wiring.is_two_way(@junctions)
   claim cure.claims_are_within_records(@junctions)
   // A junction only ever hears what a neighbor said, once that has crossed the link between them.
   claim every method {
     hearsay.invents_nothing((old self).junctions, @junctions, @now)
+  }
+  // Links only change when they're built, cut or mended.
+  claim every method except [set_cut] {
+    every id, before in (old self).junctions { wiring.keeps_cuts(before, @junctions[id]) }
+  }
+  claim every method except [link] {
+    every id, before in (old self).junctions { @junctions[id].wires.size == before.wires.size }
   }
 
 spec fn has_known_neighbors(junctions: [Junction]) -> Bool {
@@ -67,21 +76,48 @@ pub fn Network.loops(self) -> List<Loop> {
 }
 
 pub fn Network.has_link(self, a: JunctionId, b: JunctionId) -> Bool {
+  claim result == any wire in @junctions[a].wires { wire.from == b }
+
   @junctions[a].wire_from(b) is not none
 }
 
 pub fn Network.is_cut(self, a: JunctionId, b: JunctionId) -> Bool {
+  claim result == any wire in @junctions[a].wires { wire.from == b and wire.is_cut }
+
   @junctions[a].wire_from(b)?.is_cut == true
+}
+
+// No junction ever points across a cut, from either side of it, or to one that it has no link to.
+pub proof fn directions_follow_whole_links(network: Network, id: JunctionId, next: JunctionId) {
+  require id < network.junctions.size and network.junctions[id].mind.route.via == next
+  claim next != id and next < network.junctions.size and network.has_link(id, next)
+  claim not network.is_cut(id, next) and not network.is_cut(next, id)
 }
 
 // Two junctions have at most one link, and none is linked to itself.
 pub fn Network.link(edit self, a: JunctionId, b: JunctionId, length: Length) {
+  claim if a != b { @has_link(a, b) and @has_link(b, a) }
+  claim if a != b { @is_cut(a, b) == old @is_cut(a, b) }
+  claim every id, before in old @junctions {
+    if id != a and id != b { @junctions[id] == before }
+  }
+
   if a == b or @has_link(a, b) { return }
   @junctions[a].connect(b, length)
   @junctions[b].connect(a, length)
 }
 
+// A cut closes both directions, and mending opens both.
 pub fn Network.set_cut(edit self, a: JunctionId, b: JunctionId, is_cut: Bool) {
+  claim if old @has_link(a, b) { @is_cut(a, b) == is_cut and @is_cut(b, a) == is_cut }
+
+  // No other link is touched, and nobody but its two ends chooses again.
+  claim wiring.sets_one_cut((old @junctions)[a], @junctions[a], b, is_cut)
+  claim wiring.sets_one_cut((old @junctions)[b], @junctions[b], a, is_cut)
+  claim every id, before in old @junctions {
+    if id != a and id != b { @junctions[id] == before }
+  }
+
   @junctions[a].set_cut(b, is_cut, @now)
   @junctions[b].set_cut(a, is_cut, @now)
 }
@@ -122,6 +158,7 @@ fn listen_all(edit junctions: [Junction], destination: JunctionId, now: Tick) {
   }
 
   claim every id in 0..junctions.size { junctions[id].mind.is_destination() == (id == destination) }
+  claim every id in 0..junctions.size { wiring.keeps_cuts((old junctions)[id], junctions[id]) }
 
   for id in 0..junctions.size { junctions[id].listen(now, id == destination) }
 }
@@ -138,6 +175,8 @@ fn speak_all(edit junctions: [Junction], now: Tick) {
   claim every id in 0..junctions.size {
     hearsay.hears_no_echo((old junctions)[id], junctions[id], id, minds_before)
   }
+
+  claim every id in 0..junctions.size { wiring.keeps_cuts((old junctions)[id], junctions[id]) }
 
   minds = junctions.map(junction => junction.mind)
   for id in 0..junctions.size { junctions[id].carry(id, minds, now) }

@@ -50,6 +50,15 @@ test "a cut leaves two neighbors pointing at each other, until they have counted
   expect network.loops().is_empty()
 }
 
+test "a cut silences both directions of its link, whichever end is named first, and no other link" {
+  var network = settled(chain)
+  (a, b) = each((1, 2), (2, 1))
+  network.set_cut(a, b, true)
+  run_for(edit network, 5)
+  expect network.junctions.map(junction => junction.wires.map(wire => wire.heard is none))
+    == [[false], [false, true], [true, false], [false]]
+}
+
 test "a mended link is used again" {
   var network = settled(chain)
   network.set_cut(0, 1, true)
