@@ -48,6 +48,19 @@ test "a brush paints the junctions along its stroke and cuts nothing, and washin
   expect places_with(world, :hold_down) == [:dune, :shingle]
 }
 
+test "each brush gives the remedy that it's named for, and no other, to the junction that's tapped" {
+  var world = World()
+  for remedy in Remedy.all {
+    var hand = Hand { tool: Tool.from_name(remedy.name) else panic("each has a brush") }
+    drag(edit hand, edit world, Place.gorse.at(), Place.gorse.at())
+    for other in Remedy.all {
+      expect places_with(world, other) == if other == remedy { [Place.gorse] } else { [] }
+    }
+
+    world.paint(:gorse, :wash)
+  }
+}
+
 test "a new link joins two junctions, and becomes a shortcut" {
   var world = World(), hand = Hand { tool: :build }
   drag(edit hand, edit world, Place.shingle.at(), Place.mill.at() + vec2(1, 1))

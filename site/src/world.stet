@@ -9,7 +9,7 @@ import ./reading { Reading }
 import ./rules/announcement { ticks_per_second }
 import ./rules/mind { Mind }
 import ./rules/network { Network }
-import ./rules/remedies { Remedies }
+import ./rules/remedies { Remedies, Remedy }
 import ./tools { Tool }
 import ./traffic { Traffic }
 
@@ -109,6 +109,16 @@ pub fn World.send_parcel(edit self, from: Place) { @traffic.send(from.id()) }
 
 // A brush that has no remedy washes them all off.
 pub fn World.paint(edit self, place: Place, brush: Tool) {
+  spec had = old @network.junctions[place.id()].mind.remedies
+  claim match brush.remedy {
+    some(remedy) => @network.junctions[place.id()].mind.remedies == had.plus(remedy)
+    none => every remedy: Remedy { not @network.junctions[place.id()].mind.remedies.has(remedy) }
+  }
+
+  claim every id, was in old @network.junctions {
+    if id != place.id() { @network.junctions[id] == was }
+  }
+
   before = @mind_at(place).remedies
   after = brush.remedy.map(remedy => before.plus(remedy)) else Remedies {}
   if after == before { return }

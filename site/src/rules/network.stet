@@ -25,6 +25,12 @@ pub type Network {
   claim every method {
     hearsay.invents_nothing((old self).junctions, @junctions, @now)
   }
+  // A remedy only comes or goes when it's painted or washed off.
+  claim every method except [set_remedies] {
+    every id, before in (old self).junctions {
+      @junctions[id].mind.remedies == before.mind.remedies
+    }
+  }
   // Links only change when they're built, cut or mended.
   claim every method except [set_cut] {
     every id, before in (old self).junctions { wiring.keeps_cuts(before, @junctions[id]) }
@@ -123,6 +129,12 @@ pub fn Network.set_cut(edit self, a: JunctionId, b: JunctionId, is_cut: Bool) {
 }
 
 pub fn Network.set_remedies(edit self, id: JunctionId, remedies: Remedies) {
+  claim @junctions[id].mind.remedies == remedies
+    and @junctions[id].wires == (old @junctions)[id].wires
+  claim every other, before in old @junctions {
+    if other != id { @junctions[other] == before }
+  }
+
   @junctions[id].set_remedies(remedies, @now)
 }
 

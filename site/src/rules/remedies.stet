@@ -23,8 +23,17 @@ pub fn Remedies.has(self, remedy: Remedy) -> Bool {
 }
 
 // Split horizon and poison reverse answer the same question, so each replaces the other.
+spec fn are_rivals(a: Remedy, b: Remedy) -> Bool {
+  (a, b) is (:split_horizon, :poison_reverse) | (:poison_reverse, :split_horizon)
+}
+
 pub fn Remedies.plus(self, remedy: Remedy) -> Remedies {
   claim result.has(remedy)
+  claim every other: Remedy {
+    if other != remedy {
+      result.has(other) == (@has(other) and not are_rivals(remedy, other))
+    }
+  }
 
   match remedy {
     :split_horizon => Remedies { ..self, horizon: :split }
