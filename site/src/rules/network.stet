@@ -88,7 +88,7 @@ pub fn Network.has_link(self, a: JunctionId, b: JunctionId) -> Bool {
 }
 
 pub fn Network.is_cut(self, a: JunctionId, b: JunctionId) -> Bool {
-  claim result == any wire in @junctions[a].wires { wire.from == b and wire.is_cut }
+  claim result == wiring.has_cut(@junctions, a, b)
 
   @junctions[a].wire_from(b)?.is_cut == true
 }

@@ -1,6 +1,7 @@
 // A parcel, which goes wherever each junction points, for as long as it has hops left.
 import ./announcement { JunctionId }
 import ./network { Network }
+import ./wiring
 
 // This is more than the longest true route, so only a parcel that's misled or kept waiting runs
 // out.
@@ -20,7 +21,7 @@ pub data Parcel {
   progress: Int = 0,
   duration: Int = 1,
   hops_left: Hops = hop_limit,
-}
+} where 0 <= progress <= duration and duration >= 1
 
 pub type Fate = delivered | dropped
 
@@ -30,24 +31,47 @@ pub fn Parcel.new(serial: Int, at: JunctionId) -> Parcel {
 
 // Moves it on by one tick, and returns its fate if that was its last.
 pub fn Parcel.advance(edit self, network: Network) -> Fate? {
-  spec has_arrived = old @progress + 1 >= old @duration
+  spec is_on_cut = wiring.has_cut(network.junctions, old @from, old @to)
+  spec turns_back = is_on_cut and not (old self).is_past_middle()
+  spec goal = if turns_back { old @from } else { old @to }
+  spec ticks_to_go = if turns_back { old @progress } else { old @duration - old @progress }
+  spec has_arrived = ticks_to_go <= 1
 
-  claim (result == :delivered) == (has_arrived and old @to == network.destination)
+  claim @serial == old @serial
+  claim (result == :delivered) == (has_arrived and goal == network.destination)
   claim (result == :dropped)
-    == (has_arrived and old @to != network.destination and old @hops_left == 0)
-  claim if result is not none { @to == old @to and @hops_left == old @hops_left }
+    == (has_arrived and goal != network.destination and old @hops_left == 0)
+  claim if result is not none { @to == goal and @hops_left == old @hops_left }
 
-  // Each new leg costs one hop, and follows the junction's direction if it has one.
-  claim if has_arrived and result is none {
-    @hops_left == old @hops_left - 1
-      and @from == old @to
-      and @from < network.junctions.size
-      and @to == (network.junctions[@from].mind.route.via else @from)
+  // In the middle of a leg, it keeps its link and its hops, and gets one tick nearer to its goal.
+  claim if not has_arrived {
+    @hops_left == old @hops_left
+      and @from == (if turns_back { old @to } else { old @from })
+      and @to == goal
+      and @duration == old @duration
+      and @duration - @progress == ticks_to_go - 1
   }
 
-  @progress += 1
-  if @progress < @duration {
-    @avoid_cut(network)
+  // Each new leg costs one hop, starts from the junction, and follows its direction if it has one.
+  claim if has_arrived and result is none {
+    @hops_left == old @hops_left - 1
+      and @progress == 0
+      and @from == goal
+      and @from < network.junctions.size
+      and @to == (network.junctions[@from].mind.route.via else @from)
+      and @takes_its_time(network)
+  }
+
+  // No parcel ever gets across a cut, or sets out along a link that's cut.
+  claim if is_on_cut {
+    (if result is none { @side() } else { @to }) == (old self).side()
+  }
+
+  claim if has_arrived and result is none { not wiring.has_cut(network.junctions, @from, @to) }
+
+  @avoid_cut(network)
+  if @progress + 1 < @duration {
+    @progress += 1
     return none
   }
 
@@ -57,18 +81,33 @@ pub fn Parcel.advance(edit self, network: Network) -> Fate? {
   none
 }
 
-// A link is cut in the middle, so a parcel that hasn't got that far turns back.
+// A leg is a wait, or else it's along a link and takes three fifths as long as an announcement
+// does.
+spec fn Parcel.takes_its_time(self, network: Network) -> Bool {
+  if @from == @to { return @duration == waiting_time }
+  @from < network.junctions.size and any wire in network.junctions[@from].wires {
+    wire.from == @to and @duration == max(wire.length * 3 / 5, 1)
+  }
+}
+
+spec fn Parcel.is_past_middle(self) -> Bool { @progress > @duration - @progress }
+
+// The end of its link that it's nearer to. At the very middle, that's the end that it left.
+spec fn Parcel.side(self) -> JunctionId {
+  if @is_past_middle() { @to } else { @from }
+}
+
+// A link is cut in the middle, so a parcel that isn't past there turns back before it moves again.
 fn Parcel.avoid_cut(edit self, network: Network) {
-  if @progress * 2 >= @duration or not network.is_cut(@from, @to) { return }
-  (@came_from, @from, @to) = (@to, @to, @from)
-  @progress = @duration - @progress
+  if @progress * 2 > @duration or not network.is_cut(@from, @to) { return }
+  self = Parcel { ..self, came_from: @to, from: @to, to: @from, progress: @duration - @progress }
 }
 
 // Parcels are quicker than announcements, so they lap a loop while its count goes up.
 fn Parcel.begin_leg(edit self, network: Network) {
   junction = network.junctions[@to]
   next = junction.mind.route.via else @to
-  duration = junction.wire_from(next).map(wire => wire.length * 3 / 5) else waiting_time
+  duration = junction.wire_from(next).map(wire => max(wire.length * 3 / 5, 1)) else waiting_time
   self = Parcel {
     serial: @serial,
     came_from: @from,

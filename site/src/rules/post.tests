@@ -36,11 +36,26 @@ test "a parcel with no way to go uses up its hops by waiting" {
   expect post.dropped == 1
 }
 
+// The leg takes 18 ticks, so its middle is at 9.
+test "wherever a cut finds a parcel, it only reaches the far end if it was past the middle" {
+  progress = each(0..18)
+  var network = settled(chain), post = sent_from(1)
+  for _ in 0..=progress { _ = post.step(network) }
+  expect (post.parcels[0].progress, post.parcels[0].duration) == (progress, 18)
+
+  network.set_cut(0, 1, true)
+  _ = journey(edit post, network)
+  expect post.delivered == if progress > 9 { 1 } else { 0 }
+}
+
 test "a parcel turns back from a cut, unless it's already past the middle" {
-  (ticks, goes_to) = each((3, 1), (15, 0))
+  // The first is back at junction 1 in two ticks, and sets out for 2.
+  (ticks, goes_to) = each((3, [1, 2]), (5, [1, 1]), (15, [0, 0]))
   var network = settled(chain), post = sent_from(1)
   for _ in 0..ticks { _ = post.step(network) }
   network.set_cut(0, 1, true)
-  for _ in 0..2 { _ = post.step(network) }
-  expect post.parcels[0].to == goes_to
+  for goal in goes_to {
+    _ = post.step(network)
+    expect post.parcels[0].to == goal
+  }
 }

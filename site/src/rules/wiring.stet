@@ -14,6 +14,10 @@ pub spec fn is_two_way(junctions: [Junction]) -> Bool {
   }
 }
 
+pub spec fn has_cut(junctions: [Junction], a: JunctionId, b: JunctionId) -> Bool {
+  a < junctions.size and any wire in junctions[a].wires { wire.from == b and wire.is_cut }
+}
+
 // No link is lost, cut or mended.
 pub spec fn keeps_cuts(before: Junction, after: Junction) -> Bool {
   before.wires.size <= after.wires.size
