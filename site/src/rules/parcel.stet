@@ -26,6 +26,8 @@ pub data Parcel {
 pub type Fate = delivered | dropped
 
 pub fn Parcel.new(serial: Int, at: JunctionId) -> Parcel {
+  claim result.serial == serial and result.from == at and result.to == at and result.hops_left == 20
+
   Parcel { serial, came_from: at, from: at, to: at }
 }
 

@@ -11,6 +11,15 @@ pub type Post {
 }
   // Every parcel that was ever sent is on its way, was delivered or is in the pile.
   claim @sent == @parcels.size + @delivered + @dropped
+  // Each has a serial number of its own, so none is on its way twice.
+  claim every moving in @parcels { moving.serial < @sent }
+  claim are_in_order(@parcels)
+
+spec fn are_in_order(parcels: [Parcel]) -> Bool {
+  every later in 0..parcels.size {
+    every earlier in 0..later { parcels[earlier].serial < parcels[later].serial }
+  }
+}
 
 // A parcel as it was when its journey ended.
 pub data Ending { parcel: Parcel, fate: Fate }
@@ -19,6 +28,7 @@ pub fn Post.new() -> Post { Post {} }
 
 pub fn Post.send(edit self, from: JunctionId) {
   claim @sent == old @sent + 1 and @delivered == old @delivered and @dropped == old @dropped
+  claim @parcels == old @parcels + [Parcel(old @sent, from)]
 
   @parcels.push(Parcel(@sent, from))
   @sent += 1
@@ -31,11 +41,36 @@ spec fn is_deserved(ending: Ending, network: Network) -> Bool {
   }
 }
 
+// A parcel one tick later, with its fate if that tick was its last.
+fn after_tick(take moving: Parcel, network: Network) -> (Parcel, Fate?) {
+  fate = moving.advance(network)
+  (moving, fate)
+}
+
+// Those of the parcels that are still on their way one tick later, as they are by then.
+pub spec fn survivors(parcels: [Parcel], network: Network) -> [Parcel] {
+  parcels.filter_map(before => still_traveling(before, network))
+}
+
+spec fn still_traveling(before: Parcel, network: Network) -> Parcel? {
+  (moved, fate) = after_tick(before, network)
+  if fate is none { moved } else { none }
+}
+
+spec fn ending_of(before: Parcel, network: Network) -> Ending? {
+  (moved, fate) = after_tick(before, network)
+  Ending { parcel: moved, fate: try fate }
+}
+
 pub fn Post.step(edit self, network: Network) -> List<Ending> {
   claim @sent == old @sent
   claim @delivered == old @delivered + result.count(ending => ending.fate == :delivered)
   claim @dropped == old @dropped + result.count(ending => ending.fate == :dropped)
   claim every ending in result { is_deserved(ending, network) }
+
+  // Those that are left and those that ended are the same parcels as before, each moved once.
+  claim @parcels == survivors(old @parcels, network)
+  claim result == (old @parcels).filter_map(before => ending_of(before, network))
 
   var endings = List<Ending>(), traveling = List<Parcel>()
   for done, before in @parcels {
@@ -44,10 +79,16 @@ pub fn Post.step(edit self, network: Network) -> List<Ending> {
         + endings.count(ending => ending.fate == :dropped)
       == done
 
-    var moved = before
-    match moved.advance(network) {
-      some(fate) => endings.push(Ending { parcel: moved, fate })
-      none => traveling.push(moved)
+    // Serial numbers stay in order, since those that are kept come before those that are to come.
+    invariant every kept in traveling {
+      every at in done..@parcels.size { kept.serial < @parcels[at].serial }
+    }
+
+    invariant are_in_order(traveling)
+
+    match after_tick(before, network) {
+      (moved, some(fate)) => endings.push(Ending { parcel: moved, fate })
+      (moved, none) => traveling.push(moved)
     }
   }
 

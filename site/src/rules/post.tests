@@ -23,6 +23,18 @@ test "a parcel follows the directions to the destination" {
   expect (post.sent, post.delivered, post.dropped) == (1, 1, 0)
 }
 
+// A parcel takes a tick to set out, and 18 for each link.
+test "parcels that travel together each arrive once, at their own times" {
+  var post = Post(), arrivals = List<(Int, Int)>()
+  network = settled(chain)
+  for from in [3, 1, 0, 2, 1] { post.send(from) }
+  for tick in 1..=100 {
+    for ending in post.step(network) { arrivals.push((ending.parcel.serial, tick)) }
+  }
+
+  expect arrivals == [(2, 1), (1, 19), (4, 19), (3, 37), (0, 55)]
+}
+
 test "a parcel in a loop makes twenty hops, and drops" {
   var network = settled(chain), post = sent_from(1)
   network.set_cut(0, 1, true)
