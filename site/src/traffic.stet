@@ -25,15 +25,41 @@ pub type Traffic {
   pub readonly last_delivery: Tick = 0,
   dice: random.Rng = random.new(1),
 }
+  // Every crate in the air is a parcel that was dropped.
+  claim @falls.size <= @post.dropped
+  // No crate ever leaves the pile, and nothing is taken off the account.
+  claim every method {
+    @landed() >= (old self).landed()
+      and @post.sent >= (old self).post.sent
+      and @post.delivered >= (old self).post.delivered
+      and @post.dropped >= (old self).post.dropped
+  }
 
 pub fn Traffic.new() -> Traffic { Traffic {} }
 
 // The dropped parcels that have come to rest.
-pub fn Traffic.landed(self) -> Int { @post.dropped - @falls.size }
+pub fn Traffic.landed(self) -> Int {
+  claim result + @falls.size == @post.dropped
+
+  @post.dropped - @falls.size
+}
 
 pub fn Traffic.send(edit self, from: JunctionId) { @post.send(from) }
 
+// At most one parcel is sent, and then every parcel moves once.
+pub spec fn is_one_tick_later(before: Post, after: Post, network: Network) -> Bool {
+  if after.sent == before.sent {
+    return after.parcels == post.survivors(before.parcels, network)
+  }
+
+  after.sent == before.sent + 1 and any sender in 0..network.junctions.size {
+    after.parcels == post.survivors(before.parcels + [Parcel(before.sent, sender)], network)
+  }
+}
+
 pub fn Traffic.step(edit self, network: Network) {
+  claim is_one_tick_later(old @post, @post, network)
+
   // A junction only sends parcels of its own while it believes that they can get there.
   if @dice.below(ticks_between_parcels) == 0 {
     sender = @dice.below(network.junctions.size)

@@ -7,8 +7,10 @@ import ./logbook { Logbook }
 import ./moods { Mood }
 import ./reading { Reading }
 import ./rules/announcement { ticks_per_second }
+import ./rules/hearsay
 import ./rules/mind { Mind }
 import ./rules/network { Network }
+import ./rules/parcel { Parcel }
 import ./rules/remedies { Remedies, Remedy }
 import ./tools { Tool }
 import ./traffic { Traffic }
@@ -31,6 +33,12 @@ pub type World {
   pub readonly logbook: Logbook = Logbook(),
   pub readonly ripples: List<Ripple> = [],
 }
+  // Whatever the viewer does, nothing is heard that wasn't said.
+  claim every method {
+    hearsay.invents_nothing((old self).network.junctions, @network.junctions, @network.now)
+  }
+  // Only the clock moves a parcel, and only it and the viewer's pouring send one.
+  claim every method except [step, send_parcel] { identical(@traffic, (old self).traffic) }
 
 pub fn World.new() -> World {
   var web = chart.network(), parcels = Traffic()
@@ -105,7 +113,12 @@ pub fn World.move_lighthouse(edit self, to: Place) {
   @logbook.begin("Moved the lighthouse to {to.title}", @network.now)
 }
 
-pub fn World.send_parcel(edit self, from: Place) { @traffic.send(from.id()) }
+pub fn World.send_parcel(edit self, from: Place) {
+  claim @traffic.post.parcels
+    == old @traffic.post.parcels + [Parcel(old @traffic.post.sent, from.id())]
+
+  @traffic.send(from.id())
+}
 
 // A brush that has no remedy washes them all off.
 pub fn World.paint(edit self, place: Place, brush: Tool) {
@@ -132,6 +145,9 @@ fn World.note(edit self, cause: Tool, at: Vec2) { @ripples.push(Ripple { at, cau
 
 // Moves the world on by one tick.
 pub fn World.step(edit self) {
+  claim @network.now == old @network.now + 1
+  claim traffic.is_one_tick_later(old @traffic.post, @traffic.post, @network)
+
   dropped_before = @traffic.post.dropped
   @network.step()
   @traffic.step(@network)
