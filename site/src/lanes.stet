@@ -5,7 +5,7 @@ import shading { mix }
 import ./arc { Arc }
 import ./chart
 import ./rules/announcement { JunctionId }
-import ./rules/loops { Loop }
+import ./rules/loops { Loop, steps_of }
 
 // Only the lanes that aren't straight are listed.
 pub type Lanes { bows: Map<(JunctionId, JunctionId), F32> = Map() }
@@ -18,11 +18,6 @@ pub fn Lanes.arc(self, from: JunctionId, to: JunctionId) -> Arc {
     to: chart.place_of(to).at(),
     bow: @bows.get((from, to)) else 0,
   }
-}
-
-// The steps of a loop, each from one junction to the next.
-pub fn steps_of(members: Loop) -> List<(JunctionId, JunctionId)> {
-  List.filled_by(members.size, at => (members[at], members[(at + 1) % members.size]))
 }
 
 pub fn Lanes.follow(edit self, loops: [Loop]) {

@@ -11,6 +11,10 @@ test "each loop is found once, in the order that a parcel goes round it" {
   expect find([3, none, 0, 2, 5, 4]) == [[0, 3, 2], [4, 5]]
 }
 
+test "the steps that are marked go once round each loop, and along nothing that leads into one" {
+  expect all_steps([3, none, 0, 2, 5, 4, 0, 1]) == [(0, 3), (3, 2), (2, 0), (4, 5), (5, 4)]
+}
+
 type SmallId = Int where 0 <= it < 6
 
 fn comes_back(directions: [JunctionId?], start: JunctionId) -> Bool {

@@ -64,7 +64,7 @@ pub fn Network.directions(self) -> List<JunctionId?> {
 
 // These are worked out whenever they're asked for, so they're never out of date.
 pub fn Network.loops(self) -> List<Loop> {
-  claim loops.are_the_cycles(@directions(), result)
+  claim loops.are_the_cycles(@directions(), result) and loops.are_apart(result)
 
   // No loop is ever made only of junctions that have sequence numbers, whenever they were painted.
   claim every found in result {

@@ -4,7 +4,7 @@ import gpu
 import graphics as g
 import shading { Rgba, Vec2, abs, exp, fract, smoothstep, white }
 import ../arc { Arc }
-import ../lanes
+import ../rules/loops
 import ../stage { Stage }
 import ../world { World }
 import ./palette
@@ -39,12 +39,21 @@ fn Direction.color_at(self, at: Vec2, time: F32) -> Rgba? {
 }
 
 // The marks come straight from this tick's loops, with no fading, so none outlasts its loop.
+fn burning_arcs(world: World, stage: Stage) -> List<Arc> {
+  spec steps = loops.all_steps(world.network.directions())
+  claim result.size == steps.size
+  claim every at, step in steps {
+    identical((result[at].from, result[at].to), (stage.spot(step.0), stage.spot(step.1)))
+  }
+
+  loops.all_steps(world.network.directions())
+    .map(((from, to)) => stage.place_arc(world.lanes.arc(from, to)))
+}
+
 pub fn draw_loops(edit pass: g.RenderPass, world: World, stage: Stage) {
-  steps = world.network.loops().flat_map(members => lanes.steps_of(members))
-  arcs = steps.map(((from, to)) => stage.place_arc(world.lanes.arc(from, to)))
   time = world.seconds()
   pass.draw_quads(
-    gpu.Buffer.of(arcs),
+    gpu.Buffer.of(burning_arcs(world, stage)),
     :add,
     arc => arc.quad(3),
     (pixel, arc) => burn(arc, pixel.position_2d(), time),
