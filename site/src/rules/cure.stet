@@ -28,6 +28,20 @@ pub spec fn is_protected(junctions: [Junction], id: JunctionId) -> Bool {
   id < junctions.size and junctions[id].mind.remedies.checks_editions
 }
 
+// Only a newer announcement talks a junction that has sequence numbers into a longer way than it
+// had at any earlier time, even if it has had no way in between. Network proves the first
+// `require`.
+pub proof fn a_longer_way_is_newer(earlier: Junction, later: Junction) {
+  require not earlier.mind.record.beats(later.mind.record)
+  require later.mind.remedies.checks_editions
+  require earlier.mind.route.distance < later.mind.route.distance < no_way
+  claim any wire in later.wires {
+    later.mind.route.via == wire.from
+      and wire.heard is some(heard)
+      and heard.edition > earlier.mind.route.edition
+  }
+}
+
 pub proof fn some_member_is_unprotected(
   junctions: [Junction],
   directions: [JunctionId?],

@@ -25,6 +25,12 @@ pub type Network {
   claim every method {
     hearsay.invents_nothing((old self).junctions, @junctions, @now)
   }
+  // A record is the best that its junction has ever had.
+  claim every method {
+    every id, before in (old self).junctions {
+      not before.mind.record.beats(@junctions[id].mind.record)
+    }
+  }
   // A remedy only comes or goes when it's painted or washed off.
   claim every method except [set_remedies] {
     every id, before in (old self).junctions {
