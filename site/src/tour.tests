@@ -1,5 +1,7 @@
 import random
 import ./logbook { Entry }
+import ./rules/announcement { no_way }
+import ./rules/route { Route }
 
 fn play_for(edit playing: Tour, edit world: World, ticks: Int) {
   for _ in 0..ticks {
@@ -9,7 +11,8 @@ fn play_for(edit playing: Tour, edit world: World, ticks: Int) {
 }
 
 // Plays a lesson from its first caption until the next lesson's, and holds it to what they say.
-fn watch_lesson(edit playing: Tour, edit world: World) {
+// Returns the highest that it counted.
+fn watch_lesson(edit playing: Tour, edit world: World) -> Int {
   (number, began) = (playing.number, world.network.now)
   while playing.phase == :before {
     expect world.network.now - began < 30 * ticks_per_second
@@ -17,8 +20,9 @@ fn watch_lesson(edit playing: Tour, edit world: World) {
   }
 
   expect world.links().filter(link => world.is_cut(link)) == [playing.lesson().bridge]
-  var count = 0
+  var count = 0, last_ways = Place.all.map(place => world.mind_at(place).route)
   while playing.number == number {
+    if playing.lesson().brush == :sequence_numbers { check_longer_ways(world, edit last_ways) }
     count = max(count, world.reading.count)
     if playing.phase == :after { expect world.reading.is_calm() }
     play_for(edit playing, edit world, 1)
@@ -27,6 +31,28 @@ fn watch_lesson(edit playing: Tour, edit world: World) {
   entry = world.logbook.entries.last() else panic("a cut is logged")
   expect entry.remedies == [lessons.all[number].brush].filter_map(brush => brush.remedy)
   expect is_as_promised(number + 1, entry, count)
+  count
+}
+
+// "Only a newer one can talk a junction into a longer way." `last_ways` has the last way that each
+// junction had, which it keeps while it has none.
+fn check_longer_ways(world: World, edit last_ways: [Route]) {
+  for place in Place.all.filter(place => place.island == :tangle) {
+    (way, last) = (world.mind_at(place).route, last_ways[place.id()])
+    if way.distance == no_way { continue }
+
+    // Ivy can lose its way by Teasel, and then hear of one that went from Teasel round by Burdock.
+    if way.distance > 5 { expect (place, way.via) == (:ivy, Place.burdock.id()) }
+    if way.distance > last.distance {
+      via = way.via else panic("a way goes through a neighbor")
+      heard = world.network.junctions[place.id()].wire_from(via)?.heard
+      expect heard is some(said)
+        and said.distance + 1 == way.distance
+        and said.edition > last.edition
+    }
+
+    last_ways[place.id()] = way
+  }
 }
 
 // `count` is the highest that the lesson counted. Lessons 4 and 5 make the same cut, and the second
@@ -40,7 +66,7 @@ fn is_as_promised(lesson: Int, entry: Entry, count: Int) -> Bool {
     5 => entry.longest_loop >= 2 and count == 15 and entry.seconds() < 20
     6 => entry.longest_loop >= 2 and count < 15
     7 => entry.longest_loop == 0 and entry.seconds() > 9
-    // Very rarely, a newer announcement talks Ivy into a way of six, as the first caption allows.
+    // `check_longer_ways` only lets a 6 through if it's Ivy's, and a newer announcement brought it.
     8 => entry.longest_loop == 0 and count is 5 | 6
     else => panic("there are eight")
   }
@@ -50,7 +76,20 @@ fn is_as_promised(lesson: Int, entry: Entry, count: Int) -> Bool {
 test "each lesson turns out as its captions say, round after round" {
   set_time_limit(5m)
   var world = World(), playing = Tour()
-  for _ in 0..12 * lessons.all.size { watch_lesson(edit playing, edit world) }
+  for _ in 0..12 {
+    counts = lessons.all.map(_ => watch_lesson(edit playing, edit world))
+    expect counts[7] == 5
+  }
+}
+
+test "in the last lesson, a newer announcement can talk Ivy into a way of six" {
+  var world = World(), playing = Tour()
+  for (seconds, number) in [(43, 3), (48, 7)] {
+    play_for(edit playing, edit world, seconds * ticks_per_second)
+    while playing.number < number { playing.skip(edit world) }
+  }
+
+  expect watch_lesson(edit playing, edit world) == 6
 }
 
 test "each lesson turns out as its captions say, wherever in the one before Next was pressed" {
@@ -61,7 +100,7 @@ test "each lesson turns out as its captions say, wherever in the one before Next
   while playing.number == number {
     var (skipped, same_world) = (copy playing, copy world)
     skipped.skip(edit same_world)
-    watch_lesson(edit skipped, edit same_world)
+    _ = watch_lesson(edit skipped, edit same_world)
     play_for(edit playing, edit world, 3 * ticks_per_second)
   }
 }
@@ -81,7 +120,7 @@ test "each lesson turns out as its captions say, whenever and however often Next
       playing.skip(edit world)
     }
 
-    watch_lesson(edit playing, edit world)
+    _ = watch_lesson(edit playing, edit world)
   }
 }
 
@@ -120,7 +159,7 @@ test "a second Next shows its caption at once, and keeps the logbook and the par
   }
 
   expect playing.caption(world).starts_with("The Tripod gets split horizon")
-  watch_lesson(edit playing, edit world)
+  _ = watch_lesson(edit playing, edit world)
   expect world.logbook.entries.map(entry => (entry.cause, entry.progress, entry.longest_loop))
     == [("Cut Mill–Dune", :interrupted, 2), ("Cut Well–Anvil", :settled, 3)]
 }
