@@ -12,6 +12,7 @@ import ./rules/mind { Mind }
 import ./rules/network { Network }
 import ./rules/parcel { Parcel }
 import ./rules/remedies { Remedies, Remedy }
+import ./rules/wiring
 import ./tools { Tool }
 import ./traffic { Traffic }
 
@@ -33,9 +34,21 @@ pub type World {
   pub readonly logbook: Logbook = Logbook(),
   pub readonly ripples: List<Ripple> = [],
 }
+  claim @network.junctions.size == Place.all.size
   // Whatever the viewer does, nothing is heard that wasn't said.
   claim every method {
     hearsay.invents_nothing((old self).network.junctions, @network.junctions, @network.now)
+  }
+  // Only cutting and building change a cut, and only painting changes a remedy.
+  claim every method except [set_cut, build] {
+    every id, before in (old self).network.junctions {
+      wiring.keeps_cuts(before, @network.junctions[id])
+    }
+  }
+  claim every method except [paint] {
+    every id, before in (old self).network.junctions {
+      @network.junctions[id].mind.remedies == before.mind.remedies
+    }
   }
   // Only the clock moves a parcel, and only it and the viewer's pouring send one.
   claim every method except [step, send_parcel] { identical(@traffic, (old self).traffic) }
@@ -83,6 +96,12 @@ pub fn World.set_cut(edit self, link: Link, is_cut: Bool) {
   spec b = link.b.id()
   claim if old @network.has_link(a, b) {
     @network.is_cut(a, b) == is_cut and @network.is_cut(b, a) == is_cut
+  }
+
+  claim wiring.sets_one_cut((old @network.junctions)[a], @network.junctions[a], b, is_cut)
+  claim wiring.sets_one_cut((old @network.junctions)[b], @network.junctions[b], a, is_cut)
+  claim every id, before in old @network.junctions {
+    if id != a and id != b { @network.junctions[id] == before }
   }
 
   if @is_cut(link) == is_cut { return }
