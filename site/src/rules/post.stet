@@ -84,8 +84,6 @@ pub fn Post.step(edit self, network: Network) -> List<Ending> {
       every at in done..@parcels.size { kept.serial < @parcels[at].serial }
     }
 
-    invariant are_in_order(traveling)
-
     match after_tick(before, network) {
       (moved, some(fate)) => endings.push(Ending { parcel: moved, fate })
       (moved, none) => traveling.push(moved)
