@@ -23,20 +23,28 @@ A tour of eight lessons plays by itself, until you touch the chart. Next shows t
 
 These are **proved**, for any network and whatever is done to it:
 
-- **A junction chooses only from announcements that have really reached it.** Its route is one hop longer than a claim that it has heard from that neighbor. All that it has heard was that neighbor's belief when it was sent, or poison reverse's "no way", and has had time to cross the link.
+- **A junction chooses only from announcements that have really reached it.** Its route is one hop longer than a claim that it has heard from that neighbor. All that it has heard was said by that neighbor, and has had time to cross the link.
 - It takes the shortest way that it has heard of. Only hold-down and sequence numbers can make it pass one over.
+- What a junction says is what it believes at that tick, except to the neighbor that it goes through. With split horizon it tells that one nothing, and with poison reverse only "no way".
 - **At every moment, exactly one junction believes 0, and it's the one with the lighthouse.** Moving the lighthouse changes no announcement, and no junction but the old place and the new.
-- **Every loop that's found is a true cycle in the current directions,** and no cycle is missed.
-- **Every parcel is accounted for:** sent = delivered + traveling + dropped. One is delivered only at the destination, and dropped only when it has no hops left. Each leg that a junction sends it on costs one hop, and follows that junction's direction if it has one.
-- With split horizon or poison reverse, a junction never offers a route to the neighbor that it goes through.
-- No loop is ever made only of junctions that have sequence numbers.
+- A cut closes both directions of its link, and mending opens both. Neither touches another link, and nothing else cuts or mends one. No announcement is on a cut link, and no junction points across one.
+- Painting gives that junction the brush's remedy, and leaves its others, except that split horizon and poison reverse replace each other. Washing takes them all off. Neither changes another junction, and nothing else changes a remedy.
+- **Every marked loop is a true cycle in the current directions.** No cycle is missed, and no junction is in two loops. The burning arcs that are worked out for a frame run from each junction on a cycle to the one that it points to, and nowhere else.
+- With sequence numbers, a junction only takes a longer way than it has had from a newer announcement. No loop is ever made only of such junctions.
+- **Every parcel is accounted for:** sent = delivered + traveling + dropped. The parcels left after a tick, with those that ended, are the same ones as before and any that was just sent, each moved once. No two on their way have the same serial number, and no crate ever leaves the pile.
+- A parcel is delivered only at the destination, and dropped only when it has no hops left. Each leg that a junction sends it on costs one hop, and follows that junction's direction if it has one.
+- In the middle of a leg, a parcel keeps its link and its hops, and moves one step at each tick. It turns back just when its link is cut and it isn't past the middle, so it never crosses a cut.
+
+The proofs stop at the world's values, and at the list of burning arcs. They don't cover the shaders, the words, the tour, or which link or junction the pointer means. They're about calls that return: nothing proves that the code can't panic, and an index or a range that isn't proved is **checked as the page runs**.
 
 These are only **tested**:
 
-- Announcements keep coming, and a network that's left alone comes to believe the true distances. That's tried after generated meddling, on a small network and on the whole chart.
+- Announcements keep coming, and a network that's left alone comes to believe the true distances. That's tried after generated meddling, on a small network and on the whole chart. Working out the true distances is only tested too.
 - How long things take, and what else each remedy does and fails to do.
-- Each lesson turns out as its captions say, and makes its cut within 30 seconds, however it was reached. That's tried for twelve rounds of the tour, for Next at every third second of each lesson, and for drawn runs of presses.
+- A tap or a stroke acts on what's under it, and each brush has the remedy that it's named for.
+- Each lesson turns out as its captions say, and makes its cut within 30 seconds, however it was reached. That's tried for twelve rounds of the tour, for Next at every third second of each lesson, and for drawn runs of presses. Lesson 8 counts to 5 in those twelve rounds. Elsewhere Ivy alone may reach 6, and only from a newer announcement.
 - The picture and the words show what the rules say. Tests open the page on a software GPU, read its text, and look at its pixels for the ground, fog, junctions, links, cuts, directions, loops, pulses, parcels, pile and remedies. It hasn't been run on a real GPU, so its frame rate there is unknown.
+- Loops of two, three and five burn all the way round, two at once, while no other link does. One goes out in the first frame after it breaks, even if no tick has passed.
 - Where a card and its names go. That's measured for every junction, in six windows. A full logbook is measured at eleven widths.
 
 ## Where the brief was silent
@@ -45,6 +53,7 @@ These are only **tested**:
 - A junction speaks about every two seconds. It keeps each neighbor's last claim, and forgets one that isn't repeated for seven seconds.
 - The two ends of a cut notice it at once. Announcements on that link are lost, and a parcel turns back unless it's past the middle.
 - The lighthouse's old and new places notice a move at once, even while paused. The old one chooses from what it has already heard, under its own remedies.
+- A loop's mark is its fire. Its lanes take a moment to straighten once that's out, and the line of words above the chart catches up at the next tick.
 - A parcel has twenty hops. At a junction with no way it waits, which uses them up too.
 - "Dropped" counts a parcel at once, and the pile counts it when it lands.
 
@@ -52,7 +61,7 @@ These are only **tested**:
 
 It's all in site/src.
 
-- rules/ has the network and the parcels, in whole numbers, with their claims. Start with network.stet.
+- rules/ has the network and the parcels, in whole numbers, with their claims. Start with network.stet. hearsay.stet, wiring.stet and cure.stet are only there for the proofs.
 - world.stet runs those on the islands of chart.stet. hand.stet and tour.stet act on it.
 - scene/ draws it, with a file for each kind of thing. Start with scene.stet.
 - views/ has the words and buttons, and session.stet the page's state.
