@@ -27,7 +27,7 @@ These are **proved**, for any network and whatever is done to it:
 - It takes the shortest way that it has heard of. Only hold-down and sequence numbers can make it pass one over.
 - What a junction says is what it believes at that tick, except to the neighbor that it goes through. With split horizon it tells that one nothing, and with poison reverse only "no way".
 - **At every moment, exactly one junction believes 0, and it's the one with the lighthouse.** Moving the lighthouse changes no announcement, and no junction but the old place and the new.
-- A cut closes both directions of its link, and mending opens both. Neither touches another link, and nothing else cuts or mends one. No announcement is on a cut link, and no junction points across one.
+- A cut closes both directions of its link, and mending opens both. Neither touches another link, and nothing else cuts or mends one, except that building along a cut link mends it. No announcement is on a cut link, and no junction points across one.
 - Painting gives that junction the brush's remedy, and leaves its others, except that split horizon and poison reverse replace each other. Washing takes them all off. Neither changes another junction, and nothing else changes a remedy.
 - **Every marked loop is a true cycle in the current directions.** No cycle is missed, and no junction is in two loops. The burning arcs that are worked out for a frame run from each junction on a cycle to the one that it points to, and nowhere else.
 - With sequence numbers, a junction only takes a longer way than it has had from a newer announcement. No loop is ever made only of such junctions.
@@ -44,7 +44,7 @@ These are only **tested**:
 - A tap or a stroke acts on what's under it, and each brush has the remedy that it's named for.
 - Each lesson turns out as its captions say, and makes its cut within 30 seconds, however it was reached. That's tried for twelve rounds of the tour, for Next at every third second of each lesson, and for drawn runs of presses. Lesson 8 counts to 5 in those twelve rounds. Elsewhere Ivy alone may reach 6, and only from a newer announcement.
 - The picture and the words show what the rules say. Tests open the page on a software GPU, read its text, and look at its pixels for the ground, fog, junctions, links, cuts, directions, loops, pulses, parcels, pile and remedies. It hasn't been run on a real GPU, so its frame rate there is unknown.
-- Loops of two, three and five burn all the way round, two at once, while no other link does. One goes out in the first frame after it breaks, even if no tick has passed.
+- Loops of two, three and five burn all the way round, two at once, while no other link does. In each frame, parcels may hide one step from the test. One goes out in the first frame after it breaks, even if no tick has passed.
 - Where a card and its names go. That's measured for every junction, in six windows. A full logbook is measured at eleven widths.
 
 ## Where the brief was silent

@@ -116,6 +116,16 @@ pub fn World.set_cut(edit self, link: Link, is_cut: Bool) {
 
 // Building where there's already a link mends it.
 pub fn World.build(edit self, link: Link) {
+  spec a = link.a.id()
+  spec b = link.b.id()
+  claim not @network.is_cut(a, b) and not @network.is_cut(b, a)
+  claim every id, before in old @network.junctions {
+    every at, was in before.wires {
+      is_this_link = (id, was.from) == (a, b) or (id, was.from) == (b, a)
+      is_this_link or @network.junctions[id].wires[at] == was
+    }
+  }
+
   if @network.has_link(link.a.id(), link.b.id()) {
     @set_cut(link, false)
   } else if link.is_buildable() {
