@@ -1,4 +1,4 @@
-import ./chart { Link }
+import ./chart { Link, Place }
 import ./world { World }
 
 test "the summary follows a cut from its loop to the truth, and a mend until the news has spread" {
@@ -21,4 +21,12 @@ test "routes can lean on nothing without a loop" {
   world.paint(:dune, :hold_down)
   world.set_cut(Link { a: :mill, b: :dune }, true)
   expect of(world.network).summary() == "No loop just now, but 3 routes lean on nothing."
+}
+
+test "a loop has a count, even while its junctions' distances happen to be the true ones" {
+  var world = World()
+  for place in [Place.cairn, :ferry] { world.set_cut(Link { a: place, b: :scree }, true) }
+  expect (world.mind_at(:scree).route.distance, world.mind_at(:heath).route.distance) == (6, 5)
+  expect of(world.network).summary()
+    == "1 loop. 2 routes lean on nothing, and the count has reached 6."
 }
