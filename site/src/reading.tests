@@ -1,4 +1,6 @@
+import random
 import ./chart { Link, Place }
+import ./meddling { meddle }
 import ./world { World }
 
 test "the summary follows a cut from its loop to the truth, and a mend until the news has spread" {
@@ -29,4 +31,41 @@ test "a loop has a count, even while its junctions' distances happen to be the t
   expect (world.mind_at(:scree).route.distance, world.mind_at(:heath).route.distance) == (6, 5)
   expect of(world.network).summary()
     == "1 loop. 2 routes lean on nothing, and the count has reached 6."
+}
+
+// "A pink one leans on nothing: following it never reaches the lighthouse."
+fn has_pink_arrow(world: World, place: Place) -> Bool {
+  var next = world.mind_at(place).route.via else return false
+  for _ in Place.all {
+    next = world.network.junctions[next].mind.route.via else break
+  }
+
+  next != world.network.destination
+}
+
+// The line says what a viewer would find by counting the loops and reading the numbers on the
+// chart.
+fn check_summary(world: World) {
+  line = of(world.network).summary()
+  leaning = Place.all.filter(place => has_pink_arrow(world, place))
+  loops = world.network.loops().size
+  if loops > 0 {
+    highest = leaning.map(place => Int(world.mind_at(place).route.distance)).max()
+    expect line.starts_with("{loops} loop") and line.contains(". {leaning.size} routes lean")
+    expect highest is some(count) and line.ends_with("the count has reached {count}.")
+  } else if not leaning.is_empty() {
+    expect line.starts_with("No loop just now, but {leaning.size} route")
+  }
+}
+
+test "whatever is done to the chart, the summary says what it shows" (seed: u32) {
+  set_time_limit(3m)
+  var world = World(), dice = random.new(seed)
+  for _ in 0..12 {
+    meddle(edit world, edit dice)
+    for _ in 0..dice.below(150) {
+      world.step()
+      check_summary(world)
+    }
+  }
 }
