@@ -1,10 +1,10 @@
 // How the network is doing at one tick, in the figures that the page reports.
-import ./rules/announcement { JunctionId, no_way }
+import ./rules/announcement { JunctionId }
 import ./rules/network { Network }
 import ./rules/survey
 
-// `mistaken` are the junctions whose distance is wrong. `count` is the highest distance short of
-// infinity that any of them believes, or 0.
+// `mistaken` are the junctions whose distance is wrong. `count` is the highest distance of any
+// route that leans on nothing, or 0. Such a distance may be right by chance.
 pub data Reading {
   mistaken: List<JunctionId>,
   leaning: Int,
@@ -17,14 +17,14 @@ pub fn of(network: Network) -> Reading {
   truth = survey.true_distances(network)
   ids = List.filled_by(truth.size, id => JunctionId(id))
   believed = network.junctions.map(junction => Int(junction.mind.route.distance))
-  mistaken = ids.filter(id => believed[id] != truth[id])
+  leaning = ids.filter(id => survey.footing(network, id) == :leaning)
   loops = network.loops()
   Reading {
-    leaning: ids.count(id => survey.footing(network, id) == :leaning),
+    mistaken: ids.filter(id => believed[id] != truth[id]),
+    leaning: leaning.size,
     loops: loops.size,
     longest_loop: loops.map(members => members.size).max() else 0,
-    count: mistaken.map(id => believed[id]).filter(distance => distance < no_way).max() else 0,
-    mistaken,
+    count: leaning.map(id => believed[id]).max() else 0,
   }
 }
 
