@@ -33,6 +33,17 @@ test "a loop has a count, even while its junctions' distances happen to be the t
     == "1 loop. 2 routes lean on nothing, and the count has reached 6."
 }
 
+test "a junction that's ignoring the true distance isn't said not to have heard it" {
+  var world = World()
+  world.paint(:chapel, :hold_down)
+  world.set_cut(Link { a: :mill, b: :chapel }, true)
+  world.set_cut(Link { a: :chapel, b: :market }, true)
+  world.set_cut(Link { a: :mill, b: :chapel }, false)
+  for _ in 0..300 { world.step() }
+  expect world.network.junctions[Place.chapel.id()].wire_from(Place.mill.id())?.heard?.distance == 1
+  expect of(world.network).summary() == "1 junction has the wrong distance."
+}
+
 // "A pink one leans on nothing: following it never reaches the lighthouse."
 fn has_pink_arrow(world: World, place: Place) -> Bool {
   var next = world.mind_at(place).route.via else return false
