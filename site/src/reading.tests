@@ -66,6 +66,14 @@ fn check_summary(world: World) {
     expect highest is some(count) and line.ends_with("the count has reached {count}.")
   } else if not leaning.is_empty() {
     expect line.starts_with("No loop just now, but {leaning.size} route")
+  } else {
+    truth = survey.true_distances(world.network)
+    wrong = Place.all.count(place => world.mind_at(place).route.distance != truth[place.id()])
+    expect line == match wrong {
+      0 => "Every junction believes the truth."
+      1 => "1 junction has the wrong distance."
+      else => "{wrong} junctions have the wrong distance."
+    }
   }
 }
 
