@@ -38,5 +38,5 @@ pub fn Reading.summary(self) -> Text {
 
   if @leaning > 0 { return "No loop just now, but {leaning}." }
   if @is_calm() { return "Every junction believes the truth." }
-  "{@mistaken.size.with_noun("junction has", "junctions have")} yet to hear the true distance."
+  "{@mistaken.size.with_noun("junction has", "junctions have")} the wrong distance."
 }

@@ -15,7 +15,7 @@ test "the summary follows a cut from its loop to the truth, and a mend until the
   expect of(world.network).summary() == "Every junction believes the truth."
 
   world.set_cut(bridge, false)
-  expect of(world.network).summary() == "4 junctions have yet to hear the true distance."
+  expect of(world.network).summary() == "4 junctions have the wrong distance."
 }
 
 test "routes can lean on nothing without a loop" {
