@@ -326,6 +326,17 @@ test "the page says what a cut is doing, and the logbook says what it cost" {
   expect tab.texts(css("td")) == ["Cut Mill–Dune", "None", "{seconds}", "2", "{dropped}"]
 }
 
+test "the summary tells of a loop as soon as it's made or broken, though no tick has passed" {
+  set_time_limit(12m)
+  tab = open_world()
+  tap(tab, spit_bridge.middle())
+  expect tab.has_text(css(".summary"), "1 loop.")
+  tap(tab, Link { a: :dune, b: :marram }.middle())
+  tap(tab, Link { a: :marram, b: :shingle }.middle())
+  tap(tab, Link { a: :shingle, b: :point }.middle())
+  expect tab.is_visible("Every junction believes the truth.")
+}
+
 fn cut_with_four_remedies(tab: test_tabs.BrowserTab) {
   for brush in ["Poison reverse", "Triggered", "Hold-down", "Sequence"] {
     tab.click(brush)
