@@ -35,6 +35,8 @@ pub type World {
   pub readonly ripples: List<Ripple> = [],
 }
   claim @network.junctions.size == Place.all.size
+  // The page's words are about the network as it is now, even between ticks.
+  claim @reading == reading.of(@network)
   // Whatever the viewer does, nothing is heard that wasn't said.
   claim every method {
     hearsay.invents_nothing((old self).network.junctions, @network.junctions, @network.now)
