@@ -53,7 +53,7 @@ These are only **tested**:
 - A junction speaks about every two seconds. It keeps each neighbor's last claim, and forgets one that isn't repeated for seven seconds.
 - The two ends of a cut notice it at once. Announcements on that link are lost, and a parcel turns back unless it's past the middle.
 - The lighthouse's old and new places notice a move at once, even while paused. The old one chooses from what it has already heard, under its own remedies.
-- A loop's mark is its fire. Its lanes take a moment to straighten once that's out, and the line of words above the chart catches up at the next tick.
+- A loop's mark is its fire. Its lanes take a moment to straighten once that's out.
 - A parcel has twenty hops. At a junction with no way it waits, which uses them up too.
 - "Dropped" counts a parcel at once, and the pile counts it when it lands.
 

@@ -121,7 +121,7 @@ test "after any gestures, the whole chart settles and every parcel's journey end
   var calm_ticks = 0
   for _ in 0..20_000 {
     world.step()
-    calm_ticks = if world.reading.is_calm() { calm_ticks + 1 } else { 0 }
+    calm_ticks = if world.reading().is_calm() { calm_ticks + 1 } else { 0 }
     if calm_ticks == 1200 { break }
   }
 

@@ -36,7 +36,7 @@ pub fn Tour.caption(self, world: World) -> Text {
 // Call this at each tick.
 pub fn Tour.step(edit self, edit world: World) {
   @ticks += 1
-  @calm_ticks = if world.reading.is_calm() { @calm_ticks + 1 } else { 0 }
+  @calm_ticks = if world.reading().is_calm() { @calm_ticks + 1 } else { 0 }
   if @ticks < reading_time or @calm_ticks < calm_time { return }
 
   match @phase {

@@ -23,8 +23,8 @@ fn watch_lesson(edit playing: Tour, edit world: World) -> Int {
   var count = 0, last_ways = Place.all.map(place => world.mind_at(place).route)
   while playing.number == number {
     if playing.lesson().brush == :sequence_numbers { check_longer_ways(world, edit last_ways) }
-    count = max(count, world.reading.count)
-    if playing.phase == :after { expect world.reading.is_calm() }
+    count = max(count, world.reading().count)
+    if playing.phase == :after { expect world.reading().is_calm() }
     play_for(edit playing, edit world, 1)
   }
 

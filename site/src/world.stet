@@ -29,14 +29,11 @@ pub type World {
   pub readonly moods: List<Mood>,
   pub readonly lanes: Lanes = Lanes(),
   pub readonly traffic: Traffic,
-  pub readonly reading: Reading,
   pub readonly history: History,
   pub readonly logbook: Logbook = Logbook(),
   pub readonly ripples: List<Ripple> = [],
 }
   claim @network.junctions.size == Place.all.size
-  // The page's words are about the network as it is now, even between ticks.
-  claim @reading == reading.of(@network)
   // Whatever the viewer does, nothing is heard that wasn't said.
   claim every method {
     hearsay.invents_nothing((old self).network.junctions, @network.junctions, @network.now)
@@ -61,7 +58,6 @@ pub fn World.new() -> World {
   for _ in 0..2 * ticks_per_second { parcels.step(web) }
   World {
     moods: moods.of(web),
-    reading: reading.of(web),
     history: History(web),
     network: web,
     traffic: parcels,
@@ -72,6 +68,9 @@ pub fn World.new() -> World {
 pub fn World.seconds(self) -> F32 {
   F32(@network.now % (3600 * ticks_per_second)) / F32(ticks_per_second)
 }
+
+// This is worked out whenever it's asked for, so the page's words are never behind its picture.
+pub fn World.reading(self) -> Reading { reading.of(@network) }
 
 // Each link once, though the network has a wire for each direction.
 pub fn World.links(self) -> List<Link> {
@@ -184,12 +183,11 @@ pub fn World.step(edit self) {
   @traffic.step(@network)
   @ease()
   @history.record(@network)
-  @logbook.watch(@network, @reading, @traffic.post.dropped - dropped_before)
+  @logbook.watch(@network, @reading(), @traffic.post.dropped - dropped_before)
 }
 
 // Lets the picture catch up with the network, which it does even while that's paused.
 pub fn World.ease(edit self) {
-  @reading = reading.of(@network)
   moods.follow(edit @moods, @network)
   @lanes.follow(@network.loops())
   for edit ripple in @ripples { ripple.age += 1 }

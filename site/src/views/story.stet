@@ -5,8 +5,7 @@ import ../session
 pub view Story() {
   live caption = session.tour.map(playing => playing.caption(session.world))
   live number = session.tour?.number
-  live summary = session.world.reading.summary()
-  live is_calm = session.world.reading.is_calm()
+  live seen = session.world.reading()
 
   <div class="story">
     <div class="title">
@@ -22,6 +21,6 @@ pub view Story() {
       }
     </div>
     <p class="caption" role="status">{@caption else ""}</p>
-    <p class="summary" class.troubled={not @is_calm}>{@summary}</p>
+    <p class="summary" class.troubled={not @seen.is_calm()}>{@seen.summary()}</p>
   </div>
 }
