@@ -20,3 +20,26 @@ test "every parcel that's dropped falls for a while, and then lies in the pile" 
   expect most_in_the_air > 0
   expect world.traffic.landed() == world.traffic.post.dropped > 30
 }
+
+// Plays a tick, and returns the farthest that it moves a crate that's on a link.
+fn longest_stride(edit world: World) -> F32 {
+  on_links = world.traffic.post.parcels.filter(moving => moving.from != moving.to)
+  places = Map.of(on_links, moving => (moving.serial, position(moving, world.lanes, 0)))
+  world.step()
+  var longest: F32 = 0
+  for moving in world.traffic.post.parcels {
+    before = places.get(moving.serial) else continue
+    if moving.from == moving.to { continue }
+    longest = max(longest, (position(moving, world.lanes, 0) - before).length())
+  }
+
+  longest
+}
+
+test "a parcel that's turned back in a loop stays on its own side of the circle" {
+  var world = World()
+  world.set_cut(Link { a: :mill, b: :dune }, true)
+  for _ in 0..360 { world.step() }
+  world.set_cut(Link { a: :dune, b: :marram }, true)
+  expect longest_stride(edit world) < 1.5
+}
