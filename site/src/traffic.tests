@@ -1,4 +1,6 @@
+import random
 import ./chart { Link }
+import ./meddling { meddle }
 import ./world { World }
 
 test "no parcel is dropped while every route is sound" {
@@ -42,4 +44,24 @@ test "a parcel that's turned back in a loop stays on its own side of the circle"
   for _ in 0..360 { world.step() }
   world.set_cut(Link { a: :dune, b: :marram }, true)
   expect longest_stride(edit world) < 1.5
+}
+
+// In a tick, a parcel goes about half a unit, and its lane bends by up to a twentieth of its
+// length.
+test "whatever is done to the chart, no crate jumps from one place on a link to another" (
+  seed: u32,
+) {
+  set_time_limit(3m)
+  var world = World(), dice = random.new(seed)
+  for _ in 0..12 {
+    meddle(edit world, edit dice)
+    if world.network.loops().first() is some(members) and dice.below(2) == 0 {
+      for _ in 0..30 { world.step() }
+      world.set_cut(Link { a: chart.place_of(members[0]), b: chart.place_of(members[1]) }, true)
+    }
+
+    longest_link = world.links().map(link => (link.a.at() - link.b.at()).length()).max()
+      else panic("the chart has links")
+    for _ in 0..dice.below(150) { expect longest_stride(edit world) < 1 + longest_link / 20 }
+  }
 }
