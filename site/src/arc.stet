@@ -17,6 +17,9 @@ fn Arc.center(self) -> Vec2 {
   @from.mix(@to, 0.5) - @outward() * (@radius() * cos(@angle()))
 }
 
+// The same curve, from its other end.
+pub fn Arc.reversed(self) -> Arc { Arc { from: @to, to: @from, bow: -@bow } }
+
 pub fn Arc.length(self) -> F32 { 2 * @angle() * @radius() }
 
 // The point that's this share of the way along.

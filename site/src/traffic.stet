@@ -2,6 +2,7 @@
 import math { tau }
 import random
 import shading { Vec2, direction, smoothstep }
+import ./arc { Arc }
 import ./chart
 import ./lanes { Lanes }
 import ./rules/announcement { JunctionId, Tick }
@@ -79,11 +80,15 @@ pub fn Traffic.step(edit self, network: Network) {
 
 pub fn share_of_leg(moving: Parcel) -> F32 { F32(moving.progress) / F32(moving.duration) }
 
+// A parcel that has turned back stays on the lane that it set out along, which may be bowed.
+pub fn lane_of(moving: Parcel, lanes: Lanes) -> Arc {
+  if moving.has_turned { return lanes.arc(moving.to, moving.from).reversed() }
+  lanes.arc(moving.from, moving.to)
+}
+
 // Where a parcel is on the chart. One that's waiting drifts out to circle its junction.
 pub fn position(moving: Parcel, lanes: Lanes, seconds: F32) -> Vec2 {
-  if moving.from != moving.to {
-    return lanes.arc(moving.from, moving.to).point(share_of_leg(moving))
-  }
+  if moving.from != moving.to { return lane_of(moving, lanes).point(share_of_leg(moving)) }
 
   has_just_come = moving.came_from != moving.from
   reach = if has_just_come { smoothstep(0, 1, share_of_leg(moving)) } else { 1 }

@@ -56,12 +56,7 @@ pub fn World.new() -> World {
   var web = chart.network(), parcels = Traffic()
   for _ in 0..head_start { web.step() }
   for _ in 0..2 * ticks_per_second { parcels.step(web) }
-  World {
-    moods: moods.of(web),
-    history: History(web),
-    network: web,
-    traffic: parcels,
-  }
+  World { moods: moods.of(web), history: History(web), network: web, traffic: parcels }
 }
 
 // The clock for waves and beams. It starts again each hour, before an F32 would make them stutter.

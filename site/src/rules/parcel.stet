@@ -12,7 +12,8 @@ pub type Hops = Int where 0 <= it <= hop_limit
 const waiting_time = 24
 
 // It's `progress` ticks into a leg that takes `duration`. While it waits, `from` and `to` are the
-// same. `came_from` is where the leg before began.
+// same. `came_from` is where the leg before began. One that `has_turned` at a cut set out from
+// `to`.
 pub data Parcel {
   serial: Int,
   came_from: JunctionId,
@@ -21,6 +22,7 @@ pub data Parcel {
   progress: Int = 0,
   duration: Int = 1,
   hops_left: Hops = hop_limit,
+  has_turned: Bool = false,
 } where 0 <= progress <= duration and duration >= 1
 
 pub type Fate = delivered | dropped
@@ -102,7 +104,14 @@ spec fn Parcel.side(self) -> JunctionId {
 // A link is cut in the middle, so a parcel that isn't past there turns back before it moves again.
 fn Parcel.avoid_cut(edit self, network: Network) {
   if @progress * 2 > @duration or not network.is_cut(@from, @to) { return }
-  self = Parcel { ..self, came_from: @to, from: @to, to: @from, progress: @duration - @progress }
+  self = Parcel {
+    ..self,
+    came_from: @to,
+    from: @to,
+    to: @from,
+    progress: @duration - @progress,
+    has_turned: true,
+  }
 }
 
 // Parcels are quicker than announcements, so they lap a loop while its count goes up.

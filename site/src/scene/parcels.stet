@@ -3,7 +3,6 @@ import gpu
 import graphics as g
 import shading { Quad, Rgb, Rgba, Vec2, exp, smoothstep }
 import ../arc { Arc }
-import ../rules/announcement { JunctionId }
 import ../rules/loops
 import ../rules/parcel { Parcel, hop_limit }
 import ../stage { Stage }
@@ -57,7 +56,7 @@ fn tails(world: World, stage: Stage) -> List<Tail> {
   var all = List<Tail>()
   for moving in world.traffic.post.parcels {
     if moving.from == moving.to { continue }
-    arc = lane(world, stage, moving.from, moving.to)
+    arc = stage.place_arc(traffic.lane_of(moving, world.lanes))
     length: F32 = if loops.is_marked(marked, moving.from) { 6 } else { 2.4 }
     tail = Tail {
       arc,
@@ -68,16 +67,12 @@ fn tails(world: World, stage: Stage) -> List<Tail> {
 
     all.push(tail)
     if moving.came_from != moving.from {
-      before = lane(world, stage, moving.came_from, moving.from)
+      before = stage.place_arc(world.lanes.arc(moving.came_from, moving.from))
       all.push(Tail { ..tail, arc: before, head: before.length() + tail.head })
     }
   }
 
   all
-}
-
-fn lane(world: World, stage: Stage, from: JunctionId, to: JunctionId) -> Arc {
-  stage.place_arc(world.lanes.arc(from, to))
 }
 
 fn Tail.color_at(self, at: Vec2) -> Rgba? {
