@@ -685,6 +685,16 @@ test "a window that's resized is drawn afresh, and its controls stay inside it" 
   }
 }
 
+test "the account of the parcels stays on a phone's screen once it has run into thousands" {
+  set_time_limit(12m)
+  phone = vec2(360, 740)
+  tab = open_world(phone)
+  tab.click("3×")
+  wait(45s)
+  expect tab.texts(css(".delivered dd"))[0].starts_with("1,")
+  for part in [".account", ".controls"] { expect is_inside(tab.bounding_box(css(part)), phone) }
+}
+
 test "a browser with no GPU is told so" {
   set_time_limit(12m)
   tab = open_tab("/")
