@@ -685,14 +685,40 @@ test "a window that's resized is drawn afresh, and its controls stay inside it" 
   }
 }
 
-test "the account of the parcels stays on a phone's screen once it has run into thousands" {
+// Each further digit and its share of a comma widen a figure by no more than this many pixels.
+const digit_width = 11.0
+
+test "in any window, the account and the controls stay in sight and off the chart as figures grow" {
   set_time_limit(12m)
-  phone = vec2(360, 740)
-  tab = open_world(phone)
+  tab = open_world(vec2(360, 740))
   tab.click("3×")
   wait(45s)
+  tab.click("Pause")
   expect tab.texts(css(".delivered dd"))[0].starts_with("1,")
-  for part in [".account", ".controls"] { expect is_inside(tab.bounding_box(css(part)), phone) }
+  for (width, height) in [
+    (360, 740), (320, 570), (390, 800), (480, 800), (520, 800), (560, 800), (900, 1200), (667, 330),
+    (700, 600), (1001, 520), (1100, 700),
+  ] {
+    tab.resize(width, height)
+    wait(200ms)
+    size = vec2(F32(width), F32(height))
+    panels = [".account", ".controls", ".tools"].map(part => tab.bounding_box(css(part)))
+    for panel in panels {
+      expect is_inside(panel, size) and panels.count(other => other.overlaps(panel)) == 1
+      expect not panel.overlaps(tab.bounding_box(css(".pile")))
+      expect not Place.all.any(place => panel.overlaps(disc_of(place, Stage(size))))
+    }
+
+    // After a few hours, three of the figures have two more digits each.
+    expect tab.bounding_box(css(".account")).width + 6.0 * digit_width
+      <= room_for_account(tab, size)
+  }
+}
+
+fn room_for_account(tab: test_tabs.BrowserTab, size: shading.Vec2) -> F64 {
+  (account, controls) = (tab.bounding_box(css(".account")), tab.bounding_box(css(".controls")))
+  is_beside = account.y < controls.y + controls.height and controls.y < account.y + account.height
+  F64(size.x) - (if is_beside { controls.width } else { 0.0 })
 }
 
 test "a browser with no GPU is told so" {
