@@ -186,6 +186,11 @@ dialog.help { width: min(42rem, 94vw); max-width: none; }
   .instruments { bottom: 112px; }
 }
 
+/* A phone has no room beside the controls for an account that has run into thousands. */
+@media (orientation: portrait) and (max-width: 480px) {
+  .instruments { flex-direction: column; gap: 4px; }
+}
+
 /* A low window keeps the words in a column beside the chart. */
 @media (orientation: landscape) and (max-height: 519px) {
   main > header { inset: 8px auto 56px 10px; flex-direction: column; width: 240px; }
