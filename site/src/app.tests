@@ -658,6 +658,27 @@ test "a second finger cuts nothing, though the first can" {
   expect tab.has_text(css(".summary"), "1 loop.")
 }
 
+// Puts a finger on a link, and lifts it a few pixels from there.
+fn shaky_tap(tab: test_tabs.BrowserTab, link: Link, slip: shading.Vec2, size: shading.Vec2) {
+  down = Stage(size).to_window(link.middle())
+  up = down + slip
+  tab.finger_down(css("canvas"), F64(down.x), F64(down.y))
+  tab.finger_move(css("canvas"), F64(up.x), F64(up.y))
+  tab.finger_up()
+}
+
+test "on a phone, a finger that slips by four pixels still mends a link" {
+  set_time_limit(12m)
+  phone = vec2(390, 800)
+  tab = open_world(phone)
+  tab.click("Pause")
+  shaky_tap(tab, spit_bridge, vec2(0, 0), phone)
+  expect tab.has_text(css(".summary"), "1 loop.")
+  shaky_tap(tab, spit_bridge, vec2(0, 4), phone)
+  tab.click("Logbook")
+  expect tab.texts(css("td:nth-child(1)")) == ["Cut Mill–Dune (interrupted)"]
+}
+
 test "a tall window turns the chart, and the picture comes back after the GPU is lost" {
   set_time_limit(12m)
   phone = vec2(390, 800)
