@@ -667,16 +667,29 @@ fn shaky_tap(tab: test_tabs.BrowserTab, link: Link, slip: shading.Vec2, size: sh
   tab.finger_up()
 }
 
-test "on a phone, a finger that slips by four pixels still mends a link" {
+fn is_spit_cut_off(tab: test_tabs.BrowserTab, size: shading.Vec2) -> Bool {
+  point_to(tab, Place.dune.at(), size)
+  tab.texts(css(".inspector li"))[0] == "Mill is cut off"
+}
+
+test "in any window, a finger that slips by a few pixels taps, and one that goes farther slashes" {
   set_time_limit(12m)
-  phone = vec2(390, 800)
-  tab = open_world(phone)
+  tab = open_world()
   tab.click("Pause")
-  shaky_tap(tab, spit_bridge, vec2(0, 0), phone)
-  expect tab.has_text(css(".summary"), "1 loop.")
-  shaky_tap(tab, spit_bridge, vec2(0, 4), phone)
-  tab.click("Logbook")
-  expect tab.texts(css("td:nth-child(1)")) == ["Cut Mill–Dune (interrupted)"]
+  for size in [vec2(390, 800), vec2(320, 570), vec2(667, 330), window, vec2(1920, 1080)] {
+    tab.resize(size.x.to_int_clamped(), size.y.to_int_clamped())
+    wait(200ms)
+    for slip in [vec2(0, 4), vec2(-7, 0), vec2(5, -5)] {
+      shaky_tap(tab, spit_bridge, slip, size)
+      expect is_spit_cut_off(tab, size)
+
+      // A slash never mends.
+      shaky_tap(tab, spit_bridge, slip.normalize_or_zero() * 12, size)
+      expect is_spit_cut_off(tab, size)
+      shaky_tap(tab, spit_bridge, slip, size)
+      expect not is_spit_cut_off(tab, size)
+    }
+  }
 }
 
 test "a tall window turns the chart, and the picture comes back after the GPU is lost" {
