@@ -5,9 +5,11 @@ import ./geometry
 import ./tools { Tool }
 import ./world { World }
 
-// How near a link has to be for a tap to find it, and how far a tap may wobble.
+// How far a tap may wobble. This is in CSS pixels, since a finger is no steadier on a small chart.
+const tap_wobble: F32 = 8
+
+// How near a link has to be for a tap to find it.
 const link_reach: F32 = 3.5
-const tap_wobble: F32 = 1.2
 
 const junction_reach: F32 = 6
 const inspecting_reach: F32 = 3
@@ -32,10 +34,11 @@ pub fn Hand.put_down(edit self, edit world: World, at: Vec2) {
   }
 }
 
-pub fn Hand.move(edit self, edit world: World, to: Vec2) {
+// `scale` is how many CSS pixels there are to a unit.
+pub fn Hand.move(edit self, edit world: World, to: Vec2, scale: F32) {
   previous = replace(edit @at, to) else to
   press = @press else return
-  if press.is_tap and (to - press.from).length() < tap_wobble { return }
+  if press.is_tap and (to - press.from).length() * scale < tap_wobble { return }
   @press = Press { from: press.from, is_tap: false }
 
   from = if press.is_tap { press.from } else { previous }

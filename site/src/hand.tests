@@ -3,9 +3,12 @@ import ./rules/remedies { Remedy }
 
 const bridge = Link { a: :mill, b: :dune }
 
+// As in a laptop's window.
+const scale: F32 = 5
+
 fn drag(edit hand: Hand, edit world: World, from: Vec2, to: Vec2) {
   hand.put_down(edit world, from)
-  for step in 1..=10 { hand.move(edit world, from.mix(to, F32(step) / 10)) }
+  for step in 1..=10 { hand.move(edit world, from.mix(to, F32(step) / 10), scale) }
   hand.lift(edit world)
 }
 
@@ -29,7 +32,7 @@ test "a tap on the sea or on a junction cuts nothing, and nor does moving withou
   var world = World(), hand = Hand()
   drag(edit hand, edit world, vec2(10, 90), vec2(10, 90))
   drag(edit hand, edit world, Place.mill.at(), Place.mill.at())
-  hand.move(edit world, Place.holly.at())
+  hand.move(edit world, Place.holly.at(), scale)
   expect cut_links(world).is_empty()
 }
 

@@ -77,7 +77,7 @@ pub fn press(event: PointerEvent) {
 }
 
 pub fn move(event: PointerEvent) {
-  if not is_stray(event) { @hand.move(edit @world, on_chart(event)) }
+  if not is_stray(event) { @hand.move(edit @world, on_chart(event), @stage.scale) }
 }
 
 pub fn lift(event: PointerEvent) {
