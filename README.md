@@ -17,6 +17,7 @@ A tour of eight lessons plays by itself, until you touch the chart. Next shows t
   - *Hold-down* believes nobody for nine seconds after the way gets worse.
   - *Sequence numbers* take a longer way only from a newer announcement.
 - Rest on a junction to see what it has heard, and how wrong it is. Its neighbors are named on the chart for as long as its card is open. The card stays clear of the junction, the neighbors and their names, unless a very small window or links that you've built leave it no room.
+- Do all of that without a mouse. Tab to the chart, and the arrow keys move a crosshair, farther with Shift. Space or Enter taps, and holding it drags.
 - Pause or speed up the clock, and compare what each cut cost in the logbook, which shows every cause and remedy in full.
 
 ## Its rules

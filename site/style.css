@@ -14,6 +14,9 @@ html, body { margin: 0; height: 100%; overflow: hidden; background: #040a1a; }
 main { color: var(--ink); }
 canvas { position: fixed; inset: 0; width: 100%; height: 100%; touch-action: none; cursor: crosshair; }
 
+/* The crosshair shows that the chart has the focus. */
+canvas:focus-visible { outline: none; }
+
 .panel {
   background: var(--glass);
   border: 1px solid rgb(160 190 240 / 0.16);
@@ -85,6 +88,7 @@ h1 { margin: 0; font-size: 1.45rem; font-weight: 500; font-style: italic; color:
 
 .labels span { position: fixed; translate: -50% -50%; white-space: nowrap; pointer-events: none; color: var(--faint); }
 .island { font: italic 0.95rem var(--font-heading); letter-spacing: 0.06em; opacity: 0.75; }
+.crosshair svg { display: block; width: 36px; height: 36px; color: #fff; stroke-width: 1.3; filter: drop-shadow(0 0 2px #000); }
 .pile { font-size: 0.85rem; }
 .pile b { font-size: 1.15rem; font-variant-numeric: tabular-nums; }
 

@@ -56,7 +56,8 @@ fn fit_to_window(canvas: HTMLCanvasElement) {
 view Page() {
   <main class="dark" on.keydown={keys.press(event)}>
     <canvas
-      role="img"
+      role="application"
+      tabindex="0"
       aria-label="Six islands of junctions at night, shaded by how far each believes it is from the lighthouse."
       on.mount={@screen = element}
       on.pointerdown={session.press(event)}
@@ -64,6 +65,9 @@ view Page() {
       on.pointerup={session.lift(event)}
       on.pointercancel={session.leave(event)}
       on.pointerleave={session.leave(event)}
+      on.keydown={session.key_down(event)}
+      on.keyup={session.key_up(event)}
+      on.blur={session.lose_focus()}
     ></canvas>
     if @has_gpu == false {
       <p class="no-gpu">"This page needs WebGPU."</p>

@@ -1,8 +1,6 @@
-import shading { vec2 }
 import test_tabs { BrowserTab, css, wait }
-import ./chart { Place }
 import ./tools { Tool }
-import ./viewing { open_world, point_to, tap }
+import ./viewing { open_world, point_to, tap, window }
 
 with test_tabs
 
@@ -14,7 +12,7 @@ test "with the keyboard alone, a viewer can read a card, cut a bridge and see it
   set_time_limit(12m)
   tab = open_world()
   tab.press("tab")
-  expect tab.texts(css(".inspector h2")) == ["Harbor"]
+  expect tab.texts(css(".inspector h2")) == ["Harbor"] and tab.has_text(css(".hint"), "arrow keys")
   press_all(tab, ["shift+left", "shift+left", "left", "left", "shift+up", "up", "up", "space"])
   expect tab.is_visible("1 loop. 4 routes lean on nothing, and the count has reached 5.")
   expect tab.is_visible("Take the tour")
@@ -77,4 +75,36 @@ test "every tool does by the keys just what it does by the mouse" {
     stroke_by_keys(tab)
     expect outcome(tab) == by_mouse and by_mouse != untouched
   }
+}
+
+test "a stroke is dropped when the chart loses the focus, and the mouse can't join in one" {
+  set_time_limit(12m)
+  tab = open_world()
+  tab.press("tab")
+  tab.key_down("space")
+  point_to(tab, Place.point.at())
+  expect tab.count(css(".crosshair")) == 1
+
+  tab.focus("Pause")
+  expect tab.count(css(".crosshair")) == 0
+  tab.focus(css("canvas"))
+  tab.key_repeat("space")
+  press_all(tab, ["shift+left", "shift+left", "shift+up", "shift+up"])
+  tab.key_up("space")
+  tab.click("Logbook")
+  expect tab.is_visible("Cut a link, and what it costs is written here.")
+}
+
+test "an arrow moves the crosshair its own way in the window, and never off the chart" {
+  stage = Stage(each(window, vec2(390, 800)))
+  (key, heading) = each(
+    ("ArrowLeft", vec2(-1, 0)),
+    ("ArrowRight", vec2(1, 0)),
+    ("ArrowUp", vec2(0, -1)),
+    ("ArrowDown", vec2(0, 1)),
+  )
+  var at = moved(start, key, false, stage) else panic("it's an arrow")
+  expect (stage.to_window(at) - stage.to_window(start)).normalize_or_zero().dot(heading) > 0.99
+  for _ in 0..30 { at = moved(at, key, true, stage) else panic("it's an arrow") }
+  expect 0 <= at.x <= chart.size.x and 0 <= at.y <= chart.size.y
 }

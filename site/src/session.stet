@@ -1,5 +1,6 @@
 // The page's state. The world lives here and not with the GPU's things, so it outlasts a lost GPU.
 import shading { Vec2, vec2 }
+import ./crosshair
 import ./hand { Hand }
 import ./rules/announcement { ticks_per_second }
 import ./stage { Stage }
@@ -20,7 +21,13 @@ pub var stage = Stage(vec2(960, 600))
 pub var speed = Speed.normal
 pub var is_paused = false
 
-var held_pointer: Int? = none
+// The crosshair is only shown while it's what moves the hand.
+pub var crosshair_at = crosshair.start
+pub var is_aiming = false
+
+// What has the hand pressed down.
+type Holder = pointer(Int) | keyboard
+var holder: Holder? = none
 
 // The part of a tick that has passed and hasn't been played yet.
 var unspent_ticks = 0.25
@@ -68,29 +75,71 @@ fn on_chart(event: PointerEvent) -> Vec2 { @stage.to_chart(vec2(F32(event.x), F3
 
 pub fn choose(tool: Tool) { @hand.tool = tool }
 
-// The viewer takes over from the tour by touching the chart.
 pub fn press(event: PointerEvent) {
   if event.button != 0 or is_stray(event) { return }
-  end_tour()
-  @held_pointer = event.id
-  @hand.put_down(edit @world, on_chart(event))
+  @is_aiming = false
+  put_down(:pointer(event.id), on_chart(event))
 }
 
 pub fn move(event: PointerEvent) {
-  if not is_stray(event) { @hand.move(edit @world, on_chart(event), @stage.scale) }
+  if is_stray(event) { return }
+  @is_aiming = false
+  @hand.move(edit @world, on_chart(event), @stage.scale)
 }
 
 pub fn lift(event: PointerEvent) {
-  if is_stray(event) { return }
-  @held_pointer = none
-  @hand.lift(edit @world)
+  if not is_stray(event) { let_go() }
 }
 
 pub fn leave(event: PointerEvent) {
-  if is_stray(event) { return }
-  @held_pointer = none
+  if not is_stray(event) and not @is_aiming { withdraw() }
+}
+
+// A second finger is ignored, or the jump from one to the other would count as a slash. So is the
+// mouse during a stroke of the keyboard's.
+fn is_stray(event: PointerEvent) -> Bool { @holder is some(held) and held != :pointer(event.id) }
+
+// The viewer takes over from the tour by touching the chart.
+fn put_down(by: Holder, at: Vec2) {
+  end_tour()
+  @holder = by
+  @hand.put_down(edit @world, at)
+}
+
+fn let_go() {
+  @holder = none
+  @hand.lift(edit @world)
+}
+
+fn withdraw() {
+  (@holder, @is_aiming) = (none, false)
   @hand.leave()
 }
 
-// A second finger is ignored, or the jump from one to the other would count as a slash.
-fn is_stray(event: PointerEvent) -> Bool { @held_pointer is some(id) and id != event.id }
+// ## The keyboard, while the chart has the focus
+
+pub fn key_down(event: KeyEvent) {
+  if event.ctrl or event.alt or event.meta or @holder is some(:pointer(_)) { return }
+  if crosshair.moved(@crosshair_at, event.key, event.shift, @stage) is some(to) {
+    aim(to)
+  } else if crosshair.is_button(event.key) and not event.repeat and @holder is none {
+    aim(@crosshair_at)
+    put_down(:keyboard, @crosshair_at)
+  }
+}
+
+// A click focuses the chart too, so the crosshair appears when Tab is let go here.
+pub fn key_up(event: KeyEvent) {
+  if event.key == "Tab" and @holder is none { aim(@crosshair_at) }
+  if crosshair.is_button(event.key) and @holder == some(:keyboard) { let_go() }
+}
+
+// A key that's let go anywhere else is never reported.
+pub fn lose_focus() {
+  if @is_aiming { withdraw() }
+}
+
+fn aim(at: Vec2) {
+  (@crosshair_at, @is_aiming) = (at, true)
+  @hand.move(edit @world, at, @stage.scale)
+}

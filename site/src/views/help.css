@@ -1,5 +1,6 @@
 ul { display: grid; gap: 10px; margin: 0; padding: 0; list-style: none; }
 li { display: grid; grid-template-columns: 30px 1fr; align-items: center; gap: 12px; margin: 0; color: var(--faint); }
+p { margin-top: 14px; color: var(--faint); }
 b { color: var(--ink); }
 
 /* Each swatch is a small likeness of the thing in the picture. */

@@ -1,6 +1,7 @@
 // A key to the picture, and the list of shortcuts.
 import widgets/dialog
 import widgets/shortcuts
+import ../crosshair
 import ../keys
 
 table Sight | title: Str       | meaning: Str {
@@ -22,6 +23,7 @@ pub view Help(on.close) {
         </li>
       }
     </ul>
+    <p class="wide-only">"Tab to the chart to use a tool without a mouse. {crosshair.hint}"</p>
     <shortcuts.Sheet commands={keys.commands} class="wide-only"/>
     <footer><button on.click={on.close()}>"Close"</button></footer>
   </dialog.Dialog>

@@ -1,4 +1,5 @@
-// Words that lie on the chart: the islands' names, and the count beside the pile.
+// What lies over the chart: the islands' names, the count beside the pile, and the crosshair.
+import icons { Icon }
 import shading { Vec2, vec2 }
 import ../chart { Island }
 import ../session
@@ -20,6 +21,11 @@ pub view Labels() {
     >
       <b>{@landed.with_commas()}</b>" in the pile"
     </Label>
+    if session.is_aiming {
+      <Label at={session.stage.to_window(session.crosshair_at)} class="crosshair">
+        <Icon name={icons.crosshair}/>
+      </Label>
+    }
   </div>
 }
 

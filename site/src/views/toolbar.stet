@@ -1,5 +1,6 @@
-// The row of tools along the bottom, and a line that says what the chosen one does.
+// The row of tools along the bottom, and a line that says how to use the chosen one.
 import icons { Drawing, Icon }
+import ../crosshair
 import ../scene/palette
 import ../session
 import ../tools { Tool }
@@ -19,9 +20,10 @@ table icon_for(tool: Tool) -> Drawing {
 
 pub view Toolbar() {
   live chosen = session.hand.tool
+  live hint = if session.is_aiming { crosshair.hint } else { @chosen.hint }
 
   <footer>
-    <p class="hint"><b>"{@chosen.label}. "</b>{@chosen.hint}</p>
+    <p class="hint"><b>"{@chosen.label}. "</b>{@hint}</p>
     <div class="tools panel" role="group" aria-label="Tools">
       for tool in Tool.all {
         tint = palette.of_tool(tool).to_srgb() * 255
