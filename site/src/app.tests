@@ -637,6 +637,14 @@ test "the keys choose a tool and pause, and the help explains the picture" {
   expect tab.has_text(css("dialog"), "are loops in those arrows")
 }
 
+test "the help opens at its heading" {
+  set_time_limit(12m)
+  tab = open_world()
+  tab.click("Help")
+  wait(200ms)
+  expect is_inside(tab.bounding_box(css("dialog h2")), window)
+}
+
 // ## Other devices
 
 test "a second finger cuts nothing, though the first can" {
