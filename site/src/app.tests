@@ -637,12 +637,22 @@ test "the keys choose a tool and pause, and the help explains the picture" {
   expect tab.has_text(css("dialog"), "are loops in those arrows")
 }
 
-test "the help opens at its heading" {
+test "each dialog opens at its heading, in any window, however long it is" {
   set_time_limit(12m)
   tab = open_world()
-  tab.click("Help")
-  wait(200ms)
-  expect is_inside(tab.bounding_box(css("dialog h2")), window)
+  tab.click("Lighthouse")
+  for place in Place.all[..20] { tap(tab, place.at()) }
+  for size in [window, vec2(1920, 1080), vec2(800, 390), vec2(320, 570)] {
+    tab.resize(size.x.to_int_clamped(), size.y.to_int_clamped())
+    for button in ["Help", "Logbook"] {
+      tab.click(button)
+      wait(200ms)
+      (frame, heading) = (tab.bounding_box(css("dialog")), tab.bounding_box(css("dialog h2")))
+      expect is_inside(heading, size) and heading.y >= frame.y
+      tab.press("escape")
+      wait(300ms)
+    }
+  }
 }
 
 // ## Other devices
