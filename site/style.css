@@ -99,10 +99,14 @@ h1 { margin: 0; font-size: 1.45rem; font-weight: 500; font-style: italic; color:
 
 dialog { --background: #0b1428; --card: #0b1428; --popover: #0b1428; background: #0b1428; color: var(--ink); border: 1px solid rgb(160 190 240 / 0.2); }
 dialog h2 { font-weight: 500; font-style: italic; font-size: 1.4rem; color: #ffe2a0; }
+
+/* The heading takes the focus, since a control farther down would scroll the dialog to itself. */
+dialog h2:focus-visible { outline: none; }
+
 dialog.logbook { width: min(64rem, 94vw); max-width: none; }
 .logbook td { white-space: normal; }
 dialog.help { width: min(42rem, 94vw); max-width: none; }
-.help dl.shortcuts { grid-template-columns: 1fr 1fr 1fr; gap: 0 24px; margin-top: 14px; font-size: 0.85rem; }
+.help dl.shortcuts { columns: 3; gap: 0 24px; margin-top: 14px; font-size: 0.85rem; }
 
 .title { display: flex; flex-wrap: wrap; align-items: center; gap: 2px 8px; }
 .title h1 { margin-right: 8px; }

@@ -15,7 +15,7 @@ table Sight | title: Str       | meaning: Str {
 
 pub view Help(on.close) {
   <dialog.Dialog aria-label="Help" class="help" on.close={on.close()}>
-    <h2>"What you're looking at"</h2>
+    <h2 tabindex="-1" autofocus>"What you're looking at"</h2>
     <ul>
       for sight in Sight.all {
         <li>

@@ -47,7 +47,7 @@ pub view Log(on.close) {
   live table = data_table.table(@lines, line => "{line.number}", @columns, is_paged: false)
 
   <dialog.Dialog aria-label="Logbook" class="logbook" on.close={on.close()}>
-    <h2>"Logbook"</h2>
+    <h2 tabindex="-1" autofocus>"Logbook"</h2>
     <data_table.Table
       table={@table}
       label="Cuts"
