@@ -22,7 +22,10 @@ pub fn Stage.new(window: Vec2) -> Stage {
 // The room that style.css takes at the top left and at the bottom: in a tall window, a low one, and
 // any other. On a phone, the account has a row of its own.
 fn margins(window: Vec2) -> (Vec2, F32) {
-  if window.y >= window.x { return (vec2(0, 116), if window.x <= 480 { 182 } else { 146 }) }
+  if window.y >= window.x {
+    return (vec2(0, 116), if window.x <= 480 { 182 } else { 146 })
+  }
+
   if window.y < 520 { (vec2(230, 0), 54) } else { (vec2(0, 80), 104) }
 }
 
