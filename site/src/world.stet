@@ -38,6 +38,11 @@ pub type World {
   claim every method {
     hearsay.invents_nothing((old self).network.junctions, @network.junctions, @network.now)
   }
+  // Only a tick moves the clock, and the lighthouse stays where it was put.
+  claim every method except [step] { @network.now == (old self).network.now }
+  claim every method except [move_lighthouse] {
+    @network.destination == (old self).network.destination
+  }
   // Only cutting and building change a cut, and only painting changes a remedy.
   claim every method except [set_cut, build] {
     every id, before in (old self).network.junctions {
@@ -132,6 +137,12 @@ pub fn World.build(edit self, link: Link) {
 }
 
 pub fn World.move_lighthouse(edit self, to: Place) {
+  claim @network.destination == to.id()
+  claim every id, before in old @network.junctions {
+    @network.junctions[id].wires == before.wires
+      and if id != to.id() and id != old @network.destination { @network.junctions[id] == before }
+  }
+
   if to.id() == @network.destination { return }
   @network.move_destination(to.id())
   @note(:lighthouse, to.at())

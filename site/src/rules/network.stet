@@ -25,6 +25,9 @@ pub type Network {
   claim every method {
     hearsay.invents_nothing((old self).junctions, @junctions, @now)
   }
+  // No announcement is hurried across by anything but a tick, and the destination never strays.
+  claim every method except [step] { @now == (old self).now }
+  claim every method except [move_destination] { @destination == (old self).destination }
   // A record is the best that its junction has ever had.
   claim every method {
     every id, before in (old self).junctions {
