@@ -182,6 +182,10 @@ fn World.note(edit self, cause: Tool, at: Vec2) { @ripples.push(Ripple { at, cau
 // Moves the world on by one tick.
 pub fn World.step(edit self) {
   claim @network.now == old @network.now + 1
+  claim every id, before in old @network.junctions {
+    hearsay.loses_nothing(before, @network.junctions[id], @network.now)
+  }
+
   claim traffic.is_one_tick_later(old @traffic.post, @traffic.post, @network)
 
   dropped_before = @traffic.post.dropped

@@ -1,6 +1,6 @@
 // The rule that nothing is heard unless it was said, and has then crossed a link. These functions
 // compare a network before and after a change, and are only used in claims.
-import ./announcement { Announcement, JunctionId, Tick, no_way }
+import ./announcement { Announcement, JunctionId, Tick, no_way, ticks_per_second }
 import ./junction { Junction }
 import ./mind { Mind }
 import ./remedies { Horizon }
@@ -62,6 +62,27 @@ spec fn is_said(pulse: Announcement, speaker: Mind, listener: JunctionId, now: T
   }
 }
 
+// ## Nothing is lost either, or a junction could keep the rule by never hearing anything
+
+pub spec fn loses_nothing(before: Junction, after: Junction, now: Tick) -> Bool {
+  after.wires.size == before.wires.size
+    and every at, was in before.wires { keeps_news(was, after.wires[at], now) }
+}
+
+// The first announcement is heard as soon as it has crossed, and the others stay on their way. What
+// was heard stands until the next arrives, or for seven seconds from when it was due.
+spec fn keeps_news(before: Wire, after: Wire, now: Tick) -> Bool {
+  (every pulse in before.pulses { after.pulses.has(pulse) or after.heard == pulse })
+    and if before.pulses.first() is some(first) and first.sent_at + before.length <= now {
+      after.heard == first
+    } else if before.heard is some(last)
+        and now < last.sent_at + before.length + 7 * ticks_per_second {
+          after.heard == last
+        } else {
+          after.heard is none
+        }
+}
+
 // ## What one junction can gain from a change, which the proof takes a piece at a time
 
 pub spec fn gains_only_arrivals(before: Junction, after: Junction, now: Tick) -> Bool {
@@ -86,6 +107,7 @@ pub spec fn gains_only_speech(
     and every at, wire in after.wires {
       is_same_wire(before.wires[at], wire)
         and wire.heard == before.wires[at].heard
+        and (every pulse in before.wires[at].pulses { wire.pulses.has(pulse) })
         and carries_only_speech(before.wires[at], wire, minds[wire.from], listener, now)
     }
 }

@@ -54,6 +54,7 @@ pub fn Junction.set_destination(edit self, is_destination: Bool, now: Tick) {
 pub fn Junction.listen(edit self, now: Tick, is_destination: Bool) {
   claim hearsay.gains_only_arrivals(old self, self, now)
     and @mind.is_destination() == is_destination
+  claim hearsay.loses_nothing(old self, self, now)
   claim wiring.keeps_cuts(old self, self)
 
   for edit wire in @wires { wire.deliver(now) }

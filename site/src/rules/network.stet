@@ -167,6 +167,7 @@ pub fn Network.move_destination(edit self, to: JunctionId) {
 
 pub fn Network.step(edit self) {
   claim @now == old @now + 1
+  claim every id, before in old @junctions { hearsay.loses_nothing(before, @junctions[id], @now) }
 
   @now += 1
   listen_all(edit @junctions, @destination, @now)
@@ -176,6 +177,10 @@ pub fn Network.step(edit self) {
 fn listen_all(edit junctions: [Junction], destination: JunctionId, now: Tick) {
   claim every id in 0..junctions.size {
     hearsay.gains_only_arrivals((old junctions)[id], junctions[id], now)
+  }
+
+  claim every id in 0..junctions.size {
+    hearsay.loses_nothing((old junctions)[id], junctions[id], now)
   }
 
   claim every id in 0..junctions.size { junctions[id].mind.is_destination() == (id == destination) }

@@ -38,7 +38,8 @@ pub fn Wire.deliver(edit self, now: Tick) {
   claim if (old @pulses).first() is some(first) and first.sent_at + @length <= now {
     @heard == first and @pulses == (old @pulses)[1..]
   } else {
-    @pulses == old @pulses and (@heard is none or @heard == old @heard)
+    is_fresh = old @heard is some(last) and now < last.sent_at + @length + memory
+    @pulses == old @pulses and @heard == (if is_fresh { old @heard } else { none })
   }
 
   if @pulses.first() is some(first) and now - first.sent_at >= @length {
