@@ -83,6 +83,22 @@ test "with sequence numbers, a longer way is taken once a new edition has come a
   expect beliefs(network) == [0, 4, 3, 2, 1]
 }
 
+// Junction 6 is six slow links from the destination, and seven quick ones.
+test "sequence numbers keep a longer way, if the shorter one's news is always editions behind" {
+  var network = Network(13, 0)
+  for id in 0..6 { network.link(id, id + 1, 190) }
+  for (a, b) in [(0, 7), (7, 8), (8, 9), (9, 10), (10, 11), (11, 12), (12, 6)] {
+    network.link(a, b, 50)
+  }
+
+  network.set_remedies(6, Remedies { checks_editions: true })
+  run_for(edit network, 600)
+  expect network.junctions[6].wire_from(5)?.heard?.distance == 5 and beliefs(network)[6] == 7
+
+  network.set_remedies(6, Remedies {})
+  expect beliefs(network)[6] == 6
+}
+
 test "poison reverse replaces split horizon, and leaves the other remedies" {
   remedies = Remedies {}.plus(:triggered_updates).plus(:split_horizon).plus(:poison_reverse)
   expect remedies == Remedies { horizon: :poisoned, hurries: true }
