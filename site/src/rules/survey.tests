@@ -85,19 +85,34 @@ fn meddle(edit network: Network, meddling: Meddling) {
   }
 }
 
+fn check_recovery(meddlings: [Meddling]) {
+  var network = settled([(0, 1), (1, 2), (2, 3), (3, 1), (3, 4), (4, 5), (5, 2)])
+  for meddling in meddlings { meddle(edit network, meddling) }
+
+  // A tie can hide a stale claim behind a right distance, so it waits for the claims too.
+  var quiet_ticks = 0
+  for _ in 0..240 * 60 {
+    network.step()
+    quiet_ticks = if is_settled(network) and is_up_to_date(network) { quiet_ticks + 1 } else { 0 }
+    if quiet_ticks == 600 { break }
+  }
+
+  expect quiet_ticks == 600
+}
+
 test "whatever is done to a network, it learns the truth once it's left alone" (
   meddlings: [Meddling],
 ) {
   set_time_limit(2m)
-  var network = settled([(0, 1), (1, 2), (2, 3), (3, 1), (3, 4), (4, 5), (5, 2)])
-  for meddling in meddlings { meddle(edit network, meddling) }
+  check_recovery(meddlings)
+}
 
-  var quiet_seconds = 0
-  for _ in 0..240 {
-    run_for(edit network, 1)
-    quiet_seconds = if is_settled(network) { quiet_seconds + 1 } else { 0 }
-    if quiet_seconds == 10 { break }
-  }
-
-  expect quiet_seconds == 10 and is_up_to_date(network)
+test "it does so even if one stale claim is followed by another, while the distances look right" {
+  check_recovery([
+    :move_destination(2), :paint(0, :split_horizon), :paint(1, :triggered_updates),
+    :paint(1, :split_horizon),
+  ])
+  check_recovery([
+    :wait(39), :link(3, 5), :wait(50), :paint(5, :split_horizon), :wait(3), :cut(2, 1),
+  ])
 }
