@@ -5,6 +5,13 @@ Six islands of junctions at night, all looking for the way to a lighthouse. Each
     stet run     # serves it at http://127.0.0.1:8080, for a browser that has WebGPU
     stet test    # runs the tests
 
+## Questions for the owner
+
+1. **Should the logbook tell overlapping cuts apart?** An entry is charged with all the trouble until the next change, and every parcel that drops until the next entry, even poured ones. Cut the Spit's bridge, and the idle Kettle–Ladle three seconds later, and the second is charged with the first's loop, 22 seconds and 28 parcels. Such an entry could be marked, or joined to the one before.
+2. **May sequence numbers keep a longer way for good?** They refuse a shorter way whose news is always older, as it is over six or more very long links that you've built. That refusal is what rules out loops. The destination could instead begin an edition only when it's asked to, which takes a new kind of message.
+3. **Is a way of 16 hops or more "no way" in truth too?** Five cuts can leave Point 18 hops away. Its card and the line above the chart then agree with it that there's no way. They could say that it's too far to count.
+4. **Should the chart and the logbook be kept?** Start over, Take the tour and a reload each wipe them, and none asks first.
+
 ## What you can do
 
 A tour of eight lessons plays by itself, until you touch the chart. Next shows the next lesson at once. Its cut waits at least ten seconds, and until every junction believes the truth and no claim is left over from before.
@@ -25,9 +32,10 @@ A tour of eight lessons plays by itself, until you touch the chart. Next shows t
 These are **proved**, for any network and whatever is done to it:
 
 - **A junction chooses only from announcements that have really reached it.** Its route is one hop longer than a claim that it has heard from that neighbor. All that it has heard was said by that neighbor, and has had time to cross the link.
+- A tick loses no announcement. The first on a link is heard as soon as it has crossed, and stands until the next arrives or for seven seconds. Only a tick moves the clock.
 - It takes the shortest way that it has heard of. Only hold-down and sequence numbers can make it pass one over.
 - What a junction says is what it believes at that tick, except to the neighbor that it goes through. With split horizon it tells that one nothing, and with poison reverse only "no way".
-- **At every moment, exactly one junction believes 0, and it's the one with the lighthouse.** Moving the lighthouse changes no announcement, and no junction but the old place and the new.
+- **At every moment, exactly one junction believes 0, and it's the one with the lighthouse.** It goes where it's moved, and nothing else moves it. A move changes no announcement, and no junction but the old place and the new.
 - A cut closes both directions of its link, and mending opens both. Neither touches another link, and nothing else cuts or mends one, except that building along a cut link mends it. No announcement is on a cut link, and no junction points across one.
 - Painting gives that junction the brush's remedy, and leaves its others, except that split horizon and poison reverse replace each other. Washing takes them all off. Neither changes another junction, and nothing else changes a remedy.
 - **Every marked loop is a true cycle in the current directions.** No cycle is missed, and no junction is in two loops. The burning arcs that are worked out for a frame run from each junction on a cycle to the one that it points to, and nowhere else.
@@ -40,13 +48,14 @@ The proofs stop at the world's values, and at the list of burning arcs. They don
 
 These are only **tested**:
 
-- Announcements keep coming, and a network that's left alone comes to believe the true distances. That's tried after generated meddling, on a small network and on the whole chart. Working out the true distances is only tested too.
+- Announcements keep coming, and a network that's left alone comes to believe the true distances, apart from question 2. That's tried after generated meddling, on a small network and on the whole chart. Working out the true distances is only tested too.
 - How long things take, and what else each remedy does and fails to do.
-- A tap or a stroke acts on what's under it, and each brush has the remedy that it's named for.
+- A tap or a stroke acts on what's under it, and each brush has the remedy that it's named for. Each tool does the same by the keys as by the mouse. A finger may slip by less than eight pixels and still tap.
 - Each lesson turns out as its captions say, and makes its cut within 30 seconds, however it was reached. That's tried for twelve rounds of the tour, for Next at every third second of each lesson, and for drawn runs of presses. Lesson 8 counts to 5 in those twelve rounds. Elsewhere Ivy alone may reach 6, and only from a newer announcement.
 - The picture and the words show what the rules say. Tests open the page on a software GPU, read its text, and look at its pixels for the ground, fog, junctions, links, cuts, directions, loops, pulses, parcels, pile and remedies. It hasn't been run on a real GPU, so its frame rate there is unknown.
+- The line above the chart counts the loops and the routes that lean on nothing, and its count is the highest distance on those routes. No crate jumps along a link. Both are tried at every tick of generated meddling.
 - Loops of two, three and five burn all the way round, two at once, while no other link does. In each frame, parcels may hide one step from the test. One goes out in the first frame after it breaks, even if no tick has passed.
-- Where a card and its names go. That's measured for every junction, in six windows. A full logbook is measured at eleven widths.
+- Where a card and its names go. That's measured for every junction, in six windows. A full logbook is measured at eleven widths, and the account and controls in eleven windows.
 
 ## Where the brief was silent
 
@@ -63,7 +72,7 @@ These are only **tested**:
 It's all in site/src.
 
 - rules/ has the network and the parcels, in whole numbers, with their claims. Start with network.stet. hearsay.stet, wiring.stet and cure.stet are only there for the proofs.
-- world.stet runs those on the islands of chart.stet. hand.stet and tour.stet act on it.
+- world.stet runs those on the islands of chart.stet. hand.stet and tour.stet act on it. The mouse, a finger and the keyboard's crosshair all work the same hand.
 - scene/ draws it, with a file for each kind of thing. Start with scene.stet.
 - views/ has the words and buttons, and session.stet the page's state.
 
