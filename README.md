@@ -8,7 +8,7 @@ Six islands of junctions at night, all looking for the way to a lighthouse. Each
 ## Questions for the owner
 
 1. **Should the logbook tell overlapping cuts apart?** An entry is charged with all the trouble until the next change, and every parcel that drops until the next entry, even poured ones. Cut the Spit's bridge, and the idle Kettle–Ladle three seconds later, and the second is charged with the first's loop, 22 seconds and 28 parcels. Such an entry could be marked, or joined to the one before.
-2. **May sequence numbers keep a longer way for good?** They refuse a shorter way whose news is always older, as it is over six or more very long links that you've built. That refusal is what rules out loops. The destination could instead begin an edition only when it's asked to, which takes a new kind of message.
+2. **May sequence numbers keep a longer way for good?** They refuse a shorter way whose news is always older, as it can be over a chain of very long links that you've built. That refusal is what rules out loops. The destination could instead begin an edition only when it's asked to, which takes a new kind of message.
 3. **Is a way of 16 hops or more "no way" in truth too?** Five cuts can leave Point 18 hops away. Its card and the line above the chart then agree with it that there's no way. They could say that it's too far to count.
 4. **Should the chart and the logbook be kept?** Start over, Take the tour and a reload each wipe them, and none asks first.
 
@@ -32,7 +32,7 @@ A tour of eight lessons plays by itself, until you touch the chart. Next shows t
 These are **proved**, for any network and whatever is done to it:
 
 - **A junction chooses only from announcements that have really reached it.** Its route is one hop longer than a claim that it has heard from that neighbor. All that it has heard was said by that neighbor, and has had time to cross the link.
-- A tick loses no announcement. The first on a link is heard as soon as it has crossed, and stands until the next arrives or for seven seconds. Only a tick moves the clock.
+- A tick loses no announcement. The first on a link is heard as soon as it has crossed, and stands for seven seconds, unless the next arrives or the link is cut. Only a tick moves the clock.
 - It takes the shortest way that it has heard of. Only hold-down and sequence numbers can make it pass one over.
 - What a junction says is what it believes at that tick, except to the neighbor that it goes through. With split horizon it tells that one nothing, and with poison reverse only "no way".
 - **At every moment, exactly one junction believes 0, and it's the one with the lighthouse.** It goes where it's moved, and nothing else moves it. A move changes no announcement, and no junction but the old place and the new.
@@ -44,7 +44,7 @@ These are **proved**, for any network and whatever is done to it:
 - A parcel is delivered only at the destination, and dropped only when it has no hops left. Each leg that a junction sends it on costs one hop, and follows that junction's direction if it has one.
 - In the middle of a leg, a parcel keeps its link and its hops, and moves one step at each tick. It turns back just when its link is cut and it isn't past the middle, so it never crosses a cut.
 
-The proofs stop at the world's values, and at the list of burning arcs. They don't cover the shaders, the words, the tour, or which link or junction the pointer means. They're about calls that return: nothing proves that the code can't panic, and an index or a range that isn't proved is **checked as the page runs**.
+The proofs stop at the world's values, and at the list of burning arcs. Start over and Take the tour begin a new world. They don't cover the shaders, the words, the tour, or which link or junction the pointer means. They're about calls that return: nothing proves that the code can't panic, and an index or a range that isn't proved is **checked as the page runs**.
 
 These are only **tested**:
 

@@ -72,15 +72,14 @@ pub spec fn loses_nothing(before: Junction, after: Junction, now: Tick) -> Bool 
 // The first announcement is heard as soon as it has crossed, and the others stay on their way. What
 // was heard stands until the next arrives, or for seven seconds from when it was due.
 spec fn keeps_news(before: Wire, after: Wire, now: Tick) -> Bool {
-  (every pulse in before.pulses { after.pulses.has(pulse) or after.heard == pulse })
-    and if before.pulses.first() is some(first) and first.sent_at + before.length <= now {
-      after.heard == first
-    } else if before.heard is some(last)
-        and now < last.sent_at + before.length + 7 * ticks_per_second {
-          after.heard == last
-        } else {
-          after.heard is none
-        }
+  after.heard == due_to_be_heard(before, now)
+    and every pulse in before.pulses { after.pulses.has(pulse) or after.heard == pulse }
+}
+
+spec fn due_to_be_heard(wire: Wire, now: Tick) -> Announcement? {
+  if wire.pulses.first() is some(first) and first.sent_at + wire.length <= now { return first }
+  last = try wire.heard
+  if now < last.sent_at + wire.length + 7 * ticks_per_second { last } else { none }
 }
 
 // ## What one junction can gain from a change, which the proof takes a piece at a time
