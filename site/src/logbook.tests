@@ -3,6 +3,9 @@ import ./world { World }
 
 const bridge = Link { a: :mill, b: :dune }
 
+// No route uses this link, so cutting it costs nothing.
+const idle_link = Link { a: :kettle, b: :ladle }
+
 fn run_for(edit world: World, seconds: Int) {
   for _ in 0..seconds * ticks_per_second { world.step() }
 }
@@ -45,4 +48,31 @@ test "only the latest fifty entries are kept" {
   var book = Logbook()
   for now in 0..60 { book.begin("Moved", now) }
   expect book.entries.size == 50 and book.entries[0].number == 11
+}
+
+// ## Which entry a parcel is charged to
+
+// Each entry's seconds, longest loop and parcels, oldest first.
+fn figures(world: World) -> List<(Int, Int, Int)> {
+  world.logbook.entries.map(entry => (entry.seconds(), entry.longest_loop, entry.dropped))
+}
+
+test "a harmless cut isn't charged with the parcels that an earlier one is still dropping" {
+  var world = World()
+  world.set_cut(bridge, true)
+  run_for(edit world, 26)
+  world.set_cut(idle_link, true)
+  run_for(edit world, 60)
+  expect figures(world) == [(25, 2, 28), (0, 0, 0)]
+}
+
+test "parcels that are poured during a cut's trouble are charged to it, and later ones aren't" {
+  var world = World()
+  world.set_cut(bridge, true)
+  run_for(edit world, 5)
+  for _ in 0..10 { world.send_parcel(:point) }
+  run_for(edit world, 55)
+  for _ in 0..30 { world.send_parcel(:point) }
+  run_for(edit world, 30)
+  expect world.traffic.post.dropped == 68 and figures(world) == [(25, 2, 38)]
 }
