@@ -1,0 +1,75 @@
+// A slow model of the logbook's rules. It watches a world from outside, and remembers every parcel
+// that each entry's trouble has met.
+import random
+import ./chart { Link, Place }
+import ./meddling { meddle }
+import ./rules/announcement { ticks_per_second }
+import ./world { World }
+
+data Page { number: Int, met: Set<Int> = Set(), dropped: Int = 0 }
+
+type Bookkeeper { world: World = World(), pages: List<Page> = [], is_timing: Bool = false }
+
+fn whole_links(world: World) -> Int { world.links().count(link => not world.is_cut(link)) }
+
+// A cut or a move starts the timing, and a mend or a new link stops it.
+fn Bookkeeper.act(edit self, action: fn(edit World)) {
+  before = copy @world
+  action(edit @world)
+  if whole_links(@world) > whole_links(before) { @is_timing = false }
+  if whole_links(@world) < whole_links(before)
+      or @world.network.destination != before.network.destination {
+    @is_timing = true
+    entry = @world.logbook.entries.last() else panic("a cut or a move is logged")
+    if @pages.last()?.number != entry.number { @pages.push(Page { number: entry.number }) }
+  }
+
+  @compare()
+}
+
+fn Bookkeeper.step(edit self) {
+  on_their_way = copy @world.traffic.post.parcels
+  @world.step()
+  if @is_timing and not @world.reading().is_calm() and edit @pages.last() is some(page) {
+    for moving in on_their_way + @world.traffic.post.parcels { page.met.add(moving.serial) }
+  }
+
+  for before in on_their_way {
+    var moving = copy before
+    if moving.advance(@world.network) != :dropped { continue }
+    if @pages.find_last_where(page => page.met.has(moving.serial)) is some(latest) {
+      @pages[latest].dropped += 1
+    }
+  }
+
+  @compare()
+}
+
+fn Bookkeeper.compare(self) {
+  expect @world.logbook.entries.map(entry => (entry.number, entry.dropped))
+    == @pages.map(page => (page.number, page.dropped))
+}
+
+// Few other cuts drop any parcels.
+const bridges = chart.links.filter(link => link.is_bridge())
+
+// The next thing is done at once, within a second, within five or within half a minute.
+const patiences: List<Int> = [1, ticks_per_second, 5 * ticks_per_second, 30 * ticks_per_second]
+
+test "whatever is done to the chart, the logbook agrees with a slow bookkeeper at every tick" (
+  seed: u32,
+) {
+  set_time_limit(5m)
+  var keeper = Bookkeeper {}, dice = random.new(seed)
+  for _ in 0..16 {
+    (bridge, place) = (bridges[dice.below(bridges.size)], Place.all[dice.below(Place.all.size)])
+    keeper.act((edit world) => match dice.below(4) {
+      0 => world.set_cut(bridge, not world.is_cut(bridge))
+      1 => for _ in 0..5 { world.send_parcel(place) }
+      else => meddle(edit world, edit dice)
+    })
+
+    patience = patiences[dice.below(patiences.size)]
+    for _ in 0..dice.below(patience) { keeper.step() }
+  }
+}
