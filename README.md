@@ -12,6 +12,14 @@ Six islands of junctions at night, all looking for the way to a lighthouse. Each
 3. **Is a way of 16 hops or more "no way" in truth too?** Five cuts can leave Point 18 hops away. Its card and the line above the chart then agree with it that there's no way. They could say that it's too far to count.
 4. **Should the chart and the logbook be kept?** Start over, Take the tour and a reload each wipe them, and none asks first.
 
+## The logbook
+
+Each cut or move of the lighthouse begins an entry, and cuts within a second of the first share one. An entry is timed until the next one begins, or a link is mended or built.
+
+The network is *troubled* while any junction has the wrong distance or any route leans on nothing. An entry's trouble is the troubled ticks for which it's being timed.
+
+- A dropped parcel is charged to the latest entry during whose trouble it was on its way, whenever it drops. If there's none, it's charged to no entry. Poured parcels count like any others.
+
 ## What you can do
 
 A tour of eight lessons plays by itself, until you touch the chart. Next shows the next lesson at once. Its cut waits at least ten seconds, and until every junction believes the truth and no claim is left over from before.

@@ -2,6 +2,7 @@
 import ./reading { Reading }
 import ./rules/announcement { Tick, ticks_per_second }
 import ./rules/network { Network }
+import ./rules/parcel { Parcel }
 import ./rules/remedies { Remedy }
 
 const most_entries = 50
@@ -12,13 +13,16 @@ const same_stroke = ticks_per_second
 // An entry is interrupted if the network is changed again before it has settled.
 pub type Progress = troubled | settled | interrupted
 
-// `remedies` are those of the junctions that were ever mistaken.
+// An entry's trouble is the troubled ticks for which it's being timed. `sent_by_last_trouble` is
+// how many parcels had been sent by the latest of those. `remedies` are those of the junctions that
+// were ever mistaken.
 pub data Entry {
   number: Int,
   cause: Text,
   began: Tick,
   progress: Progress = :troubled,
   troubled_ticks: Int = 0,
+  sent_by_last_trouble: Int = 0,
   longest_loop: Int = 0,
   dropped: Int = 0,
   remedies: List<Remedy> = [],
@@ -57,21 +61,33 @@ pub fn Logbook.stop_timing(edit self) {
   @is_timing = false
 }
 
-// Call this at each tick. Parcels go on dropping after the routes have settled, and they count too.
-pub fn Logbook.watch(edit self, network: Network, seen: Reading, newly_dropped: Int) {
-  if @entries.is_empty() { return }
-  edit entry = @entries[@entries.size - 1]
-  entry.dropped += newly_dropped
+// Call this at each tick, with the number of parcels that have been sent so far.
+pub fn Logbook.watch(edit self, network: Network, seen: Reading, sent: Int) {
   if not @is_timing { return }
-
+  edit entry = @entries[@entries.size - 1]
   entry.progress = if seen.is_calm() { :settled } else { :troubled }
-  if not seen.is_calm() { entry.troubled_ticks = network.now - entry.began }
+  if not seen.is_calm() {
+    (entry.troubled_ticks, entry.sent_by_last_trouble) = (network.now - entry.began, sent)
+  }
+
   entry.longest_loop = max(entry.longest_loop, seen.longest_loop)
   entry.remedies = Remedy.all.filter(remedy => {
     entry.remedies.has(remedy)
       or seen.mistaken.any(id => network.junctions[id].mind.remedies.has(remedy))
   })
 }
+
+// Parcels go on dropping after the routes have settled, and after the next entry has begun.
+pub fn Logbook.charge(edit self, dropped: [Parcel]) {
+  for lost in dropped {
+    latest = @entries.find_last_where(entry => entry.has_met(lost)) else continue
+    @entries[latest].dropped += 1
+  }
+}
+
+// Parcels are numbered from 0 as they're sent. So this tells, of one that has been on its way until
+// now, whether it already was during the entry's trouble.
+fn Entry.has_met(self, moving: Parcel) -> Bool { moving.serial < @sent_by_last_trouble }
 
 pub fn Entry.seconds(self) -> Int { (@troubled_ticks + ticks_per_second / 2) / ticks_per_second }
 

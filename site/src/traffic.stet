@@ -58,7 +58,8 @@ pub spec fn is_one_tick_later(before: Post, after: Post, network: Network) -> Bo
   }
 }
 
-pub fn Traffic.step(edit self, network: Network) {
+// Returns the parcels that it drops.
+pub fn Traffic.step(edit self, network: Network) -> List<Parcel> {
   claim is_one_tick_later(old @post, @post, network)
 
   // A junction only sends parcels of its own while it believes that they can get there.
@@ -67,7 +68,8 @@ pub fn Traffic.step(edit self, network: Network) {
     if network.junctions[sender].mind.route.via is not none { @send(sender) }
   }
 
-  for ending in @post.step(network) {
+  endings = @post.step(network)
+  for ending in endings {
     match ending.fate {
       :delivered => @last_delivery = network.now
       :dropped =>
@@ -76,6 +78,7 @@ pub fn Traffic.step(edit self, network: Network) {
   }
 
   @falls.retain(fall => network.now - fall.began < fall_time)
+  endings.filter(ending => ending.fate == :dropped).map(ending => ending.parcel)
 }
 
 pub fn share_of_leg(moving: Parcel) -> F32 { F32(moving.progress) / F32(moving.duration) }

@@ -60,7 +60,7 @@ pub type World {
 pub fn World.new() -> World {
   var web = chart.network(), parcels = Traffic()
   for _ in 0..head_start { web.step() }
-  for _ in 0..2 * ticks_per_second { parcels.step(web) }
+  for _ in 0..2 * ticks_per_second { _ = parcels.step(web) }
   World { moods: moods.of(web), history: History(web), network: web, traffic: parcels }
 }
 
@@ -188,12 +188,12 @@ pub fn World.step(edit self) {
 
   claim traffic.is_one_tick_later(old @traffic.post, @traffic.post, @network)
 
-  dropped_before = @traffic.post.dropped
   @network.step()
-  @traffic.step(@network)
+  dropped = @traffic.step(@network)
   @ease()
   @history.record(@network)
-  @logbook.watch(@network, @reading(), @traffic.post.dropped - dropped_before)
+  @logbook.watch(@network, @reading(), @traffic.post.sent)
+  @logbook.charge(dropped)
 }
 
 // Lets the picture catch up with the network, which it does even while that's paused.
