@@ -89,6 +89,14 @@ pub fn Logbook.charge(edit self, dropped: [Parcel]) {
 // now, whether it already was during the entry's trouble.
 fn Entry.has_met(self, moving: Parcel) -> Bool { moving.serial < @sent_by_last_trouble }
 
+pub fn Entry.title(self) -> Text {
+  match @progress {
+    :settled => @cause
+    :troubled => "{@cause} (not settled yet)"
+    :interrupted => "{@cause} (interrupted)"
+  }
+}
+
 pub fn Entry.seconds(self) -> Int { (@troubled_ticks + ticks_per_second / 2) / ticks_per_second }
 
 pub fn Entry.cost(self) -> Text {

@@ -23,11 +23,7 @@ fn line_of(entry: Entry) -> Line {
     .map(tool => Text(tool.label))
   Line {
     number: entry.number,
-    cause: match entry.progress {
-      :settled => entry.cause
-      :troubled => "{entry.cause} (not settled yet)"
-      :interrupted => "{entry.cause} (interrupted)"
-    },
+    cause: entry.title(),
     remedies: if names.is_empty() { "None" } else { names.join(", ") },
     seconds: entry.seconds(),
     longest_loop: entry.longest_loop,
