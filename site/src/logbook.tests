@@ -50,12 +50,14 @@ test "only the latest fifty entries are kept" {
   expect book.entries.size == 50 and book.entries[0].number == 11
 }
 
-// ## Which entry a parcel is charged to
+fn titles(world: World) -> List<Text> { world.logbook.entries.map(entry => entry.title()) }
 
 // Each entry's seconds, longest loop and parcels, oldest first.
 fn figures(world: World) -> List<(Int, Int, Int)> {
   world.logbook.entries.map(entry => (entry.seconds(), entry.longest_loop, entry.dropped))
 }
+
+// ## Which entry a parcel is charged to
 
 test "a harmless cut isn't charged with the parcels that an earlier one is still dropping" {
   var world = World()
@@ -64,6 +66,7 @@ test "a harmless cut isn't charged with the parcels that an earlier one is still
   world.set_cut(idle_link, true)
   run_for(edit world, 60)
   expect figures(world) == [(25, 2, 28), (0, 0, 0)]
+  expect titles(world) == ["Cut Mill–Dune", "Cut Kettle–Ladle"]
 }
 
 test "parcels that are poured during a cut's trouble are charged to it, and later ones aren't" {
@@ -75,4 +78,49 @@ test "parcels that are poured during a cut's trouble are charged to it, and late
   for _ in 0..30 { world.send_parcel(:point) }
   run_for(edit world, 30)
   expect world.traffic.post.dropped == 68 and figures(world) == [(25, 2, 38)]
+}
+
+// ## Entries that begin in earlier trouble
+
+test "a cut that's made in another's trouble says so, before any other mark" {
+  var world = World()
+  world.set_cut(bridge, true)
+  run_for(edit world, 3)
+  world.set_cut(idle_link, true)
+  run_for(edit world, 10)
+  expect titles(world)[1] == "Cut Kettle–Ladle (began in earlier trouble) (not settled yet)"
+  run_for(edit world, 60)
+  expect titles(world)
+    == ["Cut Mill–Dune (interrupted)", "Cut Kettle–Ladle (began in earlier trouble)"]
+  expect figures(world) == [(3, 2, 0), (22, 2, 28)]
+}
+
+test "a cut is marked if the news of a mend is still spreading, and not once it has spread" {
+  (pause, title, cost) =
+    each((1, "Cut Mill–Dune (began in earlier trouble)", 0), (20, "Cut Mill–Dune", 25))
+  var world = World()
+  world.set_cut(bridge, true)
+  run_for(edit world, 60)
+  world.set_cut(bridge, false)
+  run_for(edit world, pause)
+  world.set_cut(bridge, true)
+  run_for(edit world, 60)
+  second = world.logbook.entries[1]
+  expect (second.title(), second.seconds()) == (title, cost)
+  if cost == 0 { expect second.dropped == 0 }
+}
+
+test "cuts that share an entry are judged by the first, and a move is judged though no tick passes" {
+  var world = World()
+  for link in [bridge, idle_link] { world.set_cut(link, true) }
+  world.move_lighthouse(:tarn)
+  for link in [Link { a: :well, b: :anvil }, Link { a: :kettle, b: :spout }] {
+    world.set_cut(link, true)
+  }
+
+  expect titles(world) == [
+    "Cut 2 links (interrupted)",
+    "Moved the lighthouse to Tarn (began in earlier trouble) (interrupted)",
+    "Cut 2 links (began in earlier trouble) (not settled yet)",
+  ]
 }
