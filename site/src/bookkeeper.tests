@@ -6,7 +6,7 @@ import ./meddling { meddle }
 import ./rules/announcement { ticks_per_second }
 import ./world { World }
 
-data Page { number: Int, met: Set<Int> = Set(), dropped: Int = 0 }
+data Page { number: Int, is_marked: Bool, met: Set<Int> = Set(), dropped: Int = 0 }
 
 type Bookkeeper { world: World = World(), pages: List<Page> = [], is_timing: Bool = false }
 
@@ -21,7 +21,9 @@ fn Bookkeeper.act(edit self, action: fn(edit World)) {
       or @world.network.destination != before.network.destination {
     @is_timing = true
     entry = @world.logbook.entries.last() else panic("a cut or a move is logged")
-    if @pages.last()?.number != entry.number { @pages.push(Page { number: entry.number }) }
+    if @pages.last()?.number != entry.number {
+      @pages.push(Page { number: entry.number, is_marked: not before.reading().is_calm() })
+    }
   }
 
   @compare()
@@ -48,6 +50,8 @@ fn Bookkeeper.step(edit self) {
 fn Bookkeeper.compare(self) {
   expect @world.logbook.entries.map(entry => (entry.number, entry.dropped))
     == @pages.map(page => (page.number, page.dropped))
+  expect @world.logbook.entries.map(entry => entry.title().contains("(began in earlier trouble)"))
+    == @pages.map(page => page.is_marked)
 }
 
 // Few other cuts drop any parcels.
