@@ -7,7 +7,6 @@ Six islands of junctions at night, all looking for the way to a lighthouse. Each
 
 ## Questions for the owner
 
-1. **Should the logbook tell overlapping cuts apart?** An entry is charged with all the trouble until the next change, and every parcel that drops until the next entry, even poured ones. Cut the Spit's bridge, and the idle Kettle–Ladle three seconds later, and the second is charged with the first's loop, 22 seconds and 28 parcels. Such an entry could be marked, or joined to the one before.
 2. **May sequence numbers keep a longer way for good?** They refuse a shorter way whose news is always older, as it can be over a chain of very long links that you've built. That refusal is what rules out loops. The destination could instead begin an edition only when it's asked to, which takes a new kind of message.
 3. **Is a way of 16 hops or more "no way" in truth too?** Five cuts can leave Point 18 hops away. Its card and the line above the chart then agree with it that there's no way. They could say that it's too far to count.
 4. **Should the chart and the logbook be kept?** Start over, Take the tour and a reload each wipe them, and none asks first.
@@ -19,6 +18,7 @@ Each cut or move of the lighthouse begins an entry, and cuts within a second of 
 The network is *troubled* while any junction has the wrong distance or any route leans on nothing. An entry's trouble is the troubled ticks for which it's being timed.
 
 - A dropped parcel is charged to the latest entry during whose trouble it was on its way, whenever it drops. If there's none, it's charged to no entry. Poured parcels count like any others.
+- If the network was already troubled just before an entry's cut or move, its cause is followed by "(began in earlier trouble)", and then by any other mark. Its seconds and longest loop then include what was left of that trouble. Cuts that share an entry are judged by the first of them.
 
 ## What you can do
 

@@ -20,6 +20,7 @@ pub data Entry {
   number: Int,
   cause: Text,
   began: Tick,
+  began_in_trouble: Bool,
   progress: Progress = :troubled,
   troubled_ticks: Int = 0,
   sent_by_last_trouble: Int = 0,
@@ -33,7 +34,8 @@ pub type Logbook { pub readonly entries: List<Entry> = [], is_timing: Bool = fal
 
 pub fn Logbook.new() -> Logbook { Logbook {} }
 
-pub fn Logbook.note_cut(edit self, link_name: Str, now: Tick) {
+// `just_before` is the reading from before the cut was made.
+pub fn Logbook.note_cut(edit self, link_name: Str, now: Tick, just_before: Reading) {
   if @is_timing
       and @cuts > 0
       and edit @entries.last() is some(entry)
@@ -41,14 +43,15 @@ pub fn Logbook.note_cut(edit self, link_name: Str, now: Tick) {
     @cuts += 1
     entry.cause = "Cut {@cuts} links"
   } else {
-    @begin("Cut {link_name}", now)
+    @begin("Cut {link_name}", now, just_before)
     @cuts = 1
   }
 }
 
-pub fn Logbook.begin(edit self, cause: Str, now: Tick) {
+pub fn Logbook.begin(edit self, cause: Str, now: Tick, just_before: Reading) {
   @stop_timing()
-  @entries.push(Entry { number: (@entries.last()?.number else 0) + 1, cause, began: now })
+  number = (@entries.last()?.number else 0) + 1
+  @entries.push(Entry { number, cause, began: now, began_in_trouble: not just_before.is_calm() })
   if @entries.size > most_entries { _ = @entries.remove(0) }
   (@is_timing, @cuts) = (true, 0)
 }
@@ -90,10 +93,11 @@ pub fn Logbook.charge(edit self, dropped: [Parcel]) {
 fn Entry.has_met(self, moving: Parcel) -> Bool { moving.serial < @sent_by_last_trouble }
 
 pub fn Entry.title(self) -> Text {
+  opening = if @began_in_trouble { "{@cause} (began in earlier trouble)" } else { @cause }
   match @progress {
-    :settled => @cause
-    :troubled => "{@cause} (not settled yet)"
-    :interrupted => "{@cause} (interrupted)"
+    :settled => opening
+    :troubled => "{opening} (not settled yet)"
+    :interrupted => "{opening} (interrupted)"
   }
 }
 

@@ -106,10 +106,11 @@ pub fn World.set_cut(edit self, link: Link, is_cut: Bool) {
   }
 
   if @is_cut(link) == is_cut { return }
+  just_before = @reading()
   @network.set_cut(link.a.id(), link.b.id(), is_cut)
   @note(if is_cut { :cut } else { :build }, link.middle())
   if is_cut {
-    @logbook.note_cut("{link.a.title}–{link.b.title}", @network.now)
+    @logbook.note_cut("{link.a.title}–{link.b.title}", @network.now, just_before)
   } else {
     @logbook.stop_timing()
   }
@@ -144,9 +145,10 @@ pub fn World.move_lighthouse(edit self, to: Place) {
   }
 
   if to.id() == @network.destination { return }
+  just_before = @reading()
   @network.move_destination(to.id())
   @note(:lighthouse, to.at())
-  @logbook.begin("Moved the lighthouse to {to.title}", @network.now)
+  @logbook.begin("Moved the lighthouse to {to.title}", @network.now, just_before)
 }
 
 pub fn World.send_parcel(edit self, from: Place) {
