@@ -1,0 +1,74 @@
+// What the page keeps when it begins a new chart, and what it doesn't.
+import test_tabs { BrowserTab, becomes_true, css, wait }
+import ./chart { Link }
+import ./viewing { open_world, tap }
+
+with test_tabs
+
+const spit_bridge = Link { a: :mill, b: :dune }
+
+// The logbook's rows, newest first.
+fn rows(tab: BrowserTab) -> List<Text> {
+  tab.click("Logbook")
+  cells = tab.texts(css("td"))
+  tab.click("Close")
+  List.filled_by(cells.size / 5, row => cells[row * 5..row * 5 + 5].join(" | "))
+}
+
+fn open_paused() -> BrowserTab {
+  tab = open_world()
+  tab.click("Pause")
+  tab.click("Start over")
+  tab
+}
+
+// `time` is the world's own.
+fn play_for(tab: BrowserTab, time: Duration) {
+  tab.click("3×")
+  wait(time / 3)
+  tab.click("Pause")
+}
+
+test "the same cut can be compared after Start over, and the tour gives the cost of its own" {
+  set_time_limit(12m)
+  tab = open_paused()
+  for _ in 0..2 {
+    tab.click("Start over")
+    tap(tab, spit_bridge.middle())
+    play_for(tab, 1m)
+  }
+
+  same_cost = "Cut Mill–Dune | None | 25 | 2 | 28"
+  expect rows(tab) == [same_cost, same_cost] and tab.texts(css(".dropped dd")) == ["28"]
+
+  tab.click("Take the tour")
+  expect rows(tab) == [same_cost, same_cost] and tab.texts(css(".dropped dd")) == ["0"]
+  expect becomes_true(40s, () => tab.has_text(css(".caption"), "They only give up at 16"))
+  tab.click("Pause")
+  expect tab.texts(css(".caption"))[0].ends_with("That took 24 seconds, and dropped 19 parcels.")
+  expect rows(tab) == ["Cut Mill–Dune | None | 24 | 2 | 19", same_cost, same_cost]
+}
+
+test "Start over interrupts an entry, and a cut on the new chart doesn't share it" {
+  set_time_limit(12m)
+  tab = open_paused()
+  tap(tab, spit_bridge.middle())
+  tab.click("Play")
+  wait(500ms)
+  tab.click("Pause")
+  tab.click("Start over")
+  tap(tab, Link { a: :well, b: :anvil }.middle())
+  play_for(tab, 1m)
+  expect rows(tab)
+    == ["Cut Well–Anvil | None | 25 | 3 | 31", "Cut Mill–Dune (interrupted) | None | 1 | 2 | 0"]
+}
+
+test "a reload begins with an empty logbook" {
+  set_time_limit(12m)
+  tab = open_paused()
+  tap(tab, spit_bridge.middle())
+  expect rows(tab).size == 1
+  tab.reload()
+  wait(100ms)
+  expect rows(tab).is_empty()
+}
