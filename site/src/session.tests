@@ -63,6 +63,32 @@ test "Start over interrupts an entry, and a cut on the new chart doesn't share i
     == ["Cut Well–Anvil | None | 25 | 3 | 31", "Cut Mill–Dune (interrupted) | None | 1 | 2 | 0"]
 }
 
+// The buttons are found on the page, so one that's added later is tried too.
+test "no button takes an entry out of the logbook or changes it, in the tour or out of it" {
+  set_time_limit(12m)
+  tab = open_paused()
+  for link in [Link { a: :kettle, b: :ladle }, spit_bridge] {
+    tap(tab, link.middle())
+    play_for(tab, 1200ms)
+  }
+
+  tap(tab, spit_bridge.middle())
+  earlier = rows(tab)
+  expect earlier
+    == ["Cut Mill–Dune (interrupted) | None | 1 | 2 | 0", "Cut Kettle–Ladle | None | 0 | 0 | 0"]
+  for mode in ["Explore", "Take the tour"] {
+    if tab.is_visible(mode) { tab.click(mode) }
+    for button in tab.bounding_boxes(css("button")) {
+      if tab.is_visible(mode) { tab.click(mode) }
+      tab.point_at(css("html"), button.x + button.width / 2.0, button.y + button.height / 2.0)
+      tab.pointer_down()
+      tab.pointer_up()
+      if tab.count(css("dialog")) > 0 { tab.click("Close") }
+      expect rows(tab) == earlier
+    }
+  }
+}
+
 test "a reload begins with an empty logbook" {
   set_time_limit(12m)
   tab = open_paused()
