@@ -2,13 +2,20 @@
 // that each entry's trouble has met.
 import random
 import ./chart { Link, Place }
+import ./logbook { Entry }
 import ./meddling { meddle }
 import ./rules/announcement { ticks_per_second }
 import ./world { World }
 
 data Page { number: Int, is_marked: Bool, met: Set<Int> = Set(), dropped: Int = 0 }
 
-type Bookkeeper { world: World = World(), pages: List<Page> = [], is_timing: Bool = false }
+// `closed` are the entries of earlier charts, as they have to stay.
+type Bookkeeper {
+  world: World = World(),
+  pages: List<Page> = [],
+  is_timing: Bool = false,
+  closed: List<Entry> = [],
+}
 
 fn whole_links(world: World) -> Int { world.links().count(link => not world.is_cut(link)) }
 
@@ -26,6 +33,16 @@ fn Bookkeeper.act(edit self, action: fn(edit World)) {
     }
   }
 
+  @compare()
+}
+
+fn Bookkeeper.start_over(edit self) {
+  @closed = @world.logbook.entries.map(entry => {
+    if entry.progress == :settled { entry } else { Entry { ..entry, progress: :interrupted } }
+  })
+
+  (@world, @is_timing) = (@world.started_over(), false)
+  for edit page in @pages { page.met = Set() }
   @compare()
 }
 
@@ -48,6 +65,7 @@ fn Bookkeeper.step(edit self) {
 }
 
 fn Bookkeeper.compare(self) {
+  expect @world.logbook.entries[..@closed.size] == @closed
   expect @world.logbook.entries.map(entry => (entry.number, entry.dropped))
     == @pages.map(page => (page.number, page.dropped))
   expect @world.logbook.entries.map(entry => entry.title().contains("(began in earlier trouble)"))
@@ -66,6 +84,7 @@ test "whatever is done to the chart, the logbook agrees with a slow bookkeeper a
   set_time_limit(5m)
   var keeper = Bookkeeper {}, dice = random.new(seed)
   for _ in 0..16 {
+    if dice.below(8) == 0 { keeper.start_over() }
     (bridge, place) = (bridges[dice.below(bridges.size)], Place.all[dice.below(Place.all.size)])
     keeper.act((edit world) => match dice.below(4) {
       0 => world.set_cut(bridge, not world.is_cut(bridge))

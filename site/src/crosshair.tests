@@ -36,7 +36,11 @@ fn stroke_by_keys(tab: BrowserTab) {
   press_all(tab, ["right", "right", "shift+down", "shift+down"])
 }
 
+// Only a reload empties the logbook.
 fn begin_with(tab: BrowserTab, tool: Tool) {
+  tab.reload()
+  wait(100ms)
+  tab.click("Pause")
   tab.click("Start over")
   if tool == :wash {
     tab.click("Sequence")
@@ -64,7 +68,6 @@ fn outcome(tab: BrowserTab) -> List<Text> {
 test "every tool does by the keys just what it does by the mouse" {
   set_time_limit(12m)
   tab = open_world()
-  tab.click("Pause")
   for tool in Tool.all {
     begin_with(tab, tool)
     untouched = outcome(tab)

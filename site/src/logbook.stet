@@ -18,6 +18,7 @@ pub type Progress = troubled | settled | interrupted
 // were ever mistaken.
 pub data Entry {
   number: Int,
+  chart_number: Int,
   cause: Text,
   began: Tick,
   began_in_trouble: Bool,
@@ -30,7 +31,12 @@ pub data Entry {
 }
 
 // The last entry is timed until the next change, since a stale claim can bring trouble back.
-pub type Logbook { pub readonly entries: List<Entry> = [], is_timing: Bool = false, cuts: Int = 0 }
+pub type Logbook {
+  pub readonly entries: List<Entry> = [],
+  pub readonly chart_number: Int = 1,
+  is_timing: Bool = false,
+  cuts: Int = 0,
+}
 
 pub fn Logbook.new() -> Logbook { Logbook {} }
 
@@ -50,8 +56,14 @@ pub fn Logbook.note_cut(edit self, link_name: Str, now: Tick, just_before: Readi
 
 pub fn Logbook.begin(edit self, cause: Str, now: Tick, just_before: Reading) {
   @stop_timing()
-  number = (@entries.last()?.number else 0) + 1
-  @entries.push(Entry { number, cause, began: now, began_in_trouble: not just_before.is_calm() })
+  @entries.push(Entry {
+    number: (@entries.last()?.number else 0) + 1,
+    chart_number: @chart_number,
+    cause,
+    began: now,
+    began_in_trouble: not just_before.is_calm(),
+  })
+
   if @entries.size > most_entries { _ = @entries.remove(0) }
   (@is_timing, @cuts) = (true, 0)
 }
@@ -62,6 +74,11 @@ pub fn Logbook.stop_timing(edit self) {
   }
 
   @is_timing = false
+}
+
+pub fn Logbook.begin_chart(edit self) {
+  @stop_timing()
+  @chart_number += 1
 }
 
 // Call this at each tick, with the number of parcels that have been sent so far.
@@ -83,14 +100,16 @@ pub fn Logbook.watch(edit self, network: Network, seen: Reading, sent: Int) {
 // Parcels go on dropping after the routes have settled, and after the next entry has begun.
 pub fn Logbook.charge(edit self, dropped: [Parcel]) {
   for lost in dropped {
-    latest = @entries.find_last_where(entry => entry.has_met(lost)) else continue
+    latest = @entries.find_last_where(entry => entry.has_met(lost, @chart_number)) else continue
     @entries[latest].dropped += 1
   }
 }
 
-// Parcels are numbered from 0 as they're sent. So this tells, of one that has been on its way until
-// now, whether it already was during the entry's trouble.
-fn Entry.has_met(self, moving: Parcel) -> Bool { moving.serial < @sent_by_last_trouble }
+// Each chart numbers its parcels from 0 as they're sent. So this tells, of one that has been on its
+// way until now, whether it already was during the entry's trouble.
+fn Entry.has_met(self, moving: Parcel, chart_number: Int) -> Bool {
+  chart_number == @chart_number and moving.serial < @sent_by_last_trouble
+}
 
 pub fn Entry.title(self) -> Text {
   opening = if @began_in_trouble { "{@cause} (began in earlier trouble)" } else { @cause }

@@ -125,3 +125,16 @@ test "cuts that share an entry are judged by the first, and a move is judged tho
     "Cut 2 links (began in earlier trouble) (not settled yet)",
   ]
 }
+
+// ## A new chart
+
+test "the fifty entries that are kept may come from many charts" {
+  var world = World()
+  for _ in 0..30 {
+    for place in [Place.tarn, :point] { world.move_lighthouse(place) }
+    world = world.started_over()
+  }
+
+  expect world.logbook.entries.map(entry => entry.number) == List.filled_by(50, at => at + 11)
+  expect world.network == World().network and world.traffic.post == World().traffic.post
+}

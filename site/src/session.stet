@@ -37,12 +37,15 @@ pub fn resize(window: Vec2) {
   if fitted != @stage { @stage = fitted }
 }
 
-pub fn start_over() { (@world, @tour) = (World(), none) }
+pub fn start_over() { (@world, @tour) = (@world.started_over(), none) }
 
 // ## The tour
 
-// The lessons count on the chart as it was, so the tour begins with a new world.
-pub fn start_tour() { (@world, @tour, @is_paused) = (World(), Tour(), false) }
+// The lessons count on the chart as it was, so the tour begins on a new one.
+pub fn start_tour() {
+  (@world, @tour, @is_paused) = (@world.started_over(), Tour(), false)
+}
+
 pub fn end_tour() { @tour = none }
 
 pub fn skip_lesson() {

@@ -64,6 +64,13 @@ pub fn World.new() -> World {
   World { moods: moods.of(web), history: History(web), network: web, traffic: parcels }
 }
 
+// A new chart and a new account of parcels, with the same logbook.
+pub fn World.started_over(self) -> World {
+  var fresh = World { ..World(), logbook: @logbook }
+  fresh.logbook.begin_chart()
+  fresh
+}
+
 // The clock for waves and beams. It starts again each hour, before an F32 would make them stutter.
 pub fn World.seconds(self) -> F32 {
   F32(@network.now % (3600 * ticks_per_second)) / F32(ticks_per_second)
