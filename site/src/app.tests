@@ -655,6 +655,50 @@ test "each dialog opens at its heading, in any window, however long it is" {
   }
 }
 
+// These leave one way to the Spit and the Tripod, which goes round by the Long Way and the Atoll.
+fn cut_all_but_the_longest_way(tab: test_tabs.BrowserTab) {
+  tab.click("Pause")
+  tab.click("Start over")
+  for link in [
+    Link { a: :harbor, b: :mill },
+    Link { a: :mill, b: :chapel },
+    Link { a: :forge, b: :orchard },
+    Link { a: :harbor, b: :orchard },
+    Link { a: :conch, b: :coral },
+  ] {
+    tap(tab, link.middle())
+  }
+}
+
+test "a way of sixteen hops or more is too far to count, and only a missing one is no way" {
+  set_time_limit(12m)
+  tab = open_world()
+  cut_all_but_the_longest_way(tab)
+  expect card_of(tab, :point) == [
+    "It believes it's 5 hops away, by Shingle.",
+    "In truth, it's 18 hops away, too far to count.",
+  ]
+
+  tab.click("3×")
+  wait(40s)
+  expect tab.texts(css(".summary:not(.troubled)"))
+    == ["4 junctions are too far to count, and the rest believe the truth."]
+  for (place, hops) in [(Place.marram, 16), (:spout, 16), (:shingle, 17), (:point, 18)] {
+    expect card_of(tab, place)
+      == ["It knows of no way.", "In truth, it's {hops} hops away, too far to count."]
+  }
+
+  expect card_of(tab, :dune) == ["It believes it's 15 hops away, by Mill."]
+  tab.click("Logbook")
+  expect tab.texts(css("td:is(:nth-child(1), :nth-child(3))")) == ["Cut 5 links", "37"]
+  tab.click("Close")
+
+  tap(tab, spit_bridge.middle())
+  wait(20s)
+  expect tab.is_visible("1 junction is too far to count, and the rest believe the truth.")
+  expect card_of(tab, :point) == ["It knows of no way."]
+}
+
 // ## Other devices
 
 test "a second finger cuts nothing, though the first can" {
