@@ -1,5 +1,6 @@
 import random
 import ./chart { Link, Place }
+import ./long_ways { slow_distances, thinned_world }
 import ./meddling { meddle }
 import ./world { World }
 
@@ -67,11 +68,17 @@ fn check_summary(world: World) {
   } else if not leaning.is_empty() {
     expect line.starts_with("No loop just now, but {leaning.size} route")
   } else {
-    truth = survey.true_distances(world.network)
-    wrong = Place.all.count(place => world.mind_at(place).route.distance != truth[place.id()])
-    expect line == match wrong {
-      0 => "Every junction believes the truth."
-      1 => "1 junction has the wrong distance."
+    truth = slow_distances(world)
+    wrong = Place.all.count(place => {
+      world.mind_at(place).route.distance != min(truth[place.id()] else 16, 16)
+    })
+
+    too_far = truth.count(distance => distance is some(hops) and hops >= 16)
+    expect line == match (wrong, too_far) {
+      (0, 0) => "Every junction believes the truth."
+      (0, 1) => "1 junction is too far to count, and the rest believe the truth."
+      (0, _) => "{too_far} junctions are too far to count, and the rest believe the truth."
+      (1, _) => "1 junction has the wrong distance."
       else => "{wrong} junctions have the wrong distance."
     }
   }
@@ -86,5 +93,14 @@ test "whatever is done to the chart, the summary says what it shows" (seed: u32)
       world.step()
       check_summary(world)
     }
+  }
+}
+
+test "however long the ways are, the summary says what the chart shows" (seed: u32) {
+  set_time_limit(3m)
+  var dice = random.new(seed), world = thinned_world(edit dice)
+  for _ in 0..20 {
+    check_summary(world)
+    for _ in 0..180 { world.step() }
   }
 }

@@ -1,6 +1,6 @@
 // What one junction knows and believes, put into words.
 import ./chart { Place }
-import ./rules/announcement { no_way }
+import ./rules/announcement { JunctionId, no_way }
 import ./rules/mind { Mind }
 import ./rules/network { Network }
 import ./rules/survey
@@ -10,6 +10,10 @@ pub data Claim { neighbor: Place, text: Text, is_believed: Bool }
 pub data Testimony { belief: Text, truth: Text, is_true: Bool, claims: List<Claim> }
 
 pub fn of(network: Network, place: Place) -> Testimony {
+  claim if result.truth == "In truth, there's no way." {
+    every chain: List<JunctionId> { not survey.is_way(network, chain, place.id()) }
+  }
+
   junction = network.junctions[place.id()]
   distance = survey.true_distances(network)[place.id()]
   Testimony {

@@ -1,4 +1,6 @@
+import random
 import ./chart { Link }
+import ./long_ways { slow_distances, thinned_world }
 import ./tools { Tool }
 import ./world { World }
 
@@ -20,4 +22,27 @@ test "a junction explains each remedy's effect" {
   expect dune_after_cut(:poison_reverse)[2] == "Marram says there's no way"
   expect dune_after_cut(:hold_down)[0] == "It's holding down, and believes nobody."
   expect dune_after_cut(:sequence_numbers)[2] == "Marram says 3 (not trusted)"
+}
+
+test "however long the ways are, a card gives the true distance unless its belief does" (
+  seed: u32,
+) {
+  set_time_limit(3m)
+  var dice = random.new(seed), world = thinned_world(edit dice)
+  truth = slow_distances(world)
+  for _ in 0..6 {
+    for place in Place.all {
+      (said, believed) = (of(world.network, place), world.mind_at(place).route.distance)
+      shown: Text? = if said.is_true { none } else { said.truth }
+      expect shown == match truth[place.id()] {
+        none => if believed == 16 { none } else { "In truth, there's no way." }
+        some(hops) if hops >= 16 => "In truth, it's {hops} hops away, too far to count."
+        some(hops) if hops == believed => none
+        some(1) => "In truth, it's 1 hop away."
+        some(hops) => "In truth, it's {hops} hops away."
+      }
+    }
+
+    for _ in 0..600 { world.step() }
+  }
 }

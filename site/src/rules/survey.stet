@@ -2,6 +2,20 @@
 import ./announcement { Distance, JunctionId, no_way }
 import ./network { Network }
 
+// A chain of whole links that leads out from the destination to `end`.
+pub spec fn is_way(network: Network, chain: [JunctionId], end: JunctionId) -> Bool {
+  chain.size > 0
+    and chain[0] == network.destination
+    and chain[chain.size - 1] == end
+    and every at in 1..chain.size { are_joined(network, chain[at - 1], chain[at]) }
+}
+
+spec fn are_joined(network: Network, a: JunctionId, b: JunctionId) -> Bool {
+  a < network.junctions.size and any wire in network.junctions[a].wires {
+    wire.from == b and not wire.is_cut
+  }
+}
+
 // The fewest whole links from each junction to the destination.
 pub fn true_distances(network: Network) -> List<Distance> {
   var distances = List.filled(network.junctions.size, Distance(no_way))
