@@ -8,7 +8,6 @@ Six islands of junctions at night, all looking for the way to a lighthouse. Each
 ## Questions for the owner
 
 2. **May sequence numbers keep a longer way for good?** They refuse a shorter way whose news is always older, as it can be over a chain of very long links that you've built. That refusal is what rules out loops. The destination could instead begin an edition only when it's asked to, which takes a new kind of message.
-3. **Is a way of 16 hops or more "no way" in truth too?** Five cuts can leave Point 18 hops away. Its card and the line above the chart then agree with it that there's no way. They could say that it's too far to count.
 
 ## The logbook
 
@@ -20,6 +19,10 @@ The network is *troubled* while any junction has the wrong distance or any route
 - If the network was already troubled just before an entry's cut or move, its cause is followed by "(began in earlier trouble)", and then by any other mark. Its seconds and longest loop then include what was left of that trouble. Cuts that share an entry are judged by the first of them.
 - Start over and Take the tour keep the logbook, and begin a new chart and a new account of parcels without asking. An entry that hadn't settled is marked as interrupted. Nothing on the new chart changes an earlier entry, or shares one.
 - The latest fifty entries are kept. A reload begins with an empty logbook.
+
+## What the junctions can't know
+
+- A junction whose shortest real way is 16 hops or more is *too far*. Its card always says so, as in "In truth, it's 18 hops away, too far to count." Once the network has settled, the line above the chart counts such junctions. Infinity is still the right distance for one to show, so it isn't trouble.
 
 ## What you can do
 

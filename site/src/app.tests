@@ -504,6 +504,15 @@ fn check_card(tab: test_tabs.BrowserTab, place: Place, size: shading.Vec2) {
   }
 }
 
+const card_windows = [
+  window,
+  vec2(1920, 700),
+  vec2(1920, 1080),
+  vec2(1100, 1100),
+  vec2(800, 390),
+  vec2(390, 800),
+]
+
 test "every card leaves its junction and neighbors in sight, each beside its own name" {
   set_time_limit(12m)
   tab = open_world()
@@ -512,14 +521,7 @@ test "every card leaves its junction and neighbors in sight, each beside its own
   // Nearly every junction is now wrong, which adds a line to its card.
   tab.click("Lighthouse")
   tap(tab, Place.point.at())
-  for size in [
-    window,
-    vec2(1920, 700),
-    vec2(1920, 1080),
-    vec2(1100, 1100),
-    vec2(800, 390),
-    vec2(390, 800),
-  ] {
+  for size in card_windows {
     tab.resize(size.x.to_int_clamped(), size.y.to_int_clamped())
     wait(100ms)
     for place in Place.all { check_card(tab, place, size) }
@@ -697,6 +699,20 @@ test "a way of sixteen hops or more is too far to count, and only a missing one 
   wait(20s)
   expect tab.is_visible("1 junction is too far to count, and the rest believe the truth.")
   expect card_of(tab, :point) == ["It knows of no way."]
+}
+
+test "a card that says too far, which is its longest line, still covers no neighbor" {
+  set_time_limit(12m)
+  tab = open_world()
+  cut_all_but_the_longest_way(tab)
+  for size in card_windows {
+    tab.resize(size.x.to_int_clamped(), size.y.to_int_clamped())
+    wait(100ms)
+    for place in [Place.marram, :shingle, :point, :spout] {
+      check_card(tab, place, size)
+      expect tab.has_text(css(".truth"), "too far to count")
+    }
+  }
 }
 
 // ## Other devices

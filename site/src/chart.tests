@@ -13,6 +13,6 @@ test "wherever the destination is put, every junction is within reach of it" {
   var web = network()
   for place in Place.all {
     web.move_destination(place.id())
-    expect not survey.true_distances(web).has(no_way)
+    expect survey.true_distances(web).all(truth => truth is some(hops) and hops < no_way)
   }
 }

@@ -7,7 +7,9 @@ import ./rules/survey
 import ./rules/wire { Wire }
 
 pub data Claim { neighbor: Place, text: Text, is_believed: Bool }
-pub data Testimony { belief: Text, truth: Text, is_true: Bool, claims: List<Claim> }
+
+// There's no `truth` to tell if the belief says it all.
+pub data Testimony { belief: Text, truth: Text?, claims: List<Claim> }
 
 pub fn of(network: Network, place: Place) -> Testimony {
   claim if result.truth == "In truth, there's no way." {
@@ -15,15 +17,18 @@ pub fn of(network: Network, place: Place) -> Testimony {
   }
 
   junction = network.junctions[place.id()]
-  distance = survey.true_distances(network)[place.id()]
+  distances = survey.true_distances(network)
+  prove every chain: List<JunctionId> {
+    if survey.is_way(network, chain, place.id()) { distances[place.id()] is not none }
+  } by {
+    if survey.is_way(network, chain, place.id()) {
+      survey.every_way_is_found(network, distances, chain, place.id())
+    }
+  }
+
   Testimony {
     belief: belief(junction.mind),
-    truth: if distance == no_way {
-      "In truth, there's no way."
-    } else {
-      "In truth, it's {hops(distance)} away."
-    },
-    is_true: distance == junction.mind.route.distance,
+    truth: truth(distances[place.id()], junction.mind),
     claims: junction.wires.map(link => Claim {
       neighbor: chart.place_of(link.from),
       text: claim_on(link, junction.mind),
@@ -39,6 +44,16 @@ fn belief(state: Mind) -> Text {
   if state.held_until is not none { return "It's holding down, and believes nobody." }
   via = state.route.via else return "It knows of no way."
   "It believes it's {hops(state.route.distance)} away, by {chart.place_of(via).title}."
+}
+
+fn truth(distance: Size?, state: Mind) -> Text? {
+  is_right = state.route.distance == survey.right_distance(distance)
+  match distance {
+    some(far) if survey.is_too_far(far) => "In truth, it's {hops(far)} away, too far to count."
+    _ if is_right => none
+    some(near) => "In truth, it's {hops(near)} away."
+    none => "In truth, there's no way."
+  }
 }
 
 fn claim_on(link: Wire, state: Mind) -> Text {

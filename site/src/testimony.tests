@@ -29,12 +29,11 @@ test "however long the ways are, a card gives the true distance unless its belie
 ) {
   set_time_limit(3m)
   var dice = random.new(seed), world = thinned_world(edit dice)
-  truth = slow_distances(world)
+  distances = slow_distances(world)
   for _ in 0..6 {
     for place in Place.all {
       (said, believed) = (of(world.network, place), world.mind_at(place).route.distance)
-      shown: Text? = if said.is_true { none } else { said.truth }
-      expect shown == match truth[place.id()] {
+      expect said.truth == match distances[place.id()] {
         none => if believed == 16 { none } else { "In truth, there's no way." }
         some(hops) if hops >= 16 => "In truth, it's {hops} hops away, too far to count."
         some(hops) if hops == believed => none

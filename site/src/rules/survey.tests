@@ -2,22 +2,22 @@ import ./remedies { Remedies, Remedy }
 import ./sample_webs { beliefs, chain, run_for, settled, web }
 
 fn is_settled(network: Network) -> Bool {
-  true_distances(network).map(distance => Int(distance)) == beliefs(network)
+  true_distances(network).map(truth => Int(right_distance(truth))) == beliefs(network)
 }
 
-test "true distances go round a cut, and are infinite beyond one" {
+test "true distances go round a cut, and there's none beyond one" {
   var network = web([(0, 1), (1, 2), (2, 3), (3, 0), (3, 4)])
   expect true_distances(network) == [0, 1, 2, 1, 2]
   network.set_cut(0, 1, true)
   network.set_cut(3, 4, true)
-  expect true_distances(network) == [0, 3, 2, 1, no_way]
+  expect true_distances(network) == [0, 3, 2, 1, none]
 }
 
-test "a junction sixteen hops away has no way, and one that's fifteen away has" {
+test "a junction sixteen hops away is right to know of no way, unlike one that's fifteen away" {
   var network = web(List.filled_by(17, id => (id, id + 1)))
   run_for(edit network, 60)
   expect beliefs(network)[14..] == [14, 15, no_way, no_way]
-  expect is_settled(network)
+  expect is_settled(network) and true_distances(network)[14..] == [14, 15, 16, 17]
 }
 
 test "routes lean on nothing from a cut until the count ends" {

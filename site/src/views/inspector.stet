@@ -49,7 +49,7 @@ view Card(place: Place) {
   >
     <h2>{place.title}</h2>
     <p>{@said.belief}</p>
-    if not @said.is_true { <p class="truth">{@said.truth}</p> }
+    if @said.truth is some(truth) { <p class="truth">{truth}</p> }
     <ul>
       for order, heard in @said.claims key order {
         <li class.believed={heard.is_believed}>{heard.text}</li>
