@@ -610,6 +610,38 @@ test "a lighthouse that leaves a hold-down while paused starts it, and can come 
   expect card_of(tab, :tarn) == ["It believes it's 5 hops away, by Cairn."]
 }
 
+fn is_hold_down_orange(color: Color) -> Bool { color.r > 230 and color.b < 120 }
+
+test "getting the lighthouse ends a hold-down, which stays painted and acts afresh when it leaves" {
+  set_time_limit(12m)
+  tab = open_world()
+  tab.click("Pause")
+  tab.click("Start over")
+  tab.click("Hold-down")
+  tap(tab, Place.harbor.at())
+  tab.click("Lighthouse")
+  for place in [Place.tarn, :harbor] { tap(tab, place.at()) }
+  expect card_of(tab, :harbor) == ["It has the lighthouse."]
+  expect tab.texts(css(".inspector li")) == ["Mill says 1", "Market says 1", "Orchard says 1"]
+
+  (mark, ring) = (Place.harbor.at() + vec2(0, 2.5), Place.harbor.at() + vec2(-2.44, -2.44))
+  wait(1s)
+  look(tab)
+  expect gold_places(tab) == [:harbor]
+  expect is_hold_down_orange(color_on(tab, mark)) and not is_hold_down_orange(color_on(tab, ring))
+
+  tab.click("Play")
+  wait(5s)
+  tap(tab, Place.tarn.at())
+  wait(1s)
+  look(tab)
+  expect is_hold_down_orange(color_on(tab, ring))
+  wait(7800ms)
+  expect card_of(tab, :harbor)[0] == "It's holding down, and believes nobody."
+  wait(100ms)
+  expect card_of(tab, :harbor)[0].starts_with("It believes it's")
+}
+
 test "the 0 moves with the lighthouse in the very next frame, though no tick has passed" {
   set_time_limit(12m)
   tab = open_world()
