@@ -9,6 +9,7 @@ import ./wiring
 pub type Junction { pub readonly wires: List<Wire> = [], pub readonly mind: Mind = Mind() }
   // A junction chooses only from what it has heard, and takes the shortest way on offer.
   claim @mind.agrees_with(@wires)
+  claim if @mind.is_destination() { @mind.held_until is none }
   claim every method except [set_remedies] { @mind.remedies == (old self).mind.remedies }
   // It has one wire from each neighbor.
   claim every later in 0..@wires.size {

@@ -18,6 +18,8 @@ pub type Network {
   claim every id, junction in @junctions {
     (junction.mind.route.distance == 0) == (id == @destination)
   }
+  // The destination is never holding down.
+  claim @junctions[@destination].mind.held_until is none
   claim has_known_neighbors(@junctions)
   claim wiring.is_two_way(@junctions)
   claim cure.claims_are_within_records(@junctions)
