@@ -5,10 +5,6 @@ Six islands of junctions at night, all looking for the way to a lighthouse. Each
     stet run     # serves it at http://127.0.0.1:8080, for a browser that has WebGPU
     stet test    # runs the tests
 
-## Questions for the owner
-
-2. **May sequence numbers keep a longer way for good?** They refuse a shorter way whose news is always older, as it can be over a chain of very long links that you've built. That refusal is what rules out loops. The destination could instead begin an edition only when it's asked to, which takes a new kind of message.
-
 ## The logbook
 
 Each cut or move of the lighthouse begins an entry, and cuts within a second of the first share one. An entry is timed until the next one begins, or a link is mended or built.
@@ -20,9 +16,10 @@ The network is *troubled* while any junction has the wrong distance or any route
 - Start over and Take the tour keep the logbook, and begin a new chart and a new account of parcels without asking. An entry that hadn't settled is marked as interrupted. Nothing on the new chart changes an earlier entry, or shares one.
 - The latest fifty entries are kept. A reload begins with an empty logbook.
 
-## What the junctions can't know
+## Where junctions never learn the truth
 
 - A junction whose shortest real way is 16 hops or more is *too far*. Its card always says so, as in "In truth, it's 18 hops away, too far to count." Once the network has settled, the line above the chart counts such junctions. Infinity is still the right distance for one to show, so it isn't trouble.
+- Sequence numbers may keep a longer way for good. They refuse a shorter way whose news is always older, as it can be over a chain of very long links that you've built. That refusal is what rules out loops. Such a junction has the wrong distance, so the network stays troubled.
 
 ## What you can do
 
@@ -33,7 +30,7 @@ A tour of eight lessons plays by itself, until you touch the chart. Next shows t
   - *Split horizon* never repeats a route to the neighbor it came from.
   - *Poison reverse* tells that neighbor that there's no way. It and split horizon replace each other.
   - *Triggered updates* announce each change at once.
-  - *Hold-down* believes nobody for nine seconds after the way gets worse.
+  - *Hold-down* believes nobody for nine seconds after the way gets worse. Getting the lighthouse ends that at once. The remedy stays painted, and acts afresh when the lighthouse leaves.
   - *Sequence numbers* take a longer way only from a newer announcement.
 - Rest on a junction to see what it has heard, and how wrong it is. Its neighbors are named on the chart for as long as its card is open. The card stays clear of the junction, the neighbors and their names, unless a very small window or links that you've built leave it no room.
 - Do all of that without a mouse. Tab to the chart, and the arrow keys move a crosshair, farther with Shift. Space or Enter taps, and holding it drags.
@@ -60,7 +57,7 @@ The proofs stop at the world's values, and at the list of burning arcs. Start ov
 
 These are only **tested**:
 
-- Announcements keep coming, and a network that's left alone comes to believe the true distances, apart from question 2. That's tried after generated meddling, on a small network and on the whole chart. Working out the true distances is only tested too.
+- Announcements keep coming, and a network that's left alone comes to believe the true distances, apart from the two limits above. That's tried after generated meddling, on a small network and on the whole chart. Working out the true distances is only tested too.
 - How long things take, and what else each remedy does and fails to do.
 - A tap or a stroke acts on what's under it, and each brush has the remedy that it's named for. Each tool does the same by the keys as by the mouse. A finger may slip by less than eight pixels and still tap.
 - Each lesson turns out as its captions say, and makes its cut within 30 seconds, however it was reached. That's tried for twelve rounds of the tour, for Next at every third second of each lesson, and for drawn runs of presses. Lesson 8 counts to 5 in those twelve rounds. Elsewhere Ivy alone may reach 6, and only from a newer announcement.

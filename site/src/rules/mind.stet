@@ -54,6 +54,7 @@ pub fn Mind.decide(edit self, wires: [Wire], is_destination: Bool, now: Tick) {
 
   if @held_until is some(end) and end <= now { @held_until = none }
   if is_destination {
+    @held_until = none
     @adopt(Route { distance: 0, edition: now / edition_time }, now)
     return
   }
