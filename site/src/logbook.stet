@@ -1,8 +1,8 @@
 // A record of what each cut has cost, so that one remedy can be compared with another.
+import ./audit
 import ./reading { Reading }
 import ./rules/announcement { Tick, ticks_per_second }
 import ./rules/network { Network }
-import ./rules/parcel { Parcel }
 import ./rules/remedies { Remedy }
 
 const most_entries = 50
@@ -34,9 +34,17 @@ pub data Entry {
 pub type Logbook {
   pub readonly entries: List<Entry> = [],
   pub readonly chart_number: Int = 1,
-  is_timing: Bool = false,
+  pub readonly is_timing: Bool = false,
   cuts: Int = 0,
 }
+  claim if @is_timing { @entries.last()?.chart_number == @chart_number }
+  // Only the entry that's being timed can be still unsettled.
+  claim every at, entry in @entries {
+    entry.chart_number <= @chart_number
+      and if entry.progress == :troubled { @is_timing and at == @entries.size - 1 }
+  }
+  claim every method { audit.keeps_earlier_charts(old self, self) }
+  claim every method except [watch, charge] { audit.charges_nothing(old self, self) }
 
 pub fn Logbook.new() -> Logbook { Logbook {} }
 
@@ -97,18 +105,24 @@ pub fn Logbook.watch(edit self, network: Network, seen: Reading, sent: Int) {
   })
 }
 
-// Parcels go on dropping after the routes have settled, and after the next entry has begun.
-pub fn Logbook.charge(edit self, dropped: [Parcel]) {
-  for lost in dropped {
-    latest = @entries.find_last_where(entry => entry.has_met(lost, @chart_number)) else continue
+// `dropped` has serial numbers. Parcels go on dropping after the routes have settled, and after the
+// next entry has begun.
+pub fn Logbook.charge(edit self, dropped: [Int]) {
+  claim audit.charges_fairly(old self, self, dropped)
+
+  // No parcel is charged twice.
+  claim audit.total_charged(self) <= audit.total_charged(old self) + dropped.size
+
+  for serial in dropped {
+    latest = @entries.find_last_where(entry => entry.has_met(serial, @chart_number)) else continue
     @entries[latest].dropped += 1
   }
 }
 
 // Each chart numbers its parcels from 0 as they're sent. So this tells, of one that has been on its
 // way until now, whether it already was during the entry's trouble.
-fn Entry.has_met(self, moving: Parcel, chart_number: Int) -> Bool {
-  chart_number == @chart_number and moving.serial < @sent_by_last_trouble
+fn Entry.has_met(self, serial: Int, chart_number: Int) -> Bool {
+  chart_number == @chart_number and serial < @sent_by_last_trouble
 }
 
 pub fn Entry.title(self) -> Text {

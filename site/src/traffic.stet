@@ -58,9 +58,11 @@ pub spec fn is_one_tick_later(before: Post, after: Post, network: Network) -> Bo
   }
 }
 
-// Returns the parcels that it drops.
-pub fn Traffic.step(edit self, network: Network) -> List<Parcel> {
+// Returns the serial numbers of the parcels that it drops.
+pub fn Traffic.step(edit self, network: Network) -> List<Int> {
   claim is_one_tick_later(old @post, @post, network)
+  claim result == post.casualties(old @post.parcels, network)
+  claim result.size == @post.dropped - old @post.dropped
 
   // A junction only sends parcels of its own while it believes that they can get there.
   if @dice.below(ticks_between_parcels) == 0 {
@@ -78,7 +80,7 @@ pub fn Traffic.step(edit self, network: Network) -> List<Parcel> {
   }
 
   @falls.retain(fall => network.now - fall.began < fall_time)
-  endings.filter(ending => ending.fate == :dropped).map(ending => ending.parcel)
+  post.dropped_in(endings)
 }
 
 pub fn share_of_leg(moving: Parcel) -> F32 { F32(moving.progress) / F32(moving.duration) }

@@ -1,9 +1,10 @@
 // The chart's network as it runs, with all that the picture needs to remember about it.
 import shading { Vec2 }
+import ./audit
 import ./chart { Link, Place }
 import ./history { History }
 import ./lanes { Lanes }
-import ./logbook { Logbook }
+import ./logbook { Entry, Logbook }
 import ./moods { Mood }
 import ./reading { Reading }
 import ./rules/announcement { ticks_per_second }
@@ -11,6 +12,7 @@ import ./rules/hearsay
 import ./rules/mind { Mind }
 import ./rules/network { Network }
 import ./rules/parcel { Parcel }
+import ./rules/post
 import ./rules/remedies { Remedies, Remedy }
 import ./rules/wiring
 import ./tools { Tool }
@@ -54,6 +56,10 @@ pub type World {
       @network.junctions[id].mind.remedies == before.mind.remedies
     }
   }
+  // Nothing that's done on this chart changes an earlier chart's entry.
+  claim every method { audit.keeps_earlier_charts((old self).logbook, @logbook) }
+  // Only a tick charges an entry with a parcel.
+  claim every method except [step] { audit.charges_nothing((old self).logbook, @logbook) }
   // Only the clock moves a parcel, and only it and the viewer's pouring send one.
   claim every method except [step, send_parcel] { identical(@traffic, (old self).traffic) }
 
@@ -66,6 +72,11 @@ pub fn World.new() -> World {
 
 // A new chart and a new account of parcels, with the same logbook.
 pub fn World.started_over(self) -> World {
+  claim result.logbook.chart_number > @logbook.chart_number and not result.logbook.is_timing
+  claim result.logbook.entries == @logbook.entries.map(entry => {
+    if entry.progress == :troubled { Entry { ..entry, progress: :interrupted } } else { entry }
+  })
+
   var fresh = World { ..World(), logbook: @logbook }
   fresh.logbook.begin_chart()
   fresh
@@ -196,6 +207,16 @@ pub fn World.step(edit self) {
   }
 
   claim traffic.is_one_tick_later(old @traffic.post, @traffic.post, @network)
+
+  // A dropped parcel is charged to the latest entry whose trouble it met, and never to two.
+  claim audit.notes_trouble(old @logbook, @logbook, not @reading().is_calm(), @traffic.post.sent)
+  claim audit.charges_fairly(
+    old @logbook,
+    @logbook,
+    post.casualties(old @traffic.post.parcels, @network),
+  )
+  claim audit.total_charged(@logbook) - audit.total_charged(old @logbook)
+    <= @traffic.post.dropped - old @traffic.post.dropped
 
   @network.step()
   dropped = @traffic.step(@network)

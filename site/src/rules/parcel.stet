@@ -94,6 +94,13 @@ spec fn Parcel.takes_its_time(self, network: Network) -> Bool {
   }
 }
 
+// With no hops left, it's within a tick of a junction that isn't the destination.
+pub spec fn Parcel.is_about_to_drop(self, network: Network) -> Bool {
+  turns_back = wiring.has_cut(network.junctions, @from, @to) and not @is_past_middle()
+  (goal, ticks_to_go) = if turns_back { (@from, @progress) } else { (@to, @duration - @progress) }
+  @hops_left == 0 and ticks_to_go <= 1 and goal != network.destination
+}
+
 spec fn Parcel.is_past_middle(self) -> Bool { @progress > @duration - @progress }
 
 // The end of its link that it's nearer to. At the very middle, that's the end that it left.

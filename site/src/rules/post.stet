@@ -12,7 +12,7 @@ pub type Post {
   // Every parcel that was ever sent is on its way, was delivered or is in the pile.
   claim @sent == @parcels.size + @delivered + @dropped
   // Each has a serial number of its own, so none is on its way twice.
-  claim every moving in @parcels { moving.serial < @sent }
+  claim @sent >= 0 and every moving in @parcels { 0 <= moving.serial < @sent }
   claim are_in_order(@parcels)
 
 spec fn are_in_order(parcels: [Parcel]) -> Bool {
@@ -62,6 +62,16 @@ spec fn ending_of(before: Parcel, network: Network) -> Ending? {
   Ending { parcel: moved, fate: try fate }
 }
 
+// The serial numbers of those that are dropped one tick later.
+pub spec fn casualties(parcels: [Parcel], network: Network) -> [Int] {
+  parcels.filter_map(moving => if moving.is_about_to_drop(network) { moving.serial } else { none })
+}
+
+// The serial numbers of those that were dropped.
+pub fn dropped_in(endings: [Ending]) -> List<Int> {
+  endings.filter_map(ending => if ending.fate == :dropped { ending.parcel.serial } else { none })
+}
+
 pub fn Post.step(edit self, network: Network) -> List<Ending> {
   claim @sent == old @sent
   claim @delivered == old @delivered + result.count(ending => ending.fate == :delivered)
@@ -71,6 +81,7 @@ pub fn Post.step(edit self, network: Network) -> List<Ending> {
   // Those that are left and those that ended are the same parcels as before, each moved once.
   claim @parcels == survivors(old @parcels, network)
   claim result == (old @parcels).filter_map(before => ending_of(before, network))
+  claim dropped_in(result) == casualties(old @parcels, network)
 
   var endings = List<Ending>(), traveling = List<Parcel>()
   for done, before in @parcels {
@@ -78,6 +89,7 @@ pub fn Post.step(edit self, network: Network) -> List<Ending> {
         + endings.count(ending => ending.fate == :delivered)
         + endings.count(ending => ending.fate == :dropped)
       == done
+    invariant dropped_in(endings) == casualties(@parcels[..done], network)
 
     // Serial numbers stay in order, since those that are kept come before those that are to come.
     invariant every kept in traveling {
