@@ -18,6 +18,8 @@ pub fn of(network: Network, place: Place) -> Testimony {
 
   junction = network.junctions[place.id()]
   distances = survey.true_distances(network)
+
+  // The search misses no neighbor, so it follows any chain to its end.
   prove every chain: List<JunctionId> {
     if survey.is_way(network, chain, place.id()) { distances[place.id()] is not none }
   } by {

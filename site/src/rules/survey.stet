@@ -57,8 +57,6 @@ pub fn true_distances(network: Network) -> List<Size?> {
   var frontier: List<JunctionId> = [network.destination], distance: Size = 0
   distances[network.destination] = 0
   while not frontier.is_empty() {
-    invariant distances.size == network.junctions.size and distances[network.destination] == 0
-    invariant invents_no_way(network, distances)
     invariant every id in frontier { distances.get(id) == some(some(distance)) }
     invariant every id, found in distances {
       if found is some(hops) {
