@@ -10,7 +10,7 @@ const most_entries = 50
 // Cuts that come this close together, as from one slash, share an entry.
 const same_stroke = ticks_per_second
 
-// An entry is interrupted if the network is changed again before it has settled.
+// An entry is interrupted if the network is changed again, or started over, before it has settled.
 pub type Progress = troubled | settled | interrupted
 
 // An entry's trouble is the troubled ticks for which it's being timed. `sent_by_last_trouble` is
