@@ -7,7 +7,7 @@ Six islands of junctions at night, all looking for the way to a lighthouse. Each
 
 ## The logbook
 
-Each cut or move of the lighthouse begins an entry, and cuts within a second of the first share one. An entry is timed until the next one begins, or a link is mended or built.
+Each cut or move of the lighthouse begins an entry, and cuts within a second of the first share one. An entry is timed until the next one begins, a link is mended or built, or a new chart begins.
 
 The network is *troubled* while any junction has the wrong distance or any route leans on nothing. An entry's trouble is the troubled ticks for which it's being timed.
 
@@ -45,6 +45,8 @@ These are **proved**, for any network and whatever is done to it:
 - It takes the shortest way that it has heard of. Only hold-down and sequence numbers can make it pass one over.
 - What a junction says is what it believes at that tick, except to the neighbor that it goes through. With split horizon it tells that one nothing, and with poison reverse only "no way".
 - **At every moment, exactly one junction believes 0, and it's the one with the lighthouse.** It goes where it's moved, and nothing else moves it. A move changes no announcement, and no junction but the old place and the new.
+- **The junction with the lighthouse is never holding down.**
+- **A card says "In truth, there's no way" only if no chain of uncut links leads to the lighthouse.** The true distances that are worked out are those of the shortest chains, however long.
 - A cut closes both directions of its link, and mending opens both. Neither touches another link, and nothing else cuts or mends one, except that building along a cut link mends it. No announcement is on a cut link, and no junction points across one.
 - Painting gives that junction the brush's remedy, and leaves its others, except that split horizon and poison reverse replace each other. Washing takes them all off. Neither changes another junction, and nothing else changes a remedy.
 - **Every marked loop is a true cycle in the current directions.** No cycle is missed, and no junction is in two loops. The burning arcs that are worked out for a frame run from each junction on a cycle to the one that it points to, and nowhere else.
@@ -52,12 +54,16 @@ These are **proved**, for any network and whatever is done to it:
 - **Every parcel is accounted for:** sent = delivered + traveling + dropped. The parcels left after a tick, with those that ended, are the same ones as before and any that was just sent, each moved once. No two on their way have the same serial number, and no crate ever leaves the pile.
 - A parcel is delivered only at the destination, and dropped only when it has no hops left. Each leg that a junction sends it on costs one hop, and follows that junction's direction if it has one.
 - In the middle of a leg, a parcel keeps its link and its hops, and moves one step at each tick. It turns back just when its link is cut and it isn't past the middle, so it never crosses a cut.
+- **No dropped parcel is charged to two entries, or to one whose trouble it never met.** It's charged, as it drops, to the latest entry of its chart that has been timed for a troubled tick since the parcel was sent. Judging whether a tick is troubled, and when an entry's timing begins and ends, are only tested.
+- A new chart takes over every entry as it was, except that one that hadn't settled is interrupted. Nothing that's done there changes one of them, and only the oldest of fifty can be lost.
 
-The proofs stop at the world's values, and at the list of burning arcs. Start over and Take the tour begin a new world. They don't cover the shaders, the words, the tour, or which link or junction the pointer means. They're about calls that return: nothing proves that the code can't panic, and an index or a range that isn't proved is **checked as the page runs**.
+The proofs stop at the world's values, the list of burning arcs and that one sentence of a card. Start over and Take the tour begin a new world, which has only the logbook of the old one. The proofs don't cover the shaders, the other words, the buttons, the tour, or which link or junction the pointer means. They're about calls that return: nothing proves that the code can't panic, and an index or a range that isn't proved is **checked as the page runs**.
 
 These are only **tested**:
 
-- Announcements keep coming, and a network that's left alone comes to believe the true distances, apart from the two limits above. That's tried after generated meddling, on a small network and on the whole chart. Working out the true distances is only tested too.
+- Announcements keep coming, and a network that's left alone comes to believe the true distances, apart from the limits of infinity and of sequence numbers above. That's tried after generated meddling, on a small network and on the whole chart.
+- The logbook's parcels and its "(began in earlier trouble)" agree with a slow model at every tick of generated meddling, pouring and starting over. No button loses an earlier entry, and a reload loses them all.
+- The cards and the line above the chart say who is too far. That's tried against a slow search, on charts that are cut down to one way for each junction.
 - How long things take, and what else each remedy does and fails to do.
 - A tap or a stroke acts on what's under it, and each brush has the remedy that it's named for. Each tool does the same by the keys as by the mouse. A finger may slip by less than eight pixels and still tap.
 - Each lesson turns out as its captions say, and makes its cut within 30 seconds, however it was reached. That's tried for twelve rounds of the tour, for Next at every third second of each lesson, and for drawn runs of presses. Lesson 8 counts to 5 in those twelve rounds. Elsewhere Ivy alone may reach 6, and only from a newer announcement.
@@ -81,7 +87,7 @@ These are only **tested**:
 It's all in site/src.
 
 - rules/ has the network and the parcels, in whole numbers, with their claims. Start with network.stet. hearsay.stet, wiring.stet and cure.stet are only there for the proofs.
-- world.stet runs those on the islands of chart.stet. hand.stet and tour.stet act on it. The mouse, a finger and the keyboard's crosshair all work the same hand.
+- world.stet runs those on the islands of chart.stet, and keeps logbook.stet, whose claims are in audit.stet. hand.stet and tour.stet act on the world. The mouse, a finger and the keyboard's crosshair all work the same hand.
 - scene/ draws it, with a file for each kind of thing. Start with scene.stet.
 - views/ has the words and buttons, and session.stet the page's state.
 
