@@ -383,7 +383,7 @@ test "no cause or remedy in a full logbook is cut off, in a window of any width"
     expect tab.texts(css("td"))[1]
       == "Split horizon, Poison reverse, Triggered, Hold-down, Sequence"
     expect tab.texts(css("td:nth-child(1)"))[..3] == [
-      "Cut Market–Bramble (began in earlier trouble) (not settled yet)",
+      "Cut Market–Bramble (not settled yet)",
       "Moved the lighthouse to Harbor (began in earlier trouble) (interrupted)",
       "Moved the lighthouse to Bramble (began in earlier trouble) (interrupted)",
     ]
