@@ -7,7 +7,7 @@ Six islands of junctions at night, all looking for the way to a lighthouse. Each
 
 ## The logbook
 
-Each cut or move of the lighthouse begins an entry, and cuts within a second of the first share one. An entry is timed until the next one begins, a link is mended or built, or a new chart begins.
+Each cut or move of the lighthouse begins an entry, and cuts within a second of the first share one. An entry is timed until the next one begins, a link is mended or built, a new chart begins, or the past is changed.
 
 The network is *troubled* while any junction has the wrong distance or any route leans on nothing. An entry's trouble is the troubled ticks for which it's being timed.
 
@@ -15,6 +15,32 @@ The network is *troubled* while any junction has the wrong distance or any route
 - If the network was already troubled just before an entry's cut or move, its cause is followed by "(began in earlier trouble)", and then by any other mark. Its seconds and longest loop then include what was left of that trouble. Cuts that share an entry are judged by the first of them.
 - Start over and Take the tour keep the logbook, and begin a new chart and a new account of parcels without asking. An entry that hadn't settled is marked as interrupted. Nothing on the new chart changes an earlier entry, or shares one.
 - The latest fifty entries are kept. A reload begins with an empty logbook.
+
+## Going back
+
+An *edit* is a cut, mend, build or move of the lighthouse, yours or the tour's.
+
+**Looking back.** The timeline covers this chart's last five minutes, and marks each edit. Dragging it pauses, shows that moment as it was, and says how far back it is. Now returns to the present. Play shows again all that happened, and goes on live from the present.
+
+- The logbook always shows the present. Start over and Take the tour begin an empty timeline.
+- Looking back doesn't end the tour. Next returns to the present, and acts from there.
+- A drag shows a tick with all that was done at it, and catches on a whole second of the chart's time when it's near one.
+
+**Stepping.** Step back and Step forward pause, and go to the nearest stop that way. There's a stop just after each tick that changes a junction's distance or direction, and just before and just after each edit. The junctions that changed there are ringed and listed.
+
+- A step goes ten seconds at most, and never before the timeline's start.
+- A step through the past ends at the present, so that it can't change the logbook. From there, Step forward runs the world on.
+- The tour mends a bridge and paints its next lesson in one go, so the stop after that mend has the new remedies.
+
+**Changing the past.** An edit, painting, washing or pouring at a past moment makes that moment the present, and ends the tour. A touch that changes nothing is only looking.
+
+- What came later is gone, except that after painting, washing or pouring, the later edits and pourings are still to come, each at its own tick. The page announces the next such edit, counting from the moment that's shown. An edit of your own cancels all that's still to come.
+- For the logbook, it's like a new chart. Every entry stays, an unsettled one is interrupted, and nothing afterward changes or shares one. Edits that happen again begin entries as usual, and parcels that drop again count afresh.
+- Dragging the timeline, stepping, Now and Try again let go of a stroke that's under way, so it can't change the past by accident.
+
+**Try again.** An entry has this button while its first edit is in the timeline's past. It pauses ten seconds before that edit, with whatever was done at that tick. Paint a remedy and press Play, and the same edit comes at the same moment. If the timeline is too short, it goes to its first tick, though never past the edit, and warns that a remedy may not take hold in time.
+
+**By the keys,** comma and period step back and forward, and End is Now. With the focus on the timeline, the arrows move it by a second, Page Up and Page Down by ten, and Home goes to its start.
 
 ## Where junctions never learn the truth
 
