@@ -1,6 +1,7 @@
-// The viewer's pointer, and what it does to the world. Places here are in the chart's units.
+// The viewer's pointer, and the deeds that it asks for. Places here are in the chart's units.
 import shading { Vec2 }
 import ./chart { Link, Place }
+import ./deed { Deed }
 import ./geometry
 import ./tools { Tool }
 import ./world { World }
@@ -25,41 +26,45 @@ pub type Hand { pub tool: Tool = :cut, pub readonly at: Vec2? = none, press: Pre
 
 pub fn Hand.new() -> Hand { Hand {} }
 
-pub fn Hand.put_down(edit self, edit world: World, at: Vec2) {
+pub fn Hand.put_down(edit self, at: Vec2) -> List<Deed> {
   (@at, @press) = (at, Press { from: at })
-  if @tool.is_brush() { brush(edit world, @tool, at, at) }
-  if place_near(at) is some(place) {
-    if @tool == :lighthouse { world.move_lighthouse(place) }
-    if @tool == :parcels { world.send_parcel(place) }
+  if @tool.is_brush() { return brush(@tool, at, at) }
+  place = place_near(at) else return []
+  match @tool {
+    :lighthouse => [:move_lighthouse(place)]
+    :parcels => [:pour(place)]
+    else => []
   }
 }
 
 // `scale` is how many CSS pixels there are to a unit.
-pub fn Hand.move(edit self, edit world: World, to: Vec2, scale: F32) {
+pub fn Hand.move(edit self, world: World, to: Vec2, scale: F32) -> List<Deed> {
   previous = replace(edit @at, to) else to
-  press = @press else return
-  if press.is_tap and (to - press.from).length() * scale < tap_wobble { return }
+  press = @press else return []
+  if press.is_tap and (to - press.from).length() * scale < tap_wobble { return [] }
   @press = Press { from: press.from, is_tap: false }
 
   from = if press.is_tap { press.from } else { previous }
-  if @tool.is_brush() { brush(edit world, @tool, from, to) }
-  if @tool == :cut {
-    for link in links_across(world, from, to) { world.set_cut(link, true) }
-  }
+  if @tool.is_brush() { return brush(@tool, from, to) }
+  if @tool == :cut { links_across(world, from, to).map(link => Deed.cut(link)) } else { [] }
 }
 
-pub fn Hand.lift(edit self, edit world: World) {
-  if @new_link() is some(link) { world.build(link) }
-  press = @press.take() else return
-  if @tool == :cut and press.is_tap and link_near(world, press.from) is some(link) {
-    world.set_cut(link, not world.is_cut(link))
+pub fn Hand.lift(edit self, world: World) -> List<Deed> {
+  drawn = @new_link()
+  press = @press.take() else return []
+  if drawn is some(link) {
+    return if world.is_cut(link) { [:mend(link)] } else { [:build(link)] }
   }
+
+  if @tool != :cut or not press.is_tap { return [] }
+  link = link_near(world, press.from) else return []
+  if world.is_cut(link) { [:mend(link)] } else { [:cut(link)] }
 }
 
 // Call this at each tick.
-pub fn Hand.hold(self, edit world: World) {
-  if @tool != :parcels or @press is none or world.network.now % pouring_time != 0 { return }
-  if @at is some(at) and place_near(at) is some(place) { world.send_parcel(place) }
+pub fn Hand.hold(self, world: World) -> List<Deed> {
+  if @tool != :parcels or @press is none or world.network.now % pouring_time != 0 { return [] }
+  if @at is some(at) and place_near(at) is some(place) { [:pour(place)] } else { [] }
 }
 
 // The junction that the pointer is resting on, unless it's busy there.
@@ -77,12 +82,10 @@ pub fn Hand.new_link(self) -> Link? { Link { a: try @anchor(), b: try place_near
 
 pub fn Hand.leave(edit self) { (@at, @press) = (none, none) }
 
-fn brush(edit world: World, tool: Tool, from: Vec2, to: Vec2) {
-  for place in Place.all {
-    if geometry.distance_to_segment(place.at(), from, to) <= brush_radius {
-      world.paint(place, tool)
-    }
-  }
+fn brush(tool: Tool, from: Vec2, to: Vec2) -> List<Deed> {
+  Place.all
+    .filter(place => geometry.distance_to_segment(place.at(), from, to) <= brush_radius)
+    .map(place => Deed.paint(place, tool))
 }
 
 fn links_across(world: World, from: Vec2, to: Vec2) -> List<Link> {

@@ -1,4 +1,5 @@
 import shading { vec2 }
+import ./meddling { apply_all }
 import ./rules/remedies { Remedy }
 
 const bridge = Link { a: :mill, b: :dune }
@@ -7,9 +8,12 @@ const bridge = Link { a: :mill, b: :dune }
 const scale: F32 = 5
 
 fn drag(edit hand: Hand, edit world: World, from: Vec2, to: Vec2) {
-  hand.put_down(edit world, from)
-  for step in 1..=10 { hand.move(edit world, from.mix(to, F32(step) / 10), scale) }
-  hand.lift(edit world)
+  apply_all(hand.put_down(from), edit world)
+  for step in 1..=10 {
+    apply_all(hand.move(world, from.mix(to, F32(step) / 10), scale), edit world)
+  }
+
+  apply_all(hand.lift(world), edit world)
 }
 
 fn cut_links(world: World) -> List<Link> { world.links().filter(link => world.is_cut(link)) }
@@ -32,7 +36,7 @@ test "a tap on the sea or on a junction cuts nothing, and nor does moving withou
   var world = World(), hand = Hand()
   drag(edit hand, edit world, vec2(10, 90), vec2(10, 90))
   drag(edit hand, edit world, Place.mill.at(), Place.mill.at())
-  hand.move(edit world, Place.holly.at(), scale)
+  apply_all(hand.move(world, Place.holly.at(), scale), edit world)
   expect cut_links(world).is_empty()
 }
 
@@ -96,11 +100,11 @@ test "the lighthouse moves at once to the junction that's tapped, and no parcel 
 
 test "parcels pour for as long as a junction is held" {
   var world = World(), hand = Hand { tool: :parcels }
-  hand.put_down(edit world, Place.tarn.at())
+  apply_all(hand.put_down(Place.tarn.at()), edit world)
   var untouched = World()
   for tick in 0..100 {
-    if tick == 50 { hand.lift(edit world) }
-    hand.hold(edit world)
+    if tick == 50 { apply_all(hand.lift(world), edit world) }
+    apply_all(hand.hold(world), edit world)
     world.step()
     untouched.step()
   }

@@ -1,6 +1,7 @@
 // Does at random what a viewer might, for the tests of what has to hold at every moment.
 import random
 import ./chart { Link, Place }
+import ./deed { Deed }
 import ./tools { Tool }
 import ./world { World }
 
@@ -22,6 +23,25 @@ pub fn meddle(edit world: World, edit dice: random.Rng) {
       link = links[dice.below(links.size)]
       world.set_cut(link, not world.is_cut(link))
     }
+  }
+}
+
+pub fn apply_all(deeds: [Deed], edit world: World) {
+  for deed in deeds { deed.apply(edit world) }
+}
+
+// Many of these change nothing. The cuts are of bridges, since few others cause any trouble.
+pub fn any_deed(edit dice: random.Rng) -> Deed {
+  bridges = chart.links.filter(link => link.is_bridge())
+  brushes = Tool.all.filter(tool => tool.is_brush())
+  (place, bridge) = (any_place(edit dice), bridges[dice.below(bridges.size)])
+  match dice.below(12) {
+    0 | 1 => :cut(bridge)
+    2 | 3 => :mend(bridge)
+    4 => :build(if dice.below(2) == 0 { bridge } else { Link { a: place, b: any_place(edit dice) } })
+    5 => :move_lighthouse(place)
+    6 | 7 => :pour(place)
+    else => :paint(place, brushes[dice.below(brushes.size)])
   }
 }
 

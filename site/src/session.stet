@@ -1,6 +1,7 @@
 // The page's state. The world lives here and not with the GPU's things, so it outlasts a lost GPU.
 import shading { Vec2, vec2 }
 import ./crosshair
+import ./deed { Deed }
 import ./hand { Hand }
 import ./rules/announcement { ticks_per_second }
 import ./stage { Stage }
@@ -39,6 +40,10 @@ pub fn resize(window: Vec2) {
 
 pub fn start_over() { (@world, @tour) = (@world.started_over(), none) }
 
+fn act(deeds: [Deed]) {
+  for deed in deeds { deed.apply(edit @world) }
+}
+
 // ## The tour
 
 // The lessons count on the chart as it was, so the tour begins on a new one.
@@ -49,7 +54,7 @@ pub fn start_tour() {
 pub fn end_tour() { @tour = none }
 
 pub fn skip_lesson() {
-  if edit @tour is some(playing) { playing.skip(edit @world) }
+  if edit @tour is some(playing) { act(playing.skip()) }
 }
 
 // ## Time
@@ -67,8 +72,8 @@ pub fn pass_time(seconds: F64) {
 }
 
 fn tick() {
-  if edit @tour is some(playing) { playing.step(edit @world) }
-  @hand.hold(edit @world)
+  if edit @tour is some(playing) { act(playing.step(@world)) }
+  act(@hand.hold(@world))
   @world.step()
 }
 
@@ -87,7 +92,7 @@ pub fn press(event: PointerEvent) {
 pub fn move(event: PointerEvent) {
   if is_stray(event) { return }
   @is_aiming = false
-  @hand.move(edit @world, on_chart(event), @stage.scale)
+  act(@hand.move(@world, on_chart(event), @stage.scale))
 }
 
 pub fn lift(event: PointerEvent) {
@@ -106,12 +111,12 @@ fn is_stray(event: PointerEvent) -> Bool { @holder is some(held) and held != :po
 fn put_down(by: Holder, at: Vec2) {
   end_tour()
   @holder = by
-  @hand.put_down(edit @world, at)
+  act(@hand.put_down(at))
 }
 
 fn let_go() {
   @holder = none
-  @hand.lift(edit @world)
+  act(@hand.lift(@world))
 }
 
 fn withdraw() {
@@ -144,5 +149,5 @@ pub fn lose_focus() {
 
 fn aim(at: Vec2) {
   (@crosshair_at, @is_aiming) = (at, true)
-  @hand.move(edit @world, at, @stage.scale)
+  act(@hand.move(@world, at, @stage.scale))
 }

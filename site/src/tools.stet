@@ -1,5 +1,5 @@
 // What the pointer can be: a few tools that change the network, and a brush for each remedy.
-import ./rules/remedies { Remedy }
+import ./rules/remedies { Remedies, Remedy }
 
 pub table Tool      | label: Str       | keys: Str | remedy: Remedy?    | hint: Str {
   cut               | "Cut"            | "1"       | none               | "Tap a link or slash across it to cut it. Tap it again to mend it."
@@ -15,3 +15,8 @@ pub table Tool      | label: Str       | keys: Str | remedy: Remedy?    | hint: 
 }
 
 pub fn Tool.is_brush(self) -> Bool { @remedy is not none or self == :wash }
+
+// A brush that has no remedy washes them all off.
+pub fn Tool.leaves(self, had: Remedies) -> Remedies {
+  @remedy.map(remedy => had.plus(remedy)) else Remedies {}
+}

@@ -1,5 +1,6 @@
 // Plays the lessons one after another, with the same tools that the viewer has.
 import ./chart { Place }
+import ./deed { Deed }
 import ./lessons { Lesson }
 import ./rules/announcement { ticks_per_second }
 import ./rules/survey
@@ -33,30 +34,35 @@ pub fn Tour.caption(self, world: World) -> Text {
   }
 }
 
-// Call this at each tick.
-pub fn Tour.step(edit self, edit world: World) {
+// Call this at each tick, and do the deeds that it returns.
+pub fn Tour.step(edit self, world: World) -> List<Deed> {
   @ticks += 1
   @calm_ticks = if world.reading().is_calm() { @calm_ticks + 1 } else { 0 }
-  if @ticks < reading_time or @calm_ticks < calm_time { return }
+  if @ticks < reading_time or @calm_ticks < calm_time { return [] }
 
   match @phase {
     :before => {
       // A claim that's left over from an earlier lesson would change how this one turns out.
-      if not survey.is_up_to_date(world.network) { return }
-      world.set_cut(@lesson().bridge, true)
+      if not survey.is_up_to_date(world.network) { return [] }
       self = Tour { number: @number, phase: :during }
+      [:cut(@lesson().bridge)]
     }
-    :during => self = Tour { number: @number, phase: :after }
-    :after => @skip(edit world)
+    :during => {
+      self = Tour { number: @number, phase: :after }
+      []
+    }
+    :after => @skip()
   }
 }
 
 // Sets up the next lesson, whose first caption stays a little longer than the others.
-pub fn Tour.skip(edit self, edit world: World) {
-  world.set_cut(@lesson().bridge, false)
+pub fn Tour.skip(edit self) -> List<Deed> {
+  var deeds: List<Deed> = [:mend(@lesson().bridge)]
   self = Tour { number: (@number + 1) % lessons.all.size, ticks: -3 * ticks_per_second }
   for place in Place.all {
-    world.paint(place, :wash)
-    if place.island == @lesson().bridge.b.island { world.paint(place, @lesson().brush) }
+    deeds.push(:paint(place, :wash))
+    if place.island == @lesson().bridge.b.island { deeds.push(:paint(place, @lesson().brush)) }
   }
+
+  deeds
 }

@@ -1,11 +1,12 @@
 import random
 import ./logbook { Entry }
+import ./meddling { apply_all }
 import ./rules/announcement { no_way }
 import ./rules/route { Route }
 
 fn play_for(edit playing: Tour, edit world: World, ticks: Int) {
   for _ in 0..ticks {
-    playing.step(edit world)
+    apply_all(playing.step(world), edit world)
     world.step()
   }
 }
@@ -86,7 +87,7 @@ test "in the last lesson, a newer announcement can talk Ivy into a way of six" {
   var world = World(), playing = Tour()
   for (seconds, number) in [(43, 3), (48, 7)] {
     play_for(edit playing, edit world, seconds * ticks_per_second)
-    while playing.number < number { playing.skip(edit world) }
+    while playing.number < number { apply_all(playing.skip(), edit world) }
   }
 
   expect watch_lesson(edit playing, edit world) == 6
@@ -96,10 +97,10 @@ test "each lesson turns out as its captions say, wherever in the one before Next
   set_time_limit(5m)
   var world = World(), playing = Tour()
   number = each(0..lessons.all.size)
-  for _ in 0..number { playing.skip(edit world) }
+  for _ in 0..number { apply_all(playing.skip(), edit world) }
   while playing.number == number {
     var (skipped, same_world) = (copy playing, copy world)
-    skipped.skip(edit same_world)
+    apply_all(skipped.skip(), edit same_world)
     _ = watch_lesson(edit skipped, edit same_world)
     play_for(edit playing, edit world, 3 * ticks_per_second)
   }
@@ -117,7 +118,7 @@ test "each lesson turns out as its captions say, whenever and however often Next
     for _ in 0..=dice.below(4) {
       patience = patiences[dice.below(patiences.size)]
       play_for(edit playing, edit world, dice.below(patience))
-      playing.skip(edit world)
+      apply_all(playing.skip(), edit world)
     }
 
     _ = watch_lesson(edit playing, edit world)
@@ -128,7 +129,7 @@ test "skipping in the middle of a count mends the bridge and paints the next isl
   var world = World(), playing = Tour()
   play_for(edit playing, edit world, 600)
   expect world.is_cut(playing.lesson().bridge)
-  playing.skip(edit world)
+  apply_all(playing.skip(), edit world)
   expect not world.links().any(link => world.is_cut(link))
   expect Place.all.filter(place => world.mind_at(place).remedies.has(:split_horizon))
     == [:dune, :marram, :shingle, :point]
@@ -137,7 +138,7 @@ test "skipping in the middle of a count mends the bridge and paints the next isl
 test "split horizon shows no loop and no count, after Next in the middle of the first count" {
   var world = World(), playing = Tour()
   play_for(edit playing, edit world, each(17, 21, 23, 24, 25) * ticks_per_second)
-  playing.skip(edit world)
+  apply_all(playing.skip(), edit world)
   while playing.phase == :before { play_for(edit playing, edit world, 1) }
   while playing.number == 1 {
     expect world.network.loops().is_empty()
@@ -154,7 +155,7 @@ test "a second Next shows its caption at once, and keeps the logbook and the par
   for seconds in [24, 1] {
     play_for(edit playing, edit world, seconds * ticks_per_second)
     post = copy world.traffic.post
-    playing.skip(edit world)
+    apply_all(playing.skip(), edit world)
     expect world.traffic.post == post
   }
 

@@ -13,7 +13,7 @@ import ./rules/mind { Mind }
 import ./rules/network { Network }
 import ./rules/parcel { Parcel }
 import ./rules/post
-import ./rules/remedies { Remedies, Remedy }
+import ./rules/remedies { Remedy }
 import ./rules/wiring
 import ./tools { Tool }
 import ./traffic { Traffic }
@@ -104,6 +104,7 @@ pub fn World.links(self) -> List<Link> {
   links
 }
 
+pub fn World.has_link(self, link: Link) -> Bool { @network.has_link(link.a.id(), link.b.id()) }
 pub fn World.is_cut(self, link: Link) -> Bool { @network.is_cut(link.a.id(), link.b.id()) }
 
 pub fn World.mind_at(self, place: Place) -> read Mind { @network.junctions[place.id()].mind }
@@ -146,7 +147,7 @@ pub fn World.build(edit self, link: Link) {
     }
   }
 
-  if @network.has_link(link.a.id(), link.b.id()) {
+  if @has_link(link) {
     @set_cut(link, false)
   } else if link.is_buildable() {
     @network.link(link.a.id(), link.b.id(), link.crossing_time())
@@ -176,7 +177,6 @@ pub fn World.send_parcel(edit self, from: Place) {
   @traffic.send(from.id())
 }
 
-// A brush that has no remedy washes them all off.
 pub fn World.paint(edit self, place: Place, brush: Tool) {
   spec had = old @network.junctions[place.id()].mind.remedies
   claim match brush.remedy {
@@ -189,7 +189,7 @@ pub fn World.paint(edit self, place: Place, brush: Tool) {
   }
 
   before = @mind_at(place).remedies
-  after = brush.remedy.map(remedy => before.plus(remedy)) else Remedies {}
+  after = brush.leaves(before)
   if after == before { return }
   @network.set_remedies(place.id(), after)
   @note(brush, place.at())

@@ -1,0 +1,40 @@
+// What the viewer or the tour does to the world, as a value that can be kept and done again.
+import ./chart { Link, Place }
+import ./tools { Tool }
+import ./world { World }
+
+pub type Deed =
+  | cut(Link)
+  | mend(Link)
+  | build(Link)
+  | move_lighthouse(Place)
+  | paint(Place, Tool)
+  | pour(Place)
+
+pub fn Deed.is_edit(self) -> Bool { self is not :paint(_, _) | :pour(_) }
+
+pub fn Deed.apply(self, edit world: World) {
+  match self {
+    :cut(link) => world.set_cut(link, true)
+    :mend(link) => world.set_cut(link, false)
+    :build(link) => world.build(link)
+    :move_lighthouse(place) => world.move_lighthouse(place)
+    :paint(place, brush) => world.paint(place, brush)
+    :pour(place) => world.send_parcel(place)
+  }
+}
+
+// Whether doing it would make any difference.
+pub fn Deed.changes(self, world: World) -> Bool {
+  match self {
+    :cut(link) => world.has_link(link) and not world.is_cut(link)
+    :mend(link) => world.is_cut(link)
+    :build(link) => if world.has_link(link) { world.is_cut(link) } else { link.is_buildable() }
+    :move_lighthouse(place) => place.id() != world.network.destination
+    :paint(place, brush) => {
+      had = world.mind_at(place).remedies
+      brush.leaves(had) != had
+    }
+    :pour(_) => true
+  }
+}
