@@ -38,11 +38,21 @@ pub fn any_deed(edit dice: random.Rng) -> Deed {
   match dice.below(12) {
     0 | 1 => :cut(bridge)
     2 | 3 => :mend(bridge)
-    4 => :build(if dice.below(2) == 0 { bridge } else { Link { a: place, b: any_place(edit dice) } })
+    4 => :build(
+      if dice.below(2) == 0 { bridge } else { Link { a: place, b: any_place(edit dice) } }
+    )
     5 => :move_lighthouse(place)
     6 | 7 => :pour(place)
     else => :paint(place, brushes[dice.below(brushes.size)])
   }
+}
+
+// All that the page shows of two worlds is the same, apart from how far the picture has eased.
+pub fn look_alike(a: World, b: World) -> Bool {
+  (one, other) = (a.traffic, b.traffic)
+  a.network == b.network
+    and a.history == b.history
+    and (one.post, one.falls, one.last_delivery) == (other.post, other.falls, other.last_delivery)
 }
 
 fn any_place(edit dice: random.Rng) -> Place { Place.all[dice.below(Place.all.size)] }
