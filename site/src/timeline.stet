@@ -1,5 +1,6 @@
 // One chart's time. The tour and the viewer act on the world through this, which remembers what
 // they did, and chooses the moment that's shown.
+import ./changes { Change }
 import ./deed { Deed }
 import ./narration { Caption, Narration }
 import ./recording { Instant, Recording }
@@ -7,15 +8,23 @@ import ./rules/announcement { Tick, ticks_per_second }
 import ./tour { Tour }
 import ./world { World }
 
-// An edit, and the moment just before it.
+const longest_step = 10 * ticks_per_second
+
+// An edit, and the moment just before it, which is a stop.
 pub data Mark { before: Instant, deed: Deed }
 
-// The tour is the present's, whichever moment is shown.
+// A stop just after an edit, or after a tick that changed some junction's way.
+data Outcome { at: Instant, changes: List<Change> }
+
+// The tour is the present's, whichever moment is shown. It has one turn at each tick, and a step
+// can end between that turn and the next tick.
 pub type Timeline {
   pub readonly recording: Recording,
   pub readonly tour: Tour?,
   pub readonly marks: List<Mark> = [],
+  outcomes: List<Outcome> = [],
   narration: Narration = Narration(),
+  is_tours_turn: Bool = true,
 }
 
 pub fn Timeline.new(take world: World, take tour: Tour?) -> Timeline {
@@ -43,6 +52,58 @@ fn in_seconds(ticks: Int) -> Text {
   ((ticks + ticks_per_second / 2) / ticks_per_second).with_noun("second", "seconds")
 }
 
+// ## Stepping
+
+// The junctions that changed, if the moment that's shown is a stop.
+pub fn Timeline.changes(self) -> List<Change> {
+  at = @recording.shown_at()
+  @outcomes.last_where(outcome => outcome.at == at)?.changes else []
+}
+
+fn Timeline.stops(self) -> List<Instant> {
+  @marks.map(mark => mark.before) + @outcomes.map(outcome => outcome.at)
+}
+
+pub fn Timeline.can_step_back(self) -> Bool {
+  from = @recording.shown_at()
+  from.tick > @recording.start or @stops().any(stop => stop < from)
+}
+
+pub fn Timeline.step_back(edit self) {
+  if not @can_step_back() { return }
+  from = @recording.shown_at()
+  limit = max(from.tick - longest_step, @recording.start)
+  nearest = @stops().filter(stop => stop < from and stop.tick >= limit).max()
+  @recording.look_at(nearest else @recording.end_of(limit))
+}
+
+// A step through the past ends at the present, since going farther could change the logbook.
+pub fn Timeline.step_forward(edit self) {
+  if not @recording.is_looking_back() { return @run_to_stop() }
+  from = @recording.shown_at()
+  limit = min(from.tick + longest_step, @present().network.now)
+  nearest = @stops().filter(stop => stop > from and stop.tick <= limit).min()
+  @recording.look_at(nearest else @recording.end_of(limit))
+}
+
+fn Timeline.run_to_stop(edit self) {
+  from = @recording.now()
+  loop {
+    @advance()
+    now = @recording.now()
+    if now == from { continue }
+    if @outcomes.last()?.at == now or @is_edit_next() or now.tick == from.tick + longest_step {
+      return
+    }
+  }
+}
+
+fn Timeline.is_edit_next(self) -> Bool {
+  if not @is_tours_turn { return false }
+  var rehearsal = @tour else return false
+  rehearsal.step(@present()).any(deed => deed.is_edit() and deed.changes(@present()))
+}
+
 // ## Time
 
 // Shows the next tick, which is a new one unless the viewer is looking back.
@@ -51,12 +112,26 @@ pub fn Timeline.tick(edit self) {
   if shown_tick < @present().network.now { return @look_at(shown_tick + 1) }
 
   @return_to_present()
-  if edit @tour is some(playing) {
+  while @present().network.now == shown_tick { @advance() }
+}
+
+// Does the next thing in the present, which is the tour's turn or else a tick.
+fn Timeline.advance(edit self) {
+  if @is_tours_turn and edit @tour is some(playing) {
     deeds = playing.step(@recording.present)
+    @is_tours_turn = false
     if not deeds.is_empty() { @perform(deeds) }
+    return
   }
 
+  ways = changes.ways_of(@present().network)
   @recording.add(:tick)
+  changed = changes.since(ways, @present().network)
+  if not changed.is_empty() {
+    @outcomes.push(Outcome { at: @recording.now(), changes: changed })
+  }
+
+  @is_tours_turn = true
   @narrate()
   @forget_old_notes()
 }
@@ -66,6 +141,7 @@ pub fn Timeline.ease(edit self) { @recording.ease() }
 fn Timeline.forget_old_notes(edit self) {
   start = @recording.start
   @marks.remove_range(0, @marks.partition_point(mark => mark.before.tick < start))
+  @outcomes.remove_range(0, @outcomes.partition_point(outcome => outcome.at.tick < start))
   @narration.forget_before(start)
 }
 
@@ -78,11 +154,18 @@ pub fn Timeline.act(edit self, deed: Deed) {
   @perform([deed])
 }
 
+// The deeds are done in one go, with no stop among them.
 fn Timeline.perform(edit self, deeds: [Deed]) {
+  (ways, marked) = (changes.ways_of(@present().network), @marks.size)
   for deed in deeds {
     if not deed.changes(@present()) { continue }
     if deed.is_edit() { @marks.push(Mark { before: @recording.now(), deed }) }
     @recording.add(:deed(deed))
+  }
+
+  if @marks.size > marked {
+    changed = changes.since(ways, @present().network)
+    @outcomes.push(Outcome { at: @recording.now(), changes: changed })
   }
 
   @narrate()

@@ -1,4 +1,5 @@
 import ./chart { Link, Place }
+import ./lessons
 import ./meddling { apply_all, look_alike }
 
 const spit_bridge = Link { a: :mill, b: :dune }
@@ -88,4 +89,81 @@ test "Next acts from the present, and Explore leaves the past its captions" {
   expect line.how_long_ago() == "8 seconds ago" and line.caption()?.lesson == 0
   line.return_to_present()
   expect line.caption() is none
+}
+
+// ## Stepping
+
+// The time of the moment that's shown, and the junctions that changed there.
+fn stop_shown(line: Timeline) -> (Text, List<Text>) {
+  seconds = F64(line.shown().network.now - first_tick) / F64(ticks_per_second)
+  (seconds.to_fixed(2), line.changes().map(change => change.text()))
+}
+
+test "steps go to either side of a cut, through each change of its count, and ten seconds at most" {
+  var line = fresh()
+  play_to(edit line, 15)
+  line.act(:cut(spit_bridge))
+  line.step_back()
+  expect not line.shown().is_cut(spit_bridge) and account(line) == (165, 146, 19, 0)
+  expect distances(line, [:dune]) == [2] and line.how_long_ago() == "Less than a second ago"
+  for time in ["5.00", "0.00", "0.00"] {
+    line.step_back()
+    expect stop_shown(line) == (time, []) and line.can_step_back() == (time == "5.00")
+  }
+
+  line.return_to_present()
+  var stops = List<(Text, List<Text>)>()
+  for _ in 0..30 {
+    line.step_forward()
+    stops.push(stop_shown(line))
+  }
+
+  expect stops[0] == ("16.82", ["Marram: was 3 by Dune, now 5 by Dune"])
+  expect stops[1] == ("18.63", ["Shingle: was 4 by Marram, now 6 by Marram"])
+  expect stops[2] == ("18.67", ["Dune: was 4 by Marram, now 6 by Marram"])
+  expect stops[28] == ("41.62", ["Marram: was 15 by Dune, now no way"])
+  expect stops[29] == ("51.62", [])
+
+  for stop in reverse stops[..29] {
+    line.step_back()
+    expect stop_shown(line) == stop
+  }
+
+  line.step_back()
+  expect stop_shown(line) == ("15.00", ["Dune: was 2 by Mill, now 4 by Marram"])
+  for stop in stops {
+    line.step_forward()
+    expect stop_shown(line) == stop
+  }
+
+  expect line.how_long_ago() is none
+}
+
+test "a move lists both places of the lighthouse, and a step through the past ends at the present" {
+  var line = fresh()
+  line.act(:move_lighthouse(:tarn))
+  expect stop_shown(line).1
+    == ["Harbor: was the lighthouse, now 2 by Mill", "Tarn: was 5 by Cairn, now the lighthouse"]
+
+  line = fresh()
+  play_to(edit line, 4)
+  line.look_at(tick_at(1))
+  line.step_forward()
+  expect stop_shown(line) == ("4.00", []) and line.how_long_ago() is none
+}
+
+test "steps stop on both sides of the tour's edits, and the tour goes as if it had been played" {
+  var stepped = Timeline(World(), Tour()), played = Timeline(World(), Tour())
+  stepped.step_forward()
+  expect stop_shown(stepped) == ("4.98", []) and not stepped.shown().is_cut(spit_bridge)
+  expect stepped.caption()?.text == lessons.all[0].before
+  stepped.step_forward()
+  expect stop_shown(stepped) == ("4.98", ["Dune: was 2 by Mill, now 4 by Marram"])
+  expect stepped.caption()?.text == lessons.all[0].during
+
+  while stepped.tour?.number != 2 { stepped.step_forward() }
+  stepped.tick()
+  while played.shown().network.now < stepped.shown().network.now { played.tick() }
+  expect look_alike(stepped.shown(), played.shown()) and stepped.marks == played.marks
+  expect stepped.shown().logbook == played.shown().logbook and stepped.tour == played.tour
 }
