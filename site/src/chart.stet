@@ -71,6 +71,7 @@ pub fn place_of(id: JunctionId) -> Place { Place.all[id] }
 
 pub data Link { a: Place, b: Place }
 
+pub fn Link.title(self) -> Text { "{@a.title}–{@b.title}" }
 pub fn Link.is_bridge(self) -> Bool { @a.island != @b.island }
 pub fn Link.middle(self) -> Vec2 { @a.at().mix(@b.at(), 0.5) }
 

@@ -13,6 +13,17 @@ pub type Deed =
 
 pub fn Deed.is_edit(self) -> Bool { self is not :paint(_, _) | :pour(_) }
 
+// Only an edit is ever announced.
+pub fn Deed.title(self) -> Text? {
+  match self {
+    :cut(link) => "Cut {link.title()}"
+    :mend(link) => "Mend {link.title()}"
+    :build(link) => "Build {link.title()}"
+    :move_lighthouse(place) => "Move the lighthouse to {place.title}"
+    :paint(_, _) | :pour(_) => none
+  }
+}
+
 pub fn Deed.apply(self, edit world: World) {
   match self {
     :cut(link) => world.set_cut(link, true)

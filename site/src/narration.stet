@@ -19,6 +19,10 @@ pub fn Narration.say(edit self, now: Instant, caption: Caption?) {
   if caption != @at(now) { @lines.push(Line { from: now, caption }) }
 }
 
+pub fn Narration.forget_after(edit self, moment: Instant) {
+  @lines.retain(line => line.from <= moment)
+}
+
 pub fn Narration.forget_before(edit self, start: Tick) {
   while @lines.size > 1 and @lines[1].from.tick < start { _ = @lines.remove(0) }
 }

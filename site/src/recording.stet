@@ -17,6 +17,8 @@ pub data Instant { tick: Tick, events: Size }
 
 pub Instant is Ordered
 
+pub data DatedDeed { tick: Tick, deed: Deed }
+
 data Replay { at: Instant, world: World }
 
 // `start` is the earliest tick that can be shown, and is in the first reel. There's only a `past`
@@ -98,6 +100,29 @@ pub fn Recording.look_at(edit self, to: Instant) {
   for event in reel.events[replay.at.events..to.events] { event.apply(edit replay.world) }
   replay.at = to
   @past = replay
+}
+
+// All that was done after a moment, in order.
+pub fn Recording.deeds_after(self, moment: Instant) -> List<DatedDeed> {
+  var found = List<DatedDeed>(), tick = moment.tick
+  for order, reel in @reels[@reel_at(moment.tick)..] {
+    for event in reel.events[if order == 0 { moment.events } else { 0 }..] {
+      match event {
+        :tick => tick += 1
+        :deed(deed) => found.push(DatedDeed { tick, deed })
+      }
+    }
+  }
+
+  found
+}
+
+// Makes the moment that's shown the present. Only the logbook is kept of what came later.
+pub fn Recording.resume(edit self) {
+  Replay { at, world } = @past.take() else return
+  @present = world.taking_over(@present.logbook)
+  @reels.truncate(@reel_at(at.tick) + 1)
+  @reels[@reels.size - 1].events.truncate(at.events)
 }
 
 // Lets the picture of the moment that's shown catch up, as it does in any pause.

@@ -3,7 +3,7 @@
 import ./changes { Change }
 import ./deed { Deed }
 import ./narration { Caption, Narration }
-import ./recording { Instant, Recording }
+import ./recording { DatedDeed, Instant, Recording }
 import ./rules/announcement { Tick, ticks_per_second }
 import ./tour { Tour }
 import ./world { World }
@@ -18,10 +18,12 @@ data Outcome { at: Instant, changes: List<Change> }
 
 // The tour is the present's, whichever moment is shown. It has one turn at each tick, and a step
 // can end between that turn and the next tick.
+// `to_come` has the edits and pourings that are left over from a past that was changed.
 pub type Timeline {
   pub readonly recording: Recording,
   pub readonly tour: Tour?,
   pub readonly marks: List<Mark> = [],
+  pub readonly to_come: List<DatedDeed> = [],
   outcomes: List<Outcome> = [],
   narration: Narration = Narration(),
   is_tours_turn: Bool = true,
@@ -99,6 +101,7 @@ fn Timeline.run_to_stop(edit self) {
 }
 
 fn Timeline.is_edit_next(self) -> Bool {
+  if @due() is some(deed) { return deed.is_edit() }
   if not @is_tours_turn { return false }
   var rehearsal = @tour else return false
   rehearsal.step(@present()).any(deed => deed.is_edit() and deed.changes(@present()))
@@ -115,8 +118,18 @@ pub fn Timeline.tick(edit self) {
   while @present().network.now == shown_tick { @advance() }
 }
 
-// Does the next thing in the present, which is the tour's turn or else a tick.
+fn Timeline.due(self) -> Deed? {
+  next = try @to_come.first()
+  if next.tick == @present().network.now { next.deed } else { none }
+}
+
+// Does the next thing in the present: a deed that's due, the tour's turn, or else a tick.
 fn Timeline.advance(edit self) {
+  if @due() is some(deed) {
+    _ = @to_come.remove(0)
+    return @perform([deed])
+  }
+
   if @is_tours_turn and edit @tour is some(playing) {
     deeds = playing.step(@recording.present)
     @is_tours_turn = false
@@ -147,11 +160,29 @@ fn Timeline.forget_old_notes(edit self) {
 
 // ## Deeds
 
-// Does what the viewer asks.
+// Does what the viewer asks, at the moment that's shown, unless it would change nothing.
 pub fn Timeline.act(edit self, deed: Deed) {
-  if @recording.is_looking_back() or not deed.changes(@shown()) { return }
+  if not deed.changes(@shown()) { return }
+  if @recording.is_looking_back() { @resume() }
+  if deed.is_edit() { @to_come.clear() }
   @tour = none
   @perform([deed])
+}
+
+fn Timeline.resume(edit self) {
+  at = @recording.shown_at()
+  @to_come = @recording.deeds_after(at).filter(later => later.deed is not :paint(_, _)) + @to_come
+  @recording.resume()
+  @marks.retain(mark => mark.before < at)
+  @outcomes.retain(outcome => outcome.at <= at)
+  @narration.forget_after(at)
+}
+
+pub fn Timeline.announcement(self) -> Text? {
+  next = try @to_come.first_where(later => later.deed.is_edit())
+  ticks = next.tick - @shown().network.now
+  wait = if ticks < ticks_per_second { "less than a second" } else { in_seconds(ticks) }
+  "{try next.deed.title()} comes in {wait}"
 }
 
 // The deeds are done in one go, with no stop among them.

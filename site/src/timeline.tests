@@ -1,8 +1,10 @@
 import ./chart { Link, Place }
 import ./lessons
 import ./meddling { apply_all, look_alike }
+import ./tools { Tool }
 
 const spit_bridge = Link { a: :mill, b: :dune }
+const tripod_bridge = Link { a: :well, b: :anvil }
 const first_tick = World().network.now
 
 fn fresh() -> Timeline { Timeline(World(), none) }
@@ -166,4 +168,85 @@ test "steps stop on both sides of the tour's edits, and the tour goes as if it h
   while played.shown().network.now < stepped.shown().network.now { played.tick() }
   expect look_alike(stepped.shown(), played.shown()) and stepped.marks == played.marks
   expect stepped.shown().logbook == played.shown().logbook and stepped.tour == played.tour
+}
+
+// ## Changing the past
+
+fn titles(line: Timeline) -> List<Text> {
+  line.present().logbook.entries.map(entry => entry.title())
+}
+
+fn paint(edit line: Timeline, places: [Place], brush: Tool) {
+  for place in places { line.act(:paint(place, brush)) }
+}
+
+test "after painting in the past, a cut, a pouring and a mend all happen again" {
+  var line = fresh()
+  play_to(edit line, 15)
+  line.act(:cut(spit_bridge))
+  play_to(edit line, 17)
+  for _ in 0..10 { line.act(:pour(:point)) }
+  play_to(edit line, 60)
+  line.act(:mend(spit_bridge))
+  play_to(edit line, 75)
+  expect figures(line) == [(27, 2, 33)]
+
+  line.look_at(tick_at(5))
+  paint(edit line, spit, :split_horizon)
+  expect line.how_long_ago() is none and line.marks.is_empty()
+  expect line.announcement() == "Cut Mill–Dune comes in 10 seconds"
+  play_to(edit line, 16)
+  expect line.announcement() == "Mend Mill–Dune comes in 44 seconds"
+  play_to(edit line, 75)
+  expect figures(line) == [(27, 2, 33), (6, 0, 13)] and distances(line, spit) == [2, 3, 4, 5]
+  expect account(line) == (732, 702, 17, 13) and line.announcement() is none
+}
+
+test "a cut in the past discards a later one, whose entry stays as interrupted" {
+  var line = fresh()
+  play_to(edit line, 15)
+  line.act(:cut(spit_bridge))
+  play_to(edit line, 30)
+  line.look_at(tick_at(10))
+  line.act(:cut(tripod_bridge))
+  play_to(edit line, 70)
+  expect line.marks.map(mark => mark.deed) == [:cut(tripod_bridge)]
+  expect not line.shown().is_cut(spit_bridge) and account(line) == (681, 629, 19, 33)
+  expect titles(line) == ["Cut Mill–Dune (interrupted)", "Cut Well–Anvil"]
+  expect figures(line) == [(15, 2, 4), (27, 3, 33)]
+}
+
+test "a deed that changes nothing is only looking, and cancels nothing" {
+  var line = Timeline(World(), Tour())
+  play_to(edit line, 8)
+  line.look_at(tick_at(2))
+  idle: List<Deed> = [:paint(:dune, :wash), :move_lighthouse(:harbor), :mend(spit_bridge)]
+  for deed in idle { line.act(deed) }
+  expect line.how_long_ago() == "6 seconds ago" and line.tour is not none
+
+  line.act(:pour(:point))
+  for deed in idle { line.act(deed) }
+  expect line.caption() is none and line.announcement() == "Cut Mill–Dune comes in 3 seconds"
+  line.act(:move_lighthouse(:tarn))
+  play_to(edit line, 8)
+  expect line.announcement() is none and not line.shown().is_cut(spit_bridge)
+}
+
+test "an edit that's to come outlasts a second change of the past, and has a stop on each side" {
+  var line = fresh()
+  play_to(edit line, 8)
+  line.act(:paint(:holly, :hold_down))
+  line.act(:cut(spit_bridge))
+  for seconds in [6, 3] {
+    line.look_at(tick_at(seconds))
+    line.act(:pour(:point))
+  }
+
+  line.step_forward()
+  expect stop_shown(line) == ("8.00", [])
+    and line.announcement() == "Cut Mill–Dune comes in less than a second"
+  line.step_forward()
+  expect stop_shown(line) == ("8.00", ["Dune: was 2 by Mill, now 4 by Marram"])
+  expect not line.shown().mind_at(:holly).remedies.has(:hold_down)
+  expect titles(line) == ["Cut Mill–Dune (interrupted)", "Cut Mill–Dune (not settled yet)"]
 }

@@ -77,9 +77,13 @@ pub fn World.started_over(self) -> World {
     if entry.progress == :troubled { Entry { ..entry, progress: :interrupted } } else { entry }
   })
 
-  var fresh = World { ..World(), logbook: @logbook }
-  fresh.logbook.begin_chart()
-  fresh
+  World().taking_over(@logbook)
+}
+
+// This world with another's logbook, for which it's a new chart.
+pub fn World.taking_over(take self, take book: Logbook) -> World {
+  book.begin_chart()
+  World { ..self, logbook: book }
 }
 
 // The clock for waves and beams. It starts again each hour, before an F32 would make them stutter.
@@ -129,7 +133,7 @@ pub fn World.set_cut(edit self, link: Link, is_cut: Bool) {
   @network.set_cut(link.a.id(), link.b.id(), is_cut)
   @note(if is_cut { :cut } else { :build }, link.middle())
   if is_cut {
-    @logbook.note_cut("{link.a.title}–{link.b.title}", @network.now, just_before)
+    @logbook.note_cut(link.title(), @network.now, just_before)
   } else {
     @logbook.stop_timing()
   }
