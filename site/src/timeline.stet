@@ -10,8 +10,12 @@ import ./world { World }
 
 const longest_step = 10 * ticks_per_second
 
-// An edit, and the moment just before it, which is a stop.
-pub data Mark { before: Instant, deed: Deed }
+// Try again leaves this long for a remedy to take hold.
+const run_up = 10 * ticks_per_second
+
+// An edit, and the moment just before it, which is a stop. `entry` is the number of the logbook's
+// entry that it began, if any.
+pub data Mark { before: Instant, deed: Deed, entry: Int? }
 
 // A stop just after an edit, or after a tick that changed some junction's way.
 data Outcome { at: Instant, changes: List<Change> }
@@ -52,6 +56,17 @@ pub fn Timeline.how_long_ago(self) -> Text? {
 
 fn in_seconds(ticks: Int) -> Text {
   ((ticks + ticks_per_second / 2) / ticks_per_second).with_noun("second", "seconds")
+}
+
+pub fn Timeline.can_try_again(self, entry: Int) -> Bool { @marks.any(mark => mark.entry == entry) }
+
+// Looks back to before an entry's first edit. Returns false if the timeline is too short for the
+// whole run-up.
+pub fn Timeline.try_again(edit self, entry: Int) -> Bool {
+  mark = @marks.first_where(mark => mark.entry == entry) else panic("the entry has no such button")
+  wanted = mark.before.tick - run_up
+  @recording.look_at(min(@recording.end_of(max(wanted, @recording.start)), mark.before))
+  wanted >= @recording.start
 }
 
 // ## Stepping
@@ -190,8 +205,12 @@ fn Timeline.perform(edit self, deeds: [Deed]) {
   (ways, marked) = (changes.ways_of(@present().network), @marks.size)
   for deed in deeds {
     if not deed.changes(@present()) { continue }
-    if deed.is_edit() { @marks.push(Mark { before: @recording.now(), deed }) }
+    (before, last_entry) = (@recording.now(), @present().logbook.entries.last()?.number)
     @recording.add(:deed(deed))
+    entry = @present().logbook.entries.last()?.number
+    if deed.is_edit() {
+      @marks.push(Mark { before, deed, entry: if entry == last_entry { none } else { entry } })
+    }
   }
 
   if @marks.size > marked {

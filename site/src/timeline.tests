@@ -250,3 +250,65 @@ test "an edit that's to come outlasts a second change of the past, and has a sto
   expect not line.shown().mind_at(:holly).remedies.has(:hold_down)
   expect titles(line) == ["Cut Mill–Dune (interrupted)", "Cut Mill–Dune (not settled yet)"]
 }
+
+// ## Trying again
+
+const tripod = Place.all.filter(place => place.island == :tripod)
+
+fn entries_to_try(line: Timeline) -> List<Int> {
+  line.present().logbook.entries
+    .map(entry => entry.number)
+    .filter(entry => line.can_try_again(entry))
+}
+
+test "the same cut is tried at the same moment under two remedies" {
+  var line = fresh()
+  play_to(edit line, 15)
+  line.act(:cut(tripod_bridge))
+  play_to(edit line, 90)
+  expect line.try_again(1)
+  expect line.how_long_ago() == "85 seconds ago" and account(line) == (58, 43, 15, 0)
+  paint(edit line, tripod, :split_horizon)
+  expect line.announcement() == "Cut Well–Anvil comes in 10 seconds"
+  play_to(edit line, 90)
+  expect figures(line) == [(28, 3, 29), (53, 3, 63)] and account(line).3 == 63
+  expect entries_to_try(line) == [2]
+
+  expect line.try_again(2)
+  expect tripod.all(place => line.shown().mind_at(place).remedies.has(:split_horizon))
+  paint(edit line, tripod, :poison_reverse)
+  play_to(edit line, 90)
+  expect figures(line) == [(28, 3, 29), (53, 3, 63), (21, 3, 12)]
+}
+
+test "a cut at the very start is tried again from just before it, until it's five minutes old" {
+  set_time_limit(2m)
+  var line = fresh()
+  line.act(:cut(spit_bridge))
+  play_to(edit line, 60)
+  expect not line.try_again(1)
+  expect line.shown().network.now == tick_at(0) and not line.shown().is_cut(spit_bridge)
+  paint(edit line, spit, :split_horizon)
+  play_to(edit line, 60)
+  expect figures(line) == [(25, 2, 28), (11, 2, 13)]
+
+  play_to(edit line, 300)
+  expect entries_to_try(line) == [2] and not line.try_again(2)
+  expect line.shown().mind_at(:dune).remedies.has(:split_horizon)
+  expect not line.shown().is_cut(spit_bridge)
+  line.return_to_present()
+  line.tick()
+  expect entries_to_try(line).is_empty() and line.marks.is_empty()
+  play_to(edit line, 360)
+  expect line.recording.start == tick_at(60) and line.outcomes.is_empty()
+}
+
+test "cuts that share an entry are tried again from the first, and ten seconds is just enough" {
+  var line = fresh()
+  play_to(edit line, 10)
+  line.act(:cut(spit_bridge))
+  for _ in 0..30 { line.tick() }
+  line.act(:cut(tripod_bridge))
+  expect line.marks.map(mark => mark.entry) == [some(1), none]
+  expect line.try_again(1) and line.shown().network.now == tick_at(0)
+}
