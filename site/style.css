@@ -39,6 +39,38 @@ main > footer {
 .hint { margin: 0; color: var(--faint); font-size: 0.9rem; text-align: center; text-shadow: 0 1px 6px #000; }
 .hint b { color: var(--ink); font-weight: 600; }
 
+.timeline {
+  display: flex;
+  align-items: center;
+  gap: 2px;
+  box-sizing: border-box;
+  width: min(100%, 766px);
+  height: 40px;
+  padding: 0 4px;
+  pointer-events: auto;
+}
+
+.timeline.past { border-color: #f2c45a; }
+.timeline button { display: grid; place-items: center; flex: none; width: 36px; height: 34px; border-radius: 9px; color: var(--ink); font-size: 0.85rem; }
+.timeline button:hover { background: rgb(255 255 255 / 0.06); }
+.timeline button[aria-disabled="true"] { background: none; opacity: 0.4; }
+.timeline .now { width: 46px; }
+.timeline.past .now { height: 28px; background: #f2c45a; color: #0b1428; font-weight: 600; }
+
+.track { position: relative; flex: 1; align-self: stretch; margin: 0 4px; }
+.times { display: flex; justify-content: space-between; padding: 2px 2px 0; color: var(--faint); font-size: 0.72rem; line-height: 15px; font-variant-numeric: tabular-nums; white-space: nowrap; }
+.times b { margin: 0 8px; color: #ffe2a0; font-size: 0.9rem; font-weight: 600; }
+
+/* The slider fills the track, so that a finger can't miss it. The marks keep half a thumb from each end, as its middle does. */
+.track input { appearance: none; position: absolute; inset: 0; box-sizing: border-box; width: 100%; height: 100%; min-height: 0; margin: 0; padding: 16px 0 0; background: none; cursor: ew-resize; touch-action: none; }
+.track input::-webkit-slider-runnable-track { height: 4px; border-radius: 2px; background: rgb(160 190 240 / 0.3); }
+.track input::-moz-range-track { height: 4px; border-radius: 2px; background: rgb(160 190 240 / 0.3); }
+.track input::-webkit-slider-thumb { appearance: none; box-sizing: border-box; width: 14px; height: 14px; margin-top: -5px; border: 2px solid #ffe2a0; border-radius: 50%; background: rgb(242 196 90 / 0.35); box-shadow: none; }
+.track input::-moz-range-thumb { box-sizing: border-box; width: 14px; height: 14px; border: 2px solid #ffe2a0; border-radius: 50%; background: rgb(242 196 90 / 0.35); }
+.track svg { position: absolute; left: 7px; bottom: 3px; width: calc(100% - 14px); height: 16px; overflow: visible; }
+.mark { stroke: #8fd9b6; stroke-width: 2; vector-effect: non-scaling-stroke; }
+.mark.begins-trouble { stroke: #ff8f80; }
+
 .tools { display: flex; gap: 2px; padding: 5px; pointer-events: auto; }
 
 .tools button {
@@ -142,7 +174,7 @@ dialog.help { width: min(42rem, 94vw); max-width: none; }
 .graph {
   position: fixed;
   left: 20px;
-  bottom: 100px;
+  bottom: 146px;
   display: grid;
   grid-template: auto clamp(60px, 13vh, 130px) / auto minmax(0, 1fr);
   gap: 4px 6px;
@@ -183,15 +215,19 @@ dialog.help { width: min(42rem, 94vw); max-width: none; }
 
 /* A tall window has its instruments at the bottom, above the tools. */
 @media (orientation: portrait) {
-  .instruments { position: fixed; inset: auto 6px 96px; flex-direction: row; justify-content: center; align-items: center; gap: 10px; }
-  .account { gap: 13px; }
-  .account dt { font-size: 0.62rem; }
-  .account div + div::before { left: -10px; top: 0; }
+  .instruments { position: fixed; inset: auto 6px 139px; flex-direction: row; justify-content: center; align-items: center; gap: 10px; }
   .controls button { width: 25px; }
 }
 
+/* The account shares its row with the controls in a tall window, and with the timeline in a low one. */
+@media (orientation: portrait), (max-height: 519px) {
+  .account { gap: 13px; }
+  .account dt { font-size: 0.62rem; }
+  .account div + div::before { left: -10px; top: 0; }
+}
+
 @media (orientation: portrait) and (min-width: 821px) {
-  .instruments { bottom: 112px; }
+  .instruments { bottom: 158px; }
 }
 
 /* A phone has no room beside the controls for an account that has run into thousands. */
@@ -204,6 +240,7 @@ dialog.help { width: min(42rem, 94vw); max-width: none; }
   main > header { inset: 8px auto 56px 10px; flex-direction: column; width: 240px; }
   .instruments { align-items: start; }
   .hint { display: none; }
+  .timeline { justify-self: end; width: calc(100% - 256px); }
   .island { display: none; }
 }
 
@@ -215,4 +252,6 @@ dialog.help { width: min(42rem, 94vw); max-width: none; }
   .title button { padding: 2px 7px; }
   .account dd { font-size: 0.85rem; }
   .controls .slow { display: none; }
+  .past .times { justify-content: center; }
+  .past .times > time { display: none; }
 }

@@ -35,18 +35,21 @@ test "the ground is gold at the lighthouse, green two hops away and blue at five
 
 test "junctions show their numbers, and links join them" {
   set_time_limit(12m)
-  tab = open_world()
+
+  // In a lower window, the strokes of a 0 can slip between the points that are looked at.
+  size = vec2(1100, 746)
+  tab = open_world(size)
 
   // A 1 has ink in its very middle, and a 0 has none. The lighthouse's face is bright.
-  expect color_on(tab, Place.mill.at()).brightness() > 180
-  expect color_on(tab, Place.mill.at() + vec2(1.3, 0)).brightness() < 40
-  expect color_on(tab, Place.harbor.at()).r > 200
-  expect count_across(tab, Place.harbor.at(), 1.2, color => color.brightness() < 80) >= 4
+  expect color_on(tab, Place.mill.at(), size).brightness() > 180
+  expect color_on(tab, Place.mill.at() + vec2(1.3, 0), size).brightness() < 40
+  expect color_on(tab, Place.harbor.at(), size).r > 200
+  expect count_across(tab, Place.harbor.at(), 1.2, color => color.brightness() < 80, size) >= 4
 
   // No route uses this link, so only its cable is there.
   idle = Place.kettle.at().mix(Place.ladle.at(), 0.5)
-  expect count_across(tab, idle, 0.6, color => color.r > 80) >= 1
-  expect count_across(tab, idle + vec2(-2, 0), 0.6, color => color.r > 80) == 0
+  expect count_across(tab, idle, 0.6, color => color.r > 80, size) >= 1
+  expect count_across(tab, idle + vec2(-2, 0), 0.6, color => color.r > 80, size) == 0
 }
 
 fn is_ink(color: Color) -> Bool { color.brightness() > 140 }
@@ -809,7 +812,7 @@ test "in any window, a finger that slips by a few pixels taps, and one that goes
 
 test "a tall window turns the chart, and the picture comes back after the GPU is lost" {
   set_time_limit(12m)
-  phone = vec2(390, 800)
+  phone = vec2(390, 846)
   tab = open_world(phone)
   tab.lose_gpu(missing_for: 1s)
   wait(2100ms)
@@ -827,7 +830,7 @@ test "a window that's resized is drawn afresh, and its controls stay inside it" 
     look(tab)
     expect color_on(tab, vec2(15, 80), size).brightness() < 45
     expect color_on(tab, Place.mill.at(), size).brightness() > 140
-    for part in [".tools", ".controls", ".account", ".story"] {
+    for part in [".tools", ".controls", ".account", ".story", ".timeline"] {
       box = tab.bounding_box(css(part))
       expect box.x >= 0.0 and box.x + box.width <= F64(size.x) and box.y + box.height <= F64(size.y)
     }
@@ -851,7 +854,8 @@ test "in any window, the account and the controls stay in sight and off the char
     tab.resize(width, height)
     wait(200ms)
     size = vec2(F32(width), F32(height))
-    panels = [".account", ".controls", ".tools"].map(part => tab.bounding_box(css(part)))
+    panels =
+      [".account", ".controls", ".tools", ".timeline"].map(part => tab.bounding_box(css(part)))
     for panel in panels {
       expect is_inside(panel, size) and panels.count(other => other.overlaps(panel)) == 1
       expect not panel.overlaps(tab.bounding_box(css(".pile")))

@@ -18,7 +18,9 @@ pub fn ways_of(network: Network) -> List<Way> {
 pub fn since(before: [Way], network: Network) -> List<Change> {
   var found = List<Change>()
   for id, now in ways_of(network) {
-    if now != before[id] { found.push(Change { place: chart.place_of(id), was: before[id], now }) }
+    if now != before[id] {
+      found.push(Change { place: chart.place_of(id), was: before[id], now })
+    }
   }
 
   found

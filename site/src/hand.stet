@@ -80,6 +80,7 @@ pub fn Hand.anchor(self) -> Place? {
 
 pub fn Hand.new_link(self) -> Link? { Link { a: try @anchor(), b: try place_near(try @at) } }
 
+pub fn Hand.drop_stroke(edit self) { @press = none }
 pub fn Hand.leave(edit self) { (@at, @press) = (none, none) }
 
 fn brush(tool: Tool, from: Vec2, to: Vec2) -> List<Deed> {

@@ -3,11 +3,12 @@ import widgets/shortcuts { Command }
 import ./session
 import ./tools { Tool }
 
-pub type Action = choose(Tool) | pause | next_lesson
+pub type Action = choose(Tool) | pause | next_lesson | now
 
 pub live commands: List<Command<Action>> = tool_commands() + [
   Command { id: Action.pause, label: "Pause or play", keys: "p" },
   Command { id: Action.next_lesson, label: "Next lesson of the tour", keys: "n" },
+  Command { id: Action.now, label: "Now", keys: "end" },
 ]
 
 var listener = shortcuts.Listener()
@@ -22,5 +23,6 @@ pub fn press(event: KeyEvent) {
     :choose(tool) => session.choose(tool)
     :pause => session.toggle_pause()
     :next_lesson => session.skip_lesson()
+    :now => session.return_to_present()
   }
 }

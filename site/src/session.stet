@@ -3,8 +3,9 @@ import shading { Vec2, vec2 }
 import ./crosshair
 import ./deed { Deed }
 import ./hand { Hand }
-import ./rules/announcement { ticks_per_second }
+import ./rules/announcement { Tick, ticks_per_second }
 import ./stage { Stage }
+import ./timeline { Timeline }
 import ./tools { Tool }
 import ./tour { Tour }
 import ./world { World }
@@ -15,8 +16,12 @@ pub table Speed | label: Str | rate: F64 {
   fast          | "3×"       | 3.0
 }
 
-pub var world = World()
-pub var tour: Tour? = Tour()
+pub var timeline = Timeline(World(), Tour())
+
+// The world at the moment that's shown. Only the present's logbook counts.
+pub live world = @timeline.shown()
+pub live logbook = @timeline.present().logbook
+
 pub var hand = Hand()
 pub var stage = Stage(vec2(960, 600))
 pub var speed = Speed.normal
@@ -38,27 +43,27 @@ pub fn resize(window: Vec2) {
   if fitted != @stage { @stage = fitted }
 }
 
-pub fn start_over() { (@world, @tour) = (@world.started_over(), none) }
+pub fn start_over() {
+  @timeline = Timeline(@timeline.present().started_over(), none)
+}
 
 fn act(deeds: [Deed]) {
-  for deed in deeds { deed.apply(edit @world) }
+  for deed in deeds { @timeline.act(deed) }
 }
 
 // ## The tour
 
 // The lessons count on the chart as it was, so the tour begins on a new one.
 pub fn start_tour() {
-  (@world, @tour, @is_paused) = (@world.started_over(), Tour(), false)
+  (@timeline, @is_paused) = (Timeline(@timeline.present().started_over(), Tour()), false)
 }
 
-pub fn end_tour() { @tour = none }
-
-pub fn skip_lesson() {
-  if edit @tour is some(playing) { act(playing.skip()) }
-}
+pub fn end_tour() { @timeline.end_tour() }
+pub fn skip_lesson() { @timeline.skip_lesson() }
 
 // ## Time
 
+pub fn pause() { @is_paused = true }
 pub fn toggle_pause() { @is_paused = not @is_paused }
 pub fn set_speed(chosen: Speed) { (@speed, @is_paused) = (chosen, false) }
 
@@ -66,15 +71,36 @@ pub fn set_speed(chosen: Speed) { (@speed, @is_paused) = (chosen, false) }
 pub fn pass_time(seconds: F64) {
   @unspent_ticks += min(seconds, 0.1) * F64(ticks_per_second) * @speed.rate
   while @unspent_ticks >= 1.0 {
-    if @is_paused { @world.ease() } else { tick() }
+    if @is_paused { @timeline.ease() } else { tick() }
     @unspent_ticks -= 1.0
   }
 }
 
 fn tick() {
-  if edit @tour is some(playing) { act(playing.step(@world)) }
-  act(@hand.hold(@world))
-  @world.step()
+  act(@hand.hold(@timeline.shown()))
+  @timeline.tick()
+}
+
+// ## Going back
+
+// A stroke that went on at another moment would change the past by accident.
+fn leave_moment() { @hand.drop_stroke() }
+
+pub fn drag_to(tick: Tick) {
+  pause()
+  leave_moment()
+  @timeline.drag_to(tick)
+}
+
+pub fn look_by(ticks: Int) {
+  pause()
+  leave_moment()
+  @timeline.look_at(@world.network.now + ticks)
+}
+
+pub fn return_to_present() {
+  leave_moment()
+  @timeline.return_to_present()
 }
 
 // ## The pointer
@@ -107,9 +133,9 @@ pub fn leave(event: PointerEvent) {
 // mouse during a stroke of the keyboard's.
 fn is_stray(event: PointerEvent) -> Bool { @holder is some(held) and held != :pointer(event.id) }
 
-// The viewer takes over from the tour by touching the chart.
+// The viewer takes over from the tour by touching the chart. In the past, it takes a change.
 fn put_down(by: Holder, at: Vec2) {
-  end_tour()
+  if not @timeline.recording.is_looking_back() { end_tour() }
   @holder = by
   act(@hand.put_down(at))
 }

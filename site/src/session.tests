@@ -1,33 +1,11 @@
 // What the page keeps when it begins a new chart, and what it doesn't.
-import test_tabs { BrowserTab, becomes_true, css, wait }
+import test_tabs { becomes_true, css, wait }
 import ./chart { Link }
-import ./viewing { open_world, tap }
+import ./viewing { open_paused, play_for, rows, tap }
 
 with test_tabs
 
 const spit_bridge = Link { a: :mill, b: :dune }
-
-// The logbook's rows, newest first.
-fn rows(tab: BrowserTab) -> List<Text> {
-  tab.click("Logbook")
-  cells = tab.texts(css("td"))
-  tab.click("Close")
-  List.filled_by(cells.size / 5, row => cells[row * 5..row * 5 + 5].join(" | "))
-}
-
-fn open_paused() -> BrowserTab {
-  tab = open_world()
-  tab.click("Pause")
-  tab.click("Start over")
-  tab
-}
-
-// `time` is the world's own.
-fn play_for(tab: BrowserTab, time: Duration) {
-  tab.click("3×")
-  wait(time / 3)
-  tab.click("Pause")
-}
 
 test "the same cut can be compared after Start over, and the tour gives the cost of its own" {
   set_time_limit(12m)

@@ -23,10 +23,10 @@ pub fn Stage.new(window: Vec2) -> Stage {
 // any other. On a phone, the account has a row of its own.
 fn margins(window: Vec2) -> (Vec2, F32) {
   if window.y >= window.x {
-    return (vec2(0, 116), if window.x <= 480 { 182 } else { 146 })
+    return (vec2(0, 116), if window.x <= 480 { 228 } else { 189 })
   }
 
-  if window.y < 520 { (vec2(230, 0), 54) } else { (vec2(0, 80), 104) }
+  if window.y < 520 { (vec2(230, 8), 120) } else { (vec2(0, 80), 150) }
 }
 
 // Where a point of the chart is on the stage.

@@ -45,8 +45,21 @@ pub fn Timeline.caption(self) -> Caption? { @narration.at(@recording.shown_at())
 
 // ## Looking back
 
-pub fn Timeline.look_at(edit self, tick: Tick) { @recording.look_at(@recording.end_of(tick)) }
+// A tick beyond either end of the timeline stands for that end.
+pub fn Timeline.look_at(edit self, tick: Tick) {
+  @recording.look_at(@recording.end_of(tick.clamp(@recording.start, @present().network.now)))
+}
+
 pub fn Timeline.return_to_present(edit self) { @recording.look_at(@recording.now()) }
+
+// A pointer can't pick out one tick, so a drag catches on a whole second that's within a
+// two-hundredth of the timeline's length. Its two ends can always be reached.
+pub fn Timeline.drag_to(edit self, tick: Tick) {
+  (start, now) = (@recording.start, @present().network.now)
+  second = nearest_second(tick) * ticks_per_second
+  is_near = (second - tick).abs() * 200 <= now - start
+  @look_at(if is_near and start < tick < now { second } else { tick })
+}
 
 pub fn Timeline.how_long_ago(self) -> Text? {
   if not @recording.is_looking_back() { return none }
@@ -54,9 +67,8 @@ pub fn Timeline.how_long_ago(self) -> Text? {
   if ticks < ticks_per_second { "Less than a second ago" } else { "{in_seconds(ticks)} ago" }
 }
 
-fn in_seconds(ticks: Int) -> Text {
-  ((ticks + ticks_per_second / 2) / ticks_per_second).with_noun("second", "seconds")
-}
+fn nearest_second(ticks: Int) -> Int { (ticks + ticks_per_second / 2) / ticks_per_second }
+fn in_seconds(ticks: Int) -> Text { nearest_second(ticks).with_noun("second", "seconds") }
 
 pub fn Timeline.can_try_again(self, entry: Int) -> Bool { @marks.any(mark => mark.entry == entry) }
 

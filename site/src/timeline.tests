@@ -51,6 +51,16 @@ test "the middle of a count is shown again, and playing on from it adds nothing 
   expect line.marks.map(mark => (mark.before.tick, mark.deed)) == [(tick_at(15), :cut(spit_bridge))]
 }
 
+test "a drag catches on a nearby second, but can reach any other tick and both ends" {
+  var line = fresh()
+  play_to(edit line, 20)
+  line.tick()
+  for (to, reached) in [(594, 600), (606, 600), (607, 607), (0, 0), (1201, 1201)] {
+    line.drag_to(first_tick + to)
+    expect line.shown().network.now == first_tick + reached
+  }
+}
+
 test "the tour goes as it would with no timeline, though it's looked back on and watched again" {
   set_time_limit(2m)
   var line = Timeline(World(), Tour()), world = World(), playing = Tour()

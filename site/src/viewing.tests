@@ -21,6 +21,32 @@ pub fn open_world(size: Vec2 = window) -> BrowserTab {
   tab
 }
 
+pub fn open_paused(size: Vec2 = window) -> BrowserTab {
+  tab = open_world(size)
+  tab.click("Pause")
+  tab.click("Start over")
+  tab
+}
+
+// `time` is the world's own, in tenths of a second. A frame at 3× plays three of those.
+pub fn play_for(tab: BrowserTab, time: Duration) {
+  tenths = time.ms() / 100
+  for (speed, frames) in [("3×", tenths / 3), ("1×", tenths % 3)] {
+    tab.click(speed)
+    wait(100ms * frames)
+  }
+
+  tab.click("Pause")
+}
+
+// The logbook's rows, newest first.
+pub fn rows(tab: BrowserTab) -> List<Text> {
+  tab.click("Logbook")
+  cells = tab.texts(css("td"))
+  tab.click("Close")
+  List.filled_by(cells.size / 5, row => cells[row * 5..row * 5 + 5].join(" | "))
+}
+
 pub fn look(tab: BrowserTab) {
   tab.set_gpu_drawing(true)
   wait(100ms)
@@ -50,10 +76,16 @@ pub fn color_on(tab: BrowserTab, on_chart: Vec2, size: Vec2 = window) -> Color {
 }
 
 // How many of the points on a short, level line pass a test.
-pub fn count_across(tab: BrowserTab, middle: Vec2, reach: F32, passes: fn(Color) -> Bool) -> Int {
+pub fn count_across(
+  tab: BrowserTab,
+  middle: Vec2,
+  reach: F32,
+  passes: fn(Color) -> Bool,
+  size: Vec2 = window,
+) -> Int {
   var count = 0
   for step in -8..=8 {
-    if passes(color_on(tab, middle + vec2(F32(step) / 8 * reach, 0))) { count += 1 }
+    if passes(color_on(tab, middle + vec2(F32(step) / 8 * reach, 0), size)) { count += 1 }
   }
 
   count

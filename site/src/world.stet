@@ -20,7 +20,7 @@ import ./traffic { Traffic }
 
 // The world runs this long before it's shown, so that every junction knows the way. Parcels are
 // given a start too.
-const head_start = 24 * ticks_per_second
+pub const head_start = 24 * ticks_per_second
 
 // A ring that spreads from a change, for this many ticks.
 pub const ripple_time = 55

@@ -32,7 +32,7 @@ fn line_of(entry: Entry) -> Line {
 }
 
 pub view Log(on.close) {
-  live lines = session.world.logbook.entries.reversed().map(line_of)
+  live lines = session.logbook.entries.reversed().map(line_of)
   live columns = [
     column("cause", "What happened", width: 300),
     column("remedies", "Remedies", width: 200),

@@ -3,15 +3,17 @@ import ../lessons
 import ../session
 
 pub view Story() {
-  live caption = session.tour.map(playing => playing.caption(session.world))
-  live number = session.tour?.number
+  live caption = session.timeline.caption()
+  live has_tour = session.timeline.tour is not none
   live seen = session.world.reading()
 
   <div class="story">
     <div class="title">
       <h1>"Routes Leaning on Nothing"</h1>
-      if @number is some(number) {
-        <span>"Tour, {number + 1} of {lessons.all.size}"</span>
+      if @caption is some(caption) {
+        <span>"Tour, {caption.lesson + 1} of {lessons.all.size}"</span>
+      }
+      if @has_tour {
         <button class="plain" on.click={session.skip_lesson()}>"Next"</button>
         <button class="plain" on.click={session.end_tour()}>"Explore"</button>
       } else {
@@ -20,7 +22,7 @@ pub view Story() {
         </button>
       }
     </div>
-    <p class="caption" role="status">{@caption else ""}</p>
+    <p class="caption" role="status">{@caption?.text else ""}</p>
     <p class="summary" class.troubled={not @seen.is_calm()}>{@seen.summary()}</p>
   </div>
 }

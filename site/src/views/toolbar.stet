@@ -1,9 +1,10 @@
-// The row of tools along the bottom, and a line that says how to use the chosen one.
+// The timeline and the row of tools along the bottom, and a line on how to use the chosen tool.
 import icons { Drawing, Icon }
 import ../crosshair
 import ../scene/palette
 import ../session
 import ../tools { Tool }
+import ./scrubber { Scrubber }
 
 table icon_for(tool: Tool) -> Drawing {
   :cut               => icons.scissors
@@ -24,6 +25,7 @@ pub view Toolbar() {
 
   <footer>
     <p class="hint"><b>"{@chosen.label}. "</b>{@hint}</p>
+    <Scrubber/>
     <div class="tools panel" role="group" aria-label="Tools">
       for tool in Tool.all {
         tint = palette.of_tool(tool).to_srgb() * 255

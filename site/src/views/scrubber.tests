@@ -1,0 +1,133 @@
+// Going back, as it's done on the page.
+import shading { vec2 }
+import test_tabs { BrowserTab, css, wait }
+import ../chart { Link, Place }
+import ../viewing { color_on, look, open_paused, open_world, play_for, point_to, rows, tap }
+
+with test_tabs
+
+const spit_bridge = Link { a: :mill, b: :dune }
+
+fn account(tab: BrowserTab) -> Text {
+  figures = tab.texts(css(".account dd"))
+  "{figures[0]} = {figures[1..].join(" + ")}"
+}
+
+// How far across the slider its thumb is, at a share of the timeline.
+fn thumb_x(tab: BrowserTab, share: F64) -> F64 {
+  7.0 + (tab.bounding_box("Timeline").width - 14.0) * share
+}
+
+fn drag_to(tab: BrowserTab, share: F64) {
+  tab.point_at("Timeline", thumb_x(tab, 1.0), 28.0)
+  tab.pointer_down()
+  tab.point_at("Timeline", thumb_x(tab, share), 28.0)
+  tab.pointer_up()
+}
+
+fn belief_of(tab: BrowserTab, place: Place) -> Text {
+  point_to(tab, place.at())
+  tab.texts(css(".inspector p"))[0]
+}
+
+// ## Looking back
+
+test "a drag shows the middle of a count again, and watching it changes nothing" {
+  set_time_limit(12m)
+  tab = open_paused()
+  play_for(tab, 15s)
+  tap(tab, spit_bridge.middle())
+  play_for(tab, 45s)
+  entry = "Cut Mill–Dune | None | 27 | 2 | 23"
+  expect account(tab) == "595 = 556 + 16 + 23" and rows(tab) == [entry]
+  mark = tab.bounding_box(css(".mark"))
+  expect (mark.x + mark.width / 2.0 - tab.bounding_box("Timeline").x - thumb_x(tab, 0.25)).abs()
+    < 2.0
+  graph = tab.attribute(css(".loop-times"), "d")
+
+  tab.click("Play")
+  drag_to(tab, 0.5)
+  wait(1s)
+  expect tab.is_visible("30 seconds ago") and tab.is_visible("Play")
+  expect account(tab) == "305 = 278 + 23 + 4" and rows(tab) == [entry]
+  expect tab.has_text(css(".summary"), "1 loop.")
+    and tab.attribute(css(".loop-times"), "d") != graph
+  expect belief_of(tab, :dune) == "It believes it's 10 hops away, by Marram."
+  expect belief_of(tab, :marram) == "It believes it's 11 hops away, by Shingle."
+  look(tab)
+  ground = color_on(tab, Place.dune.at() + vec2(0, -3.4))
+  expect ground.r > ground.g + 30
+
+  tap(tab, Place.marram.at())
+  expect tab.is_visible("30 seconds ago")
+  play_for(tab, 30s)
+  expect account(tab) == "595 = 556 + 16 + 23" and tab.attribute(css(".loop-times"), "d") == graph
+  play_for(tab, 15s)
+  expect account(tab) == "726 = 687 + 16 + 23" and rows(tab) == [entry]
+  expect tab.count(css(".timeline.past")) == 0
+}
+
+test "a finger and the keys move along the timeline, and a new chart has an empty one" {
+  set_time_limit(12m)
+  tab = open_paused(vec2(390, 800))
+  play_for(tab, 30s)
+  tab.finger_down("Timeline", thumb_x(tab, 1.0), 28.0)
+  for (share, ago) in [(0.8, "6 seconds ago"), (0.5, "15 seconds ago")] {
+    tab.finger_move("Timeline", thumb_x(tab, share), 28.0)
+    expect tab.is_visible(ago)
+  }
+
+  tab.finger_up()
+  for (key, ago) in [("left", 16), ("pageup", 6), ("right", 5), ("home", 30), ("pagedown", 30)] {
+    tab.press_in("Timeline", key)
+    expect tab.is_visible("{ago} seconds ago")
+  }
+
+  tab.press("end")
+  expect tab.attribute("Timeline", "aria-valuetext") == "Now"
+  for button in ["Now", "Start over", "Take the tour"] {
+    play_for(tab, 2s)
+    tab.press_in("Timeline", "left")
+    expect tab.is_visible("1 second ago")
+    tab.click(button)
+    expect tab.count(css(".timeline.past")) == 0
+    expect tab.texts(css(".times time")) == ["0:00", if button == "Now" { "0:32" } else { "0:00" }]
+  }
+}
+
+// The captions from here to lesson 3, each with the account that it first appears with.
+fn captions_until_lesson_3(tab: BrowserTab) -> List<(Text, Text)> {
+  var seen = List<(Text, Text)>()
+  while not tab.is_visible("Tour, 3 of 8") {
+    wait(100ms)
+    caption = tab.texts(css(".caption"))[0]
+    if seen.last()?.0 != caption { seen.push((caption, account(tab))) }
+  }
+
+  seen
+}
+
+test "the tour goes on after a look back into lesson 1, as if there had been none" {
+  set_time_limit(12m)
+  tab = open_world()
+  var outcomes = List<(List<(Text, Text)>, List<Text>)>()
+  for looks_back in [false, true] {
+    tab.reload()
+    wait(100ms)
+    for button in ["Explore", "Take the tour"] { tab.click(button) }
+    play_for(tab, 51s)
+    expect tab.is_visible("Tour, 2 of 8") and tab.has_text(css(".caption"), "no echo to believe")
+    if looks_back {
+      drag_to(tab, 15.0 / 51.0)
+      tap(tab, Place.marram.at())
+      expect tab.is_visible("36 seconds ago") and tab.has_text(css(".summary"), "1 loop.")
+      expect tab.is_visible("Tour, 1 of 8") and tab.has_text(css(".caption"), "The bridge is gone")
+      play_for(tab, 36s)
+    }
+
+    tab.click("3×")
+    outcomes.push((captions_until_lesson_3(tab), rows(tab)))
+  }
+
+  expect outcomes[0] == outcomes[1] and outcomes[0].1.size == 2
+}
