@@ -39,6 +39,14 @@ main > footer {
 .hint { margin: 0; color: var(--faint); font-size: 0.9rem; text-align: center; text-shadow: 0 1px 6px #000; }
 .hint b { color: var(--ink); font-weight: 600; }
 
+/* Notices have two lines, which is as much room as the hint leaves. A longer list scrolls. */
+.notices { display: flex; flex-wrap: wrap; justify-content: center; gap: 0 22px; max-height: 32px; overflow-y: auto; scrollbar-width: thin; font-size: 0.87rem; line-height: 16px; text-align: center; text-shadow: 0 1px 6px #000; pointer-events: auto; }
+.notices div { display: contents; }
+.notices p { margin: 0; }
+.announcement { color: #ffe2a0; }
+.notices:not(:has(p)) { position: absolute; }
+footer:has(.notices p) .hint { display: none; }
+
 .timeline {
   display: flex;
   align-items: center;
@@ -121,6 +129,7 @@ h1 { margin: 0; font-size: 1.45rem; font-weight: 500; font-style: italic; color:
 .labels span { position: fixed; translate: -50% -50%; white-space: nowrap; pointer-events: none; color: var(--faint); }
 .island { font: italic 0.95rem var(--font-heading); letter-spacing: 0.06em; opacity: 0.75; }
 .crosshair svg { display: block; width: 36px; height: 36px; color: #fff; stroke-width: 1.3; filter: drop-shadow(0 0 2px #000); }
+.ring { box-sizing: border-box; aspect-ratio: 1; border: 2px dashed #fff; border-radius: 50%; filter: drop-shadow(0 0 2px #000); }
 .pile { font-size: 0.85rem; }
 .pile b { font-size: 1.15rem; font-variant-numeric: tabular-nums; }
 
@@ -240,7 +249,8 @@ dialog.help { width: min(42rem, 94vw); max-width: none; }
   main > header { inset: 8px auto 56px 10px; flex-direction: column; width: 240px; }
   .instruments { align-items: start; }
   .hint { display: none; }
-  .timeline { justify-self: end; width: calc(100% - 256px); }
+  .timeline, .notices { justify-self: end; width: calc(100% - 256px); }
+  .notices { max-height: 28px; font-size: 0.76rem; line-height: 14px; }
   .island { display: none; }
 }
 
@@ -252,6 +262,7 @@ dialog.help { width: min(42rem, 94vw); max-width: none; }
   .title button { padding: 2px 7px; }
   .account dd { font-size: 0.85rem; }
   .controls .slow { display: none; }
+  .notices { max-height: 40px; }
   .past .times { justify-content: center; }
   .past .times > time { display: none; }
 }

@@ -1,7 +1,8 @@
 import test_tabs { BoundingBox, becomes_true, css, open_tab, wait }
 import ./chart { Link, Place }
 import ./viewing {
-  Color, color_on, count_across, look, open_world, point_to, run_frames, tap, twin_world, window,
+  Color, color_on, count_across, disc_of, is_inside, look, open_world, point_to, run_frames, tap,
+  twin_world, window,
 }
 import ./scene/pile { Pile }
 import ./scene/pulses
@@ -448,12 +449,6 @@ test "resting on a junction shows what it has heard, and the truth if it's wrong
   expect tab.texts(css(".truth")) == ["In truth, there's no way."]
 }
 
-// The square that a junction's disc fills.
-fn disc_of(place: Place, stage: Stage) -> BoundingBox {
-  (at, radius) = (stage.to_window(place.at()).to_f64(), F64(stage.junction_radius() * stage.scale))
-  BoundingBox { x: at.x - radius, y: at.y - radius, width: radius * 2.0, height: radius * 2.0 }
-}
-
 test "Teasel's card hides none of its neighbors, which are named for as long as it's open" {
   set_time_limit(12m)
   tab = open_world()
@@ -474,10 +469,6 @@ fn gap_between(a: BoundingBox, b: BoundingBox) -> F64 {
   across = max(max(a.x - b.x - b.width, b.x - a.x - a.width), 0.0)
   down = max(max(a.y - b.y - b.height, b.y - a.y - a.height), 0.0)
   (across * across + down * down).sqrt()
-}
-
-fn is_inside(box: BoundingBox, size: shading.Vec2) -> Bool {
-  0.0 <= box.x <= F64(size.x) - box.width and 0.0 <= box.y <= F64(size.y) - box.height
 }
 
 fn is_card_whole(tab: test_tabs.BrowserTab, size: shading.Vec2) -> Bool {

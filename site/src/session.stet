@@ -1,5 +1,6 @@
 // The page's state. The world lives here and not with the GPU's things, so it outlasts a lost GPU.
 import shading { Vec2, vec2 }
+import ./changes { Change }
 import ./crosshair
 import ./deed { Deed }
 import ./hand { Hand }
@@ -27,6 +28,10 @@ pub var stage = Stage(vec2(960, 600))
 pub var speed = Speed.normal
 pub var is_paused = false
 
+// The junctions that changed at a stop are only pointed out while the viewer is stepping.
+var has_stepped = false
+pub live changes: List<Change> = if @has_stepped { @timeline.changes() } else { [] }
+
 // The crosshair is only shown while it's what moves the hand.
 pub var crosshair_at = crosshair.start
 pub var is_aiming = false
@@ -43,8 +48,10 @@ pub fn resize(window: Vec2) {
   if fitted != @stage { @stage = fitted }
 }
 
-pub fn start_over() {
-  @timeline = Timeline(@timeline.present().started_over(), none)
+pub fn start_over() { begin_chart(none) }
+
+fn begin_chart(take guide: Tour?) {
+  (@timeline, @has_stepped) = (Timeline(@timeline.present().started_over(), guide), false)
 }
 
 fn act(deeds: [Deed]) {
@@ -55,7 +62,8 @@ fn act(deeds: [Deed]) {
 
 // The lessons count on the chart as it was, so the tour begins on a new one.
 pub fn start_tour() {
-  (@timeline, @is_paused) = (Timeline(@timeline.present().started_over(), Tour()), false)
+  begin_chart(Tour())
+  @is_paused = false
 }
 
 pub fn end_tour() { @timeline.end_tour() }
@@ -77,6 +85,7 @@ pub fn pass_time(seconds: F64) {
 }
 
 fn tick() {
+  @has_stepped = false
   act(@hand.hold(@timeline.shown()))
   @timeline.tick()
 }
@@ -84,7 +93,10 @@ fn tick() {
 // ## Going back
 
 // A stroke that went on at another moment would change the past by accident.
-fn leave_moment() { @hand.drop_stroke() }
+fn leave_moment() {
+  @hand.drop_stroke()
+  @has_stepped = false
+}
 
 pub fn drag_to(tick: Tick) {
   pause()
@@ -96,6 +108,22 @@ pub fn look_by(ticks: Int) {
   pause()
   leave_moment()
   @timeline.look_at(@world.network.now + ticks)
+}
+
+pub fn step_back() {
+  begin_step()
+  @timeline.step_back()
+}
+
+pub fn step_forward() {
+  begin_step()
+  @timeline.step_forward()
+}
+
+fn begin_step() {
+  pause()
+  leave_moment()
+  @has_stepped = true
 }
 
 pub fn return_to_present() {

@@ -1,6 +1,7 @@
 // What the page's tests share: a tab with a GPU, and ways to look at places on the chart.
 import shading { Vec2, vec2 }
-import test_tabs { BrowserTab, css, open_blank_tab, wait }
+import test_tabs { BoundingBox, BrowserTab, css, open_blank_tab, wait }
+import ./chart { Place }
 import ./stage { Stage }
 import ./world { World }
 
@@ -101,4 +102,14 @@ pub fn tap(tab: BrowserTab, on_chart: Vec2) {
   tab.pointer_down()
   tab.pointer_up()
   point_to(tab, open_sea)
+}
+
+// The square that a junction's disc fills.
+pub fn disc_of(place: Place, stage: Stage) -> BoundingBox {
+  (at, radius) = (stage.to_window(place.at()).to_f64(), F64(stage.junction_radius() * stage.scale))
+  BoundingBox { x: at.x - radius, y: at.y - radius, width: radius * 2.0, height: radius * 2.0 }
+}
+
+pub fn is_inside(box: BoundingBox, size: Vec2) -> Bool {
+  0.0 <= box.x <= F64(size.x) - box.width and 0.0 <= box.y <= F64(size.y) - box.height
 }

@@ -1,4 +1,5 @@
-// What lies over the chart: the islands' names, the count beside the pile, and the crosshair.
+// What lies over the chart: the islands' names, the count beside the pile, the rings round the
+// junctions that changed at a stop, and the crosshair.
 import icons { Icon }
 import shading { Vec2, vec2 }
 import ../chart { Island }
@@ -6,6 +7,9 @@ import ../session
 
 pub view Labels() {
   live landed = session.world.traffic.landed()
+
+  // A ring goes outside the remedies' marks.
+  live ring_width = (session.stage.junction_radius() + 2.8) * 2 * session.stage.scale
 
   <div class="labels">
     if not session.stage.is_turned {
@@ -21,6 +25,15 @@ pub view Labels() {
     >
       <b>{@landed.with_commas()}</b>" in the pile"
     </Label>
+    for change in session.changes key change.place.name {
+      <Label
+        at={session.stage.to_window(change.place.at())}
+        class="ring"
+        style.width="{@ring_width}px"
+      >
+        ""
+      </Label>
+    }
     if session.is_aiming {
       <Label at={session.stage.to_window(session.crosshair_at)} class="crosshair">
         <Icon name={icons.crosshair}/>

@@ -1,4 +1,5 @@
 // The timeline, with a mark for each edit, and the buttons that move along it.
+import icons { Icon }
 import ../rules/announcement { Tick, ticks_per_second }
 import ../session
 import ../world { head_start }
@@ -35,6 +36,27 @@ pub view Scrubber() {
   live marks = session.timeline.marks
 
   <div class="timeline panel" class.past={@ago is not none} role="group" aria-label="Going back">
+    <button
+      class="plain"
+      aria-label="Step back"
+      aria-disabled={not session.timeline.can_step_back()}
+      data-tip="Step back"
+      data-tip-keys=","
+      data-tip-side="bottom"
+      on.click={session.step_back()}
+    >
+      <Icon name={icons.step_back}/>
+    </button>
+    <button
+      class="plain"
+      aria-label="Step forward"
+      data-tip="Step forward"
+      data-tip-keys="."
+      data-tip-side="bottom"
+      on.click={session.step_forward()}
+    >
+      <Icon name={icons.step_forward}/>
+    </button>
     <div class="track">
       <div class="times">
         <time>{clock(@start, session.is_paused)}</time>
@@ -74,7 +96,7 @@ pub view Scrubber() {
       aria-disabled={@ago is none}
       data-tip="Return to the present"
       data-tip-keys="End"
-      data-tip-side="top"
+      data-tip-side="bottom"
       on.click={session.return_to_present()}
     >
       "Now"

@@ -2,7 +2,10 @@
 import shading { vec2 }
 import test_tabs { BrowserTab, css, wait }
 import ../chart { Link, Place }
-import ../viewing { color_on, look, open_paused, open_world, play_for, point_to, rows, tap }
+import ../stage { Stage }
+import ../viewing {
+  color_on, disc_of, look, open_paused, open_world, play_for, point_to, rows, tap, window,
+}
 
 with test_tabs
 
@@ -130,4 +133,97 @@ test "the tour goes on after a look back into lesson 1, as if there had been non
   }
 
   expect outcomes[0] == outcomes[1] and outcomes[0].1.size == 2
+}
+
+// ## Stepping
+
+fn ringed(tab: BrowserTab) -> List<Place> {
+  rings = tab.bounding_boxes(css(".ring"))
+  Place.all.filter(place => rings.any(ring => ring.overlaps(disc_of(place, Stage(window)))))
+}
+
+// The time of the moment that's shown, and what's listed there.
+fn stop_shown(tab: BrowserTab) -> List<Text> {
+  [tab.texts(css(".times time"))[1]] + tab.texts(css(".change"))
+}
+
+test "steps go to each side of a cut and through its count, and ring and list what changed" {
+  set_time_limit(12m)
+  tab = open_paused()
+  play_for(tab, 15s)
+  tap(tab, spit_bridge.middle())
+  tab.click("Step back")
+  expect account(tab) == "165 = 146 + 19 + 0" and stop_shown(tab) == ["0:15"]
+  expect belief_of(tab, :dune) == "It believes it's 2 hops away, by Mill."
+  for (time, is_start) in [("0:05", "false"), ("0:00", "true"), ("0:00", "true")] {
+    tab.press(",")
+    expect stop_shown(tab) == [time] and tab.attribute("Step back", "aria-disabled") == is_start
+  }
+
+  for button in ["Now", "Play"] { tab.click(button) }
+  for (time, place, change) in [
+    ("0:16.82", Place.marram, "Marram: was 3 by Dune, now 5 by Dune"),
+    ("0:18.63", :shingle, "Shingle: was 4 by Marram, now 6 by Marram"),
+    ("0:18.67", :dune, "Dune: was 4 by Marram, now 6 by Marram"),
+  ] {
+    tab.click("Step forward")
+    wait(200ms)
+    expect stop_shown(tab) == [time, change] and ringed(tab) == [place]
+  }
+
+  for _ in 3..29 { tab.press(".") }
+  expect stop_shown(tab) == ["0:41.62", "Marram: was 15 by Dune, now no way"]
+  tab.press(".")
+  expect stop_shown(tab) == ["0:51.62"] and tab.count(css(".ring")) == 0
+
+  entries = rows(tab)
+  for _ in 0..30 { tab.press(",") }
+  expect stop_shown(tab) == ["0:15", "Dune: was 2 by Mill, now 4 by Marram"]
+  expect ringed(tab) == [:dune] and rows(tab) == entries
+  play_for(tab, 100ms)
+  expect tab.count(css(".ring")) == 0
+}
+
+// ## Changing the past
+
+const tripod_bridge = Link { a: :well, b: :anvil }
+
+fn paint(tab: BrowserTab, brush: Str, island: chart.Island) {
+  tab.click(brush)
+  for place in Place.all.filter(place => place.island == island) { tap(tab, place.at()) }
+}
+
+test "a cut in the past takes the place of a later one, and a painting announces it" {
+  set_time_limit(12m)
+  tab = open_paused()
+  play_for(tab, 15s)
+  tap(tab, spit_bridge.middle())
+  play_for(tab, 15s)
+  drag_to(tab, 1.0 / 3.0)
+  tap(tab, tripod_bridge.middle())
+  play_for(tab, 1m)
+  expect tab.count(css(".mark")) == 1 and account(tab) == "681 = 629 + 19 + 33"
+  expect belief_of(tab, :dune) == "It believes it's 2 hops away, by Mill."
+  expect rows(tab)
+    == ["Cut Well–Anvil | None | 27 | 3 | 33", "Cut Mill–Dune (interrupted) | None | 15 | 2 | 4"]
+
+  drag_to(tab, 0.1)
+  paint(tab, "Hold-down", :tripod)
+  expect tab.texts(css(".announcement")) == ["Cut Well–Anvil comes in 3 seconds"]
+  tab.click("Cut")
+  tap(tab, spit_bridge.middle())
+  expect tab.count(css(".announcement")) == 0
+}
+
+test "a stroke that's under way doesn't follow a step into the past" {
+  set_time_limit(12m)
+  tab = open_paused()
+  play_for(tab, 3s)
+  tab.click("Split horizon")
+  point_to(tab, Place.point.at())
+  tab.pointer_down()
+  tab.press(",")
+  point_to(tab, Place.dune.at())
+  tab.pointer_up()
+  expect tab.is_visible("3 seconds ago")
 }

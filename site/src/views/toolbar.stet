@@ -4,6 +4,7 @@ import ../crosshair
 import ../scene/palette
 import ../session
 import ../tools { Tool }
+import ./notices { Notices }
 import ./scrubber { Scrubber }
 
 table icon_for(tool: Tool) -> Drawing {
@@ -25,6 +26,7 @@ pub view Toolbar() {
 
   <footer>
     <p class="hint"><b>"{@chosen.label}. "</b>{@hint}</p>
+    <Notices/>
     <Scrubber/>
     <div class="tools panel" role="group" aria-label="Tools">
       for tool in Tool.all {

@@ -1,0 +1,13 @@
+// What the timeline has to say. It takes the place of the tool's hint, so it covers no junction.
+import ../session
+
+pub view Notices() {
+  <div class="notices">
+    <div role="status">
+      for change in session.changes key change.place.name { <p class="change">{change.text()}</p> }
+    </div>
+    if session.timeline.announcement() is some(announcement) {
+      <p class="announcement">{announcement}</p>
+    }
+  </div>
+}
