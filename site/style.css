@@ -44,6 +44,7 @@ main > footer {
 .notices div { display: contents; }
 .notices p { margin: 0; }
 .announcement { color: #ffe2a0; }
+.rushed { color: #ff9db4; }
 .notices:not(:has(p)) { position: absolute; }
 footer:has(.notices p) .hint { display: none; }
 
@@ -145,7 +146,14 @@ dialog h2 { font-weight: 500; font-style: italic; font-size: 1.4rem; color: #ffe
 dialog h2:focus-visible { outline: none; }
 
 dialog.logbook { width: min(64rem, 94vw); max-width: none; }
-.logbook td { white-space: normal; }
+.logbook td, .logbook th, .logbook th * { white-space: normal; }
+.logbook th button { line-height: 1.15; text-align: inherit; }
+
+/* At this width the table's rows become cards, which have a heading for every cell but the first. */
+@media (max-width: 48rem) {
+  .logbook td.cause::before { content: "What happened"; display: block; color: var(--faint); font-size: 0.87rem; font-weight: 400; }
+}
+
 dialog.help { width: min(42rem, 94vw); max-width: none; }
 .help dl.shortcuts { columns: 3; gap: 0 24px; margin-top: 14px; font-size: 0.85rem; }
 

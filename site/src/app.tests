@@ -327,7 +327,8 @@ test "the page says what a cut is doing, and the logbook says what it cost" {
 
   tab.click("Logbook")
   (seconds, dropped) = (twin.logbook.entries[0].seconds(), twin.traffic.post.dropped)
-  expect tab.texts(css("td")) == ["Cut Mill–Dune", "None", "{seconds}", "2", "{dropped}"]
+  expect tab.texts(css("td"))
+    == ["Cut Mill–Dune", "None", "{seconds}", "2", "{dropped}", "Try again"]
 }
 
 test "the summary tells of a loop as soon as it's made or broken, though no tick has passed" {
@@ -381,7 +382,7 @@ test "no cause or remedy in a full logbook is cut off, in a window of any width"
   wait(100ms)
   tab.click("Pause")
   tab.click("Logbook")
-  for width in [320, 390, 560, 640, 700, 768, 820, 900, 1000, 1100, 1920] {
+  for width in [320, 390, 560, 640, 700, 768, 769, 820, 900, 1000, 1100, 1920] {
     tab.resize(width, 700)
     wait(200ms)
     expect tab.texts(css("td"))[1]
@@ -396,7 +397,17 @@ test "no cause or remedy in a full logbook is cut off, in a window of any width"
     frame = tab.bounding_box(css("dialog"))
     cells = tab.bounding_boxes(css("td:nth-child(-n + 2)"))
     expect cells.size == 100
-    expect cells.all(cell => frame.x <= cell.x <= frame.x + frame.width - cell.width)
+    expect tab.count(css("td button")) == 50 and not tab.overflows_horizontally(css("dialog"))
+    for cell in tab.bounding_boxes(css("td, td button")) {
+      expect frame.x <= cell.x <= frame.x + frame.width - cell.width
+    }
+
+    // A narrower window has cards, with the headings beside the figures.
+    if width > 768 {
+      expect not tab.overflows_horizontally(css("th:nth-child(-n + 5) *"))
+      expect tab.texts(css("th:nth-child(-n + 5)"))
+        == ["What happened", "Remedies", "Seconds to settle", "Longest loop", "Parcels dropped"]
+    }
   }
 }
 

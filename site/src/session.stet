@@ -28,9 +28,11 @@ pub var stage = Stage(vec2(960, 600))
 pub var speed = Speed.normal
 pub var is_paused = false
 
-// The junctions that changed at a stop are only pointed out while the viewer is stepping.
-var has_stepped = false
-pub live changes: List<Change> = if @has_stepped { @timeline.changes() } else { [] }
+// How the viewer came to the tick that's shown, if that calls for a notice.
+type Arrival = step | rushed_retry
+var arrival: Arrival? = none
+pub live changes: List<Change> = if @arrival == :step { @timeline.changes() } else { [] }
+pub live is_rushed = @arrival == :rushed_retry
 
 // The crosshair is only shown while it's what moves the hand.
 pub var crosshair_at = crosshair.start
@@ -51,7 +53,7 @@ pub fn resize(window: Vec2) {
 pub fn start_over() { begin_chart(none) }
 
 fn begin_chart(take guide: Tour?) {
-  (@timeline, @has_stepped) = (Timeline(@timeline.present().started_over(), guide), false)
+  (@timeline, @arrival) = (Timeline(@timeline.present().started_over(), guide), none)
 }
 
 fn act(deeds: [Deed]) {
@@ -85,7 +87,7 @@ pub fn pass_time(seconds: F64) {
 }
 
 fn tick() {
-  @has_stepped = false
+  @arrival = none
   act(@hand.hold(@timeline.shown()))
   @timeline.tick()
 }
@@ -95,7 +97,7 @@ fn tick() {
 // A stroke that went on at another moment would change the past by accident.
 fn leave_moment() {
   @hand.drop_stroke()
-  @has_stepped = false
+  @arrival = none
 }
 
 pub fn drag_to(tick: Tick) {
@@ -123,7 +125,13 @@ pub fn step_forward() {
 fn begin_step() {
   pause()
   leave_moment()
-  @has_stepped = true
+  @arrival = :step
+}
+
+pub fn try_again(entry: Int) {
+  pause()
+  leave_moment()
+  if not @timeline.try_again(entry) { @arrival = :rushed_retry }
 }
 
 pub fn return_to_present() {

@@ -40,10 +40,10 @@ pub fn play_for(tab: BrowserTab, time: Duration) {
   tab.click("Pause")
 }
 
-// The logbook's rows, newest first.
+// The logbook's rows, newest first, without their buttons.
 pub fn rows(tab: BrowserTab) -> List<Text> {
   tab.click("Logbook")
-  cells = tab.texts(css("td"))
+  cells = tab.texts(css("td:nth-child(-n + 5)"))
   tab.click("Close")
   List.filled_by(cells.size / 5, row => cells[row * 5..row * 5 + 5].join(" | "))
 }

@@ -13,6 +13,7 @@ data Line {
   seconds: Int,
   longest_loop: Int,
   dropped: Int,
+  can_try_again: Bool,
 }
 
 Line is fields.Fields
@@ -28,19 +29,26 @@ fn line_of(entry: Entry) -> Line {
     seconds: entry.seconds(),
     longest_loop: entry.longest_loop,
     dropped: entry.dropped,
+    can_try_again: session.timeline.can_try_again(entry.number),
   }
 }
 
 pub view Log(on.close) {
   live lines = session.logbook.entries.reversed().map(line_of)
   live columns = [
-    column("cause", "What happened", width: 300),
-    column("remedies", "Remedies", width: 200),
-    column("seconds", "Seconds to settle", numeric: true),
-    column("longest_loop", "Longest loop", numeric: true),
-    column("dropped", "Parcels dropped", numeric: true),
+    column("cause", "What happened", cell_class: "cause"),
+    column("remedies", "Remedies", width: 132),
+    column("seconds", "Seconds to settle", width: 108, numeric: true),
+    column("longest_loop", "Longest loop", width: 102, numeric: true),
+    column("dropped", "Parcels dropped", width: 104, numeric: true),
+    data_table.actions_column("Try again", width: 100),
   ]
   live table = data_table.table(@lines, line => "{line.number}", @columns, is_paged: false)
+
+  fn try_again(entry: Int) {
+    session.try_again(entry)
+    on.close()
+  }
 
   <dialog.Dialog aria-label="Logbook" class="logbook" on.close={on.close()}>
     <h2 tabindex="-1" autofocus>"Logbook"</h2>
@@ -48,7 +56,15 @@ pub view Log(on.close) {
       table={@table}
       label="Cuts"
       empty="Cut a link, and what it costs is written here."
-    />
+    >
+      view cell(line, field) {
+        if field != "actions" {
+          "{@table.cell_text(line, field)}"
+        } else if line.can_try_again {
+          <button class="small" on.click={try_again(line.number)}>"Try again"</button>
+        }
+      }
+    </data_table.Table>
     <footer><button on.click={on.close()}>"Close"</button></footer>
   </dialog.Dialog>
 }

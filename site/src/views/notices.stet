@@ -5,6 +5,9 @@ pub view Notices() {
   <div class="notices">
     <div role="status">
       for change in session.changes key change.place.name { <p class="change">{change.text()}</p> }
+      if session.is_rushed {
+        <p class="rushed">"This close, a remedy may not take hold in time."</p>
+      }
     </div>
     if session.timeline.announcement() is some(announcement) {
       <p class="announcement">{announcement}</p>

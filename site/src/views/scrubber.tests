@@ -1,6 +1,6 @@
 // Going back, as it's done on the page.
 import shading { vec2 }
-import test_tabs { BrowserTab, css, wait }
+import test_tabs { BrowserTab, css, role, wait }
 import ../chart { Link, Place }
 import ../stage { Stage }
 import ../viewing {
@@ -188,6 +188,14 @@ test "steps go to each side of a cut and through its count, and ring and list wh
 
 const tripod_bridge = Link { a: :well, b: :anvil }
 
+// What each of the logbook's rows has in its last column, newest first.
+fn buttons(tab: BrowserTab) -> List<Text> {
+  tab.click("Logbook")
+  found = tab.texts(css("td:nth-child(6)"))
+  tab.click("Close")
+  found
+}
+
 fn paint(tab: BrowserTab, brush: Str, island: chart.Island) {
   tab.click(brush)
   for place in Place.all.filter(place => place.island == island) { tap(tab, place.at()) }
@@ -206,6 +214,7 @@ test "a cut in the past takes the place of a later one, and a painting announces
   expect belief_of(tab, :dune) == "It believes it's 2 hops away, by Mill."
   expect rows(tab)
     == ["Cut Well–Anvil | None | 27 | 3 | 33", "Cut Mill–Dune (interrupted) | None | 15 | 2 | 4"]
+  expect buttons(tab) == ["Try again", ""]
 
   drag_to(tab, 0.1)
   paint(tab, "Hold-down", :tripod)
@@ -226,4 +235,117 @@ test "a stroke that's under way doesn't follow a step into the past" {
   point_to(tab, Place.dune.at())
   tab.pointer_up()
   expect tab.is_visible("3 seconds ago")
+}
+
+// ## Trying again
+
+fn try_again(tab: BrowserTab) {
+  for button in ["Logbook", "Try again"] { tab.click(button) }
+}
+
+test "Try again repeats a cut, a pouring and a mend under the remedy that's painted" {
+  set_time_limit(12m)
+  tab = open_paused()
+  play_for(tab, 15s)
+  tap(tab, spit_bridge.middle())
+  play_for(tab, 2s)
+  tab.click("Parcels")
+  for _ in 0..10 { tap(tab, Place.point.at()) }
+  play_for(tab, 43s)
+  tab.click("Cut")
+  tap(tab, spit_bridge.middle())
+  play_for(tab, 15s)
+
+  tab.click("Play")
+  try_again(tab)
+  expect tab.count(css("dialog")) == 0 and tab.is_visible("Play") and tab.count(css(".rushed")) == 0
+  paint(tab, "Split horizon", :spit)
+  play_for(tab, 70s)
+  expect account(tab) == "732 = 702 + 17 + 13" and tab.count(css(".mark")) == 2
+  expect rows(tab)
+    == ["Cut Mill–Dune | Split horizon | 6 | 0 | 13", "Cut Mill–Dune | None | 27 | 2 | 33"]
+}
+
+test "Try again warns of a timeline that's too short, and goes once the cut is five minutes old" {
+  set_time_limit(12m)
+  tab = open_paused()
+  tap(tab, spit_bridge.middle())
+  play_for(tab, 1m)
+  try_again(tab)
+  expect tab.is_visible("60 seconds ago")
+    and tab.has_text(css(".rushed"), "a remedy may not take hold in time")
+  expect belief_of(tab, :dune) == "It believes it's 2 hops away, by Mill."
+  paint(tab, "Split horizon", :spit)
+  play_for(tab, 1m)
+  expect tab.count(css(".rushed")) == 0 and buttons(tab) == ["Try again", ""]
+  expect rows(tab)
+    == ["Cut Mill–Dune | Split horizon | 11 | 2 | 13", "Cut Mill–Dune | None | 25 | 2 | 28"]
+
+  play_for(tab, 5m)
+  expect tab.texts(css(".times time")) == ["1:00", "6:00"] and buttons(tab) == ["", ""]
+}
+
+fn press_all(tab: BrowserTab, keys: Str) {
+  for key in keys.words() { tab.press(key) }
+}
+
+fn tab_to(tab: BrowserTab, target: Str, key: Str = "tab") {
+  for _ in 0..30 {
+    if tab.is_focused(target) { return }
+    tab.press(key)
+  }
+
+  expect tab.is_focused(target)
+}
+
+fn play_by_keys(tab: BrowserTab, time: Duration) {
+  tab.press("p")
+  wait(time)
+  tab.press("p")
+}
+
+fn try_again_by_keys(tab: BrowserTab) {
+  for button in ["Logbook", "Try again"] {
+    tab_to(tab, role(:button, button))
+    tab.press("enter")
+  }
+}
+
+// The crosshair begins and ends between Well and Anvil, and the stroke reaches the whole Tripod.
+fn paint_tripod_by_keys(tab: BrowserTab, brush_key: Str) {
+  tab_to(tab, css("canvas"), "shift+tab")
+  press_all(tab, "{brush_key} shift+left")
+  tab.key_down("space")
+  press_all(tab, "shift+left shift+left left")
+  tab.key_up("space")
+  press_all(tab, "right shift+right shift+right shift+right")
+}
+
+test "by the keys alone, one cut is tried under no remedy, split horizon and poison reverse" {
+  set_time_limit(12m)
+  tab = open_world()
+  tab.press("p")
+  tab_to(tab, role(:button, "Start over"))
+  tab.press("enter")
+  play_by_keys(tab, 15s)
+  tab_to(tab, css("canvas"), "shift+tab")
+  press_all(tab, "shift+left shift+left shift+left right down down down space")
+  play_by_keys(tab, 75s)
+
+  try_again_by_keys(tab)
+  expect tab.is_visible("85 seconds ago") and account(tab) == "58 = 43 + 15 + 0"
+  paint_tripod_by_keys(tab, "5")
+  expect tab.is_visible("Cut Well–Anvil comes in 10 seconds")
+  play_by_keys(tab, 85s)
+  expect account(tab).ends_with(" + 63")
+
+  try_again_by_keys(tab)
+  paint_tripod_by_keys(tab, "6")
+  play_by_keys(tab, 85s)
+  expect buttons(tab) == ["Try again", "", ""]
+    and rows(tab) == [
+      "Cut Well–Anvil | Poison reverse | 21 | 3 | 12",
+      "Cut Well–Anvil | Split horizon | 53 | 3 | 63",
+      "Cut Well–Anvil | None | 28 | 3 | 29",
+    ]
 }
