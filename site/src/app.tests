@@ -679,6 +679,9 @@ test "the keys choose a tool and pause, and the help explains the picture" {
   expect tab.is_visible("Tour, 2 of 8")
   tab.click("Help")
   expect tab.has_text(css("dialog"), "are loops in those arrows")
+  for words in ["The timeline has", "Changing the past makes", "Try again in", "Step forward"] {
+    expect tab.has_text(css("dialog"), words)
+  }
 }
 
 test "each dialog opens at its heading, in any window, however long it is" {

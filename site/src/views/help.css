@@ -1,6 +1,7 @@
 ul { display: grid; gap: 10px; margin: 0; padding: 0; list-style: none; }
 li { display: grid; grid-template-columns: 30px 1fr; align-items: center; gap: 12px; margin: 0; color: var(--faint); }
 p { margin-top: 14px; color: var(--faint); }
+h3 { margin: 18px 0 0; font-size: 1.15rem; font-weight: 500; font-style: italic; color: #ffe2a0; }
 b { color: var(--ink); }
 
 /* Each swatch is a small likeness of the thing in the picture. */

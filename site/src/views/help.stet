@@ -1,4 +1,4 @@
-// A key to the picture, and the list of shortcuts.
+// A key to the picture, how to go back, and the list of shortcuts.
 import widgets/dialog
 import widgets/shortcuts
 import ../crosshair
@@ -13,6 +13,13 @@ table Sight | title: Str       | meaning: Str {
   parcel    | "Parcels"        | "follow the arrows for twenty hops, and then drop on the pile. Waiting uses up hops too."
 }
 
+table Topic | title: Str          | advice: Str {
+  looking   | "The timeline"      | "has the last five minutes, with a mark for each cut, mend, build or move. Drag it to see a moment as it was. Play shows it all again, and Now returns to the present."
+  stepping  | "The steps"         | "go back or forward to the nearest edit or change of belief, ten seconds at most. The junctions that changed are ringed and listed."
+  changing  | "Changing the past" | "makes that moment the present. After painting, washing or pouring, the later edits and pourings still come. An edit of your own cancels them. The logbook keeps every entry."
+  retrying  | "Try again"         | "in the logbook goes back to ten seconds before an entry began. Paint a remedy and press Play, and the same cut comes at the same moment."
+}
+
 pub view Help(on.close) {
   <dialog.Dialog aria-label="Help" class="help" on.close={on.close()}>
     <h2 tabindex="-1" autofocus>"What you're looking at"</h2>
@@ -23,7 +30,13 @@ pub view Help(on.close) {
         </li>
       }
     </ul>
-    <p class="wide-only">"Tab to the chart to use a tool without a mouse. {crosshair.hint}"</p>
+    <h3>"Going back"</h3>
+    for topic in Topic.all {
+      <p><b>{topic.title}</b>" {topic.advice}"</p>
+    }
+    <p class="wide-only">
+      "Tab to the chart to use a tool without a mouse. {crosshair.hint} On the timeline, the arrow keys move by a second."
+    </p>
     <shortcuts.Sheet commands={keys.commands} class="wide-only"/>
     <footer><button on.click={on.close()}>"Close"</button></footer>
   </dialog.Dialog>
