@@ -66,9 +66,18 @@ footer:has(.notices p) .hint { display: none; }
 .timeline .now { width: 46px; }
 .timeline.past .now { height: 28px; background: #f2c45a; color: #0b1428; font-weight: 600; }
 
-.track { position: relative; flex: 1; align-self: stretch; margin: 0 4px; }
+.track { container-type: inline-size; position: relative; flex: 1; align-self: stretch; margin: 0 4px; }
 .times { display: flex; justify-content: space-between; padding: 2px 2px 0; color: var(--faint); font-size: 0.72rem; line-height: 15px; font-variant-numeric: tabular-nums; white-space: nowrap; }
 .times b { margin: 0 8px; color: #ffe2a0; font-size: 0.9rem; font-weight: 600; }
+
+/* A short track gives its room to how far back it is. */
+@container (max-width: 330px) {
+  .past .times { justify-content: center; }
+  .past .times > time { display: none; }
+  .times b { margin: 0 4px; font-size: 0.82rem; }
+}
+
+@container (max-width: 205px) { .past .times time { display: none; } }
 
 /* The slider fills the track, so that a finger can't miss it. The marks keep half a thumb from each end, as its middle does. */
 .track input { appearance: none; position: absolute; inset: 0; box-sizing: border-box; width: 100%; height: 100%; min-height: 0; margin: 0; padding: 16px 0 0; background: none; cursor: ew-resize; touch-action: none; }
@@ -147,7 +156,7 @@ dialog h2:focus-visible { outline: none; }
 
 dialog.logbook { width: min(64rem, 94vw); max-width: none; }
 .logbook td, .logbook th, .logbook th * { white-space: normal; }
-.logbook th button { line-height: 1.15; text-align: inherit; }
+.logbook th button { padding-block: 4px; line-height: 1.15; text-align: inherit; }
 
 /* At this width the table's rows become cards, which have a heading for every cell but the first. */
 @media (max-width: 48rem) {
@@ -258,7 +267,7 @@ dialog.help { width: min(42rem, 94vw); max-width: none; }
   .instruments { align-items: start; }
   .hint { display: none; }
   .timeline, .notices { justify-self: end; width: calc(100% - 256px); }
-  .notices { max-height: 28px; font-size: 0.76rem; line-height: 14px; }
+  .notices { justify-content: start; max-height: 28px; font-size: 0.76rem; line-height: 14px; }
   .island { display: none; }
 }
 
@@ -271,6 +280,4 @@ dialog.help { width: min(42rem, 94vw); max-width: none; }
   .account dd { font-size: 0.85rem; }
   .controls .slow { display: none; }
   .notices { max-height: 40px; }
-  .past .times { justify-content: center; }
-  .past .times > time { display: none; }
 }

@@ -1,10 +1,11 @@
 // Going back, as it's done on the page.
 import shading { vec2 }
-import test_tabs { BrowserTab, css, role, wait }
+import test_tabs { BrowserTab, css, in_row, role, wait }
 import ../chart { Link, Place }
 import ../stage { Stage }
 import ../viewing {
-  color_on, disc_of, look, open_paused, open_world, play_for, point_to, rows, tap, window,
+  color_on, disc_of, is_inside, look, open_paused, open_world, play_for, point_to, rows, tap,
+  window,
 }
 
 with test_tabs
@@ -348,4 +349,49 @@ test "by the keys alone, one cut is tried under no remedy, split horizon and poi
       "Cut Well–Anvil | Split horizon | 53 | 3 | 63",
       "Cut Well–Anvil | None | 28 | 3 | 29",
     ]
+}
+
+// ## Room
+
+const windows = [
+  (390, 800), (820, 700), (820, 1180), (1100, 700), (320, 570), (360, 740), (520, 800), (900, 1200),
+  (568, 320), (667, 330), (700, 520), (821, 520), (1001, 520), (1920, 1080),
+]
+
+fn check_room(tab: BrowserTab) {
+  for (width, height) in windows {
+    tab.resize(width, height)
+    wait(100ms)
+    size = vec2(F32(width), F32(height))
+    panels = tab.bounding_boxes(css(".timeline, .notices, .tools, .controls, .account"))
+    for part in tab.bounding_boxes(css(".timeline, .notices")) {
+      expect is_inside(part, size) and panels.count(other => other.overlaps(part)) == 1
+      expect not Place.all.any(place => part.overlaps(disc_of(place, Stage(size))))
+    }
+
+    expect not tab.overflows_horizontally(css(".timeline, .times, .notices"))
+    expect tab.bounding_box("Timeline").width > 150.0
+  }
+
+  tab.resize(1100, 700)
+  wait(100ms)
+}
+
+test "the timeline and its longest notices cover no junction and no control, in any window" {
+  set_time_limit(12m)
+  tab = open_paused()
+  tab.click("Lighthouse")
+  for place in [Place.burdock, :bramble] { tap(tab, place.at()) }
+  tab.click("Logbook")
+  tab.click(in_row("Moved the lighthouse to Burdock (interrupted)", "Try again"))
+  paint(tab, "Hold-down", :spit)
+  expect tab.texts(css(".notices p")) == [
+    "This close, a remedy may not take hold in time.",
+    "Move the lighthouse to Burdock comes in less than a second",
+  ]
+  check_room(tab)
+
+  press_all(tab, ". . ,")
+  expect tab.is_visible("Less than a second ago") and tab.count(css(".change")) == 2
+  check_room(tab)
 }
