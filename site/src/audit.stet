@@ -1,5 +1,5 @@
 // The rules for what may change in the logbook. These functions are only used in claims.
-import ./logbook { Logbook }
+import ./logbook { Entry, Logbook }
 
 // No entry from an earlier chart changes, and only the oldest of fifty can be lost.
 pub spec fn keeps_earlier_charts(before: Logbook, after: Logbook) -> Bool {
@@ -7,6 +7,20 @@ pub spec fn keeps_earlier_charts(before: Logbook, after: Logbook) -> Bool {
     entry.chart_number == before.chart_number
       or after.entries.has(entry)
       or (at == 0 and before.entries.size >= 50)
+  }
+}
+
+// Every entry now belongs to an earlier chart, and is as it was, except that one that hadn't
+// settled is interrupted. Only the oldest of fifty can be lost.
+pub spec fn closes_every_entry(before: Logbook, after: Logbook) -> Bool {
+  after.chart_number > before.chart_number and every at, entry in before.entries {
+    closed = if entry.progress == :troubled {
+      Entry { ..entry, progress: :interrupted }
+    } else {
+      entry
+    }
+
+    after.entries.has(closed) or (at == 0 and before.entries.size >= 50)
   }
 }
 

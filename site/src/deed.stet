@@ -1,5 +1,6 @@
 // What the viewer or the tour does to the world, as a value that can be kept and done again.
 import ./chart { Link, Place }
+import ./replaying { facts_of }
 import ./tools { Tool }
 import ./world { World }
 
@@ -25,6 +26,9 @@ pub fn Deed.title(self) -> Text? {
 }
 
 pub fn Deed.apply(self, edit world: World) {
+  spec cuts_no_link = self is :cut(link) and not (old world).has_link(link)
+  claim @changes(old world) == not (cuts_no_link or identical(facts_of(world), facts_of(old world)))
+
   match self {
     :cut(link) => world.set_cut(link, true)
     :mend(link) => world.set_cut(link, false)

@@ -1,5 +1,6 @@
 // The present world, and enough of its last five minutes to show any moment of them again. The
 // world is deterministic, so that's a copy from each second and a list of what happened since.
+import ./audit
 import ./deed { Deed }
 import ./replaying { Facts, facts_of, replayed }
 import ./rules/announcement { Tick, ticks_per_second }
@@ -181,6 +182,10 @@ pub fn Recording.deeds_after(self, moment: Instant) -> List<DatedDeed> {
 // Makes the moment that's shown the present. Only the logbook is kept of what came later.
 pub fn Recording.resume(edit self) {
   claim identical(facts_of(@present), facts_of((old self).shown())) and not @is_looking_back()
+  claim @now() == old @shown_at()
+  claim if old @is_looking_back() {
+    audit.closes_every_entry((old self).present.logbook, @present.logbook)
+  }
 
   Replay { at, world } = @past.take() else return
   @present = world.taking_over(@present.logbook)

@@ -1,9 +1,11 @@
 // One chart's time. The tour and the viewer act on the world through this, which remembers what
 // they did, and chooses the moment that's shown.
+import ./audit
 import ./changes { Change }
 import ./deed { Deed }
 import ./narration { Caption, Narration }
 import ./recording { DatedDeed, Instant, Recording }
+import ./replaying { facts_of }
 import ./rules/announcement { Tick, ticks_per_second }
 import ./tour { Tour }
 import ./world { World }
@@ -21,8 +23,8 @@ pub data Mark { before: Instant, deed: Deed, entry: Int? }
 data Outcome { at: Instant, changes: List<Change> }
 
 // The tour is the present's, whichever moment is shown. It has one turn at each tick, and a step
-// can end between that turn and the next tick.
-// `to_come` has the edits and pourings that are left over from a past that was changed.
+// can end between that turn and the next tick. `to_come` has the edits and pourings that are left
+// over from a past that was changed.
 pub type Timeline {
   pub readonly recording: Recording,
   pub readonly tour: Tour?,
@@ -32,6 +34,20 @@ pub type Timeline {
   narration: Narration = Narration(),
   is_tours_turn: Bool = true,
 }
+  // Nothing but a deed or the clock changes the present or its logbook, so looking back doesn't.
+  claim every method except [
+    act,
+    resume,
+    perform,
+    skip_lesson,
+    tick,
+    step_forward,
+    run_to_stop,
+    advance,
+  ] {
+    identical(@present().logbook, (old self).present().logbook)
+      and identical(facts_of(@present()), facts_of((old self).present()))
+  }
 
 pub fn Timeline.new(take world: World, take tour: Tour?) -> Timeline {
   var fresh = Timeline { recording: Recording(world), tour }
@@ -99,6 +115,8 @@ pub fn Timeline.can_step_back(self) -> Bool {
 }
 
 pub fn Timeline.step_back(edit self) {
+  claim @recording.shown_at().tick >= max(old @recording.shown_at().tick - 600, @recording.start)
+
   if not @can_step_back() { return }
   from = @recording.shown_at()
   limit = max(from.tick - longest_step, @recording.start)
@@ -108,6 +126,8 @@ pub fn Timeline.step_back(edit self) {
 
 // A step through the past ends at the present, since going farther could change the logbook.
 pub fn Timeline.step_forward(edit self) {
+  claim if old @recording.is_looking_back() { identical(@present(), (old self).present()) }
+
   if not @recording.is_looking_back() { return @run_to_stop() }
   from = @recording.shown_at()
   limit = min(from.tick + longest_step, @present().network.now)
@@ -138,6 +158,11 @@ fn Timeline.is_edit_next(self) -> Bool {
 
 // Shows the next tick, which is a new one unless the viewer is looking back.
 pub fn Timeline.tick(edit self) {
+  claim if old @shown().network.now < old @present().network.now {
+    identical(@present(), (old self).present())
+      and @shown().network.now == old @shown().network.now + 1
+  }
+
   shown_tick = @shown().network.now
   if shown_tick < @present().network.now { return @look_at(shown_tick + 1) }
 
@@ -189,11 +214,32 @@ fn Timeline.forget_old_notes(edit self) {
 
 // Does what the viewer asks, at the moment that's shown, unless it would change nothing.
 pub fn Timeline.act(edit self, deed: Deed) {
+  spec is_change = deed.changes((old self).shown())
+  claim if not is_change { identical(self, old self) }
+
+  // The new present is the moment that was shown, and the deed. No announcement or parcel comes
+  // from anywhere else.
+  claim if is_change {
+    not @recording.is_looking_back()
+      and identical(
+        replaying.after(facts_of((old self).shown()), :deed(deed)),
+        some(facts_of(@present())),
+      )
+  }
+
+  claim if is_change and old @recording.is_looking_back() {
+    audit.closes_every_entry((old self).present().logbook, @present().logbook)
+  }
+
+  claim if is_change and deed.is_edit() { @to_come.is_empty() }
+
   if not deed.changes(@shown()) { return }
   if @recording.is_looking_back() { @resume() }
   if deed.is_edit() { @to_come.clear() }
   @tour = none
+  spec resumed = @present().logbook
   @perform([deed])
+  prove audit.keeps_earlier_charts(resumed, @present().logbook)
 }
 
 fn Timeline.resume(edit self) {
