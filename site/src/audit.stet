@@ -14,14 +14,12 @@ pub spec fn keeps_earlier_charts(before: Logbook, after: Logbook) -> Bool {
 // settled is interrupted. Only the oldest of fifty can be lost.
 pub spec fn closes_every_entry(before: Logbook, after: Logbook) -> Bool {
   after.chart_number > before.chart_number and every at, entry in before.entries {
-    closed = if entry.progress == :troubled {
-      Entry { ..entry, progress: :interrupted }
-    } else {
-      entry
-    }
-
-    after.entries.has(closed) or (at == 0 and before.entries.size >= 50)
+    after.entries.has(closed(entry)) or (at == 0 and before.entries.size >= 50)
   }
+}
+
+pub spec fn closed(entry: Entry) -> Entry {
+  if entry.progress == :troubled { Entry { ..entry, progress: :interrupted } } else { entry }
 }
 
 // The entry that's being timed notes the parcels that have been sent, at each troubled tick and at

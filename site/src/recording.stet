@@ -184,7 +184,8 @@ pub fn Recording.resume(edit self) {
   claim identical(facts_of(@present), facts_of((old self).shown())) and not @is_looking_back()
   claim @now() == old @shown_at()
   claim if old @is_looking_back() {
-    audit.closes_every_entry((old self).present.logbook, @present.logbook)
+    @present.logbook.chart_number > old @present.logbook.chart_number
+      and @present.logbook.entries == (old @present.logbook.entries).map(audit.closed)
   }
 
   Replay { at, world } = @past.take() else return

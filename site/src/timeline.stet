@@ -239,7 +239,13 @@ pub fn Timeline.act(edit self, deed: Deed) {
   @tour = none
   spec resumed = @present().logbook
   @perform([deed])
-  prove audit.keeps_earlier_charts(resumed, @present().logbook)
+
+  // The deed may begin an entry, which pushes out no other but the oldest of fifty.
+  prove every at, entry in resumed.entries {
+    entry.chart_number == resumed.chart_number
+      or @present().logbook.entries.has(entry)
+      or (at == 0 and resumed.entries.size >= 50)
+  }
 }
 
 fn Timeline.resume(edit self) {
