@@ -69,7 +69,12 @@ pub fn start_tour() {
 }
 
 pub fn end_tour() { @timeline.end_tour() }
-pub fn skip_lesson() { @timeline.skip_lesson() }
+
+pub fn skip_lesson() {
+  if @timeline.tour is none { return }
+  leave_moment()
+  @timeline.skip_lesson()
+}
 
 // ## Time
 

@@ -286,6 +286,17 @@ test "Try again warns of a timeline that's too short, and goes once the cut is f
   expect tab.texts(css(".times time")) == ["1:00", "6:00"] and buttons(tab) == ["", ""]
 }
 
+test "Try again leaves the tour running, and Next returns to the present without the warning" {
+  set_time_limit(12m)
+  tab = open_world()
+  wait(8s)
+  try_again(tab)
+  expect tab.count(css(".rushed")) == 1 and tab.has_text(css(".caption"), "Watch the bridge")
+  tab.click("Next")
+  expect tab.is_visible("Tour, 2 of 8") and tab.count(css(".rushed, .timeline.past")) == 0
+  expect rows(tab)[0].starts_with("Cut Mill–Dune (interrupted) | None | 3 |")
+}
+
 fn press_all(tab: BrowserTab, keys: Str) {
   for key in keys.words() { tab.press(key) }
 }
