@@ -24,10 +24,12 @@ An *edit* is a cut, mend, build or move of the lighthouse, yours or the tour's.
 
 - The logbook always shows the present. Start over and Take the tour begin an empty timeline.
 - Looking back doesn't end the tour. Next returns to the present, and acts from there.
+- The ground, the fog and a loop's lanes go on easing into place at a past moment, as they do in any pause.
 - A drag shows a tick with all that was done at it, and catches on a whole second of the chart's time when it's near one.
 
 **Stepping.** Step back and Step forward pause, and go to the nearest stop that way. There's a stop just after each tick that changes a junction's distance or direction, and just before and just after each edit. The junctions that changed there are ringed and listed.
 
+- The list, the announcement and the warning below take the place of the tool's hint. They have about two lines, and scroll if they need more.
 - A step goes ten seconds at most, and never before the timeline's start.
 - A step through the past ends at the present, so that it can't change the logbook. From there, Step forward runs the world on.
 - The tour mends a bridge and paints its next lesson in one go, so the stop after that mend has the new remedies.
@@ -36,7 +38,7 @@ An *edit* is a cut, mend, build or move of the lighthouse, yours or the tour's.
 
 - What came later is gone, except that after painting, washing or pouring, the later edits and pourings are still to come, each at its own tick. The page announces the next such edit, counting from the moment that's shown. An edit of your own cancels all that's still to come.
 - For the logbook, it's like a new chart. Every entry stays, an unsettled one is interrupted, and nothing afterward changes or shares one. Edits that happen again begin entries as usual, and parcels that drop again count afresh.
-- Dragging the timeline, stepping, Now and Try again let go of a stroke that's under way, so it can't change the past by accident.
+- Dragging the timeline, stepping, Now, Next and Try again let go of a stroke that's under way, so it can't change the past by accident.
 
 **Try again.** An entry has this button while its first edit is in the timeline's past. It pauses ten seconds before that edit, with whatever was done at that tick. Paint a remedy and press Play, and the same edit comes at the same moment. If the timeline is too short, it goes to its first tick, though never past the edit, and warns that a remedy may not take hold in time.
 
@@ -49,7 +51,7 @@ An *edit* is a cut, mend, build or move of the lighthouse, yours or the tour's.
 
 ## What you can do
 
-A tour of eight lessons plays by itself, until you touch the chart. Next shows the next lesson at once. Its cut waits at least ten seconds, and until every junction believes the truth and no claim is left over from before.
+A tour of eight lessons plays by itself, until you touch the chart in the present, or change its past. Next shows the next lesson at once. Its cut waits at least ten seconds, and until every junction believes the truth and no claim is left over from before.
 
 - **Cut** links and mend them, **build** new ones, move the **lighthouse**, or pour in **parcels**.
 - **Paint remedies** on any junctions, and wash them off:
@@ -61,6 +63,7 @@ A tour of eight lessons plays by itself, until you touch the chart. Next shows t
 - Rest on a junction to see what it has heard, and how wrong it is. Its neighbors are named on the chart for as long as its card is open. The card stays clear of the junction, the neighbors and their names, unless a very small window or links that you've built leave it no room.
 - Do all of that without a mouse. Tab to the chart, and the arrow keys move a crosshair, farther with Shift. Space or Enter taps, and holding it drags.
 - Pause or speed up the clock, and compare what each cut cost in the logbook, which shows every cause and remedy in full.
+- Go back, step through a cut, and try it again under another remedy.
 
 ## Its rules
 
@@ -82,21 +85,28 @@ These are **proved**, for any network and whatever is done to it:
 - In the middle of a leg, a parcel keeps its link and its hops, and moves one step at each tick. It turns back just when its link is cut and it isn't past the middle, so it never crosses a cut.
 - **No dropped parcel is charged to two entries, or to one whose trouble it never met.** It's charged, as it drops, to the latest entry of its chart that has been timed for a troubled tick since the parcel was sent. Judging whether a tick is troubled, and when an entry's timing begins and ends, are only tested.
 - A new chart takes over every entry as it was, except that one that hadn't settled is interrupted. Nothing that's done there changes one of them, and only the oldest of fifty can be lost.
+- **A past moment is shown exactly as it was:** its links, remedies, beliefs, announcements, parcels, account, pile and graph. Playing on from it goes a tick at a time through those moments, to exactly the same present. That a replay has ended at the tick that was asked for is **checked on every call**.
+- A moment is only lost when it's more than five minutes old, or the past is changed. No more than five minutes of the world are kept.
+- **Looking back, stepping through the past and watching again never change the logbook,** or anything else of the present. Step back goes ten seconds at most, and never before the timeline's start.
+- **After the past is changed, no announcement or parcel from the discarded future remains.** The new present is the moment that was shown with that one change, so every parcel is still accounted for. Every entry is kept as for a new chart.
+- A cut, mend, build, move or painting that would change nothing leaves the timeline as it is. Any other edit of your own leaves nothing still to come.
 
-The proofs stop at the world's values, the list of burning arcs and that one sentence of a card. Start over and Take the tour begin a new world, which has only the logbook of the old one. The proofs don't cover the shaders, the other words, the buttons, the tour, or which link or junction the pointer means. They're about calls that return: nothing proves that the code can't panic, and an index or a range that isn't proved is **checked as the page runs**.
+The proofs stop at the world's values, the list of burning arcs and that one sentence of a card. The rules for the network, the parcels and the charging of entries are about one world as it runs on. Start over and Take the tour begin a new world, and changing the past takes up an earlier one. Each has only the logbook of the world that it replaces, so a parcel that drops again is charged again. The proofs don't cover the shaders, the other words, the buttons, the tour, how far the picture has eased, or which link, junction or moment the pointer means. They're about calls that return: nothing proves that the code can't panic, and an index or a range that isn't proved is **checked as the page runs**.
 
 These are only **tested**:
 
 - Announcements keep coming, and a network that's left alone comes to believe the true distances, apart from the limits of infinity and of sequence numbers above. That's tried after generated meddling, on a small network and on the whole chart.
 - The logbook's parcels and its "(began in earlier trouble)" agree with a slow model at every tick of generated meddling, pouring and starting over. No button loses an earlier entry, and a reload loses them all.
 - The cards and the line above the chart say who is too far. That's tried against a slow search, on charts that are cut down to one way for each junction.
+- Where a drag, a step and Try again go, which junctions a stop lists, the marks, and what's still to come after the past is changed. Those agree with a slow diary of every moment, through generated play and going back. The ticket's cases give their figures on the page, one of them by the keys alone.
+- A past moment has its own caption, and the tour goes on just as it would have, whether it's played, stepped through or watched again.
 - How long things take, and what else each remedy does and fails to do.
 - A tap or a stroke acts on what's under it, and each brush has the remedy that it's named for. Each tool does the same by the keys as by the mouse. A finger may slip by less than eight pixels and still tap.
 - Each lesson turns out as its captions say, and makes its cut within 30 seconds, however it was reached. That's tried for twelve rounds of the tour, for Next at every third second of each lesson, and for drawn runs of presses. Lesson 8 counts to 5 in those twelve rounds. Elsewhere Ivy alone may reach 6, and only from a newer announcement.
 - The picture and the words show what the rules say. Tests open the page on a software GPU, read its text, and look at its pixels for the ground, fog, junctions, links, cuts, directions, loops, pulses, parcels, pile and remedies. It hasn't been run on a real GPU, so its frame rate there is unknown.
 - The line above the chart counts the loops and the routes that lean on nothing, and its count is the highest distance on those routes. No crate jumps along a link. Both are tried at every tick of generated meddling.
 - Loops of two, three and five burn all the way round, two at once, while no other link does. In each frame, parcels may hide one step from the test. One goes out in the first frame after it breaks, even if no tick has passed.
-- Where a card and its names go. That's measured for every junction, in six windows. A full logbook is measured at eleven widths, and the account and controls in eleven windows.
+- Where a card and its names go. That's measured for every junction, in six windows. A full logbook is measured at twelve widths, the account and controls in eleven windows, and the timeline and its notices in fourteen.
 
 ## Where the brief was silent
 
@@ -113,8 +123,9 @@ These are only **tested**:
 It's all in site/src.
 
 - rules/ has the network and the parcels, in whole numbers, with their claims. Start with network.stet. hearsay.stet, wiring.stet and cure.stet are only there for the proofs.
-- world.stet runs those on the islands of chart.stet, and keeps logbook.stet, whose claims are in audit.stet. hand.stet and tour.stet act on the world. The mouse, a finger and the keyboard's crosshair all work the same hand.
+- world.stet runs those on the islands of chart.stet, and keeps logbook.stet, whose claims are in audit.stet. hand.stet and tour.stet ask for the deeds of deed.stet. The mouse, a finger and the keyboard's crosshair all work the same hand.
+- timeline.stet does those deeds, and keeps the marks, the stops and what's still to come. Under it, recording.stet keeps a copy of the world from each second, and replays from there. replaying.stet is only there for its proofs.
 - scene/ draws it, with a file for each kind of thing. Start with scene.stet.
 - views/ has the words and buttons, and session.stet the page's state.
 
-The page uses Stet's look, icons, dialog, tooltips, shortcuts, floating panel and data table. It leaves out extra/zoomable and extra/gestures, since the whole chart always fits and a drag is a brush stroke. It leaves out toasts, since the captions have to stay while they're true.
+The page uses Stet's look, icons, dialog, tooltips, shortcuts, floating panel and data table. It leaves out extra/zoomable and extra/gestures, since the whole chart always fits and a drag is a brush stroke. It leaves out toasts, since the captions and the timeline's notices have to stay while they're true. The timeline is the browser's own slider, since widgets/range_slider has two thumbs. It leaves out extra/undo, which would keep a whole world for each of 18,000 ticks.
