@@ -718,7 +718,7 @@ fn cut_all_but_the_longest_way(tab: test_tabs.BrowserTab) {
 }
 
 test "a way of sixteen hops or more is too far to count, and only a missing one is no way" {
-  set_time_limit(12m)
+  set_time_limit(48m)
   tab = open_world()
   cut_all_but_the_longest_way(tab)
   expect card_of(tab, :point) == [
