@@ -5,20 +5,30 @@ Six islands of junctions at night, all looking for the way to a lighthouse. Each
     stet run     # serves it at http://127.0.0.1:8080, for a browser that has WebGPU
     stet test    # runs the tests
 
+## Restarting a junction
+
+Tap a junction with Restart, whose key is R. It restarts once, at once, even while paused, and a ring spreads from it. It has no route and has heard from no neighbor. It learns again from the announcements that arrive afterward, including those already on their way.
+
+- It keeps its links, cut or whole, its remedies and its usual turns to speak. If it has the lighthouse, it keeps that and still shows 0.
+- A restart ends any hold-down, and doesn't begin one. With triggered updates, losing its route is announced like any change.
+- Its neighbors aren't told. They keep what it said, and its announcements that are on their way still arrive. Parcels there wait, as at any junction with no way.
+- If it has no claim to forget and isn't holding down, the tap changes nothing. A neighbor's "no way" counts as a claim.
+- **One thing outlasts a restart: the best way that it has ever had, and how new that was.** Only sequence numbers look at this, whether they're painted before the restart or after. Without it, the junction would fall for its own echo, and junctions with sequence numbers could form a loop. So with them it isn't quite as if just switched on: it still takes a longer way only from a newer announcement.
+
 ## The logbook
 
-Each cut or move of the lighthouse begins an entry, and cuts within a second of the first share one. An entry is timed until the next one begins, a link is mended or built, a new chart begins, or the past is changed.
+Each cut, restart or move of the lighthouse begins an entry. Cuts within a second of the first share one, and the others never do. An entry is timed until the next one begins, a link is mended or built, a new chart begins, or the past is changed.
 
 The network is *troubled* while any junction has the wrong distance or any route leans on nothing. An entry's trouble is the troubled ticks for which it's being timed.
 
 - A dropped parcel is charged to the latest entry during whose trouble it was on its way, whenever it drops. If there's none, it's charged to no entry. Poured parcels count like any others.
-- If the network was already troubled just before an entry's cut or move, its cause is followed by "(began in earlier trouble)", and then by any other mark. Its seconds and longest loop then include what was left of that trouble. Cuts that share an entry are judged by the first of them.
+- If the network was already troubled just before an entry's cut, restart or move, its cause is followed by "(began in earlier trouble)", and then by any other mark. Its seconds and longest loop then include what was left of that trouble. Cuts that share an entry are judged by the first of them.
 - Start over and Take the tour keep the logbook, and begin a new chart and a new account of parcels without asking. An entry that hadn't settled is marked as interrupted. Nothing on the new chart changes an earlier entry, or shares one.
 - The latest fifty entries are kept. A reload begins with an empty logbook.
 
 ## Going back
 
-An *edit* is a cut, mend, build or move of the lighthouse, yours or the tour's.
+An *edit* is a cut, mend, build, restart or move of the lighthouse, yours or the tour's.
 
 **Looking back.** The timeline covers this chart's last five minutes, and marks each edit. Dragging it pauses, shows that moment as it was, and says how far back it is. Now returns to the present. Play shows again all that happened, and goes on live from the present.
 
@@ -37,6 +47,7 @@ An *edit* is a cut, mend, build or move of the lighthouse, yours or the tour's.
 **Changing the past.** An edit, painting, washing or pouring at a past moment makes that moment the present, and ends the tour. A touch that changes nothing is only looking.
 
 - What came later is gone, except that after painting, washing or pouring, the later edits and pourings are still to come, each at its own tick. The page announces the next such edit, counting from the moment that's shown. An edit of your own cancels all that's still to come.
+- A remedy can leave a restart that's to come with nothing to forget. It's still announced, but then changes nothing, so it has no mark, stop or entry.
 - For the logbook, it's like a new chart. Every entry stays, an unsettled one is interrupted, and nothing afterward changes or shares one. Edits that happen again begin entries as usual, and parcels that drop again count afresh.
 - Dragging the timeline, stepping, Now, Next and Try again let go of a stroke that's under way, so it can't change the past by accident.
 
@@ -47,13 +58,13 @@ An *edit* is a cut, mend, build or move of the lighthouse, yours or the tour's.
 ## Where junctions never learn the truth
 
 - A junction whose shortest real way is 16 hops or more is *too far*. Its card always says so, as in "In truth, it's 18 hops away, too far to count." Once the network has settled, the line above the chart counts such junctions. Infinity is still the right distance for one to show, so it isn't trouble.
-- Sequence numbers may keep a longer way for good. They refuse a shorter way whose news is always older, as it can be over a chain of very long links that you've built. That refusal is what rules out loops. Such a junction has the wrong distance, so the network stays troubled.
+- Sequence numbers may keep a longer way for good. They refuse a shorter way whose news is always older, as it can be over a chain of very long links that you've built. That refusal is what rules out loops, so a restart doesn't end it. Such a junction has the wrong distance, so the network stays troubled.
 
 ## What you can do
 
 A tour of eight lessons plays by itself, until you touch the chart in the present, or change its past. Next shows the next lesson at once. Its cut waits at least ten seconds, and until every junction believes the truth and no claim is left over from before.
 
-- **Cut** links and mend them, **build** new ones, move the **lighthouse**, or pour in **parcels**.
+- **Cut** links and mend them, **build** new ones, move the **lighthouse**, pour in **parcels**, or **restart** a junction.
 - **Paint remedies** on any junctions, and wash them off:
   - *Split horizon* never repeats a route to the neighbor it came from.
   - *Poison reverse* tells that neighbor that there's no way. It and split horizon replace each other.
