@@ -82,6 +82,22 @@ spec fn due_to_be_heard(wire: Wire, now: Tick) -> Announcement? {
   if now < last.sent_at + wire.length + 7 * ticks_per_second { last } else { none }
 }
 
+// ## A restart forgets all that was heard, and nothing that's on its way
+
+pub spec fn starts_afresh(before: Junction, after: Junction) -> Bool {
+  after.mind.route.distance == (if before.mind.route.distance == 0 { 0 } else { no_way })
+    and after.mind.route.via is none
+    and after.mind.held_until is none
+    and after.mind.remedies == before.mind.remedies
+    and after.wires.size == before.wires.size
+    and every at, wire in after.wires {
+      wire.heard is none
+        and is_same_wire(before.wires[at], wire)
+        and wire.is_cut == before.wires[at].is_cut
+        and wire.pulses == before.wires[at].pulses
+    }
+}
+
 // ## What one junction can gain from a change, which the proof takes a piece at a time
 
 pub spec fn gains_only_arrivals(before: Junction, after: Junction, now: Tick) -> Bool {

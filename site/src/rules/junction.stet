@@ -51,6 +51,17 @@ pub fn Junction.set_destination(edit self, is_destination: Bool, now: Tick) {
   @mind.decide(@wires, is_destination, now)
 }
 
+pub fn Junction.has_anything_to_forget(self) -> Bool {
+  @mind.held_until is not none or @wires.any(wire => wire.heard is not none)
+}
+
+pub fn Junction.restart(edit self, now: Tick) {
+  claim hearsay.gains_only_arrivals(old self, self, now) and hearsay.starts_afresh(old self, self)
+
+  for edit wire in @wires { wire.forget() }
+  @mind.restart(now)
+}
+
 // Takes in the announcements that arrive at this tick, and chooses again.
 pub fn Junction.listen(edit self, now: Tick, is_destination: Bool) {
   claim hearsay.gains_only_arrivals(old self, self, now)

@@ -167,6 +167,16 @@ pub fn Network.move_destination(edit self, to: JunctionId) {
   @destination = to
 }
 
+// Its neighbors aren't told, so they keep what it said, and what it has sent them still arrives.
+pub fn Network.restart(edit self, id: JunctionId) {
+  claim hearsay.starts_afresh((old @junctions)[id], @junctions[id])
+  claim every other, before in old @junctions {
+    if other != id { @junctions[other] == before }
+  }
+
+  @junctions[id].restart(@now)
+}
+
 pub fn Network.step(edit self) {
   claim @now == old @now + 1
   claim every id, before in old @junctions { hearsay.loses_nothing(before, @junctions[id], @now) }

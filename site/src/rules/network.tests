@@ -87,3 +87,36 @@ test "the routes turn round when the destination moves" {
   run_for(edit network, 20)
   expect beliefs(network) == [3, 2, 1, 0]
 }
+
+// ## Restarting
+
+test "a restarted junction forgets what it heard, and learns from what was already on its way" {
+  var network = settled(chain)
+  while network.junctions[1].wires[0].pulses.is_empty() { network.step() }
+  network.restart(1)
+  expect beliefs(network) == [0, no_way, 2, 3]
+  expect network.junctions[1].wires.all(wire => wire.heard is none)
+  expect network.junctions[2].wire_from(1)?.heard?.distance == 1
+
+  for _ in 0..29 { network.step() }
+  expect beliefs(network)[1] != 1
+  network.step()
+  expect beliefs(network)[1] == 1
+}
+
+test "what a junction said just before its restart still arrives" {
+  var network = settled(chain)
+  while network.junctions[2].wires[0].pulses.is_empty() { network.step() }
+  said = network.junctions[2].wires[0].pulses[0]
+  network.restart(1)
+  for _ in 0..30 { network.step() }
+  expect network.junctions[2].wire_from(1)?.heard == said and said.distance == 1
+}
+
+test "a restart leaves the destination its 0, and a cut link cut" {
+  var network = settled([(0, 1), (1, 2), (2, 0)])
+  network.set_cut(0, 1, true)
+  network.restart(0)
+  expect beliefs(network) == [0, 2, 1] and network.is_cut(0, 1) and not network.is_cut(0, 2)
+  expect not network.junctions[0].has_anything_to_forget()
+}

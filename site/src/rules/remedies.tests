@@ -99,6 +99,46 @@ test "sequence numbers keep a longer way, if the shorter one's news is always ed
   expect beliefs(network)[6] == 6
 }
 
+test "a restart ends a hold-down, and doesn't begin one" {
+  var network = painted([(0, 1), (1, 2), (2, 0)], [:hold_down])
+  network.set_cut(0, 1, true)
+  for id in [1, 2] { network.restart(id) }
+  expect network.junctions.all(junction => junction.mind.held_until is none)
+  run_for(edit network, 6)
+  expect beliefs(network) == [0, 2, 1]
+}
+
+test "a route that's lost in a restart is announced at once, but only with triggered updates" {
+  is_hurried = each(false, true)
+  var network = painted(chain, if is_hurried { [:triggered_updates] } else { [] })
+  network.restart(1)
+  for _ in 0..6 { network.step() }
+  said = network.junctions[2].wires[0].pulses.first_where(pulse => pulse.sent_at == network.now)
+  expect said?.distance == if is_hurried { no_way } else { none }
+}
+
+// Junction 2's claim is on its way when 1 restarts, and it's an echo of 1's own.
+test "a restart starts no loop among sequence numbers, even if they're only painted afterward" {
+  is_painted_first = each(false, true)
+  var network = painted(chain, if is_painted_first { [:sequence_numbers] } else { [] })
+  while network.junctions[1].wires[1].pulses.is_empty() { network.step() }
+  network.set_cut(0, 1, true)
+  network.restart(1)
+  for _ in 0..30 { network.step() }
+  expect network.junctions[1].wire_from(2)?.heard?.distance == 2
+  expect network.loops() == if is_painted_first { [] } else { [[1, 2]] }
+
+  for id in 0..4 { network.set_remedies(id, Remedies { checks_editions: true }) }
+  expect network.loops().is_empty() and beliefs(network)[1] == no_way
+}
+
+test "with sequence numbers, a restarted junction takes its old way again as soon as it hears it" {
+  var network = painted(chain, [:sequence_numbers])
+  network.restart(1)
+  while network.junctions[1].wire_from(0)?.heard is none { network.step() }
+  expect beliefs(network)[1] == 1
+}
+
 test "poison reverse replaces split horizon, and leaves the other remedies" {
   remedies = Remedies {}.plus(:triggered_updates).plus(:split_horizon).plus(:poison_reverse)
   expect remedies == Remedies { horizon: :poisoned, hurries: true }

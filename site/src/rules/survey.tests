@@ -71,6 +71,7 @@ type Meddling =
   | paint(SmallId, Remedy)
   | wash(SmallId)
   | move_destination(SmallId)
+  | restart(SmallId)
   | wait(u8)
 
 fn meddle(edit network: Network, meddling: Meddling) {
@@ -81,6 +82,7 @@ fn meddle(edit network: Network, meddling: Meddling) {
     :paint(id, remedy) => network.set_remedies(id, network.junctions[id].mind.remedies.plus(remedy))
     :wash(id) => network.set_remedies(id, Remedies {})
     :move_destination(id) => network.move_destination(id)
+    :restart(id) => network.restart(id)
     :wait(ticks) => for _ in 0..ticks { network.step() }
   }
 }

@@ -49,6 +49,13 @@ pub fn Wire.deliver(edit self, now: Tick) {
   }
 }
 
+// What's still on its way will arrive.
+pub fn Wire.forget(edit self) {
+  claim identical(self, Wire { ..old self, heard: none })
+
+  @heard = none
+}
+
 pub fn Wire.cut(edit self) {
   claim @is_cut
 
