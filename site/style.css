@@ -95,8 +95,8 @@ footer:has(.notices p) .hint { display: none; }
   display: grid;
   justify-items: center;
   gap: 3px;
-  min-width: 64px;
-  padding: 7px 9px 5px;
+  min-width: 58px;
+  padding: 7px 6px 5px;
   border-radius: 10px;
   font-size: 0.76rem;
   white-space: nowrap;
@@ -235,7 +235,7 @@ dialog.help { width: min(42rem, 94vw); max-width: none; }
 @media (max-width: 820px), (max-height: 519px) {
   main > footer { inset: auto 4px 6px; gap: 3px; }
   .tools { gap: 0; padding: 3px; }
-  .tools button { min-width: 0; width: min(9.4vw, 44px); padding: 9px 0; }
+  .tools button { min-width: 0; width: min(8.5vw, 44px); padding: 9px 0; }
   .tools span { display: none; }
 }
 

@@ -9,6 +9,7 @@ pub type Deed =
   | mend(Link)
   | build(Link)
   | move_lighthouse(Place)
+  | restart(Place)
   | paint(Place, Tool)
   | pour(Place)
 
@@ -21,6 +22,7 @@ pub fn Deed.title(self) -> Text? {
     :mend(link) => "Mend {link.title()}"
     :build(link) => "Build {link.title()}"
     :move_lighthouse(place) => "Move the lighthouse to {place.title}"
+    :restart(place) => "Restart {place.title}"
     :paint(_, _) | :pour(_) => none
   }
 }
@@ -34,6 +36,7 @@ pub fn Deed.apply(self, edit world: World) {
     :mend(link) => world.set_cut(link, false)
     :build(link) => world.build(link)
     :move_lighthouse(place) => world.move_lighthouse(place)
+    :restart(place) => world.restart(place)
     :paint(place, brush) => world.paint(place, brush)
     :pour(place) => world.send_parcel(place)
   }
@@ -46,6 +49,7 @@ pub fn Deed.changes(self, world: World) -> Bool {
     :mend(link) => world.is_cut(link)
     :build(link) => if world.has_link(link) { world.is_cut(link) } else { link.is_buildable() }
     :move_lighthouse(place) => place.id() != world.network.destination
+    :restart(place) => world.network.junctions[place.id()].has_anything_to_forget()
     :paint(place, brush) => {
       had = world.mind_at(place).remedies
       brush.leaves(had) != had

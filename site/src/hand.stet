@@ -33,6 +33,7 @@ pub fn Hand.put_down(edit self, at: Vec2) -> List<Deed> {
   match @tool {
     :lighthouse => [:move_lighthouse(place)]
     :parcels => [:pour(place)]
+    :restart => [:restart(place)]
     else => []
   }
 }

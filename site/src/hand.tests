@@ -112,6 +112,18 @@ test "parcels pour for as long as a junction is held" {
   expect world.traffic.post.sent == untouched.traffic.post.sent + 11
 }
 
+test "a junction that's held with Restart restarts once, as it's touched, and the sea doesn't" {
+  var world = World(), hand = Hand { tool: :restart }
+  expect hand.put_down(Place.tarn.at()) == [:restart(:tarn)]
+  for _ in 0..10 {
+    world.step()
+    expect hand.hold(world).is_empty()
+  }
+
+  expect hand.move(world, Place.cairn.at(), scale).is_empty() and hand.lift(world).is_empty()
+  expect hand.put_down(vec2(10, 90)).is_empty()
+}
+
 data Gesture { tool: Tool, from: Place, to: Place, pause: u8 }
 
 test "after any gestures, the whole chart settles and every parcel's journey ends" (

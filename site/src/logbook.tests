@@ -126,6 +126,19 @@ test "cuts that share an entry are judged by the first, and a move is judged tho
   ]
 }
 
+test "a restart shares its entry with no cut and no other restart, though no tick passes" {
+  var world = World()
+  world.set_cut(idle_link, true)
+  for place in [Place.dune, :holly] { world.restart(place) }
+  world.set_cut(bridge, true)
+  expect titles(world) == [
+    "Cut Kettle–Ladle (interrupted)",
+    "Restarted Dune (interrupted)",
+    "Restarted Holly (began in earlier trouble) (interrupted)",
+    "Cut Mill–Dune (began in earlier trouble) (not settled yet)",
+  ]
+}
+
 // ## A new chart
 
 test "the fifty entries that are kept may come from many charts" {

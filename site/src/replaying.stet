@@ -30,6 +30,9 @@ pub fn after(take facts: Facts, event: Event) -> Facts? {
       network.link(link.a.id(), link.b.id(), link.crossing_time())
     }
     :deed(:move_lighthouse(place)) => network.move_destination(place.id())
+    :deed(:restart(place)) => if network.junctions[place.id()].has_anything_to_forget() {
+      network.restart(place.id())
+    }
     :deed(:paint(place, brush)) => {
       had = network.junctions[place.id()].mind.remedies
       if brush.leaves(had) != had { network.set_remedies(place.id(), brush.leaves(had)) }

@@ -6,6 +6,7 @@ pub table Tool      | label: Str       | keys: Str | remedy: Remedy?    | hint: 
   build             | "Build"          | "2"       | none               | "Drag from one junction to another to link them."
   lighthouse        | "Lighthouse"     | "3"       | none               | "Tap a junction to move the destination there."
   parcels           | "Parcels"        | "4"       | none               | "Hold a junction to pour parcels into it."
+  restart           | "Restart"        | "r"       | none               | "Tap a junction to turn it off and on again. It forgets what it has heard."
   split_horizon     | "Split horizon"  | "5"       | :split_horizon     | "Paint junctions that never repeat a route to the neighbor it came from."
   poison_reverse    | "Poison reverse" | "6"       | :poison_reverse    | "Paint junctions that tell the neighbor they rely on that there's no way."
   triggered_updates | "Triggered"      | "7"       | :triggered_updates | "Paint junctions that announce each change at once."

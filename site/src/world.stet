@@ -174,6 +174,24 @@ pub fn World.move_lighthouse(edit self, to: Place) {
   @logbook.begin("Moved the lighthouse to {to.title}", @network.now, just_before)
 }
 
+pub fn World.restart(edit self, place: Place) {
+  spec was = (old @network.junctions)[place.id()]
+  claim hearsay.starts_afresh(was, @network.junctions[place.id()])
+  claim every id, before in old @network.junctions {
+    if id != place.id() { @network.junctions[id] == before }
+  }
+
+  claim if was.mind.held_until is none and every wire in was.wires { wire.heard is none } {
+    identical(self, old self)
+  }
+
+  if not @network.junctions[place.id()].has_anything_to_forget() { return }
+  just_before = @reading()
+  @network.restart(place.id())
+  @note(:restart, place.at())
+  @logbook.begin("Restarted {place.title}", @network.now, just_before)
+}
+
 pub fn World.send_parcel(edit self, from: Place) {
   claim @traffic.post.parcels
     == old @traffic.post.parcels + [Parcel(old @traffic.post.sent, from.id())]

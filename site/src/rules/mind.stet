@@ -68,8 +68,8 @@ pub fn Mind.decide(edit self, wires: [Wire], is_destination: Bool, now: Tick) {
   }
 }
 
-// The record is kept, even without sequence numbers, since they may be painted later. Its old claims
-// are still out there, and only the record tells it that one of them has come back.
+// The record is kept, even without sequence numbers, since they may be painted later. Its old
+// claims are still out there, and only the record tells it that one of them has come back.
 pub fn Mind.restart(edit self, now: Tick) {
   @held_until = none
   if not @is_destination() { @adopt(Route {}, now) }

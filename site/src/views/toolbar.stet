@@ -12,6 +12,7 @@ table icon_for(tool: Tool) -> Drawing {
   :build             => icons.spline
   :lighthouse        => icons.tower_control
   :parcels           => icons.package
+  :restart           => icons.power
   :split_horizon     => icons.volume_x
   :poison_reverse    => icons.skull
   :triggered_updates => icons.zap
