@@ -19,16 +19,26 @@ type Bookkeeper {
 
 fn whole_links(world: World) -> Int { world.links().count(link => not world.is_cut(link)) }
 
-// A cut or a move starts the timing, and a mend or a new link stops it.
+// Only a restart changes the network and leaves its links, its lighthouse and its remedies.
+fn was_restarted(before: World, after: World) -> Bool {
+  after.network != before.network
+    and whole_links(after) == whole_links(before)
+    and after.network.destination == before.network.destination
+    and Place.all.all(place => after.mind_at(place).remedies == before.mind_at(place).remedies)
+}
+
+// A cut, a restart or a move starts the timing, and a mend or a new link stops it.
 fn Bookkeeper.act(edit self, action: fn(edit World)) {
   before = copy @world
   action(edit @world)
+  is_restart = was_restarted(before, @world)
   if whole_links(@world) > whole_links(before) { @is_timing = false }
   if whole_links(@world) < whole_links(before)
-      or @world.network.destination != before.network.destination {
+      or @world.network.destination != before.network.destination
+      or is_restart {
     @is_timing = true
-    entry = @world.logbook.entries.last() else panic("a cut or a move is logged")
-    if @pages.last()?.number != entry.number {
+    entry = @world.logbook.entries.last() else panic("a cut, a restart or a move is logged")
+    if is_restart or @pages.last()?.number != entry.number {
       @pages.push(Page { number: entry.number, is_marked: not before.reading().is_calm() })
     }
   }

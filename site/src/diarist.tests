@@ -19,7 +19,7 @@ type Diarist {
 fn Page.tick(self) -> Int { @world.network.now }
 
 fn Page.follows_edit(self) -> Bool {
-  @deed is some(:cut(_) | :mend(_) | :build(_) | :move_lighthouse(_))
+  @deed is some(:cut(_) | :mend(_) | :build(_) | :move_lighthouse(_) | :restart(_))
 }
 
 fn Diarist.last(self) -> Int { @pages.size - 1 }
@@ -30,9 +30,23 @@ fn Diarist.write(edit self, take page: Page) {
   @open = @last()
 }
 
+fn is_idle(deed: Deed, before: World) -> Bool {
+  var world = copy before
+  deed.apply(edit world)
+  look_alike(world, before)
+}
+
+// A restart may have nothing to forget when it comes, and then it gets no page.
+fn Diarist.is_next_idle(self) -> Bool {
+  page = @pages[@last()]
+  @to_come.first() is some((tick, deed)) and tick == page.tick() and is_idle(deed, page.world)
+}
+
 fn Diarist.write_next(edit self) {
   var world = copy @pages[@last()].world
-  if @to_come.first() is some((tick, _)) and tick == world.network.now {
+  if @is_next_idle() {
+    _ = @to_come.remove(0)
+  } else if @to_come.first() is some((tick, _)) and tick == world.network.now {
     (_, deed) = @to_come.remove(0)
     deed.apply(edit world)
     @write(Page { world, deed })
@@ -54,13 +68,10 @@ fn Diarist.play(edit self) {
 
 fn Diarist.act(edit self, deed: Deed) {
   var world = copy @pages[@open].world
-  deed.apply(edit world)
-  if look_alike(world, @pages[@open].world) { return }
+  if is_idle(deed, world) { return }
 
-  if @open < @last() {
-    world = @pages[@open].world.taking_over(@pages[@last()].world.logbook)
-    deed.apply(edit world)
-  }
+  if @open < @last() { world = world.taking_over(@pages[@last()].world.logbook) }
+  deed.apply(edit world)
 
   while @last() > @open {
     gone = @pages.remove(@last())
@@ -85,7 +96,10 @@ fn Diarist.is_stop(self, at: Int) -> Bool {
   is_before_edit = if at < @last() {
     @pages[at + 1].follows_edit()
   } else {
-    @to_come.first() is some((tick, deed)) and tick == @pages[at].tick() and deed is not :pour(_)
+    @to_come.first() is some((tick, deed))
+      and tick == @pages[at].tick()
+      and deed is not :pour(_)
+      and not @is_next_idle()
   }
 
   is_before_edit or @pages[at].follows_edit() or not @changed_at(at).is_empty()
@@ -106,6 +120,7 @@ fn Diarist.step_back(edit self) {
 fn Diarist.step_forward(edit self) {
   limit = @tick_shown() + 600
   if @open == @last() {
+    while @is_next_idle() { @write_next() }
     @write_next()
     while not @is_stop(@open) and @tick_shown() < limit { @write_next() }
     return

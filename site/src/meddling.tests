@@ -5,10 +5,10 @@ import ./deed { Deed }
 import ./tools { Tool }
 import ./world { World }
 
-// Half of the time, it cuts a link or mends one.
+// Nearly half of the time, it cuts a link or mends one.
 pub fn meddle(edit world: World, edit dice: random.Rng) {
   place = any_place(edit dice)
-  match dice.below(8) {
+  match dice.below(9) {
     0 => world.move_lighthouse(place)
     1 => world.build(Link { a: place, b: any_place(edit dice) })
     2 | 3 => {
@@ -18,6 +18,7 @@ pub fn meddle(edit world: World, edit dice: random.Rng) {
         world.paint(other, brush)
       }
     }
+    4 => world.restart(place)
     else => {
       links = world.links()
       link = links[dice.below(links.size)]
@@ -35,7 +36,7 @@ pub fn any_deed(edit dice: random.Rng) -> Deed {
   bridges = chart.links.filter(link => link.is_bridge())
   brushes = Tool.all.filter(tool => tool.is_brush())
   (place, bridge) = (any_place(edit dice), bridges[dice.below(bridges.size)])
-  match dice.below(12) {
+  match dice.below(14) {
     0 | 1 => :cut(bridge)
     2 | 3 => :mend(bridge)
     4 => :build(
@@ -43,6 +44,7 @@ pub fn any_deed(edit dice: random.Rng) -> Deed {
     )
     5 => :move_lighthouse(place)
     6 | 7 => :pour(place)
+    8 | 9 => :restart(place)
     else => :paint(place, brushes[dice.below(brushes.size)])
   }
 }

@@ -1,6 +1,7 @@
 import random
 import ./chart { Link }
 import ./long_ways { slow_distances, thinned_world }
+import ./meddling { meddle }
 import ./tools { Tool }
 import ./world { World }
 
@@ -43,5 +44,32 @@ test "however long the ways are, a card gives the true distance unless its belie
     }
 
     for _ in 0..600 { world.step() }
+  }
+}
+
+test "whatever has happened, a restarted junction's card lists no claim, and no other changes" (
+  seed: u32,
+) {
+  set_time_limit(3m)
+  var world = World(), dice = random.new(seed)
+  for _ in 0..12 {
+    meddle(edit world, edit dice)
+    for _ in 0..dice.below(100) { world.step() }
+    (place, before) = (Place.all[dice.below(Place.all.size)], copy world.network)
+    world.restart(place)
+
+    said = of(world.network, place)
+    has_lighthouse = place.id() == before.destination
+    expect said.belief
+      == if has_lighthouse { "It has the lighthouse." } else { "It knows of no way." }
+    expect said.claims.size == of(before, place).claims.size
+    for heard in said.claims {
+      state = if before.is_cut(place.id(), heard.neighbor.id()) { "cut off" } else { "silent" }
+      expect heard.text == "{heard.neighbor.title} is {state}" and not heard.is_believed
+    }
+
+    for other in Place.all.filter(other => other != place) {
+      expect of(world.network, other) == of(before, other)
+    }
   }
 }

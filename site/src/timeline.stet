@@ -148,7 +148,7 @@ fn Timeline.run_to_stop(edit self) {
 }
 
 fn Timeline.is_edit_next(self) -> Bool {
-  if @due() is some(deed) { return deed.is_edit() }
+  if @due() is some(deed) { return deed.is_edit() and deed.changes(@present()) }
   if not @is_tours_turn { return false }
   var rehearsal = @tour else return false
   rehearsal.step(@present()).any(deed => deed.is_edit() and deed.changes(@present()))

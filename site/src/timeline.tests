@@ -427,3 +427,16 @@ test "a hold-down is worth a restart, even with no claim to forget" {
   expect card(line, :point) == ["It knows of no way.", "Shingle is cut off"]
   expect line.marks.size == 2
 }
+
+// With split horizon, Harbor's neighbors fall silent, since they all go through it.
+test "a restart that a remedy has left with nothing to forget has no stop, mark or entry" {
+  var line = fresh()
+  play_to(edit line, 20)
+  line.act(:restart(:harbor))
+  expect line.try_again(1)
+  paint(edit line, [:mill, :market, :orchard], :split_horizon)
+  play_to(edit line, 19)
+  expect line.announcement() == "Restart Harbor comes in 1 second"
+  expect step_on(edit line) == ("29.00", []) and line.announcement() is none
+  expect line.marks.is_empty() and titles(line) == ["Restarted Harbor (interrupted)"]
+}
