@@ -1,6 +1,6 @@
 // What the page's tests share: a tab with a GPU, and ways to look at places on the chart.
 import shading { Vec2, vec2 }
-import test_tabs { BoundingBox, BrowserTab, css, open_blank_tab, wait }
+import test_tabs { BoundingBox, BrowserTab, css, open_blank_tab, role, wait }
 import ./chart { Place }
 import ./stage { Stage }
 import ./world { World }
@@ -112,4 +112,42 @@ pub fn disc_of(place: Place, stage: Stage) -> BoundingBox {
 
 pub fn is_inside(box: BoundingBox, size: Vec2) -> Bool {
   0.0 <= box.x <= F64(size.x) - box.width and 0.0 <= box.y <= F64(size.y) - box.height
+}
+
+pub fn account(tab: BrowserTab) -> Text {
+  figures = tab.texts(css(".account dd"))
+  "{figures[0]} = {figures[1..].join(" + ")}"
+}
+
+// The time of the moment that's shown, and what's listed there.
+pub fn stop_shown(tab: BrowserTab) -> List<Text> {
+  [tab.texts(css(".times time"))[1]] + tab.texts(css(".change"))
+}
+
+// ## By the keys alone
+
+pub fn press_all(tab: BrowserTab, keys: Str) {
+  for key in keys.words() { tab.press(key) }
+}
+
+pub fn tab_to(tab: BrowserTab, target: Str, key: Str = "tab") {
+  for _ in 0..30 {
+    if tab.is_focused(target) { return }
+    tab.press(key)
+  }
+
+  expect tab.is_focused(target)
+}
+
+pub fn play_by_keys(tab: BrowserTab, time: Duration) {
+  tab.press("p")
+  wait(time)
+  tab.press("p")
+}
+
+pub fn try_again_by_keys(tab: BrowserTab) {
+  for button in ["Logbook", "Try again"] {
+    tab_to(tab, role(:button, button))
+    tab.press("enter")
+  }
 }

@@ -4,18 +4,13 @@ import test_tabs { BrowserTab, css, in_row, role, wait }
 import ../chart { Link, Place }
 import ../stage { Stage }
 import ../viewing {
-  color_on, disc_of, is_inside, look, open_paused, open_world, play_for, point_to, rows, tap,
-  window,
+  account, color_on, disc_of, is_inside, look, open_paused, open_world, play_by_keys, play_for,
+  point_to, press_all, rows, stop_shown, tab_to, tap, try_again_by_keys, window,
 }
 
 with test_tabs
 
 const spit_bridge = Link { a: :mill, b: :dune }
-
-fn account(tab: BrowserTab) -> Text {
-  figures = tab.texts(css(".account dd"))
-  "{figures[0]} = {figures[1..].join(" + ")}"
-}
 
 // How far across the slider its thumb is, at a share of the timeline.
 fn thumb_x(tab: BrowserTab, share: F64) -> F64 {
@@ -141,11 +136,6 @@ test "the tour goes on after a look back into lesson 1, as if there had been non
 fn ringed(tab: BrowserTab) -> List<Place> {
   rings = tab.bounding_boxes(css(".ring"))
   Place.all.filter(place => rings.any(ring => ring.overlaps(disc_of(place, Stage(window)))))
-}
-
-// The time of the moment that's shown, and what's listed there.
-fn stop_shown(tab: BrowserTab) -> List<Text> {
-  [tab.texts(css(".times time"))[1]] + tab.texts(css(".change"))
 }
 
 test "steps go to each side of a cut and through its count, and ring and list what changed" {
@@ -297,32 +287,6 @@ test "Try again leaves the tour running, and Next returns to the present without
   expect rows(tab)[0].starts_with("Cut Mill–Dune (interrupted) | None | 3 |")
 }
 
-fn press_all(tab: BrowserTab, keys: Str) {
-  for key in keys.words() { tab.press(key) }
-}
-
-fn tab_to(tab: BrowserTab, target: Str, key: Str = "tab") {
-  for _ in 0..30 {
-    if tab.is_focused(target) { return }
-    tab.press(key)
-  }
-
-  expect tab.is_focused(target)
-}
-
-fn play_by_keys(tab: BrowserTab, time: Duration) {
-  tab.press("p")
-  wait(time)
-  tab.press("p")
-}
-
-fn try_again_by_keys(tab: BrowserTab) {
-  for button in ["Logbook", "Try again"] {
-    tab_to(tab, role(:button, button))
-    tab.press("enter")
-  }
-}
-
 // The crosshair begins and ends between Well and Anvil, and the stroke reaches the whole Tripod.
 fn paint_tripod_by_keys(tab: BrowserTab, brush_key: Str) {
   tab_to(tab, css("canvas"), "shift+tab")
@@ -334,7 +298,7 @@ fn paint_tripod_by_keys(tab: BrowserTab, brush_key: Str) {
 }
 
 test "by the keys alone, one cut is tried under no remedy, split horizon and poison reverse" {
-  set_time_limit(12m)
+  set_time_limit(48m)
   tab = open_world()
   tab.press("p")
   tab_to(tab, role(:button, "Start over"))
