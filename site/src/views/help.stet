@@ -14,7 +14,7 @@ table Sight | title: Str       | meaning: Str {
 }
 
 table Topic | title: Str          | advice: Str {
-  looking   | "The timeline"      | "has the last five minutes, with a mark for each cut, mend, build or move. Drag it to see a moment as it was. Play shows it all again, and Now returns to the present."
+  looking   | "The timeline"      | "has the last five minutes, with a mark for each cut, mend, build, restart or move. Drag it to see a moment as it was. Play shows it all again, and Now returns to the present."
   stepping  | "The steps"         | "go back or forward to the nearest edit or change of belief, ten seconds at most. The junctions that changed are ringed and listed."
   changing  | "Changing the past" | "makes that moment the present. After painting, washing or pouring, the later edits and pourings still come. An edit of your own cancels them. The logbook keeps every entry."
   retrying  | "Try again"         | "in the logbook goes back to ten seconds before an entry began. Paint a remedy and press Play, and the same cut comes at the same moment."
