@@ -37,7 +37,7 @@ pub view Toolbar() {
           aria-label={tool.label}
           aria-pressed={tool == @chosen}
           data-tip={tool.hint}
-          data-tip-keys={tool.keys}
+          data-tip-keys={tool.keys.upper_ascii()}
           data-tip-side="top"
           style.color="rgb({tint.r} {tint.g} {tint.b})"
           on.click={session.choose(tool)}

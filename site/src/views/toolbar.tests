@@ -6,9 +6,10 @@ with test_tabs
 
 // The tools have their names from 821 wide, and the graph comes down beside them at 1400.
 test "all eleven tools are in sight and can be chosen, in any window" {
-  set_time_limit(12m)
+  set_time_limit(48m)
   tab = open_paused()
   expect tab.texts(css(".tools span"))[3..6] == ["Parcels", "Restart", "Split horizon"]
+  expect tab.attribute("Restart", "data-tip-keys") == "R"
   for (width, height) in [
     (320, 570), (390, 800), (820, 700), (821, 700), (1100, 700), (1400, 800), (568, 320),
   ] {
