@@ -7,7 +7,7 @@ Six islands of junctions at night, all looking for the way to a lighthouse. Each
 
 ## Restarting a junction
 
-Tap a junction with Restart, whose key is R. It restarts once, at once, even while paused, and a ring spreads from it. It has no route and has heard from no neighbor. It learns again from the announcements that arrive afterward, including those already on their way.
+Tap a junction with Restart, whose key is R. It restarts once, as it's touched, even while paused, and a ring spreads from it. It has no route and has heard from no neighbor. It learns again from the announcements that arrive afterward, including those already on their way.
 
 - It keeps its links, cut or whole, its remedies and its usual turns to speak. If it has the lighthouse, it keeps that and still shows 0.
 - A restart ends any hold-down, and doesn't begin one. With triggered updates, losing its route is announced like any change.
@@ -81,7 +81,7 @@ A tour of eight lessons plays by itself, until you touch the chart in the presen
 These are **proved**, for any network and whatever is done to it:
 
 - **A junction chooses only from announcements that have really reached it.** Its route is one hop longer than a claim that it has heard from that neighbor. All that it has heard was said by that neighbor, and has had time to cross the link.
-- A tick loses no announcement. The first on a link is heard as soon as it has crossed, and stands for seven seconds, unless the next arrives or the link is cut. Only a tick moves the clock.
+- A tick loses no announcement. The first on a link is heard as soon as it has crossed, and stands for seven seconds, unless the next arrives, the link is cut or the junction that heard it is restarted. Only a tick moves the clock.
 - It takes the shortest way that it has heard of. Only hold-down and sequence numbers can make it pass one over.
 - What a junction says is what it believes at that tick, except to the neighbor that it goes through. With split horizon it tells that one nothing, and with poison reverse only "no way".
 - **At every moment, exactly one junction believes 0, and it's the one with the lighthouse.** It goes where it's moved, and nothing else moves it. A move changes no announcement, and no junction but the old place and the new.
@@ -89,8 +89,9 @@ These are **proved**, for any network and whatever is done to it:
 - **A card says "In truth, there's no way" only if no chain of uncut links leads to the lighthouse.** The true distances that are worked out are those of the shortest chains, however long.
 - A cut closes both directions of its link, and mending opens both. Neither touches another link, and nothing else cuts or mends one, except that building along a cut link mends it. No announcement is on a cut link, and no junction points across one.
 - Painting gives that junction the brush's remedy, and leaves its others, except that split horizon and poison reverse replace each other. Washing takes them all off. Neither changes another junction, and nothing else changes a remedy.
+- **Just after a restart, that junction has no neighbor's claim, and no other junction has changed.** It isn't holding down, and has no route unless it has the lighthouse. Its links, its remedies, the parcels and every announcement that's on its way are as they were. If it had no claim and wasn't holding down, the world is just as it was.
 - **Every marked loop is a true cycle in the current directions.** No cycle is missed, and no junction is in two loops. The burning arcs that are worked out for a frame run from each junction on a cycle to the one that it points to, and nowhere else.
-- With sequence numbers, a junction only takes a longer way than it has had from a newer announcement. No loop is ever made only of such junctions.
+- With sequence numbers, a junction only takes a longer way than it has had from a newer announcement. No loop is ever made only of such junctions. Restarts are no exception.
 - **Every parcel is accounted for:** sent = delivered + traveling + dropped. The parcels left after a tick, with those that ended, are the same ones as before and any that was just sent, each moved once. No two on their way have the same serial number, and no crate ever leaves the pile.
 - A parcel is delivered only at the destination, and dropped only when it has no hops left. Each leg that a junction sends it on costs one hop, and follows that junction's direction if it has one.
 - In the middle of a leg, a parcel keeps its link and its hops, and moves one step at each tick. It turns back just when its link is cut and it isn't past the middle, so it never crosses a cut.
@@ -100,7 +101,7 @@ These are **proved**, for any network and whatever is done to it:
 - A moment is only lost when it's more than five minutes old, or the past is changed. No more than five minutes of the world are kept.
 - **Looking back, stepping through the past and watching again never change the logbook,** or anything else of the present. Step back goes ten seconds at most, and never before the timeline's start.
 - **After the past is changed, no announcement or parcel from the discarded future remains.** The new present is the moment that was shown with that one change, so every parcel is still accounted for. Every entry is kept as for a new chart.
-- A cut, mend, build, move or painting that would change nothing leaves the timeline as it is. Any other edit of your own leaves nothing still to come.
+- A cut, mend, build, restart, move or painting that would change nothing leaves the timeline as it is. Any other edit of your own leaves nothing still to come.
 
 The proofs stop at the world's values, the list of burning arcs and that one sentence of a card. The rules for the network, the parcels and the charging of entries are about one world as it runs on. Start over and Take the tour begin a new world, and changing the past takes up an earlier one. Each has only the logbook of the world that it replaces, so a parcel that drops again is charged again. The proofs don't cover the shaders, the other words, the buttons, the tour, how far the picture has eased, or which link, junction or moment the pointer means. They're about calls that return: nothing proves that the code can't panic, and an index or a range that isn't proved is **checked as the page runs**.
 
@@ -110,6 +111,7 @@ These are only **tested**:
 - The logbook's parcels and its "(began in earlier trouble)" agree with a slow model at every tick of generated meddling, pouring and starting over. No button loses an earlier entry, and a reload loses them all.
 - The cards and the line above the chart say who is too far. That's tried against a slow search, on charts that are cut down to one way for each junction.
 - Where a drag, a step and Try again go, which junctions a stop lists, the marks, and what's still to come after the past is changed. Those agree with a slow diary of every moment, through generated play and going back. The ticket's cases give their figures on the page, one of them by the keys alone.
+- A restarted junction's card lists no claim, after generated meddling. Its ring, its entry, its triggered update and how it learns again are tried on worked cases, by mouse, finger and keys. All of the generated meddling above includes restarts.
 - A past moment has its own caption, and the tour goes on just as it would have, whether it's played, stepped through or watched again.
 - How long things take, and what else each remedy does and fails to do.
 - A tap or a stroke acts on what's under it, and each brush has the remedy that it's named for. Each tool does the same by the keys as by the mouse. A finger may slip by less than eight pixels and still tap.
@@ -117,7 +119,7 @@ These are only **tested**:
 - The picture and the words show what the rules say. Tests open the page on a software GPU, read its text, and look at its pixels for the ground, fog, junctions, links, cuts, directions, loops, pulses, parcels, pile and remedies. It hasn't been run on a real GPU, so its frame rate there is unknown.
 - The line above the chart counts the loops and the routes that lean on nothing, and its count is the highest distance on those routes. No crate jumps along a link. Both are tried at every tick of generated meddling.
 - Loops of two, three and five burn all the way round, two at once, while no other link does. In each frame, parcels may hide one step from the test. One goes out in the first frame after it breaks, even if no tick has passed.
-- Where a card and its names go. That's measured for every junction, in six windows. A full logbook is measured at twelve widths, the account and controls in eleven windows, and the timeline and its notices in fourteen.
+- Where a card and its names go. That's measured for every junction, in six windows. A full logbook is measured at twelve widths, the account and controls in eleven windows, the tools in seven, and the timeline and its notices in fourteen.
 
 ## Where the brief was silent
 
