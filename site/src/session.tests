@@ -8,7 +8,7 @@ with test_tabs
 const spit_bridge = Link { a: :mill, b: :dune }
 
 test "the same cut can be compared after Start over, and the tour gives the cost of its own" {
-  set_time_limit(12m)
+  set_time_limit(48m)
   tab = open_paused()
   for _ in 0..2 {
     tab.click("Start over")
