@@ -128,6 +128,7 @@ pub fn Recording.shown(self) -> read World {
 pub fn Recording.add(edit self, event: Event) {
   require not @is_looking_back()
   claim identical(replaying.after(facts_of(old @present), event), some(facts_of(@present)))
+  claim audit.keeps_earlier_charts(old @present.logbook, @present.logbook)
 
   event.apply(edit @present)
   @reels[@reels.size - 1].events.push(event)
