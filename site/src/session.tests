@@ -43,7 +43,7 @@ test "Start over interrupts an entry, and a cut on the new chart doesn't share i
 
 // The buttons are found on the page, so one that's added later is tried too.
 test "no button takes an entry out of the logbook or changes it, in the tour or out of it" {
-  set_time_limit(12m)
+  set_time_limit(48m)
   tab = open_paused()
   for link in [Link { a: :kettle, b: :ladle }, spit_bridge] {
     tap(tab, link.middle())

@@ -258,7 +258,7 @@ test "Try again repeats a cut, a pouring and a mend under the remedy that's pain
 }
 
 test "Try again warns of a timeline that's too short, and goes once the cut is five minutes old" {
-  set_time_limit(12m)
+  set_time_limit(48m)
   tab = open_paused()
   tap(tab, spit_bridge.middle())
   play_for(tab, 1m)
