@@ -78,32 +78,50 @@ A tour of eight lessons plays by itself, until you touch the chart in the presen
 
 ## Its rules
 
-These are **proved**, for any network and whatever is done to it:
+These are **proved**, for any network and whatever is done to it.
+
+*Junctions*
 
 - **A junction chooses only from announcements that have really reached it.** Its route is one hop longer than a claim that it has heard from that neighbor. All that it has heard was said by that neighbor, and has had time to cross the link.
-- A tick loses no announcement. The first on a link is heard as soon as it has crossed, and stands for seven seconds, unless the next arrives, the link is cut or the junction that heard it is restarted. Only a tick moves the clock.
-- It takes the shortest way that it has heard of. Only hold-down and sequence numbers can make it pass one over.
-- What a junction says is what it believes at that tick, except to the neighbor that it goes through. With split horizon it tells that one nothing, and with poison reverse only "no way".
-- **At every moment, exactly one junction believes 0, and it's the one with the lighthouse.** It goes where it's moved, and nothing else moves it. A move changes no announcement, and no junction but the old place and the new.
+- Time passes only in ticks, and a tick loses no announcement. The first one on a link is heard as soon as it has crossed. It's remembered for seven seconds, unless the next arrives, the link is cut or the junction that heard it is restarted.
+- A junction takes the shortest way that it has heard of. Only hold-down and sequence numbers can make it pass one over.
+- When a junction speaks, it says what it believes at that tick. The one exception is the neighbor that it goes through, which split horizon tells nothing, and poison reverse tells "no way".
+- With sequence numbers, a junction takes a longer way than it once had only if the announcement is newer. No loop is ever made only of such junctions, even after a restart.
+- **At every moment, exactly one junction believes 0, and it's the one with the lighthouse.** The lighthouse goes where it's moved, and nothing else moves it. A move changes no announcement, and no junction but the old place and the new.
 - **The junction with the lighthouse is never holding down.**
-- **A card says "In truth, there's no way" only if no chain of uncut links leads to the lighthouse.** The true distances that are worked out are those of the shortest chains, however long.
+- **A card says "In truth, there's no way" only if no chain of uncut links leads to the lighthouse.** The true distances are those of the shortest chains, however long.
+- **Every marked loop is a true cycle in the current directions.** No cycle is missed, and no junction is in two loops. The burning arcs are placed along those cycles, and nowhere else.
+
+*Tools*
+
 - A cut closes both directions of its link, and mending opens both. Neither touches another link, and nothing else cuts or mends one, except that building along a cut link mends it. No announcement is on a cut link, and no junction points across one.
 - Painting gives that junction the brush's remedy, and leaves its others, except that split horizon and poison reverse replace each other. Washing takes them all off. Neither changes another junction, and nothing else changes a remedy.
-- **Just after a restart, that junction has no neighbor's claim, and no other junction has changed.** It isn't holding down, and has no route unless it has the lighthouse. Its links, its remedies, the parcels and every announcement that's on its way are as they were. If it had no claim and wasn't holding down, the world is just as it was.
-- **Every marked loop is a true cycle in the current directions.** No cycle is missed, and no junction is in two loops. The burning arcs that are worked out for a frame run from each junction on a cycle to the one that it points to, and nowhere else.
-- With sequence numbers, a junction only takes a longer way than it has had from a newer announcement. No loop is ever made only of such junctions. Restarts are no exception.
-- **Every parcel is accounted for:** sent = delivered + traveling + dropped. The parcels left after a tick, with those that ended, are the same ones as before and any that was just sent, each moved once. No two on their way have the same serial number, and no crate ever leaves the pile.
-- A parcel is delivered only at the destination, and dropped only when it has no hops left. Each leg that a junction sends it on costs one hop, and follows that junction's direction if it has one.
-- In the middle of a leg, a parcel keeps its link and its hops, and moves one step at each tick. It turns back just when its link is cut and it isn't past the middle, so it never crosses a cut.
-- **No dropped parcel is charged to two entries, or to one whose trouble it never met.** It's charged, as it drops, to the latest entry of its chart that has been timed for a troubled tick since the parcel was sent. Judging whether a tick is troubled, and when an entry's timing begins and ends, are only tested.
-- A new chart takes over every entry as it was, except that one that hadn't settled is interrupted. Nothing that's done there changes one of them, and only the oldest of fifty can be lost.
-- **A past moment is shown exactly as it was:** its links, remedies, beliefs, announcements, parcels, account, pile and graph. Playing on from it goes a tick at a time through those moments, to exactly the same present. That a replay has ended at the tick that was asked for is **checked on every call**.
-- A moment is only lost when it's more than five minutes old, or the past is changed. No more than five minutes of the world are kept.
-- **Looking back, stepping through the past and watching again never change the logbook,** or anything else of the present. Step back goes ten seconds at most, and never before the timeline's start.
-- **After the past is changed, no announcement or parcel from the discarded future remains.** The new present is the moment that was shown with that one change, so every parcel is still accounted for. Every entry is kept as for a new chart.
-- A cut, mend, build, restart, move or painting that would change nothing leaves the timeline as it is. Any other edit of your own leaves nothing still to come.
+- **Just after a restart, that junction has no neighbor's claim, and no other junction has changed.** It isn't holding down, and has no route unless it has the lighthouse. Its links, its remedies, the parcels and every announcement that's on its way are as they were. If it had no claim and wasn't holding down, nothing changes.
 
-The proofs stop at the world's values, the list of burning arcs and that one sentence of a card. The rules for the network, the parcels and the charging of entries are about one world as it runs on. Start over and Take the tour begin a new world, and changing the past takes up an earlier one. Each has only the logbook of the world that it replaces, so a parcel that drops again is charged again. The proofs don't cover the shaders, the other words, the buttons, the tour, how far the picture has eased, or which link, junction or moment the pointer means. They're about calls that return: nothing proves that the code can't panic, and an index or a range that isn't proved is **checked as the page runs**.
+*Parcels and the logbook*
+
+- **Every parcel is accounted for:** sent = delivered + traveling + dropped. A tick moves each parcel once, and never loses or doubles one. No crate ever leaves the pile.
+- A parcel is delivered only at the lighthouse, and dropped only when it has no hops left. Each leg that a junction sends it on costs one hop, and follows that junction's direction if it has one.
+- In the middle of a leg, a parcel keeps its link and its hops, and moves one step at each tick. If that link is cut, it turns back unless it's past the middle, so it never crosses a cut.
+- **No dropped parcel is charged to two entries, or to one whose trouble it never met.** It's charged to its chart's latest entry that has had trouble since the parcel was sent. Judging whether a tick is troubled, and when an entry's timing begins and ends, are only tested.
+- A new chart keeps every entry as it was, except that one that hadn't settled is interrupted. Nothing that's done there changes one of them, and only the oldest of fifty can be lost.
+
+*Going back*
+
+- **A past moment is shown exactly as it was:** its links, remedies, beliefs, announcements, parcels, account, pile and graph. That it's the tick that was asked for is **checked on every call**.
+- Playing on from a past moment goes through the same ticks again, up to the present's. Playing on from within the present's own tick, as when you cut a link, step back and press Play, is only tested.
+- The timeline keeps five minutes, and no more. It loses a moment sooner only if the past is changed or a new chart begins.
+- **Looking back, stepping through the past and watching again never change the logbook,** or the present's network, parcels and graph. That they also leave the marks, the tour and what's still to come alone is only tested.
+- Step back goes ten seconds at most, and never before the timeline's start.
+- **After the past is changed, no announcement or parcel from the discarded future remains.** The new present is the moment that was shown with that one change, so every parcel is still accounted for. Every entry is kept as for a new chart.
+- An edit or a painting that would change nothing leaves the timeline as it is. Any other edit of your own cancels all that's still to come. Which actions count as edits is only tested.
+
+The proofs have these limits:
+
+- The rules for junctions, tools and parcels hold as one chart runs forward. Start over and Take the tour begin a new chart, and changing the past takes up an earlier moment. Only the logbook is carried over, so a parcel that drops again is charged again.
+- Of an entry's columns, only its parcels are proved. Its seconds, longest loop and remedies aren't.
+- They don't cover the drawing, the buttons, the tour, any words but that one sentence of a card, or which link, junction or moment the pointer means.
+- Nothing proves that the code can't panic. An index or a range that isn't proved is **checked as the page runs**.
 
 These are only **tested**:
 
