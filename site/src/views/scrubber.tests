@@ -287,6 +287,50 @@ test "Try again leaves the tour running, and Next returns to the present without
   expect rows(tab)[0].starts_with("Cut Mill–Dune (interrupted) | None | 3 |")
 }
 
+// Presses Next every two seconds from when the page opens.
+fn open_and_skip(presses: Int) -> BrowserTab {
+  tab = open_world()
+  for press in 0..presses {
+    wait(if press == 0 { 1800ms } else { 2s })
+    tab.click("Next")
+  }
+
+  tab
+}
+
+test "after Next, Try again shows the lesson whose cut it is, with its remedy painted" {
+  set_time_limit(12m)
+  tab = open_and_skip(1)
+  play_for(tab, 20s)
+  first = "Cut Mill–Dune | Split horizon | 7 | 0 | 4"
+  expect rows(tab) == [first]
+
+  try_again(tab)
+  expect tab.is_visible("Tour, 2 of 8")
+  look(tab)
+  for place in [Place.dune, :marram, :shingle, :point] {
+    ring = color_on(tab, place.at() + vec2(0, -2.5))
+    expect ring.g > 220 and ring.g > ring.r + 50
+  }
+
+  tab.click("Triggered")
+  tap(tab, Place.point.at())
+  play_for(tab, 1m)
+  expect rows(tab) == ["Cut Mill–Dune | Split horizon, Triggered | 7 | 0 | 5", first]
+}
+
+test "after four presses of Next, Try again doesn't bring back the remedy of the lesson before" {
+  set_time_limit(12m)
+  tab = open_and_skip(4)
+  play_for(tab, 30s)
+  try_again(tab)
+  expect tab.is_visible("Tour, 5 of 8")
+  tab.click("Triggered")
+  tap(tab, Place.harbor.at())
+  play_for(tab, 1m)
+  expect rows(tab)[0] == "Cut Market–Bramble | Triggered | 14 | 5 | 37"
+}
+
 // The crosshair begins and ends between Well and Anvil, and the stroke reaches the whole Tripod.
 fn paint_tripod_by_keys(tab: BrowserTab, brush_key: Str) {
   tab_to(tab, css("canvas"), "shift+tab")
