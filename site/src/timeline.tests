@@ -1,6 +1,8 @@
+import random
 import ./chart { Link, Place }
 import ./lessons
 import ./meddling { apply_all, look_alike }
+import ./rules/remedies { Remedy }
 import ./testimony
 import ./tools { Tool }
 
@@ -322,6 +324,55 @@ test "cuts that share an entry are tried again from the first, and ten seconds i
   line.act(:cut(tripod_bridge))
   expect line.marks.map(mark => mark.entry) == [some(1), none]
   expect line.try_again(1) and line.shown().network.now == tick_at(0)
+}
+
+// The lesson's remedy is all over its island, and there's no other anywhere.
+fn is_painted_for(lesson: lessons.Lesson, world: World) -> Bool {
+  Place.all.all(place => Remedy.all.all(remedy => {
+    world.mind_at(place).remedies.has(remedy)
+      == (place.island == lesson.bridge.b.island and lesson.brush.remedy == remedy)
+  }))
+}
+
+// Plays on until there's a new entry, and returns its number.
+fn play_to_next_entry(edit line: Timeline) -> Int {
+  next = (line.present().logbook.entries.last()?.number else 0) + 1
+  while not line.can_try_again(next) { line.tick() }
+  next
+}
+
+// A spell of play is within a few ticks, ten seconds or a minute.
+const spells: List<Int> = [3, 600, 3600]
+
+test "however a lesson was reached, its cut is tried again in that lesson, time after time" (
+  seed: u32,
+) {
+  set_time_limit(5m)
+  var line = Timeline(World(), Tour()), dice = random.new(seed)
+  for _ in 0..3 {
+    for _ in 0..dice.below(8) {
+      match dice.below(7) {
+        0 | 1 => for _ in 0..dice.below(spells[dice.below(spells.size)]) { line.tick() }
+        2 => line.step_forward()
+        3 => line.step_back()
+        4 => line.look_at(line.present().network.now - dice.below(900))
+        else => line.skip_lesson()
+      }
+    }
+
+    entry = play_to_next_entry(edit line)
+    number = line.tour?.number else panic("nothing has ended the tour")
+    var retried = copy line
+    _ = retried.try_again(entry)
+    expect retried.caption()?.lesson == number
+    expect is_painted_for(lessons.all[number], retried.shown())
+
+    // This changes the past and no remedy, so the cut comes again with a button of its own.
+    retried.act(:pour(:harbor))
+    again = play_to_next_entry(edit retried)
+    _ = retried.try_again(again)
+    expect is_painted_for(lessons.all[number], retried.shown())
+  }
 }
 
 // ## Restarting
