@@ -51,7 +51,7 @@ An *edit* is a cut, mend, build, restart or move of the lighthouse, yours or the
 - For the logbook, it's like a new chart. Every entry stays, an unsettled one is interrupted, and nothing afterward changes or shares one. Edits that happen again begin entries as usual, and parcels that drop again count afresh.
 - Dragging the timeline, stepping, Now, Next and Try again let go of a stroke that's under way, so it can't change the past by accident.
 
-**Try again.** An entry has this button while its first edit is in the timeline's past. It pauses ten seconds before that edit, with whatever was done at that tick. Paint a remedy and press Play, and the same edit comes at the same moment. If the timeline is too short, it goes to its first tick, though never past the edit, and warns that a remedy may not take hold in time.
+**Try again.** An entry has this button while its first edit is in the timeline's past. It pauses ten seconds before that edit, with whatever was done at that tick. Paint a remedy and press Play, and the same edit comes at the same moment. If the timeline is too short, it goes to its first tick, though never past the edit, and warns that a remedy may not take hold in time. A lesson's cut is always tried again in that lesson, with its remedies painted.
 
 **By the keys,** comma and period step back and forward, and End is Now. With the focus on the timeline, the arrows move it by a second, Page Up and Page Down by ten, and Home goes to its start.
 
@@ -130,6 +130,7 @@ These are only **tested**:
 - The cards and the line above the chart say who is too far. That's tried against a slow search, on charts that are cut down to one way for each junction.
 - Where a drag, a step and Try again go, which junctions a stop lists, the marks, and what's still to come after the past is changed. Those agree with a slow diary of every moment, through generated play and going back. The ticket's cases give their figures on the page, one of them by the keys alone.
 - A restarted junction's card lists no claim, after generated meddling. Its ring, its entry, its triggered update and how it learns again are tried on worked cases, by mouse, finger and keys. All of the generated meddling above includes restarts.
+- Try again on a lesson's cut shows that lesson and just its remedies, after drawn runs of play, steps, drags and Next.
 - A past moment has its own caption, and the tour goes on just as it would have, whether it's played, stepped through or watched again.
 - How long things take, and what else each remedy does and fails to do.
 - A tap or a stroke acts on what's under it, and each brush has the remedy that it's named for. Each tool does the same by the keys as by the mouse. A finger may slip by less than eight pixels and still tap.

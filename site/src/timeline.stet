@@ -292,9 +292,12 @@ pub fn Timeline.end_tour(edit self) {
   @narrate()
 }
 
+// This is the tour's turn for the tick, as when it moves on by itself. A second turn would bring
+// the cut a tick early, and Try again's run-up would then begin before the lesson does.
 pub fn Timeline.skip_lesson(edit self) {
   edit playing = @tour else return
   deeds = playing.skip()
+  @is_tours_turn = false
   @return_to_present()
   @perform(deeds)
 }
