@@ -491,3 +491,44 @@ test "a restart that a remedy has left with nothing to forget has no stop, mark 
   expect step_on(edit line) == ("29.00", []) and line.announcement() is none
   expect line.marks.is_empty() and titles(line) == ["Restarted Harbor (interrupted)"]
 }
+
+// ## The remedies that an entry names
+
+fn remedies_named(line: Timeline) -> List<List<Remedy>> {
+  line.present().logbook.entries.map(entry => entry.remedies)
+}
+
+test "a remedy that keeps its own junction right is named, for a cut and for a restart" {
+  (edit_made, place, remedy, costs) = each(
+    (
+      Deed.cut(Link { a: :marram, b: :shingle }),
+      Place.shingle,
+      Remedy.hold_down,
+      [(15, 2, 7), (1, 0, 1)],
+    ),
+    (Deed.restart(:kettle), Place.spout, Remedy.split_horizon, [(1, 2, 0), (1, 0, 0)]),
+  )
+  var line = fresh()
+  play_to(edit line, 20)
+  line.act(edit_made)
+  play_to(edit line, 60)
+  expect line.try_again(1)
+  paint(edit line, [place], Tool.from_name(remedy.name) else panic("each has a brush"))
+  play_to(edit line, 60)
+  expect figures(line) == costs and remedies_named(line) == [[], [remedy]]
+}
+
+test "a remedy on the cut's near end is named, but not one far away or one that's painted later" {
+  var line = fresh()
+  paint(edit line, [:teasel], :hold_down)
+  paint(edit line, [:mill], :sequence_numbers)
+  play_to(edit line, 15)
+  line.act(:cut(spit_bridge))
+  play_to(edit line, 60)
+  expect remedies_named(line) == [[:sequence_numbers]] and figures(line) == [(27, 2, 23)]
+
+  before = copy line.present().logbook.entries
+  paint(edit line, [:dune], :split_horizon)
+  play_to(edit line, 65)
+  expect line.present().logbook.entries == before
+}

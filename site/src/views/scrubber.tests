@@ -257,6 +257,20 @@ test "Try again repeats a cut, a pouring and a mend under the remedy that's pain
     == ["Cut Mill–Dune | Split horizon | 6 | 0 | 13", "Cut Mill–Dune | None | 27 | 2 | 33"]
 }
 
+test "the logbook names the one remedy that made the difference when a cut was tried again" {
+  set_time_limit(12m)
+  tab = open_paused()
+  play_for(tab, 20s)
+  tap(tab, Link { a: :marram, b: :shingle }.middle())
+  play_for(tab, 40s)
+  try_again(tab)
+  tab.click("Hold-down")
+  tap(tab, Place.shingle.at())
+  play_for(tab, 50s)
+  expect rows(tab)
+    == ["Cut Marram–Shingle | Hold-down | 1 | 0 | 1", "Cut Marram–Shingle | None | 15 | 2 | 7"]
+}
+
 test "Try again warns of a timeline that's too short, and goes once the cut is five minutes old" {
   set_time_limit(48m)
   tab = open_paused()
