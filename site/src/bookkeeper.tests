@@ -5,9 +5,34 @@ import ./chart { Link, Place }
 import ./logbook { Entry }
 import ./meddling { meddle }
 import ./rules/announcement { ticks_per_second }
+import ./rules/remedies { Remedy }
+import ./tools { Tool }
 import ./world { World }
 
-data Page { number: Int, is_marked: Bool, met: Set<Int> = Set(), dropped: Int = 0 }
+// `own` are the junctions that the entry's edits were made at.
+data Page {
+  number: Int,
+  is_marked: Bool,
+  own: List<Place> = [],
+  named: Set<Remedy> = Set(),
+  met: Set<Int> = Set(),
+  dropped: Int = 0,
+}
+
+// Names the remedies on its own junctions and the mistaken ones, and one link away from any of
+// them.
+fn Page.look_around(edit self, world: World, mistaken: [Place]) {
+  centers = @own + mistaken
+  for place in Place.all {
+    if not centers.any(center => center == place or world.has_link(Link { a: center, b: place })) {
+      continue
+    }
+
+    for remedy in Remedy.all {
+      if world.mind_at(place).remedies.has(remedy) { @named.add(remedy) }
+    }
+  }
+}
 
 // `closed` are the entries of earlier charts, as they have to stay.
 type Bookkeeper {
@@ -27,6 +52,13 @@ fn was_restarted(before: World, after: World) -> Bool {
     and Place.all.all(place => after.mind_at(place).remedies == before.mind_at(place).remedies)
 }
 
+// An edit changes only the ends of its cut, the restarted junction, or the lighthouse's two places.
+fn edited_places(before: World, after: World) -> List<Place> {
+  Place.all.filter(place => {
+    after.network.junctions[place.id()] != before.network.junctions[place.id()]
+  })
+}
+
 // A cut, a restart or a move starts the timing, and a mend or a new link stops it.
 fn Bookkeeper.act(edit self, action: fn(edit World)) {
   before = copy @world
@@ -41,6 +73,10 @@ fn Bookkeeper.act(edit self, action: fn(edit World)) {
     if is_restart or @pages.last()?.number != entry.number {
       @pages.push(Page { number: entry.number, is_marked: not before.reading().is_calm() })
     }
+
+    edit page = @pages[@pages.size - 1]
+    page.own.extend(edited_places(before, @world))
+    page.look_around(@world, [])
   }
 
   @compare()
@@ -61,6 +97,7 @@ fn Bookkeeper.step(edit self) {
   @world.step()
   if @is_timing and not @world.reading().is_calm() and edit @pages.last() is some(page) {
     for moving in on_their_way + @world.traffic.post.parcels { page.met.add(moving.serial) }
+    page.look_around(@world, @world.reading().mistaken.map(chart.place_of))
   }
 
   for before in on_their_way {
@@ -80,6 +117,8 @@ fn Bookkeeper.compare(self) {
     == @pages.map(page => (page.number, page.dropped))
   expect @world.logbook.entries.map(entry => entry.title().contains("(began in earlier trouble)"))
     == @pages.map(page => page.is_marked)
+  expect @world.logbook.entries.map(entry => entry.remedies)
+    == @pages.map(page => Remedy.all.filter(remedy => page.named.has(remedy)))
 }
 
 // Few other cuts drop any parcels.
@@ -104,5 +143,28 @@ test "whatever is done to the chart, the logbook agrees with a slow bookkeeper a
 
     patience = patiences[dice.below(patiences.size)]
     for _ in 0..dice.below(patience) { keeper.step() }
+  }
+}
+
+// Each remedy goes on just one junction, so that it matters exactly which ones an entry looks at.
+fn scatter_remedies(edit world: World, edit dice: random.Rng) {
+  for place in Place.all { world.paint(place, :wash) }
+  for brush in Tool.all.filter(tool => tool.remedy is not none) {
+    world.paint(Place.all[dice.below(Place.all.size)], brush)
+  }
+}
+
+test "wherever a few remedies are, and whenever they're moved, an entry names just the near ones" (
+  seed: u32,
+) {
+  set_time_limit(5m)
+  var keeper = Bookkeeper {}, dice = random.new(seed)
+  for _ in 0..16 {
+    if dice.below(4) == 0 { keeper.start_over() }
+    keeper.act((edit world) => meddle(edit world, edit dice))
+    for _ in 0..2 {
+      keeper.act((edit world) => scatter_remedies(edit world, edit dice))
+      for _ in 0..dice.below(patiences[dice.below(3)]) { keeper.step() }
+    }
   }
 }
