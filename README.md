@@ -21,6 +21,7 @@ Each cut, restart or move of the lighthouse begins an entry. Cuts within a secon
 
 The network is *troubled* while any junction has the wrong distance or any route leans on nothing. An entry's trouble is the troubled ticks for which it's being timed.
 
+- An entry names the remedies on its own junctions and their neighbors, at its edit and at each tick of its trouble. Its own are the ends of its cuts, the restarted junction, or the lighthouse's old and new places. At each tick of its trouble, junctions that have the wrong distance count too, with their neighbors. Remedies elsewhere aren't named. As on a card, a junction across a cut link is still a neighbor.
 - A dropped parcel is charged to the latest entry during whose trouble it was on its way, whenever it drops. If there's none, it's charged to no entry. Poured parcels count like any others.
 - If the network was already troubled just before an entry's cut, restart or move, its cause is followed by "(began in earlier trouble)", and then by any other mark. Its seconds and longest loop then include what was left of that trouble. Cuts that share an entry are judged by the first of them.
 - Start over and Take the tour keep the logbook, and begin a new chart and a new account of parcels without asking. An entry that hadn't settled is marked as interrupted. Nothing on the new chart changes an earlier entry, or shares one.
@@ -126,7 +127,7 @@ The proofs have these limits:
 These are only **tested**:
 
 - Announcements keep coming, and a network that's left alone comes to believe the true distances, apart from the limits of infinity and of sequence numbers above. That's tried after generated meddling, on a small network and on the whole chart.
-- The logbook's parcels and its "(began in earlier trouble)" agree with a slow model at every tick of generated meddling, pouring and starting over. No button loses an earlier entry, and a reload loses them all.
+- The logbook's remedies, its parcels and its "(began in earlier trouble)" agree with a slow model at every tick of generated meddling, pouring and starting over. No button loses an earlier entry, and a reload loses them all.
 - The cards and the line above the chart say who is too far. That's tried against a slow search, on charts that are cut down to one way for each junction.
 - Where a drag, a step and Try again go, which junctions a stop lists, the marks, and what's still to come after the past is changed. Those agree with a slow diary of every moment, through generated play and going back. The ticket's cases give their figures on the page, one of them by the keys alone.
 - A restarted junction's card lists no claim, after generated meddling. Its ring, its entry, its triggered update and how it learns again are tried on worked cases, by mouse, finger and keys. All of the generated meddling above includes restarts.

@@ -1,7 +1,8 @@
 // A record of what each cut has cost, so that one remedy can be compared with another.
 import ./audit
+import ./chart { Link }
 import ./reading { Reading }
-import ./rules/announcement { Tick, ticks_per_second }
+import ./rules/announcement { JunctionId, Tick, ticks_per_second }
 import ./rules/network { Network }
 import ./rules/remedies { Remedy }
 
@@ -14,12 +15,13 @@ const same_stroke = ticks_per_second
 pub type Progress = troubled | settled | interrupted
 
 // An entry's trouble is the troubled ticks for which it's being timed. `sent_by_last_trouble` is
-// how many parcels had been sent by the latest of those. `remedies` are those of the junctions that
-// were ever mistaken.
+// how many parcels had been sent by the latest of those. Its `own` junctions are the ends of its
+// cuts, the restarted junction, or the lighthouse's old and new places.
 pub data Entry {
   number: Int,
   chart_number: Int,
   cause: Text,
+  own: List<JunctionId>,
   began: Tick,
   began_in_trouble: Bool,
   progress: Progress = :troubled,
@@ -48,28 +50,39 @@ pub type Logbook {
 
 pub fn Logbook.new() -> Logbook { Logbook {} }
 
-// `just_before` is the reading from before the cut was made.
-pub fn Logbook.note_cut(edit self, link_name: Str, now: Tick, just_before: Reading) {
+// `network` has had the edit made, and `just_before` is the reading from before that.
+pub fn Logbook.note_cut(edit self, link: Link, network: Network, just_before: Reading) {
+  ends = [link.a.id(), link.b.id()]
   if @is_timing
       and @cuts > 0
       and edit @entries.last() is some(entry)
-      and now - entry.began < same_stroke {
+      and network.now - entry.began < same_stroke {
     @cuts += 1
     entry.cause = "Cut {@cuts} links"
+    entry.own.extend(ends)
+    entry.add_remedies(remedies_near(entry.own, network))
   } else {
-    @begin("Cut {link_name}", now, just_before)
+    @begin("Cut {link.title()}", ends, network, just_before)
     @cuts = 1
   }
 }
 
-pub fn Logbook.begin(edit self, cause: Str, now: Tick, just_before: Reading) {
+pub fn Logbook.begin(
+  edit self,
+  cause: Str,
+  own: [JunctionId],
+  network: Network,
+  just_before: Reading,
+) {
   @stop_timing()
   @entries.push(Entry {
     number: (@entries.last()?.number else 0) + 1,
     chart_number: @chart_number,
     cause,
-    began: now,
+    own,
+    began: network.now,
     began_in_trouble: not just_before.is_calm(),
+    remedies: remedies_near(own, network),
   })
 
   if @entries.size > most_entries { _ = @entries.remove(0) }
@@ -96,13 +109,20 @@ pub fn Logbook.watch(edit self, network: Network, seen: Reading, sent: Int) {
   entry.progress = if seen.is_calm() { :settled } else { :troubled }
   if not seen.is_calm() {
     (entry.troubled_ticks, entry.sent_by_last_trouble) = (network.now - entry.began, sent)
+    entry.add_remedies(remedies_near(entry.own + seen.mistaken, network))
   }
 
   entry.longest_loop = max(entry.longest_loop, seen.longest_loop)
-  entry.remedies = Remedy.all.filter(remedy => {
-    entry.remedies.has(remedy)
-      or seen.mistaken.any(id => network.junctions[id].mind.remedies.has(remedy))
-  })
+}
+
+// The remedies on those junctions and their neighbors. As on a card, a neighbor may be cut off.
+fn remedies_near(ids: [JunctionId], network: Network) -> List<Remedy> {
+  near = ids + ids.flat_map(id => network.junctions[id].wires.map(wire => wire.from))
+  Remedy.all.filter(remedy => near.any(id => network.junctions[id].mind.remedies.has(remedy)))
+}
+
+fn Entry.add_remedies(edit self, found: [Remedy]) {
+  @remedies = Remedy.all.filter(remedy => @remedies.has(remedy) or found.has(remedy))
 }
 
 // `dropped` has serial numbers. Parcels go on dropping after the routes have settled, and after the

@@ -46,8 +46,8 @@ test "one slash makes one entry, and mending too soon interrupts it" {
 
 test "only the latest fifty entries are kept" {
   var book = Logbook()
-  calm = World().reading()
-  for now in 0..60 { book.begin("Moved", now, calm) }
+  world = World()
+  for _ in 0..60 { book.begin("Moved", [], world.network, world.reading()) }
   expect book.entries.size == 50 and book.entries[0].number == 11
 }
 

@@ -55,8 +55,8 @@ pub fn Tour.step(edit self, world: World) -> List<Deed> {
   }
 }
 
-// Sets up the next lesson, whose first caption stays a little longer than the others. Try again goes
-// back ten seconds from the cut, and has to find the lesson's remedies there.
+// Sets up the next lesson, whose first caption stays a little longer than the others. Try again
+// goes back ten seconds from the cut, and has to find the lesson's remedies there.
 pub fn Tour.skip(edit self) -> List<Deed> {
   var deeds: List<Deed> = [:mend(@lesson().bridge)]
   self = Tour { number: (@number + 1) % lessons.all.size, ticks: -3 * ticks_per_second }

@@ -133,7 +133,7 @@ pub fn World.set_cut(edit self, link: Link, is_cut: Bool) {
   @network.set_cut(link.a.id(), link.b.id(), is_cut)
   @note(if is_cut { :cut } else { :build }, link.middle())
   if is_cut {
-    @logbook.note_cut(link.title(), @network.now, just_before)
+    @logbook.note_cut(link, @network, just_before)
   } else {
     @logbook.stop_timing()
   }
@@ -168,10 +168,10 @@ pub fn World.move_lighthouse(edit self, to: Place) {
   }
 
   if to.id() == @network.destination { return }
-  just_before = @reading()
+  (just_before, places) = (@reading(), [@network.destination, to.id()])
   @network.move_destination(to.id())
   @note(:lighthouse, to.at())
-  @logbook.begin("Moved the lighthouse to {to.title}", @network.now, just_before)
+  @logbook.begin("Moved the lighthouse to {to.title}", places, @network, just_before)
 }
 
 pub fn World.restart(edit self, place: Place) {
@@ -189,7 +189,7 @@ pub fn World.restart(edit self, place: Place) {
   just_before = @reading()
   @network.restart(place.id())
   @note(:restart, place.at())
-  @logbook.begin("Restarted {place.title}", @network.now, just_before)
+  @logbook.begin("Restarted {place.title}", [place.id()], @network, just_before)
 }
 
 pub fn World.send_parcel(edit self, from: Place) {
