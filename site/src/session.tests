@@ -1,6 +1,6 @@
 // What the page keeps when it begins a new chart, and what it doesn't.
-import test_tabs { becomes_true, css, wait }
-import ./chart { Link }
+import test_tabs { BrowserTab, becomes_true, css, wait }
+import ./chart { Link, Place }
 import ./viewing { open_paused, play_for, rows, tap }
 
 with test_tabs
@@ -39,6 +39,46 @@ test "Start over interrupts an entry, and a cut on the new chart doesn't share i
   play_for(tab, 1m)
   expect rows(tab)
     == ["Cut Well–Anvil | None | 25 | 3 | 31", "Cut Mill–Dune (interrupted) | None | 1 | 2 | 0"]
+}
+
+fn cut_and_play_to_41(tab: BrowserTab) {
+  play_for(tab, 15s)
+  tap(tab, spit_bridge.middle())
+  play_for(tab, 26s)
+}
+
+test "a settled entry says at least, until the last parcel that met its trouble has ended" {
+  set_time_limit(12m)
+  tab = open_paused()
+  cut_and_play_to_41(tab)
+  expect rows(tab) == ["Cut Mill–Dune (not settled yet) | None | 26 | 2 | 12"]
+  for (time, parcels) in [(1s, "at least 13"), (5s, "at least 22"), (1s, "23")] {
+    play_for(tab, time)
+    expect rows(tab) == ["Cut Mill–Dune | None | 27 | 2 | {parcels}"]
+  }
+}
+
+test "an unfinished count says so for good after Start over or a changed past, and sorts by number" {
+  set_time_limit(48m)
+  tab = open_paused()
+  cut_and_play_to_41(tab)
+  play_for(tab, 1s)
+  tab.click("Start over")
+  cut_and_play_to_41(tab)
+  play_for(tab, 1s)
+  for button in ["Logbook", "Try again", "Triggered"] { tab.click(button) }
+  tap(tab, Place.ivy.at())
+  play_for(tab, 55s)
+  unfinished = "Cut Mill–Dune | None | 27 | 2 | at least 13"
+  expect rows(tab) == ["Cut Mill–Dune | None | 27 | 2 | 23", unfinished, unfinished]
+
+  for button in ["Logbook", "Parcels dropped"] { tab.click(button) }
+  expect tab.texts(css("td:nth-child(5)")) == ["at least 13", "at least 13", "23"]
+  for width in [320, 769, 1100] {
+    tab.resize(width, 700)
+    wait(200ms)
+    expect not tab.overflows_horizontally(css("td"))
+  }
 }
 
 // The buttons are found on the page, so one that's added later is tried too.

@@ -316,7 +316,7 @@ test "after Next, Try again shows the lesson whose cut it is, with its remedy pa
   set_time_limit(12m)
   tab = open_and_skip(1)
   play_for(tab, 20s)
-  first = "Cut Mill–Dune | Split horizon | 7 | 0 | 4"
+  first = "Cut Mill–Dune | Split horizon | 7 | 0 | at least 4"
   expect rows(tab) == [first]
 
   try_again(tab)
