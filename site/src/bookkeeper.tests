@@ -9,7 +9,8 @@ import ./rules/remedies { Remedy }
 import ./tools { Tool }
 import ./world { World }
 
-// `own` are the junctions that the entry's edits were made at.
+// `own` are the junctions that the entry's edits were made at. `promised` is the plain number of
+// parcels that it has shown while settled, since its last trouble.
 data Page {
   number: Int,
   is_marked: Bool,
@@ -17,6 +18,7 @@ data Page {
   named: Set<Remedy> = Set(),
   met: Set<Int> = Set(),
   dropped: Int = 0,
+  promised: Int? = none,
 }
 
 // Names the remedies on its own junctions and the mistaken ones, and one link away from any of
@@ -98,6 +100,7 @@ fn Bookkeeper.step(edit self) {
   if @is_timing and not @world.reading().is_calm() and edit @pages.last() is some(page) {
     for moving in on_their_way + @world.traffic.post.parcels { page.met.add(moving.serial) }
     page.look_around(@world, @world.reading().mistaken.map(chart.place_of))
+    page.promised = none
   }
 
   for before in on_their_way {
@@ -111,7 +114,7 @@ fn Bookkeeper.step(edit self) {
   @compare()
 }
 
-fn Bookkeeper.compare(self) {
+fn Bookkeeper.compare(edit self) {
   expect @world.logbook.entries[..@closed.size] == @closed
   expect @world.logbook.entries.map(entry => (entry.number, entry.dropped))
     == @pages.map(page => (page.number, page.dropped))
@@ -119,6 +122,24 @@ fn Bookkeeper.compare(self) {
     == @pages.map(page => page.is_marked)
   expect @world.logbook.entries.map(entry => entry.remedies)
     == @pages.map(page => Remedy.all.filter(remedy => page.named.has(remedy)))
+  @compare_counts()
+}
+
+fn Bookkeeper.compare_counts(edit self) {
+  waiting = @world.traffic.post.parcels.filter_map(moving => {
+    @pages.find_last_where(page => page.met.has(moving.serial))
+  })
+
+  for at in @closed.size..@pages.size {
+    (entry, count) = (@world.logbook.entries[at], @pages[at].dropped)
+    is_settled = entry.progress == :settled
+    expect entry.parcels()
+      == if is_settled and waiting.has(at) { "at least {count}" } else { "{count}" }
+
+    // A reader can rely on a settled entry's plain number, unless its trouble comes back.
+    if @pages[at].promised is some(promised) { expect entry.parcels() == "{promised}" }
+    if is_settled { @pages[at].promised = entry.parcels().to_int() }
+  }
 }
 
 // Few other cuts drop any parcels.

@@ -156,6 +156,8 @@ pub fn Entry.title(self) -> Text {
 
 pub fn Entry.seconds(self) -> Int { (@troubled_ticks + ticks_per_second / 2) / ticks_per_second }
 
+pub fn Entry.parcels(self) -> Text { "{@dropped}" }
+
 pub fn Entry.cost(self) -> Text {
   "That took {@seconds().with_noun("second", "seconds")}, and dropped {@dropped.with_noun("parcel", "parcels")}."
 }

@@ -6,6 +6,7 @@ import ../logbook { Entry }
 import ../session
 import ../tools { Tool }
 
+// The column of parcels sorts by `dropped`, and shows `parcels`.
 data Line {
   number: Int,
   cause: Text,
@@ -13,6 +14,7 @@ data Line {
   seconds: Int,
   longest_loop: Int,
   dropped: Int,
+  parcels: Text,
   can_try_again: Bool,
 }
 
@@ -29,6 +31,7 @@ fn line_of(entry: Entry) -> Line {
     seconds: entry.seconds(),
     longest_loop: entry.longest_loop,
     dropped: entry.dropped,
+    parcels: entry.parcels(),
     can_try_again: session.timeline.can_try_again(entry.number),
   }
 }
@@ -58,7 +61,9 @@ pub view Log(on.close) {
       empty="Cut a link, and what it costs is written here."
     >
       view cell(line, field) {
-        if field != "actions" {
+        if field == "dropped" {
+          {line.parcels}
+        } else if field != "actions" {
           "{@table.cell_text(line, field)}"
         } else if line.can_try_again {
           <button class="small" on.click={try_again(line.number)}>"Try again"</button>
