@@ -23,6 +23,7 @@ The network is *troubled* while any junction has the wrong distance or any route
 
 - An entry names the remedies on its own junctions and their neighbors, at its edit and at each tick of its trouble. Its own are the ends of its cuts, the restarted junction, or the lighthouse's old and new places. At each tick of its trouble, junctions that have the wrong distance count too, with their neighbors. Remedies elsewhere aren't named. As on a card, a junction across a cut link is still a neighbor.
 - A dropped parcel is charged to the latest entry during whose trouble it was on its way, whenever it drops. If there's none, it's charged to no entry. Poured parcels count like any others.
+- A settled entry's parcels read "at least 13" while any parcel on its way would be charged to it if it dropped now. It keeps those words for good if a new chart begins or the past is changed then. The column still sorts by number. Unsettled and interrupted entries, and the tour's captions, give the plain number so far.
 - If the network was already troubled just before an entry's cut, restart or move, its cause is followed by "(began in earlier trouble)", and then by any other mark. Its seconds and longest loop then include what was left of that trouble. Cuts that share an entry are judged by the first of them.
 - Start over and Take the tour keep the logbook, and begin a new chart and a new account of parcels without asking. An entry that hadn't settled is marked as interrupted. Nothing on the new chart changes an earlier entry, or shares one.
 - The latest fifty entries are kept. A reload begins with an empty logbook.
@@ -105,6 +106,7 @@ These are **proved**, for any network and whatever is done to it.
 - A parcel is delivered only at the lighthouse, and dropped only when it has no hops left. Each leg that a junction sends it on costs one hop, and follows that junction's direction if it has one.
 - In the middle of a leg, a parcel keeps its link and its hops, and moves one step at each tick. If that link is cut, it turns back unless it's past the middle, so it never crosses a cut.
 - **No dropped parcel is charged to two entries, or to one whose trouble it never met.** It's charged to its chart's latest entry that has had trouble since the parcel was sent. Judging whether a tick is troubled, and when an entry's timing begins and ends, are only tested.
+- **Once a settled entry shows a plain number of parcels, that number changes only if its trouble comes back.** A settled entry of this chart shows one just when no parcel on its way would be charged to it. The words "at least" are only tested.
 - A new chart keeps every entry as it was, except that one that hadn't settled is interrupted. Nothing that's done there changes one of them, and only the oldest of fifty can be lost.
 
 *Going back*
@@ -127,7 +129,7 @@ The proofs have these limits:
 These are only **tested**:
 
 - Announcements keep coming, and a network that's left alone comes to believe the true distances, apart from the limits of infinity and of sequence numbers above. That's tried after generated meddling, on a small network and on the whole chart.
-- The logbook's remedies, its parcels and its "(began in earlier trouble)" agree with a slow model at every tick of generated meddling, pouring and starting over. No button loses an earlier entry, and a reload loses them all.
+- The logbook's remedies, its parcels, its "at least" and its "(began in earlier trouble)" agree with a slow model at every tick of generated meddling, pouring and starting over. No button loses an earlier entry, and a reload loses them all.
 - The cards and the line above the chart say who is too far. That's tried against a slow search, on charts that are cut down to one way for each junction.
 - Where a drag, a step and Try again go, which junctions a stop lists, the marks, and what's still to come after the past is changed. Those agree with a slow diary of every moment, through generated play and going back. The ticket's cases give their figures on the page, one of them by the keys alone.
 - A restarted junction's card lists no claim, after generated meddling. Its ring, its entry, its triggered update and how it learns again are tried on worked cases, by mouse, finger and keys. All of the generated meddling above includes restarts.

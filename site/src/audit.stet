@@ -1,5 +1,6 @@
 // The rules for what may change in the logbook. These functions are only used in claims.
 import ./logbook { Entry, Logbook }
+import ./rules/parcel { Parcel }
 
 // No entry from an earlier chart changes, and only the oldest of fifty can be lost.
 pub spec fn keeps_earlier_charts(before: Logbook, after: Logbook) -> Bool {
@@ -41,11 +42,52 @@ pub spec fn charges_fairly(before: Logbook, after: Logbook, dropped: [Int]) -> B
 }
 
 // It's the latest entry of this chart to have had a troubled tick since the parcel was sent.
-spec fn answers_for(book: Logbook, at: Int, serial: Int) -> Bool {
+pub spec fn answers_for(book: Logbook, at: Int, serial: Int) -> Bool {
   0 <= at < book.entries.size and every other in at..book.entries.size {
     entry = book.entries[other]
     (entry.chart_number == book.chart_number and entry.sent_by_last_trouble > serial)
       == (other == at)
+  }
+}
+
+// An entry of this chart awaits parcels just while it answers for one that's on its way.
+pub spec fn awaits_its_own(book: Logbook, traveling: [Parcel]) -> Bool {
+  every at, entry in book.entries {
+    if entry.chart_number == book.chart_number {
+      entry.awaits_parcels == any moving in traveling { answers_for(book, at, moving.serial) }
+    }
+  }
+}
+
+// Whichever parcels are on their way, the entries that awaited their own still do.
+pub spec fn keeps_awaiting(before: Logbook, after: Logbook) -> Bool {
+  every traveling: List<Parcel> {
+    if awaits_its_own(before, traveling) and every moving in traveling { moving.serial >= 0 } {
+      awaits_its_own(after, traveling)
+    }
+  }
+}
+
+pub spec fn is_awaited(book: Logbook, serial: Int) -> Bool {
+  every at, entry in book.entries {
+    if answers_for(book, at, serial) { entry.awaits_parcels }
+  }
+}
+
+// No entry answers for a parcel that's still to be sent.
+pub spec fn has_met_only_sent(book: Logbook, sent: Int) -> Bool {
+  every entry in book.entries {
+    if entry.chart_number == book.chart_number { entry.sent_by_last_trouble <= sent }
+  }
+}
+
+// A count that awaited no parcel is final, unless that entry has trouble again.
+pub spec fn keeps_final_counts(before: Logbook, after: Logbook, is_troubled: Bool) -> Bool {
+  after.entries.size == before.entries.size and every at, was in before.entries {
+    is_its_trouble = is_troubled and before.is_timing and at == before.entries.size - 1
+    if not was.awaits_parcels and not is_its_trouble {
+      after.entries[at].dropped == was.dropped and not after.entries[at].awaits_parcels
+    }
   }
 }
 

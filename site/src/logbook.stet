@@ -4,6 +4,8 @@ import ./chart { Link }
 import ./reading { Reading }
 import ./rules/announcement { JunctionId, Tick, ticks_per_second }
 import ./rules/network { Network }
+import ./rules/parcel { Parcel }
+import ./rules/post { Post }
 import ./rules/remedies { Remedy }
 
 const most_entries = 50
@@ -16,7 +18,8 @@ pub type Progress = troubled | settled | interrupted
 
 // An entry's trouble is the troubled ticks for which it's being timed. `sent_by_last_trouble` is
 // how many parcels had been sent by the latest of those. Its `own` junctions are the ends of its
-// cuts, the restarted junction, or the lighthouse's old and new places.
+// cuts, the restarted junction, or the lighthouse's old and new places. It `awaits_parcels` while
+// any that's on its way would be charged to it if it dropped.
 pub data Entry {
   number: Int,
   chart_number: Int,
@@ -29,6 +32,7 @@ pub data Entry {
   sent_by_last_trouble: Int = 0,
   longest_loop: Int = 0,
   dropped: Int = 0,
+  awaits_parcels: Bool = false,
   remedies: List<Remedy> = [],
 }
 
@@ -46,7 +50,8 @@ pub type Logbook {
       and if entry.progress == :troubled { @is_timing and at == @entries.size - 1 }
   }
   claim every method { audit.keeps_earlier_charts(old self, self) }
-  claim every method except [watch, charge] { audit.charges_nothing(old self, self) }
+  claim every method except [step, watch, charge] { audit.charges_nothing(old self, self) }
+  claim every method except [step, watch, await_parcels] { audit.keeps_awaiting(old self, self) }
 
 pub fn Logbook.new() -> Logbook { Logbook {} }
 
@@ -102,8 +107,53 @@ pub fn Logbook.begin_chart(edit self) {
   @chart_number += 1
 }
 
-// Call this at each tick, with the number of parcels that have been sent so far.
-pub fn Logbook.watch(edit self, network: Network, seen: Reading, sent: Int) {
+// Call this at each tick, with the serial numbers of the parcels that it dropped.
+pub fn Logbook.step(edit self, network: Network, seen: Reading, post: Post, dropped: [Int]) {
+  proved require audit.has_met_only_sent(self, post.sent)
+  proved require every serial in dropped { audit.is_awaited(self, serial) }
+  proved require every moving in post.parcels { audit.is_awaited(self, moving.serial) }
+  claim audit.notes_trouble(old self, self, not seen.is_calm(), post.sent)
+  claim audit.charges_fairly(old self, self, dropped)
+  claim audit.total_charged(self) <= audit.total_charged(old self) + dropped.size
+  claim audit.has_met_only_sent(self, post.sent) and audit.awaits_its_own(self, post.parcels)
+  claim audit.keeps_final_counts(old self, self, not seen.is_calm())
+
+  @watch(network, seen, post.sent)
+
+  // Only the entry whose trouble this is comes to answer for any more parcels.
+  prove every at in 0..@entries.size {
+    every serial: Int {
+      if audit.answers_for(self, at, serial) {
+        audit.answers_for(old self, at, serial)
+          or (not seen.is_calm() and @is_timing and at == @entries.size - 1)
+      }
+    }
+  }
+
+  spec watched = self
+  @charge(dropped)
+  @await_parcels(post.parcels)
+  prove every at in 0..@entries.size {
+    every serial: Int {
+      audit.answers_for(self, at, serial) == audit.answers_for(watched, at, serial)
+    }
+  }
+
+  prove every at, was in old @entries {
+    if was.chart_number != @chart_number { @entries[at] == was }
+  }
+
+  prove every at, was in old @entries {
+    if not was.awaits_parcels
+        and not (not seen.is_calm() and @is_timing and at == @entries.size - 1) {
+      (every serial in dropped { not audit.answers_for(self, at, serial) })
+        and (every moving in post.parcels { not audit.answers_for(self, at, moving.serial) })
+    }
+  }
+}
+
+// `sent` is the number of parcels that have been sent so far.
+fn Logbook.watch(edit self, network: Network, seen: Reading, sent: Int) {
   if not @is_timing { return }
   edit entry = @entries[@entries.size - 1]
   entry.progress = if seen.is_calm() { :settled } else { :troubled }
@@ -125,18 +175,36 @@ fn Entry.add_remedies(edit self, found: [Remedy]) {
   @remedies = Remedy.all.filter(remedy => @remedies.has(remedy) or found.has(remedy))
 }
 
-// `dropped` has serial numbers. Parcels go on dropping after the routes have settled, and after the
-// next entry has begun.
-pub fn Logbook.charge(edit self, dropped: [Int]) {
+// Parcels go on dropping after the routes have settled, and after the next entry has begun.
+fn Logbook.charge(edit self, dropped: [Int]) {
   claim audit.charges_fairly(old self, self, dropped)
 
   // No parcel is charged twice.
   claim audit.total_charged(self) <= audit.total_charged(old self) + dropped.size
 
   for serial in dropped {
-    latest = @entries.find_last_where(entry => entry.has_met(serial, @chart_number)) else continue
+    latest = @answerable_for(serial) else continue
     @entries[latest].dropped += 1
   }
+}
+
+// An earlier chart's entries stay as they were left.
+fn Logbook.await_parcels(edit self, traveling: [Parcel]) {
+  claim audit.awaits_its_own(self, traveling)
+  claim @entries.size == old @entries.size and every at, was in old @entries {
+    @entries[at] == Entry { ..was, awaits_parcels: @entries[at].awaits_parcels }
+      and if was.chart_number != @chart_number { @entries[at] == was }
+  }
+
+  awaiting = traveling.map(moving => @answerable_for(moving.serial))
+  for at, edit entry in @entries {
+    if entry.chart_number == @chart_number { entry.awaits_parcels = awaiting.has(at) }
+  }
+}
+
+// Where the entry is that a parcel would be charged to, if it dropped now.
+fn Logbook.answerable_for(self, serial: Int) -> Size? {
+  @entries.find_last_where(entry => entry.has_met(serial, @chart_number))
 }
 
 // Each chart numbers its parcels from 0 as they're sent. So this tells, of one that has been on its
@@ -156,7 +224,11 @@ pub fn Entry.title(self) -> Text {
 
 pub fn Entry.seconds(self) -> Int { (@troubled_ticks + ticks_per_second / 2) / ticks_per_second }
 
-pub fn Entry.parcels(self) -> Text { "{@dropped}" }
+pub fn Entry.parcels(self) -> Text {
+  claim if @progress == :settled { (result == "{@dropped}") == not @awaits_parcels }
+
+  if @progress == :settled and @awaits_parcels { "at least {@dropped}" } else { "{@dropped}" }
+}
 
 pub fn Entry.cost(self) -> Text {
   "That took {@seconds().with_noun("second", "seconds")}, and dropped {@dropped.with_noun("parcel", "parcels")}."

@@ -24,7 +24,7 @@ test "the same cut can be compared after Start over, and the tour gives the cost
   expect becomes_true(40s, () => tab.has_text(css(".caption"), "They only give up at 16"))
   tab.click("Pause")
   expect tab.texts(css(".caption"))[0].ends_with("That took 24 seconds, and dropped 19 parcels.")
-  expect rows(tab) == ["Cut Mill–Dune | None | 24 | 2 | 19", same_cost, same_cost]
+  expect rows(tab) == ["Cut Mill–Dune | None | 24 | 2 | at least 19", same_cost, same_cost]
 }
 
 test "Start over interrupts an entry, and a cut on the new chart doesn't share it" {

@@ -63,6 +63,9 @@ pub fn Traffic.step(edit self, network: Network) -> List<Int> {
   claim is_one_tick_later(old @post, @post, network)
   claim result == post.casualties(old @post.parcels, network)
   claim result.size == @post.dropped - old @post.dropped
+  claim every moving in @post.parcels {
+    moving.serial == old @post.sent or any was in old @post.parcels { was.serial == moving.serial }
+  }
 
   // A junction only sends parcels of its own while it believes that they can get there.
   if @dice.below(ticks_between_parcels) == 0 {

@@ -36,6 +36,9 @@ pub type World {
   pub readonly ripples: List<Ripple> = [],
 }
   claim @network.junctions.size == Place.all.size
+  // Each entry knows whether its count of parcels may still grow.
+  claim audit.awaits_its_own(@logbook, @traffic.post.parcels)
+  claim audit.has_met_only_sent(@logbook, @traffic.post.sent)
   // Whatever the viewer does, nothing is heard that wasn't said.
   claim every method {
     hearsay.invents_nothing((old self).network.junctions, @network.junctions, @network.now)
@@ -132,11 +135,7 @@ pub fn World.set_cut(edit self, link: Link, is_cut: Bool) {
   just_before = @reading()
   @network.set_cut(link.a.id(), link.b.id(), is_cut)
   @note(if is_cut { :cut } else { :build }, link.middle())
-  if is_cut {
-    @logbook.note_cut(link, @network, just_before)
-  } else {
-    @logbook.stop_timing()
-  }
+  if is_cut { @logbook.note_cut(link, @network, just_before) } else { @logbook.stop_timing() }
 }
 
 // Building where there's already a link mends it.
@@ -239,13 +238,14 @@ pub fn World.step(edit self) {
   )
   claim audit.total_charged(@logbook) - audit.total_charged(old @logbook)
     <= @traffic.post.dropped - old @traffic.post.dropped
+  claim audit.keeps_final_counts(old @logbook, @logbook, not @reading().is_calm())
 
   @network.step()
-  dropped = @traffic.step(@network)
   @ease()
   @history.record(@network)
-  @logbook.watch(@network, @reading(), @traffic.post.sent)
-  @logbook.charge(dropped)
+  seen = @reading()
+  dropped = @traffic.step(@network)
+  @logbook.step(@network, seen, @traffic.post, dropped)
 }
 
 // Lets the picture catch up with the network, which it does even while that's paused.

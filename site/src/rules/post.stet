@@ -82,6 +82,9 @@ pub fn Post.step(edit self, network: Network) -> List<Ending> {
   claim @parcels == survivors(old @parcels, network)
   claim result == (old @parcels).filter_map(before => ending_of(before, network))
   claim dropped_in(result) == casualties(old @parcels, network)
+  claim every moving in @parcels {
+    any was in old @parcels { was.serial == moving.serial }
+  }
 
   var endings = List<Ending>(), traveling = List<Parcel>()
   for done, before in @parcels {
@@ -90,6 +93,9 @@ pub fn Post.step(edit self, network: Network) -> List<Ending> {
         + endings.count(ending => ending.fate == :dropped)
       == done
     invariant dropped_in(endings) == casualties(@parcels[..done], network)
+    invariant every kept in traveling {
+      any was in @parcels { was.serial == kept.serial }
+    }
 
     // Serial numbers stay in order, since those that are kept come before those that are to come.
     invariant every kept in traveling {
