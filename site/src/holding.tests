@@ -1,9 +1,10 @@
 // Holding a finger on the chart to read a card, as it's done on the page.
+import random
 import shading { Vec2, vec2 }
 import test_tabs { BrowserTab, css, wait }
 import ./chart { Link, Place }
 import ./stage { Stage }
-import ./viewing { open_paused, play_for, rows }
+import ./viewing { open_paused, play_for, rows, tap, window }
 
 with test_tabs
 
@@ -48,4 +49,49 @@ test "on a short phone, a finger that's held beside Marram shows its card and cu
   hold(tab, Stage(short_phone).to_window(spit_bridge.middle()), 100ms)
   tab.finger_up()
   expect rows(tab) == ["Cut Mill–Dune (not settled yet) | None | 0 | 0 | 0"]
+}
+
+// The nearest junction within 24 pixels, if there's one.
+fn cards_near(at: Vec2, stage: Stage) -> List<Text> {
+  gaps = Place.all.map(place => ((stage.to_window(place.at()) - at).length(), Text(place.title)))
+  near = gaps.filter(((gap, _)) => gap <= 24).sorted_by(((gap, _)) => (gap * 1000).to_int_clamped())
+  near[..min(near.size, 1)].map(((_, title)) => title)
+}
+
+fn any_offset(edit dice: random.Rng, reach: Int) -> Vec2 {
+  vec2(F32(dice.below(2 * reach + 1) - reach), F32(dice.below(2 * reach + 1) - reach))
+}
+
+// Each spot is on or beside a link, where a tap could do harm. The Spit's are cut, so could be
+// mended.
+test "wherever a finger is held, it shows the nearest card, and edits neither present nor past" {
+  set_time_limit(24m)
+  tab = open_paused()
+  for link in chart.links.filter(link => link.b.island == :spit) { tap(tab, link.middle()) }
+  play_for(tab, 3s)
+  var dice = random.new(1), cards_seen = 0
+  for size in [vec2(320, 570), vec2(375, 553), short_phone, vec2(667, 330), window] {
+    resize(tab, size)
+    stage = Stage(size)
+    for _ in 0..16 {
+      is_past = dice.below(2) == 0
+      tab.type("Timeline", if is_past { "-120" } else { "0" })
+      link = chart.links[dice.below(chart.links.size)]
+      at = stage.to_window(link.a.at().mix(link.b.at(), F32(dice.float())))
+        + any_offset(edit dice, 3)
+      hold(tab, at, 600ms)
+      expect open_cards(tab) == cards_near(at, stage)
+      cards_seen += open_cards(tab).size
+
+      slipped = at + any_offset(edit dice, 5)
+      tab.finger_move(css("canvas"), F64(slipped.x), F64(slipped.y))
+      expect open_cards(tab) == cards_near(at, stage)
+      tab.finger_up()
+      expect tab.count(css(".mark")) == 4 and open_cards(tab).is_empty()
+      expect tab.attribute("Timeline", "aria-valuetext")
+        == if is_past { "2 seconds ago" } else { "Now" }
+    }
+  }
+
+  expect 60 < cards_seen < 80
 }
