@@ -74,6 +74,7 @@ A tour of eight lessons plays by itself, until you touch the chart in the presen
   - *Hold-down* believes nobody for nine seconds after the way gets worse. Getting the lighthouse ends that at once. The remedy stays painted, and acts afresh when the lighthouse leaves.
   - *Sequence numbers* take a longer way only from a newer announcement.
 - Rest on a junction to see what it has heard, and how wrong it is. Its neighbors are named on the chart for as long as its card is open. The card stays clear of the junction, the neighbors and their names, unless a very small window or links that you've built leave it no room.
+- With Cut, hold a finger still for half a second of real time, to see the card of the nearest junction within 24 pixels. Lifting a held finger cuts and mends nothing, even if no junction was near. If it moves on by eight pixels or more, that's a slash like any other.
 - Do all of that without a mouse. Tab to the chart, and the arrow keys move a crosshair, farther with Shift. Space or Enter taps, and holding it drags.
 - Pause or speed up the clock, and compare what each cut cost in the logbook, which shows every cause and remedy in full.
 - Go back, step through a cut, and try it again under another remedy.
@@ -137,6 +138,7 @@ These are only **tested**:
 - A past moment has its own caption, and the tour goes on just as it would have, whether it's played, stepped through or watched again.
 - How long things take, and what else each remedy does and fails to do.
 - A tap or a stroke acts on what's under it, and each brush has the remedy that it's named for. Each tool does the same by the keys as by the mouse. A finger may slip by less than eight pixels and still tap.
+- A held finger shows the nearest card, and changes neither the network nor the past. That's tried beside drawn links in five windows, and timed at three speeds.
 - Each lesson turns out as its captions say, and makes its cut within 30 seconds, however it was reached. That's tried for twelve rounds of the tour, for Next at every third second of each lesson, and for drawn runs of presses. Lesson 8 counts to 5 in those twelve rounds. Elsewhere Ivy alone may reach 6, and only from a newer announcement.
 - The picture and the words show what the rules say. Tests open the page on a software GPU, read its text, and look at its pixels for the ground, fog, junctions, links, cuts, directions, loops, pulses, parcels, pile and remedies. It hasn't been run on a real GPU, so its frame rate there is unknown.
 - The line above the chart counts the loops and the routes that lean on nothing, and its count is the highest distance on those routes. No crate jumps along a link. Both are tried at every tick of generated meddling.

@@ -40,6 +40,7 @@ task play {
   loop {
     now = await Window.next_frame()
     session.pass_time((now - last_frame) / 1000.0)
+    session.linger(now)
     last_frame = now
 
     fit_to_window(canvas)

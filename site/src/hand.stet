@@ -9,6 +9,11 @@ import ./world { World }
 // How far a tap may wobble. This is in CSS pixels, since a finger is no steadier on a small chart.
 const tap_wobble: F32 = 8
 
+// A finger that stays this many milliseconds is asking for a card, and gets the nearest junction's
+// within this many CSS pixels.
+const holding_time = 500.0
+const holding_reach: F32 = 24
+
 // How near a link has to be for a tap to find it.
 const link_reach: F32 = 3.5
 
@@ -19,15 +24,19 @@ pub const brush_radius: F32 = 9
 // A held junction is given a parcel once in this many ticks.
 const pouring_time = 5
 
-// `is_tap` stays true until the pointer has moved away from where it went down.
-data Press { from: Vec2, is_tap: Bool = true }
+// A press is a drag once the pointer has moved away from where it went down. Until then it's a tap,
+// or a finger's hold, which may have found a junction.
+type Stroke = tap | hold(Place?) | drag
+
+// Only a finger has a `touched_at`, which is in the browser's milliseconds.
+data Press { from: Vec2, touched_at: F64?, stroke: Stroke = :tap }
 
 pub type Hand { pub tool: Tool = :cut, pub readonly at: Vec2? = none, press: Press? = none }
 
 pub fn Hand.new() -> Hand { Hand {} }
 
-pub fn Hand.put_down(edit self, at: Vec2) -> List<Deed> {
-  (@at, @press) = (at, Press { from: at })
+pub fn Hand.put_down(edit self, at: Vec2, touched_at: F64? = none) -> List<Deed> {
+  (@at, @press) = (at, Press { from: at, touched_at })
   if @tool.is_brush() { return brush(@tool, at, at) }
   place = place_near(at) else return []
   match @tool {
@@ -42,13 +51,24 @@ pub fn Hand.put_down(edit self, at: Vec2) -> List<Deed> {
 pub fn Hand.move(edit self, world: World, to: Vec2, scale: F32) -> List<Deed> {
   previous = replace(edit @at, to) else to
   press = @press else return []
-  if press.is_tap and (to - press.from).length() * scale < tap_wobble { return [] }
-  @press = Press { from: press.from, is_tap: false }
+  if press.stroke != :drag and (to - press.from).length() * scale < tap_wobble { return [] }
+  @press = Press { ..press, stroke: :drag }
 
-  from = if press.is_tap { press.from } else { previous }
+  from = if press.stroke == :drag { previous } else { press.from }
   if @tool.is_brush() { return brush(@tool, from, to) }
   if @tool == :cut { links_across(world, from, to).map(link => Deed.cut(link)) } else { [] }
 }
+
+// Call this at each frame, and just before lifting, with the time in the browser's milliseconds.
+pub fn Hand.linger(edit self, now: F64, scale: F32) {
+  edit press = @press else return
+  touched_at = press.touched_at else return
+  if press.stroke == :tap and now - touched_at >= holding_time {
+    press.stroke = :hold(place_near(@at else press.from, reach: holding_reach / scale))
+  }
+}
+
+pub fn Hand.is_holding(self) -> Bool { @press?.stroke is some(:hold(_)) }
 
 pub fn Hand.lift(edit self, world: World) -> List<Deed> {
   drawn = @new_link()
@@ -57,7 +77,7 @@ pub fn Hand.lift(edit self, world: World) -> List<Deed> {
     return if world.is_cut(link) { [:mend(link)] } else { [:build(link)] }
   }
 
-  if @tool != :cut or not press.is_tap { return [] }
+  if @tool != :cut or press.stroke != :tap { return [] }
   link = link_near(world, press.from) else return []
   if world.is_cut(link) { [:mend(link)] } else { [:cut(link)] }
 }
@@ -70,7 +90,11 @@ pub fn Hand.hold(self, world: World) -> List<Deed> {
 
 // The junction that the pointer is resting on, unless it's busy there.
 pub fn Hand.inspected(self) -> Place? {
-  if @press is some(press) and not (@tool == :cut and press.is_tap) { return none }
+  if @press is some(press) {
+    if @tool != :cut or press.stroke == :drag { return none }
+    if press.stroke is :hold(some(place)) { return place }
+  }
+
   place_near(try @at, reach: inspecting_reach)
 }
 
@@ -107,5 +131,11 @@ pub fn link_near(world: World, at: Vec2) -> Link? {
 }
 
 pub fn place_near(at: Vec2, reach: F32 = junction_reach) -> Place? {
-  Place.all.first_where(place => (place.at() - at).length() < reach)
+  var nearest: Place? = none, least = reach
+  for place in Place.all {
+    distance = (place.at() - at).length()
+    if distance < least { (nearest, least) = (place, distance) }
+  }
+
+  nearest
 }

@@ -4,7 +4,7 @@ import shading { Vec2, vec2 }
 import test_tabs { BrowserTab, css, wait }
 import ./chart { Link, Place }
 import ./stage { Stage }
-import ./viewing { open_paused, play_for, rows, tap, window }
+import ./viewing { open_paused, play_for, point_to, press_all, rows, tap, window }
 
 with test_tabs
 
@@ -23,6 +23,7 @@ fn hold(tab: BrowserTab, at: Vec2, time: Duration) {
 }
 
 fn open_cards(tab: BrowserTab) -> List<Text> { tab.texts(css(".inspector h2")) }
+fn marks(tab: BrowserTab) -> Int { tab.count(css(".mark")) }
 
 test "on a short phone, a finger that's held beside Marram shows its card and cuts nothing" {
   set_time_limit(12m)
@@ -87,11 +88,51 @@ test "wherever a finger is held, it shows the nearest card, and edits neither pr
       tab.finger_move(css("canvas"), F64(slipped.x), F64(slipped.y))
       expect open_cards(tab) == cards_near(at, stage)
       tab.finger_up()
-      expect tab.count(css(".mark")) == 4 and open_cards(tab).is_empty()
+      expect marks(tab) == 4 and open_cards(tab).is_empty()
       expect tab.attribute("Timeline", "aria-valuetext")
         == if is_past { "2 seconds ago" } else { "Now" }
     }
   }
 
   expect 60 < cards_seen < 80
+}
+
+test "a hold is half a second of real time, at any speed and however slowly the frames come" {
+  set_time_limit(12m)
+  tab = open_paused(vec2(520, 800))
+  on_bridge = Stage(vec2(520, 800)).to_window(spit_bridge.middle())
+  for (speed, frame_rate) in [("3×", 10), ("½×", 10), ("Pause", 1)] {
+    tab.click(speed)
+    tab.set_frame_rate(frame_rate)
+    for (time, edits) in [(490ms, 1), (510ms, 0)] {
+      before = marks(tab)
+      hold(tab, on_bridge, time)
+      tab.finger_up()
+      expect marks(tab) == before + edits
+    }
+  }
+}
+
+test "the mouse and the keys still tap however long they're held, and a finger can still slash" {
+  set_time_limit(12m)
+  tab = open_paused()
+  point_to(tab, spit_bridge.middle())
+  tab.pointer_down()
+  wait(1s)
+  tab.pointer_up()
+  expect marks(tab) == 1
+
+  press_all(tab, "shift+left shift+left left left shift+up up up")
+  tab.key_down("space")
+  wait(1s)
+  tab.key_up("space")
+  expect marks(tab) == 2
+
+  // A slash shows no card, whether the finger rests before it or after it.
+  beside_dune = Stage(window).to_window(Place.dune.at()) + vec2(20, -8)
+  hold(tab, beside_dune, 1s)
+  expect open_cards(tab) == ["Dune"]
+  tab.finger_move(css("canvas"), F64(beside_dune.x), F64(beside_dune.y) + 28.0)
+  wait(1s)
+  expect marks(tab) == 3 and open_cards(tab).is_empty()
 }

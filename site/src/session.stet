@@ -153,8 +153,11 @@ pub fn choose(tool: Tool) { @hand.tool = tool }
 pub fn press(event: PointerEvent) {
   if event.button != 0 or is_stray(event) { return }
   @is_aiming = false
-  put_down(:pointer(event.id), on_chart(event))
+  put_down(:pointer(event.id), on_chart(event), touched_at: if event.touch { event.time_stamp } else { none })
 }
+
+// A finger is timed by the browser's clock, which goes on at one speed, even in a pause.
+pub fn linger(now: F64) { @hand.linger(now, @stage.scale) }
 
 pub fn move(event: PointerEvent) {
   if is_stray(event) { return }
@@ -163,7 +166,9 @@ pub fn move(event: PointerEvent) {
 }
 
 pub fn lift(event: PointerEvent) {
-  if not is_stray(event) { let_go() }
+  if is_stray(event) { return }
+  linger(event.time_stamp)
+  let_go()
 }
 
 pub fn leave(event: PointerEvent) {
@@ -175,10 +180,10 @@ pub fn leave(event: PointerEvent) {
 fn is_stray(event: PointerEvent) -> Bool { @holder is some(held) and held != :pointer(event.id) }
 
 // The viewer takes over from the tour by touching the chart. In the past, it takes a change.
-fn put_down(by: Holder, at: Vec2) {
+fn put_down(by: Holder, at: Vec2, touched_at: F64? = none) {
   if not @timeline.recording.is_looking_back() { end_tour() }
   @holder = by
-  act(@hand.put_down(at))
+  act(@hand.put_down(at, touched_at))
 }
 
 fn let_go() {
