@@ -73,7 +73,7 @@ A tour of eight lessons plays by itself, until you touch the chart in the presen
   - *Triggered updates* announce each change at once.
   - *Hold-down* believes nobody for nine seconds after the way gets worse. Getting the lighthouse ends that at once. The remedy stays painted, and acts afresh when the lighthouse leaves.
   - *Sequence numbers* take a longer way only from a newer announcement.
-- Rest on a junction to see what it has heard, and how wrong it is. Its neighbors are named on the chart for as long as its card is open. The card stays clear of the junction, the neighbors and their names, unless a very small window or links that you've built leave it no room.
+- Rest on a junction to see what it has heard, and how wrong it is. With any tool or pointer, it's marked on the chart, and its neighbors are named, for as long as its card is open. The card stays clear of the junction, the neighbors and their names, unless a very small window or links that you've built leave it no room.
 - With Cut, hold a finger still for half a second of real time, to see the card of the nearest junction within 24 pixels. Lifting a held finger cuts and mends nothing, even if no junction was near. If it moves on by eight pixels or more, that's a slash like any other.
 - Do all of that without a mouse. Tab to the chart, and the arrow keys move a crosshair, farther with Shift. Space or Enter taps, and holding it drags.
 - Pause or speed up the clock, and compare what each cut cost in the logbook, which shows every cause and remedy in full.
@@ -143,7 +143,7 @@ These are only **tested**:
 - The picture and the words show what the rules say. Tests open the page on a software GPU, read its text, and look at its pixels for the ground, fog, junctions, links, cuts, directions, loops, pulses, parcels, pile and remedies. It hasn't been run on a real GPU, so its frame rate there is unknown.
 - The line above the chart counts the loops and the routes that lean on nothing, and its count is the highest distance on those routes. No crate jumps along a link. Both are tried at every tick of generated meddling.
 - Loops of two, three and five burn all the way round, two at once, while no other link does. In each frame, parcels may hide one step from the test. One goes out in the first frame after it breaks, even if no tick has passed.
-- Where a card and its names go. That's measured for every junction, in six windows. A full logbook is measured at twelve widths, the account and controls in eleven windows, the tools in seven, and the timeline and its notices in fourteen.
+- Where a card, its mark and its names go. That's measured for every junction, in six windows. A full logbook is measured at twelve widths, the account and controls in eleven windows, the tools in seven, and the timeline and its notices in fourteen.
 
 ## Where the brief was silent
 

@@ -14,6 +14,9 @@ html, body { margin: 0; height: 100%; overflow: hidden; background: #040a1a; }
 main { color: var(--ink); }
 canvas { position: fixed; inset: 0; width: 100%; height: 100%; touch-action: none; cursor: crosshair; }
 
+/* A phone would take a held finger for the start of a selection. */
+canvas { -webkit-user-select: none; user-select: none; -webkit-touch-callout: none; }
+
 /* The crosshair shows that the chart has the focus. */
 canvas:focus-visible { outline: none; }
 
@@ -195,7 +198,11 @@ dialog.help { width: min(42rem, 94vw); max-width: none; }
 
 .labels .neighbor { padding: 0 5px; border-radius: 6px; background: rgb(7 13 28 / 0.92); color: var(--ink); font-size: 13px; line-height: 18px; }
 .labels .relied-on { color: #6fe9ff; }
+.inspected { box-sizing: border-box; aspect-ratio: 1; border: 2px solid #ffe2a0; border-radius: 50%; filter: drop-shadow(0 0 2px #000); }
 #neighborhood { position: fixed; pointer-events: none; }
+
+/* A fingertip hides the mark, so it has a second circle that shows round one. */
+@media (pointer: coarse) { .inspected { outline: 1px solid rgb(255 226 160 / 0.7); outline-offset: 22px; } }
 
 .graph {
   position: fixed;

@@ -1,8 +1,8 @@
 import test_tabs { BoundingBox, becomes_true, css, open_tab, wait }
 import ./chart { Link, Place }
 import ./viewing {
-  Color, color_on, count_across, disc_of, is_inside, look, open_world, point_to, run_frames, tap,
-  twin_world, window,
+  Color, color_on, count_across, disc_of, is_inside, look, marked_places, open_world, point_to,
+  run_frames, tap, twin_world, window,
 }
 import ./scene/pile { Pile }
 import ./scene/pulses
@@ -492,6 +492,8 @@ fn check_card(tab: test_tabs.BrowserTab, place: Place, size: shading.Vec2) {
   point_to(tab, place.at(), size)
   card = tab.bounding_box(css(".inspector"))
   expect is_card_whole(tab, size) and not card.overlaps(disc_of(place, stage))
+  expect marked_places(tab, size) == [place]
+    and not card.overlaps(tab.bounding_box(css(".inspected")))
 
   neighbors = Place.all.filter(other => {
     chart.links.has(Link { a: place, b: other }) or chart.links.has(Link { a: other, b: place })

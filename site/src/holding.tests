@@ -4,7 +4,8 @@ import shading { Vec2, vec2 }
 import test_tabs { BrowserTab, css, wait }
 import ./chart { Link, Place }
 import ./stage { Stage }
-import ./viewing { open_paused, play_for, point_to, press_all, rows, tap, window }
+import ./tools { Tool }
+import ./viewing { marked_places, open_paused, play_for, point_to, press_all, rows, tap, window }
 
 with test_tabs
 
@@ -38,9 +39,9 @@ test "on a short phone, a finger that's held beside Marram shows its card and cu
     ] {
       resize(tab, size)
       hold(tab, Stage(size).to_window(Place.marram.at()) + offset, 1s)
-      cards = open_cards(tab)
+      (cards, marked) = (open_cards(tab), marked_places(tab, size))
       tab.finger_up()
-      expect rows(tab).is_empty() and cards == ["Marram"]
+      expect rows(tab).is_empty() and cards == ["Marram"] and marked == [:marram]
     }
   }
 
@@ -135,4 +136,28 @@ test "the mouse and the keys still tap however long they're held, and a finger c
   tab.finger_move(css("canvas"), F64(beside_dune.x), F64(beside_dune.y) + 28.0)
   wait(1s)
   expect marks(tab) == 3 and open_cards(tab).is_empty()
+}
+
+test "with any tool, by mouse or keys, a junction is marked for as long as its card is open" {
+  set_time_limit(12m)
+  tab = open_paused()
+  for tool in Tool.all {
+    tab.click(tool.label)
+    expect marked_places(tab).is_empty()
+    point_to(tab, Place.teasel.at())
+    expect marked_places(tab) == [:teasel] and open_cards(tab) == ["Teasel"]
+  }
+
+  tab.focus(css("canvas"))
+  tab.press("left")
+  expect marked_places(tab) == [:harbor] and open_cards(tab) == ["Harbor"]
+  tab.press("left")
+  expect marked_places(tab).is_empty() and open_cards(tab).is_empty()
+}
+
+test "on a phone, Help mentions holding" {
+  set_time_limit(12m)
+  tab = open_paused(short_phone)
+  tab.click("Help")
+  expect tab.has_text(css("dialog"), "with Cut, hold a finger near it")
 }

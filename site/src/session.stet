@@ -153,7 +153,11 @@ pub fn choose(tool: Tool) { @hand.tool = tool }
 pub fn press(event: PointerEvent) {
   if event.button != 0 or is_stray(event) { return }
   @is_aiming = false
-  put_down(:pointer(event.id), on_chart(event), touched_at: if event.touch { event.time_stamp } else { none })
+  put_down(
+    :pointer(event.id),
+    on_chart(event),
+    touched_at: if event.touch { event.time_stamp } else { none },
+  )
 }
 
 // A finger is timed by the browser's clock, which goes on at one speed, even in a pause.

@@ -110,6 +110,19 @@ pub fn disc_of(place: Place, stage: Stage) -> BoundingBox {
   BoundingBox { x: at.x - radius, y: at.y - radius, width: radius * 2.0, height: radius * 2.0 }
 }
 
+// The junctions that have the mark of an open card all round them.
+pub fn marked_places(tab: BrowserTab, size: Vec2 = window) -> List<Place> {
+  if tab.count(css(".inspected")) == 0 { return [] }
+  marks = tab.bounding_boxes(css(".inspected"))
+  Place.all.filter(place => {
+    disc = disc_of(place, Stage(size))
+    marks.any(mark => {
+      mark.x < disc.x < mark.x + mark.width - disc.width
+        and mark.y < disc.y < mark.y + mark.height - disc.height
+    })
+  })
+}
+
 pub fn is_inside(box: BoundingBox, size: Vec2) -> Bool {
   0.0 <= box.x <= F64(size.x) - box.width and 0.0 <= box.y <= F64(size.y) - box.height
 }

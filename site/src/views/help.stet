@@ -5,7 +5,7 @@ import ../crosshair
 import ../keys
 
 table Sight | title: Str       | meaning: Str {
-  junction  | "Junctions"      | "show how many hops they believe they are from the lighthouse. Rest on one to see what it has heard."
+  junction  | "Junctions"      | "show how many hops they believe they are from the lighthouse. Rest on one to see what it has heard, or with Cut, hold a finger near it."
   ground    | "The ground"     | "rises and reddens with that belief. Fog covers a junction that knows of no way."
   pulse     | "Pulses"         | "are announcements. One that brings news shows its number."
   direction | "Arrows"         | "point to the neighbor that's believed. A pink one leans on nothing: following it never reaches the lighthouse."

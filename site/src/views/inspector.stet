@@ -1,5 +1,5 @@
-// A card beside the junction under the pointer, which shows what it has heard, and the names of
-// the neighbors that it has heard it from.
+// A card beside the junction under the pointer, which shows what it has heard. The chart marks that
+// junction, and names the neighbors that it has heard it from.
 import widgets/floating
 import ../chart { Place }
 import ../neighborhood
@@ -21,7 +21,13 @@ view Card(place: Place) {
   // There's most room to spare along the chart's length.
   live side: floating.Side = if session.stage.is_turned { :bottom } else { :right }
 
+  // The mark goes outside the remedies, and inside a stop's ring.
+  live mark_width = (session.stage.junction_radius() + 2) * 2 * session.stage.scale
+
   <div class="labels">
+    <Label at={session.stage.to_window(place.at())} class="inspected" style.width="{@mark_width}px">
+      ""
+    </Label>
     for heard in @said.claims key heard.neighbor.name {
       <Label
         at={neighborhood.name_at(session.stage, place, heard.neighbor)}
