@@ -5,6 +5,17 @@ Six islands of junctions at night, all looking for the way to a lighthouse. Each
     stet run     # serves it at http://127.0.0.1:8080, for a browser that has WebGPU
     stet test    # runs the tests
 
+## Building a link
+
+Drag from one junction to another with Build. Building along a cut link mends it. A new link has two limits, in the units of a chart that's 184 by 100:
+
+- It's at most 60 long, which is about a third of the chart's length.
+- It passes at least 3.5 from the middle of every other junction.
+
+Let go on a junction that can't be linked, and the page gives the first reason that applies: they're already linked, they're too far apart, or the link would pass too near a junction. It names the one that's nearest the line. Letting go on the sea, or where the drag began, gives no reason.
+
+The reason takes the place of the hint or the timeline's notices, until you touch the chart, choose a tool, move along the timeline or begin a new chart. It stays while the clock runs.
+
 ## Restarting a junction
 
 Tap a junction with Restart, whose key is R. It restarts once, as it's touched, even while paused, and a ring spreads from it. It has no route and has heard from no neighbor. It learns again from the announcements that arrive afterward, including those already on their way.
@@ -139,6 +150,7 @@ These are only **tested**:
 - How long things take, and what else each remedy does and fails to do.
 - A tap or a stroke acts on what's under it, and each brush has the remedy that it's named for. Each tool does the same by the keys as by the mouse. A finger may slip by less than eight pixels and still tap.
 - A held finger shows the nearest card, and changes neither the network nor the past. That's tried beside drawn links in five windows, and timed at three speeds.
+- Build either makes a link or says why not, which agrees with a slow surveyor for every pair of junctions. A refusal changes neither the network nor the past. The reasons are read on the page by mouse, finger and keys.
 - Each lesson turns out as its captions say, and makes its cut within 30 seconds, however it was reached. That's tried for twelve rounds of the tour, for Next at every third second of each lesson, and for drawn runs of presses. Lesson 8 counts to 5 in those twelve rounds. Elsewhere Ivy alone may reach 6, and only from a newer announcement.
 - The picture and the words show what the rules say. Tests open the page on a software GPU, read its text, and look at its pixels for the ground, fog, junctions, links, cuts, directions, loops, pulses, parcels, pile and remedies. It hasn't been run on a real GPU, so its frame rate there is unknown.
 - The line above the chart counts the loops and the routes that lean on nothing, and its count is the highest distance on those routes. No crate jumps along a link. Both are tried at every tick of generated meddling.

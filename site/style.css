@@ -47,7 +47,7 @@ main > footer {
 .notices div { display: contents; }
 .notices p { margin: 0; }
 .announcement { color: #ffe2a0; }
-.rushed { color: #ff9db4; }
+.rushed, .refusal { color: #ff9db4; }
 .notices:not(:has(p)) { position: absolute; }
 footer:has(.notices p) .hint { display: none; }
 

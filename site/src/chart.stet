@@ -76,11 +76,26 @@ pub fn Link.is_bridge(self) -> Bool { @a.island != @b.island }
 pub fn Link.middle(self) -> Vec2 { @a.at().mix(@b.at(), 0.5) }
 
 // A new link may not be so long, or pass so near a third junction, that it's hard to follow.
-pub fn Link.is_buildable(self) -> Bool {
+pub const longest_link: F32 = 60
+pub const least_clearance: F32 = 3.5
+
+pub type Obstacle = too_far | too_near(Place)
+
+pub fn Link.obstacle(self) -> Obstacle? {
   (from, to) = (@a.at(), @b.at())
-  in_the_way = Place.all.count(place => geometry.distance_to_segment(place.at(), from, to) < 3.5)
-  @a != @b and (to - from).length() <= 60 and in_the_way == 2
+  if (to - from).length() > longest_link { return :too_far }
+  var nearest: Obstacle? = none, least = least_clearance
+  for place in Place.all {
+    distance = geometry.distance_to_segment(place.at(), from, to)
+    if place != @a and place != @b and distance < least {
+      (nearest, least) = (:too_near(place), distance)
+    }
+  }
+
+  nearest
 }
+
+pub fn Link.is_buildable(self) -> Bool { @a != @b and @obstacle() is none }
 
 // Each road is a list of the places that it passes through.
 const roads: List<List<Place>> = [

@@ -105,6 +105,18 @@ pub fn Hand.anchor(self) -> Place? {
 
 pub fn Hand.new_link(self) -> Link? { Link { a: try @anchor(), b: try place_near(try @at) } }
 
+// Why letting go now wouldn't build the link that's being drawn, or mend it.
+pub fn Hand.refusal(self, world: World) -> Text? {
+  link = try @new_link()
+  if world.is_cut(link) { return none }
+  ends = "{link.a.title} and {link.b.title}"
+  if world.has_link(link) { return "{ends} are already linked." }
+  match try link.obstacle() {
+    :too_far => "{ends} are too far apart to link."
+    :too_near(place) => "That link would pass too near {place.title}."
+  }
+}
+
 pub fn Hand.drop_stroke(edit self) { @press = none }
 pub fn Hand.leave(edit self) { (@at, @press) = (none, none) }
 

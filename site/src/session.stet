@@ -34,6 +34,9 @@ var arrival: Arrival? = none
 pub live changes: List<Change> = if @arrival == :step { @timeline.changes() } else { [] }
 pub live is_rushed = @arrival == :rushed_retry
 
+// Why the last stroke built no link, until the viewer does something else.
+pub var refusal: Text? = none
+
 // The crosshair is only shown while it's what moves the hand.
 pub var crosshair_at = crosshair.start
 pub var is_aiming = false
@@ -54,6 +57,7 @@ pub fn start_over() { begin_chart(none) }
 
 fn begin_chart(take guide: Tour?) {
   (@timeline, @arrival) = (Timeline(@timeline.present().started_over(), guide), none)
+  @refusal = none
 }
 
 fn act(deeds: [Deed]) {
@@ -102,7 +106,7 @@ fn tick() {
 // A stroke that went on at another moment would change the past by accident.
 fn leave_moment() {
   @hand.drop_stroke()
-  @arrival = none
+  (@arrival, @refusal) = (none, none)
 }
 
 pub fn drag_to(tick: Tick) {
@@ -148,7 +152,7 @@ pub fn return_to_present() {
 
 fn on_chart(event: PointerEvent) -> Vec2 { @stage.to_chart(vec2(F32(event.x), F32(event.y))) }
 
-pub fn choose(tool: Tool) { @hand.tool = tool }
+pub fn choose(tool: Tool) { (@hand.tool, @refusal) = (tool, none) }
 
 pub fn press(event: PointerEvent) {
   if event.button != 0 or is_stray(event) { return }
@@ -186,12 +190,13 @@ fn is_stray(event: PointerEvent) -> Bool { @holder is some(held) and held != :po
 // The viewer takes over from the tour by touching the chart. In the past, it takes a change.
 fn put_down(by: Holder, at: Vec2, touched_at: F64? = none) {
   if not @timeline.recording.is_looking_back() { end_tour() }
-  @holder = by
+  (@holder, @refusal) = (by, none)
   act(@hand.put_down(at, touched_at))
 }
 
 fn let_go() {
-  @holder = none
+  if @holder is none { return }
+  (@holder, @refusal) = (none, @hand.refusal(@world))
   act(@hand.lift(@world))
 }
 

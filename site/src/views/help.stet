@@ -1,6 +1,7 @@
-// A key to the picture, how to go back, and the list of shortcuts.
+// A key to the picture, the limits on building, how to go back, and the list of shortcuts.
 import widgets/dialog
 import widgets/shortcuts
+import ../chart
 import ../crosshair
 import ../keys
 
@@ -30,6 +31,10 @@ pub view Help(on.close) {
         </li>
       }
     </ul>
+    <h3>"Building"</h3>
+    <p>
+      "A new link can be up to {chart.longest_link} units long, which is about a third of the chart's length of {chart.size.x}. It has to pass at least {chart.least_clearance} units from the middle of every other junction."
+    </p>
     <h3>"Going back"</h3>
     for topic in Topic.all {
       <p><b>{topic.title}</b>" {topic.advice}"</p>
