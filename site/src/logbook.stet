@@ -121,11 +121,11 @@ pub fn Logbook.step(edit self, network: Network, seen: Reading, post: Post, drop
   @watch(network, seen, post.sent)
 
   // Only the entry whose trouble this is comes to answer for any more parcels.
+  spec in_trouble = if @is_timing and not seen.is_calm() { @entries.size - 1 } else { -1 }
   prove every at in 0..@entries.size {
     every serial: Int {
-      if audit.answers_for(self, at, serial) {
+      if at != in_trouble and audit.answers_for(self, at, serial) {
         audit.answers_for(old self, at, serial)
-          or (not seen.is_calm() and @is_timing and at == @entries.size - 1)
       }
     }
   }
@@ -133,6 +133,8 @@ pub fn Logbook.step(edit self, network: Network, seen: Reading, post: Post, drop
   spec watched = self
   @charge(dropped)
   @await_parcels(post.parcels)
+
+  // Neither of those changes which entry answers for a parcel, or touches an earlier chart's.
   prove every at in 0..@entries.size {
     every serial: Int {
       audit.answers_for(self, at, serial) == audit.answers_for(watched, at, serial)
@@ -143,9 +145,9 @@ pub fn Logbook.step(edit self, network: Network, seen: Reading, post: Post, drop
     if was.chart_number != @chart_number { @entries[at] == was }
   }
 
+  // So any other entry that awaited no parcel is charged with none, and still awaits none.
   prove every at, was in old @entries {
-    if not was.awaits_parcels
-        and not (not seen.is_calm() and @is_timing and at == @entries.size - 1) {
+    if at != in_trouble and not was.awaits_parcels {
       (every serial in dropped { not audit.answers_for(self, at, serial) })
         and (every moving in post.parcels { not audit.answers_for(self, at, moving.serial) })
     }
