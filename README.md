@@ -135,7 +135,7 @@ The proofs have these limits:
 
 - The rules for junctions, tools and parcels hold as one chart runs forward. Start over and Take the tour begin a new chart, and changing the past takes up an earlier moment. Only the logbook is carried over, so a parcel that drops again is charged again.
 - Of an entry's columns, only its parcels are proved. Its seconds, longest loop and remedies aren't.
-- They don't cover the drawing, the buttons, the tour, any words but that one sentence of a card, or which link, junction or moment the pointer means.
+- They don't cover the drawing, the buttons, the tour, any words but that one sentence of a card and an entry's plain number, or which link, junction or moment the pointer means.
 - Nothing proves that the code can't panic. An index or a range that isn't proved is **checked as the page runs**.
 
 These are only **tested**:
@@ -177,4 +177,4 @@ It's all in site/src.
 - scene/ draws it, with a file for each kind of thing. Start with scene.stet.
 - views/ has the words and buttons, and session.stet the page's state.
 
-The page uses Stet's look, icons, dialog, tooltips, shortcuts, floating panel and data table. It leaves out extra/zoomable and extra/gestures, since the whole chart always fits and a drag is a brush stroke. It leaves out toasts, since the captions and the timeline's notices have to stay while they're true. The timeline is the browser's own slider, since widgets/range_slider has two thumbs. It leaves out extra/undo, which would keep a whole world for each of 18,000 ticks.
+The page uses Stet's look, icons, dialog, tooltips, shortcuts, floating panel and data table. It leaves out extra/zoomable and extra/gestures, since the whole chart always fits, a drag is a brush stroke, and gestures has no long press. It leaves out toasts, since the captions, the timeline's notices and Build's reasons have to stay while they're true. The timeline is the browser's own slider, since widgets/range_slider has two thumbs. It leaves out extra/undo, which would keep a whole world for each of 18,000 ticks.
