@@ -1,12 +1,12 @@
 import test_tabs { BoundingBox, becomes_true, css, open_tab, wait }
 import ./chart { Link, Place }
-import ./viewing {
-  Color, color_on, count_across, disc_of, is_inside, look, marked_places, open_world, point_to,
-  run_frames, tap, twin_world, window,
-}
 import ./scene/pile { Pile }
 import ./scene/pulses
 import ./stage { Stage }
+import ./test_helpers/viewing {
+  Color, color_on, count_across, disc_of, is_inside, look, marked_places, open_world, point_to,
+  run_frames, tap, twin_world, window,
+}
 import ./traffic
 import ./world { World }
 

@@ -3,10 +3,9 @@ import random
 import shading { Vec2, vec2 }
 import test_tabs { BrowserTab, css, wait }
 import ./chart { Link, Place }
-import ./hand { Hand }
 import ./stage { Stage }
-import ./viewing { is_inside, open_paused, play_for, point_to, press_all }
-import ./world { World }
+import ./test_helpers/viewing { is_inside, open_paused, play_for, point_to, press_all }
+import ./test_models/surveyor { reason_against, square_of_gap }
 
 with test_tabs
 
@@ -119,42 +118,6 @@ test "the keys get each reason too" {
   }
 }
 
-// ## A slow surveyor, who works in whole numbers
-
-fn offset(from: Place, to: Place) -> (Int, Int) {
-  ((to.x - from.x).to_int_clamped(), (to.y - from.y).to_int_clamped())
-}
-
-fn square_of_gap(a: Place, b: Place) -> Int {
-  (x, y) = offset(a, b)
-  x * x + y * y
-}
-
-// The square of a junction's distance from a link, times the square of the link's length.
-fn clearance(place: Place, link: Link) -> Int {
-  ((x, y), (across, down)) = (offset(link.a, place), offset(link.a, link.b))
-  length = square_of_gap(link.a, link.b)
-  if 0 < x * across + y * down < length { return (x * down - y * across).pow(2) }
-  min(square_of_gap(place, link.a), square_of_gap(place, link.b)) * length
-}
-
-fn reason_against(link: Link, links: [Link]) -> Text? {
-  if link.a == link.b { return none }
-  if links.has(link) or links.has(Link { a: link.b, b: link.a }) {
-    return "{link.a.title} and {link.b.title} are already linked."
-  }
-
-  length = square_of_gap(link.a, link.b)
-  if length > 60 * 60 {
-    return "{link.a.title} and {link.b.title} are too far apart to link."
-  }
-
-  others = Place.all.filter(place => place != link.a and place != link.b)
-  nearest = try others.min_by(place => clearance(place, link))
-  if clearance(nearest, link) * 4 >= 7 * 7 * length { return none }
-  "That link would pass too near {nearest.title}."
-}
-
 test "a drag between any two junctions builds a link, or else says why not and changes nothing" {
   set_time_limit(24m)
   tab = open_paused()
@@ -176,22 +139,5 @@ test "a drag between any two junctions builds a link, or else says why not and c
     expect words(tab) == [reason else usual_hint]
     expect tab.count(css(".mark")) == links.size - chart.links.size
     expect tab.is_visible("2 seconds ago") == is_past
-  }
-}
-
-test "every pair gets the surveyor's reason, and is built or mended just when there's none" {
-  var world = World(), hand = Hand()
-  hand.tool = :build
-  cut = Link { a: :well, b: :anvil }
-  world.set_cut(cut, true)
-  whole = chart.links.filter(link => link != cut)
-  for a in Place.all {
-    for b in Place.all {
-      _ = hand.put_down(a.at())
-      _ = hand.move(world, b.at(), 5)
-      reason = hand.refusal(world)
-      expect reason == reason_against(Link { a, b }, whole)
-      expect hand.lift(world).any(deed => deed.changes(world)) == (a != b and reason is none)
-    }
   }
 }

@@ -1,6 +1,6 @@
 import test_tabs { BrowserTab, css, wait }
+import ./test_helpers/viewing { open_world, point_to, tap, window }
 import ./tools { Tool }
-import ./viewing { open_world, point_to, tap, window }
 
 with test_tabs
 

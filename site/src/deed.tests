@@ -1,5 +1,5 @@
 import random
-import ./meddling { any_deed }
+import ./test_helpers/meddling { any_deed }
 
 test "a deed is said to change the world just when it does" (seed: u32) {
   var world = World(), dice = random.new(seed)

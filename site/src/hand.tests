@@ -1,6 +1,7 @@
 import shading { vec2 }
-import ./meddling { apply_all }
 import ./rules/remedies { Remedy }
+import ./test_helpers/meddling { apply_all }
+import ./test_models/surveyor { reason_against }
 
 const bridge = Link { a: :mill, b: :dune }
 
@@ -88,6 +89,23 @@ test "building along a cut link mends it" {
   world.set_cut(bridge, true)
   drag(edit hand, edit world, Place.dune.at(), Place.mill.at())
   expect cut_links(world).is_empty() and world.links().size == chart.links.size
+}
+
+test "every pair gets the surveyor's reason, and is built or mended just when there's none" {
+  var world = World(), hand = Hand()
+  hand.tool = :build
+  cut = Link { a: :well, b: :anvil }
+  world.set_cut(cut, true)
+  whole = chart.links.filter(link => link != cut)
+  for a in Place.all {
+    for b in Place.all {
+      _ = hand.put_down(a.at())
+      _ = hand.move(world, b.at(), 5)
+      reason = hand.refusal(world)
+      expect reason == reason_against(Link { a, b }, whole)
+      expect hand.lift(world).any(deed => deed.changes(world)) == (a != b and reason is none)
+    }
+  }
 }
 
 test "the lighthouse moves at once to the junction that's tapped, and no parcel moves with it" {

@@ -4,8 +4,10 @@ import shading { Vec2, vec2 }
 import test_tabs { BrowserTab, css, wait }
 import ./chart { Link, Place }
 import ./stage { Stage }
+import ./test_helpers/viewing {
+  marked_places, open_paused, play_for, point_to, press_all, rows, tap, window,
+}
 import ./tools { Tool }
-import ./viewing { marked_places, open_paused, play_for, point_to, press_all, rows, tap, window }
 
 with test_tabs
 

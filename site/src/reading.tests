@@ -1,7 +1,7 @@
 import random
 import ./chart { Link, Place }
-import ./long_ways { slow_distances, thinned_world }
-import ./meddling { meddle }
+import ./test_helpers/meddling { meddle }
+import ./test_models/long_ways { slow_distances, thinned_world }
 import ./world { World }
 
 test "the summary follows a cut from its loop to the truth, and a mend until the news has spread" {

@@ -1,5 +1,5 @@
 import random
-import ./meddling { any_deed, look_alike }
+import ./test_helpers/meddling { any_deed, look_alike }
 
 test "any moment is shown as it was, in whatever order they're looked at" (seed: u32) {
   set_time_limit(2m)

@@ -1,7 +1,7 @@
 // What the page keeps when it begins a new chart, and what it doesn't.
 import test_tabs { BrowserTab, becomes_true, css, wait }
 import ./chart { Link, Place }
-import ./viewing { open_paused, play_for, rows, tap }
+import ./test_helpers/viewing { open_paused, play_for, rows, tap }
 
 with test_tabs
 

@@ -1,7 +1,7 @@
 import random
 import ./chart { Link }
-import ./long_ways { slow_distances, thinned_world }
-import ./meddling { meddle }
+import ./test_helpers/meddling { meddle }
+import ./test_models/long_ways { slow_distances, thinned_world }
 import ./tools { Tool }
 import ./world { World }
 

@@ -1,8 +1,8 @@
 import random
 import ./chart { Link, Place }
 import ./lessons
-import ./meddling { apply_all, look_alike }
 import ./rules/remedies { Remedy }
+import ./test_helpers/meddling { apply_all, look_alike }
 import ./testimony
 import ./tools { Tool }
 

@@ -1,8 +1,8 @@
 import random
 import ./logbook { Entry }
-import ./meddling { apply_all }
 import ./rules/announcement { no_way }
 import ./rules/route { Route }
+import ./test_helpers/meddling { apply_all }
 
 fn play_for(edit playing: Tour, edit world: World, ticks: Int) {
   for _ in 0..ticks {

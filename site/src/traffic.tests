@@ -1,6 +1,6 @@
 import random
 import ./chart { Link }
-import ./meddling { meddle }
+import ./test_helpers/meddling { meddle }
 import ./world { World }
 
 test "no parcel is dropped while every route is sound" {

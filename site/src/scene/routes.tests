@@ -1,8 +1,8 @@
 import shading { Vec2 }
 import test_tabs { BrowserTab, css, wait }
 import ../chart { Link, Place }
+import ../test_helpers/viewing { Color, color_on, look, open_world, run_frames, tap, twin_world }
 import ../traffic
-import ../viewing { Color, color_on, look, open_world, run_frames, tap, twin_world }
 
 with test_tabs
 

@@ -3,7 +3,7 @@ import shading { vec2 }
 import test_tabs { BrowserTab, css, in_row, role, wait }
 import ../chart { Link, Place }
 import ../stage { Stage }
-import ../viewing {
+import ../test_helpers/viewing {
   account, color_on, disc_of, is_inside, look, open_paused, open_world, play_by_keys, play_for,
   point_to, press_all, rows, stop_shown, tab_to, tap, try_again_by_keys, window,
 }

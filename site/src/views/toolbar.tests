@@ -1,6 +1,6 @@
 import shading { vec2 }
 import test_tabs { css, wait }
-import ../viewing { is_inside, open_paused }
+import ../test_helpers/viewing { is_inside, open_paused }
 
 with test_tabs
 

@@ -1,13 +1,13 @@
 // A slow model of the logbook's rules. It watches a world from outside, and remembers every parcel
 // that each entry's trouble has met.
 import random
-import ./chart { Link, Place }
-import ./logbook { Entry }
-import ./meddling { meddle }
-import ./rules/announcement { ticks_per_second }
-import ./rules/remedies { Remedy }
-import ./tools { Tool }
-import ./world { World }
+import ../chart { Link, Place }
+import ../logbook { Entry }
+import ../rules/announcement { ticks_per_second }
+import ../rules/remedies { Remedy }
+import ../test_helpers/meddling { meddle }
+import ../tools { Tool }
+import ../world { World }
 
 // `own` are the junctions that the entry's edits were made at. `promised` is the plain number of
 // parcels that it has shown while settled, since its last trouble.

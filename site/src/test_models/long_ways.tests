@@ -1,7 +1,7 @@
 // Charts with very long ways, and a slow way to measure them that has no idea of infinity.
 import random
-import ./chart { Place }
-import ./world { World }
+import ../chart { Place }
+import ../world { World }
 
 // The fewest uncut links from each junction to the lighthouse, if any chain of them leads there.
 pub fn slow_distances(world: World) -> List<Int?> {

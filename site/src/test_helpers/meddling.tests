@@ -1,9 +1,9 @@
 // Does at random what a viewer might, for the tests of what has to hold at every moment.
 import random
-import ./chart { Link, Place }
-import ./deed { Deed }
-import ./tools { Tool }
-import ./world { World }
+import ../chart { Link, Place }
+import ../deed { Deed }
+import ../tools { Tool }
+import ../world { World }
 
 // Nearly half of the time, it cuts a link or mends one.
 pub fn meddle(edit world: World, edit dice: random.Rng) {

@@ -1,10 +1,10 @@
 // A slow model of going back. It keeps a whole world for every moment, and never replays anything.
 import random
-import ./chart { Place }
-import ./deed { Deed }
-import ./meddling { any_deed, look_alike }
-import ./timeline { Timeline }
-import ./world { World }
+import ../chart { Place }
+import ../deed { Deed }
+import ../test_helpers/meddling { any_deed, look_alike }
+import ../timeline { Timeline }
+import ../world { World }
 
 // `deed` is what led to this moment, unless a tick did.
 data Page { world: World, deed: Deed? = none }

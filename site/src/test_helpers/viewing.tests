@@ -1,9 +1,9 @@
 // What the page's tests share: a tab with a GPU, and ways to look at places on the chart.
 import shading { Vec2, vec2 }
 import test_tabs { BoundingBox, BrowserTab, css, open_blank_tab, role, wait }
-import ./chart { Place }
-import ./stage { Stage }
-import ./world { World }
+import ../chart { Place }
+import ../stage { Stage }
+import ../world { World }
 
 pub const window = vec2(1100, 700)
 
