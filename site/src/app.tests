@@ -3,6 +3,7 @@ import ./chart { Link, Place }
 import ./scene/pile { Pile }
 import ./scene/pulses
 import ./stage { Stage }
+import ./test_helpers/samples { spit, spit_bridge, tangle_bridge }
 import ./test_helpers/viewing {
   Color, color_on, count_across, disc_of, is_inside, look, marked_places, open_world, point_to,
   run_frames, tap, twin_world, window,
@@ -11,8 +12,6 @@ import ./traffic
 import ./world { World }
 
 with test_tabs
-
-const spit_bridge = Link { a: :mill, b: :dune }
 
 // ## The picture
 
@@ -222,7 +221,7 @@ test "a painted junction wears the remedy's ring and gate, and no loop forms the
   tab = open_world()
   tab.click("Split horizon")
   expect tab.has_text(css(".hint"), "never repeat a route")
-  for place in [Place.dune, Place.marram, Place.shingle, Place.point] { tap(tab, place.at()) }
+  for place in spit { tap(tab, place.at()) }
   wait(8s)
   point_to(tab, vec2(20, 80))
   look(tab)
@@ -349,7 +348,7 @@ fn cut_with_four_remedies(tab: test_tabs.BrowserTab) {
   }
 
   tab.click("Cut")
-  tap(tab, Link { a: :market, b: :bramble }.middle())
+  tap(tab, tangle_bridge.middle())
 }
 
 test "the logbook shows four remedies in full" {

@@ -1,9 +1,8 @@
 import shading { vec2 }
 import ./rules/remedies { Remedy }
 import ./test_helpers/meddling { apply_all }
+import ./test_helpers/samples { spit_bridge, tripod_bridge }
 import ./test_models/surveyor { reason_against }
-
-const bridge = Link { a: :mill, b: :dune }
 
 // As in a laptop's window.
 const scale: F32 = 5
@@ -21,16 +20,21 @@ fn cut_links(world: World) -> List<Link> { world.links().filter(link => world.is
 
 test "a tap cuts the link under it even if it wobbles, and another tap mends it" {
   var world = World(), hand = Hand()
-  drag(edit hand, edit world, bridge.middle() - vec2(0, 0.4), bridge.middle() + vec2(0, 0.4))
-  expect cut_links(world) == [bridge]
-  drag(edit hand, edit world, bridge.middle(), bridge.middle())
+  drag(
+    edit hand,
+    edit world,
+    spit_bridge.middle() - vec2(0, 0.4),
+    spit_bridge.middle() + vec2(0, 0.4),
+  )
+  expect cut_links(world) == [spit_bridge]
+  drag(edit hand, edit world, spit_bridge.middle(), spit_bridge.middle())
   expect cut_links(world).is_empty()
 }
 
 test "a drag cuts every link that it crosses, and no other" {
   var world = World(), hand = Hand()
   drag(edit hand, edit world, vec2(63, 10), vec2(63, 58))
-  expect cut_links(world) == [bridge, Link { a: :well, b: :anvil }]
+  expect cut_links(world) == [spit_bridge, tripod_bridge]
 }
 
 test "a tap on the sea or on a junction cuts nothing, and nor does moving without pressing" {
@@ -86,7 +90,7 @@ test "no link is built to the sea, to where it began, through a junction or righ
 
 test "building along a cut link mends it" {
   var world = World(), hand = Hand { tool: :build }
-  world.set_cut(bridge, true)
+  world.set_cut(spit_bridge, true)
   drag(edit hand, edit world, Place.dune.at(), Place.mill.at())
   expect cut_links(world).is_empty() and world.links().size == chart.links.size
 }
@@ -94,9 +98,8 @@ test "building along a cut link mends it" {
 test "every pair gets the surveyor's reason, and is built or mended just when there's none" {
   var world = World(), hand = Hand()
   hand.tool = :build
-  cut = Link { a: :well, b: :anvil }
-  world.set_cut(cut, true)
-  whole = chart.links.filter(link => link != cut)
+  world.set_cut(tripod_bridge, true)
+  whole = chart.links.filter(link => link != tripod_bridge)
   for a in Place.all {
     for b in Place.all {
       _ = hand.put_down(a.at())

@@ -1,9 +1,10 @@
-import ./chart { Link, Place }
+import ./chart { Place }
+import ./test_helpers/samples { spit_bridge }
 import ./world { World }
 
 test "a cut appears at the right-hand end, as a step and a loop" {
   var world = World()
-  world.set_cut(Link { a: :mill, b: :dune }, true)
+  world.set_cut(spit_bridge, true)
   for _ in 0..30 { world.step() }
   expect staircase(world.history.samples, Place.dune.id()) == "M0 2H119V4H120"
   expect staircase(world.history.samples, Place.mill.id()) == "M0 1H120"

@@ -2,8 +2,9 @@
 import random
 import shading { Vec2, vec2 }
 import test_tabs { BrowserTab, css, wait }
-import ./chart { Link, Place }
+import ./chart { Place }
 import ./stage { Stage }
+import ./test_helpers/samples { spit_bridge }
 import ./test_helpers/viewing {
   marked_places, open_paused, play_for, point_to, press_all, rows, tap, window,
 }
@@ -11,7 +12,6 @@ import ./tools { Tool }
 
 with test_tabs
 
-const spit_bridge = Link { a: :mill, b: :dune }
 const short_phone = vec2(390, 664)
 
 fn resize(tab: BrowserTab, size: Vec2) {

@@ -1,10 +1,6 @@
-import ./chart { Link, Place }
+import ./chart { Place }
+import ./test_helpers/samples { figures, idle_link, spit, spit_bridge, titles, tripod_bridge }
 import ./world { World }
-
-const bridge = Link { a: :mill, b: :dune }
-
-// No route uses this link, so cutting it costs nothing.
-const idle_link = Link { a: :kettle, b: :ladle }
 
 fn run_for(edit world: World, seconds: Int) {
   for _ in 0..seconds * ticks_per_second { world.step() }
@@ -12,16 +8,14 @@ fn run_for(edit world: World, seconds: Int) {
 
 test "the logbook shows what a remedy saves" {
   var world = World()
-  world.set_cut(bridge, true)
+  world.set_cut(spit_bridge, true)
   run_for(edit world, 40)
-  world.set_cut(bridge, false)
-  for place in Place.all.filter(place => place.island == :spit) {
-    world.paint(place, :split_horizon)
-  }
+  world.set_cut(spit_bridge, false)
+  for place in spit { world.paint(place, :split_horizon) }
 
   world.paint(:holly, :hold_down)
   run_for(edit world, 20)
-  world.set_cut(bridge, true)
+  world.set_cut(spit_bridge, true)
   run_for(edit world, 40)
 
   [plain, remedied] = world.logbook.entries[..] else panic("there were two cuts")
@@ -35,10 +29,10 @@ test "the logbook shows what a remedy saves" {
 
 test "one slash makes one entry, and mending too soon interrupts it" {
   var world = World()
-  world.set_cut(bridge, true)
-  world.set_cut(Link { a: :well, b: :anvil }, true)
+  world.set_cut(spit_bridge, true)
+  world.set_cut(tripod_bridge, true)
   run_for(edit world, 3)
-  world.set_cut(bridge, false)
+  world.set_cut(spit_bridge, false)
   run_for(edit world, 40)
   expect world.logbook.entries.map(entry => (entry.cause, entry.progress, entry.seconds()))
     == [("Cut 2 links", :interrupted, 3)]
@@ -51,18 +45,11 @@ test "only the latest fifty entries are kept" {
   expect book.entries.size == 50 and book.entries[0].number == 11
 }
 
-fn titles(world: World) -> List<Text> { world.logbook.entries.map(entry => entry.title()) }
-
-// Each entry's seconds, longest loop and parcels, oldest first.
-fn figures(world: World) -> List<(Int, Int, Int)> {
-  world.logbook.entries.map(entry => (entry.seconds(), entry.longest_loop, entry.dropped))
-}
-
 // ## Which entry a parcel is charged to
 
 test "a harmless cut isn't charged with the parcels that an earlier one is still dropping" {
   var world = World()
-  world.set_cut(bridge, true)
+  world.set_cut(spit_bridge, true)
   run_for(edit world, 26)
   world.set_cut(idle_link, true)
   run_for(edit world, 60)
@@ -72,7 +59,7 @@ test "a harmless cut isn't charged with the parcels that an earlier one is still
 
 test "parcels that are poured during a cut's trouble are charged to it, and later ones aren't" {
   var world = World()
-  world.set_cut(bridge, true)
+  world.set_cut(spit_bridge, true)
   run_for(edit world, 5)
   for _ in 0..10 { world.send_parcel(:point) }
   run_for(edit world, 55)
@@ -85,7 +72,7 @@ test "parcels that are poured during a cut's trouble are charged to it, and late
 
 test "a cut that's made in another's trouble says so, before any other mark" {
   var world = World()
-  world.set_cut(bridge, true)
+  world.set_cut(spit_bridge, true)
   run_for(edit world, 3)
   world.set_cut(idle_link, true)
   run_for(edit world, 10)
@@ -100,11 +87,11 @@ test "a cut is marked if the news of a mend is still spreading, and not once it 
   (pause, title, cost) =
     each((1, "Cut Mill–Dune (began in earlier trouble)", 0), (20, "Cut Mill–Dune", 25))
   var world = World()
-  world.set_cut(bridge, true)
+  world.set_cut(spit_bridge, true)
   run_for(edit world, 60)
-  world.set_cut(bridge, false)
+  world.set_cut(spit_bridge, false)
   run_for(edit world, pause)
-  world.set_cut(bridge, true)
+  world.set_cut(spit_bridge, true)
   run_for(edit world, 60)
   second = world.logbook.entries[1]
   expect (second.title(), second.seconds()) == (title, cost)
@@ -113,11 +100,9 @@ test "a cut is marked if the news of a mend is still spreading, and not once it 
 
 test "cuts that share an entry are judged by the first, and a move is judged though no tick passes" {
   var world = World()
-  for link in [bridge, idle_link] { world.set_cut(link, true) }
+  for link in [spit_bridge, idle_link] { world.set_cut(link, true) }
   world.move_lighthouse(:tarn)
-  for link in [Link { a: :well, b: :anvil }, Link { a: :kettle, b: :spout }] {
-    world.set_cut(link, true)
-  }
+  for link in [tripod_bridge, Link { a: :kettle, b: :spout }] { world.set_cut(link, true) }
 
   expect titles(world) == [
     "Cut 2 links (interrupted)",
@@ -130,7 +115,7 @@ test "a restart shares its entry with no cut and no other restart, though no tic
   var world = World()
   world.set_cut(idle_link, true)
   for place in [Place.dune, :holly] { world.restart(place) }
-  world.set_cut(bridge, true)
+  world.set_cut(spit_bridge, true)
   expect titles(world) == [
     "Cut Kettle–Ladle (interrupted)",
     "Restarted Dune (interrupted)",

@@ -3,6 +3,7 @@ import shading { vec2 }
 import test_tabs { BrowserTab, css, role, wait }
 import ./chart { Place }
 import ./stage { Stage }
+import ./test_helpers/samples { spit }
 import ./test_helpers/viewing {
   account, color_on, look, open_paused, open_world, play_by_keys, play_for, point_to, press_all,
   rows, stop_shown, tab_to, tap,
@@ -68,7 +69,7 @@ test "a restart has a ring and a mark, and is announced when it's tried again" {
 
   play_for(tab, 20s)
   for button in ["Logbook", "Try again", "Split horizon"] { tab.click(button) }
-  for place in [Place.dune, :marram, :shingle, :point] { tap(tab, place.at()) }
+  for place in spit { tap(tab, place.at()) }
   expect tab.texts(css(".announcement")) == ["Restart Dune comes in 10 seconds"]
   play_for(tab, 30s)
   expect account(tab) == "405 = 385 + 20 + 0"

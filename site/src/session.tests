@@ -1,11 +1,10 @@
 // What the page keeps when it begins a new chart, and what it doesn't.
 import test_tabs { BrowserTab, becomes_true, css, wait }
-import ./chart { Link, Place }
+import ./chart { Place }
+import ./test_helpers/samples { idle_link, spit_bridge, tripod_bridge }
 import ./test_helpers/viewing { open_paused, play_for, rows, tap }
 
 with test_tabs
-
-const spit_bridge = Link { a: :mill, b: :dune }
 
 test "the same cut can be compared after Start over, and the tour gives the cost of its own" {
   set_time_limit(48m)
@@ -35,7 +34,7 @@ test "Start over interrupts an entry, and a cut on the new chart doesn't share i
   wait(500ms)
   tab.click("Pause")
   tab.click("Start over")
-  tap(tab, Link { a: :well, b: :anvil }.middle())
+  tap(tab, tripod_bridge.middle())
   play_for(tab, 1m)
   expect rows(tab)
     == ["Cut Well–Anvil | None | 25 | 3 | 31", "Cut Mill–Dune (interrupted) | None | 1 | 2 | 0"]
@@ -85,7 +84,7 @@ test "an unfinished count says so for good after Start over or a changed past, a
 test "no button takes an entry out of the logbook or changes it, in the tour or out of it" {
   set_time_limit(48m)
   tab = open_paused()
-  for link in [Link { a: :kettle, b: :ladle }, spit_bridge] {
+  for link in [idle_link, spit_bridge] {
     tap(tab, link.middle())
     play_for(tab, 1200ms)
   }

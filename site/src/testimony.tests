@@ -1,6 +1,6 @@
 import random
-import ./chart { Link }
 import ./test_helpers/meddling { meddle }
+import ./test_helpers/samples { spit_bridge, testimony_of }
 import ./test_models/long_ways { slow_distances, thinned_world }
 import ./tools { Tool }
 import ./world { World }
@@ -10,9 +10,8 @@ fn dune_after_cut(brush: Tool) -> List<Text> {
   var world = World()
   for place in [Place.dune, Place.marram] { world.paint(place, brush) }
   for _ in 0..600 { world.step() }
-  world.set_cut(Link { a: :mill, b: :dune }, true)
-  said = of(world.network, :dune)
-  [said.belief] + said.claims.map(heard => heard.text)
+  world.set_cut(spit_bridge, true)
+  testimony_of(world, :dune)
 }
 
 test "a junction explains each remedy's effect" {

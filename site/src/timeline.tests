@@ -3,11 +3,11 @@ import ./chart { Link, Place }
 import ./lessons
 import ./rules/remedies { Remedy }
 import ./test_helpers/meddling { apply_all, look_alike }
-import ./testimony
+import ./test_helpers/samples {
+  figures, spit, spit_bridge, testimony_of, titles, tripod, tripod_bridge,
+}
 import ./tools { Tool }
 
-const spit_bridge = Link { a: :mill, b: :dune }
-const tripod_bridge = Link { a: :well, b: :anvil }
 const first_tick = World().network.now
 
 fn fresh() -> Timeline { Timeline(World(), none) }
@@ -23,13 +23,6 @@ fn account(line: Timeline) -> (Int, Int, Int, Int) {
   (post.sent, post.delivered, post.parcels.size, post.dropped)
 }
 
-// Each entry's seconds, longest loop and parcels, oldest first.
-fn figures(line: Timeline) -> List<(Int, Int, Int)> {
-  line.present().logbook.entries.map(entry => (entry.seconds(), entry.longest_loop, entry.dropped))
-}
-
-const spit = Place.all.filter(place => place.island == :spit)
-
 fn distances(line: Timeline, places: [Place]) -> List<Int> {
   places.map(place => Int(line.shown().mind_at(place).route.distance))
 }
@@ -41,16 +34,16 @@ test "the middle of a count is shown again, and playing on from it adds nothing 
   play_to(edit line, 15)
   line.act(:cut(spit_bridge))
   play_to(edit line, 60)
-  expect account(line) == (595, 556, 16, 23) and figures(line) == [(27, 2, 23)]
+  expect account(line) == (595, 556, 16, 23) and figures(line.present()) == [(27, 2, 23)]
   expect line.how_long_ago() is none
 
   line.look_at(tick_at(30))
   expect line.how_long_ago() == "30 seconds ago" and distances(line, spit) == [10, 11, 10, 11]
   expect line.shown().network.loops() == [[Place.marram.id(), Place.shingle.id()]]
-  expect account(line) == (305, 278, 23, 4) and figures(line) == [(27, 2, 23)]
+  expect account(line) == (305, 278, 23, 4) and figures(line.present()) == [(27, 2, 23)]
 
   play_to(edit line, 75)
-  expect account(line) == (726, 687, 16, 23) and figures(line) == [(27, 2, 23)]
+  expect account(line) == (726, 687, 16, 23) and figures(line.present()) == [(27, 2, 23)]
   expect line.marks.map(mark => (mark.before.tick, mark.deed)) == [(tick_at(15), :cut(spit_bridge))]
 }
 
@@ -185,10 +178,6 @@ test "steps stop on both sides of the tour's edits, and the tour goes as if it h
 
 // ## Changing the past
 
-fn titles(line: Timeline) -> List<Text> {
-  line.present().logbook.entries.map(entry => entry.title())
-}
-
 fn paint(edit line: Timeline, places: [Place], brush: Tool) {
   for place in places { line.act(:paint(place, brush)) }
 }
@@ -202,7 +191,7 @@ test "after painting in the past, a cut, a pouring and a mend all happen again" 
   play_to(edit line, 60)
   line.act(:mend(spit_bridge))
   play_to(edit line, 75)
-  expect figures(line) == [(27, 2, 33)]
+  expect figures(line.present()) == [(27, 2, 33)]
 
   line.look_at(tick_at(5))
   paint(edit line, spit, :split_horizon)
@@ -211,7 +200,8 @@ test "after painting in the past, a cut, a pouring and a mend all happen again" 
   play_to(edit line, 16)
   expect line.announcement() == "Mend Mill–Dune comes in 44 seconds"
   play_to(edit line, 75)
-  expect figures(line) == [(27, 2, 33), (6, 0, 13)] and distances(line, spit) == [2, 3, 4, 5]
+  expect figures(line.present()) == [(27, 2, 33), (6, 0, 13)]
+    and distances(line, spit) == [2, 3, 4, 5]
   expect account(line) == (732, 702, 17, 13) and line.announcement() is none
 }
 
@@ -225,8 +215,8 @@ test "a cut in the past discards a later one, whose entry stays as interrupted" 
   play_to(edit line, 70)
   expect line.marks.map(mark => mark.deed) == [:cut(tripod_bridge)]
   expect not line.shown().is_cut(spit_bridge) and account(line) == (681, 629, 19, 33)
-  expect titles(line) == ["Cut Mill–Dune (interrupted)", "Cut Well–Anvil"]
-  expect figures(line) == [(15, 2, 4), (27, 3, 33)]
+  expect titles(line.present()) == ["Cut Mill–Dune (interrupted)", "Cut Well–Anvil"]
+  expect figures(line.present()) == [(15, 2, 4), (27, 3, 33)]
 }
 
 test "a deed that changes nothing is only looking, and cancels nothing" {
@@ -261,12 +251,11 @@ test "an edit that's to come outlasts a second change of the past, and has a sto
   line.step_forward()
   expect stop_shown(line) == ("8.00", ["Dune: was 2 by Mill, now 4 by Marram"])
   expect not line.shown().mind_at(:holly).remedies.has(:hold_down)
-  expect titles(line) == ["Cut Mill–Dune (interrupted)", "Cut Mill–Dune (not settled yet)"]
+  expect titles(line.present())
+    == ["Cut Mill–Dune (interrupted)", "Cut Mill–Dune (not settled yet)"]
 }
 
 // ## Trying again
-
-const tripod = Place.all.filter(place => place.island == :tripod)
 
 fn entries_to_try(line: Timeline) -> List<Int> {
   line.present().logbook.entries
@@ -284,14 +273,14 @@ test "the same cut is tried at the same moment under two remedies" {
   paint(edit line, tripod, :split_horizon)
   expect line.announcement() == "Cut Well–Anvil comes in 10 seconds"
   play_to(edit line, 90)
-  expect figures(line) == [(28, 3, 29), (53, 3, 63)] and account(line).3 == 63
+  expect figures(line.present()) == [(28, 3, 29), (53, 3, 63)] and account(line).3 == 63
   expect entries_to_try(line) == [2]
 
   expect line.try_again(2)
   expect tripod.all(place => line.shown().mind_at(place).remedies.has(:split_horizon))
   paint(edit line, tripod, :poison_reverse)
   play_to(edit line, 90)
-  expect figures(line) == [(28, 3, 29), (53, 3, 63), (21, 3, 12)]
+  expect figures(line.present()) == [(28, 3, 29), (53, 3, 63), (21, 3, 12)]
 }
 
 test "a cut at the very start is tried again from just before it, until it's five minutes old" {
@@ -303,7 +292,7 @@ test "a cut at the very start is tried again from just before it, until it's fiv
   expect line.shown().network.now == tick_at(0) and not line.shown().is_cut(spit_bridge)
   paint(edit line, spit, :split_horizon)
   play_to(edit line, 60)
-  expect figures(line) == [(25, 2, 28), (11, 2, 13)]
+  expect figures(line.present()) == [(25, 2, 28), (11, 2, 13)]
 
   play_to(edit line, 300)
   expect entries_to_try(line) == [2] and not line.try_again(2)
@@ -382,17 +371,12 @@ fn step_on(edit line: Timeline) -> (Text, List<Text>) {
   stop_shown(line)
 }
 
-// The lines of a junction's card, apart from the truth.
-fn card(line: Timeline, place: Place) -> List<Text> {
-  said = testimony.of(line.shown().network, place)
-  [said.belief] + said.claims.map(heard => heard.text)
-}
-
 test "a restart starts a loop, which split horizon prevents when it's tried again" {
   var line = fresh()
   play_to(edit line, 20)
   line.act(:restart(:dune))
-  expect card(line, :dune) == ["It knows of no way.", "Mill is silent", "Marram is silent"]
+  expect testimony_of(line.shown(), :dune)
+    == ["It knows of no way.", "Mill is silent", "Marram is silent"]
   expect distances(line, [:marram]) == [3] and account(line) == (208, 189, 19, 0)
   expect stop_shown(line) == ("20.00", ["Dune: was 2 by Mill, now no way"])
   expect step_on(edit line) == ("20.52", ["Dune: was no way, now 4 by Marram"])
@@ -401,13 +385,13 @@ test "a restart starts a loop, which split horizon prevents when it's tried agai
   expect step_on(edit line) == ("21.73", ["Dune: was 4 by Marram, now 2 by Mill"])
   play_to(edit line, 40)
   expect distances(line, spit) == [2, 3, 4, 5] and account(line) == (407, 387, 20, 0)
-  expect titles(line) == ["Restarted Dune"] and figures(line) == [(5, 2, 0)]
+  expect titles(line.present()) == ["Restarted Dune"] and figures(line.present()) == [(5, 2, 0)]
 
   expect line.try_again(1)
   paint(edit line, spit, :split_horizon)
   expect line.announcement() == "Restart Dune comes in 10 seconds"
   play_to(edit line, 40)
-  expect figures(line) == [(5, 2, 0), (5, 0, 0)] and account(line) == (405, 385, 20, 0)
+  expect figures(line.present()) == [(5, 2, 0), (5, 0, 0)] and account(line) == (405, 385, 20, 0)
 }
 
 test "a restart puts a loop out, and the loop comes back" {
@@ -420,9 +404,10 @@ test "a restart puts a loop out, and the loop comes back" {
   expect step_on(edit line) == ("31.23", ["Marram: was no way, now 11 by Shingle"])
   expect line.shown().network.loops() == [[Place.marram.id(), Place.shingle.id()]]
   play_to(edit line, 60)
-  expect titles(line)
+  expect titles(line.present())
     == ["Cut Mill–Dune (interrupted)", "Restarted Marram (began in earlier trouble)"]
-  expect figures(line) == [(15, 2, 4), (12, 2, 19)] and account(line) == (595, 556, 16, 23)
+  expect figures(line.present()) == [(15, 2, 4), (12, 2, 19)]
+    and account(line) == (595, 556, 16, 23)
 }
 
 test "a junction that's restarted out of its hold-down believes the next claim that comes" {
@@ -431,9 +416,10 @@ test "a junction that's restarted out of its hold-down believes the next claim t
   play_to(edit line, 15)
   line.act(:cut(spit_bridge))
   play_to(edit line, 17)
-  expect card(line, :dune)[0] == "It's holding down, and believes nobody."
+  expect testimony_of(line.shown(), :dune)[0] == "It's holding down, and believes nobody."
   line.act(:restart(:dune))
-  expect card(line, :dune) == ["It knows of no way.", "Mill is cut off", "Marram is silent"]
+  expect testimony_of(line.shown(), :dune)
+    == ["It knows of no way.", "Mill is cut off", "Marram is silent"]
   line.step_forward()
   expect step_on(edit line) == ("18.67", ["Dune: was no way, now 6 by Marram"])
 }
@@ -445,7 +431,7 @@ test "a junction that has hold-down doesn't wait after its restart" {
   line.act(:restart(:dune))
   expect step_on(edit line) == ("15.83", ["Dune: was no way, now 2 by Mill"])
   play_to(edit line, 30)
-  expect figures(line) == [(1, 0, 0)]
+  expect figures(line.present()) == [(1, 0, 0)]
 }
 
 test "triggered updates spread the loss of a restarted junction's route" {
@@ -456,7 +442,7 @@ test "triggered updates spread the loss of a restarted junction's route" {
   line.step_forward()
   expect step_on(edit line) == ("15.93", ["Marram: was 3 by Dune, now 5 by Shingle"])
   play_to(edit line, 30)
-  expect figures(line) == [(4, 2, 0)]
+  expect figures(line.present()) == [(4, 2, 0)]
 }
 
 test "the lighthouse keeps its 0 through a restart, and a second one changes nothing" {
@@ -464,10 +450,11 @@ test "the lighthouse keeps its 0 through a restart, and a second one changes not
   play_to(edit line, 20)
   for _ in 0..2 { line.act(:restart(:harbor)) }
   expect distances(line, [:harbor]) == [0] and line.shown().ripples.size == 1
-  expect card(line, :harbor)[1..] == ["Mill is silent", "Market is silent", "Orchard is silent"]
+  expect testimony_of(line.shown(), :harbor)[1..]
+    == ["Mill is silent", "Market is silent", "Orchard is silent"]
   play_to(edit line, 40)
-  expect line.marks.size == 1 and titles(line) == ["Restarted Harbor"]
-  expect figures(line) == [(0, 0, 0)] and account(line) == (407, 387, 20, 0)
+  expect line.marks.size == 1 and titles(line.present()) == ["Restarted Harbor"]
+  expect figures(line.present()) == [(0, 0, 0)] and account(line) == (407, 387, 20, 0)
 }
 
 test "a hold-down is worth a restart, even with no claim to forget" {
@@ -475,7 +462,7 @@ test "a hold-down is worth a restart, even with no claim to forget" {
   paint(edit line, [:point], :hold_down)
   line.act(:cut(Link { a: :shingle, b: :point }))
   for _ in 0..2 { line.act(:restart(:point)) }
-  expect card(line, :point) == ["It knows of no way.", "Shingle is cut off"]
+  expect testimony_of(line.shown(), :point) == ["It knows of no way.", "Shingle is cut off"]
   expect line.marks.size == 2
 }
 
@@ -489,7 +476,7 @@ test "a restart that a remedy has left with nothing to forget has no stop, mark 
   play_to(edit line, 19)
   expect line.announcement() == "Restart Harbor comes in 1 second"
   expect step_on(edit line) == ("29.00", []) and line.announcement() is none
-  expect line.marks.is_empty() and titles(line) == ["Restarted Harbor (interrupted)"]
+  expect line.marks.is_empty() and titles(line.present()) == ["Restarted Harbor (interrupted)"]
 }
 
 // ## The remedies that an entry names
@@ -515,7 +502,7 @@ test "a remedy that keeps its own junction right is named, for a cut and for a r
   expect line.try_again(1)
   paint(edit line, [place], Tool.from_name(remedy.name) else panic("each has a brush"))
   play_to(edit line, 60)
-  expect figures(line) == costs and remedies_named(line) == [[], [remedy]]
+  expect figures(line.present()) == costs and remedies_named(line) == [[], [remedy]]
 }
 
 test "a remedy on the cut's near end is named, but not one far away or one that's painted later" {
@@ -525,7 +512,7 @@ test "a remedy on the cut's near end is named, but not one far away or one that'
   play_to(edit line, 15)
   line.act(:cut(spit_bridge))
   play_to(edit line, 60)
-  expect remedies_named(line) == [[:sequence_numbers]] and figures(line) == [(27, 2, 23)]
+  expect remedies_named(line) == [[:sequence_numbers]] and figures(line.present()) == [(27, 2, 23)]
 
   before = copy line.present().logbook.entries
   paint(edit line, [:dune], :split_horizon)

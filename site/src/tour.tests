@@ -3,6 +3,7 @@ import ./logbook { Entry }
 import ./rules/announcement { no_way }
 import ./rules/route { Route }
 import ./test_helpers/meddling { apply_all }
+import ./test_helpers/samples { tangle }
 
 fn play_for(edit playing: Tour, edit world: World, ticks: Int) {
   for _ in 0..ticks {
@@ -38,7 +39,7 @@ fn watch_lesson(edit playing: Tour, edit world: World) -> Int {
 // "Only a newer one can talk a junction into a longer way." `last_ways` has the last way that each
 // junction had, which it keeps while it has none.
 fn check_longer_ways(world: World, edit last_ways: [Route]) {
-  for place in Place.all.filter(place => place.island == :tangle) {
+  for place in tangle {
     (way, last) = (world.mind_at(place).route, last_ways[place.id()])
     if way.distance == no_way { continue }
 

@@ -1,6 +1,6 @@
-import random
 import ./chart { Link }
 import ./test_helpers/meddling { meddle }
+import ./test_helpers/samples { spit_bridge, tangle_bridge }
 import ./world { World }
 
 test "no parcel is dropped while every route is sound" {
@@ -11,7 +11,7 @@ test "no parcel is dropped while every route is sound" {
 
 test "every parcel that's dropped falls for a while, and then lies in the pile" {
   var world = World(), most_in_the_air = 0
-  world.set_cut(Link { a: :market, b: :bramble }, true)
+  world.set_cut(tangle_bridge, true)
   for _ in 0..3000 {
     before = world.traffic.landed()
     world.step()
@@ -40,7 +40,7 @@ fn longest_stride(edit world: World) -> F32 {
 
 test "a parcel that's turned back in a loop stays on its own side of the circle" {
   var world = World()
-  world.set_cut(Link { a: :mill, b: :dune }, true)
+  world.set_cut(spit_bridge, true)
   for _ in 0..360 { world.step() }
   world.set_cut(Link { a: :dune, b: :marram }, true)
   expect longest_stride(edit world) < 1.5

@@ -1,5 +1,6 @@
 import shading { vec2 }
-import ../chart { Link, Place }
+import ../chart { Place }
+import ../test_helpers/samples { spit_bridge }
 import ../world { World }
 
 const desktop = Stage(vec2(1100, 700))
@@ -11,7 +12,7 @@ test "nothing is news in a settled world, though announcements keep coming" {
 
 test "the first news of a cut sets out from the junction beside it" {
   var world = World()
-  world.set_cut(Link { a: :mill, b: :dune }, true)
+  world.set_cut(spit_bridge, true)
   while not in_flight(world.network, desktop).any(pulse => pulse.is_news) { world.step() }
   for _ in 0..10 { world.step() }
 

@@ -1,12 +1,10 @@
-import shading { Vec2 }
 import test_tabs { BrowserTab, css, wait }
 import ../chart { Link, Place }
+import ../test_helpers/samples { spit_bridge, tangle, tangle_bridge }
 import ../test_helpers/viewing { Color, color_on, look, open_world, run_frames, tap, twin_world }
 import ../traffic
 
 with test_tabs
-
-const spit_bridge = Link { a: :mill, b: :dune }
 
 // Only a loop is this near to white, and still on the red side of it. A leaning route is dimmer, a
 // parcel and its tail are amber, and the spark of a "no way" is violet.
@@ -74,7 +72,7 @@ test "long loops burn all the way round, several at once, and go out in the fram
 
   // Poison reverse makes the Tangle's loops long, while the Spit has one of two.
   tab.click("Poison reverse")
-  for place in Place.all.filter(place => place.island == :tangle) {
+  for place in tangle {
     tap(tab, place.at())
     twin.paint(place, :poison_reverse)
   }
@@ -82,7 +80,7 @@ test "long loops burn all the way round, several at once, and go out in the fram
   wait(4s)
   run_frames(edit twin, 40)
   tab.click("Cut")
-  tap_link(tab, edit twin, Link { a: :market, b: :bramble })
+  tap_link(tab, edit twin, tangle_bridge)
   wait(6s)
   run_frames(edit twin, 60)
 

@@ -3,14 +3,13 @@ import shading { vec2 }
 import test_tabs { BrowserTab, css, in_row, role, wait }
 import ../chart { Link, Place }
 import ../stage { Stage }
+import ../test_helpers/samples { spit, spit_bridge, tripod_bridge }
 import ../test_helpers/viewing {
   account, color_on, disc_of, is_inside, look, open_paused, open_world, play_by_keys, play_for,
   point_to, press_all, rows, stop_shown, tab_to, tap, try_again_by_keys, window,
 }
 
 with test_tabs
-
-const spit_bridge = Link { a: :mill, b: :dune }
 
 // How far across the slider its thumb is, at a share of the timeline.
 fn thumb_x(tab: BrowserTab, share: F64) -> F64 {
@@ -177,8 +176,6 @@ test "steps go to each side of a cut and through its count, and ring and list wh
 
 // ## Changing the past
 
-const tripod_bridge = Link { a: :well, b: :anvil }
-
 // What each of the logbook's rows has in its last column, newest first.
 fn buttons(tab: BrowserTab) -> List<Text> {
   tab.click("Logbook")
@@ -322,7 +319,7 @@ test "after Next, Try again shows the lesson whose cut it is, with its remedy pa
   try_again(tab)
   expect tab.is_visible("Tour, 2 of 8")
   look(tab)
-  for place in [Place.dune, :marram, :shingle, :point] {
+  for place in spit {
     ring = color_on(tab, place.at() + vec2(0, -2.5))
     expect ring.g > 220 and ring.g > ring.r + 50
   }
