@@ -1,6 +1,10 @@
 import ./chart { Place }
+import ./deed { Deed }
+import ./test_helpers/playing { fresh, paint, play_to }
 import ./test_helpers/samples { figures, idle_link, spit, spit_bridge, titles, tripod_bridge }
+import ./tools { Tool }
 import ./world { World }
+import ./timeline
 
 fn run_for(edit world: World, seconds: Int) {
   for _ in 0..seconds * ticks_per_second { world.step() }
@@ -111,17 +115,45 @@ test "cuts that share an entry are judged by the first, and a move is judged tho
   ]
 }
 
-test "a restart shares its entry with no cut and no other restart, though no tick passes" {
-  var world = World()
-  world.set_cut(idle_link, true)
-  for place in [Place.dune, :holly] { world.restart(place) }
-  world.set_cut(spit_bridge, true)
-  expect titles(world) == [
-    "Cut Kettle–Ladle (interrupted)",
-    "Restarted Dune (interrupted)",
-    "Restarted Holly (began in earlier trouble) (interrupted)",
-    "Cut Mill–Dune (began in earlier trouble) (not settled yet)",
-  ]
+// ## The remedies that an entry names
+
+fn remedies_named(line: timeline.Timeline) -> List<List<Remedy>> {
+  line.present().logbook.entries.map(entry => entry.remedies)
+}
+
+test "a remedy that keeps its own junction right is named, for a cut and for a restart" {
+  (edit_made, place, remedy, costs) = each(
+    (
+      Deed.cut(Link { a: :marram, b: :shingle }),
+      Place.shingle,
+      Remedy.hold_down,
+      [(15, 2, 7), (1, 0, 1)],
+    ),
+    (Deed.restart(:kettle), Place.spout, Remedy.split_horizon, [(1, 2, 0), (1, 0, 0)]),
+  )
+  var line = fresh()
+  play_to(edit line, 20)
+  line.act(edit_made)
+  play_to(edit line, 60)
+  expect line.try_again(1)
+  paint(edit line, [place], Tool.from_name(remedy.name) else panic("each has a brush"))
+  play_to(edit line, 60)
+  expect figures(line.present()) == costs and remedies_named(line) == [[], [remedy]]
+}
+
+test "a remedy on the cut's near end is named, but not one far away or one that's painted later" {
+  var line = fresh()
+  paint(edit line, [:teasel], :hold_down)
+  paint(edit line, [:mill], :sequence_numbers)
+  play_to(edit line, 15)
+  line.act(:cut(spit_bridge))
+  play_to(edit line, 60)
+  expect remedies_named(line) == [[:sequence_numbers]] and figures(line.present()) == [(27, 2, 23)]
+
+  before = copy line.present().logbook.entries
+  paint(edit line, [:dune], :split_horizon)
+  play_to(edit line, 65)
+  expect line.present().logbook.entries == before
 }
 
 // ## A new chart

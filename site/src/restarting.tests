@@ -1,99 +1,126 @@
-// Restarting a junction, as it's done on the page.
-import shading { vec2 }
-import test_tabs { BrowserTab, css, role, wait }
-import ./chart { Place }
-import ./stage { Stage }
-import ./test_helpers/samples { spit }
-import ./test_helpers/viewing {
-  account, color_on, look, open_paused, open_world, play_by_keys, play_for, point_to, press_all,
-  rows, stop_shown, tab_to, tap,
+// What a restart does on the whole chart, to the beliefs, the stops and the logbook.
+import ./chart { Link, Place }
+import ./test_helpers/playing { account, distances, fresh, paint, play_to, step_on, stop_shown }
+import ./test_helpers/samples { figures, idle_link, spit, spit_bridge, testimony_of, titles }
+import ./world { World }
+
+test "a restart starts a loop, which split horizon prevents when it's tried again" {
+  var line = fresh()
+  play_to(edit line, 20)
+  line.act(:restart(:dune))
+  expect testimony_of(line.shown(), :dune)
+    == ["It knows of no way.", "Mill is silent", "Marram is silent"]
+  expect distances(line, [:marram]) == [3] and account(line) == (208, 189, 19, 0)
+  expect stop_shown(line) == ("20.00", ["Dune: was 2 by Mill, now no way"])
+  expect step_on(edit line) == ("20.52", ["Dune: was no way, now 4 by Marram"])
+  expect line.shown().network.loops() == [[Place.dune.id(), Place.marram.id()]]
+  expect step_on(edit line) == ("20.95", ["Marram: was 3 by Dune, now 5 by Shingle"])
+  expect step_on(edit line) == ("21.73", ["Dune: was 4 by Marram, now 2 by Mill"])
+  play_to(edit line, 40)
+  expect distances(line, spit) == [2, 3, 4, 5] and account(line) == (407, 387, 20, 0)
+  expect titles(line.present()) == ["Restarted Dune"] and figures(line.present()) == [(5, 2, 0)]
+
+  expect line.try_again(1)
+  paint(edit line, spit, :split_horizon)
+  expect line.announcement() == "Restart Dune comes in 10 seconds"
+  play_to(edit line, 40)
+  expect figures(line.present()) == [(5, 2, 0), (5, 0, 0)] and account(line) == (405, 385, 20, 0)
 }
 
-with test_tabs
-
-fn card(tab: BrowserTab) -> List<Text> { tab.texts(css(".inspector :is(p:not(.truth), li)")) }
-
-// With a frame for each tick, it can pause on the very second.
-fn creep_to(tab: BrowserTab, time: Str) {
-  tab.set_frame_rate(60)
-  wait(200ms)
-  tab.press("p")
-  while tab.texts(css(".times time"))[1] != time { wait(10ms) }
-  tab.press("p")
+test "a restart puts a loop out, and the loop comes back" {
+  var line = fresh()
+  play_to(edit line, 15)
+  line.act(:cut(spit_bridge))
+  play_to(edit line, 30)
+  line.act(:restart(:marram))
+  expect line.shown().network.loops().is_empty() and distances(line, spit) == [10, 16, 10, 11]
+  expect step_on(edit line) == ("31.23", ["Marram: was no way, now 11 by Shingle"])
+  expect line.shown().network.loops() == [[Place.marram.id(), Place.shingle.id()]]
+  play_to(edit line, 60)
+  expect titles(line.present())
+    == ["Cut Mill–Dune (interrupted)", "Restarted Marram (began in earlier trouble)"]
+  expect figures(line.present()) == [(15, 2, 4), (12, 2, 19)]
+    and account(line) == (595, 556, 16, 23)
 }
 
-test "by the keys alone, a restart starts a loop, which is stepped through and dies out" {
-  set_time_limit(48m)
-  tab = open_world()
-  tab.press("p")
-  tab_to(tab, role(:button, "Start over"))
-  tab.press("enter")
-  play_by_keys(tab, 20s)
-  tab.press("r")
-  expect tab.has_text(css(".hint"), "Restart. Tap a junction to turn it off and on again.")
-  tab_to(tab, css("canvas"), "shift+tab")
-  press_all(tab, "shift+left shift+left shift+left left left shift+up shift+up space")
-  expect card(tab) == ["It knows of no way.", "Mill is silent", "Marram is silent"]
-  press_all(tab, "shift+left left left up up")
-  expect card(tab)[0] == "It believes it's 3 hops away, by Dune."
-  expect account(tab) == "208 = 189 + 19 + 0"
-
-  for (time, change) in [
-    ("0:20.52", "Dune: was no way, now 4 by Marram"),
-    ("0:20.95", "Marram: was 3 by Dune, now 5 by Shingle"),
-    ("0:21.73", "Dune: was 4 by Marram, now 2 by Mill"),
-  ] {
-    tab.press(".")
-    expect stop_shown(tab) == [time, change] and tab.has_text(css(".summary"), "1 loop.")
-  }
-
-  play_by_keys(tab, 18200ms)
-  creep_to(tab, "0:40")
-  expect stop_shown(tab) == ["0:40"] and account(tab) == "407 = 387 + 20 + 0"
-  expect tab.is_visible("Every junction believes the truth.")
-  tab_to(tab, role(:button, "Logbook"))
-  tab.press("enter")
-  expect tab.texts(css("td")) == ["Restarted Dune", "None", "5", "2", "0", "Try again"]
+test "a junction that's restarted out of its hold-down believes the next claim that comes" {
+  var line = fresh()
+  paint(edit line, [:dune], :hold_down)
+  play_to(edit line, 15)
+  line.act(:cut(spit_bridge))
+  play_to(edit line, 17)
+  expect testimony_of(line.shown(), :dune)[0] == "It's holding down, and believes nobody."
+  line.act(:restart(:dune))
+  expect testimony_of(line.shown(), :dune)
+    == ["It knows of no way.", "Mill is cut off", "Marram is silent"]
+  line.step_forward()
+  expect step_on(edit line) == ("18.67", ["Dune: was no way, now 6 by Marram"])
 }
 
-test "a restart has a ring and a mark, and is announced when it's tried again" {
-  set_time_limit(48m)
-  tab = open_paused()
-  play_for(tab, 20s)
-  tab.click("Restart")
-  tap(tab, Place.dune.at())
-  look(tab)
-  (ring, beyond) = (Place.dune.at() + vec2(0, -4.7), Place.dune.at() + vec2(0, -8))
-  expect color_on(tab, ring).brightness() > 160 and color_on(tab, beyond).brightness() < 100
-  expect tab.count(css(".mark.begins-trouble")) == 1
-
-  play_for(tab, 20s)
-  for button in ["Logbook", "Try again", "Split horizon"] { tab.click(button) }
-  for place in spit { tap(tab, place.at()) }
-  expect tab.texts(css(".announcement")) == ["Restart Dune comes in 10 seconds"]
-  play_for(tab, 30s)
-  expect account(tab) == "405 = 385 + 20 + 0"
-  expect rows(tab)
-    == ["Restarted Dune | Split horizon | 5 | 0 | 0", "Restarted Dune | None | 5 | 2 | 0"]
+test "a junction that has hold-down doesn't wait after its restart" {
+  var line = fresh()
+  paint(edit line, [:dune], :hold_down)
+  play_to(edit line, 15)
+  line.act(:restart(:dune))
+  expect step_on(edit line) == ("15.83", ["Dune: was no way, now 2 by Mill"])
+  play_to(edit line, 30)
+  expect figures(line.present()) == [(1, 0, 0)]
 }
 
-test "on a phone, two taps of a finger restart the lighthouse once, however long it's held" {
-  set_time_limit(48m)
-  phone = vec2(390, 800)
-  tab = open_paused(phone)
-  play_for(tab, 20s)
-  tab.tap("Restart")
-  harbor = Stage(phone).to_window(Place.harbor.at()).to_f64()
-  tab.finger_down(css("canvas"), harbor.x, harbor.y)
-  tab.finger_up()
-  point_to(tab, Place.harbor.at(), phone)
-  expect card(tab)
-    == ["It has the lighthouse.", "Mill is silent", "Market is silent", "Orchard is silent"]
+test "triggered updates spread the loss of a restarted junction's route" {
+  var line = fresh()
+  paint(edit line, spit, :triggered_updates)
+  play_to(edit line, 15)
+  line.act(:restart(:dune))
+  line.step_forward()
+  expect step_on(edit line) == ("15.93", ["Marram: was 3 by Dune, now 5 by Shingle"])
+  play_to(edit line, 30)
+  expect figures(line.present()) == [(4, 2, 0)]
+}
 
-  tab.finger_down(css("canvas"), harbor.x, harbor.y)
-  play_by_keys(tab, 5s)
-  tab.finger_up()
-  play_for(tab, 15s)
-  expect tab.count(css(".mark")) == 1 and rows(tab) == ["Restarted Harbor | None | 0 | 0 | 0"]
-  expect account(tab) == "407 = 387 + 20 + 0"
+test "the lighthouse keeps its 0 through a restart, and a second one changes nothing" {
+  var line = fresh()
+  play_to(edit line, 20)
+  for _ in 0..2 { line.act(:restart(:harbor)) }
+  expect distances(line, [:harbor]) == [0] and line.shown().ripples.size == 1
+  expect testimony_of(line.shown(), :harbor)[1..]
+    == ["Mill is silent", "Market is silent", "Orchard is silent"]
+  play_to(edit line, 40)
+  expect line.marks.size == 1 and titles(line.present()) == ["Restarted Harbor"]
+  expect figures(line.present()) == [(0, 0, 0)] and account(line) == (407, 387, 20, 0)
+}
+
+test "a hold-down is worth a restart, even with no claim to forget" {
+  var line = fresh()
+  paint(edit line, [:point], :hold_down)
+  line.act(:cut(Link { a: :shingle, b: :point }))
+  for _ in 0..2 { line.act(:restart(:point)) }
+  expect testimony_of(line.shown(), :point) == ["It knows of no way.", "Shingle is cut off"]
+  expect line.marks.size == 2
+}
+
+// With split horizon, Harbor's neighbors fall silent, since they all go through it.
+test "a restart that a remedy has left with nothing to forget has no stop, mark or entry" {
+  var line = fresh()
+  play_to(edit line, 20)
+  line.act(:restart(:harbor))
+  expect line.try_again(1)
+  paint(edit line, [:mill, :market, :orchard], :split_horizon)
+  play_to(edit line, 19)
+  expect line.announcement() == "Restart Harbor comes in 1 second"
+  expect step_on(edit line) == ("29.00", []) and line.announcement() is none
+  expect line.marks.is_empty() and titles(line.present()) == ["Restarted Harbor (interrupted)"]
+}
+
+test "a restart shares its entry with no cut and no other restart, though no tick passes" {
+  var world = World()
+  world.set_cut(idle_link, true)
+  for place in [Place.dune, :holly] { world.restart(place) }
+  world.set_cut(spit_bridge, true)
+  expect titles(world) == [
+    "Cut Kettle–Ladle (interrupted)",
+    "Restarted Dune (interrupted)",
+    "Restarted Holly (began in earlier trouble) (interrupted)",
+    "Cut Mill–Dune (began in earlier trouble) (not settled yet)",
+  ]
 }

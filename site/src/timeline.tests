@@ -1,31 +1,12 @@
 import random
-import ./chart { Link, Place }
+import ./chart { Place }
 import ./lessons
 import ./rules/remedies { Remedy }
 import ./test_helpers/meddling { apply_all, look_alike }
-import ./test_helpers/samples {
-  figures, spit, spit_bridge, testimony_of, titles, tripod, tripod_bridge,
+import ./test_helpers/playing {
+  account, distances, first_tick, fresh, paint, play_to, stop_shown, tick_at,
 }
-import ./tools { Tool }
-
-const first_tick = World().network.now
-
-fn fresh() -> Timeline { Timeline(World(), none) }
-fn tick_at(seconds: Int) -> Tick { first_tick + seconds * ticks_per_second }
-
-fn play_to(edit line: Timeline, seconds: Int) {
-  while line.shown().network.now < tick_at(seconds) { line.tick() }
-}
-
-// Sent, delivered, traveling and dropped.
-fn account(line: Timeline) -> (Int, Int, Int, Int) {
-  post = line.shown().traffic.post
-  (post.sent, post.delivered, post.parcels.size, post.dropped)
-}
-
-fn distances(line: Timeline, places: [Place]) -> List<Int> {
-  places.map(place => Int(line.shown().mind_at(place).route.distance))
-}
+import ./test_helpers/samples { figures, spit, spit_bridge, titles, tripod, tripod_bridge }
 
 // ## Looking back
 
@@ -101,12 +82,6 @@ test "Next acts from the present, and Explore leaves the past its captions" {
 
 // ## Stepping
 
-// The time of the moment that's shown, and the junctions that changed there.
-fn stop_shown(line: Timeline) -> (Text, List<Text>) {
-  seconds = F64(line.shown().network.now - first_tick) / F64(ticks_per_second)
-  (seconds.to_fixed(2), line.changes().map(change => change.text()))
-}
-
 test "steps go to either side of a cut, through each change of its count, and ten seconds at most" {
   var line = fresh()
   play_to(edit line, 15)
@@ -177,10 +152,6 @@ test "steps stop on both sides of the tour's edits, and the tour goes as if it h
 }
 
 // ## Changing the past
-
-fn paint(edit line: Timeline, places: [Place], brush: Tool) {
-  for place in places { line.act(:paint(place, brush)) }
-}
 
 test "after painting in the past, a cut, a pouring and a mend all happen again" {
   var line = fresh()
@@ -362,160 +333,4 @@ test "however a lesson was reached, its cut is tried again in that lesson, time 
     _ = retried.try_again(again)
     expect is_painted_for(lessons.all[number], retried.shown())
   }
-}
-
-// ## Restarting
-
-fn step_on(edit line: Timeline) -> (Text, List<Text>) {
-  line.step_forward()
-  stop_shown(line)
-}
-
-test "a restart starts a loop, which split horizon prevents when it's tried again" {
-  var line = fresh()
-  play_to(edit line, 20)
-  line.act(:restart(:dune))
-  expect testimony_of(line.shown(), :dune)
-    == ["It knows of no way.", "Mill is silent", "Marram is silent"]
-  expect distances(line, [:marram]) == [3] and account(line) == (208, 189, 19, 0)
-  expect stop_shown(line) == ("20.00", ["Dune: was 2 by Mill, now no way"])
-  expect step_on(edit line) == ("20.52", ["Dune: was no way, now 4 by Marram"])
-  expect line.shown().network.loops() == [[Place.dune.id(), Place.marram.id()]]
-  expect step_on(edit line) == ("20.95", ["Marram: was 3 by Dune, now 5 by Shingle"])
-  expect step_on(edit line) == ("21.73", ["Dune: was 4 by Marram, now 2 by Mill"])
-  play_to(edit line, 40)
-  expect distances(line, spit) == [2, 3, 4, 5] and account(line) == (407, 387, 20, 0)
-  expect titles(line.present()) == ["Restarted Dune"] and figures(line.present()) == [(5, 2, 0)]
-
-  expect line.try_again(1)
-  paint(edit line, spit, :split_horizon)
-  expect line.announcement() == "Restart Dune comes in 10 seconds"
-  play_to(edit line, 40)
-  expect figures(line.present()) == [(5, 2, 0), (5, 0, 0)] and account(line) == (405, 385, 20, 0)
-}
-
-test "a restart puts a loop out, and the loop comes back" {
-  var line = fresh()
-  play_to(edit line, 15)
-  line.act(:cut(spit_bridge))
-  play_to(edit line, 30)
-  line.act(:restart(:marram))
-  expect line.shown().network.loops().is_empty() and distances(line, spit) == [10, 16, 10, 11]
-  expect step_on(edit line) == ("31.23", ["Marram: was no way, now 11 by Shingle"])
-  expect line.shown().network.loops() == [[Place.marram.id(), Place.shingle.id()]]
-  play_to(edit line, 60)
-  expect titles(line.present())
-    == ["Cut Mill–Dune (interrupted)", "Restarted Marram (began in earlier trouble)"]
-  expect figures(line.present()) == [(15, 2, 4), (12, 2, 19)]
-    and account(line) == (595, 556, 16, 23)
-}
-
-test "a junction that's restarted out of its hold-down believes the next claim that comes" {
-  var line = fresh()
-  paint(edit line, [:dune], :hold_down)
-  play_to(edit line, 15)
-  line.act(:cut(spit_bridge))
-  play_to(edit line, 17)
-  expect testimony_of(line.shown(), :dune)[0] == "It's holding down, and believes nobody."
-  line.act(:restart(:dune))
-  expect testimony_of(line.shown(), :dune)
-    == ["It knows of no way.", "Mill is cut off", "Marram is silent"]
-  line.step_forward()
-  expect step_on(edit line) == ("18.67", ["Dune: was no way, now 6 by Marram"])
-}
-
-test "a junction that has hold-down doesn't wait after its restart" {
-  var line = fresh()
-  paint(edit line, [:dune], :hold_down)
-  play_to(edit line, 15)
-  line.act(:restart(:dune))
-  expect step_on(edit line) == ("15.83", ["Dune: was no way, now 2 by Mill"])
-  play_to(edit line, 30)
-  expect figures(line.present()) == [(1, 0, 0)]
-}
-
-test "triggered updates spread the loss of a restarted junction's route" {
-  var line = fresh()
-  paint(edit line, spit, :triggered_updates)
-  play_to(edit line, 15)
-  line.act(:restart(:dune))
-  line.step_forward()
-  expect step_on(edit line) == ("15.93", ["Marram: was 3 by Dune, now 5 by Shingle"])
-  play_to(edit line, 30)
-  expect figures(line.present()) == [(4, 2, 0)]
-}
-
-test "the lighthouse keeps its 0 through a restart, and a second one changes nothing" {
-  var line = fresh()
-  play_to(edit line, 20)
-  for _ in 0..2 { line.act(:restart(:harbor)) }
-  expect distances(line, [:harbor]) == [0] and line.shown().ripples.size == 1
-  expect testimony_of(line.shown(), :harbor)[1..]
-    == ["Mill is silent", "Market is silent", "Orchard is silent"]
-  play_to(edit line, 40)
-  expect line.marks.size == 1 and titles(line.present()) == ["Restarted Harbor"]
-  expect figures(line.present()) == [(0, 0, 0)] and account(line) == (407, 387, 20, 0)
-}
-
-test "a hold-down is worth a restart, even with no claim to forget" {
-  var line = fresh()
-  paint(edit line, [:point], :hold_down)
-  line.act(:cut(Link { a: :shingle, b: :point }))
-  for _ in 0..2 { line.act(:restart(:point)) }
-  expect testimony_of(line.shown(), :point) == ["It knows of no way.", "Shingle is cut off"]
-  expect line.marks.size == 2
-}
-
-// With split horizon, Harbor's neighbors fall silent, since they all go through it.
-test "a restart that a remedy has left with nothing to forget has no stop, mark or entry" {
-  var line = fresh()
-  play_to(edit line, 20)
-  line.act(:restart(:harbor))
-  expect line.try_again(1)
-  paint(edit line, [:mill, :market, :orchard], :split_horizon)
-  play_to(edit line, 19)
-  expect line.announcement() == "Restart Harbor comes in 1 second"
-  expect step_on(edit line) == ("29.00", []) and line.announcement() is none
-  expect line.marks.is_empty() and titles(line.present()) == ["Restarted Harbor (interrupted)"]
-}
-
-// ## The remedies that an entry names
-
-fn remedies_named(line: Timeline) -> List<List<Remedy>> {
-  line.present().logbook.entries.map(entry => entry.remedies)
-}
-
-test "a remedy that keeps its own junction right is named, for a cut and for a restart" {
-  (edit_made, place, remedy, costs) = each(
-    (
-      Deed.cut(Link { a: :marram, b: :shingle }),
-      Place.shingle,
-      Remedy.hold_down,
-      [(15, 2, 7), (1, 0, 1)],
-    ),
-    (Deed.restart(:kettle), Place.spout, Remedy.split_horizon, [(1, 2, 0), (1, 0, 0)]),
-  )
-  var line = fresh()
-  play_to(edit line, 20)
-  line.act(edit_made)
-  play_to(edit line, 60)
-  expect line.try_again(1)
-  paint(edit line, [place], Tool.from_name(remedy.name) else panic("each has a brush"))
-  play_to(edit line, 60)
-  expect figures(line.present()) == costs and remedies_named(line) == [[], [remedy]]
-}
-
-test "a remedy on the cut's near end is named, but not one far away or one that's painted later" {
-  var line = fresh()
-  paint(edit line, [:teasel], :hold_down)
-  paint(edit line, [:mill], :sequence_numbers)
-  play_to(edit line, 15)
-  line.act(:cut(spit_bridge))
-  play_to(edit line, 60)
-  expect remedies_named(line) == [[:sequence_numbers]] and figures(line.present()) == [(27, 2, 23)]
-
-  before = copy line.present().logbook.entries
-  paint(edit line, [:dune], :split_horizon)
-  play_to(edit line, 65)
-  expect line.present().logbook.entries == before
 }
