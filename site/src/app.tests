@@ -1,12 +1,17 @@
-import test_tabs { BoundingBox, becomes_true, css, open_tab, wait }
+import shading { Vec2 }
+import test_tabs { BoundingBox, BrowserTab, becomes_true, css, open_tab, wait }
 import ./chart { Link, Place }
 import ./scene/pile { Pile }
 import ./scene/pulses
 import ./stage { Stage }
+import ./test_helpers/driving {
+  drag, look, open_fresh_chart, open_world, paint, point_to, put_finger, resize, slide_finger,
+  swipe, tap, window,
+}
+import ./test_helpers/reading_back { card_of }
 import ./test_helpers/samples { spit, spit_bridge, tangle_bridge }
 import ./test_helpers/viewing {
-  Color, color_on, count_across, disc_of, is_inside, look, marked_places, open_world, point_to,
-  run_frames, tap, twin_world, window,
+  Color, color_on, count_across, disc_of, is_inside, marked_places, run_frames, twin_world,
 }
 import ./traffic
 import ./world { World }
@@ -125,7 +130,7 @@ test "a loop is a bright circle, which is there only while two junctions point a
   expect sides.all(side => color_on(tab, side).r < 150)
 }
 
-fn is_clear_of_junctions(at: shading.Vec2) -> Bool {
+fn is_clear_of_junctions(at: Vec2) -> Bool {
   Place.all.all(place => (place.at() - at).length() > 3.5)
 }
 
@@ -219,9 +224,8 @@ test "the pile has a crate for each parcel that has landed, and no more" {
 test "a painted junction wears the remedy's ring and gate, and no loop forms there" {
   set_time_limit(12m)
   tab = open_world()
-  tab.click("Split horizon")
+  paint(tab, "Split horizon", spit)
   expect tab.has_text(css(".hint"), "never repeat a route")
-  for place in spit { tap(tab, place.at()) }
   wait(8s)
   point_to(tab, vec2(20, 80))
   look(tab)
@@ -242,8 +246,7 @@ test "a painted junction wears the remedy's ring and gate, and no loop forms the
 test "a hold-down is a ring that drains away from the bottom" {
   set_time_limit(12m)
   tab = open_world()
-  tab.click("Hold-down")
-  tap(tab, Place.point.at())
+  paint(tab, "Hold-down", [:point])
   tab.click("Cut")
   tap(tab, Place.point.at().mix(Place.shingle.at(), 0.5))
   wait(6s)
@@ -263,10 +266,7 @@ test "a new link appears with a ripple, and the lighthouse's glow goes where it'
   expect color_on(tab, middle).brightness() < 60
 
   tab.click("Build")
-  point_to(tab, from)
-  tab.pointer_down()
-  point_to(tab, to)
-  tab.pointer_up()
+  drag(tab, [from, to])
   tab.click("Lighthouse")
   tap(tab, Place.point.at())
   look(tab)
@@ -282,7 +282,7 @@ test "a new link appears with a ripple, and the lighthouse's glow goes where it'
 
 // ## The words and the controls
 
-fn sent_shown(tab: test_tabs.BrowserTab) -> Int? { tab.texts(css(".sent dd"))[0].to_int() }
+fn sent_shown(tab: BrowserTab) -> Int? { tab.texts(css(".sent dd"))[0].to_int() }
 
 test "the clock can be paused, sped up, slowed down and started over" {
   set_time_limit(12m)
@@ -341,10 +341,9 @@ test "the summary tells of a loop as soon as it's made or broken, though no tick
   expect tab.is_visible("Every junction believes the truth.")
 }
 
-fn cut_with_four_remedies(tab: test_tabs.BrowserTab) {
+fn cut_with_four_remedies(tab: BrowserTab) {
   for brush in ["Poison reverse", "Triggered", "Hold-down", "Sequence"] {
-    tab.click(brush)
-    tap(tab, Place.gorse.at())
+    paint(tab, brush, [:gorse])
   }
 
   tab.click("Cut")
@@ -357,8 +356,8 @@ test "the logbook shows four remedies in full" {
   cut_with_four_remedies(tab)
   wait(30s)
   tab.click("Logbook")
-  for (width, height) in [(1100, 700), (390, 800)] {
-    tab.resize(width, height)
+  for size in [vec2(1100, 700), vec2(390, 800)] {
+    resize(tab, size)
     expect tab.texts(css("td"))[1] == "Poison reverse, Triggered, Hold-down, Sequence"
     expect not tab.overflows_horizontally(css("td"))
   }
@@ -375,15 +374,13 @@ test "no cause or remedy in a full logbook is cut off, in a window of any width"
   }
 
   tap(tab, Place.harbor.at())
-  tab.click("Split horizon")
-  tap(tab, Place.ivy.at())
+  paint(tab, "Split horizon", [:ivy])
   cut_with_four_remedies(tab)
   wait(100ms)
   tab.click("Pause")
   tab.click("Logbook")
   for width in [320, 390, 560, 640, 700, 768, 769, 820, 900, 1000, 1100, 1920] {
-    tab.resize(width, 700)
-    wait(200ms)
+    resize(tab, vec2(F32(width), 700))
     expect tab.texts(css("td"))[1]
       == "Split horizon, Poison reverse, Triggered, Hold-down, Sequence"
     expect tab.texts(css("td:nth-child(1)"))[..3] == [
@@ -447,10 +444,9 @@ test "after Next at 24 seconds, split horizon shows no loop, and the logbook agr
 test "resting on a junction shows what it has heard, and the truth if it's wrong" {
   set_time_limit(12m)
   tab = open_world()
-  point_to(tab, Place.dune.at())
-  expect tab.texts(css(".inspector :is(h2, p)"))
-    == ["Dune", "It believes it's 2 hops away, by Mill."]
-  expect tab.texts(css(".inspector li")) == ["Mill says 1", "Marram says 3"]
+  card = card_of(tab, :dune)
+  expect card.title == "Dune" and card.sentences == ["It believes it's 2 hops away, by Mill."]
+  expect card.claims == ["Mill says 1", "Marram says 3"]
 
   tap(tab, spit_bridge.middle())
   expect tab.count(css(".inspector")) == 0
@@ -481,12 +477,12 @@ fn gap_between(a: BoundingBox, b: BoundingBox) -> F64 {
   (across * across + down * down).sqrt()
 }
 
-fn is_card_whole(tab: test_tabs.BrowserTab, size: shading.Vec2) -> Bool {
+fn is_card_whole(tab: BrowserTab, size: Vec2) -> Bool {
   (card, list) = (tab.bounding_box(css(".inspector")), tab.bounding_box(css(".inspector ul")))
   is_inside(card, size) and list.y + list.height < card.y + card.height
 }
 
-fn check_card(tab: test_tabs.BrowserTab, place: Place, size: shading.Vec2) {
+fn check_card(tab: BrowserTab, place: Place, size: Vec2) {
   stage = Stage(size)
   point_to(tab, place.at(), size)
   card = tab.bounding_box(css(".inspector"))
@@ -533,8 +529,7 @@ test "every card leaves its junction and neighbors in sight, each beside its own
   tab.click("Lighthouse")
   tap(tab, Place.point.at())
   for size in card_windows {
-    tab.resize(size.x.to_int_clamped(), size.y.to_int_clamped())
-    wait(100ms)
+    resize(tab, size)
     for place in Place.all { check_card(tab, place, size) }
   }
 }
@@ -558,17 +553,13 @@ test "links that were built are named too, and leave the card whole in a small w
   tab = open_world()
   tab.click("Build")
   for place in [Place.kettle, :nettle, :chapel, :pearl, :heath] {
-    point_to(tab, Place.harbor.at())
-    tab.pointer_down()
-    point_to(tab, place.at())
-    tab.pointer_up()
+    drag(tab, [Place.harbor.at(), place.at()])
   }
 
   tab.click("Lighthouse")
   tap(tab, Place.tarn.at())
   for size in [window, vec2(700, 600), vec2(390, 800)] {
-    tab.resize(size.x.to_int_clamped(), size.y.to_int_clamped())
-    wait(100ms)
+    resize(tab, size)
     point_to(tab, Place.harbor.at(), size)
     expect tab.texts(css(".neighbor"))
       == ["Mill", "Market", "Orchard", "Kettle", "Nettle", "Chapel", "Pearl", "Heath"]
@@ -577,13 +568,8 @@ test "links that were built are named too, and leave the card whole in a small w
 }
 
 // Only a junction that shows 0 has a gold face.
-fn gold_places(tab: test_tabs.BrowserTab) -> List<Place> {
+fn gold_places(tab: BrowserTab) -> List<Place> {
   Place.all.filter(place => color_on(tab, place.at() + vec2(1.4, 0)).r > 200)
-}
-
-fn card_of(tab: test_tabs.BrowserTab, place: Place) -> List<Text> {
-  point_to(tab, place.at())
-  tab.texts(css(".inspector p"))
 }
 
 test "a lighthouse that's moved while paused is noticed by its two places, and nobody else" {
@@ -595,10 +581,10 @@ test "a lighthouse that's moved while paused is noticed by its two places, and n
   wait(2s)
   look(tab)
   expect gold_places(tab) == [:tarn]
-  expect card_of(tab, :tarn) == ["It has the lighthouse."]
-  expect card_of(tab, :harbor)
+  expect card_of(tab, :tarn).sentences == ["It has the lighthouse."]
+  expect card_of(tab, :harbor).sentences
     == ["It believes it's 2 hops away, by Mill.", "In truth, it's 5 hops away."]
-  expect card_of(tab, :cairn)[0] == "It believes it's 4 hops away, by Ferry."
+  expect card_of(tab, :cairn).belief() == "It believes it's 4 hops away, by Ferry."
   expect tab.texts(css(".summary"))[0].starts_with("1 loop.")
 }
 
@@ -606,34 +592,30 @@ test "a lighthouse that leaves a hold-down while paused starts it, and can come 
   set_time_limit(12m)
   tab = open_world()
   tab.click("Pause")
-  tab.click("Hold-down")
-  tap(tab, Place.harbor.at())
+  paint(tab, "Hold-down", [:harbor])
   tab.click("Lighthouse")
   tap(tab, Place.tarn.at())
   wait(100ms)
-  expect card_of(tab, :harbor)[0] == "It's holding down, and believes nobody."
+  expect card_of(tab, :harbor).belief() == "It's holding down, and believes nobody."
   expect tab.has_text(css(".summary"), "No loop just now")
 
   tap(tab, Place.harbor.at())
   look(tab)
   expect gold_places(tab) == [:harbor]
-  expect card_of(tab, :harbor) == ["It has the lighthouse."]
-  expect card_of(tab, :tarn) == ["It believes it's 5 hops away, by Cairn."]
+  expect card_of(tab, :harbor).sentences == ["It has the lighthouse."]
+  expect card_of(tab, :tarn).sentences == ["It believes it's 5 hops away, by Cairn."]
 }
 
 fn is_hold_down_orange(color: Color) -> Bool { color.r > 230 and color.b < 120 }
 
 test "getting the lighthouse ends a hold-down, which stays painted and acts afresh when it leaves" {
   set_time_limit(12m)
-  tab = open_world()
-  tab.click("Pause")
-  tab.click("Start over")
-  tab.click("Hold-down")
-  tap(tab, Place.harbor.at())
+  tab = open_fresh_chart()
+  paint(tab, "Hold-down", [:harbor])
   tab.click("Lighthouse")
   for place in [Place.tarn, :harbor] { tap(tab, place.at()) }
-  expect card_of(tab, :harbor) == ["It has the lighthouse."]
-  expect tab.texts(css(".inspector li")) == ["Mill says 1", "Market says 1", "Orchard says 1"]
+  expect card_of(tab, :harbor).sentences == ["It has the lighthouse."]
+  expect card_of(tab, :harbor).claims == ["Mill says 1", "Market says 1", "Orchard says 1"]
 
   (mark, ring) = (Place.harbor.at() + vec2(0, 2.5), Place.harbor.at() + vec2(-2.44, -2.44))
   wait(1s)
@@ -648,9 +630,9 @@ test "getting the lighthouse ends a hold-down, which stays painted and acts afre
   look(tab)
   expect is_hold_down_orange(color_on(tab, ring))
   wait(7800ms)
-  expect card_of(tab, :harbor)[0] == "It's holding down, and believes nobody."
+  expect card_of(tab, :harbor).belief() == "It's holding down, and believes nobody."
   wait(100ms)
-  expect card_of(tab, :harbor)[0].starts_with("It believes it's")
+  expect card_of(tab, :harbor).belief().starts_with("It believes it's")
 }
 
 test "the 0 moves with the lighthouse in the very next frame, though no tick has passed" {
@@ -691,7 +673,7 @@ test "each dialog opens at its heading, in any window, however long it is" {
   tab.click("Lighthouse")
   for place in Place.all[..20] { tap(tab, place.at()) }
   for size in [window, vec2(1920, 1080), vec2(800, 390), vec2(320, 570)] {
-    tab.resize(size.x.to_int_clamped(), size.y.to_int_clamped())
+    resize(tab, size)
     for button in ["Help", "Logbook"] {
       tab.click(button)
       wait(200ms)
@@ -704,9 +686,7 @@ test "each dialog opens at its heading, in any window, however long it is" {
 }
 
 // These leave one way to the Spit and the Tripod, which goes round by the Long Way and the Atoll.
-fn cut_all_but_the_longest_way(tab: test_tabs.BrowserTab) {
-  tab.click("Pause")
-  tab.click("Start over")
+fn cut_all_but_the_longest_way(tab: BrowserTab) {
   for link in [
     Link { a: :harbor, b: :mill },
     Link { a: :mill, b: :chapel },
@@ -720,9 +700,9 @@ fn cut_all_but_the_longest_way(tab: test_tabs.BrowserTab) {
 
 test "a way of sixteen hops or more is too far to count, and only a missing one is no way" {
   set_time_limit(48m)
-  tab = open_world()
+  tab = open_fresh_chart()
   cut_all_but_the_longest_way(tab)
-  expect card_of(tab, :point) == [
+  expect card_of(tab, :point).sentences == [
     "It believes it's 5 hops away, by Shingle.",
     "In truth, it's 18 hops away, too far to count.",
   ]
@@ -732,11 +712,11 @@ test "a way of sixteen hops or more is too far to count, and only a missing one 
   expect tab.texts(css(".summary:not(.troubled)"))
     == ["4 junctions are too far to count, and the rest believe the truth."]
   for (place, hops) in [(Place.marram, 16), (:spout, 16), (:shingle, 17), (:point, 18)] {
-    expect card_of(tab, place)
+    expect card_of(tab, place).sentences
       == ["It knows of no way.", "In truth, it's {hops} hops away, too far to count."]
   }
 
-  expect card_of(tab, :dune) == ["It believes it's 15 hops away, by Mill."]
+  expect card_of(tab, :dune).sentences == ["It believes it's 15 hops away, by Mill."]
   tab.click("Logbook")
   expect tab.texts(css("td:is(:nth-child(1), :nth-child(3))")) == ["Cut 5 links", "37"]
   tab.click("Close")
@@ -744,16 +724,15 @@ test "a way of sixteen hops or more is too far to count, and only a missing one 
   tap(tab, spit_bridge.middle())
   wait(20s)
   expect tab.is_visible("1 junction is too far to count, and the rest believe the truth.")
-  expect card_of(tab, :point) == ["It knows of no way."]
+  expect card_of(tab, :point).sentences == ["It knows of no way."]
 }
 
 test "a card that says too far, which is its longest line, still covers no neighbor" {
   set_time_limit(12m)
-  tab = open_world()
+  tab = open_fresh_chart()
   cut_all_but_the_longest_way(tab)
   for size in card_windows {
-    tab.resize(size.x.to_int_clamped(), size.y.to_int_clamped())
-    wait(100ms)
+    resize(tab, size)
     for place in [Place.marram, :shingle, :point, :spout] {
       check_card(tab, place, size)
       expect tab.has_text(css(".truth"), "too far to count")
@@ -765,35 +744,30 @@ test "a card that says too far, which is its longest line, still covers no neigh
 
 test "a second finger cuts nothing, though the first can" {
   set_time_limit(12m)
-  (tab, canvas) = (open_world(), css("canvas"))
+  tab = open_world()
   (above, below) = (spit_bridge.middle() - vec2(0, 6), spit_bridge.middle() + vec2(0, 6))
-  (first, second) =
-    (Stage(window).to_window(above).to_f64(), Stage(window).to_window(below).to_f64())
-  tab.finger_down(canvas, first.x, first.y)
-  tab.finger_down(canvas, second.x, second.y, finger: 2)
-  tab.finger_move(canvas, second.x + 20.0, second.y, finger: 2)
-  tab.finger_move(canvas, first.x + 20.0, first.y)
+  (first, second) = (Stage(window).to_window(above), Stage(window).to_window(below))
+  put_finger(tab, first)
+  put_finger(tab, second, finger: 2)
+  slide_finger(tab, second + vec2(20, 0), finger: 2)
+  slide_finger(tab, first + vec2(20, 0))
   tab.finger_up(finger: 2)
   wait(100ms)
   expect tab.is_visible("Every junction believes the truth.")
 
-  tab.finger_move(canvas, second.x, second.y)
+  slide_finger(tab, second)
   wait(100ms)
   expect tab.has_text(css(".summary"), "1 loop.")
 }
 
 // Puts a finger on a link, and lifts it a few pixels from there.
-fn shaky_tap(tab: test_tabs.BrowserTab, link: Link, slip: shading.Vec2, size: shading.Vec2) {
+fn shaky_tap(tab: BrowserTab, link: Link, slip: Vec2, size: Vec2) {
   down = Stage(size).to_window(link.middle())
-  up = down + slip
-  tab.finger_down(css("canvas"), F64(down.x), F64(down.y))
-  tab.finger_move(css("canvas"), F64(up.x), F64(up.y))
-  tab.finger_up()
+  swipe(tab, down, down + slip)
 }
 
-fn is_spit_cut_off(tab: test_tabs.BrowserTab, size: shading.Vec2) -> Bool {
-  point_to(tab, Place.dune.at(), size)
-  tab.texts(css(".inspector li"))[0] == "Mill is cut off"
+fn is_spit_cut_off(tab: BrowserTab, size: Vec2) -> Bool {
+  card_of(tab, :dune, size).claims[0] == "Mill is cut off"
 }
 
 test "in any window, a finger that slips by a few pixels taps, and one that goes farther slashes" {
@@ -801,8 +775,7 @@ test "in any window, a finger that slips by a few pixels taps, and one that goes
   tab = open_world()
   tab.click("Pause")
   for size in [vec2(390, 800), vec2(320, 570), vec2(667, 330), window, vec2(1920, 1080)] {
-    tab.resize(size.x.to_int_clamped(), size.y.to_int_clamped())
-    wait(200ms)
+    resize(tab, size)
     for slip in [vec2(0, 4), vec2(-7, 0), vec2(5, -5)] {
       shaky_tap(tab, spit_bridge, slip, size)
       expect is_spit_cut_off(tab, size)
@@ -831,8 +804,7 @@ test "a window that's resized is drawn afresh, and its controls stay inside it" 
   set_time_limit(12m)
   tab = open_world()
   for size in [vec2(360, 740), vec2(800, 390), vec2(1024, 1300)] {
-    tab.resize(size.x.to_int_clamped(), size.y.to_int_clamped())
-    wait(100ms)
+    resize(tab, size)
     look(tab)
     expect color_on(tab, vec2(15, 80), size).brightness() < 45
     expect color_on(tab, Place.mill.at(), size).brightness() > 140
@@ -853,13 +825,11 @@ test "in any window, the account and the controls stay in sight and off the char
   wait(45s)
   tab.click("Pause")
   expect tab.texts(css(".delivered dd"))[0].starts_with("1,")
-  for (width, height) in [
-    (360, 740), (320, 570), (390, 800), (480, 800), (520, 800), (560, 800), (900, 1200), (667, 330),
-    (700, 600), (1001, 520), (1100, 700),
+  for size in [
+    vec2(360, 740), vec2(320, 570), vec2(390, 800), vec2(480, 800), vec2(520, 800), vec2(560, 800),
+    vec2(900, 1200), vec2(667, 330), vec2(700, 600), vec2(1001, 520), vec2(1100, 700),
   ] {
-    tab.resize(width, height)
-    wait(200ms)
-    size = vec2(F32(width), F32(height))
+    resize(tab, size)
     panels =
       [".account", ".controls", ".tools", ".timeline"].map(part => tab.bounding_box(css(part)))
     for panel in panels {
@@ -874,7 +844,7 @@ test "in any window, the account and the controls stay in sight and off the char
   }
 }
 
-fn room_for_account(tab: test_tabs.BrowserTab, size: shading.Vec2) -> F64 {
+fn room_for_account(tab: BrowserTab, size: Vec2) -> F64 {
   (account, controls) = (tab.bounding_box(css(".account")), tab.bounding_box(css(".controls")))
   is_beside = account.y < controls.y + controls.height and controls.y < account.y + account.height
   F64(size.x) - (if is_beside { controls.width } else { 0.0 })

@@ -1,25 +1,19 @@
 // What the page says when Build refuses a link.
 import random
-import shading { Vec2, vec2 }
-import test_tabs { BrowserTab, css, wait }
+import shading { vec2 }
+import test_tabs { css }
 import ./chart { Link, Place }
 import ./stage { Stage }
-import ./test_helpers/viewing { is_inside, open_paused, play_for, point_to, press_all }
+import ./test_helpers/driving {
+  drag, drag_by_keys, open_fresh_chart, play_for, point_to, press_all, resize, swipe, try_again,
+}
+import ./test_helpers/reading_back { marks, notices }
+import ./test_helpers/viewing { is_inside }
 import ./test_models/surveyor { reason_against, square_of_gap }
 
 with test_tabs
 
 const usual_hint = "Build. Drag from one junction to another to link them."
-
-fn drag(tab: BrowserTab, from: Vec2, to: Vec2) {
-  point_to(tab, from)
-  tab.pointer_down()
-  point_to(tab, to)
-  tab.pointer_up()
-}
-
-// All that shows in the hint's place.
-fn words(tab: BrowserTab) -> List<Text> { tab.texts(css(".hint, .notices p")) }
 
 const refusals: List<(Place, Place, Text)> = [
   (:point, :mill, "Point and Mill are too far apart to link."),
@@ -30,64 +24,60 @@ const refusals: List<(Place, Place, Text)> = [
 
 test "a refused link gives its first reason, and the sea or a new link leaves the usual hint" {
   set_time_limit(12m)
-  tab = open_paused()
+  tab = open_fresh_chart()
   tab.click("Build")
   for (from, to, reason) in refusals {
-    drag(tab, from.at(), to.at())
-    expect words(tab) == [reason]
+    drag(tab, [from.at(), to.at()])
+    expect notices(tab) == [reason]
   }
 
-  drag(tab, Place.point.at(), vec2(10, 8))
-  expect words(tab) == [usual_hint] and tab.count(css(".mark")) == 0
-  drag(tab, Place.point.at(), Place.spout.at())
-  expect words(tab) == [usual_hint] and tab.count(css(".mark")) == 1
+  drag(tab, [Place.point.at(), vec2(10, 8)])
+  expect notices(tab) == [usual_hint] and marks(tab) == 0
+  drag(tab, [Place.point.at(), Place.spout.at()])
+  expect notices(tab) == [usual_hint] and marks(tab) == 1
 }
 
 test "a reason hides the timeline's notices, until a touch, a tool or a move along the timeline" {
   set_time_limit(12m)
-  tab = open_paused()
+  tab = open_fresh_chart()
   tab.click("Restart")
-  drag(tab, Place.dune.at(), Place.dune.at())
-  for button in ["Logbook", "Try again", "Hold-down"] { tab.click(button) }
-  drag(tab, Place.holly.at(), Place.holly.at())
+  drag(tab, [Place.dune.at(), Place.dune.at()])
+  try_again(tab)
+  tab.click("Hold-down")
+  drag(tab, [Place.holly.at(), Place.holly.at()])
   tab.click("Build")
-  notices = words(tab)
-  expect notices.size == 2
+  earlier = notices(tab)
+  expect earlier.size == 2
 
   (from, to, reason) = refusals[0]
-  drag(tab, from.at(), to.at())
+  drag(tab, [from.at(), to.at()])
   point_to(tab, Place.ivy.at())
-  expect words(tab) == [reason]
+  expect notices(tab) == [reason]
   tab.pointer_down()
-  expect words(tab) == notices
+  expect notices(tab) == earlier
   tab.pointer_up()
-  expect words(tab) == notices
+  expect notices(tab) == earlier
 
   for button in ["Build", "Step forward", "Step back", "Timeline", "Now", "Start over"] {
-    drag(tab, from.at(), to.at())
+    drag(tab, [from.at(), to.at()])
     play_for(tab, 1s)
-    expect words(tab) == [reason]
+    expect notices(tab) == [reason]
     if button == "Timeline" { tab.press_in(button, "left") } else { tab.click(button) }
-    expect not words(tab).has(reason)
+    expect not notices(tab).has(reason)
   }
 }
 
 test "a finger gets each reason, which can be read in full in a narrow window and a low one" {
   set_time_limit(12m)
-  tab = open_paused()
+  tab = open_fresh_chart()
   tab.click("Build")
   longest = (Place.burdock, Place.shingle, Text("Burdock and Shingle are too far apart to link."))
   for size in [vec2(320, 570), vec2(568, 320)] {
-    tab.resize(size.x.to_int_clamped(), size.y.to_int_clamped())
-    wait(200ms)
+    resize(tab, size)
     for (from, to, reason) in refusals + [longest] {
-      (down, up) =
-        (Stage(size).to_window(from.at()).to_f64(), Stage(size).to_window(to.at()).to_f64())
-      tab.finger_down(css("canvas"), down.x, down.y)
-      tab.finger_move(css("canvas"), up.x, up.y)
-      tab.finger_up()
+      swipe(tab, Stage(size).to_window(from.at()), Stage(size).to_window(to.at()))
       (line, room) = (tab.bounding_box(css(".refusal")), tab.bounding_box(css(".notices")))
-      expect words(tab) == [reason] and is_inside(line, size) and line.height <= room.height
+      expect notices(tab) == [reason] and is_inside(line, size) and line.height <= room.height
       expect not tab.overflows_horizontally(css(".notices"))
     }
   }
@@ -100,7 +90,7 @@ test "a finger gets each reason, which can be read in full in a narrow window an
 
 test "the keys get each reason too" {
   set_time_limit(12m)
-  tab = open_paused()
+  tab = open_fresh_chart()
   tab.click("Build")
   tab.focus(css("canvas"))
   for (way_there, stroke, reason) in [
@@ -109,18 +99,16 @@ test "the keys get each reason too" {
     ("shift+left shift+down", "shift+right ".repeat(6), refusals[0].2),
   ] {
     press_all(tab, way_there)
-    tab.key_down("space")
-    press_all(tab, stroke)
-    tab.key_up("space")
+    drag_by_keys(tab, stroke)
     tab.press("up")
     tab.press("down")
-    expect words(tab) == [reason]
+    expect notices(tab) == [reason]
   }
 }
 
 test "a drag between any two junctions builds a link, or else says why not and changes nothing" {
   set_time_limit(24m)
-  tab = open_paused()
+  tab = open_fresh_chart()
   play_for(tab, 3s)
   tab.click("Build")
   var dice = random.new(1), links = copy chart.links
@@ -135,9 +123,9 @@ test "a drag between any two junctions builds a link, or else says why not and c
     // The past has none of the new links, so only what the first chart refuses is tried there.
     is_past = reason_against(Link { a: from, b: to }, chart.links) is not none
     tab.type("Timeline", if is_past { "-120" } else { "0" })
-    drag(tab, from.at(), to.at())
-    expect words(tab) == [reason else usual_hint]
-    expect tab.count(css(".mark")) == links.size - chart.links.size
+    drag(tab, [from.at(), to.at()])
+    expect notices(tab) == [reason else usual_hint]
+    expect marks(tab) == links.size - chart.links.size
     expect tab.is_visible("2 seconds ago") == is_past
   }
 }

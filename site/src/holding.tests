@@ -4,33 +4,27 @@ import shading { Vec2, vec2 }
 import test_tabs { BrowserTab, css, wait }
 import ./chart { Place }
 import ./stage { Stage }
-import ./test_helpers/samples { spit_bridge }
-import ./test_helpers/viewing {
-  marked_places, open_paused, play_for, point_to, press_all, rows, tap, window,
+import ./test_helpers/driving {
+  open_fresh_chart, play_for, point_to, press_all, put_finger, resize, slide_finger, tap, window,
 }
+import ./test_helpers/reading_back { marks, open_card, rows }
+import ./test_helpers/samples { spit_bridge }
+import ./test_helpers/viewing { marked_places }
 import ./tools { Tool }
 
 with test_tabs
 
 const short_phone = vec2(390, 664)
 
-fn resize(tab: BrowserTab, size: Vec2) {
-  tab.resize(size.x.to_int_clamped(), size.y.to_int_clamped())
-  wait(200ms)
-}
-
 // `at` is in the window's pixels.
 fn hold(tab: BrowserTab, at: Vec2, time: Duration) {
-  tab.finger_down(css("canvas"), F64(at.x), F64(at.y))
+  put_finger(tab, at)
   wait(time)
 }
 
-fn open_cards(tab: BrowserTab) -> List<Text> { tab.texts(css(".inspector h2")) }
-fn marks(tab: BrowserTab) -> Int { tab.count(css(".mark")) }
-
 test "on a short phone, a finger that's held beside Marram shows its card and cuts nothing" {
   set_time_limit(12m)
-  tab = open_paused(short_phone)
+  tab = open_fresh_chart(short_phone)
   play_for(tab, 15s)
   for is_past in [false, true] {
     if is_past { tab.type("Timeline", "-300") }
@@ -41,9 +35,9 @@ test "on a short phone, a finger that's held beside Marram shows its card and cu
     ] {
       resize(tab, size)
       hold(tab, Stage(size).to_window(Place.marram.at()) + offset, 1s)
-      (cards, marked) = (open_cards(tab), marked_places(tab, size))
+      (title, marked) = (open_card(tab)?.title, marked_places(tab, size))
       tab.finger_up()
-      expect rows(tab).is_empty() and cards == ["Marram"] and marked == [:marram]
+      expect rows(tab).is_empty() and title == "Marram" and marked == [:marram]
     }
   }
 
@@ -56,10 +50,10 @@ test "on a short phone, a finger that's held beside Marram shows its card and cu
 }
 
 // The nearest junction within 24 pixels, if there's one.
-fn cards_near(at: Vec2, stage: Stage) -> List<Text> {
+fn title_near(at: Vec2, stage: Stage) -> Text? {
   gaps = Place.all.map(place => ((stage.to_window(place.at()) - at).length(), Text(place.title)))
   near = gaps.filter(((gap, _)) => gap <= 24).sorted_by(((gap, _)) => (gap * 1000).to_int_clamped())
-  near[..min(near.size, 1)].map(((_, title)) => title)
+  near.first()?.1
 }
 
 fn any_offset(edit dice: random.Rng, reach: Int) -> Vec2 {
@@ -70,7 +64,7 @@ fn any_offset(edit dice: random.Rng, reach: Int) -> Vec2 {
 // mended.
 test "wherever a finger is held, it shows the nearest card, and edits neither present nor past" {
   set_time_limit(24m)
-  tab = open_paused()
+  tab = open_fresh_chart()
   for link in chart.links.filter(link => link.b.island == :spit) { tap(tab, link.middle()) }
   play_for(tab, 3s)
   var dice = random.new(1), cards_seen = 0
@@ -84,14 +78,14 @@ test "wherever a finger is held, it shows the nearest card, and edits neither pr
       at = stage.to_window(link.a.at().mix(link.b.at(), F32(dice.float())))
         + any_offset(edit dice, 3)
       hold(tab, at, 600ms)
-      expect open_cards(tab) == cards_near(at, stage)
-      cards_seen += open_cards(tab).size
+      expect open_card(tab)?.title == title_near(at, stage)
+      if open_card(tab) is not none { cards_seen += 1 }
 
       slipped = at + any_offset(edit dice, 5)
-      tab.finger_move(css("canvas"), F64(slipped.x), F64(slipped.y))
-      expect open_cards(tab) == cards_near(at, stage)
+      slide_finger(tab, slipped)
+      expect open_card(tab)?.title == title_near(at, stage)
       tab.finger_up()
-      expect marks(tab) == 4 and open_cards(tab).is_empty()
+      expect marks(tab) == 4 and open_card(tab) is none
       expect tab.attribute("Timeline", "aria-valuetext")
         == if is_past { "2 seconds ago" } else { "Now" }
     }
@@ -102,7 +96,7 @@ test "wherever a finger is held, it shows the nearest card, and edits neither pr
 
 test "a hold is half a second of real time, at any speed and however slowly the frames come" {
   set_time_limit(12m)
-  tab = open_paused(vec2(520, 800))
+  tab = open_fresh_chart(vec2(520, 800))
   on_bridge = Stage(vec2(520, 800)).to_window(spit_bridge.middle())
   for (speed, frame_rate) in [("3×", 10), ("½×", 10), ("Pause", 1)] {
     tab.click(speed)
@@ -118,7 +112,7 @@ test "a hold is half a second of real time, at any speed and however slowly the 
 
 test "the mouse and the keys still tap however long they're held, and a finger can still slash" {
   set_time_limit(12m)
-  tab = open_paused()
+  tab = open_fresh_chart()
   point_to(tab, spit_bridge.middle())
   tab.pointer_down()
   wait(1s)
@@ -134,32 +128,32 @@ test "the mouse and the keys still tap however long they're held, and a finger c
   // A slash shows no card, whether the finger rests before it or after it.
   beside_dune = Stage(window).to_window(Place.dune.at()) + vec2(20, -8)
   hold(tab, beside_dune, 1s)
-  expect open_cards(tab) == ["Dune"]
-  tab.finger_move(css("canvas"), F64(beside_dune.x), F64(beside_dune.y) + 28.0)
+  expect open_card(tab)?.title == "Dune"
+  slide_finger(tab, beside_dune + vec2(0, 28))
   wait(1s)
-  expect marks(tab) == 3 and open_cards(tab).is_empty()
+  expect marks(tab) == 3 and open_card(tab) is none
 }
 
 test "with any tool, by mouse or keys, a junction is marked for as long as its card is open" {
   set_time_limit(12m)
-  tab = open_paused()
+  tab = open_fresh_chart()
   for tool in Tool.all {
     tab.click(tool.label)
     expect marked_places(tab).is_empty()
     point_to(tab, Place.teasel.at())
-    expect marked_places(tab) == [:teasel] and open_cards(tab) == ["Teasel"]
+    expect marked_places(tab) == [:teasel] and open_card(tab)?.title == "Teasel"
   }
 
   tab.focus(css("canvas"))
   tab.press("left")
-  expect marked_places(tab) == [:harbor] and open_cards(tab) == ["Harbor"]
+  expect marked_places(tab) == [:harbor] and open_card(tab)?.title == "Harbor"
   tab.press("left")
-  expect marked_places(tab).is_empty() and open_cards(tab).is_empty()
+  expect marked_places(tab).is_empty() and open_card(tab) is none
 }
 
 test "on a phone, Help mentions holding" {
   set_time_limit(12m)
-  tab = open_paused(short_phone)
+  tab = open_fresh_chart(short_phone)
   tab.click("Help")
   expect tab.has_text(css("dialog"), "with Cut, hold a finger near it")
 }

@@ -2,9 +2,9 @@ import ./chart { Place }
 import ./deed { Deed }
 import ./test_helpers/playing { fresh, paint, play_to }
 import ./test_helpers/samples { figures, idle_link, spit, spit_bridge, titles, tripod_bridge }
+import ./timeline { Timeline }
 import ./tools { Tool }
 import ./world { World }
-import ./timeline
 
 fn run_for(edit world: World, seconds: Int) {
   for _ in 0..seconds * ticks_per_second { world.step() }
@@ -16,7 +16,6 @@ test "the logbook shows what a remedy saves" {
   run_for(edit world, 40)
   world.set_cut(spit_bridge, false)
   for place in spit { world.paint(place, :split_horizon) }
-
   world.paint(:holly, :hold_down)
   run_for(edit world, 20)
   world.set_cut(spit_bridge, true)
@@ -117,7 +116,7 @@ test "cuts that share an entry are judged by the first, and a move is judged tho
 
 // ## The remedies that an entry names
 
-fn remedies_named(line: timeline.Timeline) -> List<List<Remedy>> {
+fn remedies_named(line: Timeline) -> List<List<Remedy>> {
   line.present().logbook.entries.map(entry => entry.remedies)
 }
 

@@ -1,17 +1,17 @@
 // Restarting a junction, as it's done on the page.
 import shading { vec2 }
-import test_tabs { BrowserTab, css, role, wait }
+import test_tabs { BrowserTab, css, wait }
 import ../chart { Place }
 import ../stage { Stage }
-import ../test_helpers/samples { spit }
-import ../test_helpers/viewing {
-  account, color_on, look, open_paused, open_world, play_by_keys, play_for, point_to, press_all,
-  rows, stop_shown, tab_to, tap,
+import ../test_helpers/driving {
+  look, open_fresh_chart, open_fresh_chart_by_keys, paint, play_by_keys, play_for, press_all,
+  press_button, put_finger, tab_to, tap, try_again,
 }
+import ../test_helpers/reading_back { account, card_of, marks, open_card, rows, stop_shown }
+import ../test_helpers/samples { spit }
+import ../test_helpers/viewing { color_on }
 
 with test_tabs
-
-fn card(tab: BrowserTab) -> List<Text> { tab.texts(css(".inspector :is(p:not(.truth), li)")) }
 
 // With a frame for each tick, it can pause on the very second.
 fn creep_to(tab: BrowserTab, time: Str) {
@@ -24,18 +24,16 @@ fn creep_to(tab: BrowserTab, time: Str) {
 
 test "by the keys alone, a restart starts a loop, which is stepped through and dies out" {
   set_time_limit(48m)
-  tab = open_world()
-  tab.press("p")
-  tab_to(tab, role(:button, "Start over"))
-  tab.press("enter")
+  tab = open_fresh_chart_by_keys()
   play_by_keys(tab, 20s)
   tab.press("r")
   expect tab.has_text(css(".hint"), "Restart. Tap a junction to turn it off and on again.")
   tab_to(tab, css("canvas"), "shift+tab")
   press_all(tab, "shift+left shift+left shift+left left left shift+up shift+up space")
-  expect card(tab) == ["It knows of no way.", "Mill is silent", "Marram is silent"]
+  expect open_card(tab)?.belief() == "It knows of no way."
+  expect open_card(tab)?.claims == ["Mill is silent", "Marram is silent"]
   press_all(tab, "shift+left left left up up")
-  expect card(tab)[0] == "It believes it's 3 hops away, by Dune."
+  expect open_card(tab)?.belief() == "It believes it's 3 hops away, by Dune."
   expect account(tab) == "208 = 189 + 19 + 0"
 
   for (time, change) in [
@@ -51,14 +49,13 @@ test "by the keys alone, a restart starts a loop, which is stepped through and d
   creep_to(tab, "0:40")
   expect stop_shown(tab) == ["0:40"] and account(tab) == "407 = 387 + 20 + 0"
   expect tab.is_visible("Every junction believes the truth.")
-  tab_to(tab, role(:button, "Logbook"))
-  tab.press("enter")
+  press_button(tab, "Logbook")
   expect tab.texts(css("td")) == ["Restarted Dune", "None", "5", "2", "0", "Try again"]
 }
 
 test "a restart has a ring and a mark, and is announced when it's tried again" {
   set_time_limit(48m)
-  tab = open_paused()
+  tab = open_fresh_chart()
   play_for(tab, 20s)
   tab.click("Restart")
   tap(tab, Place.dune.at())
@@ -68,8 +65,8 @@ test "a restart has a ring and a mark, and is announced when it's tried again" {
   expect tab.count(css(".mark.begins-trouble")) == 1
 
   play_for(tab, 20s)
-  for button in ["Logbook", "Try again", "Split horizon"] { tab.click(button) }
-  for place in spit { tap(tab, place.at()) }
+  try_again(tab)
+  paint(tab, "Split horizon", spit)
   expect tab.texts(css(".announcement")) == ["Restart Dune comes in 10 seconds"]
   play_for(tab, 30s)
   expect account(tab) == "405 = 385 + 20 + 0"
@@ -80,20 +77,20 @@ test "a restart has a ring and a mark, and is announced when it's tried again" {
 test "on a phone, two taps of a finger restart the lighthouse once, however long it's held" {
   set_time_limit(48m)
   phone = vec2(390, 800)
-  tab = open_paused(phone)
+  tab = open_fresh_chart(phone)
   play_for(tab, 20s)
   tab.tap("Restart")
-  harbor = Stage(phone).to_window(Place.harbor.at()).to_f64()
-  tab.finger_down(css("canvas"), harbor.x, harbor.y)
+  harbor = Stage(phone).to_window(Place.harbor.at())
+  put_finger(tab, harbor)
   tab.finger_up()
-  point_to(tab, Place.harbor.at(), phone)
-  expect card(tab)
-    == ["It has the lighthouse.", "Mill is silent", "Market is silent", "Orchard is silent"]
+  card = card_of(tab, :harbor, phone)
+  expect card.belief() == "It has the lighthouse."
+  expect card.claims == ["Mill is silent", "Market is silent", "Orchard is silent"]
 
-  tab.finger_down(css("canvas"), harbor.x, harbor.y)
+  put_finger(tab, harbor)
   play_by_keys(tab, 5s)
   tab.finger_up()
   play_for(tab, 15s)
-  expect tab.count(css(".mark")) == 1 and rows(tab) == ["Restarted Harbor | None | 0 | 0 | 0"]
+  expect marks(tab) == 1 and rows(tab) == ["Restarted Harbor | None | 0 | 0 | 0"]
   expect account(tab) == "407 = 387 + 20 + 0"
 }

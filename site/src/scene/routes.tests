@@ -1,7 +1,8 @@
 import test_tabs { BrowserTab, css, wait }
 import ../chart { Link, Place }
+import ../test_helpers/driving { look, open_world, tap }
 import ../test_helpers/samples { spit_bridge, tangle, tangle_bridge }
-import ../test_helpers/viewing { Color, color_on, look, open_world, run_frames, tap, twin_world }
+import ../test_helpers/viewing { Color, color_on, run_frames, twin_world }
 import ../traffic
 
 with test_tabs

@@ -1,38 +1,24 @@
 // Going back, as it's done on the page.
 import shading { vec2 }
-import test_tabs { BrowserTab, css, in_row, role, wait }
+import test_tabs { BrowserTab, css, in_row, wait }
 import ../chart { Link, Place }
 import ../stage { Stage }
-import ../test_helpers/samples { spit, spit_bridge, tripod_bridge }
-import ../test_helpers/viewing {
-  account, color_on, disc_of, is_inside, look, open_paused, open_world, play_by_keys, play_for,
-  point_to, press_all, rows, stop_shown, tab_to, tap, try_again_by_keys, window,
+import ../test_helpers/driving {
+  click_all, drag_by_keys, drag_timeline_to, look, open_fresh_chart, open_fresh_chart_by_keys,
+  open_world, paint, play_by_keys, play_for, point_to, press_all, resize, tab_to, tap, thumb_x,
+  try_again, try_again_by_keys, window,
 }
+import ../test_helpers/reading_back { account, card_of, marks, rows, stop_shown }
+import ../test_helpers/samples { spit, spit_bridge, tripod, tripod_bridge }
+import ../test_helpers/viewing { color_on, disc_of, is_inside }
 
 with test_tabs
-
-// How far across the slider its thumb is, at a share of the timeline.
-fn thumb_x(tab: BrowserTab, share: F64) -> F64 {
-  7.0 + (tab.bounding_box("Timeline").width - 14.0) * share
-}
-
-fn drag_to(tab: BrowserTab, share: F64) {
-  tab.point_at("Timeline", thumb_x(tab, 1.0), 28.0)
-  tab.pointer_down()
-  tab.point_at("Timeline", thumb_x(tab, share), 28.0)
-  tab.pointer_up()
-}
-
-fn belief_of(tab: BrowserTab, place: Place) -> Text {
-  point_to(tab, place.at())
-  tab.texts(css(".inspector p"))[0]
-}
 
 // ## Looking back
 
 test "a drag shows the middle of a count again, and watching it changes nothing" {
   set_time_limit(12m)
-  tab = open_paused()
+  tab = open_fresh_chart()
   play_for(tab, 15s)
   tap(tab, spit_bridge.middle())
   play_for(tab, 45s)
@@ -44,14 +30,14 @@ test "a drag shows the middle of a count again, and watching it changes nothing"
   graph = tab.attribute(css(".loop-times"), "d")
 
   tab.click("Play")
-  drag_to(tab, 0.5)
+  drag_timeline_to(tab, 0.5)
   wait(1s)
   expect tab.is_visible("30 seconds ago") and tab.is_visible("Play")
   expect account(tab) == "305 = 278 + 23 + 4" and rows(tab) == [entry]
   expect tab.has_text(css(".summary"), "1 loop.")
     and tab.attribute(css(".loop-times"), "d") != graph
-  expect belief_of(tab, :dune) == "It believes it's 10 hops away, by Marram."
-  expect belief_of(tab, :marram) == "It believes it's 11 hops away, by Shingle."
+  expect card_of(tab, :dune).belief() == "It believes it's 10 hops away, by Marram."
+  expect card_of(tab, :marram).belief() == "It believes it's 11 hops away, by Shingle."
   look(tab)
   ground = color_on(tab, Place.dune.at() + vec2(0, -3.4))
   expect ground.r > ground.g + 30
@@ -67,7 +53,7 @@ test "a drag shows the middle of a count again, and watching it changes nothing"
 
 test "a finger and the keys move along the timeline, and a new chart has an empty one" {
   set_time_limit(12m)
-  tab = open_paused(vec2(390, 800))
+  tab = open_fresh_chart(vec2(390, 800))
   play_for(tab, 30s)
   tab.finger_down("Timeline", thumb_x(tab, 1.0), 28.0)
   for (share, ago) in [(0.8, "6 seconds ago"), (0.5, "15 seconds ago")] {
@@ -112,11 +98,11 @@ test "the tour goes on after a look back into lesson 1, as if there had been non
   for looks_back in [false, true] {
     tab.reload()
     wait(100ms)
-    for button in ["Explore", "Take the tour"] { tab.click(button) }
+    click_all(tab, ["Explore", "Take the tour"])
     play_for(tab, 51s)
     expect tab.is_visible("Tour, 2 of 8") and tab.has_text(css(".caption"), "no echo to believe")
     if looks_back {
-      drag_to(tab, 15.0 / 51.0)
+      drag_timeline_to(tab, 15.0 / 51.0)
       tap(tab, Place.marram.at())
       expect tab.is_visible("36 seconds ago") and tab.has_text(css(".summary"), "1 loop.")
       expect tab.is_visible("Tour, 1 of 8") and tab.has_text(css(".caption"), "The bridge is gone")
@@ -139,18 +125,18 @@ fn ringed(tab: BrowserTab) -> List<Place> {
 
 test "steps go to each side of a cut and through its count, and ring and list what changed" {
   set_time_limit(12m)
-  tab = open_paused()
+  tab = open_fresh_chart()
   play_for(tab, 15s)
   tap(tab, spit_bridge.middle())
   tab.click("Step back")
   expect account(tab) == "165 = 146 + 19 + 0" and stop_shown(tab) == ["0:15"]
-  expect belief_of(tab, :dune) == "It believes it's 2 hops away, by Mill."
+  expect card_of(tab, :dune).belief() == "It believes it's 2 hops away, by Mill."
   for (time, is_start) in [("0:05", "false"), ("0:00", "true"), ("0:00", "true")] {
     tab.press(",")
     expect stop_shown(tab) == [time] and tab.attribute("Step back", "aria-disabled") == is_start
   }
 
-  for button in ["Now", "Play"] { tab.click(button) }
+  click_all(tab, ["Now", "Play"])
   for (time, place, change) in [
     ("0:16.82", Place.marram, "Marram: was 3 by Dune, now 5 by Dune"),
     ("0:18.63", :shingle, "Shingle: was 4 by Marram, now 6 by Marram"),
@@ -184,28 +170,23 @@ fn buttons(tab: BrowserTab) -> List<Text> {
   found
 }
 
-fn paint(tab: BrowserTab, brush: Str, island: chart.Island) {
-  tab.click(brush)
-  for place in Place.all.filter(place => place.island == island) { tap(tab, place.at()) }
-}
-
 test "a cut in the past takes the place of a later one, and a painting announces it" {
   set_time_limit(12m)
-  tab = open_paused()
+  tab = open_fresh_chart()
   play_for(tab, 15s)
   tap(tab, spit_bridge.middle())
   play_for(tab, 15s)
-  drag_to(tab, 1.0 / 3.0)
+  drag_timeline_to(tab, 1.0 / 3.0)
   tap(tab, tripod_bridge.middle())
   play_for(tab, 1m)
-  expect tab.count(css(".mark")) == 1 and account(tab) == "681 = 629 + 19 + 33"
-  expect belief_of(tab, :dune) == "It believes it's 2 hops away, by Mill."
+  expect marks(tab) == 1 and account(tab) == "681 = 629 + 19 + 33"
+  expect card_of(tab, :dune).belief() == "It believes it's 2 hops away, by Mill."
   expect rows(tab)
     == ["Cut Well–Anvil | None | 27 | 3 | 33", "Cut Mill–Dune (interrupted) | None | 15 | 2 | 4"]
   expect buttons(tab) == ["Try again", ""]
 
-  drag_to(tab, 0.1)
-  paint(tab, "Hold-down", :tripod)
+  drag_timeline_to(tab, 0.1)
+  paint(tab, "Hold-down", tripod)
   expect tab.texts(css(".announcement")) == ["Cut Well–Anvil comes in 3 seconds"]
   tab.click("Cut")
   tap(tab, spit_bridge.middle())
@@ -214,7 +195,7 @@ test "a cut in the past takes the place of a later one, and a painting announces
 
 test "a stroke that's under way doesn't follow a step into the past" {
   set_time_limit(12m)
-  tab = open_paused()
+  tab = open_fresh_chart()
   play_for(tab, 3s)
   tab.click("Split horizon")
   point_to(tab, Place.point.at())
@@ -227,13 +208,9 @@ test "a stroke that's under way doesn't follow a step into the past" {
 
 // ## Trying again
 
-fn try_again(tab: BrowserTab) {
-  for button in ["Logbook", "Try again"] { tab.click(button) }
-}
-
 test "Try again repeats a cut, a pouring and a mend under the remedy that's painted" {
   set_time_limit(12m)
-  tab = open_paused()
+  tab = open_fresh_chart()
   play_for(tab, 15s)
   tap(tab, spit_bridge.middle())
   play_for(tab, 2s)
@@ -247,22 +224,21 @@ test "Try again repeats a cut, a pouring and a mend under the remedy that's pain
   tab.click("Play")
   try_again(tab)
   expect tab.count(css("dialog")) == 0 and tab.is_visible("Play") and tab.count(css(".rushed")) == 0
-  paint(tab, "Split horizon", :spit)
+  paint(tab, "Split horizon", spit)
   play_for(tab, 70s)
-  expect account(tab) == "732 = 702 + 17 + 13" and tab.count(css(".mark")) == 2
+  expect account(tab) == "732 = 702 + 17 + 13" and marks(tab) == 2
   expect rows(tab)
     == ["Cut Mill–Dune | Split horizon | 6 | 0 | 13", "Cut Mill–Dune | None | 27 | 2 | 33"]
 }
 
 test "the logbook names the one remedy that made the difference when a cut was tried again" {
   set_time_limit(12m)
-  tab = open_paused()
+  tab = open_fresh_chart()
   play_for(tab, 20s)
   tap(tab, Link { a: :marram, b: :shingle }.middle())
   play_for(tab, 40s)
   try_again(tab)
-  tab.click("Hold-down")
-  tap(tab, Place.shingle.at())
+  paint(tab, "Hold-down", [:shingle])
   play_for(tab, 50s)
   expect rows(tab)
     == ["Cut Marram–Shingle | Hold-down | 1 | 0 | 1", "Cut Marram–Shingle | None | 15 | 2 | 7"]
@@ -270,14 +246,14 @@ test "the logbook names the one remedy that made the difference when a cut was t
 
 test "Try again warns of a timeline that's too short, and goes once the cut is five minutes old" {
   set_time_limit(48m)
-  tab = open_paused()
+  tab = open_fresh_chart()
   tap(tab, spit_bridge.middle())
   play_for(tab, 1m)
   try_again(tab)
   expect tab.is_visible("60 seconds ago")
     and tab.has_text(css(".rushed"), "a remedy may not take hold in time")
-  expect belief_of(tab, :dune) == "It believes it's 2 hops away, by Mill."
-  paint(tab, "Split horizon", :spit)
+  expect card_of(tab, :dune).belief() == "It believes it's 2 hops away, by Mill."
+  paint(tab, "Split horizon", spit)
   play_for(tab, 1m)
   expect tab.count(css(".rushed")) == 0 and buttons(tab) == ["Try again", ""]
   expect rows(tab)
@@ -324,8 +300,7 @@ test "after Next, Try again shows the lesson whose cut it is, with its remedy pa
     expect ring.g > 220 and ring.g > ring.r + 50
   }
 
-  tab.click("Triggered")
-  tap(tab, Place.point.at())
+  paint(tab, "Triggered", [:point])
   play_for(tab, 1m)
   expect rows(tab) == ["Cut Mill–Dune | Split horizon, Triggered | 7 | 0 | 5", first]
 }
@@ -336,8 +311,7 @@ test "after four presses of Next, Try again doesn't bring back the remedy of the
   play_for(tab, 30s)
   try_again(tab)
   expect tab.is_visible("Tour, 5 of 8")
-  tab.click("Triggered")
-  tap(tab, Place.harbor.at())
+  paint(tab, "Triggered", [:harbor])
   play_for(tab, 1m)
   expect rows(tab)[0] == "Cut Market–Bramble | Triggered | 14 | 5 | 37"
 }
@@ -346,18 +320,13 @@ test "after four presses of Next, Try again doesn't bring back the remedy of the
 fn paint_tripod_by_keys(tab: BrowserTab, brush_key: Str) {
   tab_to(tab, css("canvas"), "shift+tab")
   press_all(tab, "{brush_key} shift+left")
-  tab.key_down("space")
-  press_all(tab, "shift+left shift+left left")
-  tab.key_up("space")
+  drag_by_keys(tab, "shift+left shift+left left")
   press_all(tab, "right shift+right shift+right shift+right")
 }
 
 test "by the keys alone, one cut is tried under no remedy, split horizon and poison reverse" {
   set_time_limit(48m)
-  tab = open_world()
-  tab.press("p")
-  tab_to(tab, role(:button, "Start over"))
-  tab.press("enter")
+  tab = open_fresh_chart_by_keys()
   play_by_keys(tab, 15s)
   tab_to(tab, css("canvas"), "shift+tab")
   press_all(tab, "shift+left shift+left shift+left right down down down space")
@@ -384,15 +353,14 @@ test "by the keys alone, one cut is tried under no remedy, split horizon and poi
 // ## Room
 
 const windows = [
-  (390, 800), (820, 700), (820, 1180), (1100, 700), (320, 570), (360, 740), (520, 800), (900, 1200),
-  (568, 320), (667, 330), (700, 520), (821, 520), (1001, 520), (1920, 1080),
+  vec2(390, 800), vec2(820, 700), vec2(820, 1180), vec2(1100, 700), vec2(320, 570), vec2(360, 740),
+  vec2(520, 800), vec2(900, 1200), vec2(568, 320), vec2(667, 330), vec2(700, 520), vec2(821, 520),
+  vec2(1001, 520), vec2(1920, 1080),
 ]
 
 fn check_room(tab: BrowserTab) {
-  for (width, height) in windows {
-    tab.resize(width, height)
-    wait(100ms)
-    size = vec2(F32(width), F32(height))
+  for size in windows {
+    resize(tab, size)
     panels = tab.bounding_boxes(css(".timeline, .notices, .tools, .controls, .account"))
     for part in tab.bounding_boxes(css(".timeline, .notices")) {
       expect is_inside(part, size) and panels.count(other => other.overlaps(part)) == 1
@@ -403,18 +371,17 @@ fn check_room(tab: BrowserTab) {
     expect tab.bounding_box("Timeline").width > 150.0
   }
 
-  tab.resize(1100, 700)
-  wait(100ms)
+  resize(tab, window)
 }
 
 test "the timeline and its longest notices cover no junction and no control, in any window" {
   set_time_limit(12m)
-  tab = open_paused()
+  tab = open_fresh_chart()
   tab.click("Lighthouse")
   for place in [Place.burdock, :bramble] { tap(tab, place.at()) }
   tab.click("Logbook")
   tab.click(in_row("Moved the lighthouse to Burdock (interrupted)", "Try again"))
-  paint(tab, "Hold-down", :spit)
+  paint(tab, "Hold-down", spit)
   expect tab.texts(css(".notices p")) == [
     "This close, a remedy may not take hold in time.",
     "Move the lighthouse to Burdock comes in less than a second",

@@ -1,14 +1,17 @@
-// What the page keeps when it begins a new chart, and what it doesn't.
+// The logbook, as it's read on the page.
+import shading { vec2 }
 import test_tabs { BrowserTab, becomes_true, css, wait }
-import ./chart { Place }
-import ./test_helpers/samples { idle_link, spit_bridge, tripod_bridge }
-import ./test_helpers/viewing { open_paused, play_for, rows, tap }
+import ../test_helpers/driving {
+  click_all, click_middle_of, open_fresh_chart, paint, play_for, resize, tap, try_again,
+}
+import ../test_helpers/reading_back { rows }
+import ../test_helpers/samples { idle_link, spit_bridge, tripod_bridge }
 
 with test_tabs
 
 test "the same cut can be compared after Start over, and the tour gives the cost of its own" {
   set_time_limit(48m)
-  tab = open_paused()
+  tab = open_fresh_chart()
   for _ in 0..2 {
     tab.click("Start over")
     tap(tab, spit_bridge.middle())
@@ -28,7 +31,7 @@ test "the same cut can be compared after Start over, and the tour gives the cost
 
 test "Start over interrupts an entry, and a cut on the new chart doesn't share it" {
   set_time_limit(12m)
-  tab = open_paused()
+  tab = open_fresh_chart()
   tap(tab, spit_bridge.middle())
   tab.click("Play")
   wait(500ms)
@@ -48,7 +51,7 @@ fn cut_and_play_to_41(tab: BrowserTab) {
 
 test "a settled entry says at least, until the last parcel that met its trouble has ended" {
   set_time_limit(12m)
-  tab = open_paused()
+  tab = open_fresh_chart()
   cut_and_play_to_41(tab)
   expect rows(tab) == ["Cut Mill–Dune (not settled yet) | None | 26 | 2 | 12"]
   for (time, parcels) in [(1s, "at least 13"), (5s, "at least 22"), (1s, "23")] {
@@ -59,23 +62,22 @@ test "a settled entry says at least, until the last parcel that met its trouble 
 
 test "an unfinished count says so for good after Start over or a changed past, and sorts by number" {
   set_time_limit(48m)
-  tab = open_paused()
+  tab = open_fresh_chart()
   cut_and_play_to_41(tab)
   play_for(tab, 1s)
   tab.click("Start over")
   cut_and_play_to_41(tab)
   play_for(tab, 1s)
-  for button in ["Logbook", "Try again", "Triggered"] { tab.click(button) }
-  tap(tab, Place.ivy.at())
+  try_again(tab)
+  paint(tab, "Triggered", [:ivy])
   play_for(tab, 55s)
   unfinished = "Cut Mill–Dune | None | 27 | 2 | at least 13"
   expect rows(tab) == ["Cut Mill–Dune | None | 27 | 2 | 23", unfinished, unfinished]
 
-  for button in ["Logbook", "Parcels dropped"] { tab.click(button) }
+  click_all(tab, ["Logbook", "Parcels dropped"])
   expect tab.texts(css("td:nth-child(5)")) == ["at least 13", "at least 13", "23"]
   for width in [320, 769, 1100] {
-    tab.resize(width, 700)
-    wait(200ms)
+    resize(tab, vec2(F32(width), 700))
     expect not tab.overflows_horizontally(css("td"))
   }
 }
@@ -83,7 +85,7 @@ test "an unfinished count says so for good after Start over or a changed past, a
 // The buttons are found on the page, so one that's added later is tried too.
 test "no button takes an entry out of the logbook or changes it, in the tour or out of it" {
   set_time_limit(48m)
-  tab = open_paused()
+  tab = open_fresh_chart()
   for link in [idle_link, spit_bridge] {
     tap(tab, link.middle())
     play_for(tab, 1200ms)
@@ -97,9 +99,7 @@ test "no button takes an entry out of the logbook or changes it, in the tour or 
     if tab.is_visible(mode) { tab.click(mode) }
     for button in tab.bounding_boxes(css("button")) {
       if tab.is_visible(mode) { tab.click(mode) }
-      tab.point_at(css("html"), button.x + button.width / 2.0, button.y + button.height / 2.0)
-      tab.pointer_down()
-      tab.pointer_up()
+      click_middle_of(tab, button)
       if tab.count(css("dialog")) > 0 { tab.click("Close") }
       expect rows(tab) == earlier
     }
@@ -108,7 +108,7 @@ test "no button takes an entry out of the logbook or changes it, in the tour or 
 
 test "a reload begins with an empty logbook" {
   set_time_limit(12m)
-  tab = open_paused()
+  tab = open_fresh_chart()
   tap(tab, spit_bridge.middle())
   expect rows(tab).size == 1
   tab.reload()
