@@ -1,13 +1,14 @@
 // What the page says when Build refuses a link.
 import random
 import shading { vec2 }
-import test_tabs { css }
+import test_tabs { css, wait }
 import ./chart { Link, Place }
 import ./stage { Stage }
 import ./test_helpers/driving {
-  drag, drag_by_keys, open_fresh_chart, play_for, point_to, press_all, resize, swipe, try_again,
+  drag, drag_by_keys, open_fresh_chart, play_for, point_to, press_all, put_finger, resize,
+  slide_finger, swipe, try_again,
 }
-import ./test_helpers/reading_back { marks, notices }
+import ./test_helpers/reading_back { card_of, marks, notices, open_card, rows }
 import ./test_helpers/viewing { is_inside }
 import ./test_models/surveyor { reason_against, square_of_gap }
 
@@ -86,6 +87,20 @@ test "a finger gets each reason, which can be read in full in a narrow window an
   for limit in ["up to 60 units long", "at least 3.5 units from"] {
     expect tab.has_text(css("dialog"), limit)
   }
+}
+
+test "a finger that rests on a junction with Build gets no card, and can still build from there" {
+  set_time_limit(12m)
+  phone = vec2(390, 800)
+  tab = open_fresh_chart(phone)
+  tab.click("Build")
+  put_finger(tab, Stage(phone).to_window(Place.point.at()))
+  wait(1s)
+  expect open_card(tab) is none
+  slide_finger(tab, Stage(phone).to_window(Place.spout.at()))
+  tab.finger_up()
+  expect marks(tab) == 1 and rows(tab).is_empty() and notices(tab) == [usual_hint]
+  expect card_of(tab, :point, phone).claims == ["Shingle says 4", "Spout is silent"]
 }
 
 test "the keys get each reason too" {

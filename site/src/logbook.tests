@@ -1,6 +1,6 @@
 import ./chart { Place }
 import ./deed { Deed }
-import ./test_helpers/playing { fresh, paint, play_to }
+import ./test_helpers/playing { account, fresh, paint, play_to }
 import ./test_helpers/samples { figures, idle_link, spit, spit_bridge, titles, tripod_bridge }
 import ./timeline { Timeline }
 import ./tools { Tool }
@@ -39,6 +39,26 @@ test "one slash makes one entry, and mending too soon interrupts it" {
   run_for(edit world, 40)
   expect world.logbook.entries.map(entry => (entry.cause, entry.progress, entry.seconds()))
     == [("Cut 2 links", :interrupted, 3)]
+}
+
+fn cut_two_bridges(ticks_apart: Int) -> Timeline {
+  var line = fresh()
+  play_to(edit line, 15)
+  line.act(:cut(spit_bridge))
+  for _ in 0..ticks_apart { line.tick() }
+  line.act(:cut(tripod_bridge))
+  play_to(edit line, 60)
+  line
+}
+
+test "two cuts share an entry if they're 0.9 seconds apart, and not if it's a whole second" {
+  (close, apart) = (cut_two_bridges(54), cut_two_bridges(60))
+  expect titles(close.present()) == ["Cut 2 links"] and figures(close.present()) == [(28, 3, 52)]
+  expect titles(apart.present())
+    == ["Cut Mill–Dune (interrupted)", "Cut Well–Anvil (began in earlier trouble)"]
+  expect figures(apart.present()) == [(1, 2, 0), (27, 3, 52)]
+  expect remedies_named(close) == [[]] and remedies_named(apart) == [[], []]
+  expect account(close) == (569, 504, 13, 52) and account(apart) == account(close)
 }
 
 test "only the latest fifty entries are kept" {

@@ -1,6 +1,7 @@
 // The logbook, as it's read on the page.
 import shading { vec2 }
 import test_tabs { BrowserTab, becomes_true, css, wait }
+import ../chart { Link }
 import ../test_helpers/driving {
   click_all, click_middle_of, open_fresh_chart, paint, play_for, resize, tap, try_again,
 }
@@ -114,4 +115,33 @@ test "a reload begins with an empty logbook" {
   tab.reload()
   wait(100ms)
   expect rows(tab).is_empty()
+}
+
+// ## The remedies that an entry names
+
+test "an entry names a remedy and the one that replaced it during the trouble" {
+  set_time_limit(12m)
+  tab = open_fresh_chart()
+  paint(tab, "Split horizon", [:marram])
+  play_for(tab, 15s)
+  tab.click("Cut")
+  tap(tab, spit_bridge.middle())
+  play_for(tab, 2s)
+  paint(tab, "Poison reverse", [:marram])
+  play_for(tab, 43s)
+  expect rows(tab) == ["Cut Mill–Dune | Split horizon, Poison reverse | 27 | 2 | 23"]
+}
+
+test "an entry names the remedy of a neighbor across a cut link" {
+  set_time_limit(12m)
+  tab = open_fresh_chart()
+  play_for(tab, 5s)
+  tap(tab, idle_link.middle())
+  paint(tab, "Triggered", [:ladle])
+  play_for(tab, 10s)
+  tab.click("Cut")
+  tap(tab, Link { a: :kettle, b: :spout }.middle())
+  play_for(tab, 25s)
+  expect rows(tab)
+    == ["Cut Kettle–Spout | Triggered | 0 | 0 | 0", "Cut Kettle–Ladle | None | 0 | 0 | 0"]
 }
