@@ -3,7 +3,7 @@ import ./chart { Place }
 import ./rules/announcement { Distance, JunctionId, no_way }
 import ./rules/network { Network }
 
-// A route without its edition, which changes all the time and isn't shown.
+// A route without its sequence number, which changes all the time and isn't shown.
 pub data Way { distance: Distance, via: JunctionId? }
 
 pub data Change { place: Place, was: Way, now: Way }

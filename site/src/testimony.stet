@@ -31,10 +31,10 @@ pub fn of(network: Network, place: Place) -> Testimony {
   Testimony {
     belief: belief(junction.mind),
     truth: truth(distances[place.id()], junction.mind),
-    claims: junction.wires.map(link => Claim {
-      neighbor: chart.place_of(link.from),
-      text: claim_on(link, junction.mind),
-      is_believed: junction.mind.route.via == link.from,
+    claims: junction.wires.map(wire => Claim {
+      neighbor: chart.place_of(wire.from),
+      text: claim_on(wire, junction.mind),
+      is_believed: junction.mind.route.via == wire.from,
     }),
   }
 }
@@ -58,10 +58,10 @@ fn truth(distance: Size?, state: Mind) -> Text? {
   }
 }
 
-fn claim_on(link: Wire, state: Mind) -> Text {
-  neighbor = chart.place_of(link.from).title
-  if link.is_cut { return "{neighbor} is cut off" }
-  heard = link.heard else return "{neighbor} is silent"
+fn claim_on(wire: Wire, state: Mind) -> Text {
+  neighbor = chart.place_of(wire.from).title
+  if wire.is_cut { return "{neighbor} is cut off" }
+  heard = wire.heard else return "{neighbor} is silent"
   if heard.distance == no_way { return "{neighbor} says there's no way" }
   doubt = if state.trust().admits(heard) { "" } else { " (not trusted)" }
   "{neighbor} says {heard.distance}{doubt}"

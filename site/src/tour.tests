@@ -50,7 +50,7 @@ fn check_longer_ways(world: World, edit last_ways: [Route]) {
       heard = world.network.junctions[place.id()].wire_from(via)?.heard
       expect heard is some(said)
         and said.distance + 1 == way.distance
-        and said.edition > last.edition
+        and said.sequence_number > last.sequence_number
     }
 
     last_ways[place.id()] = way

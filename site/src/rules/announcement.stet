@@ -12,18 +12,19 @@ pub const no_way = 16
 pub type Distance = Int where 0 <= it <= no_way
 
 // The destination numbers its announcements, and the number is passed on with the distance.
-pub type Edition = Int
+pub type SequenceNumber = Int
 
-// How good a claim is. A later edition is better however far it is, and then a shorter distance.
-pub data Standing { edition: Edition, distance: Distance }
+// How good a claim is. A newer one is better however far it is, and then a shorter distance.
+pub data Standing { sequence_number: SequenceNumber, distance: Distance }
 
 pub fn Standing.beats(self, other: Standing) -> Bool {
-  @edition > other.edition or (@edition == other.edition and @distance < other.distance)
+  @sequence_number > other.sequence_number
+    or (@sequence_number == other.sequence_number and @distance < other.distance)
 }
 
 // "I can reach the destination in this many hops."
-pub data Announcement { distance: Distance, edition: Edition, sent_at: Tick }
+pub data Announcement { distance: Distance, sequence_number: SequenceNumber, sent_at: Tick }
 
 pub fn Announcement.standing(self) -> Standing {
-  Standing { edition: @edition, distance: @distance }
+  Standing { sequence_number: @sequence_number, distance: @distance }
 }

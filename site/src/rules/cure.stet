@@ -25,7 +25,7 @@ spec fn is_within(said: Announcement, record: Standing) -> Bool {
 }
 
 pub spec fn is_protected(junctions: [Junction], id: JunctionId) -> Bool {
-  id < junctions.size and junctions[id].mind.remedies.checks_editions
+  id < junctions.size and junctions[id].mind.remedies.checks_sequence_numbers
 }
 
 // Only a newer announcement talks a junction that has sequence numbers into a longer way than it
@@ -33,12 +33,12 @@ pub spec fn is_protected(junctions: [Junction], id: JunctionId) -> Bool {
 // `require`.
 pub proof fn a_longer_way_is_newer(earlier: Junction, later: Junction) {
   require not earlier.mind.record.beats(later.mind.record)
-  require later.mind.remedies.checks_editions
+  require later.mind.remedies.checks_sequence_numbers
   require earlier.mind.route.distance < later.mind.route.distance < no_way
   claim any wire in later.wires {
     later.mind.route.via == wire.from
       and wire.heard is some(heard)
-      and heard.edition > earlier.mind.route.edition
+      and heard.sequence_number > earlier.mind.route.sequence_number
   }
 }
 

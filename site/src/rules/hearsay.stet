@@ -55,11 +55,13 @@ spec fn carries_only_speech(
 // told just what the speaker believes.
 spec fn is_said(pulse: Announcement, speaker: Mind, listener: JunctionId, now: Tick) -> Bool {
   horizon: Horizon = if speaker.route.via == listener { speaker.remedies.horizon } else { :open }
-  pulse.sent_at == now and pulse.edition == speaker.route.edition and match horizon {
-    :open => pulse.distance == speaker.route.distance
-    :split => false
-    :poisoned => pulse.distance == no_way
-  }
+  pulse.sent_at == now
+    and pulse.sequence_number == speaker.route.sequence_number
+    and match horizon {
+      :open => pulse.distance == speaker.route.distance
+      :split => false
+      :poisoned => pulse.distance == no_way
+    }
 }
 
 // ## Nothing is lost either, or a junction could keep the rule by never hearing anything

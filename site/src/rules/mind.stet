@@ -12,15 +12,15 @@ const reaction_time = 6
 // A hold-down has to outlast a stale claim, so it's longer than a wire's memory.
 pub const hold_time = 9 * ticks_per_second
 
-// The destination begins a new edition this often.
-const edition_time = 5 * ticks_per_second
+// The destination moves on to the next sequence number this often.
+const renumbering_time = 5 * ticks_per_second
 
 // `record` is the best standing that the junction has ever had. `held_until` is when its hold-down
 // ends, if it's in one.
 pub type Mind {
   pub readonly route: Route = Route {},
   pub readonly remedies: Remedies = Remedies {},
-  pub readonly record: Standing = Standing { edition: 0, distance: no_way },
+  pub readonly record: Standing = Standing { sequence_number: 0, distance: no_way },
   pub readonly held_until: Tick? = none,
   update_at: Tick = 0,
 }
@@ -33,10 +33,10 @@ pub fn Mind.is_destination(self) -> Bool { @route.distance == 0 }
 
 // A claim that beats a junction's own record can't be an echo of anything that it once said.
 pub fn Mind.trust(self) -> Trust {
-  claim if not @remedies.holds_down and not @remedies.checks_editions { result == :anyone }
+  claim if not @remedies.holds_down and not @remedies.checks_sequence_numbers { result == :anyone }
 
   if @held_until is not none { return :nobody }
-  if @remedies.checks_editions { :better_than(@record) } else { :anyone }
+  if @remedies.checks_sequence_numbers { :better_than(@record) } else { :anyone }
 }
 
 pub spec fn Mind.agrees_with(self, wires: [Wire]) -> Bool {
@@ -55,7 +55,7 @@ pub fn Mind.decide(edit self, wires: [Wire], is_destination: Bool, now: Tick) {
   if @held_until is some(end) and end <= now { @held_until = none }
   if is_destination {
     @held_until = none
-    @adopt(Route { distance: 0, edition: now / edition_time }, now)
+    @adopt(Route { distance: 0, sequence_number: now / renumbering_time }, now)
     return
   }
 
@@ -89,8 +89,15 @@ pub fn Mind.speak(self, id: JunctionId, listener: JunctionId, now: Tick) -> Anno
     result is none or result?.distance == no_way
   }
 
-  if not has_turn(id, now) and not (@remedies.hurries and @update_at == now) { return none }
-  Announcement { distance: try @offer_to(listener), edition: @route.edition, sent_at: now }
+  if not has_turn(id, now) and not (@remedies.triggers_updates and @update_at == now) {
+    return none
+  }
+
+  Announcement {
+    distance: try @offer_to(listener),
+    sequence_number: @route.sequence_number,
+    sent_at: now,
+  }
 }
 
 // The distance that it gives a neighbor whenever it speaks, unless it keeps silent to that one.

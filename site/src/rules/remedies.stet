@@ -7,18 +7,18 @@ pub type Horizon = open | split | poisoned
 
 pub data Remedies {
   horizon: Horizon = :open,
-  hurries: Bool = false,
+  triggers_updates: Bool = false,
   holds_down: Bool = false,
-  checks_editions: Bool = false,
+  checks_sequence_numbers: Bool = false,
 }
 
 pub fn Remedies.has(self, remedy: Remedy) -> Bool {
   match remedy {
     :split_horizon => @horizon == :split
     :poison_reverse => @horizon == :poisoned
-    :triggered_updates => @hurries
+    :triggered_updates => @triggers_updates
     :hold_down => @holds_down
-    :sequence_numbers => @checks_editions
+    :sequence_numbers => @checks_sequence_numbers
   }
 }
 
@@ -38,8 +38,8 @@ pub fn Remedies.plus(self, remedy: Remedy) -> Remedies {
   match remedy {
     :split_horizon => Remedies { ..self, horizon: :split }
     :poison_reverse => Remedies { ..self, horizon: :poisoned }
-    :triggered_updates => Remedies { ..self, hurries: true }
+    :triggered_updates => Remedies { ..self, triggers_updates: true }
     :hold_down => Remedies { ..self, holds_down: true }
-    :sequence_numbers => Remedies { ..self, checks_editions: true }
+    :sequence_numbers => Remedies { ..self, checks_sequence_numbers: true }
   }
 }

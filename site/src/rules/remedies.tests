@@ -47,10 +47,10 @@ test "split horizon doesn't stop a loop of three" {
 }
 
 test "triggered updates count to infinity sooner, but still count" {
-  (plain, hurried) =
+  (plain, triggered) =
     (after_cut(painted(chain, [])), after_cut(painted(chain, [:triggered_updates])))
-  expect hurried.highest_count == 15
-  expect hurried.ticks_to_give_up < plain.ticks_to_give_up * 2 / 3
+  expect triggered.highest_count == 15
+  expect triggered.ticks_to_give_up < plain.ticks_to_give_up * 2 / 3
 }
 
 test "a junction in hold-down believes nobody for nine seconds, even with a good way on offer" {
@@ -74,7 +74,7 @@ test "hold-down and sequence numbers each keep a triangle from looping or counti
   expect aftermath.longest_loop == 0 and aftermath.highest_count == 2
 }
 
-test "with sequence numbers, a longer way is taken once a new edition has come along it" {
+test "with sequence numbers, a longer way is taken once a newer number has come along it" {
   var network = painted([(0, 1), (1, 2), (2, 3), (3, 4), (4, 0)], [:sequence_numbers])
   run_for(edit network, 4)
   network.set_cut(0, 1, true)
@@ -84,14 +84,14 @@ test "with sequence numbers, a longer way is taken once a new edition has come a
 }
 
 // Junction 6 is six slow links from the destination, and seven quick ones.
-test "sequence numbers keep a longer way, if the shorter one's news is always editions behind" {
+test "sequence numbers keep a longer way, if the shorter one's news is always older" {
   var network = Network(13, 0)
   for id in 0..6 { network.link(id, id + 1, 190) }
   for (a, b) in [(0, 7), (7, 8), (8, 9), (9, 10), (10, 11), (11, 12), (12, 6)] {
     network.link(a, b, 50)
   }
 
-  network.set_remedies(6, Remedies { checks_editions: true })
+  network.set_remedies(6, Remedies { checks_sequence_numbers: true })
   run_for(edit network, 600)
   expect network.junctions[6].wire_from(5)?.heard?.distance == 5 and beliefs(network)[6] == 7
 
@@ -109,12 +109,12 @@ test "a restart ends a hold-down, and doesn't begin one" {
 }
 
 test "a route that's lost in a restart is announced at once, but only with triggered updates" {
-  is_hurried = each(false, true)
-  var network = painted(chain, if is_hurried { [:triggered_updates] } else { [] })
+  is_triggered = each(false, true)
+  var network = painted(chain, if is_triggered { [:triggered_updates] } else { [] })
   network.restart(1)
   for _ in 0..6 { network.step() }
   said = network.junctions[2].wires[0].pulses.first_where(pulse => pulse.sent_at == network.now)
-  expect said?.distance == if is_hurried { no_way } else { none }
+  expect said?.distance == if is_triggered { no_way } else { none }
 }
 
 // Junction 2's claim is on its way when 1 restarts, and it's an echo of 1's own.
@@ -128,7 +128,10 @@ test "a restart starts no loop among sequence numbers, even if they're only pain
   expect network.junctions[1].wire_from(2)?.heard?.distance == 2
   expect network.loops() == if is_painted_first { [] } else { [[1, 2]] }
 
-  for id in 0..4 { network.set_remedies(id, Remedies { checks_editions: true }) }
+  for id in 0..4 {
+    network.set_remedies(id, Remedies { checks_sequence_numbers: true })
+  }
+
   expect network.loops().is_empty() and beliefs(network)[1] == no_way
 }
 
@@ -141,5 +144,5 @@ test "with sequence numbers, a restarted junction takes its old way again as soo
 
 test "poison reverse replaces split horizon, and leaves the other remedies" {
   remedies = Remedies {}.plus(:triggered_updates).plus(:split_horizon).plus(:poison_reverse)
-  expect remedies == Remedies { horizon: :poisoned, hurries: true }
+  expect remedies == Remedies { horizon: :poisoned, triggers_updates: true }
 }

@@ -1,13 +1,18 @@
 // A junction's belief about the way, and how the best one is picked from what it has heard.
-import ./announcement { Announcement, Distance, Edition, JunctionId, Standing, no_way }
+import ./announcement { Announcement, Distance, JunctionId, SequenceNumber, Standing, no_way }
 import ./wire { Wire }
 
 // `via` is the neighbor that parcels are handed to. The destination has none, and nor does a
 // junction that knows of no way.
-pub data Route { via: JunctionId? = none, distance: Distance = no_way, edition: Edition = 0 }
-  where (via is not none) == (0 < distance < no_way)
+pub data Route {
+  via: JunctionId? = none,
+  distance: Distance = no_way,
+  sequence_number: SequenceNumber = 0,
+} where (via is not none) == (0 < distance < no_way)
 
-pub fn Route.standing(self) -> Standing { Standing { edition: @edition, distance: @distance } }
+pub fn Route.standing(self) -> Standing {
+  Standing { sequence_number: @sequence_number, distance: @distance }
+}
 
 // Which claims a junction is willing to believe. Without a remedy, it believes anyone.
 pub type Trust = anyone | nobody | better_than(Standing)
@@ -30,7 +35,7 @@ pub spec fn Route.rests_on(self, wires: [Wire], trust: Trust) -> Bool {
       and wire.heard is some(heard)
       and trust.admits(heard)
       and @distance == heard.distance + 1
-      and @edition == heard.edition
+      and @sequence_number == heard.sequence_number
   }
 }
 
@@ -51,7 +56,7 @@ pub fn best_offer(wires: [Wire], trust: Trust, believed: JunctionId?) -> Route {
     distance = heard.distance + 1
     if distance >= no_way or not trust.admits(heard) { continue }
     if distance < best.distance or (distance == best.distance and believed == wire.from) {
-      best = Route { via: wire.from, distance, edition: heard.edition }
+      best = Route { via: wire.from, distance, sequence_number: heard.sequence_number }
     }
   }
 

@@ -1,4 +1,4 @@
-const news = Announcement { distance: 3, edition: 1, sent_at: 100 }
+const news = Announcement { distance: 3, sequence_number: 1, sent_at: 100 }
 
 fn carrying_news() -> Wire {
   var wire = Wire(7, 40)
