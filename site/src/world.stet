@@ -4,7 +4,7 @@ import ./audit
 import ./chart { Link, Place }
 import ./history { History }
 import ./lanes { Lanes }
-import ./logbook { Entry, Logbook }
+import ./logbook { Logbook }
 import ./moods { Mood }
 import ./reading { Reading }
 import ./rules/announcement { ticks_per_second }
@@ -76,9 +76,7 @@ pub fn World.new() -> World {
 // A new chart and a new account of parcels, with the same logbook.
 pub fn World.started_over(self) -> World {
   claim result.logbook.chart_number > @logbook.chart_number and not result.logbook.is_timing
-  claim result.logbook.entries == @logbook.entries.map(entry => {
-    if entry.progress == :troubled { Entry { ..entry, progress: :interrupted } } else { entry }
-  })
+  claim result.logbook.entries == @logbook.entries.map(audit.closed)
 
   World().taking_over(@logbook)
 }

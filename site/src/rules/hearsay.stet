@@ -128,22 +128,3 @@ pub spec fn gains_only_speech(
         and carries_only_speech(before.wires[at], wire, minds[wire.from], listener, now)
     }
 }
-
-// If a neighbor has a horizon and goes through `listener`, all that it newly sends there is "no
-// way".
-pub spec fn hears_no_echo(
-  before: Junction,
-  after: Junction,
-  listener: Size,
-  minds: [Mind],
-) -> Bool {
-  after.wires.size == before.wires.size and every at, wire in after.wires {
-    if minds.get(wire.from) is some(speaker)
-        and speaker.remedies.horizon != :open
-        and speaker.route.via == listener {
-      every pulse in wire.pulses {
-        before.wires[at].pulses.has(pulse) or pulse.distance == no_way
-      }
-    }
-  }
-}

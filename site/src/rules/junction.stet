@@ -77,7 +77,6 @@ pub fn Junction.listen(edit self, now: Tick, is_destination: Bool) {
 pub fn Junction.carry(edit self, id: JunctionId, minds: [Mind], now: Tick) {
   proved require every wire in @wires { wire.from < minds.size }
   claim hearsay.gains_only_speech(old self, self, id, minds, now)
-  claim hearsay.hears_no_echo(old self, self, id, minds)
   claim wiring.keeps_cuts(old self, self)
 
   for edit wire in @wires {

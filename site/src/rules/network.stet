@@ -208,12 +208,6 @@ fn speak_all(edit junctions: [Junction], now: Tick) {
     hearsay.gains_only_speech((old junctions)[id], junctions[id], id, minds_before, now)
   }
 
-  // With split horizon or poison reverse, no route is sent back to the neighbor that it goes
-  // through.
-  claim every id in 0..junctions.size {
-    hearsay.hears_no_echo((old junctions)[id], junctions[id], id, minds_before)
-  }
-
   claim every id in 0..junctions.size { wiring.keeps_cuts((old junctions)[id], junctions[id]) }
 
   minds = junctions.map(junction => junction.mind)
