@@ -1,5 +1,6 @@
 // The rules for what may change in the logbook. These functions are only used in claims.
-import ./logbook { Entry, Logbook }
+import ./entry { Entry }
+import ./logbook { Logbook }
 import ./rules/parcel { Parcel }
 
 // No entry from an earlier chart changes, and only the oldest of fifty can be lost.

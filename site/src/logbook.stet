@@ -1,6 +1,6 @@
 // A record of what each cut has cost, so that one remedy can be compared with another.
 import ./audit
-import ./chart { Link }
+import ./entry { Cause, Entry }
 import ./reading { Reading }
 import ./rules/announcement { JunctionId, Tick, ticks_per_second }
 import ./rules/network { Network }
@@ -13,35 +13,11 @@ const most_entries = 50
 // Cuts that come this close together, as from one slash, share an entry.
 const same_stroke = ticks_per_second
 
-// An entry is interrupted if the network is changed again, or started over, before it has settled.
-pub type Progress = troubled | settled | interrupted
-
-// An entry's trouble is the troubled ticks for which it's being timed. `sent_by_last_trouble` is
-// how many parcels had been sent by the latest of those. Its `own` junctions are the ends of its
-// cuts, the restarted junction, or the lighthouse's old and new places. It `awaits_parcels` while
-// any that's on its way would be charged to it if it dropped.
-pub data Entry {
-  number: Int,
-  chart_number: Int,
-  cause: Text,
-  own: List<JunctionId>,
-  began: Tick,
-  began_in_trouble: Bool,
-  progress: Progress = :troubled,
-  troubled_ticks: Int = 0,
-  sent_by_last_trouble: Int = 0,
-  longest_loop: Int = 0,
-  dropped: Int = 0,
-  awaits_parcels: Bool = false,
-  remedies: List<Remedy> = [],
-}
-
 // The last entry is timed until the next change, since a stale claim can bring trouble back.
 pub type Logbook {
   pub readonly entries: List<Entry> = [],
   pub readonly chart_number: Int = 1,
   pub readonly is_timing: Bool = false,
-  cuts: Int = 0,
 }
   claim if @is_timing { @entries.last()?.chart_number == @chart_number }
   // Only the entry that's being timed can be still unsettled.
@@ -56,43 +32,37 @@ pub type Logbook {
 pub fn Logbook.new() -> Logbook { Logbook {} }
 
 // `network` has had the edit made, and `just_before` is the reading from before that.
-pub fn Logbook.note_cut(edit self, link: Link, network: Network, just_before: Reading) {
-  ends = [link.a.id(), link.b.id()]
-  if @is_timing
-      and @cuts > 0
-      and edit @entries.last() is some(entry)
-      and network.now - entry.began < same_stroke {
-    @cuts += 1
-    entry.cause = "Cut {@cuts} links"
-    entry.own.extend(ends)
-    entry.add_remedies(remedies_near(entry.own, network))
-  } else {
-    @begin("Cut {link.title()}", ends, network, just_before)
-    @cuts = 1
+pub fn Logbook.note(edit self, cause: Cause, network: Network, just_before: Reading) {
+  if @shared_cause(cause, network.now) is some(shared) {
+    edit entry = @entries[@entries.size - 1]
+    entry.cause = shared
+    entry.add_remedies(remedies_near(shared.own_junctions(), network))
+    return
   }
-}
 
-pub fn Logbook.begin(
-  edit self,
-  cause: Str,
-  own: [JunctionId],
-  network: Network,
-  just_before: Reading,
-) {
   @stop_timing()
   @entries.push(Entry {
-    number: (@entries.last()?.number else 0) + 1,
+    number: @next_number(),
     chart_number: @chart_number,
     cause,
-    own,
     began: network.now,
     began_in_trouble: not just_before.is_calm(),
-    remedies: remedies_near(own, network),
+    remedies: remedies_near(cause.own_junctions(), network),
   })
 
   if @entries.size > most_entries { _ = @entries.remove(0) }
-  (@is_timing, @cuts) = (true, 0)
+  @is_timing = true
 }
+
+// What the last entry's cause becomes, if this one shares that entry.
+fn Logbook.shared_cause(self, cause: Cause, now: Tick) -> Cause? {
+  last = try @entries.last()
+  if not @is_timing or now - last.began >= same_stroke { return none }
+  (:cuts(earlier), :cuts(later)) = (last.cause, cause) else return none
+  :cuts(earlier + later)
+}
+
+fn Logbook.next_number(self) -> Int { (@entries.last()?.number else 0) + 1 }
 
 pub fn Logbook.stop_timing(edit self) {
   if edit @entries.last() is some(entry) and entry.progress == :troubled {
@@ -161,7 +131,7 @@ fn Logbook.watch(edit self, network: Network, seen: Reading, sent: Int) {
   entry.progress = if seen.is_calm() { :settled } else { :troubled }
   if not seen.is_calm() {
     (entry.troubled_ticks, entry.sent_by_last_trouble) = (network.now - entry.began, sent)
-    entry.add_remedies(remedies_near(entry.own + seen.mistaken, network))
+    entry.add_remedies(remedies_near(entry.cause.own_junctions() + seen.mistaken, network))
   }
 
   entry.longest_loop = max(entry.longest_loop, seen.longest_loop)
@@ -171,10 +141,6 @@ fn Logbook.watch(edit self, network: Network, seen: Reading, sent: Int) {
 fn remedies_near(ids: [JunctionId], network: Network) -> List<Remedy> {
   near = ids + ids.flat_map(id => network.junctions[id].wires.map(wire => wire.from))
   Remedy.all.filter(remedy => near.any(id => network.junctions[id].mind.remedies.has(remedy)))
-}
-
-fn Entry.add_remedies(edit self, found: [Remedy]) {
-  @remedies = Remedy.all.filter(remedy => @remedies.has(remedy) or found.has(remedy))
 }
 
 // Parcels go on dropping after the routes have settled, and after the next entry has begun.
@@ -204,34 +170,10 @@ fn Logbook.await_parcels(edit self, traveling: [Parcel]) {
   }
 }
 
-// Where the entry is that a parcel would be charged to, if it dropped now.
+// Where the entry is that a parcel would be charged to, if it dropped now. Parcels are numbered as
+// they're sent, so a lower number was already on its way during that entry's trouble.
 fn Logbook.answerable_for(self, serial: Int) -> Size? {
-  @entries.find_last_where(entry => entry.has_met(serial, @chart_number))
-}
-
-// Each chart numbers its parcels from 0 as they're sent. So this tells, of one that has been on its
-// way until now, whether it already was during the entry's trouble.
-fn Entry.has_met(self, serial: Int, chart_number: Int) -> Bool {
-  chart_number == @chart_number and serial < @sent_by_last_trouble
-}
-
-pub fn Entry.title(self) -> Text {
-  opening = if @began_in_trouble { "{@cause} (began in earlier trouble)" } else { @cause }
-  match @progress {
-    :settled => opening
-    :troubled => "{opening} (not settled yet)"
-    :interrupted => "{opening} (interrupted)"
-  }
-}
-
-pub fn Entry.seconds(self) -> Int { (@troubled_ticks + ticks_per_second / 2) / ticks_per_second }
-
-pub fn Entry.parcels(self) -> Text {
-  claim if @progress == :settled { (result == "{@dropped}") == not @awaits_parcels }
-
-  if @progress == :settled and @awaits_parcels { "at least {@dropped}" } else { "{@dropped}" }
-}
-
-pub fn Entry.cost(self) -> Text {
-  "That took {@seconds().with_noun("second", "seconds")}, and dropped {@dropped.with_noun("parcel", "parcels")}."
+  @entries.find_last_where(entry => {
+    entry.chart_number == @chart_number and serial < entry.sent_by_last_trouble
+  })
 }

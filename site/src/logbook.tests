@@ -1,4 +1,4 @@
-import ./chart { Place }
+import ./chart { Link, Place }
 import ./deed { Deed }
 import ./test_helpers/playing { account, fresh, paint, play_to }
 import ./test_helpers/samples { figures, idle_link, spit, spit_bridge, titles, tripod_bridge }
@@ -22,7 +22,7 @@ test "the logbook shows what a remedy saves" {
   run_for(edit world, 40)
 
   [plain, remedied] = world.logbook.entries[..] else panic("there were two cuts")
-  expect (plain.number, plain.cause, plain.progress) == (1, "Cut Mill–Dune", :settled)
+  expect (plain.number, plain.cause.text(), plain.progress) == (1, "Cut Mill–Dune", :settled)
   expect 20 < plain.seconds() < 30 and plain.longest_loop == 2 and plain.remedies.is_empty()
   expect remedied.seconds() < 8 and remedied.longest_loop == 0
   expect remedied.remedies == [:split_horizon]
@@ -37,7 +37,7 @@ test "one slash makes one entry, and mending too soon interrupts it" {
   run_for(edit world, 3)
   world.set_cut(spit_bridge, false)
   run_for(edit world, 40)
-  expect world.logbook.entries.map(entry => (entry.cause, entry.progress, entry.seconds()))
+  expect world.logbook.entries.map(entry => (entry.cause.text(), entry.progress, entry.seconds()))
     == [("Cut 2 links", :interrupted, 3)]
 }
 
@@ -64,7 +64,7 @@ test "two cuts share an entry if they're 0.9 seconds apart, and not if it's a wh
 test "only the latest fifty entries are kept" {
   var book = Logbook()
   world = World()
-  for _ in 0..60 { book.begin("Moved", [], world.network, world.reading()) }
+  for _ in 0..60 { book.note(:restart(:dune), world.network, world.reading()) }
   expect book.entries.size == 50 and book.entries[0].number == 11
 }
 

@@ -7,6 +7,7 @@ import ./narration { Caption, Narration }
 import ./recording { DatedDeed, Instant, Recording }
 import ./replaying { facts_of }
 import ./rules/announcement { Tick, ticks_per_second }
+import ./seconds
 import ./tour { Tour }
 import ./world { World }
 
@@ -72,7 +73,7 @@ pub fn Timeline.return_to_present(edit self) { @recording.look_at(@recording.now
 // two-hundredth of the timeline's length. Its two ends can always be reached.
 pub fn Timeline.drag_to(edit self, tick: Tick) {
   (start, now) = (@recording.start, @present().network.now)
-  second = nearest_second(tick) * ticks_per_second
+  second = seconds.nearest(tick) * ticks_per_second
   is_near = (second - tick).abs() * 200 <= now - start
   @look_at(if is_near and start < tick < now { second } else { tick })
 }
@@ -80,11 +81,8 @@ pub fn Timeline.drag_to(edit self, tick: Tick) {
 pub fn Timeline.how_long_ago(self) -> Text? {
   if not @recording.is_looking_back() { return none }
   ticks = @present().network.now - @shown().network.now
-  if ticks < ticks_per_second { "Less than a second ago" } else { "{in_seconds(ticks)} ago" }
+  if ticks < ticks_per_second { "Less than a second ago" } else { "{seconds.in_words(ticks)} ago" }
 }
-
-fn nearest_second(ticks: Int) -> Int { (ticks + ticks_per_second / 2) / ticks_per_second }
-fn in_seconds(ticks: Int) -> Text { nearest_second(ticks).with_noun("second", "seconds") }
 
 pub fn Timeline.can_try_again(self, entry: Int) -> Bool { @marks.any(mark => mark.entry == entry) }
 
@@ -260,7 +258,7 @@ fn Timeline.resume(edit self) {
 pub fn Timeline.announcement(self) -> Text? {
   next = try @to_come.first_where(later => later.deed.is_edit())
   ticks = next.tick - @shown().network.now
-  wait = if ticks < ticks_per_second { "less than a second" } else { in_seconds(ticks) }
+  wait = if ticks < ticks_per_second { "less than a second" } else { seconds.in_words(ticks) }
   "{try next.deed.title()} comes in {wait}"
 }
 

@@ -1,5 +1,5 @@
 import random
-import ./logbook { Entry }
+import ./entry { Entry }
 import ./rules/announcement { no_way }
 import ./rules/route { Route }
 import ./test_helpers/meddling { apply_all }
@@ -162,6 +162,6 @@ test "a second Next shows its caption at once, and keeps the logbook and the par
 
   expect playing.caption(world).starts_with("The Tripod gets split horizon")
   _ = watch_lesson(edit playing, edit world)
-  expect world.logbook.entries.map(entry => (entry.cause, entry.progress, entry.longest_loop))
+  expect world.logbook.entries.map(entry => (entry.cause.text(), entry.progress, entry.longest_loop))
     == [("Cut Mill–Dune", :interrupted, 2), ("Cut Well–Anvil", :settled, 3)]
 }

@@ -133,7 +133,7 @@ pub fn World.set_cut(edit self, link: Link, is_cut: Bool) {
   just_before = @reading()
   @network.set_cut(link.a.id(), link.b.id(), is_cut)
   @note(if is_cut { :cut } else { :build }, link.middle())
-  if is_cut { @logbook.note_cut(link, @network, just_before) } else { @logbook.stop_timing() }
+  if is_cut { @logbook.note(:cuts([link]), @network, just_before) } else { @logbook.stop_timing() }
 }
 
 // Building where there's already a link mends it.
@@ -165,10 +165,10 @@ pub fn World.move_lighthouse(edit self, to: Place) {
   }
 
   if to.id() == @network.destination { return }
-  (just_before, places) = (@reading(), [@network.destination, to.id()])
+  (just_before, from) = (@reading(), chart.place_of(@network.destination))
   @network.move_destination(to.id())
   @note(:lighthouse, to.at())
-  @logbook.begin("Moved the lighthouse to {to.title}", places, @network, just_before)
+  @logbook.note(:move(from, to), @network, just_before)
 }
 
 pub fn World.restart(edit self, place: Place) {
@@ -186,7 +186,7 @@ pub fn World.restart(edit self, place: Place) {
   just_before = @reading()
   @network.restart(place.id())
   @note(:restart, place.at())
-  @logbook.begin("Restarted {place.title}", [place.id()], @network, just_before)
+  @logbook.note(:restart(place), @network, just_before)
 }
 
 pub fn World.send_parcel(edit self, from: Place) {

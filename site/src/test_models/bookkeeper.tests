@@ -2,7 +2,7 @@
 // that each entry's trouble has met.
 import random
 import ../chart { Link, Place }
-import ../logbook { Entry }
+import ../entry { Entry }
 import ../rules/announcement { ticks_per_second }
 import ../rules/remedies { Remedy }
 import ../test_helpers/meddling { meddle }

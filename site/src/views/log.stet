@@ -2,9 +2,8 @@
 import fields
 import extra/data_table { column }
 import widgets/dialog
-import ../logbook { Entry }
+import ../entry { Entry }
 import ../session
-import ../tools { Tool }
 
 // The column of parcels sorts by `dropped`, and shows `parcels`.
 data Line {
@@ -21,13 +20,10 @@ data Line {
 Line is fields.Fields
 
 fn line_of(entry: Entry) -> Line {
-  names = Tool.all
-    .filter(tool => tool.remedy is some(remedy) and entry.remedies.has(remedy))
-    .map(tool => Text(tool.label))
   Line {
     number: entry.number,
     cause: entry.title(),
-    remedies: if names.is_empty() { "None" } else { names.join(", ") },
+    remedies: entry.remedy_names(),
     seconds: entry.seconds(),
     longest_loop: entry.longest_loop,
     dropped: entry.dropped,
