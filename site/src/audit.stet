@@ -2,20 +2,21 @@
 import ./entry { Entry }
 import ./logbook { Logbook }
 import ./rules/parcel { Parcel }
+import ./rules/post { Post }
 
-// No entry from an earlier chart changes, and only the oldest of fifty can be lost.
-pub spec fn keeps_earlier_charts(before: Logbook, after: Logbook) -> Bool {
-  after.chart_number >= before.chart_number and every at, entry in before.entries {
-    entry.chart_number == before.chart_number
+// No entry from an earlier era changes, and only the oldest of fifty can be lost.
+pub spec fn keeps_earlier_eras(before: Logbook, after: Logbook) -> Bool {
+  after.era >= before.era and every at, entry in before.entries {
+    entry.era == before.era
       or after.entries.has(entry)
       or (at == 0 and before.entries.size >= 50)
   }
 }
 
-// Every entry now belongs to an earlier chart, and is as it was, except that one that hadn't
+// Every entry now belongs to an earlier era, and is as it was, except that one that hadn't
 // settled is interrupted. Only the oldest of fifty can be lost.
 pub spec fn closes_every_entry(before: Logbook, after: Logbook) -> Bool {
-  after.chart_number > before.chart_number and every at, entry in before.entries {
+  after.era > before.era and every at, entry in before.entries {
     after.entries.has(closed(entry)) or (at == 0 and before.entries.size >= 50)
   }
 }
@@ -42,19 +43,19 @@ pub spec fn charges_fairly(before: Logbook, after: Logbook, dropped: [Int]) -> B
   }
 }
 
-// It's the latest entry of this chart to have had a troubled tick since the parcel was sent.
+// It's the latest entry of this era to have had a troubled tick since the parcel was sent.
 pub spec fn answers_for(book: Logbook, at: Int, serial: Int) -> Bool {
   0 <= at < book.entries.size and every other in at..book.entries.size {
     entry = book.entries[other]
-    (entry.chart_number == book.chart_number and entry.sent_by_last_trouble > serial)
+    (entry.era == book.era and entry.sent_by_last_trouble > serial)
       == (other == at)
   }
 }
 
-// An entry of this chart awaits parcels just while it answers for one that's on its way.
+// An entry of this era awaits parcels just while it answers for one that's on its way.
 pub spec fn awaits_its_own(book: Logbook, traveling: [Parcel]) -> Bool {
   every at, entry in book.entries {
-    if entry.chart_number == book.chart_number {
+    if entry.era == book.era {
       entry.awaits_parcels == any moving in traveling { answers_for(book, at, moving.serial) }
     }
   }
@@ -69,7 +70,15 @@ pub spec fn keeps_awaiting(before: Logbook, after: Logbook) -> Bool {
   }
 }
 
-pub spec fn is_awaited(book: Logbook, serial: Int) -> Bool {
+// Each parcel that has just dropped, or is still on its way, was awaited by the entry that answers
+// for it.
+pub spec fn is_ready_for_tick(book: Logbook, post: Post, dropped: [Int]) -> Bool {
+  has_met_only_sent(book, post.sent)
+    and (every serial in dropped { is_awaited(book, serial) })
+    and every moving in post.parcels { is_awaited(book, moving.serial) }
+}
+
+spec fn is_awaited(book: Logbook, serial: Int) -> Bool {
   every at, entry in book.entries {
     if answers_for(book, at, serial) { entry.awaits_parcels }
   }
@@ -78,7 +87,7 @@ pub spec fn is_awaited(book: Logbook, serial: Int) -> Bool {
 // No entry answers for a parcel that's still to be sent.
 pub spec fn has_met_only_sent(book: Logbook, sent: Int) -> Bool {
   every entry in book.entries {
-    if entry.chart_number == book.chart_number { entry.sent_by_last_trouble <= sent }
+    if entry.era == book.era { entry.sent_by_last_trouble <= sent }
   }
 }
 
@@ -96,10 +105,36 @@ pub spec fn keeps_final_counts(before: Logbook, after: Logbook, is_troubled: Boo
 pub spec fn charges_nothing(before: Logbook, after: Logbook) -> Bool {
   every entry in after.entries {
     (entry.sent_by_last_trouble, entry.dropped) == (0, 0) or any was in before.entries {
-      (was.number, was.chart_number, was.sent_by_last_trouble, was.dropped)
-        == (entry.number, entry.chart_number, entry.sent_by_last_trouble, entry.dropped)
+      (was.number, was.era, was.sent_by_last_trouble, was.dropped)
+        == (entry.number, entry.era, entry.sent_by_last_trouble, entry.dropped)
     }
   }
 }
 
 pub spec fn total_charged(book: Logbook) -> Int { book.entries.sum(entry => entry.dropped) }
+
+// ## What each part of a tick may change, from which Logbook.step's claims follow
+
+// Only the entry whose trouble this is comes to answer for any more parcels.
+pub spec fn widens_only_trouble(before: Logbook, after: Logbook, is_troubled: Bool) -> Bool {
+  every at in 0..after.entries.size {
+    is_its_trouble = is_troubled and before.is_timing and at == before.entries.size - 1
+    every serial: Int {
+      if not is_its_trouble and answers_for(after, at, serial) { answers_for(before, at, serial) }
+    }
+  }
+}
+
+// The same entry answers for each parcel.
+pub spec fn keeps_answering(before: Logbook, after: Logbook) -> Bool {
+  every at in 0..after.entries.size {
+    every serial: Int { answers_for(after, at, serial) == answers_for(before, at, serial) }
+  }
+}
+
+pub spec fn changes_only_awaiting(before: Logbook, after: Logbook) -> Bool {
+  after.entries.size == before.entries.size and every at, was in before.entries {
+    after.entries[at] == Entry { ..was, awaits_parcels: after.entries[at].awaits_parcels }
+      and if was.era != after.era { after.entries[at] == was }
+  }
+}

@@ -24,7 +24,7 @@ pub type Progress = troubled | settled | interrupted
 // its way would be charged to it if it dropped.
 pub data Entry {
   number: Int,
-  chart_number: Int,
+  era: Int,
   cause: Cause,
   began: Tick,
   began_in_trouble: Bool,

@@ -128,7 +128,7 @@ pub fn Recording.shown(self) -> read World {
 pub fn Recording.add(edit self, event: Event) {
   require not @is_looking_back()
   claim identical(replaying.after(facts_of(old @present), event), some(facts_of(@present)))
-  claim audit.keeps_earlier_charts(old @present.logbook, @present.logbook)
+  claim audit.keeps_earlier_eras(old @present.logbook, @present.logbook)
 
   event.apply(edit @present)
   @reels[@reels.size - 1].events.push(event)
@@ -185,7 +185,7 @@ pub fn Recording.resume(edit self) {
   claim identical(facts_of(@present), facts_of((old self).shown())) and not @is_looking_back()
   claim @now() == old @shown_at()
   claim if old @is_looking_back() {
-    @present.logbook.chart_number > old @present.logbook.chart_number
+    @present.logbook.era > old @present.logbook.era
       and @present.logbook.entries == (old @present.logbook.entries).map(audit.closed)
   }
 

@@ -240,7 +240,7 @@ pub fn Timeline.act(edit self, deed: Deed) {
 
   // The deed may begin an entry, which pushes out no other but the oldest of fifty.
   prove every at, entry in resumed.entries {
-    entry.chart_number == resumed.chart_number
+    entry.era == resumed.era
       or @present().logbook.entries.has(entry)
       or (at == 0 and resumed.entries.size >= 50)
   }

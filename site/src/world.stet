@@ -59,8 +59,8 @@ pub type World {
       @network.junctions[id].mind.remedies == before.mind.remedies
     }
   }
-  // Nothing that's done on this chart changes an earlier chart's entry.
-  claim every method { audit.keeps_earlier_charts((old self).logbook, @logbook) }
+  // Nothing that's done in this era changes an earlier era's entry.
+  claim every method { audit.keeps_earlier_eras((old self).logbook, @logbook) }
   // Only a tick charges an entry with a parcel.
   claim every method except [step] { audit.charges_nothing((old self).logbook, @logbook) }
   // Only the clock moves a parcel, and only it and the viewer's pouring send one.
@@ -75,15 +75,15 @@ pub fn World.new() -> World {
 
 // A new chart and a new account of parcels, with the same logbook.
 pub fn World.started_over(self) -> World {
-  claim result.logbook.chart_number > @logbook.chart_number and not result.logbook.is_timing
+  claim result.logbook.era > @logbook.era and not result.logbook.is_timing
   claim result.logbook.entries == @logbook.entries.map(audit.closed)
 
   World().taking_over(@logbook)
 }
 
-// This world with another's logbook, for which it's a new chart.
+// This world with another's logbook, for which it begins a new era.
 pub fn World.taking_over(take self, take book: Logbook) -> World {
-  book.begin_chart()
+  book.begin_era()
   World { ..self, logbook: book }
 }
 
