@@ -7,9 +7,7 @@ import ./rules/post { Post }
 // No entry from an earlier era changes, and only the oldest of fifty can be lost.
 pub spec fn keeps_earlier_eras(before: Logbook, after: Logbook) -> Bool {
   after.era >= before.era and every at, entry in before.entries {
-    entry.era == before.era
-      or after.entries.has(entry)
-      or (at == 0 and before.entries.size >= 50)
+    entry.era == before.era or after.entries.has(entry) or (at == 0 and before.entries.size >= 50)
   }
 }
 
@@ -47,8 +45,7 @@ pub spec fn charges_fairly(before: Logbook, after: Logbook, dropped: [Int]) -> B
 pub spec fn answers_for(book: Logbook, at: Int, serial: Int) -> Bool {
   0 <= at < book.entries.size and every other in at..book.entries.size {
     entry = book.entries[other]
-    (entry.era == book.era and entry.sent_by_last_trouble > serial)
-      == (other == at)
+    (entry.era == book.era and entry.sent_by_last_trouble > serial) == (other == at)
   }
 }
 
@@ -128,7 +125,9 @@ pub spec fn widens_only_trouble(before: Logbook, after: Logbook, is_troubled: Bo
 // The same entry answers for each parcel.
 pub spec fn keeps_answering(before: Logbook, after: Logbook) -> Bool {
   every at in 0..after.entries.size {
-    every serial: Int { answers_for(after, at, serial) == answers_for(before, at, serial) }
+    every serial: Int {
+      answers_for(after, at, serial) == answers_for(before, at, serial)
+    }
   }
 }
 

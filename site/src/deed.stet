@@ -1,7 +1,7 @@
 // What the viewer or the tour does to the world, as a value that can be kept and done again.
 import ./chart { Link, Place }
 import ./replaying { facts_of }
-import ./tools { Tool }
+import ./tools { Brush }
 import ./world { World }
 
 pub type Deed =
@@ -10,7 +10,7 @@ pub type Deed =
   | build(Link)
   | move_lighthouse(Place)
   | restart(Place)
-  | paint(Place, Tool)
+  | paint(Place, Brush)
   | pour(Place)
 
 pub fn Deed.is_edit(self) -> Bool { self is not :paint(_, _) | :pour(_) }

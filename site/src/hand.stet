@@ -3,7 +3,7 @@ import shading { Vec2 }
 import ./chart { Link, Place }
 import ./deed { Deed }
 import ./geometry
-import ./tools { Tool }
+import ./tools { Brush, Tool }
 import ./world { World }
 
 // How far a tap may wobble. This is in CSS pixels, since a finger is no steadier on a small chart.
@@ -37,7 +37,7 @@ pub fn Hand.new() -> Hand { Hand {} }
 
 pub fn Hand.put_down(edit self, at: Vec2, touched_at: F64? = none) -> List<Deed> {
   (@at, @press) = (at, Press { from: at, touched_at })
-  if @tool.is_brush() { return brush(@tool, at, at) }
+  if Brush.of(@tool) is some(brush) { return paint(brush, at, at) }
   place = place_near(at) else return []
   match @tool {
     :lighthouse => [:move_lighthouse(place)]
@@ -55,7 +55,7 @@ pub fn Hand.move(edit self, world: World, to: Vec2, scale: F32) -> List<Deed> {
   @press = Press { ..press, stroke: :drag }
 
   from = if press.stroke == :drag { previous } else { press.from }
-  if @tool.is_brush() { return brush(@tool, from, to) }
+  if Brush.of(@tool) is some(brush) { return paint(brush, from, to) }
   if @tool == :cut { links_across(world, from, to).map(link => Deed.cut(link)) } else { [] }
 }
 
@@ -120,10 +120,10 @@ pub fn Hand.refusal(self, world: World) -> Text? {
 pub fn Hand.drop_stroke(edit self) { @press = none }
 pub fn Hand.leave(edit self) { (@at, @press) = (none, none) }
 
-fn brush(tool: Tool, from: Vec2, to: Vec2) -> List<Deed> {
+fn paint(brush: Brush, from: Vec2, to: Vec2) -> List<Deed> {
   Place.all
     .filter(place => geometry.distance_to_segment(place.at(), from, to) <= brush_radius)
-    .map(place => Deed.paint(place, tool))
+    .map(place => Deed.paint(place, brush))
 }
 
 fn links_across(world: World, from: Vec2, to: Vec2) -> List<Link> {

@@ -1,10 +1,10 @@
 // The tour's lessons. Each paints one island and cuts its bridge.
 import ./chart { Link }
-import ./tools { Tool }
+import ./tools { Brush }
 
 // The bridge's second end is on the island. The three captions are for before the cut, while the
 // network is troubled, and when it has settled.
-pub data Lesson { bridge: Link, brush: Tool = :wash, before: Text, during: Text, after: Text }
+pub data Lesson { bridge: Link, brush: Brush = :wash, before: Text, during: Text, after: Text }
 
 pub const all: List<Lesson> = [
   Lesson {

@@ -2,11 +2,11 @@ import random
 import ./test_helpers/meddling { meddle }
 import ./test_helpers/samples { spit_bridge, testimony_of }
 import ./test_models/long_ways { slow_distances, thinned_world }
-import ./tools { Tool }
+import ./tools { Brush }
 import ./world { World }
 
 // What Dune says just after its bridge is cut, with one brush over it and Marram.
-fn dune_after_cut(brush: Tool) -> List<Text> {
+fn dune_after_cut(brush: Brush) -> List<Text> {
   var world = World()
   for place in [Place.dune, Place.marram] { world.paint(place, brush) }
   for _ in 0..600 { world.step() }

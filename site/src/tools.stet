@@ -17,7 +17,9 @@ pub table Tool      | label: Str       | keys: Str | remedy: Remedy?    | hint: 
 
 pub fn Tool.is_brush(self) -> Bool { @remedy is not none or self == :wash }
 
-// A brush that has no remedy washes them all off.
-pub fn Tool.leaves(self, had: Remedies) -> Remedies {
+pub type Brush = Tool where it.is_brush()
+
+// Wash is the brush that has no remedy.
+pub fn Brush.leaves(self, had: Remedies) -> Remedies {
   @remedy.map(remedy => had.plus(remedy)) else Remedies {}
 }

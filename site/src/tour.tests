@@ -162,6 +162,7 @@ test "a second Next shows its caption at once, and keeps the logbook and the par
 
   expect playing.caption(world).starts_with("The Tripod gets split horizon")
   _ = watch_lesson(edit playing, edit world)
-  expect world.logbook.entries.map(entry => (entry.cause.text(), entry.progress, entry.longest_loop))
-    == [("Cut Mill–Dune", :interrupted, 2), ("Cut Well–Anvil", :settled, 3)]
+  expect world.logbook.entries.map(
+    entry => (entry.cause.text(), entry.progress, entry.longest_loop)
+  ) == [("Cut Mill–Dune", :interrupted, 2), ("Cut Well–Anvil", :settled, 3)]
 }

@@ -15,7 +15,7 @@ import ./rules/parcel { Parcel }
 import ./rules/post
 import ./rules/remedies { Remedy }
 import ./rules/wiring
-import ./tools { Tool }
+import ./tools { Brush, Tool }
 import ./traffic { Traffic }
 
 // The world runs this long before it's shown, so that every junction knows the way. Parcels are
@@ -196,7 +196,7 @@ pub fn World.send_parcel(edit self, from: Place) {
   @traffic.send(from.id())
 }
 
-pub fn World.paint(edit self, place: Place, brush: Tool) {
+pub fn World.paint(edit self, place: Place, brush: Brush) {
   spec had = old @network.junctions[place.id()].mind.remedies
   claim match brush.remedy {
     some(remedy) => @network.junctions[place.id()].mind.remedies == had.plus(remedy)

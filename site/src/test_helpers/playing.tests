@@ -2,7 +2,7 @@
 import ../chart { Place }
 import ../rules/announcement { Tick, ticks_per_second }
 import ../timeline { Timeline }
-import ../tools { Tool }
+import ../tools { Brush }
 import ../world { World }
 
 pub const first_tick = World().network.now
@@ -15,7 +15,7 @@ pub fn play_to(edit line: Timeline, seconds: Int) {
   while line.shown().network.now < tick_at(seconds) { line.tick() }
 }
 
-pub fn paint(edit line: Timeline, places: [Place], brush: Tool) {
+pub fn paint(edit line: Timeline, places: [Place], brush: Brush) {
   for place in places { line.act(:paint(place, brush)) }
 }
 

@@ -135,11 +135,7 @@ fn Diarist.beginning_of(self, entry: Int) -> Int? {
   at = try @pages.find_where(page => page.world.logbook.entries.last()?.number == entry)
   page = @pages[at]
   book = page.world.logbook
-  if page.follows_edit() and book.entries.last()?.era == book.era {
-    at
-  } else {
-    none
-  }
+  if page.follows_edit() and book.entries.last()?.era == book.era { at } else { none }
 }
 
 fn Diarist.try_again(edit self, beginning: Int) -> Bool {
