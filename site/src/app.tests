@@ -144,7 +144,7 @@ test "each announcement is a blue spark on its link, and news is a bead with a n
   for at in visible { expect color_on(tab, at).b > 230 }
 
   tap(tab, spit_bridge.middle())
-  twin.set_cut(spit_bridge, true)
+  twin.apply(:cut(spit_bridge))
   loop {
     run_frames(edit twin, 1)
     news = pulses.in_flight(twin.network, stage).first_where(pulse => pulse.is_news)
@@ -165,7 +165,7 @@ test "each parcel is a bright amber crate, wherever the rules have it" {
   tab = open_world()
   var twin = twin_world()
   tap(tab, spit_bridge.middle())
-  twin.set_cut(spit_bridge, true)
+  twin.apply(:cut(spit_bridge))
   wait(5s)
   look(tab)
   run_frames(edit twin, 51)
@@ -197,7 +197,7 @@ test "the pile has a crate for each parcel that has landed, and no more" {
   (tab, stage) = (open_world(), Stage(window))
   var twin = twin_world()
   tap(tab, spit_bridge.middle())
-  twin.set_cut(spit_bridge, true)
+  twin.apply(:cut(spit_bridge))
   wait(18s)
   look(tab)
   run_frames(edit twin, 181)
@@ -314,7 +314,7 @@ test "the page says what a cut is doing, and the logbook says what it cost" {
   tab.click("Close")
 
   tap(tab, spit_bridge.middle())
-  twin.set_cut(spit_bridge, true)
+  twin.apply(:cut(spit_bridge))
   wait(100ms)
   expect tab.is_visible("1 loop. 4 routes lean on nothing, and the count has reached 5.")
 

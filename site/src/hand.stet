@@ -73,9 +73,7 @@ pub fn Hand.is_holding(self) -> Bool { @press?.stroke is some(:hold(_)) }
 pub fn Hand.lift(edit self, world: World) -> List<Deed> {
   drawn = @new_link()
   press = @press.take() else return []
-  if drawn is some(link) {
-    return if world.is_cut(link) { [:mend(link)] } else { [:build(link)] }
-  }
+  if drawn is some(link) { return [deed.joining(link, world)] }
 
   if @tool != :cut or press.stroke != :tap { return [] }
   link = link_near(world, press.from) else return []
@@ -108,7 +106,7 @@ pub fn Hand.new_link(self) -> Link? { Link { a: try @anchor(), b: try place_near
 // Why letting go now wouldn't build the link that's being drawn, or mend it.
 pub fn Hand.refusal(self, world: World) -> Text? {
   link = try @new_link()
-  if world.is_cut(link) { return none }
+  if deed.joining(link, world).changes(world) { return none }
   ends = "{link.a.title} and {link.b.title}"
   if world.has_link(link) { return "{ends} are already linked." }
   match try link.obstacle() {

@@ -69,7 +69,7 @@ test "each brush gives the remedy that it's named for, and no other, to the junc
       expect places_with(world, other) == if other == remedy { [Place.gorse] } else { [] }
     }
 
-    world.paint(:gorse, :wash)
+    world.apply(:paint(:gorse, :wash))
   }
 }
 
@@ -90,7 +90,7 @@ test "no link is built to the sea, to where it began, through a junction or righ
 
 test "building along a cut link mends it" {
   var world = World(), hand = Hand { tool: :build }
-  world.set_cut(spit_bridge, true)
+  world.apply(:cut(spit_bridge))
   drag(edit hand, edit world, Place.dune.at(), Place.mill.at())
   expect cut_links(world).is_empty() and world.links().size == chart.links.size
 }
@@ -98,7 +98,7 @@ test "building along a cut link mends it" {
 test "every pair gets the surveyor's reason, and is built or mended just when there's none" {
   var world = World(), hand = Hand()
   hand.tool = :build
-  world.set_cut(tripod_bridge, true)
+  world.apply(:cut(tripod_bridge))
   whole = chart.links.filter(link => link != tripod_bridge)
   for a in Place.all {
     for b in Place.all {

@@ -4,7 +4,7 @@ import ./world { World }
 
 test "a cut appears at the right-hand end, as a step and a loop" {
   var world = World()
-  world.set_cut(spit_bridge, true)
+  world.apply(:cut(spit_bridge))
   for _ in 0..30 { world.step() }
   expect staircase(world.history.samples, Place.dune.id()) == "M0 2H119V4H120"
   expect staircase(world.history.samples, Place.mill.id()) == "M0 1H120"

@@ -56,6 +56,11 @@ pub fn Logbook.note(edit self, cause: Cause, network: Network, just_before: Read
   @is_timing = true
 }
 
+// The number of the entry that this would begin, unless it would share the last.
+pub fn Logbook.entry_begun_by(self, cause: Cause, now: Tick) -> Int? {
+  if @shared_cause(cause, now) is none { @next_number() } else { none }
+}
+
 // What the last entry's cause becomes, if this one shares that entry.
 fn Logbook.shared_cause(self, cause: Cause, now: Tick) -> Cause? {
   last = try @entries.last()

@@ -12,13 +12,13 @@ fn run_for(edit world: World, seconds: Int) {
 
 test "the logbook shows what a remedy saves" {
   var world = World()
-  world.set_cut(spit_bridge, true)
+  world.apply(:cut(spit_bridge))
   run_for(edit world, 40)
-  world.set_cut(spit_bridge, false)
-  for place in spit { world.paint(place, :split_horizon) }
-  world.paint(:holly, :hold_down)
+  world.apply(:mend(spit_bridge))
+  for place in spit { world.apply(:paint(place, :split_horizon)) }
+  world.apply(:paint(:holly, :hold_down))
   run_for(edit world, 20)
-  world.set_cut(spit_bridge, true)
+  world.apply(:cut(spit_bridge))
   run_for(edit world, 40)
 
   [plain, remedied] = world.logbook.entries[..] else panic("there were two cuts")
@@ -32,10 +32,10 @@ test "the logbook shows what a remedy saves" {
 
 test "one slash makes one entry, and mending too soon interrupts it" {
   var world = World()
-  world.set_cut(spit_bridge, true)
-  world.set_cut(tripod_bridge, true)
+  world.apply(:cut(spit_bridge))
+  world.apply(:cut(tripod_bridge))
   run_for(edit world, 3)
-  world.set_cut(spit_bridge, false)
+  world.apply(:mend(spit_bridge))
   run_for(edit world, 40)
   expect world.logbook.entries.map(entry => (entry.cause.text(), entry.progress, entry.seconds()))
     == [("Cut 2 links", :interrupted, 3)]
@@ -72,9 +72,9 @@ test "only the latest fifty entries are kept" {
 
 test "a harmless cut isn't charged with the parcels that an earlier one is still dropping" {
   var world = World()
-  world.set_cut(spit_bridge, true)
+  world.apply(:cut(spit_bridge))
   run_for(edit world, 26)
-  world.set_cut(idle_link, true)
+  world.apply(:cut(idle_link))
   run_for(edit world, 60)
   expect figures(world) == [(25, 2, 28), (0, 0, 0)]
   expect titles(world) == ["Cut Mill–Dune", "Cut Kettle–Ladle"]
@@ -82,11 +82,11 @@ test "a harmless cut isn't charged with the parcels that an earlier one is still
 
 test "parcels that are poured during a cut's trouble are charged to it, and later ones aren't" {
   var world = World()
-  world.set_cut(spit_bridge, true)
+  world.apply(:cut(spit_bridge))
   run_for(edit world, 5)
-  for _ in 0..10 { world.send_parcel(:point) }
+  for _ in 0..10 { world.apply(:pour(:point)) }
   run_for(edit world, 55)
-  for _ in 0..30 { world.send_parcel(:point) }
+  for _ in 0..30 { world.apply(:pour(:point)) }
   run_for(edit world, 30)
   expect world.traffic.post.dropped == 68 and figures(world) == [(25, 2, 38)]
 }
@@ -95,9 +95,9 @@ test "parcels that are poured during a cut's trouble are charged to it, and late
 
 test "a cut that's made in another's trouble says so, before any other mark" {
   var world = World()
-  world.set_cut(spit_bridge, true)
+  world.apply(:cut(spit_bridge))
   run_for(edit world, 3)
-  world.set_cut(idle_link, true)
+  world.apply(:cut(idle_link))
   run_for(edit world, 10)
   expect titles(world)[1] == "Cut Kettle–Ladle (began in earlier trouble) (not settled yet)"
   run_for(edit world, 60)
@@ -110,11 +110,11 @@ test "a cut is marked if the news of a mend is still spreading, and not once it 
   (pause, title, cost) =
     each((1, "Cut Mill–Dune (began in earlier trouble)", 0), (20, "Cut Mill–Dune", 25))
   var world = World()
-  world.set_cut(spit_bridge, true)
+  world.apply(:cut(spit_bridge))
   run_for(edit world, 60)
-  world.set_cut(spit_bridge, false)
+  world.apply(:mend(spit_bridge))
   run_for(edit world, pause)
-  world.set_cut(spit_bridge, true)
+  world.apply(:cut(spit_bridge))
   run_for(edit world, 60)
   second = world.logbook.entries[1]
   expect (second.title(), second.seconds()) == (title, cost)
@@ -123,9 +123,9 @@ test "a cut is marked if the news of a mend is still spreading, and not once it 
 
 test "cuts that share an entry are judged by the first, and a move is judged though no tick passes" {
   var world = World()
-  for link in [spit_bridge, idle_link] { world.set_cut(link, true) }
-  world.move_lighthouse(:tarn)
-  for link in [tripod_bridge, Link { a: :kettle, b: :spout }] { world.set_cut(link, true) }
+  for link in [spit_bridge, idle_link] { world.apply(:cut(link)) }
+  world.apply(:move_lighthouse(:tarn))
+  for link in [tripod_bridge, Link { a: :kettle, b: :spout }] { world.apply(:cut(link)) }
 
   expect titles(world) == [
     "Cut 2 links (interrupted)",
@@ -180,7 +180,7 @@ test "a remedy on the cut's near end is named, but not one far away or one that'
 test "the fifty entries that are kept may come from many charts" {
   var world = World()
   for _ in 0..30 {
-    for place in [Place.tarn, :point] { world.move_lighthouse(place) }
+    for place in [Place.tarn, :point] { world.apply(:move_lighthouse(place)) }
     world = world.started_over()
   }
 

@@ -9,26 +9,26 @@ test "the summary follows a cut from its loop to the truth, and a mend until the
   var world = World()
   expect of(world.network).summary() == "Every junction believes the truth."
 
-  world.set_cut(spit_bridge, true)
+  world.apply(:cut(spit_bridge))
   expect of(world.network).summary()
     == "1 loop. 4 routes lean on nothing, and the count has reached 5."
   for _ in 0..1800 { world.step() }
   expect of(world.network).summary() == "Every junction believes the truth."
 
-  world.set_cut(spit_bridge, false)
+  world.apply(:mend(spit_bridge))
   expect of(world.network).summary() == "4 junctions have the wrong distance."
 }
 
 test "routes can lean on nothing without a loop" {
   var world = World()
-  world.paint(:dune, :hold_down)
-  world.set_cut(spit_bridge, true)
+  world.apply(:paint(:dune, :hold_down))
+  world.apply(:cut(spit_bridge))
   expect of(world.network).summary() == "No loop just now, but 3 routes lean on nothing."
 }
 
 test "a loop has a count, even while its junctions' distances happen to be the true ones" {
   var world = World()
-  for place in [Place.cairn, :ferry] { world.set_cut(Link { a: place, b: :scree }, true) }
+  for place in [Place.cairn, :ferry] { world.apply(:cut(Link { a: place, b: :scree })) }
   expect (world.mind_at(:scree).route.distance, world.mind_at(:heath).route.distance) == (6, 5)
   expect of(world.network).summary()
     == "1 loop. 2 routes lean on nothing, and the count has reached 6."
@@ -36,10 +36,10 @@ test "a loop has a count, even while its junctions' distances happen to be the t
 
 test "a junction that's ignoring the true distance isn't said not to have heard it" {
   var world = World()
-  world.paint(:chapel, :hold_down)
-  world.set_cut(Link { a: :mill, b: :chapel }, true)
-  world.set_cut(Link { a: :chapel, b: :market }, true)
-  world.set_cut(Link { a: :mill, b: :chapel }, false)
+  world.apply(:paint(:chapel, :hold_down))
+  world.apply(:cut(Link { a: :mill, b: :chapel }))
+  world.apply(:cut(Link { a: :chapel, b: :market }))
+  world.apply(:mend(Link { a: :mill, b: :chapel }))
   for _ in 0..300 { world.step() }
   expect world.network.junctions[Place.chapel.id()].wire_from(Place.mill.id())?.heard?.distance == 1
   expect of(world.network).summary() == "1 junction has the wrong distance."

@@ -92,7 +92,7 @@ fn Event.apply(self, edit world: World) {
 
   match self {
     :tick => world.step()
-    :deed(done) => done.apply(edit world)
+    :deed(done) => world.apply(done)
   }
 }
 

@@ -6,7 +6,9 @@ test "any moment is shown as it was, in whatever order they're looked at" (seed:
   var recorded = Recording(World()), dice = random.new(seed)
   var moments: List<(Instant, World)> = [(recorded.now(), recorded.present)]
   for _ in 0..300 {
-    recorded.add(if dice.below(5) == 0 { :deed(any_deed(edit dice)) } else { :tick })
+    recorded.add(
+      if dice.below(5) == 0 { :deed(any_deed(recorded.present, edit dice)) } else { :tick }
+    )
     if dice.below(10) == 0 { recorded.ease() }
     moments.push((recorded.now(), recorded.present))
   }

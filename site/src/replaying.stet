@@ -24,9 +24,7 @@ pub fn after(take facts: Facts, event: Event) -> Facts? {
     }
     :deed(:cut(link)) => set_cut(edit network, link, true)
     :deed(:mend(link)) => set_cut(edit network, link, false)
-    :deed(:build(link)) => if network.has_link(link.a.id(), link.b.id()) {
-      set_cut(edit network, link, false)
-    } else if link.is_buildable() {
+    :deed(:build(link)) => if link.is_buildable() {
       network.link(link.a.id(), link.b.id(), link.crossing_time())
     }
     :deed(:move_lighthouse(place)) => network.move_destination(place.id())
@@ -45,7 +43,7 @@ pub fn after(take facts: Facts, event: Event) -> Facts? {
 
 fn set_cut(edit network: Network, link: Link, is_cut: Bool) {
   (a, b) = (link.a.id(), link.b.id())
-  if network.is_cut(a, b) != is_cut { network.set_cut(a, b, is_cut) }
+  if network.has_link(a, b) and network.is_cut(a, b) != is_cut { network.set_cut(a, b, is_cut) }
 }
 
 pub spec fn replayed(opening: Facts, events: [Event]) -> Facts? {

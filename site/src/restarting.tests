@@ -114,9 +114,9 @@ test "a restart that a remedy has left with nothing to forget has no stop, mark 
 
 test "a restart shares its entry with no cut and no other restart, though no tick passes" {
   var world = World()
-  world.set_cut(idle_link, true)
-  for place in [Place.dune, :holly] { world.restart(place) }
-  world.set_cut(spit_bridge, true)
+  world.apply(:cut(idle_link))
+  for place in [Place.dune, :holly] { world.apply(:restart(place)) }
+  world.apply(:cut(spit_bridge))
   expect titles(world) == [
     "Cut Kettle–Ladle (interrupted)",
     "Restarted Dune (interrupted)",

@@ -8,9 +8,9 @@ import ./world { World }
 // What Dune says just after its bridge is cut, with one brush over it and Marram.
 fn dune_after_cut(brush: Brush) -> List<Text> {
   var world = World()
-  for place in [Place.dune, Place.marram] { world.paint(place, brush) }
+  for place in [Place.dune, Place.marram] { world.apply(:paint(place, brush)) }
   for _ in 0..600 { world.step() }
-  world.set_cut(spit_bridge, true)
+  world.apply(:cut(spit_bridge))
   testimony_of(world, :dune)
 }
 
@@ -55,7 +55,7 @@ test "whatever has happened, a restarted junction's card lists no claim, and no 
     meddle(edit world, edit dice)
     for _ in 0..dice.below(100) { world.step() }
     (place, before) = (Place.all[dice.below(Place.all.size)], copy world.network)
-    world.restart(place)
+    world.apply(:restart(place))
 
     said = of(world.network, place)
     has_lighthouse = place.id() == before.destination

@@ -3,6 +3,7 @@
 import ./audit
 import ./changes { Change }
 import ./deed { Deed }
+import ./entry { Cause }
 import ./narration { Caption, Narration }
 import ./recording { DatedDeed, Instant, Recording }
 import ./replaying { facts_of }
@@ -16,9 +17,9 @@ const longest_step = 10 * ticks_per_second
 // Try again leaves this long for a remedy to take hold.
 const run_up = 10 * ticks_per_second
 
-// An edit, and the moment just before it, which is a stop. `entry` is the number of the logbook's
-// entry that it began, if any.
-pub data Mark { before: Instant, deed: Deed, entry: Int? }
+// An edit, and the moment just before it, which is a stop. It has a `cause` if it went into the
+// logbook, and an entry's number if it began one.
+pub data Mark { before: Instant, deed: Deed, cause: Cause?, entry: Int? }
 
 // A stop just after an edit, or after a tick that changed some junction's way.
 data Outcome { at: Instant, changes: List<Change> }
@@ -267,12 +268,8 @@ fn Timeline.perform(edit self, deeds: [Deed]) {
   (ways, marked) = (changes.ways_of(@present().network), @marks.size)
   for deed in deeds {
     if not deed.changes(@present()) { continue }
-    (before, last_entry) = (@recording.now(), @present().logbook.entries.last()?.number)
+    if deed.is_edit() { @marks.push(mark_for(deed, @recording)) }
     @recording.add(:deed(deed))
-    entry = @present().logbook.entries.last()?.number
-    if deed.is_edit() {
-      @marks.push(Mark { before, deed, entry: if entry == last_entry { none } else { entry } })
-    }
   }
 
   if @marks.size > marked {
@@ -281,6 +278,17 @@ fn Timeline.perform(edit self, deeds: [Deed]) {
   }
 
   @narrate()
+}
+
+fn mark_for(deed: Deed, recorded: Recording) -> Mark {
+  (before, cause) = (recorded.now(), deed.cause(recorded.present))
+  entry = if cause is some(logged) {
+    recorded.present.logbook.entry_begun_by(logged, before.tick)
+  } else {
+    none
+  }
+
+  Mark { before, deed, cause, entry }
 }
 
 // ## The tour

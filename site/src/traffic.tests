@@ -11,7 +11,7 @@ test "no parcel is dropped while every route is sound" {
 
 test "every parcel that's dropped falls for a while, and then lies in the pile" {
   var world = World(), most_in_the_air = 0
-  world.set_cut(tangle_bridge, true)
+  world.apply(:cut(tangle_bridge))
   for _ in 0..3000 {
     before = world.traffic.landed()
     world.step()
@@ -40,9 +40,9 @@ fn longest_stride(edit world: World) -> F32 {
 
 test "a parcel that's turned back in a loop stays on its own side of the circle" {
   var world = World()
-  world.set_cut(spit_bridge, true)
+  world.apply(:cut(spit_bridge))
   for _ in 0..360 { world.step() }
-  world.set_cut(Link { a: :dune, b: :marram }, true)
+  world.apply(:cut(Link { a: :dune, b: :marram }))
   expect longest_stride(edit world) < 1.5
 }
 
@@ -57,7 +57,7 @@ test "whatever is done to the chart, no crate jumps from one place on a link to 
     meddle(edit world, edit dice)
     if world.network.loops().first() is some(members) and dice.below(2) == 0 {
       for _ in 0..30 { world.step() }
-      world.set_cut(Link { a: chart.place_of(members[0]), b: chart.place_of(members[1]) }, true)
+      world.apply(:cut(Link { a: chart.place_of(members[0]), b: chart.place_of(members[1]) }))
     }
 
     longest_link = world.links().map(link => (link.a.at() - link.b.at()).length()).max()

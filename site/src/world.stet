@@ -2,20 +2,20 @@
 import shading { Vec2 }
 import ./audit
 import ./chart { Link, Place }
+import ./deed { Deed }
+import ./effects
 import ./history { History }
 import ./lanes { Lanes }
 import ./logbook { Logbook }
 import ./moods { Mood }
 import ./reading { Reading }
+import ./replaying { facts_of }
 import ./rules/announcement { ticks_per_second }
 import ./rules/hearsay
 import ./rules/mind { Mind }
 import ./rules/network { Network }
-import ./rules/parcel { Parcel }
 import ./rules/post
-import ./rules/remedies { Remedy }
-import ./rules/wiring
-import ./tools { Brush, Tool }
+import ./tools { Tool }
 import ./traffic { Traffic }
 
 // The world runs this long before it's shown, so that every junction knows the way. Parcels are
@@ -43,28 +43,18 @@ pub type World {
   claim every method {
     hearsay.invents_nothing((old self).network.junctions, @network.junctions, @network.now)
   }
-  // Only a tick moves the clock, and the lighthouse stays where it was put.
+  // Only a tick moves the clock.
   claim every method except [step] { @network.now == (old self).network.now }
-  claim every method except [move_lighthouse] {
-    @network.destination == (old self).network.destination
-  }
-  // Only cutting and building change a cut, and only painting changes a remedy.
-  claim every method except [set_cut, build] {
-    every id, before in (old self).network.junctions {
-      wiring.keeps_cuts(before, @network.junctions[id])
-    }
-  }
-  claim every method except [paint] {
-    every id, before in (old self).network.junctions {
-      @network.junctions[id].mind.remedies == before.mind.remedies
-    }
-  }
+  // Only a deed moves the lighthouse, or changes a cut or a remedy. effects.stet says which.
+  claim every method except [apply] { @network.destination == (old self).network.destination }
+  claim every method except [apply] { effects.keeps_cuts((old self).network, @network) }
+  claim every method except [apply] { effects.keeps_remedies((old self).network, @network) }
   // Nothing that's done in this era changes an earlier era's entry.
   claim every method { audit.keeps_earlier_eras((old self).logbook, @logbook) }
   // Only a tick charges an entry with a parcel.
   claim every method except [step] { audit.charges_nothing((old self).logbook, @logbook) }
-  // Only the clock moves a parcel, and only it and the viewer's pouring send one.
-  claim every method except [step, send_parcel] { identical(@traffic, (old self).traffic) }
+  // Only the clock moves a parcel, and only it and a deed send one.
+  claim every method except [step, apply] { identical(@traffic, (old self).traffic) }
 
 pub fn World.new() -> World {
   var web = chart.network(), parcels = Traffic()
@@ -114,107 +104,51 @@ pub fn World.is_cut(self, link: Link) -> Bool { @network.is_cut(link.a.id(), lin
 
 pub fn World.mind_at(self, place: Place) -> read Mind { @network.junctions[place.id()].mind }
 
-// ## What the viewer can do
+// ## What the viewer or the tour can do
 
-pub fn World.set_cut(edit self, link: Link, is_cut: Bool) {
-  spec a = link.a.id()
-  spec b = link.b.id()
-  claim if old @network.has_link(a, b) {
-    @network.is_cut(a, b) == is_cut and @network.is_cut(b, a) == is_cut
-  }
+pub fn World.apply(edit self, deed: Deed) {
+  spec is_change = deed.changes(old self)
+  claim is_change == not identical(facts_of(self), facts_of(old self))
+  claim if not is_change { identical(self, old self) }
+  claim effects.has_its_effect(deed, old self, self)
+  claim effects.has_no_other_effect(deed, old self, self)
 
-  claim wiring.sets_one_cut((old @network.junctions)[a], @network.junctions[a], b, is_cut)
-  claim wiring.sets_one_cut((old @network.junctions)[b], @network.junctions[b], a, is_cut)
-  claim every id, before in old @network.junctions {
-    if id != a and id != b { @network.junctions[id] == before }
-  }
+  if not deed.changes(self) { return }
 
-  if @is_cut(link) == is_cut { return }
-  just_before = @reading()
-  @network.set_cut(link.a.id(), link.b.id(), is_cut)
-  @note(if is_cut { :cut } else { :build }, link.middle())
-  if is_cut { @logbook.note(:cuts([link]), @network, just_before) } else { @logbook.stop_timing() }
-}
-
-// Building where there's already a link mends it.
-pub fn World.build(edit self, link: Link) {
-  spec a = link.a.id()
-  spec b = link.b.id()
-  claim not @network.is_cut(a, b) and not @network.is_cut(b, a)
-  claim every id, before in old @network.junctions {
-    every at, was in before.wires {
-      is_this_link = (id, was.from) == (a, b) or (id, was.from) == (b, a)
-      is_this_link or @network.junctions[id].wires[at] == was
-    }
-  }
-
-  if @has_link(link) {
-    @set_cut(link, false)
-  } else if link.is_buildable() {
-    @network.link(link.a.id(), link.b.id(), link.crossing_time())
-    @note(:build, link.middle())
+  // The logbook has to know whether the network was already troubled.
+  to_log = deed.cause(self).map(cause => (cause, @reading()))
+  carry_out(deed, edit @network, edit @traffic)
+  if to_log is some((cause, just_before)) {
+    @logbook.note(cause, @network, just_before)
+  } else if deed.is_edit() {
     @logbook.stop_timing()
   }
+
+  if ripple_of(deed) is some(ripple) { @ripples.push(ripple) }
 }
 
-pub fn World.move_lighthouse(edit self, to: Place) {
-  claim @network.destination == to.id()
-  claim every id, before in old @network.junctions {
-    @network.junctions[id].wires == before.wires
-      and if id != to.id() and id != old @network.destination { @network.junctions[id] == before }
+fn carry_out(deed: Deed, edit web: Network, edit parcels: Traffic) {
+  match deed {
+    :cut(link) => web.set_cut(link.a.id(), link.b.id(), true)
+    :mend(link) => web.set_cut(link.a.id(), link.b.id(), false)
+    :build(link) => web.link(link.a.id(), link.b.id(), link.crossing_time())
+    :move_lighthouse(place) => web.move_destination(place.id())
+    :restart(place) => web.restart(place.id())
+    :paint(place, brush) =>
+      web.set_remedies(place.id(), brush.leaves(web.junctions[place.id()].mind.remedies))
+    :pour(place) => parcels.send(place.id())
   }
-
-  if to.id() == @network.destination { return }
-  (just_before, from) = (@reading(), chart.place_of(@network.destination))
-  @network.move_destination(to.id())
-  @note(:lighthouse, to.at())
-  @logbook.note(:move(from, to), @network, just_before)
 }
 
-pub fn World.restart(edit self, place: Place) {
-  spec was = (old @network.junctions)[place.id()]
-  claim hearsay.starts_afresh(was, @network.junctions[place.id()])
-  claim every id, before in old @network.junctions {
-    if id != place.id() { @network.junctions[id] == before }
-  }
-
-  claim if was.mind.held_until is none and every wire in was.wires { wire.heard is none } {
-    identical(self, old self)
-  }
-
-  if not @network.junctions[place.id()].has_anything_to_forget() { return }
-  just_before = @reading()
-  @network.restart(place.id())
-  @note(:restart, place.at())
-  @logbook.note(:restart(place), @network, just_before)
+table ripple_of(deed: Deed) -> Ripple? {
+  :cut(link)              => Ripple { at: link.middle(), cause: :cut }
+  :mend(link)             => Ripple { at: link.middle(), cause: :build }
+  :build(link)            => Ripple { at: link.middle(), cause: :build }
+  :move_lighthouse(place) => Ripple { at: place.at(), cause: :lighthouse }
+  :restart(place)         => Ripple { at: place.at(), cause: :restart }
+  :paint(place, brush)    => Ripple { at: place.at(), cause: brush }
+  :pour(_)                => none
 }
-
-pub fn World.send_parcel(edit self, from: Place) {
-  claim @traffic.post.parcels
-    == old @traffic.post.parcels + [Parcel(old @traffic.post.sent, from.id())]
-
-  @traffic.send(from.id())
-}
-
-pub fn World.paint(edit self, place: Place, brush: Brush) {
-  spec had = old @network.junctions[place.id()].mind.remedies
-  claim match brush.remedy {
-    some(remedy) => @network.junctions[place.id()].mind.remedies == had.plus(remedy)
-    none => every remedy: Remedy { not @network.junctions[place.id()].mind.remedies.has(remedy) }
-  }
-
-  claim every id, was in old @network.junctions {
-    if id != place.id() { @network.junctions[id] == was }
-  }
-
-  before = @mind_at(place).remedies
-  after = brush.leaves(before)
-  if after == before { return }
-  @network.set_remedies(place.id(), after)
-  @note(brush, place.at())
-}
-
-fn World.note(edit self, cause: Tool, at: Vec2) { @ripples.push(Ripple { at, cause }) }
 
 // ## Time
 

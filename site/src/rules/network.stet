@@ -119,6 +119,10 @@ pub fn Network.link(edit self, a: JunctionId, b: JunctionId, length: Length) {
     if id != a and id != b { @junctions[id] == before }
   }
 
+  claim every id, before in old @junctions {
+    every at, was in before.wires { @junctions[id].wires[at] == was }
+  }
+
   if a == b or @has_link(a, b) { return }
   @junctions[a].connect(b, length)
   @junctions[b].connect(a, length)

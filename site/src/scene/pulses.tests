@@ -12,7 +12,7 @@ test "nothing is news in a settled world, though announcements keep coming" {
 
 test "the first news of a cut sets out from the junction beside it" {
   var world = World()
-  world.set_cut(spit_bridge, true)
+  world.apply(:cut(spit_bridge))
   while not in_flight(world.network, desktop).any(pulse => pulse.is_news) { world.step() }
   for _ in 0..10 { world.step() }
 

@@ -1,6 +1,7 @@
 import test_tabs { BrowserTab, css, wait }
 import ../chart { Link, Place }
 import ../test_helpers/driving { look, open_world, tap }
+import ../test_helpers/meddling { cut_or_mend }
 import ../test_helpers/samples { spit_bridge, tangle, tangle_bridge }
 import ../test_helpers/viewing { Color, color_on, run_frames, twin_world }
 import ../traffic
@@ -56,7 +57,7 @@ fn is_step(twin: World, among: [List<Place>], from: Place, to: Place) -> Bool {
 
 fn tap_link(tab: BrowserTab, edit twin: World, link: Link) {
   tap(tab, link.middle())
-  twin.set_cut(link, not twin.is_cut(link))
+  cut_or_mend(edit twin, link)
 }
 
 // Draws the last of these frames.
@@ -75,7 +76,7 @@ test "long loops burn all the way round, several at once, and go out in the fram
   tab.click("Poison reverse")
   for place in tangle {
     tap(tab, place.at())
-    twin.paint(place, :poison_reverse)
+    twin.apply(:paint(place, :poison_reverse))
   }
 
   wait(4s)

@@ -9,38 +9,43 @@ import ../world { World }
 pub fn meddle(edit world: World, edit dice: random.Rng) {
   place = any_place(edit dice)
   match dice.below(9) {
-    0 => world.move_lighthouse(place)
-    1 => world.build(Link { a: place, b: any_place(edit dice) })
+    0 => world.apply(:move_lighthouse(place))
+    1 => world.apply(deed.joining(Link { a: place, b: any_place(edit dice) }, world))
     2 | 3 => {
       brushes = Tool.all.filter(tool => tool.is_brush())
       brush = brushes[dice.below(brushes.size)]
       for other in Place.all.filter(other => other.island == place.island) {
-        world.paint(other, brush)
+        world.apply(:paint(other, brush))
       }
     }
-    4 => world.restart(place)
+    4 => world.apply(:restart(place))
     else => {
       links = world.links()
       link = links[dice.below(links.size)]
-      world.set_cut(link, not world.is_cut(link))
+      cut_or_mend(edit world, link)
     }
   }
 }
 
+pub fn cut_or_mend(edit world: World, link: Link) {
+  world.apply(if world.is_cut(link) { :mend(link) } else { :cut(link) })
+}
+
 pub fn apply_all(deeds: [Deed], edit world: World) {
-  for deed in deeds { deed.apply(edit world) }
+  for deed in deeds { world.apply(deed) }
 }
 
 // Many of these change nothing. The cuts are of bridges, since few others cause any trouble.
-pub fn any_deed(edit dice: random.Rng) -> Deed {
+pub fn any_deed(world: World, edit dice: random.Rng) -> Deed {
   bridges = chart.links.filter(link => link.is_bridge())
   brushes = Tool.all.filter(tool => tool.is_brush())
   (place, bridge) = (any_place(edit dice), bridges[dice.below(bridges.size)])
   match dice.below(14) {
     0 | 1 => :cut(bridge)
     2 | 3 => :mend(bridge)
-    4 => :build(
-      if dice.below(2) == 0 { bridge } else { Link { a: place, b: any_place(edit dice) } }
+    4 => deed.joining(
+      if dice.below(2) == 0 { bridge } else { Link { a: place, b: any_place(edit dice) } },
+      world,
     )
     5 => :move_lighthouse(place)
     6 | 7 => :pour(place)

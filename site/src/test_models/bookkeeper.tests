@@ -5,7 +5,7 @@ import ../chart { Link, Place }
 import ../entry { Entry }
 import ../rules/announcement { ticks_per_second }
 import ../rules/remedies { Remedy }
-import ../test_helpers/meddling { meddle }
+import ../test_helpers/meddling { cut_or_mend, meddle }
 import ../tools { Tool }
 import ../world { World }
 
@@ -157,8 +157,8 @@ test "whatever is done to the chart, the logbook agrees with a slow bookkeeper a
     if dice.below(8) == 0 { keeper.start_over() }
     (bridge, place) = (bridges[dice.below(bridges.size)], Place.all[dice.below(Place.all.size)])
     keeper.act((edit world) => match dice.below(4) {
-      0 => world.set_cut(bridge, not world.is_cut(bridge))
-      1 => for _ in 0..5 { world.send_parcel(place) }
+      0 => cut_or_mend(edit world, bridge)
+      1 => for _ in 0..5 { world.apply(:pour(place)) }
       else => meddle(edit world, edit dice)
     })
 
@@ -169,9 +169,9 @@ test "whatever is done to the chart, the logbook agrees with a slow bookkeeper a
 
 // Each remedy goes on just one junction, so that it matters exactly which ones an entry looks at.
 fn scatter_remedies(edit world: World, edit dice: random.Rng) {
-  for place in Place.all { world.paint(place, :wash) }
+  for place in Place.all { world.apply(:paint(place, :wash)) }
   for brush in Tool.all.filter(tool => tool.remedy is not none) {
-    world.paint(Place.all[dice.below(Place.all.size)], brush)
+    world.apply(:paint(Place.all[dice.below(Place.all.size)], brush))
   }
 }
 

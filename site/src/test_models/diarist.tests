@@ -32,7 +32,7 @@ fn Diarist.write(edit self, take page: Page) {
 
 fn is_idle(deed: Deed, before: World) -> Bool {
   var world = copy before
-  deed.apply(edit world)
+  world.apply(deed)
   look_alike(world, before)
 }
 
@@ -48,7 +48,7 @@ fn Diarist.write_next(edit self) {
     _ = @to_come.remove(0)
   } else if @to_come.first() is some((tick, _)) and tick == world.network.now {
     (_, deed) = @to_come.remove(0)
-    deed.apply(edit world)
+    world.apply(deed)
     @write(Page { world, deed })
   } else {
     world.step()
@@ -71,7 +71,7 @@ fn Diarist.act(edit self, deed: Deed) {
   if is_idle(deed, world) { return }
 
   if @open < @last() { world = world.taking_over(@pages[@last()].world.logbook) }
-  deed.apply(edit world)
+  world.apply(deed)
 
   while @last() > @open {
     gone = @pages.remove(@last())
@@ -168,7 +168,7 @@ test "whatever is done and whenever, the timeline agrees with a diary of every m
         diary.compare(line)
       }
       3..=6 => {
-        deed = any_deed(edit dice)
+        deed = any_deed(diary.pages[diary.open].world, edit dice)
         diary.act(deed)
         line.act(deed)
       }

@@ -24,13 +24,13 @@ pub fn slow_distances(world: World) -> List<Int?> {
 // these charts have a junction that's too far to count.
 pub fn thinned_world(edit dice: random.Rng) -> World {
   var world = World(), links = world.links()
-  world.move_lighthouse(Place.all[dice.below(Place.all.size)])
+  world.apply(:move_lighthouse(Place.all[dice.below(Place.all.size)]))
   dice.shuffle(edit links)
   for link in links {
-    world.set_cut(link, true)
-    if slow_distances(world).has(none) { world.set_cut(link, false) }
+    world.apply(:cut(link))
+    if slow_distances(world).has(none) { world.apply(:mend(link)) }
   }
 
-  world.set_cut(links[dice.below(links.size)], true)
+  world.apply(:cut(links[dice.below(links.size)]))
   world
 }

@@ -73,7 +73,7 @@ pub view Scrubber() {
         for order, mark in @marks key order {
           <path
             class="mark"
-            class.begins-trouble={mark.deed is :cut(_) | :move_lighthouse(_) | :restart(_)}
+            class.begins-trouble={mark.cause is not none}
             d="M{mark.before.tick} 0v1"
           />
         }
