@@ -15,7 +15,7 @@ import ./world { World }
 const longest_step = 10 * ticks_per_second
 
 // Try again leaves this long for a remedy to take hold.
-const run_up = 10 * ticks_per_second
+pub const run_up = 10 * ticks_per_second
 
 // An edit, and the moment just before it, which is a stop. It has a `cause` if it went into the
 // logbook, and an entry's number if it began one.
@@ -24,9 +24,8 @@ pub data Mark { before: Instant, deed: Deed, cause: Cause?, entry: Int? }
 // A stop just after an edit, or after a tick that changed some junction's way.
 data Outcome { at: Instant, changes: List<Change> }
 
-// The tour is the present's, whichever moment is shown. It has one turn at each tick, and a step
-// can end between that turn and the next tick. `to_come` has the edits and pourings that are left
-// over from a past that was changed.
+// The tour is the present's, whichever moment is shown. `to_come` has the edits and pourings that
+// are left over from a past that was changed.
 pub type Timeline {
   pub readonly recording: Recording,
   pub readonly tour: Tour?,
@@ -34,7 +33,6 @@ pub type Timeline {
   pub readonly to_come: List<DatedDeed> = [],
   outcomes: List<Outcome> = [],
   narration: Narration = Narration(),
-  is_tours_turn: Bool = true,
 }
   // Nothing but a deed or the clock changes the present or its logbook, so looking back doesn't.
   claim every method except [
@@ -148,7 +146,6 @@ fn Timeline.run_to_stop(edit self) {
 
 fn Timeline.is_edit_next(self) -> Bool {
   if @due() is some(deed) { return deed.is_edit() and deed.changes(@present()) }
-  if not @is_tours_turn { return false }
   var rehearsal = @tour else return false
   rehearsal.step(@present()).any(deed => deed.is_edit() and deed.changes(@present()))
 }
@@ -181,11 +178,9 @@ fn Timeline.advance(edit self) {
     return @perform([deed])
   }
 
-  if @is_tours_turn and edit @tour is some(playing) {
+  if edit @tour is some(playing) {
     deeds = playing.step(@recording.present)
-    @is_tours_turn = false
-    if not deeds.is_empty() { @perform(deeds) }
-    return
+    if not deeds.is_empty() { return @perform(deeds) }
   }
 
   ways = changes.ways_of(@present().network)
@@ -195,7 +190,6 @@ fn Timeline.advance(edit self) {
     @outcomes.push(Outcome { at: @recording.now(), changes: changed })
   }
 
-  @is_tours_turn = true
   @narrate()
   @forget_old_notes()
 }
@@ -298,12 +292,9 @@ pub fn Timeline.end_tour(edit self) {
   @narrate()
 }
 
-// This is the tour's turn for the tick, as when it moves on by itself. A second turn would bring
-// the cut a tick early, and Try again's run-up would then begin before the lesson does.
 pub fn Timeline.skip_lesson(edit self) {
   edit playing = @tour else return
-  deeds = playing.skip()
-  @is_tours_turn = false
+  deeds = playing.skip(@recording.present.network.now)
   @return_to_present()
   @perform(deeds)
 }

@@ -2,9 +2,10 @@
 import ./chart { Place }
 import ./deed { Deed }
 import ./lessons { Lesson }
-import ./rules/announcement { ticks_per_second }
+import ./rules/announcement { Tick, ticks_per_second }
 import ./rules/survey
-import ./world { World }
+import ./timeline { run_up }
+import ./world { World, head_start }
 
 pub type Phase = before | during | after
 
@@ -14,15 +15,11 @@ const reading_time = 7 * ticks_per_second
 // The network has to be calm for this long before the tour moves on.
 const calm_time = 3 * ticks_per_second
 
-pub type Tour {
-  pub readonly number: Size = 0,
-  pub readonly phase: Phase = :before,
-  ticks: Int = 0,
-  calm_ticks: Int = 0,
-}
+// It doesn't move on by itself before the tick `ready_at`.
+pub type Tour { pub readonly number: Size = 0, pub readonly phase: Phase = :before, ready_at: Tick }
 
-// The first caption is cut short, so that something happens soon after the page opens.
-pub fn Tour.new() -> Tour { Tour { ticks: 2 * ticks_per_second } }
+// The first caption is cut short, so that the cut comes within five seconds of the page's opening.
+pub fn Tour.new() -> Tour { Tour { ready_at: head_start + 5 * ticks_per_second - 1 } }
 
 pub fn Tour.lesson(self) -> read Lesson { lessons.all[@number] }
 
@@ -34,32 +31,32 @@ pub fn Tour.caption(self, world: World) -> Text {
   }
 }
 
-// Call this at each tick, and do the deeds that it returns.
+// Call this at each tick, and do the deeds that it returns. A second call then does nothing.
 pub fn Tour.step(edit self, world: World) -> List<Deed> {
-  @ticks += 1
-  @calm_ticks = if world.reading().is_calm() { @calm_ticks + 1 } else { 0 }
-  if @ticks < reading_time or @calm_ticks < calm_time { return [] }
+  now = world.network.now
+  if not world.reading().is_calm() { @ready_at = max(@ready_at, now + calm_time) }
+  if now < @ready_at { return [] }
 
   match @phase {
     :before => {
       // A claim that's left over from an earlier lesson would change how this one turns out.
       if not survey.is_up_to_date(world.network) { return [] }
-      self = Tour { number: @number, phase: :during }
+      (@phase, @ready_at) = (:during, now + reading_time)
       [:cut(@lesson().bridge)]
     }
     :during => {
-      self = Tour { number: @number, phase: :after }
+      (@phase, @ready_at) = (:after, now + reading_time)
       []
     }
-    :after => @skip()
+    :after => @skip(now)
   }
 }
 
-// Sets up the next lesson, whose first caption stays a little longer than the others. Try again
-// goes back ten seconds from the cut, and has to find the lesson's remedies there.
-pub fn Tour.skip(edit self) -> List<Deed> {
+// Sets up the next lesson. Its cut waits for a whole run-up, so that Try again finds the lesson's
+// remedies already painted.
+pub fn Tour.skip(edit self, now: Tick) -> List<Deed> {
   var deeds: List<Deed> = [:mend(@lesson().bridge)]
-  self = Tour { number: (@number + 1) % lessons.all.size, ticks: -3 * ticks_per_second }
+  self = Tour { number: (@number + 1) % lessons.all.size, ready_at: now + run_up }
   for place in Place.all {
     deeds.push(:paint(place, :wash))
     if place.island == @lesson().bridge.b.island { deeds.push(:paint(place, @lesson().brush)) }

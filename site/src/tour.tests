@@ -12,6 +12,10 @@ fn play_for(edit playing: Tour, edit world: World, ticks: Int) {
   }
 }
 
+fn press_next(edit playing: Tour, edit world: World) {
+  apply_all(playing.skip(world.network.now), edit world)
+}
+
 // Plays a lesson from its first caption until the next lesson's, and holds it to what they say.
 // Returns the highest that it counted.
 fn watch_lesson(edit playing: Tour, edit world: World) -> Int {
@@ -88,7 +92,7 @@ test "in the last lesson, a newer announcement can talk Ivy into a way of six" {
   var world = World(), playing = Tour()
   for (seconds, number) in [(43, 3), (48, 7)] {
     play_for(edit playing, edit world, seconds * ticks_per_second)
-    while playing.number < number { apply_all(playing.skip(), edit world) }
+    while playing.number < number { press_next(edit playing, edit world) }
   }
 
   expect watch_lesson(edit playing, edit world) == 6
@@ -98,10 +102,10 @@ test "each lesson turns out as its captions say, wherever in the one before Next
   set_time_limit(5m)
   var world = World(), playing = Tour()
   number = each(0..lessons.all.size)
-  for _ in 0..number { apply_all(playing.skip(), edit world) }
+  for _ in 0..number { press_next(edit playing, edit world) }
   while playing.number == number {
     var (skipped, same_world) = (copy playing, copy world)
-    apply_all(skipped.skip(), edit same_world)
+    press_next(edit skipped, edit same_world)
     _ = watch_lesson(edit skipped, edit same_world)
     play_for(edit playing, edit world, 3 * ticks_per_second)
   }
@@ -119,7 +123,7 @@ test "each lesson turns out as its captions say, whenever and however often Next
     for _ in 0..=dice.below(4) {
       patience = patiences[dice.below(patiences.size)]
       play_for(edit playing, edit world, dice.below(patience))
-      apply_all(playing.skip(), edit world)
+      press_next(edit playing, edit world)
     }
 
     _ = watch_lesson(edit playing, edit world)
@@ -130,7 +134,7 @@ test "skipping in the middle of a count mends the bridge and paints the next isl
   var world = World(), playing = Tour()
   play_for(edit playing, edit world, 600)
   expect world.is_cut(playing.lesson().bridge)
-  apply_all(playing.skip(), edit world)
+  press_next(edit playing, edit world)
   expect not world.links().any(link => world.is_cut(link))
   expect Place.all.filter(place => world.mind_at(place).remedies.has(:split_horizon))
     == [:dune, :marram, :shingle, :point]
@@ -139,7 +143,7 @@ test "skipping in the middle of a count mends the bridge and paints the next isl
 test "split horizon shows no loop and no count, after Next in the middle of the first count" {
   var world = World(), playing = Tour()
   play_for(edit playing, edit world, each(17, 21, 23, 24, 25) * ticks_per_second)
-  apply_all(playing.skip(), edit world)
+  press_next(edit playing, edit world)
   while playing.phase == :before { play_for(edit playing, edit world, 1) }
   while playing.number == 1 {
     expect world.network.loops().is_empty()
@@ -156,7 +160,7 @@ test "a second Next shows its caption at once, and keeps the logbook and the par
   for seconds in [24, 1] {
     play_for(edit playing, edit world, seconds * ticks_per_second)
     post = copy world.traffic.post
-    apply_all(playing.skip(), edit world)
+    press_next(edit playing, edit world)
     expect world.traffic.post == post
   }
 
