@@ -86,7 +86,7 @@ test "the lighthouse keeps its 0 through a restart, and a second one changes not
   expect testimony_of(line.shown(), :harbor)[1..]
     == ["Mill is silent", "Market is silent", "Orchard is silent"]
   play_to(edit line, 40)
-  expect line.marks.size == 1 and titles(line.present()) == ["Restarted Harbor"]
+  expect line.stops.marks.size == 1 and titles(line.present()) == ["Restarted Harbor"]
   expect figures(line.present()) == [(0, 0, 0)] and account(line) == (407, 387, 20, 0)
 }
 
@@ -96,7 +96,7 @@ test "a hold-down is worth a restart, even with no claim to forget" {
   line.act(:cut(Link { a: :shingle, b: :point }))
   for _ in 0..2 { line.act(:restart(:point)) }
   expect testimony_of(line.shown(), :point) == ["It knows of no way.", "Shingle is cut off"]
-  expect line.marks.size == 2
+  expect line.stops.marks.size == 2
 }
 
 // With split horizon, Harbor's neighbors fall silent, since they all go through it.
@@ -109,7 +109,8 @@ test "a restart that a remedy has left with nothing to forget has no stop, mark 
   play_to(edit line, 19)
   expect line.announcement() == "Restart Harbor comes in 1 second"
   expect step_on(edit line) == ("29.00", []) and line.announcement() is none
-  expect line.marks.is_empty() and titles(line.present()) == ["Restarted Harbor (interrupted)"]
+  expect line.stops.marks.is_empty()
+    and titles(line.present()) == ["Restarted Harbor (interrupted)"]
 }
 
 test "a restart shares its entry with no cut and no other restart, though no tick passes" {

@@ -75,7 +75,7 @@ pub fn start_tour() {
 pub fn end_tour() { @timeline.end_tour() }
 
 pub fn skip_lesson() {
-  if @timeline.tour is none { return }
+  if @timeline.agenda.tour is none { return }
   leave_moment()
   @timeline.skip_lesson()
 }

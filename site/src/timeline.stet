@@ -1,14 +1,15 @@
 // One chart's time. The tour and the viewer act on the world through this, which remembers what
 // they did, and chooses the moment that's shown.
+import ./agenda { Agenda }
 import ./audit
 import ./changes { Change }
 import ./deed { Deed }
-import ./entry { Cause }
 import ./narration { Caption, Narration }
-import ./recording { DatedDeed, Instant, Recording }
+import ./recording { Recording }
 import ./replaying { facts_of }
 import ./rules/announcement { Tick, ticks_per_second }
 import ./seconds
+import ./stops { Stops }
 import ./tour { Tour }
 import ./world { World }
 
@@ -17,21 +18,11 @@ const longest_step = 10 * ticks_per_second
 // Try again leaves this long for a remedy to take hold.
 pub const run_up = 10 * ticks_per_second
 
-// An edit, and the moment just before it, which is a stop. It has a `cause` if it went into the
-// logbook, and an entry's number if it began one.
-pub data Mark { before: Instant, deed: Deed, cause: Cause?, entry: Int? }
-
-// A stop just after an edit, or after a tick that changed some junction's way.
-data Outcome { at: Instant, changes: List<Change> }
-
-// The tour is the present's, whichever moment is shown. `to_come` has the edits and pourings that
-// are left over from a past that was changed.
+// The agenda is the present's, whichever moment is shown.
 pub type Timeline {
   pub readonly recording: Recording,
-  pub readonly tour: Tour?,
-  pub readonly marks: List<Mark> = [],
-  pub readonly to_come: List<DatedDeed> = [],
-  outcomes: List<Outcome> = [],
+  pub readonly agenda: Agenda,
+  pub readonly stops: Stops = Stops(),
   narration: Narration = Narration(),
 }
   // Nothing but a deed or the clock changes the present or its logbook, so looking back doesn't.
@@ -50,7 +41,7 @@ pub type Timeline {
   }
 
 pub fn Timeline.new(take world: World, take tour: Tour?) -> Timeline {
-  var fresh = Timeline { recording: Recording(world), tour }
+  var fresh = Timeline { recording: Recording(world), agenda: Agenda(tour) }
   fresh.narrate()
   fresh
 }
@@ -83,32 +74,25 @@ pub fn Timeline.how_long_ago(self) -> Text? {
   if ticks < ticks_per_second { "Less than a second ago" } else { "{seconds.in_words(ticks)} ago" }
 }
 
-pub fn Timeline.can_try_again(self, entry: Int) -> Bool { @marks.any(mark => mark.entry == entry) }
+pub fn Timeline.can_try_again(self, entry: Int) -> Bool { @stops.before_entry(entry) is not none }
 
 // Looks back to before an entry's first edit. Returns false if the timeline is too short for the
 // whole run-up.
 pub fn Timeline.try_again(edit self, entry: Int) -> Bool {
-  mark = @marks.first_where(mark => mark.entry == entry) else panic("the entry has no such button")
-  wanted = mark.before.tick - run_up
-  @recording.look_at(min(@recording.end_of(max(wanted, @recording.start)), mark.before))
+  before = @stops.before_entry(entry) else panic("the entry has no such button")
+  wanted = before.tick - run_up
+  @recording.look_at(min(@recording.end_of(max(wanted, @recording.start)), before))
   wanted >= @recording.start
 }
 
 // ## Stepping
 
 // The junctions that changed, if the moment that's shown is a stop.
-pub fn Timeline.changes(self) -> List<Change> {
-  at = @recording.shown_at()
-  @outcomes.last_where(outcome => outcome.at == at)?.changes else []
-}
-
-fn Timeline.stops(self) -> List<Instant> {
-  @marks.map(mark => mark.before) + @outcomes.map(outcome => outcome.at)
-}
+pub fn Timeline.changes(self) -> List<Change> { @stops.changes_at(@recording.shown_at()) }
 
 pub fn Timeline.can_step_back(self) -> Bool {
   from = @recording.shown_at()
-  from.tick > @recording.start or @stops().any(stop => stop < from)
+  from.tick > @recording.start or @stops.all().any(stop => stop < from)
 }
 
 pub fn Timeline.step_back(edit self) {
@@ -117,7 +101,7 @@ pub fn Timeline.step_back(edit self) {
   if not @can_step_back() { return }
   from = @recording.shown_at()
   limit = max(from.tick - longest_step, @recording.start)
-  nearest = @stops().filter(stop => stop < from and stop.tick >= limit).max()
+  nearest = @stops.all().filter(stop => stop < from and stop.tick >= limit).max()
   @recording.look_at(nearest else @recording.end_of(limit))
 }
 
@@ -128,7 +112,7 @@ pub fn Timeline.step_forward(edit self) {
   if not @recording.is_looking_back() { return @run_to_stop() }
   from = @recording.shown_at()
   limit = min(from.tick + longest_step, @present().network.now)
-  nearest = @stops().filter(stop => stop > from and stop.tick <= limit).min()
+  nearest = @stops.all().filter(stop => stop > from and stop.tick <= limit).min()
   @recording.look_at(nearest else @recording.end_of(limit))
 }
 
@@ -138,16 +122,9 @@ fn Timeline.run_to_stop(edit self) {
     @advance()
     now = @recording.now()
     if now == from { continue }
-    if @outcomes.last()?.at == now or @is_edit_next() or now.tick == from.tick + longest_step {
-      return
-    }
+    is_stop = @stops.latest_outcome() == now or @agenda.is_edit_due(@present())
+    if is_stop or now.tick == from.tick + longest_step { return }
   }
-}
-
-fn Timeline.is_edit_next(self) -> Bool {
-  if @due() is some(deed) { return deed.is_edit() and deed.changes(@present()) }
-  var rehearsal = @tour else return false
-  rehearsal.step(@present()).any(deed => deed.is_edit() and deed.changes(@present()))
 }
 
 // ## Time
@@ -166,42 +143,21 @@ pub fn Timeline.tick(edit self) {
   while @present().network.now == shown_tick { @advance() }
 }
 
-fn Timeline.due(self) -> Deed? {
-  next = try @to_come.first()
-  if next.tick == @present().network.now { next.deed } else { none }
-}
-
-// Does the next thing in the present: a deed that's due, the tour's turn, or else a tick.
+// Does the next thing in the present, which is a tick unless some deeds are due.
 fn Timeline.advance(edit self) {
-  if @due() is some(deed) {
-    _ = @to_come.remove(0)
-    return @perform([deed])
-  }
-
-  if edit @tour is some(playing) {
-    deeds = playing.step(@recording.present)
-    if not deeds.is_empty() { return @perform(deeds) }
-  }
+  deeds = @agenda.take_due(@recording.present)
+  if not deeds.is_empty() { return @perform(deeds) }
 
   ways = changes.ways_of(@present().network)
   @recording.add(:tick)
   changed = changes.since(ways, @present().network)
-  if not changed.is_empty() {
-    @outcomes.push(Outcome { at: @recording.now(), changes: changed })
-  }
-
+  if not changed.is_empty() { @stops.add_outcome(@recording.now(), changed) }
   @narrate()
-  @forget_old_notes()
+  @stops.forget_before(@recording.start)
+  @narration.forget_before(@recording.start)
 }
 
 pub fn Timeline.ease(edit self) { @recording.ease() }
-
-fn Timeline.forget_old_notes(edit self) {
-  start = @recording.start
-  @marks.remove_range(0, @marks.partition_point(mark => mark.before.tick < start))
-  @outcomes.remove_range(0, @outcomes.partition_point(outcome => outcome.at.tick < start))
-  @narration.forget_before(start)
-}
 
 // ## Deeds
 
@@ -224,12 +180,11 @@ pub fn Timeline.act(edit self, deed: Deed) {
     audit.closes_every_entry((old self).present().logbook, @present().logbook)
   }
 
-  claim if is_change and deed.is_edit() { @to_come.is_empty() }
+  claim if is_change and deed.is_edit() { @agenda.to_come.is_empty() }
 
   if not deed.changes(@shown()) { return }
   if @recording.is_looking_back() { @resume() }
-  if deed.is_edit() { @to_come.clear() }
-  @tour = none
+  @agenda.give_way_to(deed)
   spec resumed = @present().logbook
   @perform([deed])
 
@@ -243,15 +198,14 @@ pub fn Timeline.act(edit self, deed: Deed) {
 
 fn Timeline.resume(edit self) {
   at = @recording.shown_at()
-  @to_come = @recording.deeds_after(at).filter(later => later.deed is not :paint(_, _)) + @to_come
+  @agenda.put_back(@recording.deeds_after(at))
   @recording.resume()
-  @marks.retain(mark => mark.before < at)
-  @outcomes.retain(outcome => outcome.at <= at)
+  @stops.forget_after(at)
   @narration.forget_after(at)
 }
 
 pub fn Timeline.announcement(self) -> Text? {
-  next = try @to_come.first_where(later => later.deed.is_edit())
+  next = try @agenda.to_come.first_where(later => later.deed.is_edit())
   ticks = next.tick - @shown().network.now
   wait = if ticks < ticks_per_second { "less than a second" } else { seconds.in_words(ticks) }
   "{try next.deed.title()} comes in {wait}"
@@ -259,48 +213,37 @@ pub fn Timeline.announcement(self) -> Text? {
 
 // The deeds are done in one go, with no stop among them.
 fn Timeline.perform(edit self, deeds: [Deed]) {
-  (ways, marked) = (changes.ways_of(@present().network), @marks.size)
+  (ways, marked) = (changes.ways_of(@present().network), @stops.marks.size)
   for deed in deeds {
     if not deed.changes(@present()) { continue }
-    if deed.is_edit() { @marks.push(mark_for(deed, @recording)) }
+    if deed.is_edit() { @stops.add_mark(deed, @recording) }
     @recording.add(:deed(deed))
   }
 
-  if @marks.size > marked {
-    changed = changes.since(ways, @present().network)
-    @outcomes.push(Outcome { at: @recording.now(), changes: changed })
+  if @stops.marks.size > marked {
+    @stops.add_outcome(@recording.now(), changes.since(ways, @present().network))
   }
 
   @narrate()
-}
-
-fn mark_for(deed: Deed, recorded: Recording) -> Mark {
-  (before, cause) = (recorded.now(), deed.cause(recorded.present))
-  entry = if cause is some(logged) {
-    recorded.present.logbook.entry_begun_by(logged, before.tick)
-  } else {
-    none
-  }
-
-  Mark { before, deed, cause, entry }
 }
 
 // ## The tour
 
 pub fn Timeline.end_tour(edit self) {
-  @tour = none
+  @agenda.end_tour()
   @narrate()
 }
 
 pub fn Timeline.skip_lesson(edit self) {
-  edit playing = @tour else return
-  deeds = playing.skip(@recording.present.network.now)
+  if @agenda.tour is none { return }
   @return_to_present()
-  @perform(deeds)
+  @perform(@agenda.skip_lesson(@recording.present.network.now))
 }
 
 fn Timeline.narrate(edit self) {
-  caption =
-    @tour.map(playing => Caption { lesson: playing.number, text: playing.caption(@present()) })
+  caption = @agenda.tour.map(playing => {
+    Caption { lesson: playing.number, text: playing.caption(@present()) }
+  })
+
   @narration.say(@recording.now(), caption)
 }

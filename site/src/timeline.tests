@@ -25,7 +25,8 @@ test "the middle of a count is shown again, and playing on from it adds nothing 
 
   play_to(edit line, 75)
   expect account(line) == (726, 687, 16, 23) and figures(line.present()) == [(27, 2, 23)]
-  expect line.marks.map(mark => (mark.before.tick, mark.deed)) == [(tick_at(15), :cut(spit_bridge))]
+  expect line.stops.marks.map(mark => (mark.before.tick, mark.deed))
+    == [(tick_at(15), :cut(spit_bridge))]
 }
 
 test "a drag catches on a nearby second, but can reach any other tick and both ends" {
@@ -54,14 +55,14 @@ test "the tour goes as it would with no timeline, though it's looked back on and
     line.look_at(tick_at(8))
     while line.recording.is_looking_back() {
       tick = line.shown().network.now
-      has_edit = line.marks.any(mark => mark.before.tick == tick)
+      has_edit = line.stops.marks.any(mark => mark.before.tick == tick)
       expect line.caption()?.text == captions[tick - first_tick + if has_edit { 1 } else { 0 }]
       line.tick()
     }
   }
 
   expect look_alike(line.shown(), world) and line.shown().logbook == world.logbook
-  expect line.marks.size == 4
+  expect line.stops.marks.size == 4
 }
 
 test "Next acts from the present, and Explore leaves the past its captions" {
@@ -70,7 +71,7 @@ test "Next acts from the present, and Explore leaves the past its captions" {
   line.look_at(tick_at(2))
   line.skip_lesson()
   expect line.how_long_ago() is none and line.caption()?.lesson == 1
-  expect line.marks.last()?.before.tick == tick_at(10)
+  expect line.stops.marks.last()?.before.tick == tick_at(10)
 
   line.look_at(tick_at(2))
   line.end_tour()
@@ -144,11 +145,12 @@ test "steps stop on both sides of the tour's edits, and the tour goes as if it h
   expect stop_shown(stepped) == ("4.98", ["Dune: was 2 by Mill, now 4 by Marram"])
   expect stepped.caption()?.text == lessons.all[0].during
 
-  while stepped.tour?.number != 2 { stepped.step_forward() }
+  while stepped.agenda.tour?.number != 2 { stepped.step_forward() }
   stepped.tick()
   while played.shown().network.now < stepped.shown().network.now { played.tick() }
-  expect look_alike(stepped.shown(), played.shown()) and stepped.marks == played.marks
-  expect stepped.shown().logbook == played.shown().logbook and stepped.tour == played.tour
+  expect look_alike(stepped.shown(), played.shown()) and stepped.stops.marks == played.stops.marks
+  expect stepped.shown().logbook == played.shown().logbook
+    and stepped.agenda.tour == played.agenda.tour
 }
 
 // ## Changing the past
@@ -166,7 +168,7 @@ test "after painting in the past, a cut, a pouring and a mend all happen again" 
 
   line.look_at(tick_at(5))
   paint(edit line, spit, :split_horizon)
-  expect line.how_long_ago() is none and line.marks.is_empty()
+  expect line.how_long_ago() is none and line.stops.marks.is_empty()
   expect line.announcement() == "Cut Mill–Dune comes in 10 seconds"
   play_to(edit line, 16)
   expect line.announcement() == "Mend Mill–Dune comes in 44 seconds"
@@ -184,7 +186,7 @@ test "a cut in the past discards a later one, whose entry stays as interrupted" 
   line.look_at(tick_at(10))
   line.act(:cut(tripod_bridge))
   play_to(edit line, 70)
-  expect line.marks.map(mark => mark.deed) == [:cut(tripod_bridge)]
+  expect line.stops.marks.map(mark => mark.deed) == [:cut(tripod_bridge)]
   expect not line.shown().is_cut(spit_bridge) and account(line) == (681, 629, 19, 33)
   expect titles(line.present()) == ["Cut Mill–Dune (interrupted)", "Cut Well–Anvil"]
   expect figures(line.present()) == [(15, 2, 4), (27, 3, 33)]
@@ -196,7 +198,7 @@ test "a deed that changes nothing is only looking, and cancels nothing" {
   line.look_at(tick_at(2))
   idle: List<Deed> = [:paint(:dune, :wash), :move_lighthouse(:harbor), :mend(spit_bridge)]
   for deed in idle { line.act(deed) }
-  expect line.how_long_ago() == "6 seconds ago" and line.tour is not none
+  expect line.how_long_ago() == "6 seconds ago" and line.agenda.tour is not none
 
   line.act(:pour(:point))
   for deed in idle { line.act(deed) }
@@ -271,9 +273,9 @@ test "a cut at the very start is tried again from just before it, until it's fiv
   expect not line.shown().is_cut(spit_bridge)
   line.return_to_present()
   line.tick()
-  expect entries_to_try(line).is_empty() and line.marks.is_empty()
+  expect entries_to_try(line).is_empty() and line.stops.marks.is_empty()
   play_to(edit line, 360)
-  expect line.recording.start == tick_at(60) and line.outcomes.is_empty()
+  expect line.recording.start == tick_at(60) and line.stops.all().is_empty()
 }
 
 test "cuts that share an entry are tried again from the first, and ten seconds is just enough" {
@@ -282,7 +284,7 @@ test "cuts that share an entry are tried again from the first, and ten seconds i
   line.act(:cut(spit_bridge))
   for _ in 0..30 { line.tick() }
   line.act(:cut(tripod_bridge))
-  expect line.marks.map(mark => mark.entry) == [some(1), none]
+  expect line.stops.marks.map(mark => mark.entry) == [some(1), none]
   expect line.try_again(1) and line.shown().network.now == tick_at(0)
 }
 
@@ -321,7 +323,7 @@ test "however a lesson was reached, its cut is tried again in that lesson, time 
     }
 
     entry = play_to_next_entry(edit line)
-    number = line.tour?.number else panic("nothing has ended the tour")
+    number = line.agenda.tour?.number else panic("nothing has ended the tour")
     var retried = copy line
     _ = retried.try_again(entry)
     expect retried.caption()?.lesson == number

@@ -151,7 +151,7 @@ fn Diarist.compare(self, line: Timeline) {
   expect line.present().logbook == present.logbook
   expect (line.how_long_ago() is none) == (@open == @last())
   expect line.changes().map(change => change.place) == @changed_at(@open)
-  expect line.to_come.map(later => (later.tick, later.deed)) == @to_come
+  expect line.agenda.to_come.map(later => (later.tick, later.deed)) == @to_come
 }
 
 // A spell of play is within a few ticks, a second or six seconds.
@@ -200,6 +200,6 @@ test "whatever is done and whenever, the timeline agrees with a diary of every m
     line.ease()
     diary.compare(line)
     edits = diary.pages.filter_map(page => if page.follows_edit() { page.deed } else { none })
-    expect line.marks.map(mark => mark.deed) == edits
+    expect line.stops.marks.map(mark => mark.deed) == edits
   }
 }

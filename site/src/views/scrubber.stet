@@ -33,7 +33,7 @@ pub view Scrubber() {
   live now = session.timeline.present().network.now
   live shown = session.world.network.now
   live ago = session.timeline.how_long_ago()
-  live marks = session.timeline.marks
+  live marks = session.timeline.stops.marks
 
   <div class="timeline panel" class.past={@ago is not none} role="group" aria-label="Going back">
     <button

@@ -4,7 +4,7 @@ import ../session
 
 pub view Story() {
   live caption = session.timeline.caption()
-  live has_tour = session.timeline.tour is not none
+  live has_tour = session.timeline.agenda.tour is not none
   live seen = session.world.reading()
 
   <div class="story">
