@@ -154,7 +154,7 @@ test "a remedy that keeps its own junction right is named, for a cut and for a r
   play_to(edit line, 20)
   line.act(edit_made)
   play_to(edit line, 60)
-  expect line.try_again(1)
+  expect line.try_again(1) == :full
   paint(edit line, [place], Tool.from_name(remedy.name) else panic("each has a brush"))
   play_to(edit line, 60)
   expect figures(line.present()) == costs and remedies_named(line) == [[], [remedy]]

@@ -1,5 +1,6 @@
 // What a restart does on the whole chart, to the beliefs, the stops and the logbook.
 import ./chart { Link, Place }
+import ./notices
 import ./test_helpers/playing { account, distances, fresh, paint, play_to, step_on, stop_shown }
 import ./test_helpers/samples { figures, idle_link, spit, spit_bridge, testimony_of, titles }
 import ./world { World }
@@ -20,9 +21,9 @@ test "a restart starts a loop, which split horizon prevents when it's tried agai
   expect distances(line, spit) == [2, 3, 4, 5] and account(line) == (407, 387, 20, 0)
   expect titles(line.present()) == ["Restarted Dune"] and figures(line.present()) == [(5, 2, 0)]
 
-  expect line.try_again(1)
+  expect line.try_again(1) == :full
   paint(edit line, spit, :split_horizon)
-  expect line.announcement() == "Restart Dune comes in 10 seconds"
+  expect notices.announcement(line) == "Restart Dune comes in 10 seconds"
   play_to(edit line, 40)
   expect figures(line.present()) == [(5, 2, 0), (5, 0, 0)] and account(line) == (405, 385, 20, 0)
 }
@@ -104,11 +105,11 @@ test "a restart that a remedy has left with nothing to forget has no stop, mark 
   var line = fresh()
   play_to(edit line, 20)
   line.act(:restart(:harbor))
-  expect line.try_again(1)
+  expect line.try_again(1) == :full
   paint(edit line, [:mill, :market, :orchard], :split_horizon)
   play_to(edit line, 19)
-  expect line.announcement() == "Restart Harbor comes in 1 second"
-  expect step_on(edit line) == ("29.00", []) and line.announcement() is none
+  expect notices.announcement(line) == "Restart Harbor comes in 1 second"
+  expect step_on(edit line) == ("29.00", []) and notices.announcement(line) is none
   expect line.stops.marks.is_empty()
     and titles(line.present()) == ["Restarted Harbor (interrupted)"]
 }

@@ -140,7 +140,7 @@ fn begin_step() {
 pub fn try_again(entry: Int) {
   pause()
   leave_moment()
-  if not @timeline.try_again(entry) { @arrival = :rushed_retry }
+  if @timeline.try_again(entry) == :cut_short { @arrival = :rushed_retry }
 }
 
 pub fn return_to_present() {

@@ -7,16 +7,11 @@ import ./deed { Deed }
 import ./narration { Caption, Narration }
 import ./recording { Recording }
 import ./replaying { facts_of }
-import ./rules/announcement { Tick, ticks_per_second }
-import ./seconds
+import ./rules/announcement { Tick }
+import ./seeking { RunUp, longest_step }
 import ./stops { Stops }
 import ./tour { Tour }
 import ./world { World }
-
-const longest_step = 10 * ticks_per_second
-
-// Try again leaves this long for a remedy to take hold.
-pub const run_up = 10 * ticks_per_second
 
 // The agenda is the present's, whichever moment is shown.
 pub type Timeline {
@@ -52,37 +47,24 @@ pub fn Timeline.caption(self) -> Caption? { @narration.at(@recording.shown_at())
 
 // ## Looking back
 
-// A tick beyond either end of the timeline stands for that end.
 pub fn Timeline.look_at(edit self, tick: Tick) {
-  @recording.look_at(@recording.end_of(tick.clamp(@recording.start, @present().network.now)))
+  @recording.look_at(seeking.at_tick(@recording, tick))
+}
+
+pub fn Timeline.drag_to(edit self, tick: Tick) {
+  @recording.look_at(seeking.drag(@recording, tick))
 }
 
 pub fn Timeline.return_to_present(edit self) { @recording.look_at(@recording.now()) }
 
-// A pointer can't pick out one tick, so a drag catches on a whole second that's within a
-// two-hundredth of the timeline's length. Its two ends can always be reached.
-pub fn Timeline.drag_to(edit self, tick: Tick) {
-  (start, now) = (@recording.start, @present().network.now)
-  second = seconds.nearest(tick) * ticks_per_second
-  is_near = (second - tick).abs() * 200 <= now - start
-  @look_at(if is_near and start < tick < now { second } else { tick })
-}
-
-pub fn Timeline.how_long_ago(self) -> Text? {
-  if not @recording.is_looking_back() { return none }
-  ticks = @present().network.now - @shown().network.now
-  if ticks < ticks_per_second { "Less than a second ago" } else { "{seconds.in_words(ticks)} ago" }
-}
-
 pub fn Timeline.can_try_again(self, entry: Int) -> Bool { @stops.before_entry(entry) is not none }
 
-// Looks back to before an entry's first edit. Returns false if the timeline is too short for the
-// whole run-up.
-pub fn Timeline.try_again(edit self, entry: Int) -> Bool {
-  before = @stops.before_entry(entry) else panic("the entry has no such button")
-  wanted = before.tick - run_up
-  @recording.look_at(min(@recording.end_of(max(wanted, @recording.start)), before))
-  wanted >= @recording.start
+// Looks back to before an entry's first edit.
+pub fn Timeline.try_again(edit self, entry: Int) -> RunUp {
+  before_edit = @stops.before_entry(entry) else panic("the entry has no such button")
+  (moment, run_up) = seeking.retry(@recording, before_edit)
+  @recording.look_at(moment)
+  run_up
 }
 
 // ## Stepping
@@ -98,22 +80,14 @@ pub fn Timeline.can_step_back(self) -> Bool {
 pub fn Timeline.step_back(edit self) {
   claim @recording.shown_at().tick >= max(old @recording.shown_at().tick - 600, @recording.start)
 
-  if not @can_step_back() { return }
-  from = @recording.shown_at()
-  limit = max(from.tick - longest_step, @recording.start)
-  nearest = @stops.all().filter(stop => stop < from and stop.tick >= limit).max()
-  @recording.look_at(nearest else @recording.end_of(limit))
+  if @can_step_back() { @recording.look_at(seeking.step_back(@recording, @stops)) }
 }
 
-// A step through the past ends at the present, since going farther could change the logbook.
 pub fn Timeline.step_forward(edit self) {
   claim if old @recording.is_looking_back() { identical(@present(), (old self).present()) }
 
   if not @recording.is_looking_back() { return @run_to_stop() }
-  from = @recording.shown_at()
-  limit = min(from.tick + longest_step, @present().network.now)
-  nearest = @stops.all().filter(stop => stop > from and stop.tick <= limit).min()
-  @recording.look_at(nearest else @recording.end_of(limit))
+  @recording.look_at(seeking.step_forward(@recording, @stops))
 }
 
 fn Timeline.run_to_stop(edit self) {
@@ -202,13 +176,6 @@ fn Timeline.resume(edit self) {
   @recording.resume()
   @stops.forget_after(at)
   @narration.forget_after(at)
-}
-
-pub fn Timeline.announcement(self) -> Text? {
-  next = try @agenda.to_come.first_where(later => later.deed.is_edit())
-  ticks = next.tick - @shown().network.now
-  wait = if ticks < ticks_per_second { "less than a second" } else { seconds.in_words(ticks) }
-  "{try next.deed.title()} comes in {wait}"
 }
 
 // The deeds are done in one go, with no stop among them.

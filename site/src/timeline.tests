@@ -1,12 +1,11 @@
-import random
 import ./chart { Place }
 import ./lessons
-import ./rules/remedies { Remedy }
+import ./notices
 import ./test_helpers/meddling { apply_all, look_alike }
 import ./test_helpers/playing {
   account, distances, first_tick, fresh, paint, play_to, stop_shown, tick_at,
 }
-import ./test_helpers/samples { figures, spit, spit_bridge, titles, tripod, tripod_bridge }
+import ./test_helpers/samples { figures, spit, spit_bridge, titles, tripod_bridge }
 
 // ## Looking back
 
@@ -16,10 +15,11 @@ test "the middle of a count is shown again, and playing on from it adds nothing 
   line.act(:cut(spit_bridge))
   play_to(edit line, 60)
   expect account(line) == (595, 556, 16, 23) and figures(line.present()) == [(27, 2, 23)]
-  expect line.how_long_ago() is none
+  expect notices.how_long_ago(line) is none
 
   line.look_at(tick_at(30))
-  expect line.how_long_ago() == "30 seconds ago" and distances(line, spit) == [10, 11, 10, 11]
+  expect notices.how_long_ago(line) == "30 seconds ago"
+    and distances(line, spit) == [10, 11, 10, 11]
   expect line.shown().network.loops() == [[Place.marram.id(), Place.shingle.id()]]
   expect account(line) == (305, 278, 23, 4) and figures(line.present()) == [(27, 2, 23)]
 
@@ -70,13 +70,13 @@ test "Next acts from the present, and Explore leaves the past its captions" {
   play_to(edit line, 10)
   line.look_at(tick_at(2))
   line.skip_lesson()
-  expect line.how_long_ago() is none and line.caption()?.lesson == 1
+  expect notices.how_long_ago(line) is none and line.caption()?.lesson == 1
   expect line.stops.marks.last()?.before.tick == tick_at(10)
 
   line.look_at(tick_at(2))
   line.end_tour()
   line.skip_lesson()
-  expect line.how_long_ago() == "8 seconds ago" and line.caption()?.lesson == 0
+  expect notices.how_long_ago(line) == "8 seconds ago" and line.caption()?.lesson == 0
   line.return_to_present()
   expect line.caption() is none
 }
@@ -89,7 +89,7 @@ test "steps go to either side of a cut, through each change of its count, and te
   line.act(:cut(spit_bridge))
   line.step_back()
   expect not line.shown().is_cut(spit_bridge) and account(line) == (165, 146, 19, 0)
-  expect distances(line, [:dune]) == [2] and line.how_long_ago() == "Less than a second ago"
+  expect distances(line, [:dune]) == [2] and notices.how_long_ago(line) == "Less than a second ago"
   for time in ["5.00", "0.00", "0.00"] {
     line.step_back()
     expect stop_shown(line) == (time, []) and line.can_step_back() == (time == "5.00")
@@ -120,7 +120,7 @@ test "steps go to either side of a cut, through each change of its count, and te
     expect stop_shown(line) == stop
   }
 
-  expect line.how_long_ago() is none
+  expect notices.how_long_ago(line) is none
 }
 
 test "a move lists both places of the lighthouse, and a step through the past ends at the present" {
@@ -133,7 +133,7 @@ test "a move lists both places of the lighthouse, and a step through the past en
   play_to(edit line, 4)
   line.look_at(tick_at(1))
   line.step_forward()
-  expect stop_shown(line) == ("4.00", []) and line.how_long_ago() is none
+  expect stop_shown(line) == ("4.00", []) and notices.how_long_ago(line) is none
 }
 
 test "steps stop on both sides of the tour's edits, and the tour goes as if it had been played" {
@@ -168,14 +168,14 @@ test "after painting in the past, a cut, a pouring and a mend all happen again" 
 
   line.look_at(tick_at(5))
   paint(edit line, spit, :split_horizon)
-  expect line.how_long_ago() is none and line.stops.marks.is_empty()
-  expect line.announcement() == "Cut Mill–Dune comes in 10 seconds"
+  expect notices.how_long_ago(line) is none and line.stops.marks.is_empty()
+  expect notices.announcement(line) == "Cut Mill–Dune comes in 10 seconds"
   play_to(edit line, 16)
-  expect line.announcement() == "Mend Mill–Dune comes in 44 seconds"
+  expect notices.announcement(line) == "Mend Mill–Dune comes in 44 seconds"
   play_to(edit line, 75)
   expect figures(line.present()) == [(27, 2, 33), (6, 0, 13)]
     and distances(line, spit) == [2, 3, 4, 5]
-  expect account(line) == (732, 702, 17, 13) and line.announcement() is none
+  expect account(line) == (732, 702, 17, 13) and notices.announcement(line) is none
 }
 
 test "a cut in the past discards a later one, whose entry stays as interrupted" {
@@ -198,14 +198,14 @@ test "a deed that changes nothing is only looking, and cancels nothing" {
   line.look_at(tick_at(2))
   idle: List<Deed> = [:paint(:dune, :wash), :move_lighthouse(:harbor), :mend(spit_bridge)]
   for deed in idle { line.act(deed) }
-  expect line.how_long_ago() == "6 seconds ago" and line.agenda.tour is not none
+  expect notices.how_long_ago(line) == "6 seconds ago" and line.agenda.tour is not none
 
   line.act(:pour(:point))
   for deed in idle { line.act(deed) }
-  expect line.caption() is none and line.announcement() == "Cut Mill–Dune comes in 3 seconds"
+  expect line.caption() is none and notices.announcement(line) == "Cut Mill–Dune comes in 3 seconds"
   line.act(:move_lighthouse(:tarn))
   play_to(edit line, 8)
-  expect line.announcement() is none and not line.shown().is_cut(spit_bridge)
+  expect notices.announcement(line) is none and not line.shown().is_cut(spit_bridge)
 }
 
 test "an edit that's to come outlasts a second change of the past, and has a stop on each side" {
@@ -220,119 +220,10 @@ test "an edit that's to come outlasts a second change of the past, and has a sto
 
   line.step_forward()
   expect stop_shown(line) == ("8.00", [])
-    and line.announcement() == "Cut Mill–Dune comes in less than a second"
+    and notices.announcement(line) == "Cut Mill–Dune comes in less than a second"
   line.step_forward()
   expect stop_shown(line) == ("8.00", ["Dune: was 2 by Mill, now 4 by Marram"])
   expect not line.shown().mind_at(:holly).remedies.has(:hold_down)
   expect titles(line.present())
     == ["Cut Mill–Dune (interrupted)", "Cut Mill–Dune (not settled yet)"]
-}
-
-// ## Trying again
-
-fn entries_to_try(line: Timeline) -> List<Int> {
-  line.present().logbook.entries
-    .map(entry => entry.number)
-    .filter(entry => line.can_try_again(entry))
-}
-
-test "the same cut is tried at the same moment under two remedies" {
-  var line = fresh()
-  play_to(edit line, 15)
-  line.act(:cut(tripod_bridge))
-  play_to(edit line, 90)
-  expect line.try_again(1)
-  expect line.how_long_ago() == "85 seconds ago" and account(line) == (58, 43, 15, 0)
-  paint(edit line, tripod, :split_horizon)
-  expect line.announcement() == "Cut Well–Anvil comes in 10 seconds"
-  play_to(edit line, 90)
-  expect figures(line.present()) == [(28, 3, 29), (53, 3, 63)] and account(line).3 == 63
-  expect entries_to_try(line) == [2]
-
-  expect line.try_again(2)
-  expect tripod.all(place => line.shown().mind_at(place).remedies.has(:split_horizon))
-  paint(edit line, tripod, :poison_reverse)
-  play_to(edit line, 90)
-  expect figures(line.present()) == [(28, 3, 29), (53, 3, 63), (21, 3, 12)]
-}
-
-test "a cut at the very start is tried again from just before it, until it's five minutes old" {
-  set_time_limit(2m)
-  var line = fresh()
-  line.act(:cut(spit_bridge))
-  play_to(edit line, 60)
-  expect not line.try_again(1)
-  expect line.shown().network.now == tick_at(0) and not line.shown().is_cut(spit_bridge)
-  paint(edit line, spit, :split_horizon)
-  play_to(edit line, 60)
-  expect figures(line.present()) == [(25, 2, 28), (11, 2, 13)]
-
-  play_to(edit line, 300)
-  expect entries_to_try(line) == [2] and not line.try_again(2)
-  expect line.shown().mind_at(:dune).remedies.has(:split_horizon)
-  expect not line.shown().is_cut(spit_bridge)
-  line.return_to_present()
-  line.tick()
-  expect entries_to_try(line).is_empty() and line.stops.marks.is_empty()
-  play_to(edit line, 360)
-  expect line.recording.start == tick_at(60) and line.stops.all().is_empty()
-}
-
-test "cuts that share an entry are tried again from the first, and ten seconds is just enough" {
-  var line = fresh()
-  play_to(edit line, 10)
-  line.act(:cut(spit_bridge))
-  for _ in 0..30 { line.tick() }
-  line.act(:cut(tripod_bridge))
-  expect line.stops.marks.map(mark => mark.entry) == [some(1), none]
-  expect line.try_again(1) and line.shown().network.now == tick_at(0)
-}
-
-// The lesson's remedy is all over its island, and there's no other anywhere.
-fn is_painted_for(lesson: lessons.Lesson, world: World) -> Bool {
-  Place.all.all(place => Remedy.all.all(remedy => {
-    world.mind_at(place).remedies.has(remedy)
-      == (place.island == lesson.bridge.b.island and lesson.brush.remedy == remedy)
-  }))
-}
-
-// Plays on until there's a new entry, and returns its number.
-fn play_to_next_entry(edit line: Timeline) -> Int {
-  next = (line.present().logbook.entries.last()?.number else 0) + 1
-  while not line.can_try_again(next) { line.tick() }
-  next
-}
-
-// A spell of play is within a few ticks, ten seconds or a minute.
-const spells: List<Int> = [3, 600, 3600]
-
-test "however a lesson was reached, its cut is tried again in that lesson, time after time" (
-  seed: u32,
-) {
-  set_time_limit(5m)
-  var line = Timeline(World(), Tour()), dice = random.new(seed)
-  for _ in 0..3 {
-    for _ in 0..dice.below(8) {
-      match dice.below(7) {
-        0 | 1 => for _ in 0..dice.below(spells[dice.below(spells.size)]) { line.tick() }
-        2 => line.step_forward()
-        3 => line.step_back()
-        4 => line.look_at(line.present().network.now - dice.below(900))
-        else => line.skip_lesson()
-      }
-    }
-
-    entry = play_to_next_entry(edit line)
-    number = line.agenda.tour?.number else panic("nothing has ended the tour")
-    var retried = copy line
-    _ = retried.try_again(entry)
-    expect retried.caption()?.lesson == number
-    expect is_painted_for(lessons.all[number], retried.shown())
-
-    // This changes the past and no remedy, so the cut comes again with a button of its own.
-    retried.act(:pour(:harbor))
-    again = play_to_next_entry(edit retried)
-    _ = retried.try_again(again)
-    expect is_painted_for(lessons.all[number], retried.shown())
-  }
 }

@@ -4,7 +4,7 @@ import ./deed { Deed }
 import ./lessons { Lesson }
 import ./rules/announcement { Tick, ticks_per_second }
 import ./rules/survey
-import ./timeline { run_up }
+import ./seeking { run_up }
 import ./world { World, head_start }
 
 pub type Phase = before | during | after

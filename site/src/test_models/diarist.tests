@@ -2,6 +2,8 @@
 import random
 import ../chart { Place }
 import ../deed { Deed }
+import ../notices
+import ../seeking { RunUp }
 import ../test_helpers/meddling { any_deed, look_alike }
 import ../timeline { Timeline }
 import ../world { World }
@@ -138,18 +140,18 @@ fn Diarist.beginning_of(self, entry: Int) -> Int? {
   if page.follows_edit() and book.entries.last()?.era == book.era { at } else { none }
 }
 
-fn Diarist.try_again(edit self, beginning: Int) -> Bool {
+fn Diarist.try_again(edit self, beginning: Int) -> RunUp {
   wanted = @pages[beginning].tick() - 600
   @drag_to(max(wanted, @pages[0].tick()))
   @open = min(@open, beginning - 1)
-  wanted >= @pages[0].tick()
+  if wanted >= @pages[0].tick() { :full } else { :cut_short }
 }
 
 fn Diarist.compare(self, line: Timeline) {
   (shown, present) = (@pages[@open].world, @pages[@last()].world)
   expect look_alike(line.shown(), shown) and look_alike(line.present(), present)
   expect line.present().logbook == present.logbook
-  expect (line.how_long_ago() is none) == (@open == @last())
+  expect (notices.how_long_ago(line) is none) == (@open == @last())
   expect line.changes().map(change => change.place) == @changed_at(@open)
   expect line.agenda.to_come.map(later => (later.tick, later.deed)) == @to_come
 }

@@ -1,5 +1,6 @@
 // Why a link was refused, or else what the timeline has to say. It takes the place of the tool's
 // hint, so it covers no junction.
+import ../notices
 import ../session
 
 pub view Notices() {
@@ -16,7 +17,7 @@ pub view Notices() {
         }
       }
     </div>
-    if session.refusal is none and session.timeline.announcement() is some(announcement) {
+    if session.refusal is none and notices.announcement(session.timeline) is some(announcement) {
       <p class="announcement">{announcement}</p>
     }
   </div>

@@ -1,5 +1,6 @@
 // The timeline, with a mark for each edit, and the buttons that move along it.
 import icons { Icon }
+import ../notices
 import ../rules/announcement { Tick, ticks_per_second }
 import ../session
 import ../world { head_start }
@@ -32,7 +33,7 @@ pub view Scrubber() {
   live start = session.timeline.recording.start
   live now = session.timeline.present().network.now
   live shown = session.world.network.now
-  live ago = session.timeline.how_long_ago()
+  live ago = notices.how_long_ago(session.timeline)
   live marks = session.timeline.stops.marks
 
   <div class="timeline panel" class.past={@ago is not none} role="group" aria-label="Going back">
