@@ -75,6 +75,10 @@ pub fn Link.title(self) -> Text { "{@a.title}–{@b.title}" }
 pub fn Link.is_bridge(self) -> Bool { @a.island != @b.island }
 pub fn Link.middle(self) -> Vec2 { @a.at().mix(@b.at(), 0.5) }
 
+pub fn Link.distance_from(self, at: Vec2) -> F32 {
+  geometry.distance_to_segment(at, @a.at(), @b.at())
+}
+
 // A new link may not be so long, or pass so near a third junction, that it's hard to follow.
 pub const longest_link: F32 = 60
 pub const least_clearance: F32 = 3.5
@@ -82,17 +86,9 @@ pub const least_clearance: F32 = 3.5
 pub type Obstacle = too_far | too_near(Place)
 
 pub fn Link.obstacle(self) -> Obstacle? {
-  (from, to) = (@a.at(), @b.at())
-  if (to - from).length() > longest_link { return :too_far }
-  var nearest: Obstacle? = none, least = least_clearance
-  for place in Place.all {
-    distance = geometry.distance_to_segment(place.at(), from, to)
-    if place != @a and place != @b and distance < least {
-      (nearest, least) = (:too_near(place), distance)
-    }
-  }
-
-  nearest
+  if (@b.at() - @a.at()).length() > longest_link { return :too_far }
+  others = Place.all.filter(place => place != @a and place != @b)
+  :too_near(try geometry.nearest(others, least_clearance, place => @distance_from(place.at())))
 }
 
 pub fn Link.is_buildable(self) -> Bool { @a != @b and @obstacle() is none }

@@ -11,25 +11,29 @@ const tap_wobble: F32 = 8
 
 // A finger that stays this many milliseconds is asking for a card, and gets the nearest junction's
 // within this many CSS pixels.
-const holding_time = 500.0
-const holding_reach: F32 = 24
+const long_press_time = 500.0
+const long_press_reach: F32 = 24
 
 // How near a link has to be for a tap to find it.
 const link_reach: F32 = 3.5
 
-const junction_reach: F32 = 6
+// How near a junction has to be for a tool to pick it, and for its card to open.
+const picking_reach: F32 = 6
 const inspecting_reach: F32 = 3
 pub const brush_radius: F32 = 9
 
-// A held junction is given a parcel once in this many ticks.
+// A junction that's pressed with Parcels is given one once in this many ticks.
 const pouring_time = 5
 
 // A press is a drag once the pointer has moved away from where it went down. Until then it's a tap,
-// or a finger's hold, which may have found a junction.
-type Stroke = tap | hold(Place?) | drag
+// or a finger's long press, which may have found a junction.
+type Stroke = tap | long_press(Place?) | drag
 
 // Only a finger has a `touched_at`, which is in the browser's milliseconds.
 data Press { from: Vec2, touched_at: F64?, stroke: Stroke = :tap }
+
+// Letting go may ask for a deed, or say why no link was built.
+pub type Release = deed(Deed) | refusal(Text)
 
 pub type Hand { pub tool: Tool = :cut, pub readonly at: Vec2? = none, press: Press? = none }
 
@@ -63,25 +67,38 @@ pub fn Hand.move(edit self, world: World, to: Vec2, scale: F32) -> List<Deed> {
 pub fn Hand.linger(edit self, now: F64, scale: F32) {
   edit press = @press else return
   touched_at = press.touched_at else return
-  if press.stroke == :tap and now - touched_at >= holding_time {
-    press.stroke = :hold(place_near(@at else press.from, reach: holding_reach / scale))
+  if press.stroke == :tap and now - touched_at >= long_press_time {
+    press.stroke = :long_press(place_near(@at else press.from, reach: long_press_reach / scale))
   }
 }
 
-pub fn Hand.is_holding(self) -> Bool { @press?.stroke is some(:hold(_)) }
+pub fn Hand.is_long_press(self) -> Bool { @press?.stroke is some(:long_press(_)) }
 
-pub fn Hand.lift(edit self, world: World) -> List<Deed> {
+pub fn Hand.lift(edit self, world: World) -> Release? {
   drawn = @new_link()
-  press = @press.take() else return []
-  if drawn is some(link) { return [deed.joining(link, world)] }
+  press = @press.take() else return none
+  if drawn is some(link) {
+    joining = deed.joining(link, world)
+    return if joining.changes(world) { :deed(joining) } else { :refusal(try why_not(link, world)) }
+  }
 
-  if @tool != :cut or press.stroke != :tap { return [] }
-  link = link_near(world, press.from) else return []
-  if world.is_cut(link) { [:mend(link)] } else { [:cut(link)] }
+  if @tool != :cut or press.stroke != :tap { return none }
+  link = try link_near(world, press.from)
+  :deed(if world.is_cut(link) { :mend(link) } else { :cut(link) })
+}
+
+// There's no reason to give for a drag that ends where it began.
+fn why_not(link: Link, world: World) -> Text? {
+  ends = "{link.a.title} and {link.b.title}"
+  if world.has_link(link) { return "{ends} are already linked." }
+  match try link.obstacle() {
+    :too_far => "{ends} are too far apart to link."
+    :too_near(place) => "That link would pass too near {place.title}."
+  }
 }
 
 // Call this at each tick.
-pub fn Hand.hold(self, world: World) -> List<Deed> {
+pub fn Hand.keep_pouring(self, world: World) -> List<Deed> {
   if @tool != :parcels or @press is none or world.network.now % pouring_time != 0 { return [] }
   if @at is some(at) and place_near(at) is some(place) { [:pour(place)] } else { [] }
 }
@@ -90,7 +107,7 @@ pub fn Hand.hold(self, world: World) -> List<Deed> {
 pub fn Hand.inspected(self) -> Place? {
   if @press is some(press) {
     if @tool != :cut or press.stroke == :drag { return none }
-    if press.stroke is :hold(some(place)) { return place }
+    if press.stroke is :long_press(some(place)) { return place }
   }
 
   place_near(try @at, reach: inspecting_reach)
@@ -102,18 +119,6 @@ pub fn Hand.anchor(self) -> Place? {
 }
 
 pub fn Hand.new_link(self) -> Link? { Link { a: try @anchor(), b: try place_near(try @at) } }
-
-// Why letting go now wouldn't build the link that's being drawn, or mend it.
-pub fn Hand.refusal(self, world: World) -> Text? {
-  link = try @new_link()
-  if deed.joining(link, world).changes(world) { return none }
-  ends = "{link.a.title} and {link.b.title}"
-  if world.has_link(link) { return "{ends} are already linked." }
-  match try link.obstacle() {
-    :too_far => "{ends} are too far apart to link."
-    :too_near(place) => "That link would pass too near {place.title}."
-  }
-}
 
 pub fn Hand.drop_stroke(edit self) { @press = none }
 pub fn Hand.leave(edit self) { (@at, @press) = (none, none) }
@@ -131,21 +136,9 @@ fn links_across(world: World, from: Vec2, to: Vec2) -> List<Link> {
 // On a junction, it would be anyone's guess which of its links was meant.
 pub fn link_near(world: World, at: Vec2) -> Link? {
   if place_near(at, reach: inspecting_reach) is not none { return none }
-  var nearest: Link? = none, least = link_reach
-  for link in world.links() {
-    distance = geometry.distance_to_segment(at, link.a.at(), link.b.at())
-    if distance < least { (nearest, least) = (link, distance) }
-  }
-
-  nearest
+  geometry.nearest(world.links(), link_reach, link => link.distance_from(at))
 }
 
-pub fn place_near(at: Vec2, reach: F32 = junction_reach) -> Place? {
-  var nearest: Place? = none, least = reach
-  for place in Place.all {
-    distance = (place.at() - at).length()
-    if distance < least { (nearest, least) = (place, distance) }
-  }
-
-  nearest
+pub fn place_near(at: Vec2, reach: F32 = picking_reach) -> Place? {
+  geometry.nearest(Place.all, reach, place => (place.at() - at).length())
 }

@@ -7,13 +7,17 @@ import ./test_models/surveyor { reason_against }
 // As in a laptop's window.
 const scale: F32 = 5
 
+fn lift(edit hand: Hand, edit world: World) {
+  if hand.lift(world) is some(:deed(asked)) { world.apply(asked) }
+}
+
 fn drag(edit hand: Hand, edit world: World, from: Vec2, to: Vec2) {
   apply_all(hand.put_down(from), edit world)
   for step in 1..=10 {
     apply_all(hand.move(world, from.mix(to, F32(step) / 10), scale), edit world)
   }
 
-  apply_all(hand.lift(world), edit world)
+  lift(edit hand, edit world)
 }
 
 fn cut_links(world: World) -> List<Link> { world.links().filter(link => world.is_cut(link)) }
@@ -104,9 +108,12 @@ test "every pair gets the surveyor's reason, and is built or mended just when th
     for b in Place.all {
       _ = hand.put_down(a.at())
       _ = hand.move(world, b.at(), 5)
-      reason = hand.refusal(world)
-      expect reason == reason_against(Link { a, b }, whole)
-      expect hand.lift(world).any(deed => deed.changes(world)) == (a != b and reason is none)
+      reason = reason_against(Link { a, b }, whole)
+      match hand.lift(world) {
+        some(:refusal(given)) => expect reason == given
+        some(:deed(asked)) => expect reason is none and a != b and asked.changes(world)
+        none => expect reason is none and a == b
+      }
     }
   }
 }
@@ -124,8 +131,8 @@ test "parcels pour for as long as a junction is held" {
   apply_all(hand.put_down(Place.tarn.at()), edit world)
   var untouched = World()
   for tick in 0..100 {
-    if tick == 50 { apply_all(hand.lift(world), edit world) }
-    apply_all(hand.hold(world), edit world)
+    if tick == 50 { lift(edit hand, edit world) }
+    apply_all(hand.keep_pouring(world), edit world)
     world.step()
     untouched.step()
   }
@@ -138,10 +145,10 @@ test "a junction that's held with Restart restarts once, as it's touched, and th
   expect hand.put_down(Place.tarn.at()) == [:restart(:tarn)]
   for _ in 0..10 {
     world.step()
-    expect hand.hold(world).is_empty()
+    expect hand.keep_pouring(world).is_empty()
   }
 
-  expect hand.move(world, Place.cairn.at(), scale).is_empty() and hand.lift(world).is_empty()
+  expect hand.move(world, Place.cairn.at(), scale).is_empty() and hand.lift(world) is none
   expect hand.put_down(vec2(10, 90)).is_empty()
 }
 

@@ -42,8 +42,8 @@ pub var crosshair_at = crosshair.start
 pub var is_aiming = false
 
 // What has the hand pressed down.
-type Holder = pointer(Int) | keyboard
-var holder: Holder? = none
+type Device = pointer(Int) | keyboard
+var pressed_by: Device? = none
 
 // The part of a tick that has passed and hasn't been played yet.
 var unspent_ticks = 0.25
@@ -97,7 +97,7 @@ pub fn pass_time(seconds: F64) {
 
 fn tick() {
   @arrival = none
-  act(@hand.hold(@timeline.shown()))
+  act(@hand.keep_pouring(@timeline.shown()))
   @timeline.tick()
 }
 
@@ -185,33 +185,39 @@ pub fn leave(event: PointerEvent) {
 
 // A second finger is ignored, or the jump from one to the other would count as a slash. So is the
 // mouse during a stroke of the keyboard's.
-fn is_stray(event: PointerEvent) -> Bool { @holder is some(held) and held != :pointer(event.id) }
+fn is_stray(event: PointerEvent) -> Bool {
+  @pressed_by is some(device) and device != :pointer(event.id)
+}
 
 // The viewer takes over from the tour by touching the chart. In the past, it takes a change.
-fn put_down(by: Holder, at: Vec2, touched_at: F64? = none) {
+fn put_down(device: Device, at: Vec2, touched_at: F64? = none) {
   if not @timeline.recording.is_looking_back() { end_tour() }
-  (@holder, @refusal) = (by, none)
+  (@pressed_by, @refusal) = (device, none)
   act(@hand.put_down(at, touched_at))
 }
 
 fn let_go() {
-  if @holder is none { return }
-  (@holder, @refusal) = (none, @hand.refusal(@world))
-  act(@hand.lift(@world))
+  if @pressed_by is none { return }
+  @pressed_by = none
+  release = @hand.lift(@world) else return
+  match release {
+    :deed(asked) => act([asked])
+    :refusal(reason) => @refusal = reason
+  }
 }
 
 fn withdraw() {
-  (@holder, @is_aiming) = (none, false)
+  (@pressed_by, @is_aiming) = (none, false)
   @hand.leave()
 }
 
 // ## The keyboard, while the chart has the focus
 
 pub fn key_down(event: KeyEvent) {
-  if event.ctrl or event.alt or event.meta or @holder is some(:pointer(_)) { return }
+  if event.ctrl or event.alt or event.meta or @pressed_by is some(:pointer(_)) { return }
   if crosshair.moved(@crosshair_at, event.key, event.shift, @stage) is some(to) {
     aim(to)
-  } else if crosshair.is_button(event.key) and not event.repeat and @holder is none {
+  } else if crosshair.is_button(event.key) and not event.repeat and @pressed_by is none {
     aim(@crosshair_at)
     put_down(:keyboard, @crosshair_at)
   }
@@ -219,8 +225,8 @@ pub fn key_down(event: KeyEvent) {
 
 // A click focuses the chart too, so the crosshair appears when Tab is let go here.
 pub fn key_up(event: KeyEvent) {
-  if event.key == "Tab" and @holder is none { aim(@crosshair_at) }
-  if crosshair.is_button(event.key) and @holder == some(:keyboard) { let_go() }
+  if event.key == "Tab" and @pressed_by is none { aim(@crosshair_at) }
+  if crosshair.is_button(event.key) and @pressed_by == some(:keyboard) { let_go() }
 }
 
 // A key that's let go anywhere else is never reported.

@@ -35,7 +35,7 @@ fn target(world: World, pointer: Hand) -> (Vec2, Vec2, F32)? {
   at = try pointer.at
   if pointer.tool.is_brush() { return (at, at, brush_radius) }
   if pointer.tool == :cut {
-    if pointer.is_holding() { return none }
+    if pointer.is_long_press() { return none }
     link = try hand.link_near(world, at)
     return (link.a.at(), link.b.at(), 1.2)
   }
