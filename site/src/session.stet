@@ -4,6 +4,7 @@ import ./changes { Change }
 import ./crosshair
 import ./deed { Deed }
 import ./hand { Hand }
+import ./notices { Arrival, Board }
 import ./rules/announcement { Tick, ticks_per_second }
 import ./stage { Stage }
 import ./timeline { Timeline }
@@ -28,14 +29,8 @@ pub var stage = Stage(vec2(960, 600))
 pub var speed = Speed.normal
 pub var is_paused = false
 
-// How the viewer came to the tick that's shown, if that calls for a notice.
-type Arrival = step | rushed_retry
-var arrival: Arrival? = none
-pub live changes: List<Change> = if @arrival == :step { @timeline.changes() } else { [] }
-pub live is_rushed = @arrival == :rushed_retry
-
-// Why the last stroke built no link, until the viewer does something else.
-pub var refusal: Text? = none
+pub var board = Board()
+pub live changes: List<Change> = @board.changes(@timeline)
 
 // The crosshair is only shown while it's what moves the hand.
 pub var crosshair_at = crosshair.start
@@ -56,8 +51,8 @@ pub fn resize(window: Vec2) {
 pub fn start_over() { begin_chart(none) }
 
 fn begin_chart(take guide: Tour?) {
-  (@timeline, @arrival) = (Timeline(@timeline.present().started_over(), guide), none)
-  @refusal = none
+  @timeline = Timeline(@timeline.present().started_over(), guide)
+  @board.note(:new_chart)
 }
 
 fn act(deeds: [Deed]) {
@@ -96,7 +91,7 @@ pub fn pass_time(seconds: F64) {
 }
 
 fn tick() {
-  @arrival = none
+  @board.note(:tick)
   act(@hand.keep_pouring(@timeline.shown()))
   @timeline.tick()
 }
@@ -104,9 +99,9 @@ fn tick() {
 // ## Going back
 
 // A stroke that went on at another moment would change the past by accident.
-fn leave_moment() {
+fn leave_moment(arrival: Arrival = :plain) {
   @hand.drop_stroke()
-  (@arrival, @refusal) = (none, none)
+  @board.note(:jump(arrival))
 }
 
 pub fn drag_to(tick: Tick) {
@@ -122,25 +117,21 @@ pub fn look_by(ticks: Int) {
 }
 
 pub fn step_back() {
-  begin_step()
+  pause()
+  leave_moment(arrival: :step)
   @timeline.step_back()
 }
 
 pub fn step_forward() {
-  begin_step()
-  @timeline.step_forward()
-}
-
-fn begin_step() {
   pause()
-  leave_moment()
-  @arrival = :step
+  leave_moment(arrival: :step)
+  @timeline.step_forward()
 }
 
 pub fn try_again(entry: Int) {
   pause()
-  leave_moment()
-  if @timeline.try_again(entry) == :cut_short { @arrival = :rushed_retry }
+  run_up = @timeline.try_again(entry)
+  leave_moment(arrival: if run_up == :full { :plain } else { :rushed_retry })
 }
 
 pub fn return_to_present() {
@@ -152,7 +143,10 @@ pub fn return_to_present() {
 
 fn on_chart(event: PointerEvent) -> Vec2 { @stage.to_chart(vec2(F32(event.x), F32(event.y))) }
 
-pub fn choose(tool: Tool) { (@hand.tool, @refusal) = (tool, none) }
+pub fn choose(tool: Tool) {
+  @hand.tool = tool
+  @board.note(:new_tool)
+}
 
 pub fn press(event: PointerEvent) {
   if event.button != 0 or is_stray(event) { return }
@@ -192,7 +186,8 @@ fn is_stray(event: PointerEvent) -> Bool {
 // The viewer takes over from the tour by touching the chart. In the past, it takes a change.
 fn put_down(device: Device, at: Vec2, touched_at: F64? = none) {
   if not @timeline.recording.is_looking_back() { end_tour() }
-  (@pressed_by, @refusal) = (device, none)
+  @pressed_by = device
+  @board.note(:touch)
   act(@hand.put_down(at, touched_at))
 }
 
@@ -202,7 +197,7 @@ fn let_go() {
   release = @hand.lift(@world) else return
   match release {
     :deed(asked) => act([asked])
-    :refusal(reason) => @refusal = reason
+    :refusal(reason) => @board.note(:refusal(reason))
   }
 }
 

@@ -1,24 +1,19 @@
 // Why a link was refused, or else what the timeline has to say. It takes the place of the tool's
 // hint, so it covers no junction.
-import ../notices
 import ../session
 
 pub view Notices() {
+  live shown = session.board.notices(session.timeline)
+
+  // The announcement counts down, so a screen reader isn't told of each change to it.
   <div class="notices">
     <div role="status">
-      if session.refusal is some(reason) {
-        <p class="refusal">{reason}</p>
-      } else {
-        for change in session.changes key change.place.name {
-          <p class="change">{change.text()}</p>
-        }
-        if session.is_rushed {
-          <p class="rushed">"This close, a remedy may not take hold in time."</p>
-        }
+      for notice in @shown {
+        if notice.kind != :announcement { <p class={notice.kind.name}>{notice.text}</p> }
       }
     </div>
-    if session.refusal is none and notices.announcement(session.timeline) is some(announcement) {
-      <p class="announcement">{announcement}</p>
+    if @shown.first_where(notice => notice.kind == :announcement) is some(announcement) {
+      <p class="announcement">{announcement.text}</p>
     }
   </div>
 }
