@@ -11,13 +11,10 @@ fn card_size(neighbor_count: Int) -> Vec2 { vec2(320, 105 + 20 * F32(neighbor_co
 
 pub data Area { top_left: Vec2, size: Vec2 }
 
-// How far a junction reaches, with its ring of remedies.
-fn junction_reach(stage: Stage) -> F32 { (stage.junction_radius() + 1) * stage.scale }
-
 // The middle of a neighbor's name. It's above or below, whichever is off the link from `place`.
 pub fn name_at(stage: Stage, place: Place, neighbor: Place) -> Vec2 {
   at = stage.to_window(neighbor.at())
-  offset = vec2(0, junction_reach(stage) + name_reach.y)
+  offset = vec2(0, stage.ring_radius_in_pixels(:clearance) + name_reach.y)
   if at.y < stage.to_window(place.at()).y { at - offset } else { at + offset }
 }
 
@@ -32,7 +29,7 @@ pub fn kept_clear(stage: Stage, place: Place, neighbors: [Place]) -> Area {
 
 // The smallest rectangle round a junction, its neighbors and their names.
 fn area(stage: Stage, place: Place, neighbors: [Place]) -> Area {
-  (at, disc) = (stage.to_window(place.at()), vec2(1, 1) * junction_reach(stage))
+  (at, disc) = (stage.to_window(place.at()), vec2(1, 1) * stage.ring_radius_in_pixels(:clearance))
   var low = at - disc, high = at + disc
   for neighbor in neighbors {
     (spot, name) = (stage.to_window(neighbor.at()), name_at(stage, place, neighbor))

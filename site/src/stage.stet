@@ -48,6 +48,20 @@ pub fn Stage.spot(self, id: JunctionId) -> Vec2 { @place(chart.place_of(id).at()
 // A junction is drawn larger in a small window, so that its number can still be read.
 pub fn Stage.junction_radius(self) -> F32 { clamp(8 / @scale, 1.95, 3.2) }
 
+// What goes round a junction, from the inside out, and how far beyond its disc each is. A
+// neighbor's name and a card keep outside `clearance`.
+pub table Ring | gap: F32 {
+  remedies     | 0.55
+  clearance    | 1
+  hold_down    | 1.5
+  gate         | 1.9
+  open_card    | 2
+  stop         | 2.8
+}
+
+pub fn Stage.ring_radius(self, ring: Ring) -> F32 { @junction_radius() + ring.gap }
+pub fn Stage.ring_radius_in_pixels(self, ring: Ring) -> F32 { @ring_radius(ring) * @scale }
+
 // Where a point of the stage is in the window, from (0, 0) to (1, 1).
 pub fn Stage.uv(self, at: Vec2) -> Vec2 { (at - @camera.top_left) / @camera.size }
 

@@ -10,3 +10,7 @@ test "every junction is inside the window, and the pointer finds it there" {
     }
   }
 }
+
+test "the rings round a junction nest, in the order that they're listed" {
+  for at in 1..Ring.all.size { expect 0 < Ring.all[at - 1].gap < Ring.all[at].gap }
+}

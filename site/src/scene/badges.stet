@@ -16,11 +16,11 @@ data Badge { center: Vec2, radius: F32, facing: Vec2, spread: F32, color: Rgb }
 pub fn draw(edit pass: g.RenderPass, world: World, stage: Stage) {
   var badges = List<Badge>()
   for id, junction in world.network.junctions {
-    (center, radius) = (stage.spot(id), stage.junction_radius())
-    badges.extend(ring(junction.mind, center, radius + 0.55))
+    center = stage.spot(id)
+    badges.extend(ring(junction.mind, center, stage.ring_radius(:remedies)))
     if junction.mind.route.via is some(via) and gate_color(junction.mind) is some(color) {
       facing = (stage.spot(via) - center).normalize_or_zero()
-      badges.push(Badge { center, radius: radius + 1.9, facing, spread: 0.36, color })
+      badges.push(Badge { center, radius: stage.ring_radius(:gate), facing, spread: 0.36, color })
     }
 
     // A hold-down is a ring that drains away.
@@ -29,7 +29,7 @@ pub fn draw(edit pass: g.RenderPass, world: World, stage: Stage) {
       color = palette.of_remedy(:hold_down)
       badges.push(Badge {
         center,
-        radius: radius + 1.5,
+        radius: stage.ring_radius(:hold_down),
         facing: shading.vec2(0, -1),
         spread,
         color,

@@ -20,9 +20,7 @@ view Card(place: Place) {
 
   // There's most room to spare along the chart's length.
   live side: floating.Side = if session.stage.is_turned { :bottom } else { :right }
-
-  // The mark goes outside the remedies, and inside a stop's ring.
-  live mark_width = (session.stage.junction_radius() + 2) * 2 * session.stage.scale
+  live mark_width = session.stage.ring_radius_in_pixels(:open_card) * 2
 
   <div class="labels">
     <Label at={session.stage.to_window(place.at())} class="inspected" style.width="{@mark_width}px">

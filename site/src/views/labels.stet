@@ -7,9 +7,7 @@ import ../session
 
 pub view Labels() {
   live landed = session.world.traffic.landed()
-
-  // A ring goes outside the remedies' marks.
-  live ring_width = (session.stage.junction_radius() + 2.8) * 2 * session.stage.scale
+  live ring_width = session.stage.ring_radius_in_pixels(:stop) * 2
 
   <div class="labels">
     if not session.stage.is_turned {
