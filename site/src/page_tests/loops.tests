@@ -1,10 +1,14 @@
+// Which lanes burn as loops, read back a pixel at a time.
+import shading { Vec2 }
 import test_tabs { BrowserTab, css, wait }
+import ../arc { Arc }
 import ../chart { Link, Place }
 import ../test_helpers/driving { look, open_world, tap }
 import ../test_helpers/meddling { cut_or_mend }
 import ../test_helpers/samples { spit_bridge, tangle, tangle_bridge }
 import ../test_helpers/viewing { Color, color_on, run_frames, twin_world }
 import ../traffic
+import ../world { World }
 
 with test_tabs
 
