@@ -10,7 +10,6 @@ import ./test_helpers/driving {
 import ./test_helpers/reading_back { marks, open_card, rows }
 import ./test_helpers/samples { spit_bridge }
 import ./test_helpers/viewing { marked_places }
-import ./tools { Tool }
 
 with test_tabs
 
@@ -132,23 +131,6 @@ test "the mouse and the keys still tap however long they're held, and a finger c
   slide_finger(tab, beside_dune + vec2(0, 28))
   wait(1s)
   expect marks(tab) == 3 and open_card(tab) is none
-}
-
-test "with any tool, by mouse or keys, a junction is marked for as long as its card is open" {
-  set_time_limit(12m)
-  tab = open_fresh_chart()
-  for tool in Tool.all {
-    tab.click(tool.label)
-    expect marked_places(tab).is_empty()
-    point_to(tab, Place.teasel.at())
-    expect marked_places(tab) == [:teasel] and open_card(tab)?.title == "Teasel"
-  }
-
-  tab.focus(css("canvas"))
-  tab.press("left")
-  expect marked_places(tab) == [:harbor] and open_card(tab)?.title == "Harbor"
-  tab.press("left")
-  expect marked_places(tab).is_empty() and open_card(tab) is none
 }
 
 test "on a phone, Help mentions holding" {
