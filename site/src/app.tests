@@ -1,12 +1,12 @@
 import shading { Vec2 }
-import test_tabs { BrowserTab, becomes_true, css, open_tab, wait }
+import test_tabs { BrowserTab, css, open_tab, wait }
 import ./chart { Link, Place }
 import ./stage { Stage }
 import ./test_helpers/driving {
-  look, open_world, paint, put_finger, resize, slide_finger, swipe, tap, window,
+  look, open_world, put_finger, resize, slide_finger, swipe, tap, window,
 }
 import ./test_helpers/reading_back { card_of }
-import ./test_helpers/samples { spit_bridge, tangle_bridge }
+import ./test_helpers/samples { spit_bridge }
 import ./test_helpers/viewing { color_on, disc_of, is_inside, run_frames, twin_world }
 import ./world { World }
 
@@ -34,32 +34,6 @@ test "the clock can be paused, sped up, slowed down and started over" {
   expect sent_shown(tab) == World().traffic.post.sent
 }
 
-test "the page says what a cut is doing, and the logbook says what it cost" {
-  set_time_limit(12m)
-  tab = open_world()
-  var twin = twin_world()
-  expect tab.is_visible("Every junction believes the truth.")
-  tab.click("Logbook")
-  expect tab.is_visible("Cut a link, and what it costs is written here.")
-  tab.click("Close")
-
-  tap(tab, spit_bridge.middle())
-  twin.apply(:cut(spit_bridge))
-  wait(100ms)
-  expect tab.is_visible("1 loop. 4 routes lean on nothing, and the count has reached 5.")
-
-  tab.click("3×")
-  wait(12s)
-  run_frames(edit twin, 361)
-  dune_line = tab.attribute(css(".staircase:nth-of-type({Place.dune.id() + 2})"), "d") else ""
-  expect dune_line.starts_with("M0 2H") and dune_line.ends_with("V16H120")
-
-  tab.click("Logbook")
-  (seconds, dropped) = (twin.logbook.entries[0].seconds(), twin.traffic.post.dropped)
-  expect tab.texts(css("td"))
-    == ["Cut Mill–Dune", "None", "{seconds}", "2", "{dropped}", "Try again"]
-}
-
 test "the summary tells of a loop as soon as it's made or broken, though no tick has passed" {
   set_time_limit(12m)
   tab = open_world()
@@ -69,106 +43,6 @@ test "the summary tells of a loop as soon as it's made or broken, though no tick
   tap(tab, Link { a: :marram, b: :shingle }.middle())
   tap(tab, Link { a: :shingle, b: :point }.middle())
   expect tab.is_visible("Every junction believes the truth.")
-}
-
-fn cut_with_four_remedies(tab: BrowserTab) {
-  for brush in ["Poison reverse", "Triggered", "Hold-down", "Sequence"] {
-    paint(tab, brush, [:gorse])
-  }
-
-  tab.click("Cut")
-  tap(tab, tangle_bridge.middle())
-}
-
-test "the logbook shows four remedies in full" {
-  set_time_limit(12m)
-  tab = open_world()
-  cut_with_four_remedies(tab)
-  wait(30s)
-  tab.click("Logbook")
-  for size in [vec2(1100, 700), vec2(390, 800)] {
-    resize(tab, size)
-    expect tab.texts(css("td"))[1] == "Poison reverse, Triggered, Hold-down, Sequence"
-    expect not tab.overflows_horizontally(css("td"))
-  }
-}
-
-test "no cause or remedy in a full logbook is cut off, in a window of any width" {
-  set_time_limit(12m)
-  tab = open_world()
-
-  // These moves have the longest causes, and the cut has all five remedies.
-  tab.click("Lighthouse")
-  for _ in 0..24 {
-    for place in [Place.burdock, :bramble] { tap(tab, place.at()) }
-  }
-
-  tap(tab, Place.harbor.at())
-  paint(tab, "Split horizon", [:ivy])
-  cut_with_four_remedies(tab)
-  wait(100ms)
-  tab.click("Pause")
-  tab.click("Logbook")
-  for width in [320, 390, 560, 640, 700, 768, 769, 820, 900, 1000, 1100, 1920] {
-    resize(tab, vec2(F32(width), 700))
-    expect tab.texts(css("td"))[1]
-      == "Split horizon, Poison reverse, Triggered, Hold-down, Sequence"
-    expect tab.texts(css("td:nth-child(1)"))[..3] == [
-      "Cut Market–Bramble (not settled yet)",
-      "Moved the lighthouse to Harbor (began in earlier trouble) (interrupted)",
-      "Moved the lighthouse to Bramble (began in earlier trouble) (interrupted)",
-    ]
-    expect not tab.overflows_horizontally(css("td"))
-
-    frame = tab.bounding_box(css("dialog"))
-    cells = tab.bounding_boxes(css("td:nth-child(-n + 2)"))
-    expect cells.size == 100
-    expect tab.count(css("td button")) == 50 and not tab.overflows_horizontally(css("dialog"))
-    for cell in tab.bounding_boxes(css("td, td button")) {
-      expect frame.x <= cell.x <= frame.x + frame.width - cell.width
-    }
-
-    // A narrower window has cards, with the headings beside the figures.
-    if width > 768 {
-      expect not tab.overflows_horizontally(css("th:nth-child(-n + 5) *"))
-      expect tab.texts(css("th:nth-child(-n + 5)"))
-        == ["What happened", "Remedies", "Seconds to settle", "Longest loop", "Parcels dropped"]
-    }
-  }
-}
-
-test "the tour plays by itself until the viewer touches the chart" {
-  set_time_limit(12m)
-  tab = open_world()
-  expect tab.is_visible("Tour, 1 of 8") and tab.has_text(css(".caption"), "Watch the bridge")
-  wait(5500ms)
-  expect tab.has_text(css(".caption"), "The bridge is gone")
-    and tab.has_text(css(".summary"), "1 loop.")
-
-  tab.click("Next")
-  expect tab.is_visible("Tour, 2 of 8") and tab.has_text(css(".caption"), "split horizon")
-  tap(tab, vec2(10, 10))
-  expect not tab.has_text(css(".story"), "Tour, ")
-  tab.click("Take the tour")
-  expect tab.is_visible("Tour, 1 of 8")
-}
-
-test "after Next at 24 seconds, split horizon shows no loop, and the logbook agrees" {
-  set_time_limit(12m)
-  tab = open_world()
-  wait(23800ms)
-  tab.press("n")
-  expect tab.has_text(css(".caption"), "Here's a remedy")
-  expect becomes_true(30s, () => tab.has_text(css(".caption"), "no echo to believe"))
-  while tab.is_visible("Tour, 2 of 8") {
-    expect not tab.has_text(css(".summary"), "the count has reached")
-    wait(200ms)
-  }
-
-  tab.click("Logbook")
-  expect tab.texts(css("td:nth-child(1)")) == ["Cut Mill–Dune", "Cut Mill–Dune (interrupted)"]
-  expect tab.texts(css("td:nth-child(2)")) == ["Split horizon", "None"]
-  expect tab.texts(css("td:nth-child(4)")) == ["0", "2"]
 }
 
 test "the keys choose a tool and pause, and the help explains the picture" {

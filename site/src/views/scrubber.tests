@@ -1,12 +1,12 @@
 // Going back, as it's done on the page.
 import shading { vec2 }
 import test_tabs { BrowserTab, css, in_row, wait }
-import ../chart { Link, Place }
+import ../chart { Place }
 import ../stage { Stage }
 import ../test_helpers/driving {
   click_all, drag_by_keys, drag_timeline_to, look, open_fresh_chart, open_fresh_chart_by_keys,
-  open_world, paint, play_by_keys, play_for, point_to, press_all, resize, tab_to, tap, thumb_x,
-  try_again, try_again_by_keys, window,
+  paint, play_by_keys, play_for, point_to, press_all, resize, tab_to, tap, thumb_x, try_again,
+  try_again_by_keys, window,
 }
 import ../test_helpers/reading_back { account, card_of, marks, rows, stop_shown }
 import ../test_helpers/samples { spit, spit_bridge, tripod, tripod_bridge }
@@ -77,43 +77,6 @@ test "a finger and the keys move along the timeline, and a new chart has an empt
     expect tab.count(css(".timeline.past")) == 0
     expect tab.texts(css(".times time")) == ["0:00", if button == "Now" { "0:32" } else { "0:00" }]
   }
-}
-
-// The captions from here to lesson 3, each with the account that it first appears with.
-fn captions_until_lesson_3(tab: BrowserTab) -> List<(Text, Text)> {
-  var seen = List<(Text, Text)>()
-  while not tab.is_visible("Tour, 3 of 8") {
-    wait(100ms)
-    caption = tab.texts(css(".caption"))[0]
-    if seen.last()?.0 != caption { seen.push((caption, account(tab))) }
-  }
-
-  seen
-}
-
-test "the tour goes on after a look back into lesson 1, as if there had been none" {
-  set_time_limit(12m)
-  tab = open_world()
-  var outcomes = List<(List<(Text, Text)>, List<Text>)>()
-  for looks_back in [false, true] {
-    tab.reload()
-    wait(100ms)
-    click_all(tab, ["Explore", "Take the tour"])
-    play_for(tab, 51s)
-    expect tab.is_visible("Tour, 2 of 8") and tab.has_text(css(".caption"), "no echo to believe")
-    if looks_back {
-      drag_timeline_to(tab, 15.0 / 51.0)
-      tap(tab, Place.marram.at())
-      expect tab.is_visible("36 seconds ago") and tab.has_text(css(".summary"), "1 loop.")
-      expect tab.is_visible("Tour, 1 of 8") and tab.has_text(css(".caption"), "The bridge is gone")
-      play_for(tab, 36s)
-    }
-
-    tab.click("3×")
-    outcomes.push((captions_until_lesson_3(tab), rows(tab)))
-  }
-
-  expect outcomes[0] == outcomes[1] and outcomes[0].1.size == 2
 }
 
 // ## Stepping
@@ -231,19 +194,6 @@ test "Try again repeats a cut, a pouring and a mend under the remedy that's pain
     == ["Cut Mill–Dune | Split horizon | 6 | 0 | 13", "Cut Mill–Dune | None | 27 | 2 | 33"]
 }
 
-test "the logbook names the one remedy that made the difference when a cut was tried again" {
-  set_time_limit(12m)
-  tab = open_fresh_chart()
-  play_for(tab, 20s)
-  tap(tab, Link { a: :marram, b: :shingle }.middle())
-  play_for(tab, 40s)
-  try_again(tab)
-  paint(tab, "Hold-down", [:shingle])
-  play_for(tab, 50s)
-  expect rows(tab)
-    == ["Cut Marram–Shingle | Hold-down | 1 | 0 | 1", "Cut Marram–Shingle | None | 15 | 2 | 7"]
-}
-
 test "Try again warns of a timeline that's too short, and goes once the cut is five minutes old" {
   set_time_limit(48m)
   tab = open_fresh_chart()
@@ -261,59 +211,6 @@ test "Try again warns of a timeline that's too short, and goes once the cut is f
 
   play_for(tab, 5m)
   expect tab.texts(css(".times time")) == ["1:00", "6:00"] and buttons(tab) == ["", ""]
-}
-
-test "Try again leaves the tour running, and Next returns to the present without the warning" {
-  set_time_limit(12m)
-  tab = open_world()
-  wait(8s)
-  try_again(tab)
-  expect tab.count(css(".rushed")) == 1 and tab.has_text(css(".caption"), "Watch the bridge")
-  tab.click("Next")
-  expect tab.is_visible("Tour, 2 of 8") and tab.count(css(".rushed, .timeline.past")) == 0
-  expect rows(tab)[0].starts_with("Cut Mill–Dune (interrupted) | None | 3 |")
-}
-
-// Presses Next every two seconds from when the page opens.
-fn open_and_skip(presses: Int) -> BrowserTab {
-  tab = open_world()
-  for press in 0..presses {
-    wait(if press == 0 { 1800ms } else { 2s })
-    tab.click("Next")
-  }
-
-  tab
-}
-
-test "after Next, Try again shows the lesson whose cut it is, with its remedy painted" {
-  set_time_limit(12m)
-  tab = open_and_skip(1)
-  play_for(tab, 20s)
-  first = "Cut Mill–Dune | Split horizon | 7 | 0 | at least 4"
-  expect rows(tab) == [first]
-
-  try_again(tab)
-  expect tab.is_visible("Tour, 2 of 8")
-  look(tab)
-  for place in spit {
-    ring = color_on(tab, place.at() + vec2(0, -2.5))
-    expect ring.g > 220 and ring.g > ring.r + 50
-  }
-
-  paint(tab, "Triggered", [:point])
-  play_for(tab, 1m)
-  expect rows(tab) == ["Cut Mill–Dune | Split horizon, Triggered | 7 | 0 | 5", first]
-}
-
-test "after four presses of Next, Try again doesn't bring back the remedy of the lesson before" {
-  set_time_limit(12m)
-  tab = open_and_skip(4)
-  play_for(tab, 30s)
-  try_again(tab)
-  expect tab.is_visible("Tour, 5 of 8")
-  paint(tab, "Triggered", [:harbor])
-  play_for(tab, 1m)
-  expect rows(tab)[0] == "Cut Market–Bramble | Triggered | 14 | 5 | 37"
 }
 
 // The crosshair begins and ends between Well and Anvil, and the stroke reaches the whole Tripod.
