@@ -17,6 +17,14 @@ pub fn rows(tab: BrowserTab) -> List<Text> {
   List.filled_by(cells.size / 5, row => cells[row * 5..row * 5 + 5].join(" | "))
 }
 
+// What each of the logbook's rows has in its last column, newest first.
+pub fn buttons(tab: BrowserTab) -> List<Text> {
+  tab.click("Logbook")
+  found = tab.texts(css("td:nth-child(6)"))
+  tab.click("Close")
+  found
+}
+
 // The time of the moment that's shown, and what's listed there.
 pub fn stop_shown(tab: BrowserTab) -> List<Text> {
   [tab.texts(css(".times time"))[1]] + tab.texts(css(".change"))
