@@ -1,16 +1,16 @@
-// What the page says when Build refuses a link.
+// Building a link, and what the page says when it refuses one.
 import random
 import shading { vec2 }
 import test_tabs { css, wait }
-import ./chart { Link, Place }
-import ./stage { Stage }
-import ./test_helpers/driving {
+import ../chart { Link, Place }
+import ../stage { Stage }
+import ../test_helpers/driving {
   drag, drag_by_keys, open_fresh_chart, play_for, point_to, press_all, put_finger, resize,
   slide_finger, swipe, try_again,
 }
-import ./test_helpers/reading_back { card_of, marks, notices, open_card, rows }
-import ./test_helpers/viewing { is_inside }
-import ./test_models/surveyor { reason_against, square_of_gap }
+import ../test_helpers/reading_back { card_of, marks, notices, open_card, rows }
+import ../test_helpers/viewing { is_inside }
+import ../test_models/surveyor { reason_against, square_of_gap }
 
 with test_tabs
 

@@ -1,17 +1,67 @@
-// Holding a finger on the chart to read a card, as it's done on the page.
+// Tapping, slashing and holding with a finger.
 import random
 import shading { Vec2, vec2 }
 import test_tabs { BrowserTab, css, wait }
-import ./chart { Place }
-import ./stage { Stage }
-import ./test_helpers/driving {
-  open_fresh_chart, play_for, point_to, press_all, put_finger, resize, slide_finger, tap, window,
+import ../chart { Link, Place }
+import ../stage { Stage }
+import ../test_helpers/driving {
+  open_fresh_chart, open_world, play_for, point_to, press_all, put_finger, resize, slide_finger,
+  swipe, tap, window,
 }
-import ./test_helpers/reading_back { marks, open_card, rows }
-import ./test_helpers/samples { spit_bridge }
-import ./test_helpers/viewing { marked_places }
+import ../test_helpers/reading_back { card_of, marks, open_card, rows }
+import ../test_helpers/samples { spit_bridge }
+import ../test_helpers/viewing { marked_places }
 
 with test_tabs
+
+test "a second finger cuts nothing, though the first can" {
+  set_time_limit(12m)
+  tab = open_world()
+  (above, below) = (spit_bridge.middle() - vec2(0, 6), spit_bridge.middle() + vec2(0, 6))
+  (first, second) = (Stage(window).to_window(above), Stage(window).to_window(below))
+  put_finger(tab, first)
+  put_finger(tab, second, finger: 2)
+  slide_finger(tab, second + vec2(20, 0), finger: 2)
+  slide_finger(tab, first + vec2(20, 0))
+  tab.finger_up(finger: 2)
+  wait(100ms)
+  expect tab.is_visible("Every junction believes the truth.")
+
+  slide_finger(tab, second)
+  wait(100ms)
+  expect tab.has_text(css(".summary"), "1 loop.")
+}
+
+// Puts a finger on a link, and lifts it a few pixels from there.
+fn shaky_tap(tab: BrowserTab, link: Link, slip: Vec2, size: Vec2) {
+  down = Stage(size).to_window(link.middle())
+  swipe(tab, down, down + slip)
+}
+
+fn is_spit_cut_off(tab: BrowserTab, size: Vec2) -> Bool {
+  card_of(tab, :dune, size).claims[0] == "Mill is cut off"
+}
+
+test "in any window, a finger that slips by a few pixels taps, and one that goes farther slashes" {
+  set_time_limit(12m)
+  tab = open_world()
+  tab.click("Pause")
+  for size in [vec2(390, 800), vec2(320, 570), vec2(667, 330), window, vec2(1920, 1080)] {
+    resize(tab, size)
+    for slip in [vec2(0, 4), vec2(-7, 0), vec2(5, -5)] {
+      shaky_tap(tab, spit_bridge, slip, size)
+      expect is_spit_cut_off(tab, size)
+
+      // A slash never mends.
+      shaky_tap(tab, spit_bridge, slip.normalize_or_zero() * 12, size)
+      expect is_spit_cut_off(tab, size)
+      shaky_tap(tab, spit_bridge, slip, size)
+      expect not is_spit_cut_off(tab, size)
+    }
+  }
+}
+
+// ## Holding one to read a card
 
 const short_phone = vec2(390, 664)
 
