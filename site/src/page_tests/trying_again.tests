@@ -5,10 +5,28 @@ import ../test_helpers/driving {
   drag, drag_by_keys, open_fresh_chart, open_fresh_chart_by_keys, paint, play_by_keys, play_for,
   press_all, tab_to, tap, try_again, try_again_by_keys,
 }
-import ../test_helpers/reading_back { account, buttons, card_of, marks, notices, rows }
+import ../test_helpers/reading_back { account, buttons, card_of, marks, notices, rows, stop_shown }
 import ../test_helpers/samples { spit, spit_bridge }
 
 with test_tabs
+
+test "README.md's example runs as shown" {
+  set_time_limit(24m)
+  tab = open_fresh_chart()
+  tab.click("Step forward")
+  expect stop_shown(tab) == ["0:10"]
+  tap(tab, spit_bridge.middle())
+  expect tab.is_visible("1 loop. 4 routes lean on nothing, and the count has reached 5.")
+  play_for(tab, 40s)
+  first = "Cut Mill–Dune | None | 27 | 2 | 23"
+  expect rows(tab) == [first]
+
+  try_again(tab)
+  paint(tab, "Split horizon", spit)
+  expect stop_shown(tab) == ["0:00"] and notices(tab) == ["Cut Mill–Dune comes in 10 seconds"]
+  play_for(tab, 30s)
+  expect rows(tab) == ["Cut Mill–Dune | Split horizon | 7 | 0 | 5", first]
+}
 
 test "Try again repeats a cut, a pouring and a mend under the remedy that's painted" {
   set_time_limit(12m)
