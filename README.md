@@ -7,7 +7,7 @@ The page draws a *chart* of six islands at night. Its routers are *junctions*, w
 ## Running it
 
     stet run     # serves the page at http://127.0.0.1:8080
-    stet test    # runs the tests, which need Chromium and take over half an hour
+    stet test    # runs the tests, which need Chromium and can take over an hour
     stet prove   # runs the proofs
 
 Open that address in a browser that has WebGPU. A tour of eight lessons plays by itself until you touch the chart. The tools are along the bottom, with a *hint* on how to use the chosen one, and a *timeline* for going back. On a laptop, the buttons at the top right run the clock, and open Help and the *logbook*, which records what each cut has cost.

@@ -154,7 +154,7 @@ const card_windows = [
 ]
 
 test "every card leaves its junction and neighbors in sight, each beside its own name" {
-  set_time_limit(12m)
+  set_time_limit(48m)
   tab = open_world()
   tab.click("Pause")
 

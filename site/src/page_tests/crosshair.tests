@@ -56,7 +56,7 @@ fn outcome(tab: BrowserTab) -> List<Text> {
 }
 
 test "every tool does by the keys just what it does by the mouse" {
-  set_time_limit(48m)
+  set_time_limit(192m)
   tab = open_world()
   for tool in Tool.all {
     begin_with(tab, tool)

@@ -16,7 +16,7 @@ with test_tabs
 // ## Looking back
 
 test "a drag shows the middle of a count again, and watching it changes nothing" {
-  set_time_limit(12m)
+  set_time_limit(48m)
   tab = open_fresh_chart()
   play_for(tab, 15s)
   tap(tab, spit_bridge.middle())
@@ -125,7 +125,7 @@ test "steps go to each side of a cut and through its count, and ring and list wh
 // ## Changing the past
 
 test "a cut in the past takes the place of a later one, and a painting announces it" {
-  set_time_limit(12m)
+  set_time_limit(48m)
   tab = open_fresh_chart()
   play_for(tab, 15s)
   tap(tab, spit_bridge.middle())

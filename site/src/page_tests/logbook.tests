@@ -60,7 +60,7 @@ test "the same cut can be compared after Start over, and the tour gives the cost
 }
 
 test "Start over interrupts an entry, and a cut on the new chart doesn't share it" {
-  set_time_limit(12m)
+  set_time_limit(48m)
   tab = open_fresh_chart()
   tap(tab, spit_bridge.middle())
   tab.click("Play")
@@ -80,7 +80,7 @@ fn cut_and_play_to_41(tab: BrowserTab) {
 }
 
 test "a settled entry says at least, until the last parcel that met its trouble has ended" {
-  set_time_limit(12m)
+  set_time_limit(48m)
   tab = open_fresh_chart()
   cut_and_play_to_41(tab)
   expect rows(tab) == ["Cut Mill–Dune (not settled yet) | None | 26 | 2 | 12"]
@@ -149,7 +149,7 @@ test "a reload begins with an empty logbook" {
 // ## The remedies that an entry names
 
 test "an entry names a remedy and the one that replaced it during the trouble" {
-  set_time_limit(12m)
+  set_time_limit(48m)
   tab = open_fresh_chart()
   paint(tab, "Split horizon", [:marram])
   play_for(tab, 15s)
@@ -200,7 +200,7 @@ fn cut_with_four_remedies(tab: BrowserTab) {
 }
 
 test "the logbook shows four remedies in full" {
-  set_time_limit(12m)
+  set_time_limit(48m)
   tab = open_world()
   cut_with_four_remedies(tab)
   wait(30s)

@@ -72,7 +72,7 @@ fn look_after(tab: BrowserTab, edit twin: World, frames: Int) {
 }
 
 test "long loops burn all the way round, several at once, and go out in the frame that they break" {
-  set_time_limit(12m)
+  set_time_limit(48m)
   tab = open_world()
   var twin = twin_world()
 

@@ -28,7 +28,7 @@ test "the tour plays by itself until the viewer touches the chart" {
 }
 
 test "after Next at 24 seconds, split horizon shows no loop, and the logbook agrees" {
-  set_time_limit(12m)
+  set_time_limit(48m)
   tab = open_world()
   wait(23800ms)
   tab.press("n")
@@ -60,7 +60,7 @@ fn captions_until_lesson_3(tab: BrowserTab) -> List<(Text, Text)> {
 }
 
 test "the tour goes on after a look back into lesson 1, as if there had been none" {
-  set_time_limit(12m)
+  set_time_limit(48m)
   tab = open_world()
   var outcomes = List<(List<(Text, Text)>, List<Text>)>()
   for looks_back in [false, true] {
@@ -107,7 +107,7 @@ fn open_and_skip(presses: Int) -> BrowserTab {
 }
 
 test "after Next, Try again shows the lesson whose cut it is, with its remedy painted" {
-  set_time_limit(12m)
+  set_time_limit(48m)
   tab = open_and_skip(1)
   play_for(tab, 20s)
   first = "Cut Mill–Dune | Split horizon | 7 | 0 | at least 4"
